@@ -1,0 +1,66 @@
+fn parse(text: [u8]) -> MeterLog {
+  var parser = Parser()
+  for line in text.split('\n') { parser.add_line(line) }
+  parser.finish()
+}
+
+fn readings_in(text: Str) -> List<(Int, Int)> {
+  parse(text).record.readings.map(reading => (reading.tick, Int(reading.level)))
+}
+
+const sample = """
+  # Site 4
+  time,LAeq
+  1970-01-01 00:00:01.0,40
+
+  "1970-01-01T00:00:01.1", "61.25"
+  1970-01-01 00:00:01.2,
+  1970-01-01 00:01:00.0,0.5
+  """
+
+test "a log may have comments, a header, quotes and gaps" {
+  expect readings_in(sample) == [(10, 4000), (11, 6125), (600, 50)]
+}
+
+test "times that waver around half a tick still get a tick each" {
+  text = ["049", "151", "249", "350"].map(ms => "1970-01-01 00:00:00.{ms},1").join("\n")
+  expect readings_in(text).map(pair => pair.0) == [0, 1, 2, 3]
+}
+
+test "a log with offsets runs on through a clock change" {
+  text = "2027-10-31T02:59:59.9+02:00,40\n2027-10-31T02:00:00.0+01:00,40"
+  expect parse(text).record.span().length() == 2 and parse(text).utc_offset == 120
+}
+
+test "a bad line is refused, with its number" {
+  (line, problem) = each(
+    ("junk", Problem.bad_line),
+    ("1970-01-01 00:00:02", Problem.bad_line),
+    ("1970-01-01 00:00:02,61,5", Problem.bad_line),
+    ("1970-01-01 00:00:02,-99.9", Problem.bad_level),
+    ("1970-01-01 00:00:02,nan", Problem.bad_level),
+    ("1970-01-01 00:00:02Z,40", Problem.stray_offset),
+    ("1970-01-01 00:00:01,40", Problem.out_of_order),
+    ("1970-01-01 00:00:00,40", Problem.out_of_order),
+  )
+
+  expect parse("1970-01-01 00:00:01,40\n{line}") fails LogError { problem, line: 2 }
+}
+
+test "a first line with a bad time isn't taken for a header" {
+  expect parse("04/01/2027 06:30,40") fails LogError { problem: :bad_line, line: 1 }
+}
+
+test "a log needs readings, ten to the second" {
+  expect parse(each("", "time,level")) fails LogError { problem: :no_readings, line: none }
+  expect parse("1970-01-01 00:00:01,40\n1970-01-01 00:00:02,40") fails LogError {
+    problem: :too_sparse,
+    line: none,
+  }
+}
+
+test "a damaged log is read or refused, with no panic" (position: u16, byte: u8) {
+  var text = copy sample.bytes
+  text[Int(position) % text.size] = byte
+  _ = parse(text) catch _ { return }
+}
