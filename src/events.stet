@@ -1,0 +1,152 @@
+// Finds the events in a record: the sounds that rise above the background.
+import ./level { Level }
+import ./record { Reading, Record }
+import ./ticks { Span }
+
+// A dip or a gap this short doesn't end an event.
+const longest_pause = 2 * ticks.second
+
+// A sound that falls this far and rises this far again is two events.
+const valley_depth = 1000
+
+// An event ends this far below its peak. That keeps nearly all of a train's energy, and leaves out
+// a quieter noise that goes on around it.
+const event_depth = 2000
+
+// What's cut off an event is an event too if it lasts this long, which a train's fading doesn't.
+const shortest_remainder = ticks.minute
+
+pub data Event {
+  span: Span,
+  peak: Level,
+  peak_at: Int,
+  background: Level,  // at the peak
+  energy: i128,
+  // Readings are missing in it or next to it, so its figures may be too low.
+  is_incomplete: Bool,
+  // Over a quarter of its energy is in its tails, before and after it's within 10 dB of its peak.
+  // A lone passage has a sixth at most, so another noise is mixed in.
+  is_mixed: Bool,
+}
+
+// The sound exposure level (SEL) in dB.
+pub fn Event.exposure(self) -> F64 { level.exposure_decibels(@energy) }
+
+// Positions in the record's readings, from `from` up to `to`.
+data Part { from: Int, to: Int }
+
+// Returns the events in order of time. Each one's peak is at least `rise` above the background.
+pub fn find(record: Record, backgrounds: [Level], rise: Level) -> List<Event> {
+  require backgrounds.size == record.readings.size
+
+  var events = List<Event>()
+  for stretch in raised_stretches(record.readings, backgrounds, rise / 2) {
+    for hump in split_at_valleys(record.readings, stretch) {
+      add_events(edit events, record, backgrounds, rise, hump)
+    }
+  }
+
+  events
+}
+
+fn raised_stretches(readings: [Reading], backgrounds: [Level], margin: Int) -> List<Part> {
+  var stretches = List<Part>()
+  for at, reading in readings {
+    if reading.level < backgrounds[at] + margin { continue }
+
+    if edit stretches.last() is some(latest)
+        and reading.tick - readings[latest.to - 1].tick - 1 <= longest_pause {
+      latest.to = at + 1
+    } else {
+      stretches.push(Part { from: at, to: at + 1 })
+    }
+  }
+
+  stretches
+}
+
+fn split_at_valleys(readings: [Reading], stretch: Part) -> List<Part> {
+  var humps = List<Part>(), from = stretch.from, top = 0, bottom = 0, bottom_at = stretch.from
+  for at in stretch.from..stretch.to {
+    height = loudest_near(readings, stretch, at)
+    is_past_valley = min(top, height) - bottom >= valley_depth
+    if is_past_valley {
+      humps.push(Part { from, to: bottom_at })
+      from = bottom_at
+    }
+
+    if is_past_valley or height > top { (top, bottom) = (height, height) }
+    if height < bottom { (bottom, bottom_at) = (height, at) }
+  }
+
+  humps + [Part { from, to: stretch.to }]
+}
+
+// The outline of the sound, with its pauses filled in.
+fn loudest_near(readings: [Reading], stretch: Part, at: Int) -> Level {
+  from = max(at - longest_pause / 2, stretch.from)
+  to = min(at + longest_pause / 2 + 1, stretch.to)
+  readings[loudest_in(readings, Part { from, to })].level
+}
+
+fn loudest_in(readings: [Reading], part: Part) -> Int {
+  var loudest = part.from
+  for at in part.from..part.to {
+    if readings[at].level > readings[loudest].level { loudest = at }
+  }
+
+  loudest
+}
+
+// From the first to the last reading that's within `depth` of the part's loudest.
+fn top_of(readings: [Reading], part: Part, depth: Int) -> Part {
+  floor = readings[loudest_in(readings, part)].level - depth
+  var from = part.from, to = part.to
+  while readings[from].level < floor { from += 1 }
+  while readings[to - 1].level < floor { to -= 1 }
+  Part { from, to }
+}
+
+fn span_of(readings: [Reading], part: Part) -> Span {
+  Span { start: readings[part.from].tick, end: readings[part.to - 1].tick + 1 }
+}
+
+// Each level of recursion is 20 dB quieter than the last, so there are ten at most.
+fn add_events(
+  edit events: List<Event>,
+  record: Record,
+  backgrounds: [Level],
+  rise: Level,
+  hump: Part,
+) {
+  readings = record.readings
+  loudest = loudest_in(readings, hump)
+  if readings[loudest].level < backgrounds[loudest] + rise { return }
+
+  body = top_of(readings, hump, event_depth)
+  before = Part { from: hump.from, to: body.from }
+  after = Part { from: body.to, to: hump.to }
+  if is_lasting(readings, before) { add_events(edit events, record, backgrounds, rise, before) }
+  events.push(measure(record, body, readings[loudest], backgrounds[loudest]))
+  if is_lasting(readings, after) { add_events(edit events, record, backgrounds, rise, after) }
+}
+
+fn is_lasting(readings: [Reading], part: Part) -> Bool {
+  part.from < part.to and span_of(readings, part).length() >= shortest_remainder
+}
+
+fn measure(record: Record, body: Part, peak: Reading, background: Level) -> Event {
+  span = span_of(record.readings, body)
+  energy = record.summary(span).energy
+  core = span_of(record.readings, top_of(record.readings, body, 1000))
+  with_edges = span.widened(1)
+  Event {
+    span,
+    peak: peak.level,
+    peak_at: peak.tick,
+    background,
+    energy,
+    is_incomplete: record.summary(with_edges).count < with_edges.length(),
+    is_mixed: energy - record.summary(core).energy > energy / 4,
+  }
+}

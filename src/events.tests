@@ -1,0 +1,68 @@
+import ./background
+import ./scenes { record_of }
+
+fn events_in(steps: [(Int, Int)]) -> List<Event> {
+  record = record_of(steps)
+  find(record, background.estimate(record.readings), 1000)
+}
+
+// The start and end of each event, in seconds.
+fn spans_in(steps: [(Int, Int)]) -> List<(Int, Int)> {
+  events_in(steps).map(event => (event.span.start / 10, event.span.end / 10))
+}
+
+test "an event has its peak and its total energy" {
+  [event] = events_in([(100, 40), (9, 80), (1, 90), (1, 80), (100, 40)]) else panic("one event")
+  expect event.span == Span { start: 1000, end: 1110 } and event.background == 4000
+  expect event.peak == 9000 and event.peak_at == 1090
+  expect event.exposure().to_fixed(2) == "93.01"
+  expect not event.is_incomplete and not event.is_mixed
+}
+
+test "an event has to rise 10 dB above the background of its time" {
+  expect spans_in([(100, 40), (5, 49), (100, 40), (5, 50), (100, 40)]) == [(205, 210)]
+  expect spans_in([(400, 35), (5, 52), (400, 35), (400, 55), (5, 60), (400, 55)]) == [(400, 405)]
+}
+
+test "a short pause doesn't end an event, and a longer one does" {
+  expect spans_in([(100, 40), (5, 80), (2, 40), (5, 80), (100, 40)]) == [(100, 112)]
+  expect spans_in([(100, 40), (5, 80), (3, 40), (5, 80), (100, 40)]) == [(100, 105), (108, 113)]
+}
+
+test "a noise just after a train is its own event, if there's a valley between them" {
+  expect spans_in([(100, 40), (5, 90), (4, 60), (5, 75), (100, 40)]) == [(100, 105), (106, 114)]
+  expect spans_in([(100, 40), (5, 90), (4, 66), (5, 75), (100, 40)]) == [(100, 114)]
+}
+
+test "a long noise around a train is cut off it" {
+  expect spans_in([(400, 40), (70, 62), (5, 90), (70, 62), (400, 40)])
+    == [(400, 470), (470, 475), (475, 545)]
+  expect spans_in([(400, 40), (20, 62), (5, 90), (20, 62), (400, 40)]) == [(420, 425)]
+}
+
+test "a noise that's too loud to cut off makes the event mixed" {
+  expect events_in([(400, 40), (80, 76), (5, 90), (400, 40)]).map(e => e.is_mixed) == [true]
+}
+
+test "an event that meets a gap or an end of the log is incomplete" {
+  steps = [(5, 80), (100, 40), (5, 80), (1, 0), (5, 80), (100, 40), (5, 80), (60, 0), (100, 40)]
+  expect events_in(steps).map(event => event.is_incomplete) == [true, true, true]
+}
+
+test "events are in order, apart, and true to the readings" (steps: List<(u8, u8)>) {
+  lengths = [1, 2, 3, 7, 65]
+  record = record_of(
+    [(1, 40)] + steps.first_items(12).map(step => (lengths[step.0 % 5], Int(step.1) % 11 * 11))
+  )
+
+  backgrounds = background.estimate(record.readings)
+  var free_from = 0
+  for event in find(record, backgrounds, 1000) {
+    expect free_from <= event.span.start and event.span.has(event.peak_at)
+    free_from = event.span.end
+    inside = record.readings.filter(reading => event.span.has(reading.tick))
+    expect event.peak == inside.map(reading => reading.level).max()
+    expect event.energy == inside.sum(reading => level.energy(reading.level))
+    expect event.peak >= event.background + 1000
+  }
+}
