@@ -1,0 +1,53 @@
+const sample = """
+  Train, Time ,platform,Type
+  "ICE 5, front",1970-01-01 00:02,1,ICE 3
+
+  ,,,
+  RE 9, 1970-01-01 00:01:30,2,
+  """
+
+test "columns are found by name, and other columns and blank rows are ignored" {
+  expect parse(sample, none)
+    == [Train { due: 1200, name: "ICE 5, front", kind: "ICE 3" }, Train { due: 900, name: "RE 9" }]
+}
+
+test "a timetable may be empty, and may begin with a byte-order mark" {
+  expect parse("\u{feff}time,train\r\n", none).is_empty()
+}
+
+test "one train may run on several days" {
+  expect parse("time,train\n2027-01-04 06:30,A\n2027-01-05 06:30,A", none).size == 2
+}
+
+test "times with an offset are put on the meter's clock" {
+  expect parse("time,train\n1970-01-01T00:00Z,A", 60)[0].due == ticks.hour
+}
+
+test "a bad row is refused, with its line" {
+  (row, problem) = each(
+    ("06:30,B", Problem.bad_time),
+    ("2027-01-04 06:30Z,B", Problem.stray_offset),
+    ("2027-01-04 06:30, ", Problem.no_name),
+    ("2027-01-04 06:30:00,A", Problem.repeated),
+  )
+
+  expect parse("time,train\n2027-01-04 06:30,A\n{row}\n", none) fails TimetableError {
+    problem,
+    line: 3,
+  }
+}
+
+test "the header is needed, and every row has its cells" {
+  expect parse(each("", "2027-01-04 06:30,A"), none) fails TimetableError {
+    problem: :missing_column,
+    line: 1,
+  }
+
+  expect parse("time,train\n2027-01-04 06:30", none) fails csv.ParseError { line: 2, .. }
+}
+
+test "a damaged timetable is read or refused, with no panic" (position: u16, byte: u8) {
+  var text = copy sample.bytes
+  text[Int(position) % text.size] = byte
+  _ = parse(text.utf8_lossy(), none) catch _ { return }
+}
