@@ -1,0 +1,119 @@
+// Pairs trains with events, one to one and in order.
+import ./ticks { Span }
+
+// An event, as far as pairing is concerned.
+pub data Sound { span: Span, could_be_train: Bool }
+
+// Positions in the lists of trains and of sounds.
+pub data Pair { train: Size, sound: Size }
+
+pub fn Sound.suits(self, due: Int, window: Int) -> Bool {
+  claim result == (@could_be_train and is_within(@span, due, window))
+
+  @could_be_train and @span.start - window <= due < @span.end + window
+}
+
+pub spec fn is_within(span: Span, due: Int, window: Int) -> Bool {
+  span.start - window <= due and due <= span.end - 1 + window
+}
+
+// A run of pairs that ends in `pair`, and goes on backward through the link at `previous`.
+// `distance` is the total time between its trains and their sounds.
+data Link { pair: Pair, previous: Size?, length: Int, distance: Int }
+
+fn better_of(links: [Link], first: Size?, second: Size?) -> Size? {
+  claim result == first or result == second
+
+  a = links[first else return second]
+  b = links[second else return first]
+  if (b.length, -b.distance) > (a.length, -a.distance) { second } else { first }
+}
+
+// Pairs as many trains as it can, and of the ways to do that, takes the one in which they're
+// nearest to their times. Giving each train the nearest free sound would let a late train lose its
+// sound to the next train. Both lists have to be in order of time.
+pub fn pair_up(dues: [Int], sounds: [Sound], window: Int) -> List<Pair> {
+  claim every pair in result { is_allowed(pair, dues, sounds, window) }
+  claim every at in 1..result.size { comes_before(result[at - 1], result[at]) }
+
+  // `ending_at` has the best run so far that ends at each sound. The sounds before `first_open` are
+  // too early for this train and all later ones, and `settled` is the best run among those.
+  var links = List<Link>(), ending_at = List<Size?>.filled(sounds.size, none)
+  var settled: Size? = none, first_open = 0
+  for train, due in dues {
+    invariant is_chained(links) and links.all(link => is_allowed(link.pair, dues, sounds, window))
+    invariant ends_before(links, settled, train, first_open)
+    invariant every at, last in ending_at { ends_before(links, last, train, at + 1) }
+
+    while first_open < sounds.size and sounds[first_open].span.end + window <= due {
+      invariant ends_before(links, settled, train, first_open)
+
+      settled = better_of(links, settled, ending_at[first_open])
+      first_open += 1
+    }
+
+    var previous = settled, sound = first_open
+    while sound < sounds.size and sounds[sound].span.start - window <= due {
+      invariant is_chained(links) and links.all(link => is_allowed(link.pair, dues, sounds, window))
+      invariant ends_before(links, settled, train, first_open)
+      invariant ends_before(links, previous, train, sound)
+      invariant every at, last in ending_at {
+        ends_before(links, last, if at < sound { train + 1 } else { train }, at + 1)
+      }
+
+      without_train = ending_at[sound]
+      if sounds[sound].suits(due, window) {
+        distance = sounds[sound].span.distance_to(due)
+        links.push(extended(links, previous, Pair { train, sound }, distance))
+        ending_at[sound] = better_of(links, without_train, links.size - 1)
+      }
+
+      previous = better_of(links, previous, without_train)
+      sound += 1
+    }
+  }
+
+  for last in ending_at { settled = better_of(links, settled, last) }
+  pairs_in(links, settled)
+}
+
+fn extended(links: [Link], previous: Size?, pair: Pair, distance: Int) -> Link {
+  earlier = links[previous else return Link { pair, previous, length: 1, distance }]
+  Link { pair, previous, length: earlier.length + 1, distance: earlier.distance + distance }
+}
+
+fn pairs_in(links: [Link], last: Size?) -> List<Pair> {
+  proved require is_chained(links)
+  claim every pair in result { links.any(link => link.pair == pair) }
+  claim every at in 1..result.size { comes_before(result[at - 1], result[at]) }
+
+  var pairs = List<Pair>(), next = last
+  while next is some(at) {
+    invariant every pair in pairs { links.any(link => link.pair == pair) }
+    invariant every i in 1..pairs.size { comes_before(pairs[i], pairs[i - 1]) }
+    invariant if pairs.last() is some(later) { ends_before(links, next, later.train, later.sound) }
+
+    pairs.push(links[at].pair)
+    next = links[at].previous
+  }
+
+  pairs.reversed()
+}
+
+pub spec fn is_allowed(pair: Pair, dues: [Int], sounds: [Sound], window: Int) -> Bool {
+  pair.train < dues.size
+    and pair.sound < sounds.size
+    and sounds[pair.sound].could_be_train
+    and is_within(sounds[pair.sound].span, dues[pair.train], window)
+}
+
+pub spec fn comes_before(a: Pair, b: Pair) -> Bool { a.train < b.train and a.sound < b.sound }
+
+spec fn ends_before(links: [Link], last: Size?, train: Int, sound: Int) -> Bool {
+  at = last else return true
+  at < links.size and links[at].pair.train < train and links[at].pair.sound < sound
+}
+
+spec fn is_chained(links: [Link]) -> Bool {
+  links.all(link => ends_before(links, link.previous, link.pair.train, link.pair.sound))
+}
