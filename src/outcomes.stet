@@ -1,0 +1,137 @@
+// Decides whether each train was matched, shared an event or is missing.
+import ./pairing { Pair, Sound, is_allowed }
+import ./ticks
+
+// The number is the position of the train's event.
+pub type Outcome = matched(Size) | shared(Size) | missing
+
+pub fn Outcome.event(self) -> Size? {
+  match self {
+    :matched(event) | :shared(event) => event
+    :missing => none
+  }
+}
+
+// A train that has no event of its own shares a neighbor's only if it was due this near to the
+// event or to the neighbor.
+const sharing_reach = 30 * ticks.second
+
+// Returns one outcome for each train. Both lists have to be in order of time.
+pub fn decide(dues: [Int], sounds: [Sound], window: Int) -> List<Outcome> {
+  claim result.size == dues.size
+  claim are_near(result, dues, sounds, window) and are_in_order(result)
+  claim are_told_apart(result)
+
+  events = assign(dues, sounds, window)
+  trains_in = count_trains(events, sounds.size)
+  events.map(event => outcome_of(event, trains_in))
+}
+
+pub spec fn are_near(outcomes: [Outcome], dues: [Int], sounds: [Sound], window: Int) -> Bool {
+  every train, outcome in outcomes {
+    if outcome.event() is some(sound) { is_allowed(Pair { train, sound }, dues, sounds, window) }
+  }
+}
+
+pub spec fn are_in_order(outcomes: [Outcome]) -> Bool {
+  every later in 0..outcomes.size {
+    every earlier in 0..later {
+      if outcomes[earlier].event() is some(a) and outcomes[later].event() is some(b) { a <= b }
+    }
+  }
+}
+
+// A matched train is alone in its event, and a shared one isn't.
+pub spec fn are_told_apart(outcomes: [Outcome]) -> Bool {
+  every outcome in outcomes {
+    match outcome {
+      :matched(event) => outcomes.count(other => other.event() == event) == 1
+      :shared(event) => outcomes.count(other => other.event() == event) >= 2
+      :missing => true
+    }
+  }
+}
+
+fn outcome_of(assigned: Size?, trains_in: [Int]) -> Outcome {
+  event = assigned else return :missing
+  if trains_in[event] == 1 { :matched(event) } else { :shared(event) }
+}
+
+fn count_trains(events: [Size?], event_count: Size) -> List<Int> {
+  claim result.size == event_count
+  claim every event, count in result { count == events.count(other => other == event) }
+
+  var counts = List.filled(event_count, 0)
+  for at, assigned in events {
+    invariant every event, count in counts { count == events[..at].count(other => other == event) }
+
+    if assigned is some(event) { counts[event] += 1 }
+  }
+
+  counts
+}
+
+// Gives each paired train its event, and each other train the nearer of its neighbors' events, if
+// it could have been in one.
+fn assign(dues: [Int], sounds: [Sound], window: Int) -> List<Size?> {
+  claim result.size == dues.size
+  claim every train, event in result {
+    if event is some(sound) { is_allowed(Pair { train, sound }, dues, sounds, window) }
+  }
+
+  claim every j in 0..result.size {
+    every i in 0..j {
+      if result[i] is some(a) and result[j] is some(b) { a <= b }
+    }
+  }
+
+  pairs = pairing.pair_up(dues, sounds, window)
+  var events = List<Size?>(), next = 0, earlier: Pair? = none
+  for train, due in dues {
+    invariant every at, event in events {
+      if event is some(sound) { is_allowed(Pair { train: at, sound }, dues, sounds, window) }
+    }
+
+    invariant every j in 0..events.size {
+      every i in 0..j {
+        if events[i] is some(a) and events[j] is some(b) { a <= b }
+      }
+    }
+
+    invariant if earlier is some(pair) { next > 0 and pair == pairs[next - 1] }
+    invariant every event in events {
+      if event is some(sound) {
+        (if earlier is some(pair) { sound <= pair.sound })
+          and (if next < pairs.size { sound <= pairs[next].sound })
+      }
+    }
+
+    later = pairs.get(next)
+    if later is some(own) and own.train == train {
+      events.push(own.sound)
+      earlier = own
+      next += 1
+      continue
+    }
+
+    back = distance_to_share(due, earlier, dues, sounds, window)
+    ahead = distance_to_share(due, later, dues, sounds, window)
+    if ahead is some(distance) and distance < (back else Int.max_value()) {
+      events.push(later?.sound)
+      earlier = none  // To share its event now would put the trains out of order.
+    } else {
+      events.push(if back is none { none } else { earlier?.sound })
+    }
+  }
+
+  events
+}
+
+// How far the neighbor's event is from this time, or none if a train due then can't share it.
+fn distance_to_share(due: Int, neighbor: Pair?, dues: [Int], sounds: [Sound], window: Int) -> Int? {
+  pair = try neighbor
+  sound = sounds[pair.sound]
+  distance = sound.span.distance_to(due)
+  is_close = min(distance, (due - dues[pair.train]).abs()) <= sharing_reach
+  if is_close and sound.suits(due, window) { distance } else { none }
+}
