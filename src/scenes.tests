@@ -1,5 +1,9 @@
-// Makes records for tests out of steady sounds.
+// Makes records, events and trains for tests.
+import ./events { Event }
+import ./level
 import ./record { Reading, Record }
+import ./ticks { Span }
+import ./timetable { Train }
 
 // Each step is a length in seconds and a level in dB, where 0 means that the meter is off. The
 // record starts at tick 0.
@@ -14,4 +18,21 @@ pub fn record_of(steps: [(Int, Int)]) -> Record {
   }
 
   Record(readings)
+}
+
+// A steady sound, with its times in seconds and its level in dB.
+pub fn event_at(start: Int, seconds: Int, decibels: Int) -> Event {
+  Event {
+    span: Span { start: start * 10, end: (start + seconds) * 10 },
+    peak: decibels * 100,
+    peak_at: start * 10,
+    background: 4000,
+    energy: level.energy(decibels * 100) * seconds * 10,
+    is_incomplete: false,
+    is_mixed: false,
+  }
+}
+
+pub fn train_at(seconds: Int, name: Str = "T", kind: Str = "") -> Train {
+  Train { due: seconds * 10, name, kind }
 }

@@ -1,0 +1,51 @@
+import ./scenes { event_at, train_at }
+
+// Three trains of 90 dB on time, and a fourth that's due at 3000 s, with these events after them.
+fn survey_with(later_events: [Event], criteria: Criteria = Criteria {}) -> Survey {
+  usual = [0, 1000, 2000].map(start => event_at(start, 10, 90))
+  Survey([3000, 0, 2000, 1000].map(due => train_at(due)), usual + later_events, criteria)
+}
+
+test "an unsorted timetable is put in order" {
+  expect survey_with([]).trains.map(train => train.due) == [0, 10_000, 20_000, 30_000]
+  expect survey_with([]).outcomes == [:matched(0), :matched(1), :matched(2), :missing]
+}
+
+test "a noise doesn't stand in for a train that never came" {
+  (noise, objection) = each(
+    (event_at(3000, 2, 95), Objection.too_short),
+    (event_at(3000, 121, 90), Objection.too_long),
+    (event_at(3000, 10, 77), Objection.too_quiet),
+  )
+
+  survey = survey_with([noise])
+  expect survey.outcomes[3] == :missing and survey.noises() == [3]
+  expect survey.objection(3) == objection
+}
+
+test "a train may be at any of the limits" {
+  event = each(event_at(3000, 3, 90), event_at(3000, 120, 90), event_at(3090, 10, 78))
+  expect survey_with([event]).outcomes[3] == :matched(3)
+}
+
+test "a truck that's on time doesn't take a late train's place" {
+  survey = survey_with([event_at(3000, 10, 70), event_at(3060, 10, 90)])
+  expect survey.outcomes[3] == :matched(4) and survey.noises() == [3]
+}
+
+test "the engineer can strike out an event, or set the quietest peak" {
+  planes = [event_at(3000, 30, 85), event_at(3060, 10, 90)]
+  expect survey_with(planes).outcomes[3] == :matched(3)
+  expect survey_with(planes, Criteria { struck_out: Set.of([3]) }).outcomes[3] == :matched(4)
+  expect survey_with(planes, Criteria { min_peak: 8600 }).outcomes[3] == :matched(4)
+}
+
+test "a regular service that's much quieter than the rest is still heard" {
+  trains = List.filled_by(20, at => train_at(at * 600, kind: if at < 5 { "slow" } else { "fast" }))
+  heard = List.filled_by(20, at => event_at(at * 600, 10, if at < 5 { 70 } else { 92 }))
+  expect Survey(trains, heard, Criteria {}).outcomes.all(outcome => outcome is :matched(_))
+}
+
+test "with no timetable, every event is a noise" {
+  expect Survey([], [event_at(0, 10, 90)], Criteria {}).noises() == [0]
+}
