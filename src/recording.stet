@@ -1,0 +1,27 @@
+// A record, with all that's worked out from it alone.
+import ./background
+import ./events { Event }
+import ./level { Level }
+import ./record { Record }
+import ./ticks { Span }
+
+pub type Recording {
+  pub readonly record: Record,
+  pub readonly events: List<Event>,
+  pub readonly lowest_background: Level,
+  backgrounds: List<Level>,
+}
+
+// `rise` is how far above the background an event's peak has to be.
+pub fn Recording.new(take record: Record, rise: Level) -> Recording {
+  backgrounds = background.estimate(record.readings)
+  found = events.find(record, backgrounds, rise)
+  lowest_background = backgrounds.min() else panic("a record has readings")
+  Recording { record, events: found, lowest_background, backgrounds }
+}
+
+// The background at the middle one of the span's readings, or none if it has none.
+pub fn Recording.background_in(self, span: Span) -> Level? {
+  (from, to) = (@record.position(span.start), @record.position(span.end))
+  if from < to { @backgrounds[(from + to) / 2] } else { none }
+}
