@@ -2,14 +2,13 @@
 import extra/tui { Frame, Style }
 import ./app { App }
 import ./level
+import ./looks { muted }
 import ./recording { Recording }
 import ./ticks { day, hour, minute, second }
 import ./viewport { Viewport }
 
 // The columns to the left of the chart, for its labels.
 pub const gutter = 10
-
-pub const muted = Style { dim: true }
 
 const eighths: [Str; 9] = [" ", "▁", "▂", "▃", "▄", "▅", "▆", "▇", "█"]
 
@@ -37,7 +36,7 @@ pub fn draw_levels(edit frame: Frame, app: App) {
   draw_scale(edit frame, scale)
   viewport = app.viewport
   draw_rule(edit frame, viewport.column_of(viewport.cursor), "│", Style {})
-  for column in 0..viewport.columns { draw_bar(edit frame, app, scale, column, Style {}) }
+  for column in 0..viewport.columns { draw_bar(edit frame, app, scale, column) }
 }
 
 fn draw_scale(edit frame: Frame, scale: Scale) {
@@ -56,13 +55,20 @@ fn draw_rule(edit frame: Frame, column: Int, glyph: Str, style: Style) {
   for row in 0..frame.rows { frame.put(gutter + column, row, glyph, style) }
 }
 
-fn draw_bar(edit frame: Frame, app: App, scale: Scale, column: Int, style: Style) {
+fn draw_bar(edit frame: Frame, app: App, scale: Scale, column: Int) {
   span = app.viewport.column_span(column)
   record = app.recording.record
   summary = record.summary(span)
   (some(mean), some(background)) = (summary.mean(), app.recording.background_in(span)) else {
     if span.overlaps(record.span()) { frame.put(gutter + column, scale.rows - 1, "░", muted) }
     return
+  }
+
+  // What rises above the background has the color of the column's loudest event.
+  style = if app.findings.loudest_in(span) is some(mark) and mark.event is not none {
+    looks.style(mark.kind)
+  } else {
+    muted
   }
 
   frame.put(gutter + column, scale.row_of(level.decibels(summary.peak)), "·", style)

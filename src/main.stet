@@ -1,7 +1,8 @@
 // trainnoise
 //
-// Loads a sound level log, and shows it as a strip chart until the user quits.
+// Loads a sound level log and a timetable, and shows them on a strip chart until the user quits.
 import cli
+import csv
 import io
 import screen_io { ScreenIo }
 import system
@@ -9,20 +10,35 @@ import terminal
 import extra/term_ui as ui
 import ./app { App }
 import ./demo
+import ./level
 import ./meter_log { LogError, MeterLog }
 import ./recording { Recording }
+import ./survey { Criteria }
+import ./ticks
+import ./timetable { TimetableError, Train }
 import ./view
 
 // Finds the trains in a sound level log, and shows them on a strip chart.
 data Options {
-  log: cli.File?,   // the meter's log, with lines such as 2027-01-04 06:30:12.5,61.3
-  demo: Bool,       // show a made-up week in place of the files
-  rise: Rise = 10,  // how many dB above the background an event has to peak
+  log: cli.File?,        // the meter's log, with lines such as 2027-01-04 06:30:12.5,61.3
+  timetable: cli.File?,  // a CSV file with the columns time, train and optionally type
+  demo: Bool,            // show a made-up week in place of the files
+  rise: Rise = 10,       // how many dB above the background an event has to peak
+  window: Window = 90,   // how many seconds early or late a train may be
+  min_peak: Decibels?,   // the quietest peak that a train may have, if not 12 dB under the usual
 }
 
 type Rise = Int where 1 <= it <= 200
+type Window = Int where 0 <= it <= 86_400
+type Decibels = Int where 0 <= it <= 200
 
-Options is cli.Cli { log as "LOG", rise as "--rise DB" }
+Options is cli.Cli {
+  log as "LOG",
+  timetable as "TIMETABLE",
+  rise as "--rise DB",
+  window as "--window SECONDS",
+  min_peak as "--min-peak DB"
+}
 
 // Why a file can't be used, in words for the user.
 data BadInput { message: Text }
@@ -42,19 +58,39 @@ fn read_log(file: cli.File) -> MeterLog {
   }
 }
 
+fn read_timetable(file: cli.File, utc_offset: Int?) -> List<Train> {
+  timetable.parse(io.read_text(file.path()), utc_offset) catch e {
+    fail BadInput {
+      message: match e {
+        TimetableError(error) => located(file, error.line, error.problem.message)
+        csv.ParseError(error) => located(file, error.line, "{error.kind.message()}")
+        io.Error(error) => "{error.unquoted()}"
+      },
+    }
+  }
+}
+
 fn located(file: cli.File, line: Int?, message: Str) -> Text {
   number = line else return "{file.text()}: {message}"
   "{file.text()}: line {number}: {message}"
 }
 
 fn load(options: Options) -> App {
-  record = match (options.log, options.demo) {
-    (some(log), false) => read_log(log).record
-    (none, true) => demo.make(7).record
-    else => fail BadInput { message: "give either LOG, or --demo" }
+  (record, trains) = match (options.log, options.timetable, options.demo) {
+    (some(log_file), some(timetable_file), false) => {
+      MeterLog { record, utc_offset } = read_log(log_file)
+      (record, read_timetable(timetable_file, utc_offset))
+    }
+    (none, none, true) => {
+      demo.Demo { record, trains, .. } = demo.make(7)
+      (record, trains)
+    }
+    else => fail BadInput { message: "give either LOG and TIMETABLE, or --demo" }
   }
 
-  App(Recording(record, options.rise * 100))
+  min_peak = options.min_peak.map(decibels => level.Level(decibels * 100))
+  criteria = Criteria { window: options.window * ticks.second, min_peak }
+  App(Recording(record, options.rise * 100), trains, criteria)
 }
 
 // How long the program has to finish after a signal such as SIGTERM.

@@ -16,12 +16,13 @@ fn with_files(scene: fn()) {
   scenarios.run(main, autostart: false, () => {
     scenarios.write_file("log.csv", log_text())
     scenarios.write_file("bad.csv", "time,level\n2027-01-04 00:00,loud\n")
+    scenarios.write_file("trains.csv", "time,train\n2027-01-04 00:00,ICE 5\n")
     scene()
   })
 }
 
-fn start_viewer() -> HostProcess {
-  viewer = start_command("log.csv", has_terminal: true)
+fn start_viewer(options: Str = "") -> HostProcess {
+  viewer = start_command("log.csv trains.csv {options}", has_terminal: true)
   expect becomes_true(1s, () => screen(viewer).contains("Mon 4 Jan"))
   viewer
 }
@@ -55,16 +56,31 @@ test "the terminal is put back after SIGTERM" with scenarios {
 
 test "it says so if there's no terminal" with scenarios {
   with_files(() => {
-    result = run_command("log.csv")
+    result = run_command("log.csv trains.csv")
     expect result.exit_code == 1 and result.stderr.contains("can't use the terminal")
   })
 }
 
 test "a file that can't be used is named, with its line" with scenarios {
   with_files(() => {
-    expect run_command("nothing.csv") == refusal("nothing.csv: no such file or folder")
-    expect run_command("bad.csv")
+    expect run_command("nothing.csv trains.csv") == refusal("nothing.csv: no such file or folder")
+    expect run_command("bad.csv trains.csv")
       == refusal("bad.csv: line 2: {meter_log.Problem.bad_level.message}")
-    expect run_command("") == refusal("give either LOG, or --demo")
+    expect run_command("log.csv bad.csv")
+      == refusal("bad.csv: line 1: the first line has to name the columns time and train")
+    expect run_command(each("", "log.csv", "--demo log.csv trains.csv"))
+      == refusal("give either LOG and TIMETABLE, or --demo")
   })
+}
+
+test "the options decide whether the train is matched" with scenarios {
+  (options, expected) = each(
+    ("", "━ ICE 5"),
+    ("--window 20 --min-peak 85 --rise 45", "━ ICE 5"),
+    ("--window 19", "✗ ICE 5"),
+    ("--min-peak 86", "✗ ICE 5"),
+    ("--rise 46", "✗ ICE 5"),
+  )
+
+  with_files(() => { expect screen(start_viewer(options)).contains(expected) })
 }

@@ -2,6 +2,9 @@
 import extra/term_ui as ui
 import ./app { App }
 import ./chart
+import ./findings { Kind }
+import ./lanes
+import ./looks
 import ./wording
 
 // This runs again after every key, so it changes the state only inside a handler.
@@ -18,10 +21,11 @@ fn show_chart(edit app: App) {
     app.viewport.resize(max(columns - chart.gutter, 1))
     ui.canvas((edit frame) => chart.draw_levels(edit frame, app))
     ui.canvas(height: :fixed(1), (edit frame) => chart.draw_axis(edit frame, app.viewport))
+    ui.canvas(height: :fixed(Kind.all.size), (edit frame) => lanes.draw(edit frame, app))
   })
 
   ui.label(wording.cursor_line(app))
-  ui.label("←→ move  ↑↓ zoom  0 whole  q quit", style: chart.muted)
+  ui.label("←→ move  ↑↓ zoom  0 whole  q quit", style: looks.muted)
   handle_chart_keys(edit app)
 }
 

@@ -1,6 +1,8 @@
 // A Session runs the view with no terminal.
 import ./recording { Recording }
-import ./scenes { record_of }
+import ./scenes { record_of, train_at }
+import ./survey { Criteria }
+import ./timetable { Train }
 
 const right = "\x1b[C"
 const home = "\x1b[H"
@@ -11,7 +13,9 @@ fn screen_of(take app: App, keys: Str, size: (Int, Int) = (80, 24)) -> Text {
   session.render((edit provider) => with ui.View = edit provider { show(edit app) }).text()
 }
 
-fn app_of(steps: [(Int, Int)]) -> App { App(Recording(record_of(steps), 1000)) }
+fn app_of(steps: [(Int, Int)], trains: [Train] = []) -> App {
+  App(Recording(record_of(steps), 1000), trains, Criteria {})
+}
 
 test "a column shows the energy mean of its readings, at each zoom" {
   // Seventy columns of ten seconds, of which the first has one second at 80 dB.
@@ -36,4 +40,20 @@ test "a gap isn't drawn or averaged as silence" {
   app = app_of([(5, 60), (15, 0), (680, 60)])
   expect screen_of(app, home).contains("Leq 60.0 dB") and screen_of(app, "").contains("░")
   expect screen_of(app, "{home}{right}").contains("no readings")
+}
+
+// In 700 seconds: A alone, a truck, B and C together, and no sign of D.
+fn busy_app() -> App {
+  app_of(
+    [(50, 40), (10, 90), (140, 40), (5, 65), (145, 40), (10, 93), (340, 40)],
+    [train_at(40, "A", "Fast"), train_at(350, "B", "Fast"), train_at(355, "C"), train_at(600, "D")],
+  )
+}
+
+test "each kind of mark has its own lane and glyph" {
+  screen = screen_of(busy_app(), "")
+  expect screen.contains("matched ● {" ".repeat(5)}● A\n")
+  expect screen.contains(" shared ◆ {" ".repeat(35)}◆ B + C\n")
+  expect screen.contains("missing ✗ {" ".repeat(60)}✗ D\n")
+  expect screen.contains("  noise ? {" ".repeat(20)}?\n")
 }

@@ -16,6 +16,7 @@ fn wait_for(terminal: net.Conn, edit screen: tui.Pane, text: Str) {
 
 fn main() {
   io.save("log.csv", "2027-01-04 06:30:00.0,40\n2027-01-04 06:30:00.1,80\n")
+  io.save("trains.csv", "time,train\n")
   program = settings.program("PROGRAM") else panic("PROGRAM isn't set")
   options = exec.Start {
     input: :terminal,
@@ -25,7 +26,8 @@ fn main() {
     input_permit: exec.any_input(),
   }
 
-  :started(child) = exec.start("{program} log.csv", options) else panic("it didn't start")
+  :started(child) =
+    exec.start("{program} log.csv trains.csv", options) else panic("it didn't start")
   terminal = Exec.stream(child, :input) else panic("it has no terminal")
   var screen = tui.Pane.new(80, 24, 0)
   wait_for(terminal, edit screen, "Leq 80.0 dB")

@@ -1,0 +1,55 @@
+// Draws the marks under the chart. Each kind has a row of its own, so that at a wide zoom a
+// hundred matched trains can't hide one that's missing.
+import extra/tui { Frame }
+import ./app { App }
+import ./chart { gutter }
+import ./findings { Findings, Kind, Mark }
+import ./looks
+import ./ticks
+
+pub fn draw(edit frame: Frame, app: App) {
+  viewport = app.viewport
+
+  // Further out, a column holds several trains, and one name would mislead.
+  is_close = viewport.step <= ticks.minute
+  for row, kind in Kind.all {
+    style = looks.style(kind)
+    frame.put(0, row, "{kind.name} {looks.glyph(kind)}".pad_start(gutter - 1), style)
+
+    var marks = app.findings.marks.filter(
+      mark => mark.kind == kind and mark.span.overlaps(viewport.visible())
+    )
+    marks.dedup_by(mark => mark.span.start)  // The trains of a shared event are drawn as one.
+    for at, mark in marks {
+      first = max(viewport.column_of(mark.span.start), 0)
+      last = min(viewport.column_of(mark.span.end - 1), viewport.columns - 1)
+      if last - first >= 2 {
+        frame.put(gutter + first, row, "━".repeat(last - first + 1), style)
+      }
+
+      next = if marks.get(at + 1) is some(later) {
+        viewport.column_of(later.span.start)
+      } else {
+        viewport.columns
+      }
+
+      room = next - last - 2
+      if is_close
+          and label_of(app.findings.value, mark) is some(label)
+          and tui.display_width(label) <= room {
+        frame.put(gutter + last + 2, row, label, style)
+      }
+    }
+
+    for mark in marks {
+      column = viewport.column_of(mark.at)
+      if column >= 0 { frame.put(gutter + column, row, looks.glyph(kind), style) }
+    }
+  }
+}
+
+fn label_of(findings: Findings, mark: Mark) -> Text? {
+  :train(train) = mark.subject else return none
+  event = mark.event else return findings.survey.trains[train].name
+  findings.names_in(event).join(" + ")
+}
