@@ -1,5 +1,5 @@
 // The viewer's state, and what the engineer can do to it.
-import ./findings { Findings }
+import ./findings { Findings, Kind, Mark, Subject, mark_of }
 import ./recording { Recording }
 import ./survey { Criteria, Survey }
 import ./timetable { Train }
@@ -10,6 +10,7 @@ pub type App {
   pub readonly recording: Frozen<Recording>,
   pub readonly findings: Frozen<Findings>,
   pub viewport: Viewport,
+  pub readonly selected: Subject? = none,
 }
 
 pub fn App.new(take recording: Recording, trains: [Train], criteria: Criteria) -> App {
@@ -19,4 +20,70 @@ pub fn App.new(take recording: Recording, trains: [Train], criteria: Criteria) -
   // The first frame sets the real number of columns.
   viewport = Viewport(whole, 1, whole.start + whole.length() / 2)
   App { recording: Frozen.of(recording), findings: Frozen.of(findings), viewport }
+}
+
+pub fn App.selected_mark(self) -> Mark? { mark_of(@findings.survey, try @selected) }
+
+pub fn App.move_by(edit self, columns: Int) {
+  @viewport.move_by(columns)
+  @select_under_cursor()
+}
+
+pub fn App.go_to(edit self, tick: Int) {
+  @viewport.go_to(tick)
+  @select_under_cursor()
+}
+
+fn App.select_under_cursor(edit self) {
+  column = @viewport.cursor_span()
+  if @selected_mark() is some(current) and current.span.overlaps(column) { return }
+
+  mark = @findings.loudest_in(column)
+  @selected = mark?.subject
+
+  // With the cursor on the peak, zooming in leads to the passage.
+  if mark is some(found) and column.has(found.at) { @viewport.go_to(found.at) }
+}
+
+pub type Direction = forward | backward
+
+// Selects the next mark that's of one of these kinds, if there is one.
+pub fn App.jump(edit self, direction: Direction, kinds: [Kind]) {
+  marks = @findings.marks
+  (before, after) = if marks.find_where(mark => mark.subject == @selected) is some(at) {
+    (at, at + 1)
+  } else {
+    at = marks.partition_point(mark => mark.at < @viewport.cursor)
+    (at, at)
+  }
+
+  found = match direction {
+    :forward => marks[after..].first_where(mark => kinds.has(mark.kind))
+    :backward => marks[..before].last_where(mark => kinds.has(mark.kind))
+  }
+
+  mark = found else return
+  @selected = mark.subject
+  visible = @viewport.visible()
+  if visible.has(mark.span.start) and visible.has(mark.span.end - 1) {
+    @viewport.go_to(mark.at)
+  } else {
+    @viewport.center_on(mark.at)
+  }
+}
+
+// Zooms to the selected mark, or else to the one nearest to the cursor.
+pub fn App.zoom_to_selection(edit self) {
+  nearest = @findings.marks.min_by(mark => mark.span.distance_to(@viewport.cursor))?.subject
+  if (@selected else nearest) is some(subject) { @zoom_to(subject) }
+}
+
+// Shows a passage with room on each side, or all of the time in which a missing train could have
+// come.
+pub fn App.zoom_to(edit self, subject: Subject) {
+  mark = mark_of(@findings.survey, subject)
+  reach = max(mark.at - mark.span.start, mark.span.end - mark.at)
+  window = @findings.survey.criteria.window
+  @viewport.frame(mark.at, if mark.kind is :missing { 2 * window } else { 3 * reach })
+  @selected = subject
 }

@@ -35,6 +35,10 @@ pub fn draw_levels(edit frame: Frame, app: App) {
   scale = Scale(app.recording.value, frame.rows)
   draw_scale(edit frame, scale)
   viewport = app.viewport
+  if app.selected is some(:train(train)) {
+    draw_rule(edit frame, viewport.column_of(app.findings.survey.trains[train].due), "┊", muted)
+  }
+
   draw_rule(edit frame, viewport.column_of(viewport.cursor), "│", Style {})
   for column in 0..viewport.columns { draw_bar(edit frame, app, scale, column) }
 }

@@ -45,6 +45,11 @@ pub fn draw(edit frame: Frame, app: App) {
       column = viewport.column_of(mark.at)
       if column >= 0 { frame.put(gutter + column, row, looks.glyph(kind), style) }
     }
+
+    if app.selected_mark() is some(mark) and mark.kind == kind and viewport.visible().has(mark.at) {
+      highlight = tui.Style { ..style, reverse: true }
+      frame.put(gutter + viewport.column_of(mark.at), row, looks.glyph(kind), highlight)
+    }
   }
 }
 

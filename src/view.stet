@@ -1,8 +1,9 @@
 // What the screen shows, and what each key does.
 import extra/term_ui as ui
+import extra/tui
 import ./app { App }
 import ./chart
-import ./findings { Kind }
+import ./findings { Kind, Mark }
 import ./lanes
 import ./looks
 import ./wording
@@ -25,20 +26,52 @@ fn show_chart(edit app: App) {
   })
 
   ui.label(wording.cursor_line(app))
-  ui.label("←→ move  ↑↓ zoom  0 whole  q quit", style: looks.muted)
+  show_details(app, app.selected_mark())
+  ui.label(
+    "←→ move  ↑↓ zoom  n/p next/previous  Enter passage  0 whole  q quit",
+    style: looks.muted,
+  )
   handle_chart_keys(edit app)
 }
+
+fn show_details(app: App, selected: Mark?) {
+  ui.column(height: :fixed(3), () => {
+    mark = selected else return
+    [title, figures, verdict] = wording.describe(app, mark)
+    ui.label("{looks.glyph(mark.kind)} {title}", style: tui.Style {
+      ..looks.style(mark.kind),
+      bold: true,
+    })
+
+    ui.label("  {figures}")
+    ui.label("  {verdict}")
+  })
+}
+
+// The keys that jump forward and backward, and the marks that they stop at.
+const jumps: List<(Char, Char, List<Kind>)> = [
+  ('n', 'p', [:matched, :shared, :missing, :noise]),
+  ('t', 'T', [:matched]),
+  ('s', 'S', [:shared]),
+  ('m', 'M', [:missing]),
+  ('o', 'O', [:noise]),
+]
 
 fn handle_chart_keys(edit app: App) {
   page = app.viewport.columns
   whole = app.recording.record.span()
-  if ui.is_pressed(:left) or is_typed('h') { app.viewport.move_by(-1) }
-  if ui.is_pressed(:right) or is_typed('l') { app.viewport.move_by(1) }
-  if ui.is_pressed(:page_up) or is_typed('H') { app.viewport.move_by(-page) }
-  if ui.is_pressed(:page_down) or is_typed('L') { app.viewport.move_by(page) }
-  if ui.is_pressed(:home) { app.viewport.go_to(whole.start) }
-  if ui.is_pressed(:end) { app.viewport.go_to(whole.end - 1) }
+  if ui.is_pressed(:left) or is_typed('h') { app.move_by(-1) }
+  if ui.is_pressed(:right) or is_typed('l') { app.move_by(1) }
+  if ui.is_pressed(:page_up) or is_typed('H') { app.move_by(-page) }
+  if ui.is_pressed(:page_down) or is_typed('L') { app.move_by(page) }
+  if ui.is_pressed(:home) { app.go_to(whole.start) }
+  if ui.is_pressed(:end) { app.go_to(whole.end - 1) }
   if ui.is_pressed(:up) or is_typed('+') or is_typed('=') { app.viewport.zoom_in() }
   if ui.is_pressed(:down) or is_typed('-') { app.viewport.zoom_out() }
   if is_typed('0') { app.viewport.show_whole() }
+  if ui.is_pressed(:enter) { app.zoom_to_selection() }
+  for (forward, backward, kinds) in jumps {
+    if is_typed(forward) { app.jump(:forward, kinds) }
+    if is_typed(backward) { app.jump(:backward, kinds) }
+  }
 }

@@ -57,3 +57,41 @@ test "each kind of mark has its own lane and glyph" {
   expect screen.contains("missing ✗ {" ".repeat(60)}✗ D\n")
   expect screen.contains("  noise ? {" ".repeat(20)}?\n")
 }
+
+test "a passage shows its peak and its total energy, at any zoom" {
+  screen = screen_of(busy_app(), "{home}n{each("", "\r", "\r+++", "\r0")}")
+  expect screen.contains("● A (Fast) matched, due Thu 1 Jan 00:00:40, 10 s late")
+  expect screen.contains("Peak 90.0 dB at 00:00:50.0  SEL 100.0 dB in 10 s  50 dB over background")
+  expect screen.contains("Against the mean of 1 train of its type: peak +0.0 dB, SEL +0.0 dB")
+}
+
+test "Enter zooms to the nearest passage" {
+  screen = screen_of(busy_app(), "{home}\r")
+  expect screen.contains("+0.5 s") and screen.contains("●{"━".repeat(19)} A\n")
+}
+
+test "the jump keys visit each mark in turn, and stop at the ends" {
+  (keys, expected) = each(
+    ("nn", "Kept out of the trains' figures: too quiet for a train"),
+    ("nnn", "◆ B (Fast) shared"),
+    ("nnnn", "◆ C shared"),
+    ("nnnnnnn", "✗ D missing"),
+    ("nnnppppp", "● A (Fast) matched"),
+    ("s", "Not compared: the figures are for B + C"),
+    ("m", "No event within 90 s was left for this train"),
+    ("mO", "? Other noise"),
+    ("mT", "● A (Fast) matched"),
+  )
+
+  expect screen_of(busy_app(), "{home}{keys}").contains(expected)
+}
+
+test "the cursor selects the mark that it's on" {
+  expect screen_of(busy_app(), "{home}lllll").contains("● A (Fast) matched")
+  expect not screen_of(busy_app(), "{home}llllll").contains("A (Fast)")
+}
+
+test "a train that's due long after the log can be visited" {
+  app = app_of([(700, 40)], [train_at(9_000_000, "Z")])
+  expect screen_of(app, "m\r").contains("The meter has no readings for this time")
+}

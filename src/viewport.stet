@@ -42,6 +42,8 @@ pub fn Viewport.column_span(self, column: Int) -> Span {
 // The column may be off the screen.
 pub fn Viewport.column_of(self, tick: Int) -> Int { (tick - @left).floor_div(@step) }
 
+pub fn Viewport.cursor_span(self) -> Span { @column_span(@column_of(@cursor)) }
+
 // Every instant is in exactly one column, so no reading is skipped or drawn twice.
 pub proof fn columns_cover_time_once(viewport: Viewport, tick: Int, column: Int) {
   claim viewport.column_span(column).has(tick) == (viewport.column_of(tick) == column)
@@ -96,8 +98,10 @@ pub fn Viewport.frame(edit self, tick: Int, length: Int) {
 
 // Moves the cursor, and the chart only if it has to. The tick may be outside the record.
 pub fn Viewport.go_to(edit self, tick: Int) {
-  if @visible().has(tick) { @cursor = tick } else { @center(tick, @step, @columns) }
+  if @visible().has(tick) { @cursor = tick } else { @center_on(tick) }
 }
+
+pub fn Viewport.center_on(edit self, tick: Int) { @center(tick, @step, @columns) }
 
 // Moves the cursor by this many columns, but not out of the record, and scrolls to keep up.
 pub fn Viewport.move_by(edit self, columns: Int) {

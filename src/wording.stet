@@ -1,14 +1,18 @@
 // The figures, put into words.
 import ./app { App }
+import ./comparison
+import ./events { Event }
+import ./findings { Mark }
 import ./level
-import ./ticks
+import ./ticks { Span }
+import ./timetable { Train }
 
 pub fn decibel_text(decibels: F64) -> Text { "{decibels.to_fixed(1)} dB" }
 
 // What the cursor's column holds.
 pub fn cursor_line(app: App) -> Text {
   viewport = app.viewport
-  span = viewport.column_span(viewport.column_of(viewport.cursor))
+  span = viewport.cursor_span()
   place = "{ticks.day_text(span.start)} {ticks.tenth_text(span.start)} +{ticks.length_text(viewport.step)}"
   summary = app.recording.record.summary(span)
   (some(mean), some(background)) =
@@ -16,4 +20,89 @@ pub fn cursor_line(app: App) -> Text {
 
   peak = level.decibels(summary.peak).to_fixed(1)
   "{place}  Leq {decibel_text(mean)}  max {peak}  background {level.decibels(background).to_fixed(1)}"
+}
+
+// How far the peak was from the train's time.
+pub fn lateness_text(train: Train, event: Event) -> Text {
+  seconds = (event.peak_at - train.due) / ticks.second
+  if seconds == 0 {
+    "on time"
+  } else if seconds > 0 {
+    "{seconds} s late"
+  } else {
+    "{-seconds} s early"
+  }
+}
+
+// Three lines: what the mark is, its figures, and how it compares or why it doesn't.
+pub fn describe(app: App, mark: Mark) -> [Text; 3] {
+  survey = app.findings.survey
+  match mark.subject {
+    :noise(at) => [
+      "Other noise on {ticks.day_text(mark.at)}",
+      figures_line(survey.events[at]),
+      "Kept out of the trains' figures: {noise_reason(app, at)}",
+    ]
+    :train(at) => {
+      train = survey.trains[at]
+      kind = if train.kind.is_empty() { "" } else { " ({train.kind})" }
+      title = "{train.name}{kind} {mark.kind.name}, due {ticks.day_text(train.due)} {ticks.second_text(train.due)}"
+      heard = mark.event else return [title, absence_line(app, train), ""]
+      event = survey.events[heard]
+      [
+        "{title}, {lateness_text(train, event)}",
+        figures_line(event),
+        comparison_line(app, at, heard),
+      ]
+    }
+  }
+}
+
+pub fn noise_reason(app: App, event: Size) -> Str {
+  app.findings.survey.objection(event)?.text else "no train is left for it"
+}
+
+fn figures_line(event: Event) -> Text {
+  peak = "Peak {decibel_text(level.decibels(event.peak))} at {ticks.tenth_text(event.peak_at)}"
+  rise = level.decibels(event.peak) - level.decibels(event.background)
+  exposure = "SEL {decibel_text(event.exposure())} in {ticks.length_text(event.span.length())}"
+  "{peak}  {exposure}  {rise.to_fixed(0)} dB over background"
+}
+
+pub type Coverage = full | partial | absent
+
+// How much of the time in which the train could have come has readings.
+pub fn coverage(app: App, train: Train) -> Coverage {
+  span = Span { start: train.due, end: train.due + 1 }.widened(app.findings.survey.criteria.window)
+  count = app.recording.record.summary(span).count
+  if count == span.length() { :full } else if count > 0 { :partial } else { :absent }
+}
+
+fn absence_line(app: App, train: Train) -> Text {
+  window = ticks.length_text(app.findings.survey.criteria.window)
+  match coverage(app, train) {
+    :full => "No event within {window} was left for this train"
+    :partial => "No event within {window} was left for it, but some readings are missing"
+    :absent => "The meter has no readings for this time"
+  }
+}
+
+fn comparison_line(app: App, train: Size, event: Size) -> Text {
+  survey = app.findings.survey
+  match comparison.exclusion(survey, train) {
+    some(:shared) => "Not compared: the figures are for {app.findings.names_in(event).join(" + ")}"
+    some(reason) => "Not compared: {reason.text}"
+    none => {
+      kind = survey.trains[train].kind
+      figures = app.findings.comparison.by_kind.get(kind)?.figures else panic("this train is in it")
+      peak = signed(level.decibels(survey.events[event].peak) - figures.mean_peak)
+      exposure = signed(survey.events[event].exposure() - figures.mean_exposure)
+      "Against the mean of {figures.count.with_noun("train", "trains")} of its type: peak {peak} dB, SEL {exposure} dB"
+    }
+  }
+}
+
+fn signed(decibels: F64) -> Text {
+  size = decibels.abs().to_fixed(1)
+  if decibels < 0.0 and size != "0.0" { "-{size}" } else { "+{size}" }
 }
