@@ -5,12 +5,24 @@ import ./survey { Criteria, Survey }
 import ./timetable { Train }
 import ./viewport { Viewport }
 
+pub table Page | key: Char | title: Str {
+  chart        | '1'       | "Chart"
+  trains       | '2'       | "Trains"
+  noises       | '3'       | "Noises"
+  comparison   | '4'       | "Compare"
+  help         | '?'       | "Help"
+}
+
 // The state is copied at each key, so what's large is frozen.
 pub type App {
   pub readonly recording: Frozen<Recording>,
   pub readonly findings: Frozen<Findings>,
   pub viewport: Viewport,
   pub readonly selected: Subject? = none,
+  pub readonly page: Page = :chart,
+  pub train_row: Size = 0,
+  pub noise_row: Size = 0,
+  pub comparison_row: Size = 0,
 }
 
 pub fn App.new(take recording: Recording, trains: [Train], criteria: Criteria) -> App {
@@ -23,6 +35,44 @@ pub fn App.new(take recording: Recording, trains: [Train], criteria: Criteria) -
 }
 
 pub fn App.selected_mark(self) -> Mark? { mark_of(@findings.survey, try @selected) }
+
+// A list opens at the mark that's selected on the chart.
+pub fn App.open(edit self, page: Page) {
+  if @page is :chart {
+    match @selected {
+      some(:train(train)) => @train_row = train
+      some(:noise(event)) => @noise_row = @findings.noises.find(event) else panic("it's a noise")
+      none => {}
+    }
+  }
+
+  @page = page
+}
+
+// The mark that the open page has selected.
+pub fn App.current_mark(self) -> Mark? {
+  survey = @findings.survey
+  match @page {
+    :chart => @selected_mark()
+    :trains if @train_row < survey.trains.size => mark_of(survey, :train(@train_row))
+    :noises => mark_of(survey, :noise(try @findings.noises.get(@noise_row)))
+    :trains | :comparison | :help => none
+  }
+}
+
+// Moves to the next train in the list that's of one of these kinds, if there is one.
+pub fn App.jump_in_list(edit self, direction: Direction, kinds: [Kind]) {
+  survey = @findings.survey
+  rows = List
+    .filled_by(survey.trains.size, row => row)
+    .filter(row => kinds.has(mark_of(survey, :train(row)).kind))
+  found = match direction {
+    :forward => rows.first_where(row => row > @train_row)
+    :backward => rows.last_where(row => row < @train_row)
+  }
+
+  if found is some(row) { @train_row = row }
+}
 
 pub fn App.move_by(edit self, columns: Int) {
   @viewport.move_by(columns)
@@ -86,4 +136,5 @@ pub fn App.zoom_to(edit self, subject: Subject) {
   window = @findings.survey.criteria.window
   @viewport.frame(mark.at, if mark.kind is :missing { 2 * window } else { 3 * reach })
   @selected = subject
+  @page = :chart
 }

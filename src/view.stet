@@ -1,20 +1,92 @@
 // What the screen shows, and what each key does.
 import extra/term_ui as ui
 import extra/tui
-import ./app { App }
+import ./app { App, Direction, Page }
 import ./chart
-import ./findings { Kind, Mark }
+import ./findings { Kind }
 import ./lanes
 import ./looks
+import ./tables
 import ./wording
 
 // This runs again after every key, so it changes the state only inside a handler.
 pub fn show(edit app: App) {
-  show_chart(edit app)
+  show_header(app)
+  match app.page {
+    :chart => show_chart(edit app)
+    :trains => {
+      app.train_row = tables.show_trains(app, app.train_row)
+      if pressed_jump() is some((direction, kinds)) { app.jump_in_list(direction, kinds) }
+      show_list_details(edit app)
+    }
+    :noises => {
+      app.noise_row = tables.show_noises(app, app.noise_row)
+      show_list_details(edit app)
+    }
+    :comparison => app.comparison_row = tables.show_comparison(app, app.comparison_row)
+    :help => {
+      lines = help.lines()
+      ui.scroll_list("help", lines.size, at => ui.label(lines[at]))
+    }
+  }
+
+  ui.label(hint(app.page), style: looks.muted)
+  for page in Page.all {
+    if is_typed(page.key) { app.open(page) }
+  }
+
+  if ui.is_pressed(:escape) { app.open(:chart) }
   if is_typed('q') { ui.quit() }
 }
 
 fn is_typed(key: Char) -> Bool { ui.is_pressed(:char(key)) }
+
+table hint(page: Page) -> Str {
+  :chart               => "←→ move  ↑↓ zoom  n/p next  Enter passage  0 whole  q quit"
+  :trains              => "↑↓ move  s shared  m missing  Enter passage  q quit"
+  :noises              => "↑↓ move  Enter passage  q quit"
+  :comparison or :help => "↑↓ move  Esc chart  q quit"
+}
+
+const help = """
+  Chart
+    A bar is the energy mean (Leq) of its column, and a dot is the peak.
+    Gray is background, ░ is a gap, and ┊ is when the selected train was due.
+    SEL is an event's total energy, as the level that would hold it in 1 s.
+
+  Keys
+    ← → or h l     move a column       ↑ ↓ or + -   zoom in, out
+    PgUp PgDn H L  move a screen       Enter        zoom to the passage
+    Home End       first, last reading 0            show the whole record
+
+    n p   next, previous mark
+    t T   next, previous ● matched train: it has an event to itself
+    s S   next, previous ◆ shared train: its event holds another train too
+    m M   next, previous ✗ missing train: it was never heard
+    o O   next, previous ? other noise: an event with no train
+  """
+
+fn show_header(app: App) {
+  var tabs = List<tui.Run>(), counts = List<tui.Run>()
+  for page in Page.all {
+    tabs.push(tui.Run {
+      text: " {page.key} {page.title} ",
+      style: tui.Style { reverse: page == app.page },
+    })
+  }
+
+  for kind in Kind.all {
+    counts.push(tui.Run {
+      text: "  {looks.glyph(kind)} {app.findings.count(kind)}",
+      style: looks.style(kind),
+    })
+  }
+
+  ui.row(() => {
+    ui.styled_text(tabs, wraps: false, width: :fill)
+    ui.styled_text(counts, wraps: false)
+  })
+}
 
 fn show_chart(edit app: App) {
   ui.with_size((columns, _) => {
@@ -26,17 +98,19 @@ fn show_chart(edit app: App) {
   })
 
   ui.label(wording.cursor_line(app))
-  show_details(app, app.selected_mark())
-  ui.label(
-    "←→ move  ↑↓ zoom  n/p next/previous  Enter passage  0 whole  q quit",
-    style: looks.muted,
-  )
+  show_details(app)
   handle_chart_keys(edit app)
 }
 
-fn show_details(app: App, selected: Mark?) {
+fn show_list_details(edit app: App) {
+  ui.separator()
+  show_details(app)
+  if ui.is_pressed(:enter) and app.current_mark() is some(mark) { app.zoom_to(mark.subject) }
+}
+
+fn show_details(app: App) {
   ui.column(height: :fixed(3), () => {
-    mark = selected else return
+    mark = app.current_mark() else return
     [title, figures, verdict] = wording.describe(app, mark)
     ui.label("{looks.glyph(mark.kind)} {title}", style: tui.Style {
       ..looks.style(mark.kind),
@@ -57,6 +131,16 @@ const jumps: List<(Char, Char, List<Kind>)> = [
   ('o', 'O', [:noise]),
 ]
 
+fn pressed_jump() -> (Direction, List<Kind>)? {
+  var pressed: (Direction, List<Kind>)? = none
+  for (forward, backward, kinds) in jumps {
+    if is_typed(forward) { pressed = (:forward, kinds) }
+    if is_typed(backward) { pressed = (:backward, kinds) }
+  }
+
+  pressed
+}
+
 fn handle_chart_keys(edit app: App) {
   page = app.viewport.columns
   whole = app.recording.record.span()
@@ -70,8 +154,5 @@ fn handle_chart_keys(edit app: App) {
   if ui.is_pressed(:down) or is_typed('-') { app.viewport.zoom_out() }
   if is_typed('0') { app.viewport.show_whole() }
   if ui.is_pressed(:enter) { app.zoom_to_selection() }
-  for (forward, backward, kinds) in jumps {
-    if is_typed(forward) { app.jump(:forward, kinds) }
-    if is_typed(backward) { app.jump(:backward, kinds) }
-  }
+  if pressed_jump() is some((direction, kinds)) { app.jump(direction, kinds) }
 }

@@ -30,7 +30,7 @@ test "a column shows the energy mean of its readings, at each zoom" {
 
 test "a bar is as tall as its energy mean, with a dot at its peak" {
   rows = screen_of(app_of([(1, 80), (699, 40)]), "").lines().map(line => line.char_list())
-  expect rows[0][chart.gutter] == '·'
+  expect rows[1][chart.gutter] == '·'
   row_of_70 = rows.find_where(row => row[3..5] == ['7', '0']) else panic("70 dB is labeled")
   expect rows[row_of_70 - 1].get(chart.gutter) is some(' ') | none
   expect rows[row_of_70][chart.gutter] is '▁'..='█'
@@ -94,4 +94,49 @@ test "the cursor selects the mark that it's on" {
 test "a train that's due long after the log can be visited" {
   app = app_of([(700, 40)], [train_at(9_000_000, "Z")])
   expect screen_of(app, "m\r").contains("The meter has no readings for this time")
+}
+
+// The screen's lines, with single spaces between their words.
+fn rows_of(screen: Str) -> List<Text> { screen.lines().map(line => line.words().list().join(" ")) }
+
+test "the list has each train once, and no figures for a shared one" {
+  rows = rows_of(screen_of(busy_app(), "2"))
+  expect rows[0].ends_with("● 1 ◆ 2 ✗ 1 ? 1")
+  expect rows[2..7] == [
+    "Thu 1 Jan 00:00:40 A Fast ● matched 10 s late 90.0 100.0",
+    "Thu 1 Jan 00:05:50 B Fast ◆ shared on time",
+    "Thu 1 Jan 00:05:55 C ◆ shared 5 s early",
+    "Thu 1 Jan 00:10:00 D ✗ missing",
+    "",
+  ]
+}
+
+test "other noises have a list of their own" {
+  expect rows_of(screen_of(busy_app(), "3"))[2..4]
+    == ["Thu 1 Jan 00:03:20 too quiet for a train 5 s 65.0 72.0", ""]
+}
+
+test "the comparison leaves out the shared event, and the trains' total counts it once" {
+  rows = rows_of(screen_of(busy_app(), "4"))
+  expect rows[2..5] == [
+    "All trains 4 1 90.0 dB 90.0 dB 100.0 dB 10 s",
+    "(no type) 2 0",
+    "Fast 2 1 90.0 dB 90.0 dB 100.0 dB 10 s",
+  ]
+
+  // That's 10^10 and 10^10.3 in 700 seconds, and then 5 × 10^6.5 and 675 × 10^4.
+  expect rows.has("Trains, matched or shared 76.3 dB")
+  expect rows.has("Other noises and background 45.1 dB")
+}
+
+test "a list opens at the chart's selection, and Enter goes back to a passage" {
+  expect screen_of(busy_app(), "m2").contains("✗ D missing")
+  expect screen_of(busy_app(), "2\x1b[B\r").contains("━ B + C")
+  expect screen_of(busy_app(), "2mS").contains("◆ C shared")
+  expect screen_of(busy_app(), "3\r").contains("?━━━")
+}
+
+test "the help lists the keys, and Esc closes it" {
+  expect screen_of(busy_app(), "?").contains("zoom to the passage")
+  expect screen_of(busy_app(), "?\x1b") == screen_of(busy_app(), "")
 }

@@ -1,0 +1,145 @@
+// The pages that list the trains and the other noises, and compare the types of train.
+import extra/term_ui as ui
+import extra/tui { Style }
+import ./app { App }
+import ./comparison { Group }
+import ./events { Event }
+import ./findings { mark_of }
+import ./level
+import ./looks
+import ./ticks
+import ./wording { decibel_text }
+
+fn words(title: Str, width: ui.Length = :fill) -> ui.TableColumn { ui.TableColumn { title, width } }
+
+fn number(title: Str, width: Size) -> ui.TableColumn {
+  ui.TableColumn { title, width: :fixed(width), align: :right }
+}
+
+fn show_cell(text: Str, column: ui.TableColumn, style: Style = Style {}) {
+  ui.label(text, style, align: column.align)
+}
+
+fn when_text(tick: Int) -> Text { "{ticks.day_text(tick)} {ticks.second_text(tick)}" }
+
+fn figure_cells(event: Event) -> List<Text> {
+  [level.decibels(event.peak).to_fixed(1), event.exposure().to_fixed(1)]
+}
+
+// Returns the selected row. Row n is train n, so each train is listed once.
+pub fn show_trains(app: App, selected: Size) -> Size {
+  survey = app.findings.survey
+  columns = [
+    words("Due", :fixed(19)),
+    words("Train"),
+    words("Type"),
+    words("Status", :fixed(9)),
+    number("Timing", 11),
+    number("Peak", 5),
+    number("SEL", 5),
+  ]
+
+  ui.table_list("trains", columns, survey.trains.size, selected, (row, column) => {
+    train = survey.trains[row]
+    mark = mark_of(survey, :train(row))
+    var cells: List<Text> = [
+      when_text(train.due),
+      train.name,
+      train.kind,
+      "{looks.glyph(mark.kind)} {mark.kind.name}",
+    ]
+    if mark.event is some(at) {
+      cells.push(wording.lateness_text(train, survey.events[at]))
+
+      // A shared event's figures don't belong to any one train.
+      if mark.kind is :matched { cells += figure_cells(survey.events[at]) }
+    }
+
+    style = if column == 3 { looks.style(mark.kind) } else { Style {} }
+    show_cell(cells.get(column) else "", columns[column], style)
+  })
+}
+
+// Returns the selected row.
+pub fn show_noises(app: App, selected: Size) -> Size {
+  noises = app.findings.noises
+  columns = [
+    words("Heard", :fixed(19)),
+    words("Why it has no train"),
+    number("Length", 8),
+    number("Peak", 5),
+    number("SEL", 5),
+  ]
+  ui.table_list("noises", columns, noises.size, selected, (row, column) => {
+    event = app.findings.survey.events[noises[row]]
+    cells: List<Text> = [
+      when_text(event.peak_at),
+      wording.noise_reason(app, noises[row]),
+      ticks.length_text(event.span.length()),
+    ]
+    show_cell((cells + figure_cells(event))[column], columns[column])
+  })
+}
+
+// Returns the selected row. The first is for all trains, and the others are for each type.
+pub fn show_comparison(app: App, selected: Size) -> Size {
+  compared = app.findings.comparison
+  var rows: List<List<Text>> = [group_cells("All trains", compared.all)]
+  for kind, group in compared.by_kind {
+    rows.push(group_cells(if kind.is_empty() { "(no type)" } else { kind }, group))
+  }
+
+  columns = [
+    words("Type"),
+    number("Trains", 7),
+    number("Compared", 9),
+    number("Mean peak", 10),
+    number("Top peak", 9),
+    number("Mean SEL", 9),
+    number("Length", 8),
+  ]
+
+  row = ui.table_list("types", columns, rows.size, selected, (row, column) => {
+    show_cell(rows[row].get(column) else "", columns[column])
+  })
+
+  ui.label(
+    "Only trains that were heard alone and clearly are compared, by energy means.",
+    style: looks.muted,
+  )
+  show_totals(app)
+  row
+}
+
+fn group_cells(title: Str, group: Group) -> List<Text> {
+  figures = group.figures else return [title, "{group.timetabled}", "0"]
+  [
+    title,
+    "{group.timetabled}",
+    "{figures.count}",
+    decibel_text(figures.mean_peak),
+    decibel_text(figures.top_peak),
+    decibel_text(figures.mean_exposure),
+    ticks.length_text(figures.mean_length),
+  ]
+}
+
+fn show_totals(app: App) {
+  record = app.recording.record
+  whole = record.summary(record.span())
+  trains = comparison.train_energy(app.findings.survey)
+  ui.label("Leq over {ticks.length_text(whole.count)} of readings", style: Style { bold: true })
+  for (title, energy) in [
+    ("All sound", whole.energy),
+    ("Trains, matched or shared", trains),
+    ("Other noises and background", whole.energy - trains),
+  ] {
+    value = if energy == 0 {
+      "none"
+    } else {
+      decibel_text(level.mean_decibels(energy, whole.count))
+    }
+
+    ui.label("  {title.pad_end(28)}{value.pad_start(9)}")
+  }
+}
