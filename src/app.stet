@@ -1,7 +1,9 @@
 // The viewer's state, and what the engineer can do to it.
 import ./findings { Findings, Kind, Mark, Subject, mark_of }
+import ./level { Level }
 import ./recording { Recording }
 import ./survey { Criteria, Survey }
+import ./ticks
 import ./timetable { Train }
 import ./viewport { Viewport }
 
@@ -137,4 +139,39 @@ pub fn App.zoom_to(edit self, subject: Subject) {
   @viewport.frame(mark.at, if mark.kind is :missing { 2 * window } else { 3 * reach })
   @selected = subject
   @page = :chart
+}
+
+// Says that the current event isn't a train, or takes that back.
+pub fn App.toggle_struck_out(edit self) {
+  event = @current_mark()?.event else return
+  var criteria = copy @findings.survey.criteria
+  if not criteria.struck_out.add(event) { _ = criteria.struck_out.swap_remove(event) }
+  @pair_again(criteria)
+  if @page is :chart { @select_event(event) }
+}
+
+// Does nothing if the window would be less than nothing.
+pub fn App.change_window(edit self, seconds: Int) {
+  criteria = @findings.survey.criteria
+  window = criteria.window + seconds * ticks.second
+  if window >= 0 { @pair_again(Criteria { ..criteria, window }) }
+}
+
+// Does nothing if the result wouldn't be a level.
+pub fn App.change_min_peak(edit self, decibels: Int) {
+  min_peak = Level.of(@findings.survey.min_peak + decibels * 100) else return
+  @pair_again(Criteria { ..@findings.survey.criteria, min_peak })
+}
+
+fn App.pair_again(edit self, take criteria: Criteria) {
+  @findings = Frozen.of(Findings(Survey(@findings.survey.trains, @recording.events, criteria)))
+
+  // What was a noise may now be a train.
+  if @selected is some(:noise(event)) { @select_event(event) }
+}
+
+fn App.select_event(edit self, event: Size) {
+  mark =
+    @findings.marks.first_where(mark => mark.event == event) else panic("every event is marked")
+  @selected = mark.subject
 }

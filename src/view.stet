@@ -30,7 +30,16 @@ pub fn show(edit app: App) {
     }
   }
 
-  ui.label(hint(app.page), style: looks.muted)
+  ui.row(gap: 1, () => {
+    ui.label(hint(app.page), style: looks.muted, width: :fill)
+    ui.label(wording.criteria_text(app))
+  })
+
+  if is_typed('x') { app.toggle_struck_out() }
+  if is_typed('[') { app.change_window(-10) }
+  if is_typed(']') { app.change_window(10) }
+  if is_typed('{') { app.change_min_peak(-1) }
+  if is_typed('}') { app.change_min_peak(1) }
   for page in Page.all {
     if is_typed(page.key) { app.open(page) }
   }
@@ -43,8 +52,8 @@ fn is_typed(key: Char) -> Bool { ui.is_pressed(:char(key)) }
 
 table hint(page: Page) -> Str {
   :chart               => "←→ move  ↑↓ zoom  n/p next  Enter passage  0 whole  q quit"
-  :trains              => "↑↓ move  s shared  m missing  Enter passage  q quit"
-  :noises              => "↑↓ move  Enter passage  q quit"
+  :trains              => "↑↓ move  s shared  m missing  x strike out  Enter passage  q quit"
+  :noises              => "↑↓ move  x strike out  Enter passage  q quit"
   :comparison or :help => "↑↓ move  Esc chart  q quit"
 }
 
@@ -64,6 +73,10 @@ const help = """
     s S   next, previous ◆ shared train: its event holds another train too
     m M   next, previous ✗ missing train: it was never heard
     o O   next, previous ? other noise: an event with no train
+
+    x     strike out the selected event as not a train, or put it back
+    [ ]   narrow, widen the window (±) for an early or late train
+    \{ }   lower, raise the quietest peak (≥) that a train may have
   """
 
 fn show_header(app: App) {

@@ -140,3 +140,50 @@ test "the help lists the keys, and Esc closes it" {
   expect screen_of(busy_app(), "?").contains("zoom to the passage")
   expect screen_of(busy_app(), "?\x1b") == screen_of(busy_app(), "")
 }
+
+test "an event that's struck out leaves its train missing, until it's put back" {
+  screen = screen_of(busy_app(), "{home}nx")
+  expect screen.contains("Kept out of the trains' figures: struck out") and screen.contains("✗ A")
+  expect screen_of(busy_app(), "{home}nxx") == screen_of(busy_app(), "{home}n")
+  expect screen_of(busy_app(), "2x3x2") == screen_of(busy_app(), "2")
+}
+
+test "the window and the quietest peak can be changed" {
+  expect screen_of(busy_app(), "").contains("±90 s  ≥81.0 dB")
+  expect screen_of(busy_app(), "[".repeat(8)).contains("● A")
+  expect screen_of(busy_app(), "[".repeat(20)).contains("✗ A")
+  expect screen_of(busy_app(), "{"[".repeat(20)}]").contains("±10 s")
+  expect screen_of(busy_app(), "}".repeat(9)).contains("● A")
+  expect screen_of(busy_app(), "}".repeat(10)).contains("✗ A")
+  expect screen_of(busy_app(), "\{").contains("≥80.0 dB")
+}
+
+const all_keys = "hlHL+-0nptTsSmMoOx[]\{}1234?\r"
+const arrow_keys: [Str; 4] = ["\x1b[A", "\x1b[B", "\x1b[H", "\x1b[F"]
+
+type Setup = busy | one_second | nothing_heard
+
+test "any keys work on a screen of any size" (
+  setup: Setup,
+  choices: List<u8>,
+  columns: u8,
+  rows: u8,
+) {
+  var app = match setup {
+    :busy => busy_app()
+    :one_second => app_of([(1, 200)])
+    :nothing_heard => app_of([(30, 1), (900, 0), (30, 1)], [train_at(-9000), train_at(400)])
+  }
+
+  train_count = app.findings.survey.trains.size
+  var session = ui.Session.new((columns % 100, rows % 30))
+  for choice in choices.first_items(30) {
+    at = choice % (all_keys.size + arrow_keys.size)
+    session.send_keys(
+      if at < all_keys.size { all_keys[at..at + 1] } else { arrow_keys[at - all_keys.size] }
+    )
+    if choice >= 240 { session.resize((rows % 100, columns % 30)) }
+    _ = session.render((edit provider) => with ui.View = edit provider { show(edit app) })
+    expect app.findings.marks.count(mark => mark.kind is not :noise) == train_count
+  }
+}

@@ -22,6 +22,12 @@ pub fn cursor_line(app: App) -> Text {
   "{place}  Leq {decibel_text(mean)}  max {peak}  background {level.decibels(background).to_fixed(1)}"
 }
 
+// How far from its time a train may be, and how loud it has to be.
+pub fn criteria_text(app: App) -> Text {
+  survey = app.findings.survey
+  "±{survey.criteria.window / ticks.second} s  ≥{decibel_text(level.decibels(survey.min_peak))}"
+}
+
 // How far the peak was from the train's time.
 pub fn lateness_text(train: Train, event: Event) -> Text {
   seconds = (event.peak_at - train.due) / ticks.second
