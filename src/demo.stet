@@ -16,9 +16,10 @@ const rain = Span { start: 3 * day + 14 * hour, end: 3 * day + 19 * hour }
 // `passed_at` has the tick at which each train really passed, or none if it was canceled.
 pub data Demo { record: Record, trains: List<Train>, passed_at: List<Int?> }
 
+// At 34 minutes past the hour, a train is due each way.
 table Service | kind: Str    | code: Str | decibels: F64 | seconds: F64 | minutes: List<Int> {
   express     | "Express"    | "EX"      | 91.0          | 3.0          | [4, 19, 34, 49]
-  double      | "Double set" | "DS"      | 92.0          | 6.0          | [11, 35]
+  double      | "Double set" | "DS"      | 92.0          | 6.0          | [11, 34]
   regional    | "Regional"   | "RE"      | 83.0          | 4.5          | [26, 56]
 }
 

@@ -30,5 +30,6 @@ test "the trains of a made-up day are found where they really passed" {
     }
   }
 
+  expect survey.outcomes.any(outcome => outcome is :shared(_))
   expect compared * 10 >= survey.trains.size * 8
 }
