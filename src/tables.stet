@@ -10,6 +10,8 @@ import ./looks
 import ./ticks
 import ./wording { decibel_text }
 
+const heading = Style { bold: true }
+
 fn words(title: Str, width: ui.Length = :fill) -> ui.TableColumn { ui.TableColumn { title, width } }
 
 fn number(title: Str, width: Size) -> ui.TableColumn {
@@ -99,16 +101,12 @@ pub fn show_comparison(app: App, selected: Size) -> Size {
     number("Length", 8),
   ]
 
-  row = ui.table_list("types", columns, rows.size, selected, (row, column) => {
+  show_totals(app)
+  ui.separator()
+  ui.label("Trains that were heard alone and clearly (means are energy means)", style: heading)
+  ui.table_list("types", columns, rows.size, selected, (row, column) => {
     show_cell(rows[row].get(column) else "", columns[column])
   })
-
-  ui.label(
-    "Only trains that were heard alone and clearly are compared, by energy means.",
-    style: looks.muted,
-  )
-  show_totals(app)
-  row
 }
 
 fn group_cells(title: Str, group: Group) -> List<Text> {
@@ -128,7 +126,7 @@ fn show_totals(app: App) {
   record = app.recording.record
   whole = record.summary(record.span())
   trains = comparison.train_energy(app.findings.survey)
-  ui.label("Leq over {ticks.length_text(whole.count)} of readings", style: Style { bold: true })
+  ui.label("Leq over {ticks.length_text(whole.count)} of readings", style: heading)
   for (title, energy) in [
     ("All sound", whole.energy),
     ("Trains, matched or shared", trains),

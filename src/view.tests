@@ -118,7 +118,7 @@ test "other noises have a list of their own" {
 
 test "the comparison leaves out the shared event, and the trains' total counts it once" {
   rows = rows_of(screen_of(busy_app(), "4"))
-  expect rows[2..5] == [
+  expect rows[8..11] == [
     "All trains 4 1 90.0 dB 90.0 dB 100.0 dB 10 s",
     "(no type) 2 0",
     "Fast 2 1 90.0 dB 90.0 dB 100.0 dB 10 s",
