@@ -40,7 +40,12 @@ pub fn draw_levels(edit frame: Frame, app: App) {
   }
 
   draw_rule(edit frame, viewport.column_of(viewport.cursor), "│", Style {})
-  for column in 0..viewport.columns { draw_bar(edit frame, app, scale, column) }
+  for column in 0..viewport.columns {
+    draw_bar(edit frame, app, scale, column)
+    if app.recording.record.has_gap_in(viewport.column_span(column)) {
+      frame.put(gutter + column, scale.rows - 1, "░", Style {})
+    }
+  }
 }
 
 fn draw_scale(edit frame: Frame, scale: Scale) {
@@ -61,12 +66,8 @@ fn draw_rule(edit frame: Frame, column: Int, glyph: Str, style: Style) {
 
 fn draw_bar(edit frame: Frame, app: App, scale: Scale, column: Int) {
   span = app.viewport.column_span(column)
-  record = app.recording.record
-  summary = record.summary(span)
-  (some(mean), some(background)) = (summary.mean(), app.recording.background_in(span)) else {
-    if span.overlaps(record.span()) { frame.put(gutter + column, scale.rows - 1, "░", muted) }
-    return
-  }
+  summary = app.recording.record.summary(span)
+  (some(mean), some(background)) = (summary.mean(), app.recording.background_in(span)) else return
 
   // What rises above the background has the color of the column's loudest event.
   style = if app.findings.loudest_in(span) is some(mark) and mark.event is not none {

@@ -85,6 +85,12 @@ pub fn Record.summary(self, span: Span) -> Summary {
   @summary_between(@position(span.start), @position(span.end))
 }
 
+// Whether readings are missing in the span, between the record's first and its last.
+pub fn Record.has_gap_in(self, span: Span) -> Bool {
+  inside = Span { start: max(span.start, @span().start), end: min(span.end, @span().end) }
+  @position(inside.end) - @position(inside.start) < inside.length() and inside.length() > 0
+}
+
 fn Record.summary_between(self, from: Size, to: Size) -> Summary {
   require from <= to <= @readings.size
   claim is_summary_of(result, @readings[from..to])

@@ -187,3 +187,9 @@ test "any keys work on a screen of any size" (
     expect app.findings.marks.count(mark => mark.kind is not :noise) == train_count
   }
 }
+
+test "a gap that's shorter than a column still shows" {
+  screen = screen_of(app_of([(5, 60), (1, 0), (694, 60)]), home)
+  expect screen.count("░") == 1 and screen.contains("has a gap")
+  expect not screen_of(app_of([(1, 60)]), home).contains("░")
+}

@@ -19,7 +19,9 @@ pub fn cursor_line(app: App) -> Text {
     (summary.mean(), app.recording.background_in(span)) else return "{place}  no readings"
 
   peak = level.decibels(summary.peak).to_fixed(1)
-  "{place}  Leq {decibel_text(mean)}  max {peak}  background {level.decibels(background).to_fixed(1)}"
+  usual = level.decibels(background).to_fixed(1)
+  warning = if app.recording.record.has_gap_in(span) { "  has a gap" } else { "" }
+  "{place}  Leq {decibel_text(mean)}  max {peak}  background {usual}{warning}"
 }
 
 // How far from its time a train may be, and how loud it has to be.
