@@ -3,7 +3,7 @@ import ./findings { Findings, Kind, Mark, Subject, mark_of }
 import ./level { Level }
 import ./recording { Recording }
 import ./survey { Criteria, Survey }
-import ./ticks
+import ./ticks { Span }
 import ./timetable { Train }
 import ./viewport { Viewport }
 
@@ -81,11 +81,6 @@ pub fn App.move_by(edit self, columns: Int) {
   @select_under_cursor()
 }
 
-pub fn App.go_to(edit self, tick: Int) {
-  @viewport.go_to(tick)
-  @select_under_cursor()
-}
-
 fn App.select_under_cursor(edit self) {
   column = @viewport.cursor_span()
   if @selected_mark() is some(current) and current.span.overlaps(column) { return }
@@ -95,6 +90,12 @@ fn App.select_under_cursor(edit self) {
 
   // With the cursor on the peak, zooming in leads to the passage.
   if mark is some(found) and column.has(found.at) { @viewport.go_to(found.at) }
+}
+
+// The cursor stays on this very tick, even if there's a mark elsewhere in its column.
+pub fn App.go_to(edit self, tick: Int) {
+  @viewport.go_to(tick)
+  @selected = @findings.loudest_in(Span { start: tick, end: tick + 1 })?.subject
 }
 
 pub type Direction = forward | backward

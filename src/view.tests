@@ -6,6 +6,7 @@ import ./timetable { Train }
 
 const right = "\x1b[C"
 const home = "\x1b[H"
+const end = "\x1b[F"
 
 fn screen_of(take app: App, keys: Str, size: (Int, Int) = (80, 24)) -> Text {
   var session = ui.Session.new(size)
@@ -192,4 +193,18 @@ test "a gap that's shorter than a column still shows" {
   screen = screen_of(app_of([(5, 60), (1, 0), (694, 60)]), home)
   expect screen.count("░") == 1 and screen.contains("has a gap")
   expect not screen_of(app_of([(1, 60)]), home).contains("░")
+}
+
+test "Home and End go to the ends of the record, past any mark in the same column" {
+  // Each column is 100 s, so the first and the last both have a train in them.
+  app = app_of(
+    [(50, 40), (10, 90), (6880, 40), (10, 90), (50, 40)],
+    [train_at(50, "A"), train_at(6940, "B")],
+  )
+
+  closest = "+".repeat(9)
+  expect screen_of(app, "{home}{closest}").contains("00:00:00.0 +0.1 s")
+  expect screen_of(app, "{end}{closest}").contains("01:56:39.9 +0.1 s")
+  expect screen_of(app, "{home}n").contains("● A matched")
+  expect screen_of(app, "{end}p").contains("● B matched")
 }
