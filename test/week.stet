@@ -1,0 +1,88 @@
+// Gives the built program, PROGRAM, a whole week of readings, types into it on a terminal of its
+// own, and checks what it draws.
+import exec
+import io
+import net
+import settings
+import tasks
+import extra/tui
+
+// Plays the program's output on `screen`, which is a terminal emulator, until that shows `text`.
+fn wait_for(terminal: net.Conn, edit screen: tui.Pane, text: Str) {
+  while not screen.frame(0).text().contains(text) {
+    output = tasks.limit_waits(60s, () => terminal.next()) catch _ { none }
+    _ = screen.push(output else panic("it didn't show {text}, but {screen.frame(0).text()}"))
+  }
+}
+
+fn time_text(second: Int) -> Text {
+  clock = [second / 3600 % 24, second / 60 % 60, second % 60].map(part => part.zero_pad(2))
+  "2027-01-{(4 + second / 86_400).zero_pad(2)} {clock.join(":")}"
+}
+
+// Each hour has a lone train, two trains together, and a truck when a fourth train is due.
+fn level_at(second: Int) -> Int {
+  match second % 3600 {
+    620..=629 => 90
+    1800..=1809 => 93
+    3000..=3007 => 65
+    else => if 6 <= second / 3600 % 24 < 22 { 50 } else { 35 }
+  }
+}
+
+fn write_week() {
+  io.save_with(
+    "log.csv",
+    durable: false,
+    add => for second in 0..7 * 86_400 {
+      (time, level) = (time_text(second), level_at(second))
+      for tenth in 0..10 { add("{time}.{tenth},{level}.0\n") }
+    },
+  )
+
+  var trains = "time,train\n"
+  for hour in 0..7 * 24 {
+    for at, second in [600, 1800, 1805, 3000] {
+      trains.add("{time_text(hour * 3600 + second)},T{hour}-{at}\n")
+    }
+  }
+
+  io.save("trains.csv", trains)
+}
+
+fn main() {
+  write_week()
+  program = settings.program("PROGRAM") else panic("PROGRAM isn't set")
+  options = exec.Start {
+    input: :terminal,
+    output: :terminal,
+    rows: 24,
+    columns: 80,
+    input_permit: exec.any_input(),
+  }
+
+  :started(child) =
+    exec.start("{program} log.csv trains.csv", options) else panic("it didn't start")
+  terminal = Exec.stream(child, :input) else panic("it has no terminal")
+  var screen = tui.Pane.new(80, 24, 0)
+  steps = [
+    ("", "● 168  ◆ 336  ✗ 168  ? 168"),
+    ("\x1b[FT\r", "Peak 90.0 dB at 23:10:20.0  SEL 100.0 dB in 10 s"),
+    ("s", "the figures are for T167-1 + T167-2"),
+    ("+++h", "+0.1 s  Leq 35.0 dB"),
+    ("l", "+0.1 s  Leq 93.0 dB"),
+    ("4", "Trains, matched or shared     69.2 dB"),
+    ("[[[[[[[[", "● 0  ◆ 336  ✗ 336  ? 336"),
+  ]
+
+  for (keys, expected) in steps {
+    terminal.add(keys.bytes)
+    wait_for(terminal, edit screen, expected)
+  }
+
+  terminal.add("q".bytes)
+
+  // Read to the end, since it can't end while the terminal's buffer is full.
+  while tasks.limit_waits(60s, () => terminal.next()) is not none {}
+  if not exec.wait_for_end(child) is :exited(0) { panic("it didn't end cleanly") }
+}
