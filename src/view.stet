@@ -52,7 +52,7 @@ fn is_typed(key: Char) -> Bool { ui.is_pressed(:char(key)) }
 
 table hint(page: Page) -> Str {
   :chart               => "←→ move  ↑↓ zoom  n/p next  Enter passage  0 whole  q quit"
-  :trains              => "↑↓ move  s shared  m missing  x strike out  Enter passage  q quit"
+  :trains              => "↑↓ move  s shared  m missing  Enter passage  q quit"
   :noises              => "↑↓ move  x strike out  Enter passage  q quit"
   :comparison or :help => "↑↓ move  Esc chart  q quit"
 }
@@ -123,7 +123,14 @@ fn show_list_details(edit app: App) {
 
 fn show_details(app: App) {
   ui.column(height: :fixed(3), () => {
-    mark = app.current_mark() else return
+    mark = app.current_mark() else {
+      if app.page is :chart and not app.findings.marks.is_empty() {
+        ui.label("Press n for the next mark, or Enter to zoom to the nearest.", style: looks.muted)
+      }
+
+      return
+    }
+
     [title, figures, verdict] = wording.describe(app, mark)
     ui.label("{looks.glyph(mark.kind)} {title}", style: tui.Style {
       ..looks.style(mark.kind),

@@ -208,3 +208,14 @@ test "Home and End go to the ends of the record, past any mark in the same colum
   expect screen_of(app, "{home}n").contains("● A matched")
   expect screen_of(app, "{end}p").contains("● B matched")
 }
+
+test "each page's hint fits in 80 columns" {
+  page = each(Page.all)
+  expect screen_of(busy_app(), "{page.key}").contains(hint(page))
+}
+
+test "with nothing selected, the chart says how to select a mark, if there's one" {
+  expect screen_of(busy_app(), home).contains("Press n for the next mark")
+  expect not screen_of(busy_app(), "{home}n").contains("Press n")
+  expect not screen_of(app_of([(700, 40)]), "").contains("Press n")
+}
