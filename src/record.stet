@@ -35,6 +35,7 @@ spec fn is_summary_of(summary: Summary, readings: [Reading]) -> Bool {
   summary.count == readings.size
     and summary.energy == readings.sum(reading => energy(reading.level))
     and readings.all(reading => reading.level <= summary.peak)
+    and (summary.peak == 0 or readings.any(reading => reading.level == summary.peak))
 }
 
 fn is_in_order(readings: [Reading]) -> Bool {
