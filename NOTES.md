@@ -6,6 +6,10 @@
 - **Did a train with no event of its own pass with its neighbor, or not run?** Sound alone can't
   always tell. It's listed as shared if it was due close to the neighbor, and otherwise as missing.
   Either way the neighbor's event is left out of the comparisons.
+- **Is it enough to go by level and time?** They can't show that two trains due close together
+  changed places, or that a train's event also holds an untimetabled train, a train that's later than
+  the window, or a noise just as loud. The engineer can strike such an event out.
+- **Do the thresholds below suit the site?** SPEC.md gives none, and there was no real log to try.
 
 ## Rules that must always hold
 1. Decibels are averaged as energy, at every zoom, and every reading on the screen counts once.
@@ -14,3 +18,41 @@
 4. An event with two trains in it is never used to compare single trains.
 5. Every timetabled train is listed exactly once, as matched, shared or missing.
 6. Other noises stay out of the trains' figures.
+
+## Other rules
+Files
+- The log has exactly two columns. It may have a header, blank lines and lines that begin with `#`.
+- A blank level or a missing row is a gap. It's left out of every mean, and never counts as silence.
+- A level is from 0 to 200 dB, and is rounded to a hundredth. Times are rounded to a tenth of a second.
+- The log is refused if it has no readings, if its times don't rise, or if it has several readings
+  and no two of them are a tenth of a second apart.
+- Times may have a UTC offset, and are shown at the offset of the log's first time. If that has none,
+  a time that has one is refused.
+- The timetable's rows and columns may be in any order, and other columns are ignored. It's refused
+  if it has the same train twice at the same time.
+- The exit code is 0 after `q`, 2 for a bad file or option, 1 with no terminal, and 130 after Ctrl-C.
+
+Events
+- The background is the median of the five minutes on each side. So a noise that lasts over about five
+  minutes becomes background.
+- An event peaks at least 10 dB above the background (`--rise`), and lasts while it's half that far
+  above. A pause of up to 2 s doesn't end it.
+- A sound that falls 10 dB and rises 10 dB again is two events.
+- An event's ends are cut off 20 dB below its peak. What's cut off can be an event too if it lasts a
+  minute.
+
+Trains
+- An event can be a train only if it lasts from 3 s to 2 min and reaches the quietest peak
+  (`--min-peak`). By default that's 12 dB under the median peak of all trains, or of the quietest type
+  that has five peaks, whichever is lower.
+- A train has to be due within 90 s (`--window`) of its event's start or end. Its lateness is
+  measured to the peak.
+- As many trains are paired as can be, and then with the least total time from their events.
+- A train that's left over shares a neighbor's event if it was due within 30 s of that event or that
+  neighbor, and within the window. Otherwise it's missing, as it is if the meter was off.
+- A matched train isn't compared if a shared or missing train was due within the window of its event,
+  if the event meets a gap or an end of the log, or if over a quarter of the event's energy comes
+  before or after the part that's within 10 dB of its peak.
+- The trains' Leq takes in every matched or shared event, once.
+- Striking out, and changes to the window and the quietest peak, last until the program ends.
+  Nothing is saved.
