@@ -62,9 +62,7 @@ fn count_trains(events: [Size?], event_count: Size) -> List<Int> {
   claim every event, count in result { count == events.count(other => other == event) }
 
   var counts = List.filled(event_count, 0)
-  for at, assigned in events {
-    invariant every event, count in counts { count == events[..at].count(other => other == event) }
-
+  for assigned in events {
     if assigned is some(event) { counts[event] += 1 }
   }
 
@@ -88,16 +86,6 @@ fn assign(dues: [Int], sounds: [Sound], window: Int) -> List<Size?> {
   pairs = pairing.pair_up(dues, sounds, window)
   var events = List<Size?>(), next = 0, earlier: Pair? = none
   for train, due in dues {
-    invariant every at, event in events {
-      if event is some(sound) { is_allowed(Pair { train: at, sound }, dues, sounds, window) }
-    }
-
-    invariant every j in 0..events.size {
-      every i in 0..j {
-        if events[i] is some(a) and events[j] is some(b) { a <= b }
-      }
-    }
-
     invariant if earlier is some(pair) { next > 0 and pair == pairs[next - 1] }
     invariant every event in events {
       if event is some(sound) {

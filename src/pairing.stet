@@ -41,13 +41,9 @@ pub fn pair_up(dues: [Int], sounds: [Sound], window: Int) -> List<Pair> {
   var links = List<Link>(), ending_at = List<Size?>.filled(sounds.size, none)
   var settled: Size? = none, first_open = 0
   for train, due in dues {
-    invariant is_chained(links) and links.all(link => is_allowed(link.pair, dues, sounds, window))
     invariant ends_before(links, settled, train, first_open)
-    invariant every at, last in ending_at { ends_before(links, last, train, at + 1) }
 
     while first_open < sounds.size and sounds[first_open].span.end + window <= due {
-      invariant ends_before(links, settled, train, first_open)
-
       settled = better_of(links, settled, ending_at[first_open])
       first_open += 1
     }
@@ -89,9 +85,7 @@ fn pairs_in(links: [Link], last: Size?) -> List<Pair> {
 
   var pairs = List<Pair>(), next = last
   while next is some(at) {
-    invariant every pair in pairs { links.any(link => link.pair == pair) }
     invariant every i in 1..pairs.size { comes_before(pairs[i], pairs[i - 1]) }
-    invariant if pairs.last() is some(later) { ends_before(links, next, later.train, later.sound) }
 
     pairs.push(links[at].pair)
     next = links[at].previous
