@@ -1,6 +1,6 @@
 // Makes records, events and trains for tests.
 import ./events { Event }
-import ./level
+import ./level { Level }
 import ./record { Reading, Record }
 import ./ticks { Span }
 import ./timetable { Train }
@@ -15,6 +15,17 @@ pub fn record_of(steps: [(Int, Int)]) -> Record {
     }
 
     start += seconds * 10
+  }
+
+  Record(readings)
+}
+
+// A record of this many seconds at `background`, apart from its sounds. Each of those is a start
+// and a length in seconds, and a level.
+pub fn record_with(length: Int, background: Level, sounds: [(Int, Int, Level)]) -> Record {
+  var readings = List.filled_by(length * 10, tick => Reading { tick, level: background })
+  for (start, seconds, loudness) in sounds {
+    for tick in start * 10..(start + seconds) * 10 { readings[tick].level = loudness }
   }
 
   Record(readings)

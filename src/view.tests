@@ -1,6 +1,7 @@
 // A Session runs the view with no terminal.
+import ./level { Level }
 import ./recording { Recording }
-import ./scenes { record_of, train_at }
+import ./scenes { record_of, record_with, train_at }
 import ./survey { Criteria }
 import ./timetable { Train }
 
@@ -218,4 +219,37 @@ test "with nothing selected, the chart says how to select a mark, if there's one
   expect screen_of(busy_app(), home).contains("Press n for the next mark")
   expect not screen_of(busy_app(), "{home}n").contains("Press n")
   expect not screen_of(app_of([(700, 40)]), "").contains("Press n")
+}
+
+// This is 1 h 50 min into the record.
+const last_due = 6600
+
+// Two hours at 40 dB, in which five expresses of 92 dB and five regionals of 83 dB pass on time.
+// These sounds and trains come after them.
+fn two_types_app(
+  last_sounds: [(Int, Int, Level)],
+  last_trains: [Train] = [train_at(last_due, "E6", "Express")],
+) -> App {
+  var sounds = List<(Int, Int, Level)>(), trains = List<Train>()
+  for number in 1..=5 {
+    (express, regional) = (number * 600, 3000 + number * 600)
+    sounds += [(express, 10, 9200), (regional, 10, 8300)]
+    trains += [
+      train_at(express, "E{number}", "Express"),
+      train_at(regional, "R{number}", "Regional"),
+    ]
+  }
+
+  recording = Recording(record_with(7200, 4000, sounds + last_sounds), 1000)
+  App(recording, trains + last_trains, Criteria {})
+}
+
+test "a lorry that's loud enough for a regional doesn't take a late express's place" {
+  app = two_types_app([(last_due, 8, 7300), (last_due + 20, 10, 9200)])
+  expect rows_of(screen_of(app, "2"))
+    .has("Thu 1 Jan 01:50:00 E6 Express ● matched 20 s late 92.0 102.0")
+  expect rows_of(screen_of(app, "3"))[2..4]
+    == ["Thu 1 Jan 01:50:00 no train is left for it 8 s 73.0 82.0", ""]
+  expect rows_of(screen_of(app, "4")).has("Express 6 6 92.0 dB 92.0 dB 102.0 dB 10 s")
+  expect screen_of(app, "").contains("≥71.0 dB")
 }
