@@ -1,3 +1,4 @@
+import random
 import ./scenes { event_at, train_at }
 
 // Three trains of 90 dB on time, and a fourth that's due at 3000 s, with these events after them.
@@ -48,4 +49,69 @@ test "a regular service that's much quieter than the rest is still heard" {
 
 test "with no timetable, every event is a noise" {
   expect Survey([], [event_at(0, 10, 90)], Criteria {}).noises() == [0]
+}
+
+// The trains that are due at one time, and the peaks of the sounds that are heard around it.
+data Slot { kinds: List<Text>, peaks: List<Level> }
+
+// Each type has a usual peak, and a sound may be far under it, or a hundredth either side of 12 dB.
+fn random_slots(seed: Int) -> List<Slot> {
+  var rng = random.new(seed), slots = List<Slot>()
+  kinds: List<Text> = ["", "Express", "Regional"]
+  usual = kinds.map(_ => 100 * rng.between(65, 95))
+  drops = [0, 0, 0, 0, 0, 0, 0, 0, 100, 900, 1199, 1200, 1201, 2000]
+  for _ in 0..rng.below(40) {
+    due = List.filled_by(if rng.chance(0.2) { 2 } else { 1 }, _ => rng.below(kinds.size))
+    slots.push(Slot {
+      kinds: due.map(at => kinds[at]),
+      peaks: List.filled_by(rng.below(3), _ => Level(usual[due[0]] - drops[rng.below(drops.size)])),
+    })
+  }
+
+  slots
+}
+
+fn survey_of(slots: [Slot]) -> Survey {
+  var trains = List<Train>(), heard = List<Event>()
+  for at, slot in slots {
+    for turn, kind in slot.kinds { trains.push(train_at(at * 1000 + turn * 5, kind: kind)) }
+    for turn, peak in slot.peaks {
+      heard.push(Event { ..event_at(at * 1000 + turn * 20, 10, 0), peak })
+    }
+  }
+
+  Survey(trains, heard, Criteria {})
+}
+
+// The quietest peak of a type, worked out slowly from the rule in NOTES.md.
+fn expected_limit(slots: [Slot], kind: Str) -> Int {
+  var peaks = List<(Text, Level)>()
+  for slot in slots {
+    loudest = slot.peaks.max() else continue
+    for due in slot.kinds { peaks.push((due, loudest)) }
+  }
+
+  all = peaks.map(peak => peak.1).sorted()
+  var lowest = all.get(all.size / 2) else return 0
+  for (other, _) in peaks {
+    own = peaks.filter(peak => peak.0 == other).map(peak => peak.1).sorted()
+    if own.size < 5 { continue }
+    if other == kind { return own[own.size / 2] - 1200 }
+    lowest = min(lowest, own[own.size / 2])
+  }
+
+  lowest - 1200
+}
+
+test "each train is held to its own type's quietest peak, and to no other" (seed: Int) {
+  slots = random_slots(seed)
+  survey = survey_of(slots)
+  for at, train in survey.trains {
+    limit = expected_limit(slots, train.kind)
+    if survey.outcomes[at].event() is some(event) {
+      expect survey.events[event].peak >= limit
+    } else {
+      expect slots[train.due / 10_000].peaks.all(peak => peak < limit)
+    }
+  }
 }
