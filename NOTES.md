@@ -18,6 +18,7 @@
 4. An event with two trains in it is never used to compare single trains.
 5. Every timetabled train is listed exactly once, as matched, shared or missing.
 6. Other noises stay out of the trains' figures.
+7. No train is given an event that's under its own type's quietest peak.
 
 ## Other rules
 Files
@@ -42,9 +43,16 @@ Events
   minute.
 
 Trains
-- An event can be a train only if it lasts from 3 s to 2 min and reaches the quietest peak
-  (`--min-peak`). By default that's 12 dB under the median peak of all trains, or of the quietest type
-  that has five peaks, whichever is lower.
+- A train can be matched to an event, or share it, only if that lasts from 3 s to 2 min and reaches
+  the quietest peak of the train's type. An event exactly at that limit is allowed.
+- By default, a type that has five peaks has a limit 12 dB under its own median peak. Any other type's
+  is 12 dB under the median peak of all trains, or of the quietest type that has five peaks, whichever
+  is lower. Trains with no type count as one type.
+- For those medians, a train's peak is that of the loudest event of a train's length in its window.
+- `--min-peak` sets one limit for all types. `{` and `}` move every limit by 1 dB, or none if one would
+  leave 0 to 200 dB. From then on, a change to the window doesn't work the limits out again.
+- The foot of the screen shows the lowest limit, and an event is "too quiet for a train" only if it's
+  under that one.
 - A train has to be due within 90 s (`--window`) of its event's start or end. Its lateness is
   measured to the peak.
 - As many trains are paired as can be, and then with the least total time from their events.
@@ -54,5 +62,5 @@ Trains
   if the event meets a gap or an end of the log, or if over a quarter of the event's energy comes
   before or after the part that's within 10 dB of its peak.
 - The trains' Leq takes in every matched or shared event, once.
-- Striking out, and changes to the window and the quietest peak, last until the program ends.
+- Striking out, and changes to the window and the quietest peaks, last until the program ends.
   Nothing is saved.

@@ -1,6 +1,5 @@
 // The viewer's state, and what the engineer can do to it.
 import ./findings { Findings, Kind, Mark, Subject, mark_of }
-import ./level { Level }
 import ./recording { Recording }
 import ./survey { Criteria, Survey }
 import ./ticks { Span }
@@ -158,10 +157,10 @@ pub fn App.change_window(edit self, seconds: Int) {
   if window >= 0 { @pair_again(Criteria { ..criteria, window }) }
 }
 
-// Does nothing if the result wouldn't be a level.
-pub fn App.change_min_peak(edit self, decibels: Int) {
-  min_peak = Level.of(@findings.survey.min_peak + decibels * 100) else return
-  @pair_again(Criteria { ..@findings.survey.criteria, min_peak })
+// Does nothing if one of the results wouldn't be a level.
+pub fn App.change_min_peaks(edit self, decibels: Int) {
+  min_peaks = @findings.survey.min_peaks.moved_by(decibels * 100) else return
+  @pair_again(Criteria { ..@findings.survey.criteria, min_peaks })
 }
 
 fn App.pair_again(edit self, take criteria: Criteria) {

@@ -10,8 +10,8 @@ import terminal
 import extra/term_ui as ui
 import ./app { App }
 import ./demo
-import ./level
 import ./meter_log { LogError, MeterLog }
+import ./min_peaks { MinPeaks }
 import ./recording { Recording }
 import ./survey { Criteria }
 import ./ticks
@@ -25,7 +25,7 @@ data Options {
   demo: Bool,            // show a made-up week in place of the files
   rise: Rise = 10,       // how many dB above the background an event has to peak
   window: Window = 90,   // how many seconds early or late a train may be
-  min_peak: Decibels?,   // the quietest peak that a train may have, if not 12 dB under the usual
+  min_peak: Decibels?,   // the quietest peak for all trains, if not 12 dB under each type's usual
 }
 
 type Rise = Int where 1 <= it <= 200
@@ -88,8 +88,8 @@ fn load(options: Options) -> App {
     else => fail BadInput { message: "give either LOG and TIMETABLE, or --demo" }
   }
 
-  min_peak = options.min_peak.map(decibels => level.Level(decibels * 100))
-  criteria = Criteria { window: options.window * ticks.second, min_peak }
+  min_peaks = options.min_peak.map(decibels => MinPeaks.for_all(decibels * 100))
+  criteria = Criteria { window: options.window * ticks.second, min_peaks }
   App(Recording(record, options.rise * 100), trains, criteria)
 }
 

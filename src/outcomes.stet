@@ -1,5 +1,5 @@
 // Decides whether each train was matched, shared an event or is missing.
-import ./pairing { Pair, Sound, is_allowed }
+import ./pairing { Expected, Pair, Sound, is_allowed }
 import ./ticks
 
 // The number is the position of the train's event.
@@ -17,19 +17,24 @@ pub fn Outcome.event(self) -> Size? {
 const sharing_reach = 30 * ticks.second
 
 // Returns one outcome for each train. Both lists have to be in order of time.
-pub fn decide(dues: [Int], sounds: [Sound], window: Int) -> List<Outcome> {
-  claim result.size == dues.size
-  claim are_near(result, dues, sounds, window) and are_in_order(result)
+pub fn decide(trains: [Expected], sounds: [Sound], window: Int) -> List<Outcome> {
+  claim result.size == trains.size
+  claim are_near(result, trains, sounds, window) and are_in_order(result)
   claim are_told_apart(result)
 
-  events = assign(dues, sounds, window)
+  events = assign(trains, sounds, window)
   trains_in = count_trains(events, sounds.size)
   events.map(event => outcome_of(event, trains_in))
 }
 
-pub spec fn are_near(outcomes: [Outcome], dues: [Int], sounds: [Sound], window: Int) -> Bool {
+pub spec fn are_near(
+  outcomes: [Outcome],
+  trains: [Expected],
+  sounds: [Sound],
+  window: Int,
+) -> Bool {
   every train, outcome in outcomes {
-    if outcome.event() is some(sound) { is_allowed(Pair { train, sound }, dues, sounds, window) }
+    if outcome.event() is some(sound) { is_allowed(Pair { train, sound }, trains, sounds, window) }
   }
 }
 
@@ -71,10 +76,10 @@ fn count_trains(events: [Size?], event_count: Size) -> List<Int> {
 
 // Gives each paired train its event, and each other train the nearer of its neighbors' events, if
 // it could have been in one.
-fn assign(dues: [Int], sounds: [Sound], window: Int) -> List<Size?> {
-  claim result.size == dues.size
+fn assign(trains: [Expected], sounds: [Sound], window: Int) -> List<Size?> {
+  claim result.size == trains.size
   claim every train, event in result {
-    if event is some(sound) { is_allowed(Pair { train, sound }, dues, sounds, window) }
+    if event is some(sound) { is_allowed(Pair { train, sound }, trains, sounds, window) }
   }
 
   claim every j in 0..result.size {
@@ -83,9 +88,9 @@ fn assign(dues: [Int], sounds: [Sound], window: Int) -> List<Size?> {
     }
   }
 
-  pairs = pairing.pair_up(dues, sounds, window)
+  pairs = pairing.pair_up(trains, sounds, window)
   var events = List<Size?>(), next = 0, earlier: Pair? = none
-  for train, due in dues {
+  for train, expected in trains {
     invariant if earlier is some(pair) { next > 0 and pair == pairs[next - 1] }
     invariant every event in events {
       if event is some(sound) {
@@ -102,8 +107,8 @@ fn assign(dues: [Int], sounds: [Sound], window: Int) -> List<Size?> {
       continue
     }
 
-    back = distance_to_share(due, earlier, dues, sounds, window)
-    ahead = distance_to_share(due, later, dues, sounds, window)
+    back = distance_to_share(expected, earlier, trains, sounds, window)
+    ahead = distance_to_share(expected, later, trains, sounds, window)
     if ahead is some(distance) and distance < (back else Int.max_value()) {
       events.push(later?.sound)
       earlier = none  // To share its event now would put the trains out of order.
@@ -115,11 +120,17 @@ fn assign(dues: [Int], sounds: [Sound], window: Int) -> List<Size?> {
   events
 }
 
-// How far the neighbor's event is from this time, or none if a train due then can't share it.
-fn distance_to_share(due: Int, neighbor: Pair?, dues: [Int], sounds: [Sound], window: Int) -> Int? {
+// How far the neighbor's event is from the train's time, or none if the train can't share it.
+fn distance_to_share(
+  train: Expected,
+  neighbor: Pair?,
+  trains: [Expected],
+  sounds: [Sound],
+  window: Int,
+) -> Int? {
   pair = try neighbor
   sound = sounds[pair.sound]
-  distance = sound.span.distance_to(due)
-  is_close = min(distance, (due - dues[pair.train]).abs()) <= sharing_reach
-  if is_close and sound.suits(due, window) { distance } else { none }
+  distance = sound.span.distance_to(train.due)
+  is_close = min(distance, (train.due - trains[pair.train].due).abs()) <= sharing_reach
+  if is_close and sound.suits(train, window) { distance } else { none }
 }

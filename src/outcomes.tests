@@ -3,7 +3,8 @@ import ./ticks { Span }
 // All times are in seconds. Each event lasts ten, and the window is ninety.
 fn outcomes_of(dues: [Int], starts: [Int]) -> List<Outcome> {
   spans = starts.map(start => Span { start: start * 10, end: start * 10 + 100 })
-  decide(dues.map(due => due * 10), spans.map(span => Sound { span, could_be_train: true }), 900)
+  trains = dues.map(due => Expected { due: due * 10, min_peak: 8000 })
+  decide(trains, spans.map(span => Sound { span, peak: 9000, could_be_train: true }), 900)
 }
 
 test "two or three trains that are due in one event share it" {

@@ -1,16 +1,22 @@
 // Pairs trains with events, one to one and in order.
+import ./level { Level }
 import ./ticks { Span }
 
+// A train, as far as pairing is concerned.
+pub data Expected { due: Int, min_peak: Level }
+
 // An event, as far as pairing is concerned.
-pub data Sound { span: Span, could_be_train: Bool }
+pub data Sound { span: Span, peak: Level, could_be_train: Bool }
 
 // Positions in the lists of trains and of sounds.
 pub data Pair { train: Size, sound: Size }
 
-pub fn Sound.suits(self, due: Int, window: Int) -> Bool {
-  claim result == (@could_be_train and is_within(@span, due, window))
+pub fn Sound.suits(self, train: Expected, window: Int) -> Bool {
+  claim result
+    == (@could_be_train and @peak >= train.min_peak and is_within(@span, train.due, window))
 
-  @could_be_train and @span.start - window <= due < @span.end + window
+  is_near = @span.start - window <= train.due < @span.end + window
+  @could_be_train and @peak >= train.min_peak and is_near
 }
 
 pub spec fn is_within(span: Span, due: Int, window: Int) -> Bool {
@@ -32,17 +38,18 @@ fn better_of(links: [Link], first: Size?, second: Size?) -> Size? {
 // Pairs as many trains as it can, and of the ways to do that, takes the one in which they're
 // nearest to their times. Giving each train the nearest free sound would let a late train lose its
 // sound to the next train. Both lists have to be in order of time.
-pub fn pair_up(dues: [Int], sounds: [Sound], window: Int) -> List<Pair> {
-  claim every pair in result { is_allowed(pair, dues, sounds, window) }
+pub fn pair_up(trains: [Expected], sounds: [Sound], window: Int) -> List<Pair> {
+  claim every pair in result { is_allowed(pair, trains, sounds, window) }
   claim every at in 1..result.size { comes_before(result[at - 1], result[at]) }
 
   // `ending_at` has the best run so far that ends at each sound. The sounds before `first_open` are
   // too early for this train and all later ones, and `settled` is the best run among those.
   var links = List<Link>(), ending_at = List<Size?>.filled(sounds.size, none)
   var settled: Size? = none, first_open = 0
-  for train, due in dues {
+  for train, expected in trains {
     invariant ends_before(links, settled, train, first_open)
 
+    due = expected.due
     while first_open < sounds.size and sounds[first_open].span.end + window <= due {
       settled = better_of(links, settled, ending_at[first_open])
       first_open += 1
@@ -50,7 +57,8 @@ pub fn pair_up(dues: [Int], sounds: [Sound], window: Int) -> List<Pair> {
 
     var previous = settled, sound = first_open
     while sound < sounds.size and sounds[sound].span.start - window <= due {
-      invariant is_chained(links) and links.all(link => is_allowed(link.pair, dues, sounds, window))
+      invariant is_chained(links)
+        and links.all(link => is_allowed(link.pair, trains, sounds, window))
       invariant ends_before(links, settled, train, first_open)
       invariant ends_before(links, previous, train, sound)
       invariant every at, last in ending_at {
@@ -58,7 +66,7 @@ pub fn pair_up(dues: [Int], sounds: [Sound], window: Int) -> List<Pair> {
       }
 
       without_train = ending_at[sound]
-      if sounds[sound].suits(due, window) {
+      if sounds[sound].suits(expected, window) {
         distance = sounds[sound].span.distance_to(due)
         links.push(extended(links, previous, Pair { train, sound }, distance))
         ending_at[sound] = better_of(links, without_train, links.size - 1)
@@ -94,11 +102,12 @@ fn pairs_in(links: [Link], last: Size?) -> List<Pair> {
   pairs.reversed()
 }
 
-pub spec fn is_allowed(pair: Pair, dues: [Int], sounds: [Sound], window: Int) -> Bool {
-  pair.train < dues.size
+pub spec fn is_allowed(pair: Pair, trains: [Expected], sounds: [Sound], window: Int) -> Bool {
+  pair.train < trains.size
     and pair.sound < sounds.size
     and sounds[pair.sound].could_be_train
-    and is_within(sounds[pair.sound].span, dues[pair.train], window)
+    and sounds[pair.sound].peak >= trains[pair.train].min_peak
+    and is_within(sounds[pair.sound].span, trains[pair.train].due, window)
 }
 
 pub spec fn comes_before(a: Pair, b: Pair) -> Bool { a.train < b.train and a.sound < b.sound }

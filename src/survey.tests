@@ -38,7 +38,8 @@ test "the engineer can strike out an event, or set the quietest peak" {
   planes = [event_at(3000, 30, 85), event_at(3060, 10, 90)]
   expect survey_with(planes).outcomes[3] == :matched(3)
   expect survey_with(planes, Criteria { struck_out: Set.of([3]) }).outcomes[3] == :matched(4)
-  expect survey_with(planes, Criteria { min_peak: 8600 }).outcomes[3] == :matched(4)
+  expect survey_with(planes, Criteria { min_peaks: MinPeaks.for_all(8600) }).outcomes[3]
+    == :matched(4)
 }
 
 test "a regular service that's much quieter than the rest is still heard" {
@@ -111,7 +112,31 @@ test "each train is held to its own type's quietest peak, and to no other" (seed
     if survey.outcomes[at].event() is some(event) {
       expect survey.events[event].peak >= limit
     } else {
-      expect slots[train.due / 10_000].peaks.all(peak => peak < limit)
+      from = survey.outcomes[..at].filter_map(outcome => outcome.event()).max() else 0
+      to = survey.outcomes[at..].filter_map(outcome => outcome.event()).min()
+      for position, event in survey.events {
+        is_in_order = from <= position <= (to else position)
+        if is_in_order and event.span.widened(900).has(train.due) { expect event.peak < limit }
+      }
     }
+
+    expect survey.min_peaks.of(train.kind) == limit
   }
+
+  lowest = survey.trains.map(train => expected_limit(slots, train.kind)).min() else 0
+  expect survey.min_peaks.lowest == lowest
+  for at, event in survey.events {
+    expect (survey.objection(at) == :too_quiet) == (event.peak < lowest)
+  }
+}
+
+test "a train is missing if the only event that's loud enough would put it out of order" {
+  usual = List.filled_by(10, at => if at < 5 {
+    Slot { kinds: ["Express"], peaks: [9200] }
+  } else {
+    Slot { kinds: ["Regional"], peaks: [8300] }
+  })
+
+  survey = survey_of(usual + [Slot { kinds: ["Express", "Regional"], peaks: [7500, 9200] }])
+  expect survey.outcomes[10..] == [:missing, :matched(10)] and survey.noises() == [11]
 }

@@ -38,8 +38,8 @@ pub fn show(edit app: App) {
   if is_typed('x') { app.toggle_struck_out() }
   if is_typed('[') { app.change_window(-10) }
   if is_typed(']') { app.change_window(10) }
-  if is_typed('{') { app.change_min_peak(-1) }
-  if is_typed('}') { app.change_min_peak(1) }
+  if is_typed('{') { app.change_min_peaks(-1) }
+  if is_typed('}') { app.change_min_peaks(1) }
   for page in Page.all {
     if is_typed(page.key) { app.open(page) }
   }
@@ -76,7 +76,7 @@ const help = """
 
     x     strike out the selected event as not a train, or put it back
     [ ]   narrow, widen the window (±) for an early or late train
-    \{ }   lower, raise the quietest peak (≥) that a train may have
+    \{ }   lower, raise each type's quietest peak (≥ shows the lowest)
   """
 
 fn show_header(app: App) {

@@ -1,5 +1,6 @@
 // A Session runs the view with no terminal.
 import ./level { Level }
+import ./min_peaks { MinPeaks }
 import ./recording { Recording }
 import ./scenes { record_of, record_with, train_at }
 import ./survey { Criteria }
@@ -229,6 +230,7 @@ const last_due = 6600
 fn two_types_app(
   last_sounds: [(Int, Int, Level)],
   last_trains: [Train] = [train_at(last_due, "E6", "Express")],
+  criteria: Criteria = Criteria {},
 ) -> App {
   var sounds = List<(Int, Int, Level)>(), trains = List<Train>()
   for number in 1..=5 {
@@ -241,7 +243,7 @@ fn two_types_app(
   }
 
   recording = Recording(record_with(7200, 4000, sounds + last_sounds), 1000)
-  App(recording, trains + last_trains, Criteria {})
+  App(recording, trains + last_trains, criteria)
 }
 
 test "a lorry that's loud enough for a regional doesn't take a late express's place" {
@@ -252,4 +254,44 @@ test "a lorry that's loud enough for a regional doesn't take a late express's pl
     == ["Thu 1 Jan 01:50:00 no train is left for it 8 s 73.0 82.0", ""]
   expect rows_of(screen_of(app, "4")).has("Express 6 6 92.0 dB 92.0 dB 102.0 dB 10 s")
   expect screen_of(app, "").contains("≥71.0 dB")
+}
+
+test "a lorry doesn't stand in for an express that never came" {
+  app = two_types_app([(last_due, 8, 7300)])
+  expect screen_of(app, "2m").contains("✗ E6 (Express) missing")
+  expect screen_of(app, "3").contains("Peak 73.0 dB at 01:50:00.0")
+}
+
+test "the lorry is matched under one limit for all, or to a type with too few peaks" {
+  (kind, min_peaks) = each(("Express", some(MinPeaks.for_all(7000))), ("Sleeper", none))
+  app = two_types_app([(last_due, 8, 7300)], [train_at(last_due, "E6", kind)], Criteria {
+    min_peaks,
+  })
+
+  expect rows_of(screen_of(app, "2"))
+    .has("Thu 1 Jan 01:50:00 E6 {kind} ● matched on time 73.0 82.0")
+}
+
+test "an event may be exactly at its type's limit, and the keys move every limit" {
+  (peak, keys, status, foot) = each(
+    (8000, "", "● matched", "≥71.0 dB"),
+    (7990, "", "✗ missing", "≥71.0 dB"),
+    (7990, "\{", "● matched", "≥70.0 dB"),
+    (7990, "\{}", "✗ missing", "≥71.0 dB"),
+  )
+
+  rows = rows_of(screen_of(two_types_app([(last_due, 8, peak)]), "2{keys}"))
+  expect rows[12].contains("E6 Express {status}") and rows[23].ends_with(foot)
+}
+
+test "once the limits have been moved, a new window leaves them as they are" {
+  expect screen_of(busy_app(), "\{{"[".repeat(9)}").contains("±0 s  ≥80.0 dB")
+}
+
+test "an express doesn't share an event that's only loud enough for a regional" {
+  trains = [train_at(last_due, "R6", "Regional"), train_at(last_due + 5, "E6", "Express")]
+  screen = screen_of(two_types_app([(last_due, 10, 7500)], trains), "2mT")
+  expect rows_of(screen).has("Thu 1 Jan 01:50:05 E6 Express ✗ missing")
+  expect screen.contains("● R6 (Regional) matched")
+  expect screen.contains("Not compared: a nearby train with no event of its own may be in it")
 }

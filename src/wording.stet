@@ -24,10 +24,10 @@ pub fn cursor_line(app: App) -> Text {
   "{place}  Leq {decibel_text(mean)}  max {peak}  background {usual}{warning}"
 }
 
-// How far from its time a train may be, and how loud it has to be.
+// How far from its time a train may be, and how loud the quietest type has to be.
 pub fn criteria_text(app: App) -> Text {
   survey = app.findings.survey
-  "±{survey.criteria.window / ticks.second} s  ≥{decibel_text(level.decibels(survey.min_peak))}"
+  "±{survey.criteria.window / ticks.second} s  ≥{decibel_text(level.decibels(survey.min_peaks.lowest))}"
 }
 
 // How far the peak was from the train's time.
