@@ -52,7 +52,7 @@ Trains
 - `--min-peak` sets one limit for all types. `{` and `}` move every limit by 1 dB, or none if one would
   leave 0 to 200 dB. From then on, a change to the window doesn't work the limits out again.
 - The foot of the screen shows the lowest limit, and an event is "too quiet for a train" only if it's
-  under that one.
+  under that one. A missing train's details give its own limit.
 - A train has to be due within 90 s (`--window`) of its event's start or end. Its lateness is
   measured to the peak.
 - As many trains are paired as can be, and then with the least total time from their events.

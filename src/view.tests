@@ -295,3 +295,9 @@ test "an express doesn't share an event that's only loud enough for a regional" 
   expect screen.contains("● R6 (Regional) matched")
   expect screen.contains("Not compared: a nearby train with no event of its own may be in it")
 }
+
+test "a missing train's details give its own limit, on the chart and in the list" {
+  (keys, limit) = each(("m", "80.0"), ("2m", "80.0"), ("2m}", "81.0"))
+  screen = screen_of(two_types_app([(last_due, 8, 7300)]), "{home}{keys}")
+  expect screen.contains("Its event would have to peak at {limit} dB or more")
+}

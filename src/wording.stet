@@ -55,7 +55,7 @@ pub fn describe(app: App, mark: Mark) -> [Text; 3] {
       train = survey.trains[at]
       kind = if train.kind.is_empty() { "" } else { " ({train.kind})" }
       title = "{train.name}{kind} {mark.kind.name}, due {ticks.day_text(train.due)} {ticks.second_text(train.due)}"
-      heard = mark.event else return [title, absence_line(app, train), ""]
+      heard = mark.event else return [title, absence_line(app, train), min_peak_line(app, train)]
       event = survey.events[heard]
       [
         "{title}, {lateness_text(train, event)}",
@@ -93,6 +93,11 @@ fn absence_line(app: App, train: Train) -> Text {
     :partial => "No event within {window} was left for it, but some readings are missing"
     :absent => "The meter has no readings for this time"
   }
+}
+
+fn min_peak_line(app: App, train: Train) -> Text {
+  limit = level.decibels(app.findings.survey.min_peaks.of(train.kind))
+  "Its event would have to peak at {decibel_text(limit)} or more"
 }
 
 fn comparison_line(app: App, train: Size, event: Size) -> Text {
