@@ -301,3 +301,21 @@ test "a missing train's details give its own limit, on the chart and in the list
   screen = screen_of(two_types_app([(last_due, 8, 7300)]), "{home}{keys}")
   expect screen.contains("Its event would have to peak at {limit} dB or more")
 }
+
+// Twenty minutes at 35 dB, with 10 s at 70 dB, 10 s at 92 dB from 600 s, and then 70 dB again.
+fn fading_app(fading_seconds: Int = 10, trains: [Train] = [train_at(600)]) -> App {
+  app_of([(590, 35), (10, 70), (10, 92), (fading_seconds, 70), (590 - fading_seconds, 35)], trains)
+}
+
+test "a train's approach and fading aren't counted as background" {
+  app = fading_app(trains: [train_at(600), train_at(605)].first_items(each(1, 2)))
+  expect rows_of(screen_of(app, "4"))[2..6] == [
+    "All sound 71.3 dB",
+    "Trains, matched or shared 71.2 dB",
+    "Trains' approach and fading 52.2 dB",
+    "Other noises and background 34.9 dB",
+  ]
+
+  expect screen_of(app, "2").contains("Peak 92.0 dB at 00:10:00.0  SEL 102.0 dB in 10 s")
+  expect app.findings.noises.is_empty()
+}
