@@ -1,4 +1,5 @@
 // A Session runs the view with no terminal.
+import random
 import ./level { Level }
 import ./min_peaks { MinPeaks }
 import ./recording { Recording }
@@ -318,4 +319,49 @@ test "a train's approach and fading aren't counted as background" {
 
   expect screen_of(app, "2").contains("Peak 92.0 dB at 00:10:00.0  SEL 102.0 dB in 10 s")
   expect app.findings.noises.is_empty()
+}
+
+type Source = train | end | other
+
+// A steady sound, and the line under "All sound" that it belongs in.
+data Step { seconds: Int, decibels: Int, source: Source }
+
+// The sound just before or after a passage. If it's long and loud enough, it's a noise of its own.
+fn random_end(edit rng: random.Rng, has_train: Bool) -> Step {
+  seconds = [0, 3, 20, 59, 60, 70][rng.below(6)]
+  decibels = [40, 44, 45, 60, 70][rng.below(5)]
+  is_event = seconds >= 60 and decibels >= 45
+  Step { seconds, decibels, source: if has_train and not is_event { :end } else { :other } }
+}
+
+test "each sound counts in the line of what made it" (seed: Int) {
+  set_time_limit(120s)
+  quiet = Step { seconds: 400, decibels: 35, source: :other }
+  var rng = random.new(seed), steps: List<Step> = [quiet], trains = List<Train>()
+  for _ in 0..rng.between(1, 3) {
+    train_count = rng.below(3)
+    steps.push(random_end(edit rng, train_count > 0))
+    for _ in 0..train_count { trains.push(train_at(steps.sum(step => step.seconds))) }
+    source = if train_count > 0 { Source.train } else { :other }
+    steps.push(Step { seconds: rng.between(3, 30), decibels: rng.between(91, 95), source })
+    steps += [random_end(edit rng, train_count > 0), quiet]
+  }
+
+  rows = rows_of(screen_of(app_of(steps.map(step => (step.seconds, step.decibels)), trains), "4"))
+  for (source, title) in [
+    (Source.other, "Other noises and background"),
+    (Source.end, "Trains' approach and fading"),
+    (Source.train, "Trains, matched or shared"),
+  ] {
+    var power = 0.0
+    for step in steps {
+      if step.source == source {
+        power += F64(step.seconds) * F64(10).pow(F64(step.decibels) / 10.0)
+      }
+    }
+
+    mean = 10.0 * (power / F64(steps.sum(step => step.seconds))).log10()
+    expected = if power == 0.0 { "{title} none" } else { "{title} {mean.to_fixed(1)} dB" }
+    expect rows.first_where(row => row.starts_with(title)) == expected
+  }
 }
