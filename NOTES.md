@@ -19,6 +19,8 @@
 5. Every timetabled train is listed exactly once, as matched, shared or missing.
 6. Other noises stay out of the trains' figures.
 7. No train is given an event that's under its own type's quietest peak.
+8. Every reading counts in exactly one of the three lines under "All sound", so that they add up to it
+   as energy.
 
 ## Other rules
 Files
@@ -61,6 +63,10 @@ Trains
 - A matched train isn't compared if a shared or missing train was due within the window of its event,
   if the event meets a gap or an end of the log, or if over a quarter of the event's energy comes
   before or after the part that's within 10 dB of its peak.
-- The trains' Leq takes in every matched or shared event, once.
+- The trains' Leq takes in every matched or shared event, once. "Trains' approach and fading" takes in
+  what was cut off their ends, once, and "Other noises and background" has the rest. Each is an Leq
+  over all the readings, and says "none" if it holds nothing.
+- An end in which another event is found isn't approach or fading. But if that event is a train's, its
+  own ends are.
 - Striking out, and changes to the window and the quietest peaks, last until the program ends.
   Nothing is saved.

@@ -109,9 +109,3 @@ fn figures_of(passages: [Passage]) -> Figures? {
     mean_length: passages.sum(passage => passage.event.span.length()) / count,
   }
 }
-
-// The energy of all the events that have a train in them. A shared event counts once.
-pub fn train_energy(survey: Survey) -> i128 {
-  heard = Set.of(survey.outcomes.filter_map(outcome => outcome.event()))
-  heard.keys().sum(at => survey.events[at].energy)
-}

@@ -22,7 +22,7 @@ test "shared events and other noises change no figure" {
 
   expect compare(busy).all == Group { timetabled: 3, figures: compare(alone).all.figures }
   expect exclusion(busy, 0) is none and exclusion(busy, each(1, 2)) == :shared
-  expect train_energy(busy) == busy.events[0].energy + busy.events[2].energy
+  expect busy.passages() == [busy.events[0], busy.events[2]]
 }
 
 test "an event is in doubt if a missing train could have been in it" {

@@ -18,6 +18,8 @@ const shortest_remainder = ticks.minute
 
 pub data Event {
   span: Span,
+  // The span with the ends that were cut off it, apart from an end that has another event in it.
+  extent: Span,
   peak: Level,
   peak_at: Int,
   background: Level,  // at the peak
@@ -42,7 +44,7 @@ pub fn find(record: Record, backgrounds: [Level], rise: Level) -> List<Event> {
   var events = List<Event>()
   for stretch in raised_stretches(record.readings, backgrounds, rise / 2) {
     for hump in split_at_valleys(record.readings, stretch) {
-      add_events(edit events, record, backgrounds, rise, hump)
+      events += events_of(record, backgrounds, rise, hump)
     }
   }
 
@@ -112,36 +114,41 @@ fn span_of(readings: [Reading], part: Part) -> Span {
 }
 
 // Each level of recursion is 20 dB quieter than the last, so there are ten at most.
-fn add_events(
-  edit events: List<Event>,
-  record: Record,
-  backgrounds: [Level],
-  rise: Level,
-  hump: Part,
-) {
+fn events_of(record: Record, backgrounds: [Level], rise: Level, hump: Part) -> List<Event> {
   readings = record.readings
   loudest = loudest_in(readings, hump)
-  if readings[loudest].level < backgrounds[loudest] + rise { return }
+  if readings[loudest].level < backgrounds[loudest] + rise { return [] }
 
   body = top_of(readings, hump, event_depth)
   before = Part { from: hump.from, to: body.from }
   after = Part { from: body.to, to: hump.to }
-  if is_lasting(readings, before) { add_events(edit events, record, backgrounds, rise, before) }
-  events.push(measure(record, body, readings[loudest], backgrounds[loudest]))
-  if is_lasting(readings, after) { add_events(edit events, record, backgrounds, rise, after) }
+  earlier = if is_lasting(readings, before) {
+    events_of(record, backgrounds, rise, before)
+  } else {
+    []
+  }
+
+  later = if is_lasting(readings, after) { events_of(record, backgrounds, rise, after) } else { [] }
+  extent = Part {
+    from: if earlier.is_empty() { hump.from } else { body.from },
+    to: if later.is_empty() { hump.to } else { body.to },
+  }
+
+  earlier + [measure(record, body, extent, readings[loudest], backgrounds[loudest])] + later
 }
 
 fn is_lasting(readings: [Reading], part: Part) -> Bool {
   part.from < part.to and span_of(readings, part).length() >= shortest_remainder
 }
 
-fn measure(record: Record, body: Part, peak: Reading, background: Level) -> Event {
+fn measure(record: Record, body: Part, extent: Part, peak: Reading, background: Level) -> Event {
   span = span_of(record.readings, body)
   energy = record.summary(span).energy
   core = span_of(record.readings, top_of(record.readings, body, 1000))
   with_edges = span.widened(1)
   Event {
     span,
+    extent: span_of(record.readings, extent),
     peak: peak.level,
     peak_at: peak.tick,
     background,

@@ -40,6 +40,12 @@ test "a long noise around a train is cut off it" {
   expect spans_in([(400, 40), (20, 62), (5, 90), (20, 62), (400, 40)]) == [(420, 425)]
 }
 
+test "an event's extent takes in each end that has no event in it" {
+  steps = [(400, 40), (20, 62), (5, 90), (70, 68), (10, 46), (400, 40)]
+  expect events_in(steps).map(event => (event.extent.start / 10, event.extent.end / 10))
+    == [(400, 425), (425, 505)]
+}
+
 test "a noise that's too loud to cut off makes the event mixed" {
   expect events_in([(400, 40), (80, 76), (5, 90), (400, 40)]).map(e => e.is_mixed) == [true]
 }
@@ -58,8 +64,9 @@ test "events are in order, apart, and true to the readings" (steps: List<(u8, u8
   backgrounds = background.estimate(record.readings)
   var free_from = 0
   for event in find(record, backgrounds, 1000) {
-    expect free_from <= event.span.start and event.span.has(event.peak_at)
-    free_from = event.span.end
+    expect free_from <= event.extent.start <= event.span.start and event.span.has(event.peak_at)
+    expect event.span.end <= event.extent.end <= record.span().end
+    free_from = event.extent.end
     inside = record.readings.filter(reading => event.span.has(reading.tick))
     expect event.peak == inside.map(reading => reading.level).max()
     expect event.energy == inside.sum(reading => level.energy(reading.level))

@@ -33,8 +33,10 @@ pub fn record_with(length: Int, background: Level, sounds: [(Int, Int, Level)]) 
 
 // A steady sound, with its times in seconds and its level in dB.
 pub fn event_at(start: Int, seconds: Int, decibels: Int) -> Event {
+  span = Span { start: start * 10, end: (start + seconds) * 10 }
   Event {
-    span: Span { start: start * 10, end: (start + seconds) * 10 },
+    span,
+    extent: span,
     peak: decibels * 100,
     peak_at: start * 10,
     background: 4000,

@@ -98,6 +98,13 @@ fn loudest_near(due: Int, events: [Event], window: Int) -> Level? {
   passages.map(event => event.peak).max()
 }
 
+// The events that have a train in them, in order. A shared event is there once.
+pub fn Survey.passages(self) -> List<Event> {
+  var heard = @outcomes.filter_map(outcome => outcome.event())
+  heard.dedup()
+  heard.map(at => @events[at])
+}
+
 // The positions of the events that no train has.
 pub fn Survey.noises(self) -> List<Size> {
   claim every at in 0..@events.size {

@@ -8,6 +8,7 @@ import ./findings { mark_of }
 import ./level
 import ./looks
 import ./ticks
+import ./totals
 import ./wording { decibel_text }
 
 const heading = Style { bold: true }
@@ -125,12 +126,13 @@ fn group_cells(title: Str, group: Group) -> List<Text> {
 fn show_totals(app: App) {
   record = app.recording.record
   whole = record.summary(record.span())
-  trains = comparison.train_energy(app.findings.survey)
+  parts = totals.split(record, app.findings.survey.passages())
   ui.label("Leq over {ticks.length_text(whole.count)} of readings", style: heading)
   for (title, energy) in [
     ("All sound", whole.energy),
-    ("Trains, matched or shared", trains),
-    ("Other noises and background", whole.energy - trains),
+    ("Trains, matched or shared", parts.trains.energy),
+    ("Trains' approach and fading", parts.ends.energy),
+    ("Other noises and background", parts.other.energy),
   ] {
     value = if energy == 0 {
       "none"

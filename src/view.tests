@@ -122,7 +122,7 @@ test "other noises have a list of their own" {
 
 test "the comparison leaves out the shared event, and the trains' total counts it once" {
   rows = rows_of(screen_of(busy_app(), "4"))
-  expect rows[8..11] == [
+  expect rows[9..12] == [
     "All trains 4 1 90.0 dB 90.0 dB 100.0 dB 10 s",
     "(no type) 2 0",
     "Fast 2 1 90.0 dB 90.0 dB 100.0 dB 10 s",
@@ -364,4 +364,22 @@ test "each sound counts in the line of what made it" (seed: Int) {
     expected = if power == 0.0 { "{title} none" } else { "{title} {mean.to_fixed(1)} dB" }
     expect rows.first_where(row => row.starts_with(title)) == expected
   }
+}
+
+test "an event that's struck out takes its ends with it" {
+  expect rows_of(screen_of(fading_app(), "2x4"))[2..6] == [
+    "All sound 71.3 dB",
+    "Trains, matched or shared none",
+    "Trains' approach and fading none",
+    "Other noises and background 71.3 dB",
+  ]
+}
+
+test "an end that's a noise of its own isn't fading" {
+  expect rows_of(screen_of(fading_app(70), "4"))[2..6] == [
+    "All sound 71.4 dB",
+    "Trains, matched or shared 71.2 dB",
+    "Trains' approach and fading 49.2 dB",
+    "Other noises and background 57.7 dB",
+  ]
 }
