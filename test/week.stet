@@ -20,9 +20,12 @@ fn time_text(second: Int) -> Text {
   "2027-01-{(4 + second / 86_400).zero_pad(2)} {clock.join(":")}"
 }
 
-// Each hour has a lone train, two trains together, and a truck when a fourth train is due.
+// Each hour has a slow train, an express that's heard coming, and two expresses together. When a
+// fourth express is due there's only a truck, which is loud enough for a slow train.
 fn level_at(second: Int) -> Int {
   match second % 3600 {
+    120..=129 => 75
+    615..=619 => 65
     620..=629 => 90
     1800..=1809 => 93
     3000..=3007 => 65
@@ -40,11 +43,13 @@ fn write_week() {
     },
   )
 
-  var trains = "time,train\n"
+  var trains = "time,train,type\n"
   for hour in 0..7 * 24 {
     for at, second in [600, 1800, 1805, 3000] {
-      trains.add("{time_text(hour * 3600 + second)},T{hour}-{at}\n")
+      trains.add("{time_text(hour * 3600 + second)},T{hour}-{at},Express\n")
     }
+
+    trains.add("{time_text(hour * 3600 + 120)},S{hour},Slow\n")
   }
 
   io.save("trains.csv", trains)
@@ -66,13 +71,16 @@ fn main() {
   terminal = Exec.stream(child, :input) else panic("it has no terminal")
   var screen = tui.Pane.new(80, 24, 0)
   steps = [
-    ("", "● 168  ◆ 336  ✗ 168  ? 168"),
+    ("", "● 336  ◆ 336  ✗ 168  ? 168"),
     ("\x1b[FT\r", "Peak 90.0 dB at 23:10:20.0  SEL 100.0 dB in 10 s"),
     ("s", "the figures are for T167-1 + T167-2"),
     ("+++h", "+0.1 s  Leq 35.0 dB"),
     ("l", "+0.1 s  Leq 93.0 dB"),
     ("4", "Trains, matched or shared     69.2 dB"),
-    ("[[[[[[[[", "● 0  ◆ 336  ✗ 336  ? 336"),
+    ("", "Trains' approach and fading   36.4 dB"),
+    ("\{", "≥62.0 dB"),
+    ("2m", "Its event would have to peak at 80.0 dB or more"),
+    ("[[[[[[[[", "● 168  ◆ 336  ✗ 336  ? 336"),
   ]
 
   for (keys, expected) in steps {
