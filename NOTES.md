@@ -1,15 +1,11 @@
 # Notes
 
 ## Open questions
-- **What do the files look like?** SPEC.md gives no formats. Both are taken to be CSV, and the
-  timetable's times to be when each train passes the meter.
-- **Did a train with no event of its own pass with its neighbor, or not run?** Sound alone can't
-  always tell. It's listed as shared if it was due close to the neighbor, and otherwise as missing.
-  Either way the neighbor's event is left out of the comparisons.
-- **Is it enough to go by level and time?** They can't show that two trains due close together
-  changed places, or that a train's event also holds an untimetabled train, a train that's later than
-  the window, or a noise just as loud. The engineer can strike such an event out.
-- **Do the thresholds below suit the site?** SPEC.md gives none, and there was no real log to try.
+- **Should a louder type have first call on a loud event?** Say an express is due just before a
+  regional, and a lorry that's loud enough for a regional passes on time, just ahead of both. The
+  regional is nearest to the lorry and takes it. The express can't then have the later event without
+  breaking the order, so it's missing, and the real passage is an other noise. Neither train is
+  compared, and striking the lorry out mends it.
 
 ## Rules that must always hold
 1. Decibels are averaged as energy, at every zoom, and every reading on the screen counts once.
