@@ -34,12 +34,30 @@ pub data Event {
 // The sound exposure level (SEL) in dB.
 pub fn Event.exposure(self) -> F64 { level.exposure_decibels(@energy) }
 
+// The event's figures are those of the readings that were taken during it.
+pub spec fn is_true_to(event: Event, readings: [Reading]) -> Bool {
+  (start, end) = (event.span.start, event.span.end)
+  inside = readings.filter(reading => start <= reading.tick < end)
+  with_edges = readings.filter(reading => start - 1 <= reading.tick < end + 1)
+  event.energy == inside.sum(reading => level.energy(reading.level))
+    and readings.all(reading => if start <= reading.tick < end { reading.level <= event.peak })
+    and readings.any(reading => reading.tick == event.peak_at and reading.level == event.peak)
+    and start <= event.peak_at < end
+    and event.is_incomplete == (with_edges.size < end - start + 2)
+}
+
 // Positions in the record's readings, from `from` up to `to`.
 data Part { from: Int, to: Int }
+
+spec fn is_part_of(part: Part, readings: [Reading]) -> Bool {
+  0 <= part.from < part.to <= readings.size
+}
 
 // Returns the events in order of time. Each one's peak is at least `rise` above the background.
 pub fn find(record: Record, backgrounds: [Level], rise: Level) -> List<Event> {
   require backgrounds.size == record.readings.size
+  claim every event in result { is_true_to(event, record.readings) }
+  claim every event in result { event.peak >= event.background + rise }
 
   var events = List<Event>()
   for stretch in raised_stretches(record.readings, backgrounds, rise / 2) {
@@ -52,6 +70,8 @@ pub fn find(record: Record, backgrounds: [Level], rise: Level) -> List<Event> {
 }
 
 fn raised_stretches(readings: [Reading], backgrounds: [Level], margin: Int) -> List<Part> {
+  claim every stretch in result { is_part_of(stretch, readings) }
+
   var stretches = List<Part>()
   for at, reading in readings {
     if reading.level < backgrounds[at] + margin { continue }
@@ -68,8 +88,16 @@ fn raised_stretches(readings: [Reading], backgrounds: [Level], margin: Int) -> L
 }
 
 fn split_at_valleys(readings: [Reading], stretch: Part) -> List<Part> {
+  proved require is_part_of(stretch, readings)
+  claim every hump in result { stretch.from <= hump.from < hump.to <= stretch.to }
+
   var humps = List<Part>(), from = stretch.from, top = 0, bottom = 0, bottom_at = stretch.from
   for at in stretch.from..stretch.to {
+    invariant stretch.from <= from <= at and from < stretch.to
+    invariant if bottom < top { from < bottom_at < at }
+    invariant if top > 0 { from < at }
+    invariant 0 <= bottom <= top
+
     height = loudest_near(readings, stretch, at)
     is_past_valley = min(top, height) - bottom >= valley_depth
     if is_past_valley {
@@ -86,12 +114,18 @@ fn split_at_valleys(readings: [Reading], stretch: Part) -> List<Part> {
 
 // The outline of the sound, with its pauses filled in.
 fn loudest_near(readings: [Reading], stretch: Part, at: Int) -> Level {
+  proved require is_part_of(stretch, readings) and stretch.from <= at < stretch.to
+
   from = max(at - longest_pause / 2, stretch.from)
   to = min(at + longest_pause / 2 + 1, stretch.to)
   readings[loudest_in(readings, Part { from, to })].level
 }
 
 fn loudest_in(readings: [Reading], part: Part) -> Int {
+  proved require is_part_of(part, readings)
+  claim part.from <= result < part.to
+  claim every at in part.from..part.to { readings[at].level <= readings[result].level }
+
   var loudest = part.from
   for at in part.from..part.to {
     if readings[at].level > readings[loudest].level { loudest = at }
@@ -102,6 +136,9 @@ fn loudest_in(readings: [Reading], part: Part) -> Int {
 
 // From the first to the last reading that's within `depth` of the part's loudest.
 fn top_of(readings: [Reading], part: Part, depth: Int) -> Part {
+  proved require is_part_of(part, readings) and depth >= 0
+  claim part.from <= result.from <= loudest_in(readings, part) < result.to <= part.to
+
   floor = readings[loudest_in(readings, part)].level - depth
   var from = part.from, to = part.to
   while readings[from].level < floor { from += 1 }
@@ -115,6 +152,10 @@ fn span_of(readings: [Reading], part: Part) -> Span {
 
 // Each level of recursion is 20 dB quieter than the last, so there are ten at most.
 fn events_of(record: Record, backgrounds: [Level], rise: Level, hump: Part) -> List<Event> {
+  proved require is_part_of(hump, record.readings)
+  claim every event in result { is_true_to(event, record.readings) }
+  claim every event in result { event.peak >= event.background + rise }
+
   readings = record.readings
   loudest = loudest_in(readings, hump)
   if readings[loudest].level < backgrounds[loudest] + rise { return [] }
@@ -142,6 +183,11 @@ fn is_lasting(readings: [Reading], part: Part) -> Bool {
 }
 
 fn measure(record: Record, body: Part, extent: Part, peak: Reading, background: Level) -> Event {
+  proved require is_part_of(body, record.readings)
+  proved require any at in body.from..body.to { record.readings[at] == peak }
+  proved require every at in body.from..body.to { record.readings[at].level <= peak.level }
+  claim is_true_to(result, record.readings)
+
   span = span_of(record.readings, body)
   energy = record.summary(span).energy
   core = span_of(record.readings, top_of(record.readings, body, 1000))

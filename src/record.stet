@@ -49,6 +49,9 @@ const block_size = 256
 // Where the meter was off, there are no readings.
 pub type Record { pub readonly readings: List<Reading>, blocks: List<Summary> }
   claim @readings.size > 0 and is_in_order(@readings)
+  claim every later in 0..@readings.size {
+    every earlier in 0..later { @readings[earlier].tick < @readings[later].tick }
+  }
   claim @blocks.size == @readings.size / block_size
   claim every at, block in @blocks {
     is_summary_of(block, @readings[at * block_size..(at + 1) * block_size])

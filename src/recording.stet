@@ -1,6 +1,6 @@
 // A record, with all that's worked out from it alone.
 import ./background
-import ./events { Event }
+import ./events { Event, is_true_to }
 import ./level { Level }
 import ./record { Record }
 import ./ticks { Span }
@@ -11,6 +11,7 @@ pub type Recording {
   pub readonly lowest_background: Level,
   backgrounds: List<Level>,
 }
+  claim every event in @events { is_true_to(event, @record.readings) }
 
 // `rise` is how far above the background an event's peak has to be.
 pub fn Recording.new(take record: Record, rise: Level) -> Recording {
