@@ -46,6 +46,21 @@ pub spec fn is_true_to(event: Event, readings: [Reading]) -> Bool {
     and event.is_incomplete == (with_edges.size < end - start + 2)
 }
 
+// Each event is inside its extent, and each extent ends before any later one starts.
+pub spec fn are_apart(events: [Event]) -> Bool {
+  events.all(event => event.extent.start <= event.span.start < event.span.end <= event.extent.end)
+    and every later in 0..events.size {
+      every earlier in 0..later { events[earlier].extent.end <= events[later].extent.start }
+    }
+}
+
+// No event or end reaches past the first or the last of the readings.
+pub spec fn are_inside(events: [Event], readings: [Reading]) -> Bool {
+  if readings.is_empty() { return events.is_empty() }
+  (first, last) = (readings[0].tick, readings[readings.size - 1].tick)
+  events.all(event => first <= event.extent.start and event.extent.end <= last + 1)
+}
+
 // Positions in the record's readings, from `from` up to `to`.
 data Part { from: Int, to: Int }
 
@@ -58,12 +73,28 @@ pub fn find(record: Record, backgrounds: [Level], rise: Level) -> List<Event> {
   require backgrounds.size == record.readings.size
   claim every event in result { is_true_to(event, record.readings) }
   claim every event in result { event.peak >= event.background + rise }
+  claim are_apart(result) and are_inside(result, record.readings)
 
+  readings = record.readings
+  stretches = raised_stretches(readings, backgrounds, rise / 2)
   var events = List<Event>()
-  for stretch in raised_stretches(record.readings, backgrounds, rise / 2) {
-    for hump in split_at_valleys(record.readings, stretch) {
+  spec var done = 0
+  for stretch_at, stretch in stretches {
+    invariant 0 <= done <= readings.size and are_apart(events)
+    invariant done == if stretch_at == 0 { 0 } else { stretches[stretch_at - 1].to }
+    invariant are_inside(events, readings[..done])
+
+    humps = split_at_valleys(readings, stretch)
+    for hump_at, hump in humps {
+      invariant 0 <= done <= readings.size and are_apart(events)
+      invariant if hump_at == 0 { done <= stretch.from } else { done == humps[hump_at - 1].to }
+      invariant are_inside(events, readings[..done])
+
       events += events_of(record, backgrounds, rise, hump)
+      spec done = hump.to
     }
+
+    spec done = stretch.to
   }
 
   events
@@ -71,6 +102,7 @@ pub fn find(record: Record, backgrounds: [Level], rise: Level) -> List<Event> {
 
 fn raised_stretches(readings: [Reading], backgrounds: [Level], margin: Int) -> List<Part> {
   claim every stretch in result { is_part_of(stretch, readings) }
+  claim every at in 1..result.size { result[at - 1].to <= result[at].from }
 
   var stretches = List<Part>()
   for at, reading in readings {
@@ -90,6 +122,7 @@ fn raised_stretches(readings: [Reading], backgrounds: [Level], margin: Int) -> L
 fn split_at_valleys(readings: [Reading], stretch: Part) -> List<Part> {
   proved require is_part_of(stretch, readings)
   claim every hump in result { stretch.from <= hump.from < hump.to <= stretch.to }
+  claim every at in 1..result.size { result[at - 1].to == result[at].from }
 
   var humps = List<Part>(), from = stretch.from, top = 0, bottom = 0, bottom_at = stretch.from
   for at in stretch.from..stretch.to {
@@ -155,6 +188,7 @@ fn events_of(record: Record, backgrounds: [Level], rise: Level, hump: Part) -> L
   proved require is_part_of(hump, record.readings)
   claim every event in result { is_true_to(event, record.readings) }
   claim every event in result { event.peak >= event.background + rise }
+  claim are_apart(result) and are_inside(result, record.readings[hump.from..hump.to])
 
   readings = record.readings
   loudest = loudest_in(readings, hump)

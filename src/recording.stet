@@ -1,6 +1,6 @@
 // A record, with all that's worked out from it alone.
 import ./background
-import ./events { Event, is_true_to }
+import ./events { Event, are_apart, are_inside, is_true_to }
 import ./level { Level }
 import ./record { Record }
 import ./ticks { Span }
@@ -12,6 +12,7 @@ pub type Recording {
   backgrounds: List<Level>,
 }
   claim every event in @events { is_true_to(event, @record.readings) }
+  claim are_apart(@events) and are_inside(@events, @record.readings)
 
 // `rise` is how far above the background an event's peak has to be.
 pub fn Recording.new(take record: Record, rise: Level) -> Recording {
