@@ -25,8 +25,15 @@ pub type App {
   pub noise_row: Size = 0,
   pub comparison_row: Size = 0,
 }
+  claim @findings.survey.events == @recording.events
+  // Each train keeps its place, since the selection and the list's row are positions.
+  claim every method { @findings.survey.trains == old @findings.survey.trains }
 
 pub fn App.new(take recording: Recording, trains: [Train], criteria: Criteria) -> App {
+  claim identical(result.recording.value, recording)
+  claim is_permutation(result.findings.survey.trains, trains)
+  claim identical(result.findings.survey.criteria, criteria)
+
   findings = Findings(Survey(trains, recording.events, criteria))
   whole = recording.record.span()
 
@@ -152,6 +159,11 @@ pub fn App.toggle_struck_out(edit self) {
 
 // Does nothing if the window would be less than nothing.
 pub fn App.change_window(edit self, seconds: Int) {
+  spec before = old @findings.survey.criteria
+  spec wanted = before.window + seconds * ticks.second
+  claim @findings.survey.criteria.window == if wanted >= 0 { wanted } else { before.window }
+  claim identical(Criteria { ..@findings.survey.criteria, window: before.window }, before)
+
   criteria = @findings.survey.criteria
   window = criteria.window + seconds * ticks.second
   if window >= 0 { @pair_again(Criteria { ..criteria, window }) }
@@ -159,11 +171,16 @@ pub fn App.change_window(edit self, seconds: Int) {
 
 // Does nothing if one of the results wouldn't be a level.
 pub fn App.change_min_peaks(edit self, decibels: Int) {
+  spec before = old @findings.survey.min_peaks
+  claim identical(@findings.survey.min_peaks, before.moved_by(decibels * 100) else before)
+
   min_peaks = @findings.survey.min_peaks.moved_by(decibels * 100) else return
   @pair_again(Criteria { ..@findings.survey.criteria, min_peaks })
 }
 
 fn App.pair_again(edit self, take criteria: Criteria) {
+  claim identical(@findings.survey.criteria, criteria)
+
   @findings = Frozen.of(Findings(Survey(@findings.survey.trains, @recording.events, criteria)))
 
   // What was a noise may now be a train.

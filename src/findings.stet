@@ -20,6 +20,8 @@ pub type Findings {
 }
 
 pub fn Findings.new(take survey: Survey) -> Findings {
+  claim identical(result.survey, survey)
+
   noises = survey.noises()
   var marks = List.filled_by(survey.trains.size, train => mark_of(survey, :train(train)))
   for event in noises { marks.push(mark_of(survey, :noise(event))) }

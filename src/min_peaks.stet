@@ -11,7 +11,11 @@ const enough_peaks = 5
 pub type MinPeaks { pub readonly lowest: Level, by_kind: Map<Text, Level> }
   claim every _, limit in @by_kind { limit >= @lowest }
 
-pub fn MinPeaks.for_all(limit: Level) -> MinPeaks { MinPeaks { lowest: limit, by_kind: Map() } }
+pub fn MinPeaks.for_all(limit: Level) -> MinPeaks {
+  claim result.lowest == limit and every kind: Text { result.of(kind) == limit }
+
+  MinPeaks { lowest: limit, by_kind: Map() }
+}
 
 // Works the limits out from the peaks that were heard for each type. A type with too few of them
 // may be as quiet as any, or a rare, slow service would never be heard.

@@ -1,5 +1,5 @@
 // Sets the timetable against the events, and keeps what can't be a train away from the trains.
-import ./events { Event }
+import ./events { Event, are_apart }
 import ./level { Level }
 import ./min_peaks { MinPeaks }
 import ./outcomes { Outcome, are_in_order, are_told_apart }
@@ -35,6 +35,8 @@ pub type Survey {
   pub readonly min_peaks: MinPeaks,
   pub readonly outcomes: List<Outcome>,
 }
+  claim is_in_order(@trains) and are_apart(@events)
+  claim if @criteria.min_peaks is some(chosen) { identical(@min_peaks, chosen) }
   claim @outcomes.size == @trains.size
   claim are_in_order(@outcomes) and are_told_apart(@outcomes)
   // A train's event is near its time, and is one that a train of its type could have made.
@@ -48,11 +50,17 @@ pub type Survey {
     }
   }
 
-// The events have to be in order of time.
+spec fn is_in_order(trains: [Train]) -> Bool {
+  every at in 1..trains.size { trains[at - 1].due <= trains[at].due }
+}
+
 pub fn Survey.new(timetable: [Train], take events: List<Event>, take criteria: Criteria) -> Survey {
+  proved require are_apart(events)
+  claim result.events == events and identical(result.criteria, criteria)
+
   // No train is lost or listed twice.
   claim is_permutation(result.trains, timetable)
-  claim every at in 1..result.trains.size { result.trains[at - 1].due <= result.trains[at].due }
+  claim if is_in_order(timetable) { result.trains == timetable }
 
   trains = timetable.sorted_by(train => train.due)
   min_peaks = criteria.min_peaks else MinPeaks.usual(peaks_by_kind(trains, events, criteria.window))
