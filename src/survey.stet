@@ -1,7 +1,7 @@
 // Sets the timetable against the events, and keeps what can't be a train away from the trains.
 import ./events { Event, are_apart }
 import ./level { Level }
-import ./min_peaks { MinPeaks }
+import ./min_peaks { MinPeaks, are_usual }
 import ./outcomes { Outcome, are_in_order, are_told_apart }
 import ./pairing { Expected, Sound, is_within }
 import ./ticks
@@ -44,7 +44,7 @@ pub type Survey {
     if outcome.event() is some(at) {
       at < @events.size
         and is_within(@events[at].span, @trains[train].due, @criteria.window)
-        and shortest_passage <= @events[at].span.end - @events[at].span.start <= longest_passage
+        and has_train_length(@events[at])
         and @events[at].peak >= @min_peaks.of(@trains[train].kind)
         and not @criteria.struck_out.has(at)
     }
@@ -57,6 +57,9 @@ spec fn is_in_order(trains: [Train]) -> Bool {
 pub fn Survey.new(timetable: [Train], take events: List<Event>, take criteria: Criteria) -> Survey {
   proved require are_apart(events)
   claim result.events == events and identical(result.criteria, criteria)
+  claim if criteria.min_peaks is none {
+    are_usual(result.min_peaks, peaks_by_kind(result.trains, events, criteria.window))
+  }
 
   // No train is lost or listed twice.
   claim is_permutation(result.trains, timetable)
@@ -90,8 +93,17 @@ pub fn Survey.objection(self, event: Size) -> Objection? {
 
 // The loudest sound near a train's time is nearly always the train, so that's taken as its peak.
 fn peaks_by_kind(trains: [Train], events: [Event], window: Int) -> Map<Text, List<Level>> {
+  proved require are_apart(events)
+  claim every kind: Text {
+    (result.get(kind) else []) == peaks_of(kind, trains, events, window)
+  }
+
   var by_kind = Map<Text, List<Level>>()
-  for train in trains {
+  for at, train in trains {
+    invariant every kind: Text {
+      (by_kind.get(kind) else []) == peaks_of(kind, trains[..at], events, window)
+    }
+
     peak = loudest_near(train.due, events, window) else continue
     by_kind.get_or_insert(train.kind, []).push(peak)
   }
@@ -99,9 +111,43 @@ fn peaks_by_kind(trains: [Train], events: [Event], window: Int) -> Map<Text, Lis
   by_kind
 }
 
+spec fn peaks_of(kind: Text, trains: [Train], events: [Event], window: Int) -> [Level] {
+  trains
+    .filter(train => train.kind == kind)
+    .filter_map(train => peak_near(train.due, events, window))
+}
+
+spec fn peak_near(due: Int, events: [Event], window: Int) -> Level? {
+  claim is_loudest_near(result, due, events, window)
+
+  last = try events.last()
+  earlier = peak_near(due, events[..events.size - 1], window)
+  if is_passage_near(last, due, window) { max(last.peak, earlier else 0) } else { earlier }
+}
+
+spec fn is_loudest_near(loudest: Level?, due: Int, events: [Event], window: Int) -> Bool {
+  peak = loudest else return not events.any(event => is_passage_near(event, due, window))
+  events.any(event => is_passage_near(event, due, window) and event.peak == peak)
+    and not events.any(event => is_passage_near(event, due, window) and event.peak > peak)
+}
+
+spec fn is_passage_near(event: Event, due: Int, window: Int) -> Bool {
+  is_within(event.span, due, window) and has_train_length(event)
+}
+
+spec fn has_train_length(event: Event) -> Bool {
+  3 * ticks.second <= event.span.end - event.span.start <= 2 * ticks.minute
+}
+
 fn loudest_near(due: Int, events: [Event], window: Int) -> Level? {
-  from = events.partition_point(event => event.span.end + window <= due)
-  to = events.partition_point(event => event.span.start - window <= due)
+  proved require are_apart(events)
+  claim is_loudest_near(result, due, events, window)
+  claim result == peak_near(due, events, window)
+
+  (earliest, latest) = (due - window, due + window)
+  from = events.partition_point(event => event.span.end <= earliest)
+  to = events.partition_point(event => event.span.start <= latest)
+  prove every at, event in events { (from <= at < to) == is_within(event.span, due, window) }
   passages = events[from..to].filter(event => objection_to(event, 0, false) is none)
   passages.map(event => event.peak).max()
 }
