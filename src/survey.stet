@@ -152,18 +152,37 @@ fn loudest_near(due: Int, events: [Event], window: Int) -> Level? {
   passages.map(event => event.peak).max()
 }
 
+pub spec fn Survey.has_train_in(self, event: Int) -> Bool {
+  @outcomes.any(outcome => outcome.event() is some(at) and at == event)
+}
+
 // The events that have a train in them, in order. A shared event is there once.
 pub fn Survey.passages(self) -> List<Event> {
+  claim every at, event in @events { result.has(event) == @has_train_in(at) }
+  claim every passage in result { @events.has(passage) }
+  claim are_apart(result)
+
+  // The harm: no part of an other noise is taken for a train, or for its approach or fading.
+  claim every at, noise in @events {
+    @has_train_in(at) or result.all(passage => not passage.extent.overlaps(noise.extent))
+  }
+
   var heard = @outcomes.filter_map(outcome => outcome.event())
+  prove every j in 0..heard.size {
+    every i in 0..j { heard[i] <= heard[j] }
+  }
+
   heard.dedup()
+  prove every j in 0..heard.size {
+    every i in 0..j { heard[i] < heard[j] }
+  }
+
   heard.map(at => @events[at])
 }
 
 // The positions of the events that no train has.
 pub fn Survey.noises(self) -> List<Size> {
-  claim every at in 0..@events.size {
-    result.has(at) == not @outcomes.any(outcome => outcome.event() == at)
-  }
+  claim every at in 0..@events.size { result.has(at) == not @has_train_in(at) }
 
   taken = Set.of(@outcomes.filter_map(outcome => outcome.event()))
   var noises = List<Size>()
