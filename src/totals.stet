@@ -1,5 +1,7 @@
 // Divides all of a record's sound between the trains, their ends and everything else.
-import ./events { Event }
+part proofs/totals
+
+import ./events { Event, are_apart, are_inside }
 import ./level { energy }
 import ./record { Reading, Record, Summary }
 import ./ticks { Span }
@@ -11,19 +13,25 @@ pub data Totals {
   other: Summary = Summary {},
 }
 
-// `passages` has each event that holds a train, once and in order. It panics if they overlap.
+// `passages` has each event that holds a train, once and in order.
 pub fn split(record: Record, passages: [Event]) -> Totals {
+  proved require are_apart(passages) and are_inside(passages, record.readings)
+  claim is_total(result.trains, readings_in(:trains, record.readings, passages))
+  claim is_total(result.ends, readings_in(:ends, record.readings, passages))
+  claim is_total(result.other, readings_in(:other, record.readings, passages))
+
+  // A span that ran backward would make `summary` panic.
+  claim before Record.summary(_, span) { span.start <= span.end }
+
+  // The harm: no sound is lost or counted twice.
   claim result.trains.count + result.ends.count + result.other.count == record.readings.size
   claim result.trains.energy + result.ends.energy + result.other.energy
     == record.readings.sum(reading => energy(reading.level))
 
   var totals = Totals {}, done = record.span().start
-  for passage in passages {
-    invariant record.span().start <= done
-    invariant totals.trains.count + totals.ends.count + totals.other.count
-      == count_before(record.readings, done)
-    invariant totals.trains.energy + totals.ends.energy + totals.other.energy
-      == energy_before(record.readings, done)
+  for at, passage in passages {
+    invariant done == if at == 0 { record.readings[0].tick } else { passages[at - 1].extent.end }
+    invariant are_totals_before(totals, record.readings, passages, done)
 
     (body, extent) = (passage.span, passage.extent)
     approach = record.summary(Span { start: extent.start, end: body.start })
@@ -34,31 +42,33 @@ pub fn split(record: Record, passages: [Event]) -> Totals {
       other: totals.other.plus(record.summary(Span { start: done, end: extent.start })),
     }
 
-    proof adds_on(record.readings, done, extent.start)
-    proof adds_on(record.readings, extent.start, body.start)
-    proof adds_on(record.readings, body.start, body.end)
-    proof adds_on(record.readings, body.end, extent.end)
+    proof adds_to(:other, record.readings, passages, done, extent.start)
+    proof adds_to(:ends, record.readings, passages, extent.start, body.start)
+    proof adds_to(:trains, record.readings, passages, body.start, body.end)
+    proof adds_to(:ends, record.readings, passages, body.end, extent.end)
     done = extent.end
   }
 
   rest = record.summary(Span { start: done, end: record.span().end })
-  proof adds_on(record.readings, done, record.span().end)
+  proof adds_to(:other, record.readings, passages, done, record.span().end)
+  proof all_are_before(record, passages, record.span().end)
   Totals { ..totals, other: totals.other.plus(rest) }
 }
 
-spec fn count_before(readings: [Reading], tick: Int) -> Int {
-  readings.count(reading => reading.tick < tick)
+type Line = trains | ends | other
+
+spec fn line_of(tick: Int, passages: [Event]) -> Line {
+  if passages.any(passage => passage.span.start <= tick < passage.span.end) { return :trains }
+  if passages.any(passage => passage.extent.start <= tick < passage.extent.end) { return :ends }
+  :other
 }
 
-spec fn energy_before(readings: [Reading], tick: Int) -> Int {
-  readings.filter(reading => reading.tick < tick).sum(reading => energy(reading.level))
+spec fn readings_in(line: Line, readings: [Reading], passages: [Event]) -> [Reading] {
+  readings.filter(reading => line_of(reading.tick, passages) == line)
 }
 
-proof fn adds_on(readings: [Reading], start: Int, end: Int) {
-  require start <= end
-
-  spec between = readings.filter(reading => start <= reading.tick < end)
-  claim count_before(readings, end) == count_before(readings, start) + between.size
-  claim energy_before(readings, end)
-    == energy_before(readings, start) + between.sum(reading => energy(reading.level))
+spec fn is_total(total: Summary, readings: [Reading]) -> Bool {
+  total.count == readings.size and total.energy == energy_of(readings)
 }
+
+spec fn energy_of(readings: [Reading]) -> Int { readings.sum(reading => energy(reading.level)) }
