@@ -60,14 +60,31 @@ fn clear_passages(survey: Survey) -> List<Passage> {
     result.count(passage => passage.train == train) == if is_clear(survey, train) { 1 } else { 0 }
   }
 
+  claim result == clear_before(survey, survey.trains.size)
+
   var passages = List<Passage>()
   for train, outcome in survey.outcomes {
+    invariant passages == clear_before(survey, train)
+
     if outcome is :matched(at) and exclusion(survey, train) is none {
       passages.push(Passage { train, event: survey.events[at] })
     }
   }
 
   passages
+}
+
+// The clear passages of the trains before this position.
+spec fn clear_before(survey: Survey, end: Int) -> [Passage] {
+  if not 0 < end <= survey.trains.size { return [] }
+
+  train = end - 1
+  earlier = clear_before(survey, train)
+  if survey.outcomes[train] is :matched(at) and is_clear(survey, train) {
+    earlier + [Passage { train, event: survey.events[at] }]
+  } else {
+    earlier
+  }
 }
 
 // Levels are in dB, and their means are energy means. `mean_length` is in ticks.
@@ -80,9 +97,16 @@ pub data Group { timetabled: Int, figures: Figures? }
 pub data Comparison { all: Group, by_kind: Map<Text, Group> }
 
 pub fn compare(survey: Survey) -> Comparison {
+  claim is_comparison_of(result, survey)
+
   passages = clear_passages(survey)
+  kinds = Set.of(survey.trains.map(train => train.kind)).keys().sorted()
+  prove every train in survey.trains { kinds.has(train.kind) }
   var by_kind = Map<Text, Group>()
-  for kind in Set.of(survey.trains.map(train => train.kind)).keys().sorted() {
+  for at, kind in kinds {
+    invariant every done in kinds[..at] { by_kind.has(done) }
+    invariant every done, group in by_kind { is_group_of(group, done, survey) }
+
     by_kind[kind] = Group {
       timetabled: survey.trains.count(train => train.kind == kind),
       figures: figures_of(passages.filter(passage => survey.trains[passage.train].kind == kind)),
@@ -95,7 +119,46 @@ pub fn compare(survey: Survey) -> Comparison {
   }
 }
 
+// Each type in the timetable has a group, whose figures come from its own clear passages alone.
+pub spec fn is_comparison_of(comparison: Comparison, survey: Survey) -> Bool {
+  comparison.all.timetabled == survey.trains.size
+    and are_figures_of(comparison.all.figures, clear_before(survey, survey.trains.size))
+    and survey.trains.all(train => comparison.by_kind.has(train.kind))
+    and every kind, group in comparison.by_kind { is_group_of(group, kind, survey) }
+}
+
+spec fn is_group_of(group: Group, kind: Text, survey: Survey) -> Bool {
+  own = clear_before(survey, survey.trains.size)
+    .filter(passage => survey.trains.get(passage.train)?.kind == kind)
+  group.timetabled == survey.trains.count(train => train.kind == kind)
+    and are_figures_of(group.figures, own)
+}
+
+spec fn are_figures_of(given: Figures?, passages: [Passage]) -> Bool {
+  figures = given else return passages.is_empty()
+  count = passages.size
+  if count == 0 or figures.count != count { return false }
+
+  peak_energy = passages.sum(passage => level.energy(passage.event.peak))
+  mean_energy = passages.sum(passage => passage.event.energy) / count
+  is_energy(peak_energy)
+    and identical(figures.mean_peak, level.mean_decibels(peak_energy, figures.count))
+    and is_energy(mean_energy)
+    and identical(figures.mean_exposure, level.exposure_decibels(mean_energy))
+    and figures.mean_length
+      == passages.sum(passage => passage.event.span.end - passage.event.span.start) / count
+    and any top in passages {
+      identical(figures.top_peak, level.decibels(top.event.peak))
+        and passages.all(passage => passage.event.peak <= top.event.peak)
+    }
+}
+
+// Whether the total can be turned into decibels.
+spec fn is_energy(total: Int) -> Bool { 0 < total < (1 << 127) }
+
 fn figures_of(passages: [Passage]) -> Figures? {
+  claim are_figures_of(result, passages)
+
   top_peak = try passages.map(passage => passage.event.peak).max()
   count = passages.size
   Figures {

@@ -1,5 +1,5 @@
 // A survey, laid out as the marks that the screen shows.
-import ./comparison { Comparison }
+import ./comparison { Comparison, is_comparison_of }
 import ./survey { Survey }
 import ./ticks { Span }
 
@@ -18,6 +18,7 @@ pub type Findings {
   // In order of time.
   pub readonly marks: List<Mark>,
 }
+  claim is_comparison_of(@comparison, @survey)
 
 pub fn Findings.new(take survey: Survey) -> Findings {
   claim identical(result.survey, survey)
