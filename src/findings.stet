@@ -1,5 +1,6 @@
 // A survey, laid out as the marks that the screen shows.
 import ./comparison { Comparison, is_comparison_of }
+import ./outcomes { Outcome }
 import ./survey { Survey }
 import ./ticks { Span }
 
@@ -19,18 +20,100 @@ pub type Findings {
   pub readonly marks: List<Mark>,
 }
   claim is_comparison_of(@comparison, @survey)
+  claim every mark in @marks { is_true_mark(mark, @survey) }
+  claim every at in 1..@marks.size { @marks[at - 1].at <= @marks[at].at }
+  // Each train has one mark.
+  claim every train in 0..@survey.trains.size { marks_for(:train(train), @marks) == 1 }
+  // An event is listed and marked as a noise once if it has no train, and otherwise never.
+  claim every event in 0..@survey.events.size {
+    times = if @survey.has_train_in(event) { 0 } else { 1 }
+    @noises.count(noise => noise == event) == times and marks_for(:noise(event), @marks) == times
+  }
+  claim @noises.size == @survey.noise_count()
+  claim every kind: Kind { marks_of(kind, @marks) == number_of(kind, @survey) }
+
+// The mark has its subject's outcome, and is where that was heard or due.
+spec fn is_true_mark(mark: Mark, survey: Survey) -> Bool {
+  match mark.subject {
+    :noise(event) => mark.kind is :noise and is_on_event(mark, event, survey)
+    :train(train) => train < survey.trains.size and match survey.outcomes[train] {
+      :matched(event) => mark.kind is :matched and is_on_event(mark, event, survey)
+      :shared(event) => mark.kind is :shared and is_on_event(mark, event, survey)
+      :missing => mark.kind is :missing and is_on_tick(mark, survey.trains[train].due)
+    }
+  }
+}
+
+spec fn is_on_event(mark: Mark, at: Size, survey: Survey) -> Bool {
+  event = survey.events.get(at) else return false
+  mark.event == at and mark.at == event.peak_at and mark.span == event.span
+}
+
+spec fn is_on_tick(mark: Mark, tick: Int) -> Bool {
+  mark.event is none and mark.at == tick and mark.span.start == tick and mark.span.end == tick + 1
+}
+
+spec fn number_of(kind: Kind, survey: Survey) -> Int {
+  if kind is :noise { survey.noise_count() } else { trains_of(kind, survey.outcomes) }
+}
+
+spec fn trains_of(kind: Kind, outcomes: [Outcome]) -> Int {
+  outcomes.count(outcome => match outcome {
+    :matched(_) => kind is :matched
+    :shared(_) => kind is :shared
+    :missing => kind is :missing
+  })
+}
+
+spec fn marks_of(kind: Kind, marks: [Mark]) -> Int { marks.count(mark => mark.kind == kind) }
+
+spec fn marks_for(subject: Subject, marks: [Mark]) -> Int {
+  marks.count(mark => mark.subject == subject)
+}
 
 pub fn Findings.new(take survey: Survey) -> Findings {
   claim identical(result.survey, survey)
 
   noises = survey.noises()
-  var marks = List.filled_by(survey.trains.size, train => mark_of(survey, :train(train)))
-  for event in noises { marks.push(mark_of(survey, :noise(event))) }
+  var marks = train_marks(survey) + noise_marks(survey, noises)
   marks.sort_by(mark => mark.at)
   Findings { comparison: comparison.compare(survey), survey, noises, marks }
 }
 
+fn train_marks(survey: Survey) -> List<Mark> {
+  claim every mark in result { mark.subject is :train(_) and is_true_mark(mark, survey) }
+  claim every train in 0..survey.trains.size { marks_for(:train(train), result) == 1 }
+  claim every kind: Kind { marks_of(kind, result) == trains_of(kind, survey.outcomes) }
+
+  var marks = List<Mark>()
+  for train in 0..survey.trains.size {
+    invariant every other: Size { marks_for(:train(other), marks) == Int(other < train) }
+    invariant every kind: Kind {
+      marks_of(kind, marks) == trains_of(kind, survey.outcomes[..train])
+    }
+
+    marks.push(mark_of(survey, :train(train)))
+  }
+
+  marks
+}
+
+fn noise_marks(survey: Survey, noises: [Size]) -> List<Mark> {
+  claim every kind: Kind {
+    marks_of(kind, result) == if kind is :noise { noises.size } else { 0 }
+  }
+
+  claim every mark in result { mark.subject is :noise(_) and is_true_mark(mark, survey) }
+  claim every event: Size {
+    marks_for(:noise(event), result) == noises.count(noise => noise == event)
+  }
+
+  noises.map(event => mark_of(survey, :noise(event)))
+}
+
 pub fn mark_of(survey: Survey, subject: Subject) -> Mark {
+  claim result.subject == subject and is_true_mark(result, survey)
+
   match subject {
     :noise(event) => heard_mark(survey, subject, :noise, event)
     :train(train) => match survey.outcomes[train] {
@@ -54,7 +137,17 @@ fn heard_mark(survey: Survey, subject: Subject, kind: Kind, event: Size) -> Mark
   Mark { subject, kind, event, at: survey.events[event].peak_at, span: survey.events[event].span }
 }
 
-pub fn Findings.count(self, kind: Kind) -> Int { @marks.count(mark => mark.kind == kind) }
+pub fn Findings.count(self, kind: Kind) -> Int {
+  claim result == number_of(kind, @survey)
+
+  @marks.count(mark => mark.kind == kind)
+}
+
+// The harm: the top line never loses a train or counts one twice.
+pub proof fn counts_add_up(findings: Findings) {
+  claim findings.count(:matched) + findings.count(:shared) + findings.count(:missing)
+    == findings.survey.trains.size
+}
 
 // The loudest of the marks that reach into the span. A missing train is the quietest.
 pub fn Findings.loudest_in(self, span: Span) -> Mark? {

@@ -180,9 +180,17 @@ pub fn Survey.passages(self) -> List<Event> {
   heard.map(at => @events[at])
 }
 
+pub spec fn Survey.noise_count(self) -> Int {
+  range_list(0, @events.size).count(event => not @has_train_in(event))
+}
+
 // The positions of the events that no train has.
 pub fn Survey.noises(self) -> List<Size> {
-  claim every at in 0..@events.size { result.has(at) == not @has_train_in(at) }
+  claim every at in 0..@events.size {
+    result.count(noise => noise == at) == if @has_train_in(at) { 0 } else { 1 }
+  }
+
+  claim result.size == @noise_count() and result.all(noise => noise < @events.size)
 
   taken = Set.of(@outcomes.filter_map(outcome => outcome.event()))
   var noises = List<Size>()
