@@ -1,6 +1,11 @@
 # Notes
 
 ## Open questions
+- **Should an event with a loud shoulder be left out of the comparison?** Rule 6 doesn't hold for a
+  noise that overlaps a train and comes within 10 dB of its peak, since that isn't in the event's
+  tails. An aircraft of 75 dB adds 2.3 dB to the SEL of a regional of 83 dB, which is still compared,
+  though one of 73 dB is noticed. A stricter rule would also leave out a train whose engine is louder
+  than its coaches, so it needs a real log to set it by. Striking the event out keeps it out.
 - **Should a louder type have first call on a loud event?** Say an express is due just before a
   regional, and a lorry that's loud enough for a regional passes on time, just ahead of both. The
   regional is nearest to the lorry and takes it. The express can't then have the later event without

@@ -53,7 +53,7 @@ for a train of that type, and has to be struck out with `x`. Nor can it tell:
 
 - that two trains which were due close together changed places
 - that a train's event also holds an untimetabled train, a train that's later than the window, or a
-  noise that's just as loud
+  noise that comes within 10 dB of its peak. A quieter one is noticed once it adds about 1.25 dB to the SEL
 - whether a train with no event of its own passed with its neighbor or didn't run. It's listed as shared
   if it was due close to the neighbor and the event is loud enough for its type, and otherwise as missing
 - a quieter noise from a train's approach or fading, if it runs on from the train and lasts under a minute
