@@ -1,5 +1,5 @@
 import ./background
-import ./scenes { record_of }
+import ./scenes { record_of, record_with }
 
 fn events_in(steps: [(Int, Int)]) -> List<Event> {
   record = record_of(steps)
@@ -72,4 +72,38 @@ test "events are in order, apart, and true to the readings" (steps: List<(u8, u8
     expect event.energy == inside.sum(reading => level.energy(reading.level))
     expect event.peak >= event.background + 1000
   }
+}
+
+// The start and end of each event, in seconds, if these sounds are heard over 40 dB.
+fn spans_of(sounds: [(Int, Int, Level)]) -> List<(Int, Int)> {
+  record = record_with(300, 4000, sounds)
+  found = find(record, background.estimate(record.readings), 1000)
+  found.map(event => (event.span.start / 10, event.span.end / 10))
+}
+
+test "each limit on an event's level holds to a hundredth of a decibel" {
+  // The rise, and then half of it.
+  expect spans_of([(100, 5, 5000)]) == [(100, 105)] and spans_of([(100, 5, 4999)]).is_empty()
+  expect spans_of([(95, 5, 4499), (100, 5, 6000), (105, 5, 4500)]) == [(100, 110)]
+
+  // The ends are cut off 20 dB down.
+  expect spans_of([(95, 5, 6999), (100, 5, 9000), (105, 5, 7000)]) == [(100, 110)]
+  expect spans_of([(95, 5, 7000), (100, 5, 9000), (105, 5, 6999)]) == [(95, 105)]
+
+  // A valley is 10 dB deep.
+  expect spans_of([(100, 5, 9000), (105, 5, 7500), (110, 5, 8500)]).size == 2
+  expect spans_of([(100, 5, 9000), (105, 5, 7501), (110, 5, 8500)]).size == 1
+}
+
+test "a gap of 2 s doesn't end an event, and one of 2.1 s does" {
+  (gap, count) = each((20, 1), (21, 2))
+  whole = record_with(300, 4000, [(100, 10, 8000)])
+  record = Record(whole.readings.filter(reading => not 1040 <= reading.tick < 1040 + gap))
+  expect find(record, background.estimate(record.readings), 1000).size == count
+}
+
+test "an event's background is the one at its peak" {
+  record = record_of([(100, 40), (5, 80), (1, 90), (100, 40)])
+  rising = List.filled_by(record.readings.size, at => Level(4000 + at))
+  expect find(record, rising, 1000).map(event => event.background) == [5050]
 }
