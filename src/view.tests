@@ -1,25 +1,15 @@
-// A Session runs the view with no terminal.
 import random
 import ./level { Level }
 import ./min_peaks { MinPeaks }
 import ./recording { Recording }
-import ./scenes { record_of, record_with, train_at }
+import ./scenes { record_with, train_at }
+import ./screens { app_of, rows_of, screen_of }
 import ./survey { Criteria }
 import ./timetable { Train }
 
 const right = "\x1b[C"
 const home = "\x1b[H"
 const end = "\x1b[F"
-
-fn screen_of(take app: App, keys: Str, size: (Int, Int) = (80, 24)) -> Text {
-  var session = ui.Session.new(size)
-  session.send_keys(keys)
-  session.render((edit provider) => with ui.View = edit provider { show(edit app) }).text()
-}
-
-fn app_of(steps: [(Int, Int)], trains: [Train] = []) -> App {
-  App(Recording(record_of(steps), 1000), trains, Criteria {})
-}
 
 test "a column shows the energy mean of its readings, at each zoom" {
   // Seventy columns of ten seconds, of which the first has one second at 80 dB.
@@ -99,9 +89,6 @@ test "a train that's due long after the log can be visited" {
   app = app_of([(700, 40)], [train_at(9_000_000, "Z")])
   expect screen_of(app, "m\r").contains("The meter has no readings for this time")
 }
-
-// The screen's lines, with single spaces between their words.
-fn rows_of(screen: Str) -> List<Text> { screen.lines().map(line => line.words().list().join(" ")) }
 
 test "the list has each train once, and no figures for a shared one" {
   rows = rows_of(screen_of(busy_app(), "2"))
