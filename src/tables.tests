@@ -1,0 +1,68 @@
+// No two of these figures are alike, so that one can't be shown in another's place.
+import ./scenes { train_at }
+import ./screens { app_of, rows_of, screen_of }
+
+// 200 s, with a sound that's heard coming from 100 s, passes from 103 s and peaks at 107 s.
+fn passage(peak: Int, seconds_at_peak: Int) -> List<(Int, Int)> {
+  [(100, 40), (3, 50), (4, peak - 5), (seconds_at_peak, peak), (93 - seconds_at_peak, 40)]
+}
+
+// Two fast trains, a slow one and a noise.
+fn uneven_app() -> App {
+  app_of(passage(90, 6) + passage(96, 2) + passage(85, 14) + passage(77, 1), [
+    train_at(100, "A", "Fast"),
+    train_at(310, "B", "Fast"),
+    train_at(507, "C", "Slow"),
+  ])
+}
+
+test "the lists give each event's own figures, and time it by its peak" {
+  expect rows_of(screen_of(uneven_app(), "2"))[2..5] == [
+    "Thu 1 Jan 00:01:40 A Fast ● matched 7 s late 90.0 98.6",
+    "Thu 1 Jan 00:05:10 B Fast ● matched 3 s early 96.0 101.1",
+    "Thu 1 Jan 00:08:27 C Slow ● matched on time 85.0 96.8",
+  ]
+
+  expect rows_of(screen_of(uneven_app(), "3"))[2]
+    == "Thu 1 Jan 00:11:47 too quiet for a train 5 s 77.0 80.6"
+}
+
+test "the comparison shows each type's energy means beside its top peak" {
+  expect rows_of(screen_of(uneven_app(), "4"))[9..12] == [
+    "All trains 3 3 92.5 dB 96.0 dB 99.2 dB 11.3 s",
+    "Fast 2 2 94.0 dB 96.0 dB 100.1 dB 8 s",
+    "Slow 1 1 85.0 dB 85.0 dB 96.8 dB 18 s",
+  ]
+}
+
+test "a train's details set it against the means of its own type" {
+  screen = screen_of(uneven_app(), "2")
+  expect screen.contains("Peak 90.0 dB at 00:01:47.0  SEL 98.6 dB in 10 s")
+  expect screen.contains("Against the mean of 2 trains of its type: peak -4.0 dB, SEL -1.4 dB")
+  expect screen_of(uneven_app(), "2t").contains("of its type: peak +2.0 dB, SEL +1.1 dB")
+}
+
+test "a gap doesn't count as silence in the totals" {
+  rows = rows_of(screen_of(app_of([(50, 60), (900, 0), (50, 60)]), "4"))
+  expect rows.has("All sound 60.0 dB") and rows.has("Other noises and background 60.0 dB")
+}
+
+test "a missing train's details say if any of its window has no readings" {
+  (due, has_gap) = each((109, false), (110, true))
+  screen = screen_of(app_of([(200, 40), (1, 0), (200, 40)], [train_at(due)]), "2")
+  expect screen.contains("but some readings are missing") == has_gap
+}
+
+test "a list that's longer than the screen has each train once, in order" {
+  app = app_of([(10, 40)], List.filled_by(50, at => train_at(600 * (50 - at), "N{50 - at}")))
+  var listed = List<Text>()
+  for row in 0..50 {
+    lines =
+      rows_of(screen_of(app, "2{"\x1b[B".repeat(row)}")).filter(line => line.contains("✗ missing"))
+    names = lines.map(line => copy line.words().list()[4])
+    expect Set.of(names).size == names.size
+    for name in names { listed.push_unique(name) }
+  }
+
+  expect listed == List.filled_by(50, at => "N{at + 1}")
+}
