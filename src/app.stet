@@ -1,5 +1,5 @@
 // The viewer's state, and what the engineer can do to it.
-import ./findings { Findings, Kind, Mark, Subject, mark_of }
+import ./findings { Findings, Kind, Mark, Subject, is_subject_of, mark_of }
 import ./recording { Recording }
 import ./survey { Criteria, Survey }
 import ./ticks { Span }
@@ -26,6 +26,8 @@ pub type App {
   pub comparison_row: Size = 0,
 }
   claim @findings.survey.events == @recording.events
+  // The selection is never left on a noise that has become a train's event.
+  claim if @selected is some(subject) { is_subject_of(subject, @findings.survey) }
   // Each train keeps its place, since the selection and the list's row are positions.
   claim every method { @findings.survey.trains == old @findings.survey.trains }
 
@@ -59,6 +61,8 @@ pub fn App.open(edit self, page: Page) {
 
 // The mark that the open page has selected.
 pub fn App.current_mark(self) -> Mark? {
+  claim if result is some(mark) { is_subject_of(mark.subject, @findings.survey) }
+
   survey = @findings.survey
   match @page {
     :chart => @selected_mark()
@@ -140,6 +144,8 @@ pub fn App.zoom_to_selection(edit self) {
 // Shows a passage with room on each side, or all of the time in which a missing train could have
 // come.
 pub fn App.zoom_to(edit self, subject: Subject) {
+  proved require is_subject_of(subject, @findings.survey)
+
   mark = mark_of(@findings.survey, subject)
   reach = max(mark.at - mark.span.start, mark.span.end - mark.at)
   window = @findings.survey.criteria.window
@@ -154,7 +160,7 @@ pub fn App.toggle_struck_out(edit self) {
   var criteria = copy @findings.survey.criteria
   if not criteria.struck_out.add(event) { _ = criteria.struck_out.swap_remove(event) }
   @pair_again(criteria)
-  if @page is :chart { @select_event(event) }
+  if @page is :chart { @selected = @findings.subject_in(event) }
 }
 
 // Does nothing if the window would be less than nothing.
@@ -184,11 +190,5 @@ fn App.pair_again(edit self, take criteria: Criteria) {
   @findings = Frozen.of(Findings(Survey(@findings.survey.trains, @recording.events, criteria)))
 
   // What was a noise may now be a train.
-  if @selected is some(:noise(event)) { @select_event(event) }
-}
-
-fn App.select_event(edit self, event: Size) {
-  mark =
-    @findings.marks.first_where(mark => mark.event == event) else panic("every event is marked")
-  @selected = mark.subject
+  if @selected is some(:noise(event)) { @selected = @findings.subject_in(event) }
 }

@@ -20,7 +20,10 @@ pub type Findings {
   pub readonly marks: List<Mark>,
 }
   claim is_comparison_of(@comparison, @survey)
-  claim every mark in @marks { is_true_mark(mark, @survey) }
+  claim every mark in @marks {
+    is_subject_of(mark.subject, @survey) and is_true_mark(mark, @survey)
+  }
+  claim every event in @noises { is_subject_of(:noise(event), @survey) }
   claim every at in 1..@marks.size { @marks[at - 1].at <= @marks[at].at }
   // Each train has one mark.
   claim every train in 0..@survey.trains.size { marks_for(:train(train), @marks) == 1 }
@@ -31,6 +34,14 @@ pub type Findings {
   }
   claim @noises.size == @survey.noise_count()
   claim every kind: Kind { marks_of(kind, @marks) == number_of(kind, @survey) }
+
+// It's one of the timetable's trains, or an event that has no train.
+pub spec fn is_subject_of(subject: Subject, survey: Survey) -> Bool {
+  match subject {
+    :train(train) => train < survey.trains.size
+    :noise(event) => event < survey.events.size and not survey.has_train_in(event)
+  }
+}
 
 // The mark has its subject's outcome, and is where that was heard or due.
 spec fn is_true_mark(mark: Mark, survey: Survey) -> Bool {
@@ -153,6 +164,12 @@ pub proof fn counts_add_up(findings: Findings) {
 pub fn Findings.loudest_in(self, span: Span) -> Mark? {
   inside = @marks.filter(mark => mark.span.overlaps(span))
   inside.min_by(mark => if mark.event is some(event) { -@survey.events[event].peak } else { 1 })
+}
+
+// The first train that's in the event, or else the event as a noise.
+pub fn Findings.subject_in(self, event: Size) -> Subject {
+  mark = @marks.first_where(mark => mark.event == event) else panic("every event is marked")
+  mark.subject
 }
 
 // The names of the trains that are in the event.

@@ -370,3 +370,28 @@ test "an end that's a noise of its own isn't fading" {
     "Other noises and background 57.7 dB",
   ]
 }
+
+type Change = strike_out | narrow | widen | lower | raise
+
+test "a change to one criterion keeps the others" (changes: List<Change>) {
+  var keys = "{home}n", window = 90, limit = 81, is_struck_out = false
+  for change in changes.first_items(8) {
+    match change {
+      :strike_out => (keys, is_struck_out) = ("{keys}x", not is_struck_out)
+      :narrow => (keys, window) = ("{keys}[", window - 10)
+      :widen => (keys, window) = ("{keys}]", window + 10)
+      :lower => (keys, limit) = ("{keys}\{", limit - 1)
+      :raise => (keys, limit) = ("{keys}}", limit + 1)
+    }
+  }
+
+  screen = screen_of(app_of([(50, 40), (10, 93), (50, 40)], [train_at(50, "A")]), keys)
+  expect screen.contains("±{window} s  ≥{limit}.0 dB")
+  expect screen.contains(if is_struck_out { "figures: struck out" } else { "● A matched" })
+}
+
+test "a selected noise that becomes a train's event is shown as that train" {
+  app = app_of([(200, 40), (10, 90), (490, 40)], [train_at(105, "A")])
+  expect screen_of(app, "{home}o").contains("? Other noise")
+  expect screen_of(app, "{home}o]{each("", "2")}").contains("● A matched")
+}
