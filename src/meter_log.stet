@@ -21,9 +21,13 @@ pub data MeterLog { record: Record, utc_offset: Int? }
 pub type Parser {
   readings: List<Reading> = [],
   first_stamp: Stamp? = none,
+  last_tick: Int? = none,  // of the latest row, even if its level was blank
   line_number: Int = 0,
   has_header: Bool = false,
 }
+  // So no log can make `Record.new` panic.
+  claim every at in 1..@readings.size { @readings[at - 1].tick < @readings[at].tick }
+  claim every reading in @readings { @last_tick is some(last) and reading.tick <= last }
 
 pub fn Parser.new() -> Parser { Parser {} }
 
@@ -45,7 +49,8 @@ fn Parser.add_row(edit self, row: [u8]) {
   level_cell = unquoted(rest else fail Problem.bad_line)
   if level_cell.has(',') { fail Problem.bad_line }
   tick = @tick_of(stamp)
-  if @readings.last() is some(previous) and tick <= previous.tick { fail Problem.out_of_order }
+  if @last_tick is some(last) and tick <= last { fail Problem.out_of_order }
+  @last_tick = tick
   if level_cell.is_empty() { return }
 
   value = level_cell.to_float() else fail Problem.bad_level

@@ -64,3 +64,8 @@ test "a damaged log is read or refused, with no panic" (position: u16, byte: u8)
   text[Int(position) % text.size] = byte
   _ = parse(text) catch _ { return }
 }
+
+test "a row with a blank level has to be in order too" {
+  text = "1970-01-01 00:00:01,40\n1970-01-01 00:00:05,\n1970-01-01 00:00:{each("01.1,40", "05,40", "02,")}"
+  expect parse(text) fails LogError { problem: :out_of_order, line: 3 }
+}
