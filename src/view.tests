@@ -395,3 +395,23 @@ test "a selected noise that becomes a train's event is shown as that train" {
   expect screen_of(app, "{home}o").contains("? Other noise")
   expect screen_of(app, "{home}o]{each("", "2")}").contains("● A matched")
 }
+
+test "each key moves or zooms by one step" {
+  (keys, expected) = each(
+    ("lllh", "00:00:04.0 +2 s"),
+    ("lll\x1b[D", "00:00:04.0 +2 s"),
+    ("LLH", "00:02:20.0 +2 s"),
+    ("\x1b[6~\x1b[6~\x1b[5~", "00:02:20.0 +2 s"),
+    ("-", "00:00:00.0 +5 s"),
+    ("\x1b[B", "00:00:00.0 +5 s"),
+    ("\x1b[A", "00:00:00.0 +1 s"),
+  )
+
+  expect screen_of(busy_app(), "{home}++{keys}").contains(expected)
+}
+
+test "the cursor selects the loudest mark in its column, and the list opens there" {
+  // Each column is 100 s, and the second has three noises.
+  app = app_of([(110, 40), (5, 70), (20, 40), (5, 80), (20, 40), (5, 60), (6835, 40)])
+  expect screen_of(app, "{home}l{each("", "3")}").contains("Peak 80.0 dB at 00:02:15.0")
+}
