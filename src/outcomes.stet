@@ -1,5 +1,5 @@
 // Decides whether each train was matched, shared an event or is missing.
-import ./pairing { Expected, Pair, Sound, is_allowed }
+import ./pairing { Expected, Pair, Sound, are_sorted, is_allowed, is_pairing }
 import ./ticks
 
 // The number is the position of the train's event.
@@ -16,11 +16,17 @@ pub fn Outcome.event(self) -> Size? {
 // event or to the neighbor.
 const sharing_reach = 30 * ticks.second
 
-// Returns one outcome for each train. Both lists have to be in order of time.
+// Returns one outcome for each train.
 pub fn decide(trains: [Expected], sounds: [Sound], window: Int) -> List<Outcome> {
+  proved require are_sorted(trains, sounds)
   claim result.size == trains.size
   claim are_near(result, trains, sounds, window) and are_in_order(result)
   claim are_told_apart(result)
+  claim every other: List<Pair> {
+    if is_pairing(other, trains, sounds, window) {
+      other.size <= result.count(outcome => outcome is not :missing)
+    }
+  }
 
   events = assign(trains, sounds, window)
   trains_in = count_trains(events, sounds.size)
@@ -77,6 +83,7 @@ fn count_trains(events: [Size?], event_count: Size) -> List<Int> {
 // Gives each paired train its event, and each other train the nearer of its neighbors' events, if
 // it could have been in one.
 fn assign(trains: [Expected], sounds: [Sound], window: Int) -> List<Size?> {
+  proved require are_sorted(trains, sounds)
   claim result.size == trains.size
   claim every train, event in result {
     if event is some(sound) { is_allowed(Pair { train, sound }, trains, sounds, window) }
@@ -88,9 +95,17 @@ fn assign(trains: [Expected], sounds: [Sound], window: Int) -> List<Size?> {
     }
   }
 
+  claim every other: List<Pair> {
+    if is_pairing(other, trains, sounds, window) {
+      other.size <= result.count(event => event is not none)
+    }
+  }
+
   pairs = pairing.pair_up(trains, sounds, window)
   var events = List<Size?>(), next = 0, earlier: Pair? = none
   for train, expected in trains {
+    invariant next <= events.count(event => event is not none)
+    invariant if next < pairs.size { train <= pairs[next].train }
     invariant if earlier is some(pair) { next > 0 and pair == pairs[next - 1] }
     invariant every event in events {
       if event is some(sound) {

@@ -1,4 +1,6 @@
 // Pairs trains with events, one to one and in order.
+part proofs/pairing
+
 import ./level { Level }
 import ./ticks { Span }
 
@@ -29,6 +31,9 @@ data Link { pair: Pair, previous: Size?, length: Int, distance: Int }
 
 fn better_of(links: [Link], first: Size?, second: Size?) -> Size? {
   claim result == first or result == second
+  claim if are_counted(links) {
+    length_of(links, result) == max(length_of(links, first), length_of(links, second))
+  }
 
   a = links[first else return second]
   b = links[second else return first]
@@ -37,10 +42,13 @@ fn better_of(links: [Link], first: Size?, second: Size?) -> Size? {
 
 // Pairs as many trains as it can, and of the ways to do that, takes the one in which they're
 // nearest to their times. Giving each train the nearest free sound would let a late train lose its
-// sound to the next train. Both lists have to be in order of time.
+// sound to the next train.
 pub fn pair_up(trains: [Expected], sounds: [Sound], window: Int) -> List<Pair> {
-  claim every pair in result { is_allowed(pair, trains, sounds, window) }
-  claim every at in 1..result.size { comes_before(result[at - 1], result[at]) }
+  proved require are_sorted(trains, sounds)
+  claim is_pairing(result, trains, sounds, window)
+  claim every other: List<Pair> {
+    if is_pairing(other, trains, sounds, window) { other.size <= result.size }
+  }
 
   // `ending_at` has the best run so far that ends at each sound. The sounds before `first_open` are
   // too early for this train and all later ones, and `settled` is the best run among those.
@@ -48,9 +56,25 @@ pub fn pair_up(trains: [Expected], sounds: [Sound], window: Int) -> List<Pair> {
   var settled: Size? = none, first_open = 0
   for train, expected in trains {
     invariant ends_before(links, settled, train, first_open)
+    invariant is_chained(links) and links.all(link => is_allowed(link.pair, trains, sounds, window))
+    invariant are_counted(links) and are_ranked(links)
+    invariant are_linked_before(links, train, 0, trains, sounds, window)
+    invariant links.all(link => link.pair.train < train)
+    invariant links.all(link => link.length <= length_of(links, ending_at[link.pair.sound]))
+    invariant links.all(
+      link => link.pair.sound >= first_open or link.length <= length_of(links, settled)
+    )
+    invariant every at in 0..first_open {
+      train > 0 and sounds[at].span.end + window <= trains[train - 1].due
+    }
 
     due = expected.due
     while first_open < sounds.size and sounds[first_open].span.end + window <= due {
+      invariant links.all(
+        link => link.pair.sound >= first_open or link.length <= length_of(links, settled)
+      )
+      invariant every at in 0..first_open { sounds[at].span.end + window <= due }
+
       settled = better_of(links, settled, ending_at[first_open])
       first_open += 1
     }
@@ -65,6 +89,22 @@ pub fn pair_up(trains: [Expected], sounds: [Sound], window: Int) -> List<Pair> {
         ends_before(links, last, if at < sound { train + 1 } else { train }, at + 1)
       }
 
+      invariant are_counted(links)
+      invariant are_ranked(links)
+      invariant are_linked_before(links, train, sound, trains, sounds, window)
+      invariant links.all(
+        link => link.pair.train < train or (link.pair.train == train and link.pair.sound < sound)
+      )
+      invariant links.all(link => link.length <= length_of(links, ending_at[link.pair.sound]))
+      invariant links.all(
+        link => link.pair.sound >= first_open or link.length <= length_of(links, settled)
+      )
+      invariant links.all(
+        link => link.pair.train >= train
+          or link.pair.sound >= sound
+          or link.length <= length_of(links, previous)
+      )
+
       without_train = ending_at[sound]
       if sounds[sound].suits(expected, window) {
         distance = sounds[sound].span.distance_to(due)
@@ -77,7 +117,20 @@ pub fn pair_up(trains: [Expected], sounds: [Sound], window: Int) -> List<Pair> {
     }
   }
 
-  for last in ending_at { settled = better_of(links, settled, last) }
+  for at, last in ending_at {
+    invariant every done in 0..at {
+      length_of(links, ending_at[done]) <= length_of(links, settled)
+    }
+
+    settled = better_of(links, settled, last)
+  }
+
+  prove every other: List<Pair> {
+    if is_pairing(other, trains, sounds, window) { other.size <= length_of(links, settled) }
+  } by {
+    has_long_link(links, other)
+  }
+
   pairs_in(links, settled)
 }
 
@@ -89,17 +142,36 @@ fn extended(links: [Link], previous: Size?, pair: Pair, distance: Int) -> Link {
 fn pairs_in(links: [Link], last: Size?) -> List<Pair> {
   proved require is_chained(links)
   claim every pair in result { links.any(link => link.pair == pair) }
-  claim every at in 1..result.size { comes_before(result[at - 1], result[at]) }
+  claim are_rising(result)
+  claim if are_counted(links) { result.size == length_of(links, last) }
 
   var pairs = List<Pair>(), next = last
   while next is some(at) {
     invariant every i in 1..pairs.size { comes_before(pairs[i], pairs[i - 1]) }
+    invariant if are_counted(links) {
+      pairs.size + length_of(links, next) == length_of(links, last)
+    }
 
     pairs.push(links[at].pair)
     next = links[at].previous
   }
 
   pairs.reversed()
+}
+
+pub spec fn are_sorted(trains: [Expected], sounds: [Sound]) -> Bool {
+  (every at in 1..trains.size { trains[at - 1].due <= trains[at].due })
+    and every later in 0..sounds.size {
+      every earlier in 0..later { sounds[earlier].span.start <= sounds[later].span.start }
+    }
+}
+
+pub spec fn is_pairing(pairs: [Pair], trains: [Expected], sounds: [Sound], window: Int) -> Bool {
+  are_rising(pairs) and pairs.all(pair => is_allowed(pair, trains, sounds, window))
+}
+
+pub spec fn are_rising(pairs: [Pair]) -> Bool {
+  every at in 1..pairs.size { comes_before(pairs[at - 1], pairs[at]) }
 }
 
 pub spec fn is_allowed(pair: Pair, trains: [Expected], sounds: [Sound], window: Int) -> Bool {

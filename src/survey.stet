@@ -3,7 +3,7 @@ import ./events { Event, are_apart }
 import ./level { Level }
 import ./min_peaks { MinPeaks, are_usual }
 import ./outcomes { Outcome, are_in_order, are_told_apart }
-import ./pairing { Expected, Sound, is_within }
+import ./pairing { Expected, Pair, Sound, are_rising, is_within }
 import ./ticks
 import ./timetable { Train }
 
@@ -39,16 +39,31 @@ pub type Survey {
   claim if @criteria.min_peaks is some(chosen) { identical(@min_peaks, chosen) }
   claim @outcomes.size == @trains.size
   claim are_in_order(@outcomes) and are_told_apart(@outcomes)
-  // A train's event is near its time, and is one that a train of its type could have made.
   claim every train, outcome in @outcomes {
-    if outcome.event() is some(at) {
-      at < @events.size
-        and is_within(@events[at].span, @trains[train].due, @criteria.window)
-        and has_train_length(@events[at])
-        and @events[at].peak >= @min_peaks.of(@trains[train].kind)
-        and not @criteria.struck_out.has(at)
+    if outcome.event() is some(event) {
+      can_have(@trains[train], event, @events, @criteria, @min_peaks)
     }
   }
+
+// The event is near the train's time, and is one that a train of its type could have made.
+spec fn can_have(
+  train: Train,
+  at: Size,
+  events: [Event],
+  criteria: Criteria,
+  limits: MinPeaks,
+) -> Bool {
+  at < events.size
+    and is_within(events[at].span, train.due, criteria.window)
+    and has_train_length(events[at])
+    and events[at].peak >= limits.of(train.kind)
+    and not criteria.struck_out.has(at)
+}
+
+spec fn Survey.allows(self, pair: Pair) -> Bool {
+  pair.train < @trains.size
+    and can_have(@trains[pair.train], pair.sound, @events, @criteria, @min_peaks)
+}
 
 spec fn is_in_order(trains: [Train]) -> Bool {
   every at in 1..trains.size { trains[at - 1].due <= trains[at].due }
@@ -64,6 +79,13 @@ pub fn Survey.new(timetable: [Train], take events: List<Event>, take criteria: C
   // No train is lost or listed twice.
   claim is_permutation(result.trains, timetable)
   claim if is_in_order(timetable) { result.trains == timetable }
+
+  // No way to pair them in order would leave fewer trains missing.
+  claim every pairs: List<Pair> {
+    if are_rising(pairs) and pairs.all(pair => result.allows(pair)) {
+      pairs.size <= result.outcomes.count(outcome => outcome is not :missing)
+    }
+  }
 
   trains = timetable.sorted_by(train => train.due)
   min_peaks = criteria.min_peaks else MinPeaks.usual(peaks_by_kind(trains, events, criteria.window))
