@@ -66,6 +66,12 @@ fn clear_passages(survey: Survey) -> List<Passage> {
   for train, outcome in survey.outcomes {
     invariant passages == clear_before(survey, train)
 
+    // The prover doesn't always find this one by itself.
+    invariant every other in 0..survey.trains.size {
+      passages.count(passage => passage.train == other)
+        == Int(other < train and is_clear(survey, other))
+    }
+
     if outcome is :matched(at) and exclusion(survey, train) is none {
       passages.push(Passage { train, event: survey.events[at] })
     }
