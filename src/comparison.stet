@@ -64,8 +64,6 @@ fn clear_passages(survey: Survey) -> List<Passage> {
 
   var passages = List<Passage>()
   for train, outcome in survey.outcomes {
-    invariant passages == clear_before(survey, train)
-
     // The prover doesn't always find this one by itself.
     invariant every other in 0..survey.trains.size {
       passages.count(passage => passage.train == other)

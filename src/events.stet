@@ -78,15 +78,13 @@ pub fn find(record: Record, backgrounds: [Level], rise: Level) -> List<Event> {
   readings = record.readings
   stretches = raised_stretches(readings, backgrounds, rise / 2)
   var events = List<Event>()
-  spec var done = 0
+  spec var done = 0  // The readings before this position have been searched.
   for stretch_at, stretch in stretches {
     invariant 0 <= done <= readings.size and are_apart(events)
     invariant done == if stretch_at == 0 { 0 } else { stretches[stretch_at - 1].to }
-    invariant are_inside(events, readings[..done])
 
     humps = split_at_valleys(readings, stretch)
     for hump_at, hump in humps {
-      invariant 0 <= done <= readings.size and are_apart(events)
       invariant if hump_at == 0 { done <= stretch.from } else { done == humps[hump_at - 1].to }
       invariant are_inside(events, readings[..done])
 
@@ -128,8 +126,6 @@ fn split_at_valleys(readings: [Reading], stretch: Part) -> List<Part> {
   for at in stretch.from..stretch.to {
     invariant stretch.from <= from <= at and from < stretch.to
     invariant if bottom < top { from < bottom_at < at }
-    invariant if top > 0 { from < at }
-    invariant 0 <= bottom <= top
 
     height = loudest_near(readings, stretch, at)
     is_past_valley = min(top, height) - bottom >= valley_depth

@@ -98,7 +98,6 @@ fn train_marks(survey: Survey) -> List<Mark> {
 
   var marks = List<Mark>()
   for train in 0..survey.trains.size {
-    invariant every other: Size { marks_for(:train(other), marks) == Int(other < train) }
     invariant every kind: Kind {
       marks_of(kind, marks) == trains_of(kind, survey.outcomes[..train])
     }

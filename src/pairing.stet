@@ -59,14 +59,6 @@ pub fn pair_up(trains: [Expected], sounds: [Sound], window: Int) -> List<Pair> {
     invariant is_chained(links) and links.all(link => is_allowed(link.pair, trains, sounds, window))
     invariant are_counted(links) and are_ranked(links)
     invariant are_linked_before(links, train, 0, trains, sounds, window)
-    invariant links.all(link => link.pair.train < train)
-    invariant links.all(link => link.length <= length_of(links, ending_at[link.pair.sound]))
-    invariant links.all(
-      link => link.pair.sound >= first_open or link.length <= length_of(links, settled)
-    )
-    invariant every at in 0..first_open {
-      train > 0 and sounds[at].span.end + window <= trains[train - 1].due
-    }
 
     due = expected.due
     while first_open < sounds.size and sounds[first_open].span.end + window <= due {
@@ -83,13 +75,11 @@ pub fn pair_up(trains: [Expected], sounds: [Sound], window: Int) -> List<Pair> {
     while sound < sounds.size and sounds[sound].span.start - window <= due {
       invariant is_chained(links)
         and links.all(link => is_allowed(link.pair, trains, sounds, window))
-      invariant ends_before(links, settled, train, first_open)
       invariant ends_before(links, previous, train, sound)
       invariant every at, last in ending_at {
         ends_before(links, last, if at < sound { train + 1 } else { train }, at + 1)
       }
 
-      invariant are_counted(links)
       invariant are_ranked(links)
       invariant are_linked_before(links, train, sound, trains, sounds, window)
       invariant links.all(

@@ -169,6 +169,8 @@ fn loudest_near(due: Int, events: [Event], window: Int) -> Level? {
   (earliest, latest) = (due - window, due + window)
   from = events.partition_point(event => event.span.end <= earliest)
   to = events.partition_point(event => event.span.start <= latest)
+
+  // The events are in order, so the two searches find just those in the window.
   prove every at, event in events { (from <= at < to) == is_within(event.span, due, window) }
   passages = events[from..to].filter(event => objection_to(event, 0, false) is none)
   passages.map(event => event.peak).max()
@@ -195,10 +197,6 @@ pub fn Survey.passages(self) -> List<Event> {
   }
 
   heard.dedup()
-  prove every j in 0..heard.size {
-    every i in 0..j { heard[i] < heard[j] }
-  }
-
   heard.map(at => @events[at])
 }
 

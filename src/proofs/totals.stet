@@ -47,8 +47,6 @@ proof fn adds_to(line: Line, readings: [Reading], passages: [Event], start: Int,
     adds_on(readings_in(each, readings, passages), start, end)
     is_all_in(line, each, readings, passages, start, end)
   }
-
-  adds_on(readings, start, end)
 }
 
 proof fn adds_on(readings: [Reading], start: Int, end: Int) {
