@@ -59,6 +59,7 @@ pub type Record { pub readonly readings: List<Reading>, blocks: List<Summary> }
 
 pub fn Record.new(take readings: List<Reading>) -> Record {
   require readings.size > 0 and is_in_order(readings)
+  claim result.readings == readings
 
   var blocks = List<Summary>()
   for at in 0..readings.size / block_size {

@@ -16,6 +16,8 @@ pub type Recording {
 
 // `rise` is how far above the background an event's peak has to be.
 pub fn Recording.new(take record: Record, rise: Level) -> Recording {
+  claim result.record.readings == record.readings
+
   backgrounds = background.estimate(record.readings)
   found = events.find(record, backgrounds, rise)
   lowest_background = backgrounds.min() else panic("a record has readings")
