@@ -53,7 +53,7 @@ for a train of that type, and has to be struck out with `x`. Nor can it tell:
 
 - that two trains which were due close together changed places
 - that a train's event also holds an untimetabled train, a train that's later than the window, or a
-  noise that comes within 10 dB of its peak. A quieter one is noticed once it adds about 1.25 dB to the SEL
+  noise that comes within 10 dB of its peak. A quieter one can add about 1.25 dB to the SEL unnoticed
 - whether a train with no event of its own passed with its neighbor or didn't run. It's listed as shared
   if it was due close to the neighbor and the event is loud enough for its type, and otherwise as missing
 - a quieter noise from a train's approach or fading, if it runs on from the train and lasts under a minute
@@ -64,16 +64,17 @@ The rules are those in NOTES.md.
 
 | Rule | Proved | Only tested |
 |-|-|-|
-| 1. Energy at every zoom | The count, total energy and peak of any stretch of time are exactly those of its readings. Each instant is in exactly one column. | Turning decibels into energy and back, and drawing the columns. |
+| 1. Energy at every zoom | The count, total energy and peak of any stretch of time are exactly those of its readings, and so are an event's energy and peak. Each instant is in exactly one column. | Turning decibels into energy and back, and drawing the columns. |
 | 2. One event at most | A train's outcome can hold only one event. | |
-| 3. In order, and near | A later train never has an earlier event, and a train's event is within the window of its time. | That as many trains are paired as can be, as near to their times as can be (against a search of every pairing). |
-| 4. No two trains in a comparison | The passages that go into the comparison are exactly the clear, matched ones, once each, and no other train is listed in their events. | Telling that a second train was in an event, and working out the means. |
-| 5. Each train listed once | The analysis has each of the timetable's trains once, with one outcome. A matched train is the only one listed in its event, and a shared one isn't. | Choosing between shared and missing, and drawing the list. |
-| 6. Other noises kept out | No train is given an event that's too short, too long, too quiet or struck out. The other noises are exactly the events with no train. | Finding the background, the events and the quietest peaks, and noticing a noise inside a train's event. |
-| 7. Each type's own limit | No train is matched to, or shares, an event under the limit that's set for its type. Moving the limits moves every type's by the same amount. | Working the limits out from the medians, the option and the keys that set them, and showing them. |
-| 8. Three lines that add up | The three lines' counts of readings and their energies add up to exactly the whole record's. | Finding an event's ends, which line each reading goes in, and showing the lines. |
+| 3. In order, and near | A later train never has an earlier event, and a train's event is within the window of its time. No one-to-one pairing that keeps the rules would leave fewer trains missing. | That the trains are as near to their times as can be (against a search of every pairing). |
+| 4. No two trains in a comparison | The passages that go into the comparison are exactly the clear, matched ones, once each, and no other train is listed in their events. Each type's count, top peak, mean length and energy means come from its own such passages alone, and those for all trains from all of them. An event is marked incomplete exactly when a reading is missing in it or next to it. | Telling that a second train was in an event, and showing the figures. |
+| 5. Each train listed once | The analysis has each of the timetable's trains once, with one outcome, whatever keys are pressed. A matched train is the only one listed in its event, and a shared one isn't. Each train has one mark, of its outcome's kind, at its event or else at its time. The top line's counts are those of the outcomes, and add up to the timetable. | Choosing between shared and missing, and drawing the list, the marks and the top line. |
+| 6. Other noises kept out | No train is given an event that's too short, too long, too quiet or struck out. The other noises are exactly the events with no train, and each is listed, marked and counted once. None of them overlaps a train's event or its ends. | Finding the background, where events start and end, that none is overlooked, and noticing a noise inside a train's event (with the limits above). |
+| 7. Each type's own limit | No train is matched to, or shares, an event under its type's limit. The limits are the ones that were set, or else are 12 dB under the medians, as NOTES.md says. Moving the limits moves every type's by the same amount. | The option and the keys that set them, when a move is refused, and showing them. |
+| 8. Three lines that add up | Events and their ends never overlap. The trains' line has exactly the readings in the events with a train, the second line has those in their ends, and the third has the rest. Their counts and energies add up to exactly the whole record's. | Finding an event's ends, and the page that asks for the lines and shows them. |
 
-Reading the files and the keys are only tested. The whole analysis is tested on made-up days whose
-real passages are known, and test/week.stet gives the built program a full week. It has not been
-tried on a real meter's log. That the readings are in order, that the trains' events and their ends
-don't overlap, and that no number overflows, is checked at run time.
+Reading the files is only tested, apart from a proof that a log's readings come out in order. Which key
+does what is only tested. The whole analysis is tested on made-up days whose real passages are known,
+including hard ones, with trains that are later than the window, and lorries and aircraft that are loud
+enough for a regional. test/week.stet gives the built program a full week. It has not been tried on a
+real meter's log. That no number overflows and no index is out of range is checked at run time.

@@ -85,6 +85,8 @@ pub fn pair_up(trains: [Expected], sounds: [Sound], window: Int) -> List<Pair> {
       invariant links.all(
         link => link.pair.train < train or (link.pair.train == train and link.pair.sound < sound)
       )
+
+      // `ending_at`, `settled` and `previous` are each as long as any run that they stand for.
       invariant links.all(link => link.length <= length_of(links, ending_at[link.pair.sound]))
       invariant links.all(
         link => link.pair.sound >= first_open or link.length <= length_of(links, settled)
