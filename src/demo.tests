@@ -2,6 +2,7 @@
 import ./background
 import ./comparison
 import ./events { Event }
+import ./min_peaks { MinPeaks }
 import ./recording { Recording }
 import ./survey { Criteria, Survey }
 
@@ -188,4 +189,16 @@ test "an aircraft over a train is noticed only if it's a quarter of the event, a
   _ = add_source(edit powers, none, 30 * minute + 20 * second, peak, aircraft, edit rng)
   [event] = events_in(powers) else panic("they make one event")
   expect (event.is_mixed, (event.exposure() - train.exposure).to_fixed(1)) == (is_mixed, excess)
+}
+
+test "a faint hum doesn't turn the approach of two trains into an event for one of them" {
+  var rng = random.new(1), powers = List.filled(hour, power_of(40.0))
+  due = 30 * minute
+  for tick in due - 100 * second..due { powers[tick] += power_of(46.0) }
+  _ = add_source(edit powers, 0, due, 83.0, (Service.regional.seconds, 0.6), edit rng)
+  _ = add_source(edit powers, 1, due + second, 92.0, (Service.express.seconds, 0.6), edit rng)
+
+  trains = [Train { due, name: "RE" }, Train { due: due + second, name: "EX" }]
+  survey = Survey(trains, events_in(powers), Criteria { min_peaks: MinPeaks.for_all(7100) })
+  expect survey.outcomes == [:shared(0), :shared(0)] and survey.events.size == 1
 }
