@@ -1,3 +1,4 @@
+import random
 import ./background
 import ./scenes { record_of, record_with }
 
@@ -106,4 +107,63 @@ test "an event's background is the one at its peak" {
   record = record_of([(100, 40), (5, 80), (1, 90), (100, 40)])
   rising = List.filled_by(record.readings.size, at => Level(4000 + at))
   expect find(record, rising, 1000).map(event => event.background) == [5050]
+}
+
+// A train that's steady for 5 s, and comes and goes by `slope` dB in each second.
+data Passage { at: Int, decibels: F64, slope: F64 }
+
+fn Passage.decibels_at(self, tick: Int) -> F64 {
+  @decibels - @slope * F64(max((tick - @at).abs() - 25, 0)) / 10.0
+}
+
+// Twenty minutes with these trains, and a steady noise that has a span and a level in dB. Each
+// reading flutters by up to half a decibel.
+fn events_among(
+  passages: [Passage],
+  noise: (Span, F64),
+  background_decibels: F64,
+  edit rng: random.Rng,
+) -> List<Event> {
+  var readings = List<Reading>()
+  for tick in 0..20 * ticks.minute {
+    var sources = passages.map(passage => passage.decibels_at(tick)) + [background_decibels]
+    if noise.0.has(tick) { sources.push(noise.1) }
+    power = sources.sum(decibels => F64(10).pow(decibels / 10.0))
+    heard = level.from_decibels(10.0 * power.log10() + rng.float() - 0.5)
+    readings.push(Reading { tick, level: heard else panic("it's from 24 to 100 dB") })
+  }
+
+  find(Record(readings), background.estimate(readings), 1000)
+}
+
+test "every event has a source of its own, however slowly the trains come and go" (seed: Int) {
+  set_time_limit(120s)
+  var rng = random.new(seed)
+  quiet = F64(rng.between(25, 45))
+  slope = [0.3, 0.4, 0.6, 1.0, 3.0][rng.below(5)]
+  first = Passage { at: 8 * ticks.minute, decibels: F64(rng.between(88, 95)), slope }
+  second = Passage { ..first, at: first.at + rng.between(150, 300) * ticks.second }
+  passages = [first, second].first_items(rng.between(1, 2))
+
+  // It ends or starts as the first train passes, and is from unheard to 25 dB under that.
+  length = rng.between(0, 140) * ticks.second
+  start = if rng.chance(0.5) { first.at - length } else { first.at }
+  noise = (Span { start, end: start + length }, F64(rng.between(20, 63)))
+
+  found = events_among(passages, noise, quiet, edit rng)
+  for passage in passages { expect found.any(event => event.span.has(passage.at)) }
+  for event in found {
+    if passages.any(passage => event.span.has(passage.at)) { continue }
+
+    // A train's fading may add to the noise's peak, but it can't be the most of it.
+    expect event.span.overlaps(noise.0) and level.decibels(event.peak) < noise.1 + 4.0
+  }
+
+  // A noise that stands clear of the background and outlasts the fading is still found.
+  if passages.size == 1
+      and slope >= 1.0
+      and length >= 100 * ticks.second
+      and noise.1 >= quiet + 12.0 {
+    expect found.any(event => not event.span.has(first.at))
+  }
 }
