@@ -42,8 +42,8 @@ Events
 - An event peaks at least 10 dB above the background (`--rise`), and lasts while it's half that far
   above. A pause of up to 2 s doesn't end it.
 - A sound that falls 10 dB and rises 10 dB again is two events.
-- An event's ends are cut off 20 dB below its peak. What's cut off can be an event too if it lasts a
-  minute.
+- An event's ends are cut off 20 dB below its peak. An end that lasts a minute can hold another event,
+  but only from where the sound stops falling, which is when it goes 20 s without losing another 1 dB.
 
 Trains
 - A train can be matched to an event, or share it, only if that lasts from 3 s to 2 min and reaches

@@ -56,7 +56,8 @@ for a train of that type, and has to be struck out with `x`. Nor can it tell:
   noise that comes within 10 dB of its peak. A quieter one can add about 1.25 dB to the SEL unnoticed
 - whether a train with no event of its own passed with its neighbor or didn't run. It's listed as shared
   if it was due close to the neighbor and the event is loud enough for its type, and otherwise as missing
-- a quieter noise from a train's approach or fading, if it runs on from the train and lasts under a minute
+- a quieter noise from a train's approach or fading, if it runs on from the train and either lasts under a
+  minute or only falls away from it
 
 ## How each rule is checked
 

@@ -13,8 +13,12 @@ const valley_depth = 1000
 // a quieter noise that goes on around it.
 const event_depth = 2000
 
-// What's cut off an event is an event too if it lasts this long, which a train's fading doesn't.
+// What's cut off an event can hold another event only if it lasts this long.
 const shortest_remainder = ticks.minute
+
+// A sound has stopped fading once it goes this long without falling this much further.
+const longest_stall = 20 * ticks.second
+const least_fall = 100
 
 pub data Event {
   span: Span,
@@ -191,15 +195,10 @@ fn events_of(record: Record, backgrounds: [Level], rise: Level, hump: Part) -> L
   if readings[loudest].level < backgrounds[loudest] + rise { return [] }
 
   body = top_of(readings, hump, event_depth)
-  before = Part { from: hump.from, to: body.from }
-  after = Part { from: body.to, to: hump.to }
-  earlier = if is_lasting(readings, before) {
-    events_of(record, backgrounds, rise, before)
-  } else {
-    []
-  }
-
-  later = if is_lasting(readings, after) { events_of(record, backgrounds, rise, after) } else { [] }
+  before = beyond_slope(readings, Part { from: hump.from, to: body.from }, :approach)
+  after = beyond_slope(readings, Part { from: body.to, to: hump.to }, :fading)
+  earlier = if before is some(part) { events_of(record, backgrounds, rise, part) } else { [] }
+  later = if after is some(part) { events_of(record, backgrounds, rise, part) } else { [] }
   extent = Part {
     from: if earlier.is_empty() { hump.from } else { body.from },
     to: if later.is_empty() { hump.to } else { body.to },
@@ -208,8 +207,35 @@ fn events_of(record: Record, backgrounds: [Level], rise: Level, hump: Part) -> L
   earlier + [measure(record, body, extent, readings[loudest], backgrounds[loudest])] + later
 }
 
-fn is_lasting(readings: [Reading], part: Part) -> Bool {
-  part.from < part.to and span_of(readings, part).length() >= shortest_remainder
+type Side = approach | fading
+
+// The part of an event's end in which another event may be, if there's any. It leaves out the slope
+// that falls away from the event, since that's the event's own sound.
+fn beyond_slope(readings: [Reading], end: Part, side: Side) -> Part? {
+  proved require 0 <= end.from <= end.to <= readings.size
+  claim if result is some(part) { end.from <= part.from < part.to <= end.to }
+
+  if end.from == end.to or span_of(readings, end).length() < shortest_remainder { return none }
+
+  var foot = if side is :approach { end.to - 1 } else { end.from }
+  for step in 0..end.to - end.from {
+    invariant end.from <= foot < end.to
+
+    at = if side is :approach { end.to - 1 - step } else { end.from + step }
+    if loudest_near(readings, end, foot) - loudest_near(readings, end, at) >= least_fall {
+      foot = at
+    }
+
+    if (readings[at].tick - readings[foot].tick).abs() >= longest_stall {
+      return if side is :approach {
+        Part { ..end, to: foot + 1 }
+      } else {
+        Part { ..end, from: foot }
+      }
+    }
+  }
+
+  none
 }
 
 fn measure(record: Record, body: Part, extent: Part, peak: Reading, background: Level) -> Event {

@@ -167,3 +167,12 @@ test "every event has a source of its own, however slowly the trains come and go
     expect found.any(event => not event.span.has(first.at))
   }
 }
+
+test "an end holds another event only from where it goes 20 s without falling 1 dB" {
+  // After the train, the sound falls by a step from 62 dB every so often, for 2 min.
+  (seconds, fall, count) = each((18, 100, 1), (20, 100, 2), (18, 99, 2))
+  steps =
+    List.filled_by(120 / seconds, at => (110 + at * seconds, seconds, Level(6200 - at * fall)))
+  record = record_with(900, 4000, [(100, 10, 9000)] + steps)
+  expect find(record, background.estimate(record.readings), 1000).size == count
+}
