@@ -84,3 +84,13 @@ test "the options decide whether the train is matched" with scenarios {
 
   with_files(() => { expect screen(start_viewer(options)).contains(expected) })
 }
+
+test "a timetable with no offsets is refused if the clocks change during the log" with scenarios {
+  with_files(() => {
+    scenarios.write_file("log.csv", "2027-10-31T02:59:59.9+02:00,40\n2027-10-31T02:00+01:00,40\n")
+    scenarios.write_file("trains.csv", "time,train\n2027-10-31 03:30,A\n")
+    expect run_command("log.csv trains.csv") == refusal(
+      "trains.csv: line 2: the log's UTC offset changes, so this time needs an offset too"
+    )
+  })
+}
