@@ -1,3 +1,6 @@
+import random
+import ./meter_log
+
 const sample = """
   Train, Time ,platform,Type
   "ICE 5, front",1970-01-01 00:02,1,ICE 3
@@ -50,4 +53,40 @@ test "a damaged timetable is read or refused, with no panic" (position: u16, byt
   var text = copy sample.bytes
   text[Int(position) % text.size] = byte
   _ = parse(text.utf8_lossy(), none) catch _ { return }
+}
+
+// How a clock that's this many hours ahead of UTC writes the tick.
+fn clock_text(utc_tick: Int, hours_ahead: Int, has_offset: Bool) -> Text {
+  tick = utc_tick + hours_ahead * ticks.hour
+  sign = if hours_ahead < 0 { "-" } else { "+" }
+  offset = if has_offset { "{sign}{hours_ahead.abs().zero_pad(2)}:00" } else { "" }
+  "{ticks.date_text(tick)} {ticks.tenth_text(tick)}{offset}"
+}
+
+test "a train is due at the reading that was taken at its time, or else it's refused" (seed: Int) {
+  var rng = random.new(seed), parser = meter_log.Parser()
+
+  // The meter takes two readings every three hours, and the clocks may change at any of those
+  // times.
+  var hours_ahead: List<Int> = [rng.between(-3, 3)]
+  for at in 0..4 {
+    hours_ahead.push(hours_ahead[at] + [0, 0, 0, 0, 1, -1][rng.below(6)])
+  }
+
+  for at, ahead in hours_ahead {
+    for tenth in 0..2 {
+      parser.add_line("{clock_text(3 * at * ticks.hour + tenth, ahead, true)},40")
+    }
+  }
+
+  log = parser.finish()
+  (due, has_offset) = (rng.below(hours_ahead.size), rng.chance(0.5))
+  ahead = if has_offset { rng.between(-3, 3) } else { hours_ahead[due] }
+  text = "time,train\n{clock_text(3 * due * ticks.hour, ahead, has_offset)},A"
+  trains = parse(text, log.utc_offset) catch _ {
+    expect not has_offset and hours_ahead.any(other => other != ahead)
+    return
+  }
+
+  expect trains[0].due == log.record.readings[2 * due].tick
 }
