@@ -32,6 +32,8 @@ Files
   and no two of them are a tenth of a second apart.
 - Times may have a UTC offset, and are shown at the offset of the log's first time. If that has none,
   a time that has one is refused.
+- A time with no offset is taken to be on the log's clock, even if that's UTC. Once the log's offset has
+  changed, as when summer time ends, such a time is refused, in the log or anywhere in the timetable.
 - The timetable's rows and columns may be in any order, and other columns are ignored. It's refused
   if it has the same train twice at the same time.
 - The exit code is 0 after `q`, 2 for a bad file or option, 1 with no terminal, and 130 after Ctrl-C.

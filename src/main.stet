@@ -58,8 +58,8 @@ fn read_log(file: cli.File) -> MeterLog {
   }
 }
 
-fn read_timetable(file: cli.File, utc_offset: Int?) -> List<Train> {
-  timetable.parse(io.read_text(file.path()), utc_offset) catch e {
+fn read_timetable(file: cli.File, clock: ticks.MeterClock) -> List<Train> {
+  timetable.parse(io.read_text(file.path()), clock) catch e {
     fail BadInput {
       message: match e {
         TimetableError(error) => located(file, error.line, error.problem.message)
@@ -78,8 +78,8 @@ fn located(file: cli.File, line: Int?, message: Str) -> Text {
 fn load(options: Options) -> App {
   (record, trains) = match (options.log, options.timetable, options.demo) {
     (some(log_file), some(timetable_file), false) => {
-      MeterLog { record, utc_offset } = read_log(log_file)
-      (record, read_timetable(timetable_file, utc_offset))
+      MeterLog { record, clock } = read_log(log_file)
+      (record, read_timetable(timetable_file, clock))
     }
     (none, none, true) => {
       demo.Demo { record, trains, .. } = demo.make(7)

@@ -2,12 +2,13 @@
 // `2027-01-04 06:30:12.5,61.3`.
 import ./level
 import ./record { Reading, Record }
-import ./ticks { Stamp }
+import ./ticks { MeterClock, Stamp }
 
 pub table Problem | message: Str {
   bad_line        | "expected a time and a level, such as 2027-01-04 06:30:12.5,61.3"
   bad_level       | "the level isn't a number from 0 to 200 (leave it blank if there's none)"
   stray_offset    | "this time has a UTC offset, but the log's first time has none"
+  no_offset       | "the log's UTC offset changes, so this time needs an offset too"
   out_of_order    | "this time isn't at least a tenth of a second after the one before"
   no_readings     | "there are no readings"
   too_sparse      | "the readings aren't a tenth of a second apart"
@@ -15,12 +16,12 @@ pub table Problem | message: Str {
 
 pub data LogError { problem: Problem, line: Int? }
 
-// `utc_offset` is that of the clock that the record's ticks are on, if the log gives one.
-pub data MeterLog { record: Record, utc_offset: Int? }
+pub data MeterLog { record: Record, clock: MeterClock }
 
 pub type Parser {
   readings: List<Reading> = [],
   first_stamp: Stamp? = none,
+  clock: MeterClock = MeterClock {},
   last_tick: Int? = none,  // of the latest row, even if its level was blank
   line_number: Int = 0,
   has_header: Bool = false,
@@ -66,7 +67,10 @@ fn unquoted(cell: [u8]) -> [u8] { cell.trim_chars(padding) }
 fn Parser.tick_of(edit self, stamp: Stamp) -> Int {
   first = @first_stamp else stamp
   @first_stamp = first
-  ms = stamp.ms_on_clock(first.utc_offset) else fail Problem.stray_offset
+  @clock.utc_offset = first.utc_offset
+  ms = stamp.ms_on_clock(@clock)
+    else fail if stamp.utc_offset is none { Problem.no_offset } else { Problem.stray_offset }
+  if ms != stamp.ms { @clock.has_changed = true }
   ticks.nearest_tick(first.ms) + ticks.nearest_tick(ms - first.ms)
 }
 
@@ -77,6 +81,5 @@ pub fn Parser.finish(take self) -> MeterLog {
   has_neighbors = any at in 1..@readings.size { @readings[at].tick == @readings[at - 1].tick + 1 }
   if @readings.size > 1 and not has_neighbors { fail LogError { problem: :too_sparse, line: none } }
 
-  utc_offset = @first_stamp?.utc_offset
-  MeterLog { record: Record(take @readings), utc_offset }
+  MeterLog { clock: @clock, record: Record(take @readings) }
 }

@@ -29,7 +29,9 @@ test "times that waver around half a tick still get a tick each" {
 
 test "a log with offsets runs on through a clock change" {
   text = "2027-10-31T02:59:59.9+02:00,40\n2027-10-31T02:00:00.0+01:00,40"
-  expect parse(text).record.span().length() == 2 and parse(text).utc_offset == 120
+  expect parse(text).record.span().length() == 2
+  expect parse(text).clock == MeterClock { utc_offset: 120, has_changed: true }
+  expect parse("{text}\n2027-10-31T03:30,40") fails LogError { problem: :no_offset, line: 3 }
 }
 
 test "a bad line is refused, with its number" {

@@ -46,11 +46,15 @@ fn split_offset(text: [u8]) -> ([u8], Int?)? {
   (text[..at], if text[at] == '-' { -minutes } else { minutes })
 }
 
-// Returns this time in milliseconds on a clock that has that offset. A stamp without an offset is
-// on that clock already. It's none if only the stamp has one, since the two can't be lined up.
-pub fn Stamp.ms_on_clock(self, clock_offset: Int?) -> Int? {
-  own_offset = @utc_offset else return @ms
-  @ms + ((try clock_offset) - own_offset) * 60_000
+// The clock that ticks are on. `utc_offset` is that of the log's first time, if it has one, and
+// `has_changed` says that a later time has another, as when summer time ends.
+pub data MeterClock { utc_offset: Int? = none, has_changed: Bool = false }
+
+// Returns this time in milliseconds on that clock, or none if the two can't be lined up. A stamp
+// without an offset is on the clock already, unless there's more than one that it could be on.
+pub fn Stamp.ms_on_clock(self, clock: MeterClock) -> Int? {
+  own_offset = @utc_offset else return if clock.has_changed { none } else { @ms }
+  @ms + ((try clock.utc_offset) - own_offset) * 60_000
 }
 
 pub fn nearest_tick(ms: Int) -> Int { (ms + 50).floor_div(100) }

@@ -1,5 +1,5 @@
 fn tick_of(text: Str, clock_offset: Int? = none) -> Int? {
-  nearest_tick(try (try Stamp.parse(text)).ms_on_clock(clock_offset))
+  nearest_tick(try (try Stamp.parse(text)).ms_on_clock(MeterClock { utc_offset: clock_offset }))
 }
 
 test "a time is read to the nearest tenth of a second" {

@@ -1,6 +1,6 @@
 // Reads the timetable: a CSV file with the columns `time` and `train`, and optionally `type`.
 import csv
-import ./ticks { Stamp }
+import ./ticks { MeterClock, Stamp }
 
 // `due` is the tick at which the train should pass the meter. `kind` is its type, or is empty.
 pub data Train { due: Int, name: Text, kind: Text = "" }
@@ -9,14 +9,15 @@ pub table Problem | message: Str {
   missing_column  | "the first line has to name the columns time and train"
   bad_time        | "expected a time such as 2027-01-04 06:30:12"
   stray_offset    | "this time has a UTC offset, but the log's times have none"
+  no_offset       | "the log's UTC offset changes, so this time needs an offset too"
   no_name         | "the train has no name"
   repeated        | "this train is already listed at this time"
 }
 
 pub data TimetableError { problem: Problem, line: Int }
 
-// Returns the trains in the file's order. `utc_offset` is that of the meter's clock, if it's known.
-pub fn parse(text: Str, utc_offset: Int?) -> List<Train> {
+// Returns the trains in the file's order.
+pub fn parse(text: Str, clock: MeterClock) -> List<Train> {
   var reader = csv.named_reader(text, ',')
   columns = reader.names.map(name => name.trim().lower_ascii())
   time_column = columns.find("time") else fail TimetableError { problem: :missing_column, line: 1 }
@@ -30,7 +31,11 @@ pub fn parse(text: Str, utc_offset: Int?) -> List<Train> {
 
     line = reader.line
     stamp = Stamp.parse(cells[time_column]) else fail TimetableError { problem: :bad_time, line }
-    ms = stamp.ms_on_clock(utc_offset) else fail TimetableError { problem: :stray_offset, line }
+    ms = stamp.ms_on_clock(clock) else {
+      problem: Problem = if stamp.utc_offset is none { :no_offset } else { :stray_offset }
+      fail TimetableError { problem, line }
+    }
+
     kind = if kind_column is some(column) { cells[column] } else { "" }
     train = Train { due: ticks.nearest_tick(ms), name: cells[name_column], kind }
     if train.name.is_empty() { fail TimetableError { problem: :no_name, line } }

@@ -10,20 +10,21 @@ const sample = """
   """
 
 test "columns are found by name, and other columns and blank rows are ignored" {
-  expect parse(sample, none)
+  expect parse(sample, MeterClock {})
     == [Train { due: 1200, name: "ICE 5, front", kind: "ICE 3" }, Train { due: 900, name: "RE 9" }]
 }
 
 test "a timetable may be empty, and may begin with a byte-order mark" {
-  expect parse("\u{feff}time,train\r\n", none).is_empty()
+  expect parse("\u{feff}time,train\r\n", MeterClock {}).is_empty()
 }
 
 test "one train may run on several days" {
-  expect parse("time,train\n2027-01-04 06:30,A\n2027-01-05 06:30,A", none).size == 2
+  expect parse("time,train\n2027-01-04 06:30,A\n2027-01-05 06:30,A", MeterClock {}).size == 2
 }
 
 test "times with an offset are put on the meter's clock" {
-  expect parse("time,train\n1970-01-01T00:00Z,A", 60)[0].due == ticks.hour
+  expect parse("time,train\n1970-01-01T00:00Z,A", MeterClock { utc_offset: 60 })[0].due
+    == ticks.hour
 }
 
 test "a bad row is refused, with its line" {
@@ -34,25 +35,25 @@ test "a bad row is refused, with its line" {
     ("2027-01-04 06:30:00,A", Problem.repeated),
   )
 
-  expect parse("time,train\n2027-01-04 06:30,A\n{row}\n", none) fails TimetableError {
+  expect parse("time,train\n2027-01-04 06:30,A\n{row}\n", MeterClock {}) fails TimetableError {
     problem,
     line: 3,
   }
 }
 
 test "the header is needed, and every row has its cells" {
-  expect parse(each("", "2027-01-04 06:30,A"), none) fails TimetableError {
+  expect parse(each("", "2027-01-04 06:30,A"), MeterClock {}) fails TimetableError {
     problem: :missing_column,
     line: 1,
   }
 
-  expect parse("time,train\n2027-01-04 06:30", none) fails csv.ParseError { line: 2, .. }
+  expect parse("time,train\n2027-01-04 06:30", MeterClock {}) fails csv.ParseError { line: 2, .. }
 }
 
 test "a damaged timetable is read or refused, with no panic" (position: u16, byte: u8) {
   var text = copy sample.bytes
   text[Int(position) % text.size] = byte
-  _ = parse(text.utf8_lossy(), none) catch _ { return }
+  _ = parse(text.utf8_lossy(), MeterClock {}) catch _ { return }
 }
 
 // How a clock that's this many hours ahead of UTC writes the tick.
@@ -83,7 +84,7 @@ test "a train is due at the reading that was taken at its time, or else it's ref
   (due, has_offset) = (rng.below(hours_ahead.size), rng.chance(0.5))
   ahead = if has_offset { rng.between(-3, 3) } else { hours_ahead[due] }
   text = "time,train\n{clock_text(3 * due * ticks.hour, ahead, has_offset)},A"
-  trains = parse(text, log.utc_offset) catch _ {
+  trains = parse(text, log.clock) catch _ {
     expect not has_offset and hours_ahead.any(other => other != ahead)
     return
   }
