@@ -71,3 +71,9 @@ test "a row with a blank level has to be in order too" {
   text = "1970-01-01 00:00:01,40\n1970-01-01 00:00:05,\n1970-01-01 00:00:{each("01.1,40", "05,40", "02,")}"
   expect parse(text) fails LogError { problem: :out_of_order, line: 3 }
 }
+
+test "times may waver around half a tick after the meter restarts" {
+  times = ["00:00.000", "00:00.100", "05:00.051", "05:00.149", "05:00.250"]
+  text = times.map(time => "1970-01-01 00:{time},1").join("\n")
+  expect readings_in(text).map(pair => pair.0) == [0, 1, 3001, 3002, 3003]
+}
