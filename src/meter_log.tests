@@ -1,3 +1,5 @@
+import random
+
 fn parse(text: [u8]) -> MeterLog {
   var parser = Parser()
   for line in text.split('\n') { parser.add_line(line) }
@@ -76,4 +78,20 @@ test "times may waver around half a tick after the meter restarts" {
   times = ["00:00.000", "00:00.100", "05:00.051", "05:00.149", "05:00.250"]
   text = times.map(time => "1970-01-01 00:{time},1").join("\n")
   expect readings_in(text).map(pair => pair.0) == [0, 1, 3001, 3002, 3003]
+}
+
+test "whenever the meter starts, each reading gets the next tick, near its time" (seed: Int) {
+  var rng = random.new(seed), times = List<Int>(), start = 0
+  for _ in 0..4 {
+    start += rng.between(3000, 60_000)
+    for at in 0..10 { times.push(start + 100 * at + rng.between(-20, 20)) }
+  }
+
+  text =
+    times.map(ms => "1970-01-01 {ticks.tenth_text(ms / 100)}{(ms % 100).zero_pad(2)},1").join("\n")
+  readings = parse(text).record.readings
+  for at, ms in times {
+    expect (100 * readings[at].tick - ms).abs() < 100
+    if at % 10 > 0 { expect readings[at].tick == readings[at - 1].tick + 1 }
+  }
 }
