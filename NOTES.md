@@ -27,9 +27,10 @@
 Files
 - The log has exactly two columns. It may have a header, blank lines and lines that begin with `#`.
 - A blank level or a missing row is a gap. It's left out of every mean, and never counts as silence.
-- A level is from 0 to 200 dB, and is rounded to a hundredth. Times are rounded to a tenth of a second.
-- The log is refused if it has no readings, if its times don't rise, or if it has several readings
-  and no two of them are a tenth of a second apart.
+- A level is from 0 to 200 dB, and is rounded to a hundredth. Times are rounded to a tenth of a second,
+  counting from the first time, and afresh after each gap of over a second.
+- The log is refused if it has no readings, if its rounded times don't rise, or if it has several
+  readings and no two of them are a tenth of a second apart.
 - Times may have a UTC offset, and are shown at the offset of the log's first time. If that has none,
   a time that has one is refused.
 - A time with no offset is taken to be on the log's clock, even if that's UTC. Once the log's offset has

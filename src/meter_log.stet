@@ -20,8 +20,8 @@ pub data MeterLog { record: Record, clock: MeterClock }
 
 pub type Parser {
   readings: List<Reading> = [],
-  first_stamp: Stamp? = none,
   clock: MeterClock = MeterClock {},
+  started_at: Int = 0,     // the first time since the meter was last off, in milliseconds
   last_tick: Int? = none,  // of the latest row, even if its level was blank
   line_number: Int = 0,
   has_header: Bool = false,
@@ -41,7 +41,7 @@ fn Parser.add_row(edit self, row: [u8]) {
   if row.is_empty() or row.starts_with("#") { return }
 
   (time_cell, rest) = row.cut(',')
-  if @first_stamp is none and not @has_header and not time_cell.any(byte => byte.is_digit()) {
+  if @last_tick is none and not @has_header and not time_cell.any(byte => byte.is_digit()) {
     @has_header = true
     return
   }
@@ -62,16 +62,20 @@ const padding = ascii_set(" \t\"")
 
 fn unquoted(cell: [u8]) -> [u8] { cell.trim_chars(padding) }
 
-// Ticks are counted from the first time. Rounding each time by itself would put two readings in one
-// tick if the meter's times fell near the halves and wavered by a millisecond.
+// After a longer gap than this, the meter may have restarted at any fraction of a tick.
+const longest_skip = ticks.second
+
+// Ticks are counted from when the meter started. Rounding each time by itself would put two
+// readings in one tick if the meter's times fell near the halves and wavered by a millisecond.
 fn Parser.tick_of(edit self, stamp: Stamp) -> Int {
-  first = @first_stamp else stamp
-  @first_stamp = first
-  @clock.utc_offset = first.utc_offset
+  if @last_tick is none { @clock.utc_offset = stamp.utc_offset }
   ms = stamp.ms_on_clock(@clock)
     else fail if stamp.utc_offset is none { Problem.no_offset } else { Problem.stray_offset }
   if ms != stamp.ms { @clock.has_changed = true }
-  ticks.nearest_tick(first.ms) + ticks.nearest_tick(ms - first.ms)
+
+  is_running = @last_tick is some(last) and ticks.nearest_tick(ms) - last <= longest_skip
+  if not is_running { @started_at = ms }
+  ticks.nearest_tick(@started_at) + ticks.nearest_tick(ms - @started_at)
 }
 
 pub fn Parser.finish(take self) -> MeterLog {
