@@ -415,3 +415,8 @@ test "the cursor selects the loudest mark in its column, and the list opens ther
   app = app_of([(110, 40), (5, 70), (20, 40), (5, 80), (20, 40), (5, 60), (6835, 40)])
   expect screen_of(app, "{home}l{each("", "3")}").contains("Peak 80.0 dB at 00:02:15.0")
 }
+
+test "two missing trains that were due together are both named on the chart" {
+  app = app_of([(700, 40)], [train_at(100, "A"), train_at(100, "B")])
+  expect rows_of(screen_of(app, "")).has("missing ✗ ✗ A + B")
+}
