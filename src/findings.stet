@@ -180,3 +180,13 @@ pub fn Findings.names_in(self, event: Size) -> List<Text> {
 
   names
 }
+
+// The names of the missing trains that were due at the tick.
+pub fn Findings.names_missing_at(self, due: Int) -> List<Text> {
+  var names = List<Text>()
+  for at, train in @survey.trains {
+    if train.due == due and @survey.outcomes[at] is :missing { names.push(train.name) }
+  }
+
+  names
+}

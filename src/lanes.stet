@@ -19,7 +19,7 @@ pub fn draw(edit frame: Frame, app: App) {
     var marks = app.findings.marks.filter(
       mark => mark.kind == kind and mark.span.overlaps(viewport.visible())
     )
-    marks.dedup_by(mark => mark.span.start)  // The trains of a shared event are drawn as one.
+    marks.dedup_by(mark => mark.span.start)  // Trains that are in one place are drawn as one.
     for at, mark in marks {
       first = max(viewport.column_of(mark.span.start), 0)
       last = min(viewport.column_of(mark.span.end - 1), viewport.columns - 1)
@@ -54,7 +54,13 @@ pub fn draw(edit frame: Frame, app: App) {
 }
 
 fn label_of(findings: Findings, mark: Mark) -> Text? {
-  :train(train) = mark.subject else return none
-  event = mark.event else return findings.survey.trains[train].name
-  findings.names_in(event).join(" + ")
+  if mark.kind is :noise { return none }
+
+  names = if mark.event is some(event) {
+    findings.names_in(event)
+  } else {
+    findings.names_missing_at(mark.at)
+  }
+
+  names.join(" + ")
 }
