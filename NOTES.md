@@ -1,6 +1,24 @@
 # Notes
 
 ## Open questions
+- **Should trains that are due together be compared at all?** If two pass together and a loud lorry
+  comes within the window, one is matched to the lorry, and their event is compared as the other's,
+  against rule 4. If they pass apart and are due at the same time, their rows' order decides which is
+  which, so a regional can be compared with an express's figures, or an express be missing. Leaving out
+  any train that's due within 30 s of another would keep these out of the comparison, along with good
+  passages. Today she has to strike the lorry out, or swap the rows.
+- **Should a type's median come from the events that it's matched to?** It comes from the loudest event
+  in each window, whoever made that. If a 78 dB regional always follows a 92 dB express by a minute,
+  its limit is 80 dB and every one is missing. A very wide window does the same to any quieter type.
+  A noise that's struck out still counts too: with one train of 84 dB near a noise of 99 dB, the train
+  stays too quiet. `{` or `--min-peak` mends these, for all types at once.
+- **Should a train be looked for inside an event that's too long or too short?** A 92 dB train during
+  three minutes of 74 dB machinery is one event that's too long. A 104 dB horn of 1 s on an 82 dB train
+  is one that's too short. Each train is missing, its sound counts as other noise, and no key mends it.
+  Finding them needs another way to cut an event, and a real log to set it by.
+- **Should a log be accepted if its readings drift against its times?** If they come 0.002% too fast,
+  or too slowly and waver, two fall in one tenth of a second within the hour, and the log is refused.
+  The alternative is to drop one of the two. A meter that samples by its own clock isn't affected.
 - **Should an event with a loud shoulder be left out of the comparison?** Rule 6 doesn't hold for a
   noise that overlaps a train and comes within 10 dB of its peak, since that isn't in the event's
   tails. An aircraft of 75 dB adds 2.3 dB to the SEL of a regional of 83 dB, which is still compared,
@@ -36,7 +54,8 @@ Files
 - A time with no offset is taken to be on the log's clock, even if that's UTC. Once the log's offset has
   changed, as when summer time ends, such a time is refused, in the log or anywhere in the timetable.
 - The timetable's rows and columns may be in any order, and other columns are ignored. It's refused
-  if it has the same train twice at the same time.
+  if it has the same train twice at the same time. Trains that are due at the same time are taken to
+  pass in the order of their rows.
 - The exit code is 0 after `q`, 2 for a bad file or option, 1 with no terminal, and 130 after Ctrl-C.
 
 Events
@@ -54,7 +73,8 @@ Trains
 - By default, a type that has five peaks has a limit 12 dB under its own median peak. Any other type's
   is 12 dB under the median peak of all trains, or of the quietest type that has five peaks, whichever
   is lower. Trains with no type count as one type.
-- For those medians, a train's peak is that of the loudest event of a train's length in its window.
+- For those medians, a train's peak is that of the loudest event of a train's length in its window,
+  even if that's struck out.
 - `--min-peak` sets one limit for all types. `{` and `}` move every limit by 1 dB, or none if one would
   leave 0 to 200 dB. From then on, a change to the window doesn't work the limits out again.
 - The foot of the screen shows the lowest limit, and an event is "too quiet for a train" only if it's

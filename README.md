@@ -33,6 +33,9 @@ The timetable says when each train should pass the meter. The column `type` is o
     time,train,type
     2027-01-04 06:30:00,EX 630,Express
 
+Times may end in a UTC offset, such as `+01:00`. If the clocks change during the log, give one on every
+time in both files.
+
 | Key | What it does |
 |-|-|
 | ← →, ↑ ↓ | Move, and zoom from the whole record to single readings |
@@ -49,9 +52,14 @@ other noises and background. NOTES.md says how events are found and paired.
 ## What level and time can't show
 
 The viewer goes by level and time alone. A noise that reaches a type's quietest peak can still be taken
-for a train of that type, and has to be struck out with `x`. Nor can it tell:
+for a train of that type, and has to be struck out with `x`. Until it is, an event that the train really
+shared can be compared as a single train's. Nor can the viewer tell:
 
-- that two trains which were due close together changed places
+- that two trains which were due close together changed places. If they're due at the same time, it
+  takes them in the order of the timetable's rows
+- a train from a noise of over two minutes that's within 20 dB of it, or from a horn that's 20 dB
+  louder. The train is then missing
+- that the sounds on each side of a gap of over 2 s are one train. One of them becomes an other noise
 - that a train's event also holds an untimetabled train, a train that's later than the window, or a
   noise that comes within 10 dB of its peak. A quieter one can add about 1.25 dB to the SEL unnoticed
 - whether a train with no event of its own passed with its neighbor or didn't run. It's listed as shared
@@ -67,7 +75,7 @@ The rules are those in NOTES.md.
 |-|-|-|
 | 1. Energy at every zoom | The count, total energy and peak of any stretch of time are exactly those of its readings, and so are an event's energy and peak. Each instant is in exactly one column. | Turning decibels into energy and back, and drawing the columns. |
 | 2. One event at most | A train's outcome can hold only one event. | |
-| 3. In order, and near | A later train never has an earlier event, and a train's event is within the window of its time. No one-to-one pairing that keeps the rules would leave fewer trains missing. | That the trains are as near to their times as can be (against a search of every pairing). |
+| 3. In order, and near | A later train never has an earlier event, and a train's event is within the window of its time. No one-to-one pairing that keeps the rules would leave fewer trains missing. | That the trains are as near to their times as can be (against a search of every pairing), and that they aren't listed as shared when each could have an event of its own. |
 | 4. No two trains in a comparison | The passages that go into the comparison are exactly the clear, matched ones, once each, and no other train is listed in their events. Each type's count, top peak, mean length and energy means come from its own such passages alone, and those for all trains from all of them. An event is marked incomplete exactly when a reading is missing in it or next to it. | Telling that a second train was in an event, and showing the figures. |
 | 5. Each train listed once | The analysis has each of the timetable's trains once, with one outcome, whatever keys are pressed. A matched train is the only one listed in its event, and a shared one isn't. Each train has one mark, of its outcome's kind, at its event or else at its time. The top line's counts are those of the outcomes, and add up to the timetable. | Choosing between shared and missing, and drawing the list, the marks and the top line. |
 | 6. Other noises kept out | No train is given an event that's too short, too long, too quiet or struck out. The other noises are exactly the events with no train, and each is listed, marked and counted once. None of them overlaps a train's event or its ends. | Finding the background, where events start and end, that none is overlooked, and noticing a noise inside a train's event (with the limits above). |

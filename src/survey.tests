@@ -140,3 +140,12 @@ test "a train is missing if the only event that's loud enough would put it out o
   survey = survey_of(usual + [Slot { kinds: ["Express", "Regional"], peaks: [7500, 9200] }])
   expect survey.outcomes[10..] == [:missing, :matched(10)] and survey.noises() == [11]
 }
+
+// This is an open question in NOTES.md.
+test "trains that are due at the same time are taken in the order of their rows" {
+  (first, second) = each(("A", "B"), ("B", "A"))
+  heard = [event_at(0, 10, 83), event_at(40, 10, 92)]
+  survey = Survey([train_at(900, "C"), train_at(0, first), train_at(0, second)], heard, Criteria {})
+  expect survey.trains.map(train => train.name) == [first, second, "C"]
+  expect survey.outcomes == [:matched(0), :matched(1), :missing]
+}
