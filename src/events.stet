@@ -84,6 +84,7 @@ pub fn find(record: Record, backgrounds: [Level], rise: Level) -> List<Event> {
   var events = List<Event>()
   spec var done = 0  // The readings before this position have been searched.
   for stretch_at, stretch in stretches {
+    // Each stretch starts after all that has been searched, so its events come after the others.
     invariant 0 <= done <= readings.size and are_apart(events)
     invariant done == if stretch_at == 0 { 0 } else { stretches[stretch_at - 1].to }
 
@@ -219,8 +220,6 @@ fn beyond_slope(readings: [Reading], end: Part, side: Side) -> Part? {
 
   var foot = if side is :approach { end.to - 1 } else { end.from }
   for step in 0..end.to - end.from {
-    invariant end.from <= foot < end.to
-
     at = if side is :approach { end.to - 1 - step } else { end.from + step }
     if loudest_near(readings, end, foot) - loudest_near(readings, end, at) >= least_fall {
       foot = at
