@@ -80,7 +80,7 @@ pub fn pair_up(trains: [Expected], sounds: [Sound], window: Int) -> List<Pair> {
         ends_before(links, last, if at < sound { train + 1 } else { train }, at + 1)
       }
 
-      // Each pair that has been tried has a link, which is what makes the answer the longest.
+      // A later pair's link is longer, and each allowed pair so far has a link.
       invariant are_ranked(links)
       invariant are_linked_before(links, train, sound, trains, sounds, window)
       invariant links.all(
