@@ -49,3 +49,23 @@ pub fn event_at(start: Int, seconds: Int, decibels: Int) -> Event {
 pub fn train_at(seconds: Int, name: Str = "T", kind: Str = "") -> Train {
   Train { due: seconds * 10, name, kind }
 }
+
+// E1 to E5 are due every ten minutes from 10 min, and R1 to R5 from 1 h.
+pub fn two_types_trains() -> List<Train> {
+  List.filled_by(5, at => train_at(600 + at * 600, "E{at + 1}", "Express"))
+    + List.filled_by(5, at => train_at(3600 + at * 600, "R{at + 1}", "Regional"))
+}
+
+// This is 1 h 50 min into the record, and ten minutes after the last of those trains.
+pub const last_due = 6600
+
+// Two hours at 40 dB, in which those trains pass on time for 10 s, an express at 92 dB and a
+// regional at 83 dB. These sounds come after them.
+pub fn two_types_record(last_sounds: [(Int, Int, Level)]) -> Record {
+  var sounds = List<(Int, Int, Level)>()
+  for train in two_types_trains() {
+    sounds.push((train.due / 10, 10, if train.kind == "Express" { 9200 } else { 8300 }))
+  }
+
+  record_with(7200, 4000, sounds + last_sounds)
+}

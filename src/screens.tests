@@ -1,14 +1,24 @@
 // Renders the viewer for tests. A Session runs the view with no terminal.
 import extra/term_ui as ui
 import ./app { App }
+import ./level { Level }
 import ./recording { Recording }
-import ./scenes { record_of }
+import ./scenes { last_due, record_of, train_at, two_types_record, two_types_trains }
 import ./survey { Criteria }
 import ./timetable { Train }
 import ./view
 
 pub fn app_of(steps: [(Int, Int)], trains: [Train] = []) -> App {
   App(Recording(record_of(steps), 1000), trains, Criteria {})
+}
+
+// Five expresses and five regionals pass on time, and these sounds and trains come after them.
+pub fn two_types_app(
+  last_sounds: [(Int, Int, Level)],
+  last_trains: [Train] = [train_at(last_due, "E6", "Express")],
+  criteria: Criteria = Criteria {},
+) -> App {
+  App(Recording(two_types_record(last_sounds), 1000), two_types_trains() + last_trains, criteria)
 }
 
 pub fn screen_of(take app: App, keys: Str, size: (Int, Int) = (80, 24)) -> Text {

@@ -1,9 +1,7 @@
 import random
-import ./level { Level }
 import ./min_peaks { MinPeaks }
-import ./recording { Recording }
-import ./scenes { record_with, train_at }
-import ./screens { app_of, rows_of, screen_of }
+import ./scenes { last_due, train_at }
+import ./screens { app_of, rows_of, screen_of, two_types_app }
 import ./survey { Criteria }
 import ./timetable { Train }
 
@@ -208,30 +206,6 @@ test "with nothing selected, the chart says how to select a mark, if there's one
   expect screen_of(busy_app(), home).contains("Press n for the next mark")
   expect not screen_of(busy_app(), "{home}n").contains("Press n")
   expect not screen_of(app_of([(700, 40)]), "").contains("Press n")
-}
-
-// This is 1 h 50 min into the record.
-const last_due = 6600
-
-// Two hours at 40 dB, in which five expresses of 92 dB and five regionals of 83 dB pass on time.
-// These sounds and trains come after them.
-fn two_types_app(
-  last_sounds: [(Int, Int, Level)],
-  last_trains: [Train] = [train_at(last_due, "E6", "Express")],
-  criteria: Criteria = Criteria {},
-) -> App {
-  var sounds = List<(Int, Int, Level)>(), trains = List<Train>()
-  for number in 1..=5 {
-    (express, regional) = (number * 600, 3000 + number * 600)
-    sounds += [(express, 10, 9200), (regional, 10, 8300)]
-    trains += [
-      train_at(express, "E{number}", "Express"),
-      train_at(regional, "R{number}", "Regional"),
-    ]
-  }
-
-  recording = Recording(record_with(7200, 4000, sounds + last_sounds), 1000)
-  App(recording, trains + last_trains, criteria)
 }
 
 test "a lorry that's loud enough for a regional doesn't take a late express's place" {
