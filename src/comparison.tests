@@ -1,4 +1,5 @@
-import ./scenes { event_at, train_at }
+import ./scenes { event_at, last_due, train_at }
+import ./screens { rows_of, screen_of, two_types_app }
 import ./survey { Criteria }
 
 test "each type's figures are energy means of its own trains" {
@@ -40,4 +41,53 @@ test "an incomplete or mixed event is matched, but not compared" {
   survey = Survey([train_at(0)], [event], Criteria {})
   expect survey.outcomes == [:matched(0)] and exclusion(survey, 0) == reason
   expect compare(survey).all.figures is none
+}
+
+// The keys that open the list of trains at the first one after E1 to E5 and R1 to R5.
+const to_eleventh = "2{"t".repeat(10)}"
+
+test "two trains that pass together aren't compared, though one is matched to a lorry" {
+  app = two_types_app(
+    [(last_due, 10, 9300), (last_due + 60, 8, 7500)],
+    [train_at(last_due, "E6", "Express"), train_at(last_due + 5, "R6", "Regional")],
+  )
+
+  expect rows_of(screen_of(app, "4"))[10..12]
+    == ["Express 6 5 92.0 dB 92.0 dB 102.0 dB 10 s", "Regional 6 5 83.0 dB 83.0 dB 93.0 dB 10 s"]
+
+  for (keys, title, reason) in [
+    ("", "● E6 (Express) matched", "another train was due within 30 s"),
+    ("t", "● R6 (Regional) matched", "another train was due within 30 s"),
+    ("tx", "◆ R6 (Regional) shared", "the figures are for E6 + R6"),
+    ("txS", "◆ E6 (Express) shared", "the figures are for E6 + R6"),
+  ] {
+    screen = screen_of(app, "{to_eleventh}{keys}")
+    expect screen.contains(title) and screen.contains("Not compared: {reason}")
+  }
+}
+
+test "a regional that's due with an express isn't compared with the express's figures" {
+  app = two_types_app(
+    [(last_due, 10, 9200), (last_due + 40, 10, 8300)],
+    [train_at(last_due, "R6", "Regional"), train_at(last_due, "E6", "Express")],
+  )
+
+  expect rows_of(screen_of(app, "2"))[12..14] == [
+    "Thu 1 Jan 01:50:00 R6 Regional ● matched on time 92.0 102.0",
+    "Thu 1 Jan 01:50:00 E6 Express ● matched 40 s late 83.0 93.0",
+  ]
+
+  expect rows_of(screen_of(app, "4"))[10..12]
+    == ["Express 6 5 92.0 dB 92.0 dB 102.0 dB 10 s", "Regional 6 5 83.0 dB 83.0 dB 93.0 dB 10 s"]
+}
+
+test "trains that are due 30 s apart aren't compared, and those 31 s apart are" {
+  (apart, compared) = each((30, 10), (31, 12))
+  app = two_types_app(
+    [(last_due, 10, 8300), (last_due + 30, 10, 9200)],
+    [train_at(last_due, "R6", "Regional"), train_at(last_due + apart, "E6", "Express")],
+  )
+
+  rows = rows_of(screen_of(app, "4"))
+  expect rows[0].ends_with("● 12 ◆ 0 ✗ 0 ? 0") and rows[9].starts_with("All trains 12 {compared} ")
 }
