@@ -3,6 +3,8 @@ import ./events { Event }
 import ./level
 import ./pairing { is_within }
 import ./survey { Survey }
+import ./ticks
+import ./timetable { Train }
 
 pub table Exclusion | text: Str {
   unheard           | "it wasn't heard"
@@ -41,6 +43,13 @@ spec fn is_clear(survey: Survey, train: Size) -> Bool {
   }
 }
 
+// The number is written out, so that a slip in a constant breaks the proof.
+spec fn is_due_alone(trains: [Train], train: Size) -> Bool {
+  every other in 0..trains.size {
+    other == train or (trains[other].due - trains[train].due).abs() > 30 * ticks.second
+  }
+}
+
 // A train's position in the survey, and its event.
 data Passage { train: Size, event: Event }
 
@@ -55,6 +64,9 @@ fn clear_passages(survey: Survey) -> List<Passage> {
       and passage.event == survey.events[at]
       and survey.outcomes.count(outcome => outcome.event() == at) == 1
   }
+
+  // Nor is a train compared if one that was due with it could have passed with it, or in its place.
+  claim every passage in result { is_due_alone(survey.trains, passage.train) }
 
   claim every train in 0..survey.trains.size {
     result.count(passage => passage.train == train) == if is_clear(survey, train) { 1 } else { 0 }

@@ -1,3 +1,5 @@
+import random
+import ./min_peaks { MinPeaks }
 import ./scenes { event_at, last_due, train_at }
 import ./screens { rows_of, screen_of, two_types_app }
 import ./survey { Criteria }
@@ -90,4 +92,27 @@ test "trains that are due 30 s apart aren't compared, and those 31 s apart are" 
 
   rows = rows_of(screen_of(app, "4"))
   expect rows[0].ends_with("● 12 ◆ 0 ✗ 0 ? 0") and rows[9].starts_with("All trains 12 {compared} ")
+}
+
+test "however trains that are due together pass, only the lone ones are compared" (seed: Int) {
+  var rng = random.new(seed), trains = List<Train>(), heard = List<Event>()
+  for slot in 0..8 {
+    (start, count) = (slot * 1000, rng.between(1, 3))
+    for _ in 0..count {
+      due = start + [0, 5, 29, 30][rng.below(4)]
+      trains.push(train_at(due, if count == 1 { "lone" } else { "T" }, ["", "a"][rng.below(2)]))
+    }
+
+    // Several trains make any number of events, and any of those may really be a lorry.
+    for turn in 0..(if count == 1 { 1 } else { rng.below(4) }) {
+      heard.push(event_at(start + turn * 40, 31, rng.between(75, 95)))
+    }
+  }
+
+  rng.shuffle(edit trains)
+  window = [0, 100, 900][rng.below(3)]
+  survey = Survey(trains, heard, Criteria { window, min_peaks: MinPeaks.for_all(7000) })
+  for at, train in survey.trains {
+    expect (exclusion(survey, at) is none) == (train.name == "lone")
+  }
 }
