@@ -1,12 +1,6 @@
 # Notes
 
 ## Open questions
-- **Should trains that are due together be compared at all?** If two pass together and a loud lorry
-  comes within the window, one is matched to the lorry, and their event is compared as the other's,
-  against rule 4. If they pass apart and are due at the same time, their rows' order decides which is
-  which, so a regional can be compared with an express's figures, or an express be missing. Leaving out
-  any train that's due within 30 s of another would keep these out of the comparison, along with good
-  passages. Today she has to strike the lorry out, or swap the rows.
 - **Should a type's median come from the events that it's matched to?** It comes from the loudest event
   in each window, whoever made that. If a 78 dB regional always follows a 92 dB express by a minute,
   its limit is 80 dB and every one is missing. A very wide window does the same to any quieter type.
@@ -40,6 +34,7 @@
 7. No train is given an event that's under its own type's quietest peak.
 8. Every reading counts in exactly one of the three lines under "All sound", so that they add up to it
    as energy.
+9. No train is compared if another was due within 30 s of it.
 
 ## Other rules
 Files
@@ -87,6 +82,8 @@ Trains
 - A matched train isn't compared if a shared or missing train was due within the window of its event,
   if the event meets a gap or an end of the log, or if over a quarter of the event's energy comes
   before or after the part that's within 10 dB of its peak.
+- Nor is it compared if any other train is due within 30 s of it, whatever became of that train and
+  whatever the window. Exactly 30 s is within.
 - The trains' Leq takes in every matched or shared event, once. "Trains' approach and fading" takes in
   what was cut off their ends, once, and "Other noises and background" has the rest. Each is an Leq
   over all the readings, and says "none" if it holds nothing.

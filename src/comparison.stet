@@ -12,7 +12,11 @@ pub table Exclusion | text: Str {
   in_doubt          | "a nearby train with no event of its own may be in it"
   incomplete        | "readings are missing"
   mixed             | "another noise is mixed in"
+  due_together      | "another train was due within 30 s"
 }
+
+// Trains that are due this near to each other may pass together, or in either order.
+const together_reach = 30 * ticks.second
 
 // Why the train is left out of the comparisons, or none if it's in them.
 pub fn exclusion(survey: Survey, train: Size) -> Exclusion? {
@@ -30,12 +34,25 @@ pub fn exclusion(survey: Survey, train: Size) -> Exclusion? {
 
   if event.is_incomplete { return :incomplete }
   if event.is_mixed { return :mixed }
+  if is_due_with_another(survey, train) { return :due_together }
   none
+}
+
+fn is_due_with_another(survey: Survey, train: Size) -> Bool {
+  require train < survey.trains.size
+  claim result == not is_due_alone(survey.trains, train)
+
+  // The trains are in order of time, so the nearest is next to this one.
+  trains = survey.trains
+  due = trains[train].due
+  (train > 0 and due - trains[train - 1].due <= together_reach)
+    or (train + 1 < trains.size and trains[train + 1].due - due <= together_reach)
 }
 
 spec fn is_clear(survey: Survey, train: Size) -> Bool {
   :matched(at) = survey.outcomes[train] else return false
   event = survey.events[at]
+  if not is_due_alone(survey.trains, train) { return false }
   not event.is_incomplete and not event.is_mixed and every other in 0..survey.trains.size {
     if is_within(event.span, survey.trains[other].due, survey.criteria.window) {
       survey.outcomes[other] is :matched(_)

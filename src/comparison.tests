@@ -1,5 +1,6 @@
 import random
 import ./min_peaks { MinPeaks }
+import ./outcomes { Outcome }
 import ./scenes { event_at, last_due, train_at }
 import ./screens { rows_of, screen_of, two_types_app }
 import ./survey { Criteria }
@@ -115,4 +116,13 @@ test "however trains that are due together pass, only the lone ones are compared
   for at, train in survey.trains {
     expect (exclusion(survey, at) is none) == (train.name == "lone")
   }
+}
+
+test "a train that was due within 30 s counts whatever became of it, even with no window" {
+  (others, outcome) = each((1, Outcome.matched(1)), (2, Outcome.shared(1)), (1, Outcome.missing))
+  (apart, reason) = each((300, some(Exclusion.due_together)), (301, none))
+  trains = [train_at(0)] + List.filled(others, Train { due: apart, name: "other" })
+  heard = [event_at(0, 10, 85), event_at(if outcome is :missing { 500 } else { 30 }, 10, 85)]
+  survey = Survey(trains, heard, Criteria { window: 0 })
+  expect survey.outcomes[..2] == [:matched(0), outcome] and exclusion(survey, 0) == reason
 }

@@ -33,7 +33,10 @@ test "the trains of a made-up day are found where they really passed" {
   }
 
   expect survey.outcomes.any(outcome => outcome is :shared(_))
-  expect compared * 10 >= survey.trains.size * 8
+
+  // Two of each hour's eight trains are due together, and so are never compared.
+  due_alone = survey.trains.size * 6 / 8
+  expect compared <= due_alone and compared * 10 >= due_alone * 9
 }
 
 // A sound as it was made: when it passed, and its own peak and SEL in dB. `train` is its position

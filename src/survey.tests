@@ -141,7 +141,6 @@ test "a train is missing if the only event that's loud enough would put it out o
   expect survey.outcomes[10..] == [:missing, :matched(10)] and survey.noises() == [11]
 }
 
-// This is an open question in NOTES.md.
 test "trains that are due at the same time are taken in the order of their rows" {
   (first, second) = each(("A", "B"), ("B", "A"))
   heard = [event_at(0, 10, 83), event_at(40, 10, 92)]
