@@ -1,7 +1,10 @@
 import random
+import ./app { App }
 import ./min_peaks { MinPeaks }
 import ./outcomes { Outcome }
-import ./scenes { event_at, last_due, train_at }
+import ./record { Record }
+import ./recording { Recording }
+import ./scenes { event_at, last_due, train_at, two_types_record, two_types_trains }
 import ./screens { rows_of, screen_of, two_types_app }
 import ./survey { Criteria }
 
@@ -125,4 +128,43 @@ test "a train that was due within 30 s counts whatever became of it, even with n
   heard = [event_at(0, 10, 85), event_at(if outcome is :missing { 500 } else { 30 }, 10, 85)]
   survey = Survey(trains, heard, Criteria { window: 0 })
   expect survey.outcomes[..2] == [:matched(0), outcome] and exclusion(survey, 0) == reason
+}
+
+const too_long = "Not compared: it lasts over twice as long as is usual for its type"
+
+test "a regional that's heard with an aircraft keeps its figures, but isn't compared" {
+  app = two_types_app(
+    [(last_due - 15, 15, 7800), (last_due, 10, 8300), (last_due + 10, 15, 7800)],
+    [train_at(last_due, "R6", "Regional")],
+  )
+
+  screen = screen_of(app, to_eleventh)
+  expect screen.contains("● R6 (Regional) matched")
+  expect screen.contains("Peak 83.0 dB at 01:50:00.0  SEL 95.9 dB in 40 s")
+
+  rows = rows_of(screen_of(app, "4"))
+  expect rows[3] == "Trains, matched or shared 71.1 dB"
+  expect rows[11] == "Regional 6 5 83.0 dB 83.0 dB 93.0 dB 10 s" and screen.contains(too_long)
+}
+
+test "a train may last exactly twice the usual length, or any length if its type has none" {
+  // The first `locals` of R1 to R5 have another type.
+  (length, locals, has_types, is_compared) = each(
+    (200, 0, true, true),
+    (201, 0, true, false),
+    (201, 1, true, false),
+    (201, 2, true, true),
+    (201, 0, false, true),
+  )
+
+  var readings = copy two_types_record([]).readings
+  for at in 0..length { readings[last_due * 10 + at].level = 8300 }
+
+  var trains = two_types_trains() + [train_at(last_due, "R6", "Regional")]
+  for edit train in trains[5..5 + locals] { train.kind = "Local" }
+  if not has_types { trains = trains.map(train => Train { ..train, kind: "" }) }
+
+  screen = screen_of(App(Recording(Record(readings), 1000), trains, Criteria {}), to_eleventh)
+  expect screen.contains("● R6 ")
+  expect screen.contains(if is_compared { "Against the mean of" } else { too_long })
 }
