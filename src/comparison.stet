@@ -1,5 +1,6 @@
 // Compares the trains that passed alone and were heard clearly.
 import ./events { Event }
+import ./lengths { is_too_long, matched_lengths }
 import ./level
 import ./pairing { is_within }
 import ./survey { Survey }
@@ -67,6 +68,12 @@ spec fn is_due_alone(trains: [Train], train: Size) -> Bool {
   }
 }
 
+spec fn fits_type(survey: Survey, train: Size, event: Event) -> Bool {
+  kind = survey.trains[train].kind
+  matched = matched_lengths(kind, survey.trains, survey.outcomes, survey.events)
+  not is_too_long(event.span.end - event.span.start, kind, matched)
+}
+
 // A train's position in the survey, and its event.
 data Passage { train: Size, event: Event }
 
@@ -84,6 +91,9 @@ fn clear_passages(survey: Survey) -> List<Passage> {
 
   // Nor is a train compared if one that was due with it could have passed with it, or in its place.
   claim every passage in result { is_due_alone(survey.trains, passage.train) }
+
+  // Nor is an event that goes on for much longer than a train of its type does.
+  claim every passage in result { fits_type(survey, passage.train, passage.event) }
 
   claim every train in 0..survey.trains.size {
     result.count(passage => passage.train == train) == if is_clear(survey, train) { 1 } else { 0 }

@@ -168,3 +168,40 @@ test "a train may last exactly twice the usual length, or any length if its type
   expect screen.contains("● R6 ")
   expect screen.contains(if is_compared { "Against the mean of" } else { too_long })
 }
+
+// This counts, where the code sorts.
+fn is_over_twice_most(survey: Survey, kind: Str, length: Int) -> Bool {
+  var matched = 0, under_half = 0
+  for at, train in survey.trains {
+    if train.kind == kind and survey.outcomes[at] is :matched(event) {
+      matched += 1
+      if 2 * survey.events[event].span.length() < length { under_half += 1 }
+    }
+  }
+
+  kind != "" and matched >= 5 and 2 * under_half > matched
+}
+
+test "a train isn't compared if it lasts over twice as long as most of its type" (seed: Int) {
+  var rng = random.new(seed)
+  var trains = List<Train>()
+  var heard = List<Event>()
+  var struck_out = Set<Size>()
+  for slot in 0..rng.below(50) {
+    for _ in 0..[0, 1, 1, 1, 1, 2][rng.below(6)] {
+      trains.push(train_at(slot * 1000, kind: ["", "a", "b"][rng.below(3)]))
+    }
+
+    seconds = [4, 5, 10, 10, 10, 11, 20, 21, 45][rng.below(9)]
+    heard.push(Event { ..event_at(slot * 1000, seconds, 85), is_mixed: rng.chance(0.2) })
+    if rng.chance(0.1) { _ = struck_out.add(slot) }
+  }
+
+  survey = Survey(trains, heard, Criteria { struck_out })
+  for at, train in survey.trains {
+    :matched(position) = survey.outcomes[at] else continue
+    event = heard[position]
+    is_left_out = event.is_mixed or is_over_twice_most(survey, train.kind, event.span.length())
+    expect (exclusion(survey, at) is not none) == is_left_out
+  }
+}
