@@ -13,11 +13,6 @@
 - **Should a log be accepted if its readings drift against its times?** If they come 0.002% too fast,
   or too slowly and waver, two fall in one tenth of a second within the hour, and the log is refused.
   The alternative is to drop one of the two. A meter that samples by its own clock isn't affected.
-- **Should an event with a loud shoulder be left out of the comparison?** Rule 6 doesn't hold for a
-  noise that overlaps a train and comes within 10 dB of its peak, since that isn't in the event's
-  tails. An aircraft of 75 dB adds 2.3 dB to the SEL of a regional of 83 dB, which is still compared,
-  though one of 73 dB is noticed. A stricter rule would also leave out a train whose engine is louder
-  than its coaches, so it needs a real log to set it by. Striking the event out keeps it out.
 - **Should a louder type have first call on a loud event?** Say an express is due just before a
   regional, and a lorry that's loud enough for a regional passes on time, just ahead of both. The
   regional is nearest to the lorry and takes it. The express can't then have the later event without
@@ -34,7 +29,7 @@
 7. No train is given an event that's under its own type's quietest peak.
 8. Every reading counts in exactly one of the three lines under "All sound", so that they add up to it
    as energy.
-9. No train is compared if another was due within 30 s of it.
+9. No train is compared if another was due within 30 s of it, or if its event is too long for its type.
 
 ## Other rules
 Files
@@ -84,6 +79,10 @@ Trains
   before or after the part that's within 10 dB of its peak.
 - Nor is it compared if any other train is due within 30 s of it, whatever became of that train and
   whatever the window. Exactly 30 s is within.
+- Nor is it compared if its event lasts more than twice its type's median length. That's the median of
+  the events of all the type's trains that are now matched, compared or not, and of two middle lengths
+  it's the longer. A type with under five matched trains has no such limit, nor do trains with no type.
+- A train's details give the first of those reasons that applies, in the order above.
 - The trains' Leq takes in every matched or shared event, once. "Trains' approach and fading" takes in
   what was cut off their ends, once, and "Other noises and background" has the rest. Each is an Leq
   over all the readings, and says "none" if it holds nothing.

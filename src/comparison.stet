@@ -14,6 +14,7 @@ pub table Exclusion | text: Str {
   incomplete        | "readings are missing"
   mixed             | "another noise is mixed in"
   due_together      | "another train was due within 30 s"
+  too_long          | "it lasts over twice as long as is usual for its type"
 }
 
 // Trains that are due this near to each other may pass together, or in either order.
@@ -36,6 +37,8 @@ pub fn exclusion(survey: Survey, train: Size) -> Exclusion? {
   if event.is_incomplete { return :incomplete }
   if event.is_mixed { return :mixed }
   if is_due_with_another(survey, train) { return :due_together }
+  kind = survey.trains[train].kind
+  if not survey.usual_lengths.allow(kind, event.span.length()) { return :too_long }
   none
 }
 
@@ -53,7 +56,7 @@ fn is_due_with_another(survey: Survey, train: Size) -> Bool {
 spec fn is_clear(survey: Survey, train: Size) -> Bool {
   :matched(at) = survey.outcomes[train] else return false
   event = survey.events[at]
-  if not is_due_alone(survey.trains, train) { return false }
+  if not is_due_alone(survey.trains, train) or not fits_type(survey, train, event) { return false }
   not event.is_incomplete and not event.is_mixed and every other in 0..survey.trains.size {
     if is_within(event.span, survey.trains[other].due, survey.criteria.window) {
       survey.outcomes[other] is :matched(_)

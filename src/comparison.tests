@@ -205,3 +205,29 @@ test "a train isn't compared if it lasts over twice as long as most of its type"
     expect (exclusion(survey, at) is not none) == is_left_out
   }
 }
+
+test "the usual length is the longer middle one, of the trains that are matched now" {
+  trains = List.filled_by(6, at => train_at(at * 1000, kind: "a"))
+  heard = List.filled_by(6, at => event_at(at * 1000, [10, 10, 10, 15, 30, 31][at], 85))
+  survey = Survey(trains, heard, Criteria {})
+  expect exclusion(survey, 4) is none and exclusion(survey, 5) == :too_long
+  expect exclusion(Survey(trains, heard, Criteria { struck_out: Set.of([3]) }), 4) == :too_long
+  expect exclusion(Survey(trains, heard, Criteria { struck_out: Set.of([3, 4]) }), 5) is none
+}
+
+test "where several reasons apply, the first is given" {
+  reasons: List<Exclusion> = [:in_doubt, :incomplete, :mixed, :due_together, :too_long]
+  applying = reasons[each(0..reasons.size)..]
+  var trains = List.filled_by(5, at => train_at(at * 1000, kind: "a"))
+  var heard = List.filled_by(4, at => event_at(at * 1000, 10, 85))
+  heard.push(Event {
+    ..event_at(4000, 21, 85),
+    is_incomplete: applying.has(:incomplete),
+    is_mixed: applying.has(:mixed),
+  })
+
+  heard.push(event_at(4030, 10, 85))
+  if applying.has(:due_together) { trains.push(train_at(4030)) }
+  if applying.has(:in_doubt) { trains.push(train_at(4100)) }
+  expect exclusion(Survey(trains, heard, Criteria {}), 4) == applying[0]
+}

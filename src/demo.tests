@@ -184,7 +184,7 @@ test "on a hard day, what's compared is one train, with that train's own figures
   expect alone * 3 >= survey.trains.size
 }
 
-// The last case is an open question in NOTES.md.
+// In the last case, only its length can keep the event out of the comparison.
 test "an aircraft over a train is noticed only if it's a quarter of the event, and 10 dB quieter" {
   (peak, is_mixed, excess) = each((71.0, false, "1.0"), (73.0, true, "1.6"), (75.0, false, "2.3"))
   var rng = random.new(1), powers = List.filled(hour, power_of(40.0))

@@ -1,5 +1,6 @@
 // Sets the timetable against the events, and keeps what can't be a train away from the trains.
 import ./events { Event, are_apart }
+import ./lengths { UsualLengths }
 import ./level { Level }
 import ./min_peaks { MinPeaks, are_usual }
 import ./outcomes { Outcome, are_in_order, are_told_apart }
@@ -34,11 +35,13 @@ pub type Survey {
   pub readonly criteria: Criteria,
   pub readonly min_peaks: MinPeaks,
   pub readonly outcomes: List<Outcome>,
+  pub readonly usual_lengths: UsualLengths,
 }
   claim is_in_order(@trains) and are_apart(@events)
   claim if @criteria.min_peaks is some(chosen) { identical(@min_peaks, chosen) }
   claim @outcomes.size == @trains.size
   claim are_in_order(@outcomes) and are_told_apart(@outcomes)
+  claim @usual_lengths.are_from(@trains, @outcomes, @events)
   claim every train, outcome in @outcomes {
     if outcome.event() is some(event) {
       can_have(@trains[train], event, @events, @criteria, @min_peaks)
@@ -97,7 +100,8 @@ pub fn Survey.new(timetable: [Train], take events: List<Event>, take criteria: C
   })
 
   decided = outcomes.decide(expected, sounds, criteria.window)
-  Survey { trains, events, criteria, min_peaks, outcomes: decided }
+  usual_lengths = UsualLengths(trains, decided, events)
+  Survey { trains, events, criteria, min_peaks, outcomes: decided, usual_lengths }
 }
 
 fn objection_to(event: Event, min_peak: Level, is_struck_out: Bool) -> Objection? {
