@@ -1,6 +1,7 @@
 // These tests run the real main on a simulated machine.
 import extra/tui
 import server/scenarios { CommandResult, HostProcess, becomes_true, run_command, start_command }
+import ./screens { rows_of }
 import ./ticks
 
 // A minute at 40 dB, with 85 dB from 20 to 30 seconds.
@@ -92,5 +93,39 @@ test "a timetable with no offsets is refused if the clocks change during the log
     expect run_command("log.csv trains.csv") == refusal(
       "trains.csv: line 2: the log's UTC offset changes, so this time needs an offset too"
     )
+  })
+}
+
+// Each row is the milliseconds after 06:00:00, and a level.
+fn write_log(rows: [(Int, Int)]) {
+  lines = rows.map(((ms, decibels)) => "2027-01-04 06:00:00.{ms.zero_pad(3)},{decibels}\n")
+  scenarios.write_file("log.csv", lines.join(""))
+}
+
+test "of two readings in one tenth of a second, the louder counts" with scenarios {
+  (third, fourth) = each((50, 60), (60, 50))
+  with_files(() => {
+    write_log([(0, 50), (100, 50), (200, third), (240, fourth), (340, 50)])
+    viewer = start_viewer()
+    viewer.type_text("4")
+    expect becomes_true(1s, () => rows_of(screen(viewer)).has("All sound 55.1 dB"))
+  })
+}
+
+test "a time that's no later than the row before is refused, with its line" with scenarios {
+  fourth = each(200, 199)
+  with_files(() => {
+    write_log([(0, 50), (100, 50), (200, 50), (fourth, 60), (340, 50)])
+    expect run_command("log.csv trains.csv")
+      == refusal("log.csv: line 4: {meter_log.Problem.out_of_order.message}")
+  })
+}
+
+test "a meter that runs at another rate is refused" with scenarios {
+  step = each(50, 125)
+  with_files(() => {
+    write_log(List.filled_by(8, at => (at * step, 50)))
+    expect run_command("log.csv trains.csv")
+      == refusal("log.csv: the readings aren't a tenth of a second apart")
   })
 }

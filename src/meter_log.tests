@@ -1,4 +1,9 @@
 import random
+import ./app { App }
+import ./recording { Recording }
+import ./scenes { log_row, two_types_record, two_types_trains }
+import ./screens { rows_of, screen_of }
+import ./survey { Criteria }
 
 fn parse(text: [u8]) -> MeterLog {
   var parser = Parser()
@@ -94,4 +99,26 @@ test "whenever the meter starts, each reading gets the next tick, near its time"
     expect (100 * readings[at].tick - ms).abs() < 100
     if at % 10 > 0 { expect readings[at].tick == readings[at - 1].tick + 1 }
   }
+}
+
+test "a log opens though its readings come 0.002% too fast for its clock" {
+  var parser = Parser()
+  for at, reading in two_types_record([]).readings {
+    parser.add_line(log_row((at * 99_998 + 500) / 1000, reading.level))
+  }
+
+  app = App(Recording(parser.finish().record, 1000), two_types_trains(), Criteria {})
+  rows = rows_of(screen_of(app, "4"))
+  expect rows[0].ends_with("● 10 ◆ 0 ✗ 0 ? 0") and rows[2] == "All sound 70.9 dB"
+  expect rows[10..12]
+    == ["Express 5 5 92.0 dB 92.0 dB 102.0 dB 10 s", "Regional 5 5 83.0 dB 83.0 dB 93.0 dB 10 s"]
+}
+
+test "two hours that are logged at another rate are refused" {
+  step = each(50, 125, 1000)
+  readings = two_types_record([]).readings
+  var times = List.filled_by(7_200_000 / step, at => at * step)
+  if step == 1000 { times.insert(1, 100) }
+  text = times.map(ms => log_row(ms, readings[ms / 100].level)).join("\n")
+  expect parse(text) fails LogError { problem: :too_sparse, line: none }
 }

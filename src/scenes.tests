@@ -69,3 +69,9 @@ pub fn two_types_record(last_sounds: [(Int, Int, Level)]) -> Record {
 
   record_with(7200, 4000, sounds + last_sounds)
 }
+
+// A row of a log, this many milliseconds after tick 0.
+pub fn log_row(ms: Int, heard: Level?) -> Text {
+  cell = heard.map(loudness => level.decibels(loudness).to_fixed(2)) else ""
+  "1970-01-01 {ticks.tenth_text(ms / 100)}{(ms % 100).zero_pad(2)},{cell}"
+}
