@@ -1,5 +1,6 @@
 import random
 import ./app { App }
+import ./level { Level }
 import ./recording { Recording }
 import ./scenes { log_row, two_types_record, two_types_trains }
 import ./screens { rows_of, screen_of }
@@ -121,4 +122,45 @@ test "two hours that are logged at another rate are refused" {
   if step == 1000 { times.insert(1, 100) }
   text = times.map(ms => log_row(ms, readings[ms / 100].level)).join("\n")
   expect parse(text) fails LogError { problem: :too_sparse, line: none }
+}
+
+// A row as the meter wrote it, and the tenth that it falls in.
+data Row { ms: Int, tenth: Int, level: Level? }
+
+// Three runs of a meter that may be fast or slow, waver, skip rows and leave levels blank.
+fn random_rows(seed: Int) -> List<Row> {
+  var rng = random.new(seed), rows = List<Row>(), ms = 0
+  step = [30, 50, 89, 90, 95, 99, 100, 101, 105, 110, 111, 125][rng.below(12)]
+  (waver, blanks) = ([0, 1, 20][rng.below(3)], [0.0, 0.1, 0.5][rng.below(3)])
+  for _ in 0..3 {
+    start = ms + rng.between(2000, 60_000)
+    ms = start
+    for _ in 0..rng.between(1, 80) {
+      tenth = (start + 50) / 100 + (ms - start + 50) / 100
+      is_blank = not rows.is_empty() and rng.chance(blanks)
+      rows.push(Row { ms, tenth, level: if is_blank { none } else { Level(rng.below(20_001)) } })
+
+      ms += step * (if rng.chance(0.05) { 3 } else { 1 }) + rng.between(-waver, waver)
+    }
+  }
+
+  rows
+}
+
+test "a log opens if it keeps the rate, and each tenth has its loudest level, once" (seed: Int) {
+  var parser = Parser(), times = List<Int>(), loudest = Map<Int, Level>()
+  for row in random_rows(seed) {
+    parser.add_line(log_row(row.ms, row.level))
+    heard = row.level else continue
+    times.push(row.ms)
+    loudest[row.tenth] = max(heard, loudest.get(row.tenth) else 0)
+  }
+
+  steps = List.filled_by(times.size - 1, at => times[at + 1] - times[at])
+  if steps.count(step => 90 <= step <= 110) >= steps.count(step => step < 90 or step > 110) {
+    expect parser.finish().record.readings
+      == loudest.map((tick, heard) => Reading { tick, level: heard })
+  } else {
+    expect parser.finish() fails LogError { problem: :too_sparse, line: none }
+  }
 }
