@@ -10,9 +10,6 @@
   three minutes of 74 dB machinery is one event that's too long. A 104 dB horn of 1 s on an 82 dB train
   is one that's too short. Each train is missing, its sound counts as other noise, and no key mends it.
   Finding them needs another way to cut an event, and a real log to set it by.
-- **Should a log be accepted if its readings drift against its times?** If they come 0.002% too fast,
-  or too slowly and waver, two fall in one tenth of a second within the hour, and the log is refused.
-  The alternative is to drop one of the two. A meter that samples by its own clock isn't affected.
 - **Should a louder type have first call on a loud event?** Say an express is due just before a
   regional, and a lorry that's loud enough for a regional passes on time, just ahead of both. The
   regional is nearest to the lorry and takes it. The express can't then have the later event without
@@ -30,6 +27,7 @@
 8. Every reading counts in exactly one of the three lines under "All sound", so that they add up to it
    as energy.
 9. No train is compared if another was due within 30 s of it, or if its event is too long for its type.
+10. No tenth of a second counts twice in any figure.
 
 ## Other rules
 Files
@@ -37,8 +35,12 @@ Files
 - A blank level or a missing row is a gap. It's left out of every mean, and never counts as silence.
 - A level is from 0 to 200 dB, and is rounded to a hundredth. Times are rounded to a tenth of a second,
   counting from the first time, and afresh after each gap of over a second.
-- The log is refused if it has no readings, if its rounded times don't rise, or if it has several
-  readings and no two of them are a tenth of a second apart.
+- Where rows fall in the same tenth, the loudest level is that tenth's one reading, and the others are
+  dropped. A blank never replaces a level, and a tenth that no row falls in is a gap.
+- The log is refused if it has no readings, or at a time that's no later than the row before, to the
+  millisecond. Any digits after the milliseconds are ignored.
+- It's also refused unless at least half of the steps from one reading to the next are from 90 to 110 ms,
+  before any rounding or dropping. A row with a blank level isn't a reading. A single reading is accepted.
 - Times may have a UTC offset, and are shown at the offset of the log's first time. If that has none,
   a time that has one is refused.
 - A time with no offset is taken to be on the log's clock, even if that's UTC. Once the log's offset has

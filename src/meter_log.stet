@@ -9,26 +9,30 @@ pub table Problem | message: Str {
   bad_level       | "the level isn't a number from 0 to 200 (leave it blank if there's none)"
   stray_offset    | "this time has a UTC offset, but the log's first time has none"
   no_offset       | "the log's UTC offset changes, so this time needs an offset too"
-  out_of_order    | "this time isn't at least a tenth of a second after the one before"
+  out_of_order    | "this time isn't later than the one before"
   no_readings     | "there are no readings"
-  too_sparse      | "the readings aren't a tenth of a second apart"
+  wrong_rate      | "the readings aren't a tenth of a second apart"
 }
 
 pub data LogError { problem: Problem, line: Int? }
 
 pub data MeterLog { record: Record, clock: MeterClock }
 
+// Its times are in milliseconds.
 pub type Parser {
   readings: List<Reading> = [],
   clock: MeterClock = MeterClock {},
-  started_at: Int = 0,     // the first time since the meter was last off, in milliseconds
-  last_tick: Int? = none,  // of the latest row, even if its level was blank
+  started_at: Int = 0,       // the first time since the meter was last off
+  last_row_at: Int? = none,  // even if its level was blank
+  pace: Pace = Pace {},
   line_number: Int = 0,
   has_header: Bool = false,
 }
-  // So no log can make `Record.new` panic.
+  // So no tenth of a second counts twice, and no log can make `Record.new` panic.
   claim every at in 1..@readings.size { @readings[at - 1].tick < @readings[at].tick }
-  claim every reading in @readings { @last_tick is some(last) and reading.tick <= last }
+  claim every reading in @readings {
+    @last_row_at is some(last) and reading.tick <= tick_of(last, @started_at)
+  }
 
 pub fn Parser.new() -> Parser { Parser {} }
 
@@ -41,7 +45,7 @@ fn Parser.add_row(edit self, row: [u8]) {
   if row.is_empty() or row.starts_with("#") { return }
 
   (time_cell, rest) = row.cut(',')
-  if @last_tick is none and not @has_header and not time_cell.any(byte => byte.is_digit()) {
+  if @last_row_at is none and not @has_header and not time_cell.any(byte => byte.is_digit()) {
     @has_header = true
     return
   }
@@ -49,13 +53,22 @@ fn Parser.add_row(edit self, row: [u8]) {
   stamp = Stamp.parse(unquoted(time_cell)) else fail Problem.bad_line
   level_cell = unquoted(rest else fail Problem.bad_line)
   if level_cell.has(',') { fail Problem.bad_line }
-  tick = @tick_of(stamp)
-  if @last_tick is some(last) and tick <= last { fail Problem.out_of_order }
-  @last_tick = tick
+  ms = @advance_to(stamp)
   if level_cell.is_empty() { return }
 
   value = level_cell.to_float() else fail Problem.bad_level
-  @readings.push(Reading { tick, level: level.from_decibels(value) else fail Problem.bad_level })
+  heard = level.from_decibels(value) else fail Problem.bad_level
+  @pace.add_reading(ms)
+  keep_loudest(edit @readings, Reading { tick: tick_of(ms, @started_at), level: heard })
+}
+
+// If the readings drift against the clock that stamps them, two now and then fall in one tick.
+fn keep_loudest(edit readings: List<Reading>, reading: Reading) {
+  if edit readings.last() is some(latest) and latest.tick == reading.tick {
+    latest.level = max(latest.level, reading.level)
+  } else {
+    readings.push(reading)
+  }
 }
 
 const padding = ascii_set(" \t\"")
@@ -65,25 +78,44 @@ fn unquoted(cell: [u8]) -> [u8] { cell.trim_chars(padding) }
 // After a longer gap than this, the meter may have restarted at any fraction of a tick.
 const longest_skip = ticks.second
 
-// Ticks are counted from when the meter started. Rounding each time by itself would put two
-// readings in one tick if the meter's times fell near the halves and wavered by a millisecond.
-fn Parser.tick_of(edit self, stamp: Stamp) -> Int {
-  if @last_tick is none { @clock.utc_offset = stamp.utc_offset }
+// Makes this the latest row's time, and returns it in milliseconds on the meter's clock.
+fn Parser.advance_to(edit self, stamp: Stamp) -> Int {
+  if @last_row_at is none { @clock.utc_offset = stamp.utc_offset }
   ms = stamp.ms_on_clock(@clock)
     else fail if stamp.utc_offset is none { Problem.no_offset } else { Problem.stray_offset }
   if ms != stamp.ms { @clock.has_changed = true }
+  if @last_row_at is some(last) and ms <= last { fail Problem.out_of_order }
 
-  is_running = @last_tick is some(last) and ticks.nearest_tick(ms) - last <= longest_skip
+  is_running = @last_row_at is some(last)
+    and ticks.nearest_tick(ms) - tick_of(last, @started_at) <= longest_skip
   if not is_running { @started_at = ms }
-  ticks.nearest_tick(@started_at) + ticks.nearest_tick(ms - @started_at)
+  @last_row_at = ms
+  ms
+}
+
+// Ticks are counted from when the meter started. Rounding each time by itself would put two
+// readings in one tick if the meter's times fell near the halves and wavered by a millisecond.
+fn tick_of(ms: Int, started_at: Int) -> Int {
+  ticks.nearest_tick(started_at) + ticks.nearest_tick(ms - started_at)
+}
+
+// Counts the steps from one reading to the next, before any is rounded or dropped.
+type Pace { last_ms: Int? = none, tenths: Int = 0, others: Int = 0 }
+
+fn Pace.add_reading(edit self, ms: Int) {
+  if @last_ms is some(last) {
+    if 90 <= ms - last <= 110 { @tenths += 1 } else { @others += 1 }
+  }
+
+  @last_ms = ms
 }
 
 pub fn Parser.finish(take self) -> MeterLog {
   if @readings.is_empty() { fail LogError { problem: :no_readings, line: none } }
 
-  // A slower meter's readings would each count for a tenth of a second, and understate the energy.
-  has_neighbors = any at in 1..@readings.size { @readings[at].tick == @readings[at - 1].tick + 1 }
-  if @readings.size > 1 and not has_neighbors { fail LogError { problem: :too_sparse, line: none } }
+  // Each reading counts for a tenth of a second, so a slower meter's would understate the energy.
+  // A faster one's would overstate it, since only the loudest are kept.
+  if @pace.tenths < @pace.others { fail LogError { problem: :wrong_rate, line: none } }
 
   MeterLog { clock: @clock, record: Record(take @readings) }
 }

@@ -64,7 +64,7 @@ test "a first line with a bad time isn't taken for a header" {
 test "a log needs readings, ten to the second" {
   expect parse(each("", "time,level")) fails LogError { problem: :no_readings, line: none }
   expect parse("1970-01-01 00:00:01,40\n1970-01-01 00:00:02,40") fails LogError {
-    problem: :too_sparse,
+    problem: :wrong_rate,
     line: none,
   }
 }
@@ -86,6 +86,11 @@ test "times may waver around half a tick after the meter restarts" {
   expect readings_in(text).map(pair => pair.0) == [0, 1, 3001, 3002, 3003]
 }
 
+fn keeps_rate(times: [Int]) -> Bool {
+  steps = List.filled_by(times.size - 1, at => times[at + 1] - times[at])
+  2 * steps.count(step => 90 <= step <= 110) >= steps.size
+}
+
 test "whenever the meter starts, each reading gets the next tick, near its time" (seed: Int) {
   var rng = random.new(seed), times = List<Int>(), start = 0
   for _ in 0..4 {
@@ -93,12 +98,19 @@ test "whenever the meter starts, each reading gets the next tick, near its time"
     for at in 0..10 { times.push(start + 100 * at + rng.between(-20, 20)) }
   }
 
-  text =
-    times.map(ms => "1970-01-01 {ticks.tenth_text(ms / 100)}{(ms % 100).zero_pad(2)},1").join("\n")
-  readings = parse(text).record.readings
+  var parser = Parser()
+  for ms in times { parser.add_line(log_row(ms, 100)) }
+  readings = parser.readings
   for at, ms in times {
     expect (100 * readings[at].tick - ms).abs() < 100
     if at % 10 > 0 { expect readings[at].tick == readings[at - 1].tick + 1 }
+  }
+
+  // Times that waver this much can look like another rate.
+  if keeps_rate(times) {
+    expect parser.finish().record.readings == readings
+  } else {
+    expect parser.finish() fails LogError { problem: :wrong_rate, line: none }
   }
 }
 
@@ -121,7 +133,7 @@ test "two hours that are logged at another rate are refused" {
   var times = List.filled_by(7_200_000 / step, at => at * step)
   if step == 1000 { times.insert(1, 100) }
   text = times.map(ms => log_row(ms, readings[ms / 100].level)).join("\n")
-  expect parse(text) fails LogError { problem: :too_sparse, line: none }
+  expect parse(text) fails LogError { problem: :wrong_rate, line: none }
 }
 
 // A row as the meter wrote it, and the tenth that it falls in.
@@ -156,11 +168,45 @@ test "a log opens if it keeps the rate, and each tenth has its loudest level, on
     loudest[row.tenth] = max(heard, loudest.get(row.tenth) else 0)
   }
 
-  steps = List.filled_by(times.size - 1, at => times[at + 1] - times[at])
-  if steps.count(step => 90 <= step <= 110) >= steps.count(step => step < 90 or step > 110) {
+  if keeps_rate(times) {
     expect parser.finish().record.readings
       == loudest.map((tick, heard) => Reading { tick, level: heard })
   } else {
-    expect parser.finish() fails LogError { problem: :too_sparse, line: none }
+    expect parser.finish() fails LogError { problem: :wrong_rate, line: none }
   }
+}
+
+// Each row is a time in milliseconds, and a level unless that's blank.
+fn log_of(rows: [(Int, Level?)]) -> Text {
+  rows.map(((ms, heard)) => log_row(ms, heard)).join("\n")
+}
+
+test "a blank never replaces a level, and a tenth that no row falls in is a gap" {
+  (first, second) = each<(Level?, Level?)>((60, none), (none, 60))
+  text = log_of([(0, 50), (95, first), (105, second), (200, 50), (355, 50)])
+  expect readings_in(text) == [(0, 50), (1, 60), (2, 50), (4, 50)]
+}
+
+test "half of the steps have to be from 90 to 110 ms, unless there's only one reading" {
+  expect readings_in(log_of([(0, 50), (each(90, 110), 50), (500, 50)])).size == 3
+  expect readings_in(log_of([(0, none), (30, 50), (500, none)])) == [(0, 50)]
+  expect parse(
+    each(
+      log_of([(0, 50), (89, 50), (500, 50)]),
+      log_of([(0, 50), (111, 50), (500, 50)]),
+      log_of([(0, 50), (100, 50), (500, 50), (900, 50)]),
+      log_of([(0, 50), (30, 50)]),
+      log_of([(0, 50), (100, none), (200, 50)]),
+    )
+  ) fails LogError { problem: :wrong_rate, line: none }
+}
+
+test "a row that would be dropped is checked like any other" {
+  text = log_of([(0, 60), (100, 60), (140, 50)])
+  expect parse("{text}\n{log_row(each(120, 140), 50)}") fails LogError {
+    problem: :out_of_order,
+    line: 4,
+  }
+
+  expect parse("{text}\n{log_row(141, none)}-1") fails LogError { problem: :bad_level, line: 4 }
 }
