@@ -23,6 +23,7 @@ fn time_text(second: Int) -> Text {
 // Each hour has a slow train, an express that's heard coming, and two expresses together. When a
 // fourth express is due there's only a truck, which is loud enough for a slow train.
 fn level_at(second: Int) -> Int {
+  if 120 <= second < 145 { return 75 }  // The week's first train crawls past.
   match second % 3600 {
     120..=129 => 75
     615..=619 => 65
@@ -40,6 +41,9 @@ fn write_week() {
     add => for second in 0..7 * 86_400 {
       (time, level) = (time_text(second), level_at(second))
       for tenth in 0..10 { add("{time}.{tenth},{level}.0\n") }
+
+      // Once an hour, a second reading falls in one of an express's tenths.
+      if second % 3600 == 625 { add("{time}.940,70.0\n") }
     },
   )
 
@@ -72,6 +76,7 @@ fn main() {
   var screen = tui.Pane.new(80, 24, 0)
   steps = [
     ("", "● 336  ◆ 336  ✗ 168  ? 168"),
+    ("\x1b[Ht", "Not compared: it lasts over twice as long as is usual for its type"),
     ("\x1b[FT\r", "Peak 90.0 dB at 23:10:20.0  SEL 100.0 dB in 10 s"),
     ("s", "the figures are for T167-1 + T167-2"),
     ("+++h", "+0.1 s  Leq 35.0 dB"),
