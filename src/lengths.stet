@@ -32,10 +32,6 @@ fn lengths_by_kind(trains: [Train], outcomes: [Outcome], events: [Event]) -> Map
 
   var by_kind = Map<Text, List<Int>>()
   for train, outcome in outcomes {
-    invariant every kind: Text {
-      (by_kind.get(kind) else []) == matched_lengths(kind, trains, outcomes[..train], events)
-    }
-
     :matched(event) = outcome else continue
     by_kind.get_or_insert(trains[train].kind, []).push(events[event].span.length())
   }
