@@ -1,20 +1,9 @@
 # Notes
 
 ## Open questions
-- **Should a type's median come from the events that it's matched to?** It comes from the loudest event
-  in each window, whoever made that. If a 78 dB regional always follows a 92 dB express by a minute,
-  its limit is 80 dB and every one is missing. A very wide window does the same to any quieter type.
-  A noise that's struck out still counts too: with one train of 84 dB near a noise of 99 dB, the train
-  stays too quiet. `{` or `--min-peak` mends these, for all types at once.
-- **Should a train be looked for inside an event that's too long or too short?** A 92 dB train during
-  three minutes of 74 dB machinery is one event that's too long. A 104 dB horn of 1 s on an 82 dB train
-  is one that's too short. Each train is missing, its sound counts as other noise, and no key mends it.
-  Finding them needs another way to cut an event, and a real log to set it by.
-- **Should a louder type have first call on a loud event?** Say an express is due just before a
-  regional, and a lorry that's loud enough for a regional passes on time, just ahead of both. The
-  regional is nearest to the lorry and takes it. The express can't then have the later event without
-  breaking the order, so it's missing, and the real passage is an other noise. Neither train is
-  compared, and striking the lorry out mends it.
+- **Should a log open if its times waver by 20 ms?** If each time is up to 20 ms early or late at random,
+  under half of the steps are from 90 to 110 ms. The log is then refused, though the meter runs at the
+  right rate and each reading has a tenth of its own. One that wavers in that way by 15 ms opens.
 
 ## Rules that must always hold
 1. Decibels are averaged as energy, at every zoom, and every reading on the screen counts once.

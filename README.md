@@ -28,6 +28,12 @@ each line:
     2027-01-04 06:30:12.5,61.3
     2027-01-04 06:30:12.6,61.9
 
+At least half of the steps from one reading to the next have to be from 90 to 110 ms, or the log is
+refused. Times are rounded to a tenth of a second. Where several readings fall in one tenth, the loudest
+is kept, and the others are dropped with no warning. A blank level never replaces one. Dropping
+happens now and then if the readings come too fast for the clock that stamps them. If they come too
+slowly, a tenth is now and then a gap, and a train that meets one isn't compared.
+
 The timetable says when each train should pass the meter. The column `type` is optional:
 
     time,train,type
@@ -49,16 +55,43 @@ event's total energy. Each type of train has its own quietest peak, by default 1
 median. The comparison page divides all the sound between the trains, their approach and fading, and
 other noises and background. NOTES.md says how events are found and paired.
 
+## Doubtful passages
+
+A matched train keeps its mark and its own figures, but isn't compared if its event may hold something
+else. Its details say why. Two of the reasons are rules of thumb:
+
+- Another train was due within 30 s, so they may have passed together or changed places.
+- It lasts over twice the median length of its type's matched trains, as it may if an aircraft is in it.
+
+Both rules also leave out some good passages, such as those of two trains that passed cleanly 25 s apart,
+or a slow train's. These still get past them:
+
+- trains that were due over 30 s apart, and changed places, or passed together with a lorry nearby for
+  one of them to take. Striking the lorry out keeps their event out of the comparison
+- a loud noise in an event that's no more than twice the usual length. An aircraft that stays 5 dB under a
+  train, and doubles its length, adds at least 1.2 dB to its SEL. Striking the event out keeps it out
+- a long event, if the train has no type, if under five of its type are matched, or if half of those are
+  long too
+- a noise that's taken for a train, or a train that passes with another when it's later than the window
+  or isn't in the timetable (see below)
+
+## Limits of the pairing
+
+| Limit | What can go wrong | Remedy |
+|-|-|-|
+| A type's median peak comes from the loudest event of a train's length in each window, whoever made it. | If a 78 dB regional always follows a 92 dB express by a minute, its limit is 80 dB, and every one is missing. A very wide window does the same to any quieter type. | `{` or `--min-peak`, which change every type's limit. |
+| Striking out never moves a limit. | A lone train of 84 dB near a noise of 99 dB stays too quiet after the noise is struck out. | The same. |
+| No train is looked for inside an event that's too long or too short. | A train is missing, and counts as other noise, if it passes during a noise of over two minutes that's within 20 dB of it, or under a short horn that's over 20 dB louder. | None. |
+| A louder type has no first call on an event. | An express is due just before a regional, and a lorry passes just ahead of both. If the regional takes the lorry, the express can't have the later event without breaking the order, so it's missing. | Strike the lorry out. |
+| A timetable with no offsets is on the log's clock, even if that's UTC. | With a log in UTC and a timetable in local time, every train is out by the difference, and may take another's passage. | Give offsets in both files, or write the timetable on the log's clock. |
+
 ## What level and time can't show
 
 The viewer goes by level and time alone. A noise that reaches a type's quietest peak can still be taken
-for a train of that type, and has to be struck out with `x`. Until it is, an event that the train really
-shared can be compared as a single train's. Nor can the viewer tell:
+for a train of that type, and has to be struck out with `x`. Nor can the viewer tell:
 
 - that two trains which were due close together changed places. If they're due at the same time, it
   takes them in the order of the timetable's rows
-- a train from a noise of over two minutes that's within 20 dB of it, or from a horn that's 20 dB
-  louder. The train is then missing
 - that the sounds on each side of a gap of over 2 s are one train. One of them becomes an other noise
 - that a train's event also holds an untimetabled train, a train that's later than the window, or a
   noise that comes within 10 dB of its peak. A quieter one can add about 1.25 dB to the SEL unnoticed
@@ -81,9 +114,11 @@ The rules are those in NOTES.md.
 | 6. Other noises kept out | No train is given an event that's too short, too long, too quiet or struck out. The other noises are exactly the events with no train, and each is listed, marked and counted once. None of them overlaps a train's event or its ends. | Finding the background, where events start and end, that none is overlooked, and noticing a noise inside a train's event (with the limits above). |
 | 7. Each type's own limit | No train is matched to, or shares, an event under its type's limit. The limits are the ones that were set, or else are 12 dB under the medians, as NOTES.md says. Moving the limits moves every type's by the same amount. | The option and the keys that set them, when a move is refused, and showing them. |
 | 8. Three lines that add up | Events and their ends never overlap. The trains' line has exactly the readings in the events with a train, the second line has those in their ends, and the third has the rest. Their counts and energies add up to exactly the whole record's. | Finding an event's ends, and the page that asks for the lines and shows them. |
+| 9. No doubtful passages | No compared train had another due within 30 s, or lasts over twice its type's median length, where the type has one. Those medians are always of the trains that are now matched. The two rules leave out no other train. | Which reason is given where several apply, and showing it. |
+| 10. No tenth counts twice | A log's readings come out in order, with one at most in each tenth, as do those of every record. | Which tenth a row falls in, that the loudest is kept, and which logs are refused. |
 
-Reading the files is only tested, apart from a proof that a log's readings come out in order. Which key
-does what is only tested. The whole analysis is tested on made-up days whose real passages are known,
-including hard ones, with trains that are later than the window, and lorries and aircraft that are loud
-enough for a regional. test/week.stet gives the built program a full week. It has not been tried on a
-real meter's log. That no number overflows and no index is out of range is checked at run time.
+The rest of reading the files is only tested, and so is which key does what. The whole analysis is tested
+on made-up days whose real passages are known, including hard ones, with trains that are later than the
+window, and lorries and aircraft that are loud enough for a regional. test/week.stet gives the built
+program a full week. It has not been tried on a real meter's log. That no number overflows and no index
+is out of range is checked at run time.
