@@ -87,6 +87,12 @@ pub fn Findings.new(take survey: Survey) -> Findings {
 
   noises = survey.noises()
   var marks = train_marks(survey) + noise_marks(survey, noises)
+
+  // Without this, the prover needs its longer search.
+  prove every mark in marks {
+    is_subject_of(mark.subject, survey) and is_true_mark(mark, survey)
+  }
+
   marks.sort_by(mark => mark.at)
   Findings { comparison: comparison.compare(survey), survey, noises, marks }
 }
