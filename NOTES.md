@@ -1,9 +1,9 @@
 # Notes
 
 ## Open questions
-- **Should a log open if its times waver by 20 ms?** If each time is up to 20 ms early or late at random,
-  under half of the steps are from 90 to 110 ms. The log is then refused, though the meter runs at the
-  right rate and each reading has a tenth of its own. One that wavers in that way by 15 ms opens.
+- **Should a correction move the quietest peaks once `{` or `}` has been pressed?** It doesn't, since
+  they're then a setting, as they are for the window. So a train that's cancelled afterward still
+  counts in its type's limit, and the same keys may give another limit when the files are opened again.
 
 ## Rules that must always hold
 1. Decibels are averaged as energy, at every zoom, and every reading on the screen counts once.
@@ -17,6 +17,11 @@
    as energy.
 9. No train is compared if another was due within 30 s of it, or if its event is too long for its type.
 10. No tenth of a second counts twice in any figure.
+11. A saved correction is never lost, or put on another train or event. Opening the same files again
+    gives the same outcomes and figures, at the same settings.
+12. A cancelled train never has an event.
+
+Here and below, a train is due at its timetabled time plus its delay, and a cancelled train isn't due.
 
 ## Other rules
 Files
@@ -28,16 +33,17 @@ Files
   dropped. A blank never replaces a level, and a tenth that no row falls in is a gap.
 - The log is refused if it has no readings, or at a time that's no later than the row before, to the
   millisecond. Any digits after the milliseconds are ignored.
-- It's also refused unless at least half of the steps from one reading to the next are from 90 to 110 ms,
+- It's also refused unless at least half of the steps from one reading to the next are from 80 to 120 ms,
   before any rounding or dropping. A row with a blank level isn't a reading. A single reading is accepted.
 - Times may have a UTC offset, and are shown at the offset of the log's first time. If that has none,
   a time that has one is refused.
 - A time with no offset is taken to be on the log's clock, even if that's UTC. Once the log's offset has
   changed, as when summer time ends, such a time is refused, in the log or anywhere in the timetable.
 - The timetable's rows and columns may be in any order, and other columns are ignored. It's refused
-  if it has the same train twice at the same time. Trains that are due at the same time are taken to
-  pass in the order of their rows.
-- The exit code is 0 after `q`, 2 for a bad file or option, 1 with no terminal, and 130 after Ctrl-C.
+  if it has the same train twice at the same time. The list is in order of timetabled time, and then of
+  the rows. Trains that are due at the same time are taken to pass in the list's order.
+- The exit code is 0 after `q`, 2 for a bad file or option or if `q` can't save, 1 with no terminal, and
+  130 after Ctrl-C.
 
 Events
 - The background is the median of the five minutes on each side. So a noise that lasts over about five
@@ -57,7 +63,7 @@ Trains
 - For those medians, a train's peak is that of the loudest event of a train's length in its window,
   even if that's struck out.
 - `--min-peak` sets one limit for all types. `{` and `}` move every limit by 1 dB, or none if one would
-  leave 0 to 200 dB. From then on, a change to the window doesn't work the limits out again.
+  leave 0 to 200 dB. From then on, neither a new window nor a correction works the limits out again.
 - The foot of the screen shows the lowest limit, and an event is "too quiet for a train" only if it's
   under that one. A missing train's details give its own limit.
 - A train has to be due within 90 s (`--window`) of its event's start or end. Its lateness is
@@ -73,11 +79,34 @@ Trains
 - Nor is it compared if its event lasts more than twice its type's median length. That's the median of
   the events of all the type's trains that are now matched, compared or not, and of two middle lengths
   it's the longer. A type with under five matched trains has no such limit, nor do trains with no type.
+- Nor is it compared if it's left out by hand, which affects nothing else.
 - A train's details give the first of those reasons that applies, in the order above.
 - The trains' Leq takes in every matched or shared event, once. "Trains' approach and fading" takes in
   what was cut off their ends, once, and "Other noises and background" has the rest. Each is an Leq
   over all the readings, and says "none" if it holds nothing.
 - An end in which another event is found isn't approach or fading. But if that event is a train's, its
   own ends are.
-- Striking out, and changes to the window and the quietest peaks, last until the program ends.
-  Nothing is saved.
+
+Corrections
+- A train's delay, cancellation and leaving out are independent. A delay is whole seconds from -86400 to
+  86400, and overrides no other rule. The list's times, and lateness, go by the timetabled time.
+- A cancelled train is listed and counted as missing, and is marked at its time plus its delay.
+- `d` starts with an empty field, and goes on asking after it refuses an answer.
+- `g` drops a fraction of a second toward zero. While a train is picked up, Esc only puts it down, and
+  the other keys still act on whatever is selected.
+
+The corrections file
+- It has exactly the columns time, train, action and seconds, in that order, so an empty file is refused.
+  Blank rows, spaces around a cell, and capitals in the header or an action are ignored.
+- A struck-out row names no train, and any other row names one. Only a delay has seconds, and it has to
+  have them. A delay of 0 does nothing. The same action twice is refused even if it fits nothing.
+- A new row's time has the offset of the log's first time, if that has one. Other rows keep their times
+  as they were written.
+- A save changes only the rows for what she has changed since the last one. What another viewer or an
+  editor did to the other rows is kept, and shows when the file is next opened. If the file has gone, it's
+  made again in full. If it would now be refused, the save fails.
+- A save also fails if a new row's time is outside the years 0 to 9999 on the log's clock.
+- A failed save is tried again at the next change, and at the end. Ctrl-C and signals try it too, and
+  say if it fails, but keep their own exit codes.
+- The count of rows that fit nothing is on the chart whenever nothing is selected, unless it's 0.
+- The window and the quietest peaks are never saved, and without `--corrections` nothing is.
