@@ -28,7 +28,7 @@ each line:
     2027-01-04 06:30:12.5,61.3
     2027-01-04 06:30:12.6,61.9
 
-At least half of the steps from one reading to the next have to be from 90 to 110 ms, or the log is
+At least half of the steps from one reading to the next have to be from 80 to 120 ms, or the log is
 refused. Times are rounded to a tenth of a second. Where several readings fall in one tenth, the loudest
 is kept, and the others are dropped with no warning. A blank level never replaces one. Dropping
 happens now and then if the readings come too fast for the clock that stamps them. If they come too

@@ -104,7 +104,7 @@ type Pace { last_ms: Int? = none, tenths: Int = 0, others: Int = 0 }
 
 fn Pace.add_reading(edit self, ms: Int) {
   if @last_ms is some(last) {
-    if 90 <= ms - last <= 110 { @tenths += 1 } else { @others += 1 }
+    if 80 <= ms - last <= 120 { @tenths += 1 } else { @others += 1 }
   }
 
   @last_ms = ms

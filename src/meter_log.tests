@@ -88,14 +88,15 @@ test "times may waver around half a tick after the meter restarts" {
 
 fn keeps_rate(times: [Int]) -> Bool {
   steps = List.filled_by(times.size - 1, at => times[at + 1] - times[at])
-  2 * steps.count(step => 90 <= step <= 110) >= steps.size
+  2 * steps.count(step => 80 <= step <= 120) >= steps.size
 }
 
 test "whenever the meter starts, each reading gets the next tick, near its time" (seed: Int) {
   var rng = random.new(seed), times = List<Int>(), start = 0
+  waver = each(20, 24)
   for _ in 0..4 {
     start += rng.between(3000, 60_000)
-    for at in 0..10 { times.push(start + 100 * at + rng.between(-20, 20)) }
+    for at in 0..10 { times.push(start + 100 * at + rng.between(-waver, waver)) }
   }
 
   var parser = Parser()
@@ -127,6 +128,27 @@ test "a log opens though its readings come 0.002% too fast for its clock" {
     == ["Express 5 5 92.0 dB 92.0 dB 102.0 dB 10 s", "Regional 5 5 83.0 dB 83.0 dB 93.0 dB 10 s"]
 }
 
+// Two hours in which every second reading is stamped this many milliseconds late.
+fn limping_log(late: Int) -> Text {
+  readings = two_types_record([]).readings
+  log_of(
+    readings.map(reading => (reading.tick * 100 + reading.tick % 2 * late, some(reading.level)))
+  )
+}
+
+test "a log opens if its times waver by 20 ms, but not by 21" {
+  app = App(Recording(parse(limping_log(20)).record, 1000), two_types_trains(), Criteria {})
+  rows = rows_of(screen_of(app, "4"))
+  expect rows[2] == "All sound 70.9 dB" and rows[9].starts_with("All trains 10 10 ")
+  expect parse(limping_log(21)) fails LogError { problem: :wrong_rate, line: none }
+}
+
+test "a log opens if each time is up to 20 ms early or late at random" (seed: Int) {
+  var rng = random.new(seed)
+  rows = List.filled_by(300, at => log_row(1000 + 100 * at + rng.between(-20, 20), 50))
+  expect readings_in(rows.join("\n")).size == 300
+}
+
 test "two hours that are logged at another rate are refused" {
   step = each(50, 125, 1000)
   readings = two_types_record([]).readings
@@ -142,7 +164,7 @@ data Row { ms: Int, tenth: Int, level: Level? }
 // Three runs of a meter that may be fast or slow, waver, skip rows and leave levels blank.
 fn random_rows(seed: Int) -> List<Row> {
   var rng = random.new(seed), rows = List<Row>(), ms = 0
-  step = [30, 50, 89, 90, 95, 99, 100, 101, 105, 110, 111, 125][rng.below(12)]
+  step = [30, 50, 79, 80, 89, 90, 95, 99, 100, 101, 105, 110, 111, 120, 121, 125][rng.below(16)]
   (waver, blanks) = ([0, 1, 20][rng.below(3)], [0.0, 0.1, 0.5][rng.below(3)])
   for _ in 0..3 {
     start = ms + rng.between(2000, 60_000)
@@ -187,13 +209,13 @@ test "a blank never replaces a level, and a tenth that no row falls in is a gap"
   expect readings_in(text) == [(0, 50), (1, 60), (2, 50), (4, 50)]
 }
 
-test "half of the steps have to be from 90 to 110 ms, unless there's only one reading" {
-  expect readings_in(log_of([(0, 50), (each(90, 110), 50), (500, 50)])).size == 3
+test "half of the steps have to be from 80 to 120 ms, unless there's only one reading" {
+  expect readings_in(log_of([(0, 50), (each(80, 90, 110, 120), 50), (500, 50)])).size == 3
   expect readings_in(log_of([(0, none), (30, 50), (500, none)])) == [(0, 50)]
   expect parse(
     each(
-      log_of([(0, 50), (89, 50), (500, 50)]),
-      log_of([(0, 50), (111, 50), (500, 50)]),
+      log_of([(0, 50), (79, 50), (500, 50)]),
+      log_of([(0, 50), (121, 50), (500, 50)]),
       log_of([(0, 50), (100, 50), (500, 50), (900, 50)]),
       log_of([(0, 50), (30, 50)]),
       log_of([(0, 50), (100, none), (200, 50)]),
