@@ -36,7 +36,12 @@ pub fn draw_levels(edit frame: Frame, app: App) {
   draw_scale(edit frame, scale)
   viewport = app.viewport
   if app.selected is some(:train(train)) {
-    draw_rule(edit frame, viewport.column_of(app.findings.survey.trains[train].due), "┊", muted)
+    draw_rule(
+      edit frame,
+      viewport.column_of(app.findings.survey.trains[train].expected()),
+      "┊",
+      muted,
+    )
   }
 
   draw_rule(edit frame, viewport.column_of(viewport.cursor), "│", Style {})

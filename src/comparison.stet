@@ -3,9 +3,10 @@ import ./events { Event }
 import ./lengths { is_too_long, matched_lengths }
 import ./level
 import ./pairing { is_within }
+import ./running_order
 import ./survey { Survey }
 import ./ticks
-import ./timetable { Train }
+import ./timetable { Train, expected_time }
 
 pub table Exclusion | text: Str {
   unheard           | "it wasn't heard"
@@ -31,7 +32,9 @@ pub fn exclusion(survey: Survey, train: Size) -> Exclusion? {
 
   reach = event.span.widened(survey.criteria.window)
   for other, other_outcome in survey.outcomes {
-    if other_outcome is not :matched(_) and reach.has(survey.trains[other].due) { return :in_doubt }
+    if other_outcome is not :matched(_) and reach.has(survey.trains[other].expected()) {
+      return :in_doubt
+    }
   }
 
   if event.is_incomplete { return :incomplete }
@@ -46,11 +49,13 @@ fn is_due_with_another(survey: Survey, train: Size) -> Bool {
   require train < survey.trains.size
   claim result == not is_due_alone(survey.trains, train)
 
-  // The trains are in order of time, so the nearest is next to this one.
+  // The nearest train has the turn just before or after this one's.
   trains = survey.trains
-  due = trains[train].due
-  (train > 0 and due - trains[train - 1].due <= together_reach)
-    or (train + 1 < trains.size and trains[train + 1].due - due <= together_reach)
+  running = survey.running
+  turn = running_order.turn_of(train, running, trains)
+  due = trains[train].expected()
+  (turn > 0 and due - trains[running[turn - 1]].expected() <= together_reach)
+    or (turn + 1 < running.size and trains[running[turn + 1]].expected() - due <= together_reach)
 }
 
 spec fn is_clear(survey: Survey, train: Size) -> Bool {
@@ -58,7 +63,7 @@ spec fn is_clear(survey: Survey, train: Size) -> Bool {
   event = survey.events[at]
   if not is_due_alone(survey.trains, train) or not fits_type(survey, train, event) { return false }
   not event.is_incomplete and not event.is_mixed and every other in 0..survey.trains.size {
-    if is_within(event.span, survey.trains[other].due, survey.criteria.window) {
+    if is_within(event.span, expected_time(survey.trains[other]), survey.criteria.window) {
       survey.outcomes[other] is :matched(_)
     }
   }
@@ -67,7 +72,8 @@ spec fn is_clear(survey: Survey, train: Size) -> Bool {
 // The number is written out, so that a slip in a constant breaks the proof.
 spec fn is_due_alone(trains: [Train], train: Size) -> Bool {
   every other in 0..trains.size {
-    other == train or (trains[other].due - trains[train].due).abs() > 30 * ticks.second
+    other == train
+      or (expected_time(trains[other]) - expected_time(trains[train])).abs() > 30 * ticks.second
   }
 }
 

@@ -3,13 +3,14 @@ import ./comparison { Comparison, is_comparison_of }
 import ./outcomes { Outcome }
 import ./survey { Survey }
 import ./ticks { Span }
+import ./timetable { expected_time }
 
 pub type Kind = matched | shared | missing | noise
 
 // A position in the survey's trains, or in its events.
 pub type Subject = train(Size) | noise(Size)
 
-// `at` is the event's peak, or the time that a missing train was due.
+// `at` is the event's peak, or the time that a missing train was expected.
 pub data Mark { subject: Subject, kind: Kind, event: Size?, at: Int, span: Span }
 
 pub type Findings {
@@ -43,14 +44,14 @@ pub spec fn is_subject_of(subject: Subject, survey: Survey) -> Bool {
   }
 }
 
-// The mark has its subject's outcome, and is where that was heard or due.
+// The mark has its subject's outcome, and is where that was heard or expected.
 spec fn is_true_mark(mark: Mark, survey: Survey) -> Bool {
   match mark.subject {
     :noise(event) => mark.kind is :noise and is_on_event(mark, event, survey)
     :train(train) => train < survey.trains.size and match survey.outcomes[train] {
       :matched(event) => mark.kind is :matched and is_on_event(mark, event, survey)
       :shared(event) => mark.kind is :shared and is_on_event(mark, event, survey)
-      :missing => mark.kind is :missing and is_on_tick(mark, survey.trains[train].due)
+      :missing => mark.kind is :missing and is_on_tick(mark, expected_time(survey.trains[train]))
     }
   }
 }
@@ -93,7 +94,12 @@ pub fn Findings.new(take survey: Survey) -> Findings {
     is_subject_of(mark.subject, survey) and is_true_mark(mark, survey)
   }
 
-  marks.sort_by(mark => mark.at)
+  // Trains that share an event are marked in the order in which they were expected.
+  marks.sort_by(mark => match mark.subject {
+    :train(train) => (mark.at, survey.trains[train].expected())
+    :noise(_) => (mark.at, mark.at)
+  })
+
   Findings { comparison: comparison.compare(survey), survey, noises, marks }
 }
 
@@ -136,7 +142,7 @@ pub fn mark_of(survey: Survey, subject: Subject) -> Mark {
       :matched(event) => heard_mark(survey, subject, :matched, event)
       :shared(event) => heard_mark(survey, subject, :shared, event)
       :missing => {
-        due = survey.trains[train].due
+        due = survey.trains[train].expected()
         Mark {
           subject,
           kind: :missing,
@@ -177,21 +183,21 @@ pub fn Findings.subject_in(self, event: Size) -> Subject {
   mark.subject
 }
 
-// The names of the trains that are in the event.
+// The names of the trains that are in the event, in the order in which they were expected.
 pub fn Findings.names_in(self, event: Size) -> List<Text> {
   var names = List<Text>()
-  for train, outcome in @survey.outcomes {
-    if outcome.event() == event { names.push(@survey.trains[train].name) }
+  for train in @survey.running {
+    if @survey.outcomes[train].event() == event { names.push(@survey.trains[train].name) }
   }
 
   names
 }
 
-// The names of the missing trains that were due at the tick.
+// The names of the missing trains that were expected at the tick.
 pub fn Findings.names_missing_at(self, due: Int) -> List<Text> {
   var names = List<Text>()
   for at, train in @survey.trains {
-    if train.due == due and @survey.outcomes[at] is :missing { names.push(train.name) }
+    if train.expected() == due and @survey.outcomes[at] is :missing { names.push(train.name) }
   }
 
   names

@@ -1,4 +1,5 @@
 // Makes records, events and trains for tests.
+import ./correction { Correction, Delay }
 import ./events { Event }
 import ./level { Level }
 import ./record { Reading, Record }
@@ -48,6 +49,10 @@ pub fn event_at(start: Int, seconds: Int, decibels: Int) -> Event {
 
 pub fn train_at(seconds: Int, name: Str = "T", kind: Str = "") -> Train {
   Train { due: seconds * 10, name, kind }
+}
+
+pub fn delayed(train: Train, delay: Delay) -> Train {
+  Train { ..train, correction: Correction { delay } }
 }
 
 // E1 to E5 are due every ten minutes from 10 min, and R1 to R5 from 1 h.

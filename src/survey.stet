@@ -3,10 +3,11 @@ import ./events { Event, are_apart }
 import ./lengths { UsualLengths }
 import ./level { Level }
 import ./min_peaks { MinPeaks, are_usual }
-import ./outcomes { Outcome, are_in_order, are_told_apart }
-import ./pairing { Expected, Pair, Sound, are_rising, is_within }
+import ./outcomes { Outcome, are_told_apart }
+import ./pairing { Expected, Pair, Sound, is_within }
+import ./running_order { is_ahead, is_running_order }
 import ./ticks
-import ./timetable { Train }
+import ./timetable { Train, expected_time }
 
 const shortest_passage = 3 * ticks.second
 const longest_passage = 2 * ticks.minute
@@ -28,9 +29,11 @@ pub table Objection | text: Str {
   too_quiet         | "too quiet for a train"
 }
 
-// The trains are in order of time, and `outcomes` has one entry for each.
+// The trains are in order of their timetabled times, and `outcomes` has one entry for each.
 pub type Survey {
   pub readonly trains: List<Train>,
+  // Positions in `trains`, in the order in which they're expected.
+  pub readonly running: List<Size>,
   pub readonly events: List<Event>,
   pub readonly criteria: Criteria,
   pub readonly min_peaks: MinPeaks,
@@ -38,15 +41,35 @@ pub type Survey {
   pub readonly usual_lengths: UsualLengths,
 }
   claim is_in_order(@trains) and are_apart(@events)
+  claim is_running_order(@running, @trains)
   claim if @criteria.min_peaks is some(chosen) { identical(@min_peaks, chosen) }
   claim @outcomes.size == @trains.size
-  claim are_in_order(@outcomes) and are_told_apart(@outcomes)
+  claim are_heard_in_order(@trains, @outcomes) and are_told_apart(@outcomes)
   claim @usual_lengths.are_from(@trains, @outcomes, @events)
   claim every train, outcome in @outcomes {
     if outcome.event() is some(event) {
       can_have(@trains[train], event, @events, @criteria, @min_peaks)
     }
   }
+
+// A train that's expected later never has an earlier event.
+spec fn are_heard_in_order(trains: [Train], decided: [Outcome]) -> Bool {
+  every first, earlier in decided {
+    every second, later in decided {
+      if is_ahead(trains, first, second)
+          and earlier.event() is some(a)
+          and later.event() is some(b) {
+        a <= b
+      }
+    }
+  }
+}
+
+spec fn are_paired_in_order(pairs: [Pair], trains: [Train]) -> Bool {
+  every at in 1..pairs.size {
+    is_ahead(trains, pairs[at - 1].train, pairs[at].train) and pairs[at - 1].sound < pairs[at].sound
+  }
+}
 
 // The event is near the train's time, and is one that a train of its type could have made.
 spec fn can_have(
@@ -57,7 +80,7 @@ spec fn can_have(
   limits: MinPeaks,
 ) -> Bool {
   at < events.size
-    and is_within(events[at].span, train.due, criteria.window)
+    and is_within(events[at].span, expected_time(train), criteria.window)
     and has_train_length(events[at])
     and events[at].peak >= limits.of(train.kind)
     and not criteria.struck_out.has(at)
@@ -85,23 +108,29 @@ pub fn Survey.new(timetable: [Train], take events: List<Event>, take criteria: C
 
   // No way to pair them in order would leave fewer trains missing.
   claim every pairs: List<Pair> {
-    if are_rising(pairs) and pairs.all(pair => result.allows(pair)) {
+    if are_paired_in_order(pairs, result.trains) and pairs.all(pair => result.allows(pair)) {
       pairs.size <= result.outcomes.count(outcome => outcome is not :missing)
     }
   }
 
   trains = timetable.sorted_by(train => train.due)
   min_peaks = criteria.min_peaks else MinPeaks.usual(peaks_by_kind(trains, events, criteria.window))
-  expected = trains.map(train => Expected { due: train.due, min_peak: min_peaks.of(train.kind) })
+  running = running_order.of(trains)
+  expected = running.map(at => Expected {
+    due: trains[at].expected(),
+    min_peak: min_peaks.of(trains[at].kind),
+  })
+
   sounds = List.filled_by(events.size, at => Sound {
     span: events[at].span,
     peak: events[at].peak,
     could_be_train: objection_to(events[at], min_peaks.lowest, criteria.struck_out.has(at)) is none,
   })
 
-  decided = outcomes.decide(expected, sounds, criteria.window)
+  by_turn = outcomes.decide(expected, sounds, criteria.window)
+  decided = running_order.in_list_order(by_turn, running, trains)
   usual_lengths = UsualLengths(trains, decided, events)
-  Survey { trains, events, criteria, min_peaks, outcomes: decided, usual_lengths }
+  Survey { trains, running, events, criteria, min_peaks, outcomes: decided, usual_lengths }
 }
 
 fn objection_to(event: Event, min_peak: Level, is_struck_out: Bool) -> Objection? {
@@ -130,7 +159,7 @@ fn peaks_by_kind(trains: [Train], events: [Event], window: Int) -> Map<Text, Lis
       (by_kind.get(kind) else []) == peaks_of(kind, trains[..at], events, window)
     }
 
-    peak = loudest_near(train.due, events, window) else continue
+    peak = loudest_near(train.expected(), events, window) else continue
     by_kind.get_or_insert(train.kind, []).push(peak)
   }
 
@@ -140,7 +169,7 @@ fn peaks_by_kind(trains: [Train], events: [Event], window: Int) -> Map<Text, Lis
 spec fn peaks_of(kind: Text, trains: [Train], events: [Event], window: Int) -> [Level] {
   trains
     .filter(train => train.kind == kind)
-    .filter_map(train => peak_near(train.due, events, window))
+    .filter_map(train => peak_near(expected_time(train), events, window))
 }
 
 spec fn peak_near(due: Int, events: [Event], window: Int) -> Level? {
@@ -195,7 +224,7 @@ pub fn Survey.passages(self) -> List<Event> {
     @has_train_in(at) or result.all(passage => not passage.extent.overlaps(noise.extent))
   }
 
-  var heard = @outcomes.filter_map(outcome => outcome.event())
+  var heard = @outcomes.filter_map(outcome => outcome.event()).sorted()
   prove every j in 0..heard.size {
     every i in 0..j { heard[i] <= heard[j] }
   }

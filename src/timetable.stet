@@ -1,9 +1,19 @@
 // Reads the timetable: a CSV file with the columns `time` and `train`, and optionally `type`.
 import csv
+import ./correction { Correction }
 import ./ticks { MeterClock, Stamp }
 
-// `due` is the tick at which the train should pass the meter. `kind` is its type, or is empty.
-pub data Train { due: Int, name: Text, kind: Text = "" }
+// `due` is the tick at which the timetable has it pass the meter. `kind` is its type, or is empty.
+pub data Train { due: Int, name: Text, kind: Text = "", correction: Correction = Correction {} }
+
+// The rules and the marks go by this tick. Only the list and lateness go by `due`.
+pub fn Train.expected(self) -> Int {
+  claim result == expected_time(self)
+
+  @due + @correction.delay * ticks.second
+}
+
+pub spec fn expected_time(train: Train) -> Int { train.due + 10 * train.correction.delay }
 
 pub table Problem | message: Str {
   missing_column  | "the first line has to name the columns time and train"

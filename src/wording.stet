@@ -30,7 +30,7 @@ pub fn criteria_text(app: App) -> Text {
   "±{survey.criteria.window / ticks.second} s  ≥{decibel_text(level.decibels(survey.min_peaks.lowest))}"
 }
 
-// How far the peak was from the train's time.
+// How far the peak was from the train's timetabled time.
 pub fn lateness_text(train: Train, event: Event) -> Text {
   seconds = (event.peak_at - train.due) / ticks.second
   if seconds == 0 {
@@ -81,7 +81,8 @@ pub type Coverage = full | partial | absent
 
 // How much of the time in which the train could have come has readings.
 pub fn coverage(app: App, train: Train) -> Coverage {
-  span = Span { start: train.due, end: train.due + 1 }.widened(app.findings.survey.criteria.window)
+  due = train.expected()
+  span = Span { start: due, end: due + 1 }.widened(app.findings.survey.criteria.window)
   count = app.recording.record.summary(span).count
   if count == span.length() { :full } else if count > 0 { :partial } else { :absent }
 }
