@@ -16,6 +16,7 @@ pub table Exclusion | text: Str {
   mixed             | "another noise is mixed in"
   due_together      | "another train was due within 30 s"
   too_long          | "it lasts over twice as long as is usual for its type"
+  left_out          | "left out by hand"
 }
 
 // Trains that are due this near to each other may pass together, or in either order.
@@ -31,8 +32,8 @@ pub fn exclusion(survey: Survey, train: Size) -> Exclusion? {
   if outcome is :shared(_) { return :shared }
 
   reach = event.span.widened(survey.criteria.window)
-  for other, other_outcome in survey.outcomes {
-    if other_outcome is not :matched(_) and reach.has(survey.trains[other].expected()) {
+  for other in survey.running {
+    if survey.outcomes[other] is not :matched(_) and reach.has(survey.trains[other].expected()) {
       return :in_doubt
     }
   }
@@ -42,11 +43,12 @@ pub fn exclusion(survey: Survey, train: Size) -> Exclusion? {
   if is_due_with_another(survey, train) { return :due_together }
   kind = survey.trains[train].kind
   if not survey.usual_lengths.allow(kind, event.span.length()) { return :too_long }
+  if survey.trains[train].correction.is_left_out { return :left_out }
   none
 }
 
 fn is_due_with_another(survey: Survey, train: Size) -> Bool {
-  require train < survey.trains.size
+  require train < survey.trains.size and not survey.trains[train].correction.is_cancelled
   claim result == not is_due_alone(survey.trains, train)
 
   // The nearest train has the turn just before or after this one's.
@@ -61,10 +63,11 @@ fn is_due_with_another(survey: Survey, train: Size) -> Bool {
 spec fn is_clear(survey: Survey, train: Size) -> Bool {
   :matched(at) = survey.outcomes[train] else return false
   event = survey.events[at]
+  if survey.trains[train].correction.is_left_out { return false }
   if not is_due_alone(survey.trains, train) or not fits_type(survey, train, event) { return false }
   not event.is_incomplete and not event.is_mixed and every other in 0..survey.trains.size {
     if is_within(event.span, expected_time(survey.trains[other]), survey.criteria.window) {
-      survey.outcomes[other] is :matched(_)
+      survey.outcomes[other] is :matched(_) or survey.trains[other].correction.is_cancelled
     }
   }
 }
@@ -73,6 +76,7 @@ spec fn is_clear(survey: Survey, train: Size) -> Bool {
 spec fn is_due_alone(trains: [Train], train: Size) -> Bool {
   every other in 0..trains.size {
     other == train
+      or trains[other].correction.is_cancelled
       or (expected_time(trains[other]) - expected_time(trains[train])).abs() > 30 * ticks.second
   }
 }

@@ -216,17 +216,18 @@ test "the usual length is the longer middle one, of the trains that are matched 
 }
 
 test "where several reasons apply, the first is given" {
-  reasons: List<Exclusion> = [:in_doubt, :incomplete, :mixed, :due_together, :too_long]
+  reasons: List<Exclusion> = [:in_doubt, :incomplete, :mixed, :due_together, :too_long, :left_out]
   applying = reasons[each(0..reasons.size)..]
   var trains = List.filled_by(5, at => train_at(at * 1000, kind: "a"))
   var heard = List.filled_by(4, at => event_at(at * 1000, 10, 85))
   heard.push(Event {
-    ..event_at(4000, 21, 85),
+    ..event_at(4000, if applying.has(:too_long) { 21 } else { 20 }, 85),
     is_incomplete: applying.has(:incomplete),
     is_mixed: applying.has(:mixed),
   })
 
   heard.push(event_at(4030, 10, 85))
+  trains[4].correction.is_left_out = true
   if applying.has(:due_together) { trains.push(train_at(4030)) }
   if applying.has(:in_doubt) { trains.push(train_at(4100)) }
   expect exclusion(Survey(trains, heard, Criteria {}), 4) == applying[0]

@@ -3,4 +3,4 @@
 // In seconds. A train that ran early has a negative one.
 pub type Delay = Int where -86_400 <= it <= 86_400
 
-pub data Correction { delay: Delay = 0 }
+pub data Correction { delay: Delay = 0, is_cancelled: Bool = false, is_left_out: Bool = false }

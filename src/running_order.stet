@@ -1,5 +1,6 @@
 // The order in which the trains are expected to pass, which delays make different from the list's.
-// It's a list of positions in the list of trains, and a train's turn is its place in it.
+// It's a list of positions in the list of trains, and a train's turn is its place in it. A
+// cancelled train has no turn.
 import ./outcomes { Outcome }
 import ./timetable { Train, expected_time }
 
@@ -11,8 +12,10 @@ pub spec fn is_ahead(trains: [Train], first: Size, second: Size) -> Bool {
 }
 
 pub spec fn is_running_order(order: [Size], trains: [Train]) -> Bool {
-  order.all(train => train < trains.size)
-    and (every train in 0..trains.size { order.has(train) })
+  order.all(train => train < trains.size and not trains[train].correction.is_cancelled)
+    and (every train in 0..trains.size {
+      trains[train].correction.is_cancelled or order.has(train)
+    })
     and every later in 0..order.size {
       every earlier in 0..later { is_ahead(trains, order[earlier], order[later]) }
     }
@@ -22,7 +25,9 @@ pub fn of(trains: [Train]) -> List<Size> {
   claim is_running_order(result, trains)
 
   var order = List<Size>()
-  for at in 0..trains.size { order.push(at) }
+  for at, train in trains {
+    if not train.correction.is_cancelled { order.push(at) }
+  }
 
   order.sort_by(at => (trains[at].expected(), at))
   order
@@ -41,6 +46,7 @@ pub fn in_list_order(by_turn: [Outcome], order: [Size], trains: [Train]) -> List
   proved require is_running_order(order, trains) and by_turn.size == order.size
   claim result.size == trains.size
   claim every turn, train in order { result[train] == by_turn[turn] }
+  claim every train, outcome in result { order.has(train) or outcome is :missing }
 
   var listed = List.filled(trains.size, Outcome.missing)
   for turn, train in order { listed[train] = by_turn[turn] }

@@ -55,6 +55,10 @@ pub fn delayed(train: Train, delay: Delay) -> Train {
   Train { ..train, correction: Correction { delay } }
 }
 
+pub fn cancelled(train: Train) -> Train {
+  Train { ..train, correction: Correction { is_cancelled: true } }
+}
+
 // E1 to E5 are due every ten minutes from 10 min, and R1 to R5 from 1 h.
 pub fn two_types_trains() -> List<Train> {
   List.filled_by(5, at => train_at(600 + at * 600, "E{at + 1}", "Express"))

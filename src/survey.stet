@@ -32,7 +32,7 @@ pub table Objection | text: Str {
 // The trains are in order of their timetabled times, and `outcomes` has one entry for each.
 pub type Survey {
   pub readonly trains: List<Train>,
-  // Positions in `trains`, in the order in which they're expected.
+  // The positions of the trains that aren't cancelled, in the order in which they're expected.
   pub readonly running: List<Size>,
   pub readonly events: List<Event>,
   pub readonly criteria: Criteria,
@@ -50,6 +50,10 @@ pub type Survey {
     if outcome.event() is some(event) {
       can_have(@trains[train], event, @events, @criteria, @min_peaks)
     }
+  }
+  // A cancelled train never has an event.
+  claim every at, train in @trains {
+    if train.correction.is_cancelled { @outcomes[at] is :missing }
   }
 
 // A train that's expected later never has an earlier event.
@@ -71,7 +75,7 @@ spec fn are_paired_in_order(pairs: [Pair], trains: [Train]) -> Bool {
   }
 }
 
-// The event is near the train's time, and is one that a train of its type could have made.
+// The train ran, and the event is near its time and one that a train of its type could have made.
 spec fn can_have(
   train: Train,
   at: Size,
@@ -80,6 +84,7 @@ spec fn can_have(
   limits: MinPeaks,
 ) -> Bool {
   at < events.size
+    and not train.correction.is_cancelled
     and is_within(events[at].span, expected_time(train), criteria.window)
     and has_train_length(events[at])
     and events[at].peak >= limits.of(train.kind)
@@ -159,6 +164,7 @@ fn peaks_by_kind(trains: [Train], events: [Event], window: Int) -> Map<Text, Lis
       (by_kind.get(kind) else []) == peaks_of(kind, trains[..at], events, window)
     }
 
+    if train.correction.is_cancelled { continue }
     peak = loudest_near(train.expected(), events, window) else continue
     by_kind.get_or_insert(train.kind, []).push(peak)
   }
@@ -168,7 +174,7 @@ fn peaks_by_kind(trains: [Train], events: [Event], window: Int) -> Map<Text, Lis
 
 spec fn peaks_of(kind: Text, trains: [Train], events: [Event], window: Int) -> [Level] {
   trains
-    .filter(train => train.kind == kind)
+    .filter(train => train.kind == kind and not train.correction.is_cancelled)
     .filter_map(train => peak_near(expected_time(train), events, window))
 }
 

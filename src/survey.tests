@@ -1,5 +1,7 @@
 import random
-import ./scenes { event_at, train_at }
+import ./comparison { exclusion }
+import ./correction { Correction }
+import ./scenes { cancelled, event_at, train_at }
 
 // Three trains of 90 dB on time, and a fourth that's due at 3000 s, with these events after them.
 fn survey_with(later_events: [Event], criteria: Criteria = Criteria {}) -> Survey {
@@ -147,4 +149,50 @@ test "trains that are due at the same time are taken in the order of their rows"
   survey = Survey([train_at(900, "C"), train_at(0, first), train_at(0, second)], heard, Criteria {})
   expect survey.trains.map(train => train.name) == [first, second, "C"]
   expect survey.outcomes == [:matched(0), :matched(1), :missing]
+}
+
+test "a cancelled train is missing, though there's an event for it" {
+  survey = Survey([cancelled(train_at(0))], [event_at(0, 10, 90)], Criteria {})
+  expect survey.outcomes == [:missing] and survey.noises() == [0]
+}
+
+// The times are whole tens of seconds, so that many of them tie.
+fn crowded_survey(seed: Int) -> Survey {
+  var rng = random.new(seed), heard = List<Event>()
+  for slot in 0..60 {
+    if rng.chance(0.7) {
+      heard.push(event_at(slot * 50, [2, 5, 5, 5, 11][rng.below(5)], rng.between(70, 95)))
+    }
+  }
+
+  trains = List.filled_by(rng.below(40), at => Train {
+    ..train_at(10 * rng.below(300), "N{at}", ["a", "b"][rng.below(2)]),
+    correction: Correction {
+      delay: if rng.chance(0.5) { 10 * rng.between(-60, 60) } else { 0 },
+      is_cancelled: rng.chance(0.2),
+      is_left_out: rng.chance(0.2),
+    },
+  })
+
+  Survey(trains, heard, Criteria { window: [0, 300, 900][rng.below(3)] })
+}
+
+test "corrections give the answers of a timetable that was rewritten to match" (seed: Int) {
+  corrected = crowded_survey(seed)
+  timetable = corrected.trains
+    .filter(train => not train.correction.is_cancelled)
+    .map(train => train_at(train.due / 10 + train.correction.delay, train.name, train.kind))
+  rewritten = Survey(timetable, corrected.events, corrected.criteria)
+  expect corrected.min_peaks == rewritten.min_peaks and corrected.passages() == rewritten.passages()
+
+  for at, train in corrected.trains {
+    twin = rewritten.trains.find_where(other => other.name == train.name) else {
+      expect corrected.outcomes[at] == :missing
+      continue
+    }
+
+    by_hand = if train.correction.is_left_out { some(comparison.Exclusion.left_out) } else { none }
+    expect corrected.outcomes[at] == rewritten.outcomes[twin]
+    expect exclusion(corrected, at) == (exclusion(rewritten, twin) else by_hand)
+  }
 }

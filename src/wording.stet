@@ -55,6 +55,10 @@ pub fn describe(app: App, mark: Mark) -> [Text; 3] {
       train = survey.trains[at]
       kind = if train.kind.is_empty() { "" } else { " ({train.kind})" }
       title = "{train.name}{kind} {mark.kind.name}, due {ticks.day_text(train.due)} {ticks.second_text(train.due)}"
+      if train.correction.is_cancelled {
+        return [title, "Cancelled, so it can't have an event", ""]
+      }
+
       heard = mark.event else return [title, absence_line(app, train), min_peak_line(app, train)]
       event = survey.events[heard]
       [
