@@ -1,4 +1,5 @@
 // The viewer's state, and what the engineer can do to it.
+import ./correction { Correction }
 import ./findings { Findings, Kind, Mark, Subject, is_subject_of, mark_of }
 import ./recording { Recording }
 import ./survey { Criteria, Survey }
@@ -29,7 +30,15 @@ pub type App {
   // The selection is never left on a noise that has become a train's event.
   claim if @selected is some(subject) { is_subject_of(subject, @findings.survey) }
   // Each train keeps its place, since the selection and the list's row are positions.
-  claim every method { @findings.survey.trains == old @findings.survey.trains }
+  claim every method {
+    is_same_timetable(@findings.survey.trains, old @findings.survey.trains)
+  }
+
+spec fn is_same_timetable(trains: [Train], others: [Train]) -> Bool {
+  trains.size == others.size and every at, train in trains {
+    train.due == others[at].due and train.name == others[at].name and train.kind == others[at].kind
+  }
+}
 
 pub fn App.new(take recording: Recording, trains: [Train], criteria: Criteria) -> App {
   claim identical(result.recording.value, recording)
@@ -45,6 +54,10 @@ pub fn App.new(take recording: Recording, trains: [Train], criteria: Criteria) -
 }
 
 pub fn App.selected_mark(self) -> Mark? { mark_of(@findings.survey, try @selected) }
+
+pub fn App.has_corrected_trains(self) -> Bool {
+  @findings.survey.trains.any(train => train.is_corrected())
+}
 
 // A list opens at the mark that's selected on the chart.
 pub fn App.open(edit self, page: Page) {
@@ -70,6 +83,11 @@ pub fn App.current_mark(self) -> Mark? {
     :noises => mark_of(survey, :noise(try @findings.noises.get(@noise_row)))
     :trains | :comparison | :help => none
   }
+}
+
+fn App.current_train(self) -> Size? {
+  :train(train) = (try @current_mark()).subject else return none
+  train
 }
 
 // Moves to the next train in the list that's of one of these kinds, if there is one.
@@ -159,8 +177,33 @@ pub fn App.toggle_struck_out(edit self) {
   event = @current_mark()?.event else return
   var criteria = copy @findings.survey.criteria
   if not criteria.struck_out.add(event) { _ = criteria.struck_out.swap_remove(event) }
-  @pair_again(criteria)
+  @pair_again(@findings.survey.trains, criteria)
   if @page is :chart { @selected = @findings.subject_in(event) }
+}
+
+pub fn App.toggle_cancelled(edit self) {
+  train = @current_train() else return
+  before = @findings.survey.trains[train].correction
+  @correct(train, Correction { ..before, is_cancelled: not before.is_cancelled })
+}
+
+pub fn App.toggle_left_out(edit self) {
+  train = @current_train() else return
+  before = @findings.survey.trains[train].correction
+  @correct(train, Correction { ..before, is_left_out: not before.is_left_out })
+}
+
+fn App.correct(edit self, train: Size, correction: Correction) {
+  spec before = old @findings.survey
+  claim every at, after in @findings.survey.trains {
+    after.correction == if at == train { correction } else { before.trains[at].correction }
+  }
+
+  claim identical(@findings.survey.criteria, before.criteria)
+
+  var trains = copy @findings.survey.trains
+  trains[train].correction = correction
+  @pair_again(trains, @findings.survey.criteria)
 }
 
 // Does nothing if the window would be less than nothing.
@@ -172,7 +215,9 @@ pub fn App.change_window(edit self, seconds: Int) {
 
   criteria = @findings.survey.criteria
   window = criteria.window + seconds * ticks.second
-  if window >= 0 { @pair_again(Criteria { ..criteria, window }) }
+  if window >= 0 {
+    @pair_again(@findings.survey.trains, Criteria { ..criteria, window })
+  }
 }
 
 // Does nothing if one of the results wouldn't be a level.
@@ -181,13 +226,14 @@ pub fn App.change_min_peaks(edit self, decibels: Int) {
   claim identical(@findings.survey.min_peaks, before.moved_by(decibels * 100) else before)
 
   min_peaks = @findings.survey.min_peaks.moved_by(decibels * 100) else return
-  @pair_again(Criteria { ..@findings.survey.criteria, min_peaks })
+  @pair_again(@findings.survey.trains, Criteria { ..@findings.survey.criteria, min_peaks })
 }
 
-fn App.pair_again(edit self, take criteria: Criteria) {
-  claim identical(@findings.survey.criteria, criteria)
+fn App.pair_again(edit self, trains: [Train], take criteria: Criteria) {
+  proved require is_same_timetable(trains, @findings.survey.trains)
+  claim @findings.survey.trains == trains and identical(@findings.survey.criteria, criteria)
 
-  @findings = Frozen.of(Findings(Survey(@findings.survey.trains, @recording.events, criteria)))
+  @findings = Frozen.of(Findings(Survey(trains, @recording.events, criteria)))
 
   // What was a noise may now be a train.
   if @selected is some(:noise(event)) { @selected = @findings.subject_in(event) }

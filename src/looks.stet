@@ -4,6 +4,9 @@ import ./findings { Kind }
 
 pub const muted = Style { dim: true }
 
+// The flag on a train that was corrected by hand.
+pub const corrected = "*"
+
 pub table glyph(kind: Kind) -> Str {
   :matched => "●"
   :shared  => "◆"

@@ -9,7 +9,7 @@ import ./level
 import ./looks
 import ./ticks
 import ./totals
-import ./wording { decibel_text }
+import ./wording { decibel_text, when_text }
 
 const heading = Style { bold: true }
 
@@ -23,8 +23,6 @@ fn show_cell(text: Str, column: ui.TableColumn, style: Style = Style {}) {
   ui.label(text, style, align: column.align)
 }
 
-fn when_text(tick: Int) -> Text { "{ticks.day_text(tick)} {ticks.second_text(tick)}" }
-
 fn figure_cells(event: Event) -> List<Text> {
   [level.decibels(event.peak).to_fixed(1), event.exposure().to_fixed(1)]
 }
@@ -32,16 +30,18 @@ fn figure_cells(event: Event) -> List<Text> {
 // Returns the selected row. Row n is train n, so each train is listed once.
 pub fn show_trains(app: App, selected: Size) -> Size {
   survey = app.findings.survey
-  columns = [
+  has_flags = app.has_corrected_trains()
+  var columns: List<ui.TableColumn> = [
     words("Due", :fixed(19)),
     words("Train"),
     words("Type"),
     words("Status", :fixed(9)),
-    number("Timing", 11),
+    number("Timing", if has_flags { "86400 s early".size } else { 11 }),
     number("Peak", 5),
     number("SEL", 5),
   ]
 
+  if has_flags { columns.insert(0, words("", :fixed(1))) }
   ui.table_list("trains", columns, survey.trains.size, selected, (row, column) => {
     train = survey.trains[row]
     mark = mark_of(survey, :train(row))
@@ -58,7 +58,11 @@ pub fn show_trains(app: App, selected: Size) -> Size {
       if mark.kind is :matched { cells += figure_cells(survey.events[at]) }
     }
 
-    style = if column == 3 { looks.style(mark.kind) } else { Style {} }
+    if has_flags {
+      cells.insert(0, if train.is_corrected() { looks.corrected } else { "" })
+    }
+
+    style = if columns[column].title == "Status" { looks.style(mark.kind) } else { Style {} }
     show_cell(cells.get(column) else "", columns[column], style)
   })
 }

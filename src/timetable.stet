@@ -13,6 +13,8 @@ pub fn Train.expected(self) -> Int {
   @due + @correction.delay * ticks.second
 }
 
+pub fn Train.is_corrected(self) -> Bool { @correction != Correction {} }
+
 pub spec fn expected_time(train: Train) -> Int { train.due + 10 * train.correction.delay }
 
 pub table Problem | message: Str {

@@ -36,6 +36,8 @@ pub fn show(edit app: App) {
   })
 
   if is_typed('x') { app.toggle_struck_out() }
+  if is_typed('c') { app.toggle_cancelled() }
+  if is_typed('e') { app.toggle_left_out() }
   if is_typed('[') { app.change_window(-10) }
   if is_typed(']') { app.change_window(10) }
   if is_typed('{') { app.change_min_peaks(-1) }
@@ -122,7 +124,9 @@ fn show_list_details(edit app: App) {
 }
 
 fn show_details(app: App) {
-  ui.column(height: :fixed(3), () => {
+  // Every mark gets the row for corrections, so that the chart doesn't jump with the selection.
+  rows = if app.has_corrected_trains() { 4 } else { 3 }
+  ui.column(height: :fixed(rows), () => {
     mark = app.current_mark() else {
       if app.page is :chart and not app.findings.marks.is_empty() {
         ui.label("Press n for the next mark, or Enter to zoom to the nearest.", style: looks.muted)
@@ -139,6 +143,9 @@ fn show_details(app: App) {
 
     ui.label("  {figures}")
     ui.label("  {verdict}")
+    if mark.subject is :train(at) and app.findings.survey.trains[at].is_corrected() {
+      ui.label("{looks.corrected} {wording.corrections_line(app.findings.survey.trains[at])}")
+    }
   })
 }
 

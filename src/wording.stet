@@ -9,6 +9,8 @@ import ./timetable { Train }
 
 pub fn decibel_text(decibels: F64) -> Text { "{decibels.to_fixed(1)} dB" }
 
+pub fn when_text(tick: Int) -> Text { "{ticks.day_text(tick)} {ticks.second_text(tick)}" }
+
 // What the cursor's column holds.
 pub fn cursor_line(app: App) -> Text {
   viewport = app.viewport
@@ -54,7 +56,7 @@ pub fn describe(app: App, mark: Mark) -> [Text; 3] {
     :train(at) => {
       train = survey.trains[at]
       kind = if train.kind.is_empty() { "" } else { " ({train.kind})" }
-      title = "{train.name}{kind} {mark.kind.name}, due {ticks.day_text(train.due)} {ticks.second_text(train.due)}"
+      title = "{train.name}{kind} {mark.kind.name}, due {when_text(train.due)}"
       if train.correction.is_cancelled {
         return [title, "Cancelled, so it can't have an event", ""]
       }
@@ -68,6 +70,18 @@ pub fn describe(app: App, mark: Mark) -> [Text; 3] {
       ]
     }
   }
+}
+
+pub fn corrections_line(train: Train) -> Text {
+  correction = train.correction
+  var parts = List<Text>()
+  if correction.delay != 0 {
+    parts.push("delay {correction.delay} s (expected {when_text(train.expected())})")
+  }
+
+  if correction.is_cancelled { parts.push("cancelled") }
+  if correction.is_left_out { parts.push("left out") }
+  "Corrected: {parts.join(", ")}"
 }
 
 pub fn noise_reason(app: App, event: Size) -> Str {

@@ -1,0 +1,65 @@
+// These tests correct trains from the keyboard, and read the screen.
+import ./scenes { delayed, last_due, train_at }
+import ./screens { rows_of, screen_of, two_types_app }
+
+// The keys that select the last train, in the list and on the chart.
+const last_in_list = "2\x1b[F"
+const last_on_chart = "\x1b[Fp"
+
+// E6 and R6 share an event that's really E6's.
+fn sharing_app() -> App {
+  trains = [train_at(last_due, "E6", "Express"), train_at(last_due + 5, "R6", "Regional")]
+  two_types_app([(last_due, 10, 9200)], trains)
+}
+
+test "c cancels a train, which leaves its event to the other, and c takes that back" {
+  (app, select) = (sharing_app(), each(last_in_list, last_on_chart))
+  screen = screen_of(app, "{select}c")
+  expect screen.contains("✗ R6 (Regional) missing") and screen.contains("Cancelled")
+
+  rows = rows_of(screen_of(app, "{select}c4"))
+  expect rows[0].ends_with("● 11 ◆ 0 ✗ 1 ? 0")
+  expect rows[10].starts_with("Express 6 6 ") and rows[11].starts_with("Regional 6 5 ")
+
+  expect screen_of(app, select).contains("● 10  ◆ 2")
+  expect screen_of(app, "{select}cc") == screen_of(app, select)
+}
+
+test "e leaves a train out of the comparison alone, and e takes that back" {
+  app = two_types_app([(last_due, 10, 8900)], [train_at(last_due, "R6", "Regional")])
+  select = each(last_in_list, last_on_chart)
+  screen = screen_of(app, "{select}e")
+  expect screen.contains("● R6 (Regional) matched")
+  expect screen.contains("Not compared: left out by hand")
+
+  (before, after) = (rows_of(screen_of(app, "4")), rows_of(screen_of(app, "{select}e4")))
+  expect before[11] == "Regional 6 6 84.8 dB 89.0 dB 94.8 dB 10 s"
+  expect after[11] == "Regional 6 5 83.0 dB 83.0 dB 93.0 dB 10 s"
+  expect before[3] == "Trains, matched or shared 71.3 dB" and after[..9] == before[..9]
+  expect screen_of(app, "{select}ee") == screen_of(app, select)
+}
+
+test "the keys do nothing unless a train is selected" {
+  app = two_types_app([(last_due + 240, 10, 9200)])
+  select = each("", "o", "3", "m4", "m?")
+  expect screen_of(app, "{select}{each("c", "e")}2") == screen_of(app, "{select}2")
+}
+
+test "the list flags just the corrected trains" {
+  rows = rows_of(screen_of(sharing_app(), "2e{last_in_list}c"))
+  expect rows[2..14].filter(row => row.starts_with("*")) == [
+    "* Thu 1 Jan 00:10:00 E1 Express ● matched on time 92.0 102.0",
+    "* Thu 1 Jan 01:50:05 R6 Regional ✗ missing",
+  ]
+}
+
+test "the longest corrections and lateness fit at 80 by 24" {
+  early = delayed(train_at(last_due + 86_400, "DS 1234", "Double set"), -86_400)
+  app = two_types_app([(last_due, 10, 9200)], [early])
+  expect rows_of(screen_of(app, "2"))[12]
+    == "* Fri 2 Jan 01:50:00 DS 1234 Double set ● matched 86400 s early 92.0 102.0"
+
+  far = two_types_app([], [delayed(train_at(31 * 86_400), -86_400)])
+  expect rows_of(screen_of(far, "{each(last_in_list, "m")}ec"))
+    .has("* Corrected: delay -86400 s (expected Sat 31 Jan 00:00:00), cancelled, left out")
+}
