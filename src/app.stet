@@ -1,5 +1,5 @@
 // The viewer's state, and what the engineer can do to it.
-import ./correction { Correction }
+import ./correction { Correction, Delay, parse_delay }
 import ./findings { Findings, Kind, Mark, Subject, is_subject_of, mark_of }
 import ./recording { Recording }
 import ./survey { Criteria, Survey }
@@ -15,6 +15,9 @@ pub table Page | key: Char | title: Str {
   help         | '?'       | "Help"
 }
 
+// The question that `d` asks. `is_refused` says that the last answer wasn't a delay.
+pub data DelayPrompt { train: Size, answer: Text = "", is_refused: Bool = false }
+
 // The state is copied at each key, so what's large is frozen.
 pub type App {
   pub readonly recording: Frozen<Recording>,
@@ -25,6 +28,7 @@ pub type App {
   pub train_row: Size = 0,
   pub noise_row: Size = 0,
   pub comparison_row: Size = 0,
+  pub prompt: DelayPrompt? = none,
 }
   claim @findings.survey.events == @recording.events
   // The selection is never left on a noise that has become a train's event.
@@ -191,6 +195,27 @@ pub fn App.toggle_left_out(edit self) {
   train = @current_train() else return
   before = @findings.survey.trains[train].correction
   @correct(train, Correction { ..before, is_left_out: not before.is_left_out })
+}
+
+pub fn App.ask_for_delay(edit self) {
+  if @current_train() is some(train) { @prompt = DelayPrompt { train } }
+}
+
+// Goes on asking if the answer is neither blank nor a delay.
+pub fn App.accept_delay(edit self) {
+  prompt = @prompt else return
+  train = prompt.train
+  delay = parse_delay(if prompt.answer.is_blank() { "0" } else { prompt.answer }) else {
+    @prompt = DelayPrompt { ..prompt, is_refused: true }
+    return
+  }
+
+  @prompt = none
+  @set_delay(train, delay)
+}
+
+fn App.set_delay(edit self, train: Size, delay: Delay) {
+  @correct(train, Correction { ..@findings.survey.trains[train].correction, delay })
 }
 
 fn App.correct(edit self, train: Size, correction: Correction) {

@@ -39,10 +39,13 @@ test "e leaves a train out of the comparison alone, and e takes that back" {
   expect screen_of(app, "{select}ee") == screen_of(app, select)
 }
 
+// E6 passed 240 s late, and so is missing.
+fn late_app() -> App { two_types_app([(last_due + 240, 10, 9200)]) }
+
 test "the keys do nothing unless a train is selected" {
-  app = two_types_app([(last_due + 240, 10, 9200)])
+  app = late_app()
   select = each("", "o", "3", "m4", "m?")
-  expect screen_of(app, "{select}{each("c", "e")}2") == screen_of(app, "{select}2")
+  expect screen_of(app, "{select}{each("c", "e", "d")}2") == screen_of(app, "{select}2")
 }
 
 test "the list flags just the corrected trains" {
@@ -62,4 +65,43 @@ test "the longest corrections and lateness fit at 80 by 24" {
   far = two_types_app([], [delayed(train_at(31 * 86_400), -86_400)])
   expect rows_of(screen_of(far, "{each(last_in_list, "m")}ec"))
     .has("* Corrected: delay -86400 s (expected Sat 31 Jan 00:00:00), cancelled, left out")
+}
+
+const late_row = "* Thu 1 Jan 01:50:00 E6 Express ● matched 240 s late 92.0 102.0"
+
+test "d asks for a delay, and a new one replaces the old" {
+  (app, select) = (late_app(), each("m", "2m"))
+  expect screen_of(app, "{select}d").contains("Delay of E6")
+  expect rows_of(screen_of(app, "{select}d150\r2")).has(late_row)
+  expect rows_of(screen_of(app, "{select}d150\rd149\r2"))
+    .has("* Thu 1 Jan 01:50:00 E6 Express ✗ missing")
+}
+
+test "a delay may be a day either way" {
+  (answer, delay) = each(("86400", 86_400), ("-86400", -86_400), (" +7 ", 7))
+  expect screen_of(late_app(), "md{answer}\r").contains("Corrected: delay {delay} s")
+}
+
+test "blank or 0 removes a delay, and Esc changes nothing" {
+  app = late_app()
+  expect screen_of(app, "2md150\rd{each("", " ", "0")}\r") == screen_of(app, "2m")
+  expect screen_of(app, "2md150\rd3qc\x1b[A\x1b") == screen_of(app, "2md150\r")
+}
+
+test "any other answer is refused, and can be mended" {
+  answer = each("86401", "-86401", "1.5", "1e2", "-", "2 min", "99999999999999999999")
+  (app, keys) = (late_app(), "2md150\rd{answer}\r")
+  expect screen_of(app, keys).contains("Refused: give whole seconds from -86400 to 86400")
+  expect screen_of(app, "{keys}\x1b") == screen_of(app, "2md150\r")
+  expect screen_of(app, "{keys}\x15240\r") == screen_of(app, "2md240\r")
+}
+
+test "a train keeps its delay, cancellation and leaving out independently" {
+  (keys, line) = each(
+    ("d0\r", "cancelled, left out"),
+    ("c", "delay 240 s (expected Thu 1 Jan 01:54:00), left out"),
+    ("e", "delay 240 s (expected Thu 1 Jan 01:54:00), cancelled"),
+  )
+
+  expect rows_of(screen_of(late_app(), "2mcd240\re{keys}")).has("* Corrected: {line}")
 }

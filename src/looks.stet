@@ -3,6 +3,7 @@ import extra/tui { Style }
 import ./findings { Kind }
 
 pub const muted = Style { dim: true }
+pub const warning = Style { color: :red, bold: true }
 
 // The flag on a train that was corrected by hand.
 pub const corrected = "*"

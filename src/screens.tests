@@ -23,7 +23,7 @@ pub fn two_types_app(
 
 pub fn screen_of(take app: App, keys: Str, size: (Int, Int) = (80, 24)) -> Text {
   var session = ui.Session.new(size)
-  session.send_keys(keys)
+  session.send_keys(keys, uses_alt: false)
   session.render((edit provider) => with ui.View = edit provider { view.show(edit app) }).text()
 }
 

@@ -35,7 +35,9 @@ pub fn show(edit app: App) {
     ui.label(wording.criteria_text(app))
   })
 
+  show_prompt(edit app)
   if is_typed('x') { app.toggle_struck_out() }
+  if is_typed('d') { app.ask_for_delay() }
   if is_typed('c') { app.toggle_cancelled() }
   if is_typed('e') { app.toggle_left_out() }
   if is_typed('[') { app.change_window(-10) }
@@ -101,6 +103,25 @@ fn show_header(app: App) {
     ui.styled_text(tabs, wraps: false, width: :fill)
     ui.styled_text(counts, wraps: false)
   })
+}
+
+fn show_prompt(edit app: App) {
+  edit prompt = app.prompt else return
+  train = app.findings.survey.trains[prompt.train]
+  var is_answered = false, is_dismissed = false
+  ui.dialog("delay", "Delay of {train.name}", width: :fixed(60), () => {
+    ui.label("Due {wording.when_text(train.due)}, with a delay of {train.correction.delay} s")
+    is_answered = ui.text_input("seconds", edit prompt.answer, placeholder: "seconds late")
+    if prompt.is_refused {
+      ui.label("Refused: give whole seconds from -86400 to 86400", style: looks.warning)
+    }
+
+    ui.label("Enter accepts, blank or 0 removes it, Esc goes back", style: looks.muted)
+    is_dismissed = ui.is_pressed(:escape)
+  })
+
+  if is_answered { app.accept_delay() }
+  if is_dismissed { app.prompt = none }
 }
 
 fn show_chart(edit app: App) {
