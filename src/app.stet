@@ -1,5 +1,6 @@
 // The viewer's state, and what the engineer can do to it.
-import ./correction { Correction, Delay, parse_delay }
+import ./correction { Correction, Delay, delay_between, parse_delay }
+import ./events { Event }
 import ./findings { Findings, Kind, Mark, Subject, is_subject_of, mark_of }
 import ./recording { Recording }
 import ./survey { Criteria, Survey }
@@ -29,6 +30,8 @@ pub type App {
   pub noise_row: Size = 0,
   pub comparison_row: Size = 0,
   pub prompt: DelayPrompt? = none,
+  // The train that's waiting to be shown its event.
+  pub picked_up: Size? = none,
 }
   claim @findings.survey.events == @recording.events
   // The selection is never left on a noise that has become a train's event.
@@ -93,6 +96,8 @@ fn App.current_train(self) -> Size? {
   :train(train) = (try @current_mark()).subject else return none
   train
 }
+
+pub fn App.current_event(self) -> Event? { @findings.survey.events[try @current_mark()?.event] }
 
 // Moves to the next train in the list that's of one of these kinds, if there is one.
 pub fn App.jump_in_list(edit self, direction: Direction, kinds: [Kind]) {
@@ -211,6 +216,19 @@ pub fn App.accept_delay(edit self) {
   }
 
   @prompt = none
+  @set_delay(train, delay)
+}
+
+// Picks the current train up, or delays the one that's picked up to the current event's peak.
+pub fn App.pick_up_or_place(edit self) {
+  train = @picked_up else {
+    @picked_up = @current_train()
+    return
+  }
+
+  event = @current_event() else return
+  delay = delay_between(@findings.survey.trains[train].due, event.peak_at) else return
+  @picked_up = none
   @set_delay(train, delay)
 }
 

@@ -1,6 +1,6 @@
 // These tests correct trains from the keyboard, and read the screen.
 import ./scenes { delayed, last_due, train_at }
-import ./screens { rows_of, screen_of, two_types_app }
+import ./screens { app_of, rows_of, screen_of, two_types_app }
 
 // The keys that select the last train, in the list and on the chart.
 const last_in_list = "2\x1b[F"
@@ -45,7 +45,7 @@ fn late_app() -> App { two_types_app([(last_due + 240, 10, 9200)]) }
 test "the keys do nothing unless a train is selected" {
   app = late_app()
   select = each("", "o", "3", "m4", "m?")
-  expect screen_of(app, "{select}{each("c", "e", "d")}2") == screen_of(app, "{select}2")
+  expect screen_of(app, "{select}{each("c", "e", "d", "g")}2") == screen_of(app, "{select}2")
 }
 
 test "the list flags just the corrected trains" {
@@ -104,4 +104,50 @@ test "a train keeps its delay, cancellation and leaving out independently" {
   )
 
   expect rows_of(screen_of(late_app(), "2mcd240\re{keys}")).has("* Corrected: {line}")
+}
+
+test "g on a train and g on a noise gives the train that delay" {
+  (app, keys) = (late_app(), each("mgog", "2mg3g", "2mg1og", "mg3\rg"))
+  screen = screen_of(app, "{keys}2")
+  expect rows_of(screen).has(late_row) and screen.contains("Corrected: delay 240 s")
+  expect not screen.contains("Picked up")
+
+  rows = rows_of(screen_of(app, "{keys}4"))
+  expect rows_of(screen_of(app, "4"))[3] == "Trains, matched or shared 70.9 dB"
+  expect rows[3] == "Trains, matched or shared 71.6 dB"
+  expect rows[5] == "Other noises and background 39.9 dB"
+  expect rows[9].starts_with("All trains 11 11 ")
+}
+
+test "g can give a train another train's event" {
+  screen = screen_of(late_app(), "{each("mgTg", "2mgTg")}{last_in_list}")
+  expect screen.contains("Corrected: delay -600 s") and screen.contains("are for R5 + E6")
+}
+
+test "g measures from the timetabled time, and drops a fraction either way" {
+  (due, delay) = each((981, 1), (1019, -1), (-863_009, 86_400), (865_009, -86_400))
+  app = app_of([(97, 40), (3, 85), (7, 90), (100, 40)], [delayed(Train { due, name: "A" }, 9000)])
+  expect screen_of(app, "2g3g2").contains("Corrected: delay {delay} s")
+}
+
+test "g overrides neither the quietest peak nor a cancellation" {
+  for screen in [
+    screen_of(two_types_app([(last_due + 240, 10, 7300)]), "2mg3g2"),
+    screen_of(late_app(), "2mcg3g2"),
+  ] {
+    expect screen.contains("✗ E6 (Express) missing") and screen.contains("delay 240 s")
+  }
+}
+
+test "a train stays picked up with no event selected, until Esc puts it down" {
+  (app, moves) = (late_app(), each("", "1", "4", "?"))
+  expect screen_of(app, "2mg{moves}g").contains("Picked up E6: select its event")
+  expect screen_of(app, "2mg{moves}g3").contains("Picked up E6: g makes its delay 240 s")
+  expect screen_of(app, "2mg{moves}g3\x1b") == screen_of(app, "3")
+}
+
+test "a train stays picked up if the delay would be out of range" {
+  app = app_of([(100, 40), (10, 90), (100, 40)], [train_at(each(-86_301, 86_501), "A")])
+  expect screen_of(app, "2g3g").contains("Picked up A: this event is over a day from its time")
+  expect screen_of(app, "2g3g2\x1b") == screen_of(app, "2")
 }

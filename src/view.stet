@@ -30,6 +30,10 @@ pub fn show(edit app: App) {
     }
   }
 
+  if app.picked_up is some(train) {
+    ui.text(wording.picked_up_line(app, train), style: tui.Style { bold: true })
+  }
+
   ui.row(gap: 1, () => {
     ui.label(hint(app.page), style: looks.muted, width: :fill)
     ui.label(wording.criteria_text(app))
@@ -38,6 +42,7 @@ pub fn show(edit app: App) {
   show_prompt(edit app)
   if is_typed('x') { app.toggle_struck_out() }
   if is_typed('d') { app.ask_for_delay() }
+  if is_typed('g') { app.pick_up_or_place() }
   if is_typed('c') { app.toggle_cancelled() }
   if is_typed('e') { app.toggle_left_out() }
   if is_typed('[') { app.change_window(-10) }
@@ -48,7 +53,10 @@ pub fn show(edit app: App) {
     if is_typed(page.key) { app.open(page) }
   }
 
-  if ui.is_pressed(:escape) { app.open(:chart) }
+  if ui.is_pressed(:escape) {
+    if app.picked_up is none { app.open(:chart) } else { app.picked_up = none }
+  }
+
   if is_typed('q') { ui.quit() }
 }
 

@@ -147,7 +147,7 @@ test "the window and the quietest peak can be changed" {
   expect screen_of(busy_app(), "\{").contains("≥80.0 dB")
 }
 
-const all_keys = "hlHL+-0nptTsSmMoOxdce[]\{}1234?\r"
+const all_keys = "hlHL+-0nptTsSmMoOxdgce[]\{}1234?\r"
 const arrow_keys: [Str; 4] = ["\x1b[A", "\x1b[B", "\x1b[H", "\x1b[F"]
 
 type Setup = busy | one_second | nothing_heard
