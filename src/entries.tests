@@ -1,0 +1,31 @@
+import ./scenes { cancelled, event_at, train_at }
+import ./survey { Criteria }
+
+test "a survey's entries give the same survey again" (
+  corrections: List<Correction>,
+  struck: List<u8>,
+) {
+  // Each time has three names, and each name has many times.
+  plain = List.filled_by(corrections.size, at => train_at(at / 3 * 100, "N{at % 3}"))
+  trains = List.filled_by(plain.size, at => Train { ..plain[at], correction: corrections[at] })
+  heard = List.filled_by(16, at => event_at(at * 100, 10, 90))
+  survey = Survey(trains, heard, Criteria { struck_out: Set.of(struck.map(at => Size(at % 16))) })
+
+  kept = of(survey)
+  criteria = Criteria { struck_out: struck_out(heard, kept) }
+  expect Survey(corrected(plain, kept), heard, criteria) == survey
+  expect count_strays(kept, survey) == 0
+}
+
+test "an entry fits only its own train or event, to the tenth of a second" {
+  (train, event) = (train_at(100, "A"), event_at(100, 10, 90))
+  kept = of(Survey([cancelled(train)], [event], Criteria { struck_out: Set.of([0]) }))
+
+  others: List<Train> = [train_at(100, "a"), Train { ..train, due: 1001 }, train_at(86_500, "A")]
+  expect corrected(others + [train], kept) == others + [cancelled(train)]
+  expect struck_out([event_at(0, 10, 90), event], kept) == Set.of([1])
+
+  moved = [Event { ..event, peak_at: 1001 }]
+  expect struck_out(moved, kept).is_empty()
+  expect count_strays(kept, Survey(others, moved, Criteria {})) == 2
+}
