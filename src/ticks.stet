@@ -82,6 +82,14 @@ pub fn second_text(tick: Int) -> Text {
 
 pub fn tenth_text(tick: Int) -> Text { "{second_text(tick)}.{tick.floor_mod(second)}" }
 
+// The tick as a file gives it. It has the clock's offset, without which it couldn't be read back if
+// the clocks change during the log.
+pub fn MeterClock.stamp_text(self, tick: Int) -> Text {
+  local = "{date_text(tick)} {tenth_text(tick)}"
+  offset = @utc_offset else return local
+  "{local}{if offset < 0 { "-" } else { "+" }}{minute_text(offset.abs() * minute)}"
+}
+
 // A length of time, such as 12.5 s or 2 h.
 pub fn length_text(length: Int) -> Text {
   (unit, name) = if length < 2 * minute {

@@ -28,6 +28,14 @@ pub table Problem | message: Str {
 
 pub data TimetableError { problem: Problem, line: Int }
 
+// Returns the nearest tick on the log's clock.
+pub fn parse_time(cell: Str, clock: MeterClock) -> Int {
+  stamp = Stamp.parse(cell) else fail Problem.bad_time
+  ms = stamp.ms_on_clock(clock)
+    else fail if stamp.utc_offset is none { Problem.no_offset } else { Problem.stray_offset }
+  ticks.nearest_tick(ms)
+}
+
 // Returns the trains in the file's order.
 pub fn parse(text: Str, clock: MeterClock) -> List<Train> {
   var reader = csv.named_reader(text, ',')
@@ -42,14 +50,12 @@ pub fn parse(text: Str, clock: MeterClock) -> List<Train> {
     if cells.all(cell => cell.is_empty()) { continue }
 
     line = reader.line
-    stamp = Stamp.parse(cells[time_column]) else fail TimetableError { problem: :bad_time, line }
-    ms = stamp.ms_on_clock(clock) else {
-      problem: Problem = if stamp.utc_offset is none { :no_offset } else { :stray_offset }
+    due = parse_time(cells[time_column], clock) catch problem {
       fail TimetableError { problem, line }
     }
 
     kind = if kind_column is some(column) { cells[column] } else { "" }
-    train = Train { due: ticks.nearest_tick(ms), name: cells[name_column], kind }
+    train = Train { due, name: cells[name_column], kind }
     if train.name.is_empty() { fail TimetableError { problem: :no_name, line } }
 
     // Two rows for one train would share its event, and take it out of the comparisons.
