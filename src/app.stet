@@ -32,6 +32,12 @@ pub type App {
   pub prompt: DelayPrompt? = none,
   // The train that's waiting to be shown its event.
   pub picked_up: Size? = none,
+  // How many times the corrections or the struck-out events have changed.
+  pub readonly revision: Int = 0,
+  // How many of the corrections file's rows fitted nothing when it was opened.
+  pub stray_rows: Int = 0,
+  // Why the last save failed, if it did.
+  pub save_failure: Text? = none,
 }
   claim @findings.survey.events == @recording.events
   // The selection is never left on a noise that has become a train's event.
@@ -39,6 +45,16 @@ pub type App {
   // Each train keeps its place, since the selection and the list's row are positions.
   claim every method {
     is_same_timetable(@findings.survey.trains, old @findings.survey.trains)
+  }
+  // Saves go by the revision, so nothing that's saved may change without it.
+  claim every method {
+    @revision > old @revision
+      or (@revision == old @revision
+        and @findings.survey.trains == old @findings.survey.trains
+        and identical(
+          @findings.survey.criteria.struck_out,
+          old @findings.survey.criteria.struck_out,
+        ))
   }
 
 spec fn is_same_timetable(trains: [Train], others: [Train]) -> Bool {
@@ -186,6 +202,7 @@ pub fn App.toggle_struck_out(edit self) {
   event = @current_mark()?.event else return
   var criteria = copy @findings.survey.criteria
   if not criteria.struck_out.add(event) { _ = criteria.struck_out.swap_remove(event) }
+  @revision += 1
   @pair_again(@findings.survey.trains, criteria)
   if @page is :chart { @selected = @findings.subject_in(event) }
 }
@@ -244,6 +261,9 @@ fn App.correct(edit self, train: Size, correction: Correction) {
 
   claim identical(@findings.survey.criteria, before.criteria)
 
+  if correction == @findings.survey.trains[train].correction { return }
+
+  @revision += 1
   var trains = copy @findings.survey.trains
   trains[train].correction = correction
   @pair_again(trains, @findings.survey.criteria)

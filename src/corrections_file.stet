@@ -11,8 +11,8 @@ const longest_wait = 2s
 pub type CorrectionsFile {
   path: Path,
   clock: MeterClock,
-  // What the file held when it was last read or saved.
-  rows: Rows,
+  // What the file held when it was last read or saved. It's frozen, since each key copies this.
+  rows: Frozen<Rows>,
   // The changes since then, where none removes a row. One that's taken back stays here, since a
   // save that failed may still have reached the disk.
   unsaved: Map<Entry, Row?> = Map(),
@@ -21,14 +21,14 @@ pub type CorrectionsFile {
 // A file that doesn't exist has no rows, and isn't made until it's saved.
 pub fn CorrectionsFile.open(path: Path, clock: MeterClock) -> CorrectionsFile {
   bytes = io.read(path) catch io.Error { reason: :missing, .. } {
-    return CorrectionsFile { path, clock, rows: Map() }
+    return CorrectionsFile { path, clock, rows: Frozen.of(Map<Entry, Row>()) }
   }
 
-  CorrectionsFile { path, clock, rows: corrections_csv.parse(bytes, clock) }
+  CorrectionsFile { path, clock, rows: Frozen.of(corrections_csv.parse(bytes, clock)) }
 }
 
 pub fn CorrectionsFile.entries(self) -> Entries {
-  Map.of_pairs(@rows.map((entry, row) => (entry, row.seconds)))
+  Map.of_pairs(@rows.value.map((entry, row) => (entry, row.seconds)))
 }
 
 pub fn CorrectionsFile.note_changes(edit self, before: Entries, after: Entries) {
@@ -52,7 +52,12 @@ pub fn CorrectionsFile.save(edit self) {
 
   var saved = Map<Entry, Row>()
   io.update(@path, wait: longest_wait, contents => {
-    current = if contents is some(bytes) { corrections_csv.parse(bytes, @clock) } else { @rows }
+    current = if contents is some(bytes) {
+      corrections_csv.parse(bytes, @clock)
+    } else {
+      @rows.value
+    }
+
     saved = with_changes(current, @unsaved)
     checked_text(saved, @clock).into_bytes()
   }) catch e {
@@ -63,7 +68,7 @@ pub fn CorrectionsFile.save(edit self) {
     }
   }
 
-  @rows = saved
+  @rows = Frozen.of(saved)
   @unsaved.clear()
 }
 

@@ -9,7 +9,10 @@ import system
 import terminal
 import extra/term_ui as ui
 import ./app { App }
+import ./corrections_csv { BadLine }
+import ./corrections_file { CorrectionsFile }
 import ./demo
+import ./entries
 import ./meter_log { LogError, MeterLog }
 import ./min_peaks { MinPeaks }
 import ./recording { Recording }
@@ -20,12 +23,13 @@ import ./view
 
 // Finds the trains in a sound level log, and shows them on a strip chart.
 data Options {
-  log: cli.File?,        // the meter's log, with lines such as 2027-01-04 06:30:12.5,61.3
-  timetable: cli.File?,  // a CSV file with the columns time, train and optionally type
-  demo: Bool,            // show a made-up week in place of the files
-  rise: Rise = 10,       // how many dB above the background an event has to peak
-  window: Window = 90,   // how many seconds early or late a train may be
-  min_peak: Decibels?,   // the quietest peak for all trains, if not 12 dB under each type's usual
+  log: cli.File?,          // the meter's log, with lines such as 2027-01-04 06:30:12.5,61.3
+  timetable: cli.File?,    // a CSV file with the columns time, train and optionally type
+  demo: Bool,              // show a made-up week in place of the files
+  rise: Rise = 10,         // how many dB above the background an event has to peak
+  window: Window = 90,     // how many seconds early or late a train may be
+  min_peak: Decibels?,     // the quietest peak for all trains, if not 12 dB under each type's usual
+  corrections: cli.File?,  // a CSV file that keeps the corrections and struck-out events
 }
 
 type Rise = Int where 1 <= it <= 200
@@ -37,7 +41,8 @@ Options is cli.Cli {
   timetable as "TIMETABLE",
   rise as "--rise DB",
   window as "--window SECONDS",
-  min_peak as "--min-peak DB"
+  min_peak as "--min-peak DB",
+  corrections as "--corrections FILE"
 }
 
 // Why a file can't be used, in words for the user.
@@ -70,39 +75,74 @@ fn read_timetable(file: cli.File, clock: ticks.MeterClock) -> List<Train> {
   }
 }
 
+fn open_corrections(file: cli.File, clock: ticks.MeterClock) -> CorrectionsFile {
+  CorrectionsFile.open(file.path(), clock) catch e {
+    fail BadInput {
+      message: match e {
+        BadLine(bad) => located(file, bad.line, bad.message)
+        io.Error(error) => "{error.unquoted()}"
+      },
+    }
+  }
+}
+
 fn located(file: cli.File, line: Int?, message: Str) -> Text {
   number = line else return "{file.text()}: {message}"
   "{file.text()}: line {number}: {message}"
 }
 
-fn load(options: Options) -> App {
-  (record, trains) = match (options.log, options.timetable, options.demo) {
+data State { app: App, file: CorrectionsFile? }
+
+fn load(options: Options) -> State {
+  (record, trains, meter_clock) = match (options.log, options.timetable, options.demo) {
     (some(log_file), some(timetable_file), false) => {
       MeterLog { record, clock } = read_log(log_file)
-      (record, read_timetable(timetable_file, clock))
+      (record, read_timetable(timetable_file, clock), clock)
     }
     (none, none, true) => {
       demo.Demo { record, trains, .. } = demo.make(7)
-      (record, trains)
+      (record, trains, ticks.MeterClock {})
     }
     else => fail BadInput { message: "give either LOG and TIMETABLE, or --demo" }
   }
 
+  file = options.corrections.map(named => open_corrections(named, meter_clock))
+  kept = file?.entries() else Map()
+  recording = Recording(record, options.rise * 100)
   min_peaks = options.min_peak.map(decibels => MinPeaks.for_all(decibels * 100))
-  criteria = Criteria { window: options.window * ticks.second, min_peaks }
-  App(Recording(record, options.rise * 100), trains, criteria)
+  struck_out = entries.struck_out(recording.events, kept)
+  criteria = Criteria { window: options.window * ticks.second, min_peaks, struck_out }
+  var app = App(recording, entries.corrected(trains, kept), criteria)
+  app.stray_rows = entries.count_strays(kept, app.findings.survey)
+  State { app, file }
+}
+
+// Runs the view once, and saves whatever it corrects before the next key is read.
+fn State.show(edit self) {
+  (before, revision) = (@app.findings, @app.revision)
+  view.show(edit @app)
+  if @app.revision != revision and edit @file is some(file) {
+    file.note_changes(entries.of(before.survey), entries.of(@app.findings.survey))
+    @save()
+  }
+}
+
+fn State.save(edit self) {
+  edit file = @file else return
+  @app.save_failure = none
+  file.save() catch e { @app.save_failure = e.reason }
 }
 
 // How long the program has to finish after a signal such as SIGTERM.
 const time_to_stop = 5s
 
 // Takes over the terminal, runs the view until it ends, and then puts the terminal back.
-fn run_on_screen(edit app: App) -> ui.Ending {
+fn run_on_screen(edit state: State) -> ui.Ending {
   (ending, received) = terminal.full_screen(time_to_stop, screen => with ScreenIo = screen.io() {
     // With the mouse off, figures can be selected and copied.
     options = ui.Options { uses_mouse: false, uses_alt: false }
-    ui.run(edit app, options, (edit draft, edit provider) => with ui.View = edit provider {
-      view.show(edit draft)
+    ui.run(edit state, options, (edit draft, edit provider) => with ui.View = edit provider {
+      draft.show()
     })
   })
 
@@ -113,16 +153,21 @@ fn run_on_screen(edit app: App) -> ui.Ending {
 
 fn main() -> u8 {
   options = cli.read<Options>("trainnoise") catch e { return cli.report(e) }
-  var app = load(options) catch e {
+  var state = load(options) catch e {
     return io.report(2, "trainnoise: {system.unquoted_line(e.message)}")
   }
 
-  ending = run_on_screen(edit app) catch e {
+  ending = run_on_screen(edit state) catch e {
     return io.report(1, "trainnoise: can't use the terminal: {e}")
   }
 
-  match ending {
-    :quit => 0
+  // If the last save failed, this tries once more.
+  state.save()
+  code: u8 = match ending {
+    :quit => if state.app.save_failure is none { 0 } else { 2 }
     :interrupted => 130  // as a shell reports Ctrl-C
   }
+
+  reason = state.app.save_failure else return code
+  io.report(code, "trainnoise: Not saved: {system.unquoted_line(reason)}")
 }

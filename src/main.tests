@@ -1,6 +1,7 @@
 // These tests run the real main on a simulated machine.
 import extra/tui
 import server/scenarios { CommandResult, HostProcess, becomes_true, run_command, start_command }
+import ./scenes { last_due, train_at, two_types_record, two_types_trains }
 import ./screens { rows_of }
 import ./ticks
 
@@ -127,5 +128,175 @@ test "a meter that runs at another rate is refused" with scenarios {
     write_log(List.filled_by(8, at => (at * step, 50)))
     expect run_command("log.csv trains.csv")
       == refusal("log.csv: the readings aren't a tenth of a second apart")
+  })
+}
+
+// Types the keys, and waits for the screen to show the text.
+fn press(viewer: HostProcess, keys: Str, expected: Str) {
+  viewer.type_text(keys)
+  expect becomes_true(5s, () => screen(viewer).contains(expected))
+}
+
+const keeping = "--corrections fixes.csv"
+const header = "time,train,action,seconds\n"
+const cancelled_row = "2027-01-04 00:00:00.0,ICE 5,cancelled,\n"
+const left_out_row = "2027-01-04 00:00:00.0,ICE 5,left out,\n"
+
+test "nothing is written without the option, or until a correction changes" with scenarios {
+  (options, keys) = each(("", "2xceq"), (keeping, "2[}d0\rgq"))
+  with_files(() => {
+    viewer = start_viewer(options)
+    viewer.type_text(keys)
+    expect viewer.wait_for_exit(1s) == 0
+    scenarios.main_host().edit_disk(disk => { expect disk.files.size == 3 })
+  })
+}
+
+// Two hours from 06:00, in which E6 passes 240 s late.
+fn write_morning() {
+  stamp = ticks.Stamp.parse("2027-01-04 06:00") else panic("it's a time")
+  (start, clock) = (stamp.ms / 100, ticks.MeterClock {})
+  var log = "", trains = "time,train,type\n"
+  for reading in two_types_record([(last_due + 240, 10, 9200)]).readings {
+    log.add("{clock.stamp_text(start + reading.tick)},{reading.level / 100}\n")
+  }
+
+  for train in two_types_trains() + [train_at(last_due, "E6", "Express")] {
+    trains.add("{clock.stamp_text(start + train.due)},{train.name},{train.kind}\n")
+  }
+
+  scenarios.write_file("log.csv", log)
+  scenarios.write_file("trains.csv", trains)
+}
+
+const morning_fixes = """
+  time,train,action,seconds
+  2027-01-04 06:10:00.0,,struck out,
+  2027-01-04 06:20:00.0,E2,left out,
+  2027-01-04 07:40:00.0,R5,cancelled,
+  2027-01-04 07:50:00.0,E6,delay,240
+
+  """
+
+fn expect_morning_figures(viewer: HostProcess) {
+  press(viewer, "4", "All sound")
+  rows = rows_of(screen(viewer))
+  expect rows[0].ends_with("● 9 ◆ 0 ✗ 2 ? 2") and rows[9].starts_with("All trains 11 8 ")
+  expect rows[3] == "Trains, matched or shared 70.8 dB"
+  expect rows[5] == "Other noises and background 64.0 dB"
+}
+
+test "corrections are saved at once, and give the same figures the next time" with scenarios {
+  set_time_limit(120s)
+  with_files(() => {
+    write_morning()
+    viewer = start_viewer(keeping)
+    viewer.type_text("2xtemTcmd240\r")
+    expect_morning_figures(viewer)
+    expect scenarios.read_file("fixes.csv") == morning_fixes
+    viewer.signal(:kill)
+
+    again = start_viewer(keeping)
+    expect not screen(again).contains("corrections file")
+    expect_morning_figures(again)
+  })
+}
+
+test "a row that fits nothing is counted, and survives a save" with scenarios {
+  set_time_limit(120s)
+  with_files(() => {
+    write_morning()
+    fixes = "{morning_fixes}2027-01-04 07:50:00,X9,cancelled,\n"
+    scenarios.write_file("fixes.csv", fixes)
+    viewer = start_viewer(keeping)
+    expect screen(viewer).contains("1 row fits nothing")
+    expect_morning_figures(viewer)
+    press(viewer, "2te", "Against the mean")
+    expect scenarios.read_file("fixes.csv")
+      == fixes.replace("2027-01-04 06:20:00.0,E2,left out,\n", "")
+  })
+}
+
+test "a bad corrections file is refused, with its line, and is untouched" with scenarios {
+  (row, message) = each(
+    ("07:50:00,E6,delay,60", "an earlier row has the same action for this train or event"),
+    ("06:30:00,E3,late,60", "the action has to be delay, cancelled, left out or struck out"),
+  )
+
+  with_files(() => {
+    fixes = "{morning_fixes}2027-01-04 {row}\n"
+    scenarios.write_file("fixes.csv", fixes)
+    expect run_command("log.csv trains.csv {keeping}") == refusal("fixes.csv: line 6: {message}")
+    expect scenarios.read_file("fixes.csv") == fixes
+    expect run_command("log.csv trains.csv --corrections trains.csv")
+      == refusal("trains.csv: line 1: the first line has to be time,train,action,seconds")
+  })
+}
+
+test "corrections can be opened again if the clocks change during the log" with scenarios {
+  with_files(() => {
+    scenarios.write_file("log.csv", "2027-01-04T02:59:59.9+02:00,40\n2027-01-04T02:00+01:00,40\n")
+    scenarios.write_file(
+      "trains.csv",
+      "time,train\n2027-01-04 02:30+02:00,A\n2027-01-04 02:30+01:00,A",
+    )
+    press(start_viewer(keeping), "2mc", "Cancelled")
+    again = start_viewer(keeping)
+    press(again, "2", "* Mon 4 Jan 03:30:00")
+    expect screen(again).count("*") == 1
+  })
+}
+
+fn set_disk_full(is_full: Bool) {
+  scenarios.main_host().edit_disk(disk => {
+    disk.free_bytes = if is_full { 0 } else { 1 << 20 }
+  })
+}
+
+// It has saved that the train is left out, and has failed to save that it's cancelled.
+fn start_unsaved_viewer() -> HostProcess {
+  viewer = start_viewer(keeping)
+  press(viewer, "2e", "left out by hand")
+  set_disk_full(true)
+  press(viewer, "c", "Not saved")
+  expect screen(viewer).contains("Cancelled")
+  expect scenarios.read_file("fixes.csv") == "{header}{left_out_row}"
+  viewer
+}
+
+test "every page says that a change isn't saved, until a save succeeds" with scenarios {
+  with_files(() => {
+    viewer = start_unsaved_viewer()
+    for (key, text) in [("1", "Press n"), ("3", "Heard"), ("4", "All sound"), ("?", "Keys")] {
+      press(viewer, key, text)
+      expect screen(viewer).contains("Not saved")
+    }
+
+    set_disk_full(false)
+    viewer.type_text("2e")
+    expect becomes_true(5s, () => not screen(viewer).contains("Not saved"))
+    expect scenarios.read_file("fixes.csv") == "{header}{cancelled_row}"
+  })
+}
+
+test "a failed save is tried once more at the end" with scenarios {
+  (key, code) = each(("q", 0), ("\x03", 130), ("", 143))
+  with_files(() => {
+    viewer = start_unsaved_viewer()
+    set_disk_full(false)
+    if key.is_empty() { viewer.signal(:term) } else { viewer.type_text(key) }
+    expect viewer.wait_for_exit(5s) == code
+    expect scenarios.read_file("fixes.csv") == "{header}{left_out_row}{cancelled_row}"
+  })
+}
+
+test "if the last try fails too, the program says so" with scenarios {
+  (key, code) = each(("q", 2), ("\x03", 130))
+  with_files(() => {
+    viewer = start_unsaved_viewer()
+    viewer.type_text(key)
+    expect viewer.wait_for_exit(5s) == code
+    expect viewer.terminal_output().contains("trainnoise: Not saved: fixes.csv: ")
+    expect scenarios.read_file("fixes.csv") == "{header}{left_out_row}"
   })
 }

@@ -30,6 +30,7 @@ pub fn show(edit app: App) {
     }
   }
 
+  if app.save_failure is some(reason) { ui.text("Not saved: {reason}", style: looks.warning) }
   if app.picked_up is some(train) {
     ui.text(wording.picked_up_line(app, train), style: tui.Style { bold: true })
   }
@@ -161,6 +162,7 @@ fn show_details(app: App) {
         ui.label("Press n for the next mark, or Enter to zoom to the nearest.", style: looks.muted)
       }
 
+      if app.page is :chart and app.stray_rows > 0 { ui.label(wording.strays_line(app.stray_rows)) }
       return
     }
 

@@ -100,6 +100,10 @@ pub fn picked_up_line(app: App, at: Size) -> Text {
   "Picked up {train.name}: {next}. Esc puts it down."
 }
 
+pub fn strays_line(count: Int) -> Text {
+  "In the corrections file, {count.with_noun("row fits", "rows fit")} nothing here, and will be kept."
+}
+
 pub fn noise_reason(app: App, event: Size) -> Str {
   app.findings.survey.objection(event)?.text else "no train is left for it"
 }
