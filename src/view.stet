@@ -73,7 +73,7 @@ table hint(page: Page) -> Str {
 const help = """
   Chart
     A bar is the energy mean (Leq) of its column, and a dot is the peak.
-    Gray is background, ░ is a gap, and ┊ is when the selected train was due.
+    Gray is background, ░ is a gap, and ┊ is when the selected train is expected.
     SEL is an event's total energy, as the level that would hold it in 1 s.
 
   Keys
@@ -90,6 +90,24 @@ const help = """
     x     strike out the selected event as not a train, or put it back
     [ ]   narrow, widen the window (±) for an early or late train
     \{ }   lower, raise each type's quietest peak (≥ shows the lowest)
+    d g   give the selected train a delay: type it, or take it from an event
+    c e   mark it cancelled, leave it out of the comparison (↓ for more)
+
+  Corrections (* flags a corrected train in the list)
+    d     ask for its delay, in whole seconds from -86400 to 86400. Enter
+          accepts, blank or 0 removes it, and Esc changes nothing
+    g     pick it up. Select any event, on the chart or in a list, and press
+          g again to delay the train to that peak. Esc puts it down
+    c     mark it cancelled, or take that back. It counts as missing, and the
+          others are paired and compared as if it weren't in the timetable
+    e     leave it out of the comparison, or take that back
+
+    A delayed train is expected at its timetabled time plus its delay, and
+    every other rule still applies. The list and lateness go by the timetable.
+
+    With --corrections FILE, corrections and struck-out events are read at the
+    start, and saved at each change. Without it, nothing is written. If the
+    screen says that a save failed, the next change or q tries again.
   """
 
 fn show_header(app: App) {

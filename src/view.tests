@@ -416,3 +416,8 @@ test "where there's room, the chart names each train once, in its own lane" (see
     expect lane.count(train.name) == 1
   }
 }
+
+test "every line of the help fits in 80 columns, and can be scrolled to" {
+  shown = screen_of(busy_app(), "?") + screen_of(busy_app(), "?{end}")
+  for line in help.lines() { expect shown.contains(line) }
+}
