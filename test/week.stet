@@ -3,7 +3,6 @@
 import exec
 import io
 import net
-import settings
 import tasks
 import extra/tui
 
@@ -59,9 +58,10 @@ fn write_week() {
   io.save("trains.csv", trains)
 }
 
-fn main() {
-  write_week()
-  program = settings.program("PROGRAM") else panic("PROGRAM isn't set")
+// Each step is the keys to type, and what the screen then has to show.
+fn run_viewer(steps: [(Str, Str)]) {
+  program = Env.get("PROGRAM") else panic("PROGRAM isn't set")
+  command: Command = "env {exec.any_argument(program)} log.csv trains.csv --corrections fixes.csv"
   options = exec.Start {
     input: :terminal,
     output: :terminal,
@@ -70,11 +70,24 @@ fn main() {
     input_permit: exec.any_input(),
   }
 
-  :started(child) =
-    exec.start("{program} log.csv trains.csv", options) else panic("it didn't start")
+  :started(child) = exec.start(command, options) else panic("it didn't start")
   terminal = Exec.stream(child, :input) else panic("it has no terminal")
   var screen = tui.Pane.new(80, 24, 0)
-  steps = [
+  for (keys, expected) in steps {
+    terminal.add(keys.bytes)
+    wait_for(terminal, edit screen, expected)
+  }
+
+  terminal.add("q".bytes)
+
+  // Read to the end, since it can't end while the terminal's buffer is full.
+  while tasks.limit_waits(60s, () => terminal.next()) is not none {}
+  if not exec.wait_for_end(child) is :exited(0) { panic("it didn't end cleanly") }
+}
+
+fn main() {
+  write_week()
+  run_viewer([
     ("", "● 336  ◆ 336  ✗ 168  ? 168"),
     ("\x1b[Ht", "Not compared: it lasts over twice as long as is usual for its type"),
     ("\x1b[FT\r", "Peak 90.0 dB at 23:10:20.0  SEL 100.0 dB in 10 s"),
@@ -86,16 +99,21 @@ fn main() {
     ("\{", "≥62.0 dB"),
     ("2m", "Its event would have to peak at 80.0 dB or more"),
     ("[[[[[[[[", "● 168  ◆ 336  ✗ 336  ? 336"),
-  ]
+  ])
 
-  for (keys, expected) in steps {
-    terminal.add(keys.bytes)
-    wait_for(terminal, edit screen, expected)
+  // The operator's records cancel one of each two expresses that are due together.
+  var fixes = "time,train,action,seconds\n{time_text(0)},X9,cancelled,\n"
+  for hour in 0..7 * 24 {
+    fixes.add("{time_text(hour * 3600 + 1805)},T{hour}-2,cancelled,\n")
   }
 
-  terminal.add("q".bytes)
+  io.save_new("fixes.csv", fixes)
+  run_viewer([
+    ("", "● 504  ◆ 0  ✗ 336  ? 168"),
+    ("2g3g", "Heard"),
+    ("2", "Corrected: delay 2880 s"),
+    ("td1200\r", "● 502  ◆ 2  ✗ 336  ? 169"),
+  ])
 
-  // Read to the end, since it can't end while the terminal's buffer is full.
-  while tasks.limit_waits(60s, () => terminal.next()) is not none {}
-  if not exec.wait_for_end(child) is :exited(0) { panic("it didn't end cleanly") }
+  run_viewer([("", "1 row fits nothing"), ("", "● 502  ◆ 2  ✗ 336  ? 169")])
 }
