@@ -32,10 +32,10 @@ pub fn exclusion(survey: Survey, train: Size) -> Exclusion? {
   if outcome is :shared(_) { return :shared }
 
   reach = event.span.widened(survey.criteria.window)
-  for other in survey.running {
-    if survey.outcomes[other] is not :matched(_) and reach.has(survey.trains[other].expected()) {
-      return :in_doubt
-    }
+  for at, other_outcome in survey.outcomes {
+    if other_outcome is :matched(_) { continue }
+    other = survey.trains[at]
+    if reach.has(other.expected()) and not other.correction.is_cancelled { return :in_doubt }
   }
 
   if event.is_incomplete { return :incomplete }
