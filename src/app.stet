@@ -46,16 +46,14 @@ pub type App {
   claim every method {
     is_same_timetable(@findings.survey.trains, old @findings.survey.trains)
   }
-  // Saves go by the revision, so nothing that's saved may change without it.
+  // Saves go by the revision, so it has to change whenever something that's saved does.
   claim every method {
-    @revision > old @revision
-      or (@revision == old @revision
-        and @findings.survey.trains == old @findings.survey.trains
-        and identical(
-          @findings.survey.criteria.struck_out,
-          old @findings.survey.criteria.struck_out,
-        ))
+    (@revision == old @revision) == is_saved_alike(@findings.survey, old @findings.survey)
   }
+
+spec fn is_saved_alike(survey: Survey, other: Survey) -> Bool {
+  survey.trains == other.trains and survey.criteria.struck_out == other.criteria.struck_out
+}
 
 spec fn is_same_timetable(trains: [Train], others: [Train]) -> Bool {
   trains.size == others.size and every at, train in trains {
@@ -202,7 +200,6 @@ pub fn App.toggle_struck_out(edit self) {
   event = @current_mark()?.event else return
   var criteria = copy @findings.survey.criteria
   if not criteria.struck_out.add(event) { _ = criteria.struck_out.swap_remove(event) }
-  @revision += 1
   @pair_again(@findings.survey.trains, criteria)
   if @page is :chart { @selected = @findings.subject_in(event) }
 }
@@ -261,9 +258,6 @@ fn App.correct(edit self, train: Size, correction: Correction) {
 
   claim identical(@findings.survey.criteria, before.criteria)
 
-  if correction == @findings.survey.trains[train].correction { return }
-
-  @revision += 1
   var trains = copy @findings.survey.trains
   trains[train].correction = correction
   @pair_again(trains, @findings.survey.criteria)
@@ -296,6 +290,8 @@ fn App.pair_again(edit self, trains: [Train], take criteria: Criteria) {
   proved require is_same_timetable(trains, @findings.survey.trains)
   claim @findings.survey.trains == trains and identical(@findings.survey.criteria, criteria)
 
+  before = @findings.survey
+  if trains != before.trains or criteria.struck_out != before.criteria.struck_out { @revision += 1 }
   @findings = Frozen.of(Findings(Survey(trains, @recording.events, criteria)))
 
   // What was a noise may now be a train.

@@ -73,6 +73,12 @@ pub fn CorrectionsFile.save(edit self) {
 }
 
 fn with_changes(take rows: Rows, changes: Map<Entry, Row?>) -> Rows {
+  // A row that she hasn't changed is never lost or altered.
+  claim every entry: Entry {
+    result.get(entry)
+      == if changes.get(entry) is some(change) { change } else { (old rows).get(entry) }
+  }
+
   rows.retain((entry, _) => not changes.has(entry))
   for entry, change in changes {
     if change is some(row) { rows[entry] = row }

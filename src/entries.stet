@@ -24,7 +24,46 @@ fn for_train(train: Train, action: Action) -> Entry {
 
 fn for_event(event: Event) -> Entry { Entry { at: event.peak_at, train: "", action: :struck_out } }
 
+// The entry names this train, and is one of its corrections.
+spec fn is_true_of(entry: Entry, seconds: Delay, train: Train) -> Bool {
+  entry.at == train.due and entry.train == train.name and match entry.action {
+    :delay => seconds == train.correction.delay and seconds != 0
+    :cancelled => train.correction.is_cancelled
+    :left_out => train.correction.is_left_out
+    :struck_out => false
+  }
+}
+
+spec fn seconds_for(train: Train, action: Action, entries: Entries) -> Delay? {
+  entries.get(Entry { at: train.due, train: train.name, action })
+}
+
+spec fn has_each_correction(entries: Entries, train: Train) -> Bool {
+  (if train.correction.delay != 0 { seconds_for(train, :delay, entries) is not none })
+    and (if train.correction.is_cancelled { seconds_for(train, :cancelled, entries) is not none })
+    and (if train.correction.is_left_out { seconds_for(train, :left_out, entries) is not none })
+}
+
+spec fn is_struck_out(event: Event, entries: Entries) -> Bool {
+  entries.has(Entry { at: event.peak_at, train: "", action: :struck_out })
+}
+
 pub fn of(survey: Survey) -> Entries {
+  // Nothing is left out.
+  claim every train in survey.trains { has_each_correction(result, train) }
+  claim every at, event in survey.events {
+    if survey.criteria.struck_out.has(at) { is_struck_out(event, result) }
+  }
+
+  // Nothing is made up, or put on another train or event.
+  claim every entry, seconds in result {
+    survey.trains.any(train => is_true_of(entry, seconds, train))
+      or any at, event in survey.events {
+        survey.criteria.struck_out.has(at)
+          and entry == Entry { at: event.peak_at, train: "", action: :struck_out }
+      }
+  }
+
   var entries = Map<Entry, Delay>()
   for train in survey.trains {
     correction = train.correction
@@ -41,6 +80,14 @@ pub fn of(survey: Survey) -> Entries {
 }
 
 pub fn corrected(trains: [Train], entries: Entries) -> List<Train> {
+  claim result.size == trains.size
+  claim every at, train in result {
+    train == Train { ..trains[at], correction: train.correction }
+      and train.correction.delay == (seconds_for(train, :delay, entries) else 0)
+      and train.correction.is_cancelled == (seconds_for(train, :cancelled, entries) is not none)
+      and train.correction.is_left_out == (seconds_for(train, :left_out, entries) is not none)
+  }
+
   trains.map(train => Train {
     ..train,
     correction: Correction {
@@ -52,6 +99,8 @@ pub fn corrected(trains: [Train], entries: Entries) -> List<Train> {
 }
 
 pub fn struck_out(events: [Event], entries: Entries) -> Set<Size> {
+  claim every at, event in events { result.has(at) == is_struck_out(event, entries) }
+
   var positions = Set<Size>()
   for at, event in events {
     if entries.has(for_event(event)) { _ = positions.add(at) }

@@ -21,15 +21,24 @@ pub spec fn is_running_order(order: [Size], trains: [Train]) -> Bool {
     }
 }
 
+spec fn are_distinct(order: [Size]) -> Bool {
+  every later in 0..order.size {
+    every earlier in 0..later { order[earlier] != order[later] }
+  }
+}
+
 pub fn of(trains: [Train]) -> List<Size> {
   claim is_running_order(result, trains)
 
   var order = List<Size>()
   for at, train in trains {
+    invariant order.all(earlier => earlier < at) and are_distinct(order)
+
     if not train.correction.is_cancelled { order.push(at) }
   }
 
   order.sort_by(at => (trains[at].expected(), at))
+  prove are_distinct(order)
   order
 }
 
@@ -38,7 +47,14 @@ pub fn turn_of(train: Size, order: [Size], trains: [Train]) -> Size {
   claim result < order.size and order[result] == train
 
   expected = trains[train].expected()
-  order.partition_point(other => (trains[other].expected(), other) < (expected, train))
+
+  // The trains that are ahead of this one are just those before its turn.
+  spec own = order.find(train) else 0
+  prove every turn, other in order { is_ahead(trains, other, train) == (turn < own) }
+  found = order.partition_point(other => (trains[other].expected(), other) < (expected, train))
+  prove found == 0 or is_ahead(trains, order[found - 1], train)
+  prove found == order.size or not is_ahead(trains, order[found], train)
+  found
 }
 
 // Takes the outcome of each turn, and returns that of each train in the list.
@@ -47,8 +63,27 @@ pub fn in_list_order(by_turn: [Outcome], order: [Size], trains: [Train]) -> List
   claim result.size == trains.size
   claim every turn, train in order { result[train] == by_turn[turn] }
   claim every train, outcome in result { order.has(train) or outcome is :missing }
+  claim are_counted_alike(result, by_turn)
 
   var listed = List.filled(trains.size, Outcome.missing)
-  for turn, train in order { listed[train] = by_turn[turn] }
+  for turn, train in order {
+    invariant every at, outcome in listed { order[..turn].has(at) or outcome is :missing }
+    invariant every done in 0..turn { listed[order[done]] == by_turn[done] }
+    invariant are_counted_alike(listed, by_turn[..turn])
+
+    prove listed[train] is :missing
+    listed[train] = by_turn[turn]
+  }
+
   listed
+}
+
+// As many trains were heard in both, and as many are in each event.
+spec fn are_counted_alike(listed: [Outcome], by_turn: [Outcome]) -> Bool {
+  listed.count(outcome => outcome is not :missing)
+      == by_turn.count(outcome => outcome is not :missing)
+    and every event: Size {
+      listed.count(other => other.event() == event)
+        == by_turn.count(other => other.event() == event)
+    }
 }

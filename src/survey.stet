@@ -69,12 +69,6 @@ spec fn are_heard_in_order(trains: [Train], decided: [Outcome]) -> Bool {
   }
 }
 
-spec fn are_paired_in_order(pairs: [Pair], trains: [Train]) -> Bool {
-  every at in 1..pairs.size {
-    is_ahead(trains, pairs[at - 1].train, pairs[at].train) and pairs[at - 1].sound < pairs[at].sound
-  }
-}
-
 // The train ran, and the event is near its time and one that a train of its type could have made.
 spec fn can_have(
   train: Train,
@@ -91,9 +85,21 @@ spec fn can_have(
     and not criteria.struck_out.has(at)
 }
 
-spec fn Survey.allows(self, pair: Pair) -> Bool {
-  pair.train < @trains.size
-    and can_have(@trains[pair.train], pair.sound, @events, @criteria, @min_peaks)
+// The pairs are in running order, and each train can have its event.
+spec fn could_pair(
+  pairs: [Pair],
+  trains: [Train],
+  events: [Event],
+  criteria: Criteria,
+  limits: MinPeaks,
+) -> Bool {
+  is_rising = every at in 1..pairs.size {
+    is_ahead(trains, pairs[at - 1].train, pairs[at].train) and pairs[at - 1].sound < pairs[at].sound
+  }
+
+  is_rising and every pair in pairs {
+    pair.train < trains.size and can_have(trains[pair.train], pair.sound, events, criteria, limits)
+  }
 }
 
 spec fn is_in_order(trains: [Train]) -> Bool {
@@ -113,7 +119,7 @@ pub fn Survey.new(timetable: [Train], take events: List<Event>, take criteria: C
 
   // No way to pair them in order would leave fewer trains missing.
   claim every pairs: List<Pair> {
-    if are_paired_in_order(pairs, result.trains) and pairs.all(pair => result.allows(pair)) {
+    if could_pair(pairs, result.trains, events, criteria, result.min_peaks) {
       pairs.size <= result.outcomes.count(outcome => outcome is not :missing)
     }
   }
@@ -121,6 +127,35 @@ pub fn Survey.new(timetable: [Train], take events: List<Event>, take criteria: C
   trains = timetable.sorted_by(train => train.due)
   min_peaks = criteria.min_peaks else MinPeaks.usual(peaks_by_kind(trains, events, criteria.window))
   running = running_order.of(trains)
+  decided = decide(trains, running, events, criteria, min_peaks)
+  usual_lengths = UsualLengths(trains, decided, events)
+  Survey { trains, running, events, criteria, min_peaks, outcomes: decided, usual_lengths }
+}
+
+// Pairs the trains in their running order, and returns their outcomes in the list's.
+fn decide(
+  trains: [Train],
+  running: [Size],
+  events: [Event],
+  criteria: Criteria,
+  min_peaks: MinPeaks,
+) -> List<Outcome> {
+  proved require is_running_order(running, trains) and are_apart(events)
+  claim result.size == trains.size
+  claim are_heard_in_order(trains, result)
+  claim are_told_apart(result)
+  claim every train, outcome in result {
+    if outcome.event() is some(event) {
+      can_have(trains[train], event, events, criteria, min_peaks)
+    }
+  }
+
+  claim every pairs: List<Pair> {
+    if could_pair(pairs, trains, events, criteria, min_peaks) {
+      pairs.size <= result.count(outcome => outcome is not :missing)
+    }
+  }
+
   expected = running.map(at => Expected {
     due: trains[at].expected(),
     min_peak: min_peaks.of(trains[at].kind),
@@ -133,9 +168,23 @@ pub fn Survey.new(timetable: [Train], take events: List<Event>, take criteria: C
   })
 
   by_turn = outcomes.decide(expected, sounds, criteria.window)
-  decided = running_order.in_list_order(by_turn, running, trains)
-  usual_lengths = UsualLengths(trains, decided, events)
-  Survey { trains, running, events, criteria, min_peaks, outcomes: decided, usual_lengths }
+
+  // Any other pairing of the trains is also one of their turns.
+  prove every pairs: List<Pair> {
+    if could_pair(pairs, trains, events, criteria, min_peaks) {
+      pairs.size <= by_turn.count(outcome => outcome is not :missing)
+    }
+  } by {
+    turns = pairs.map(pair => Pair { train: running.find(pair.train) else 0, sound: pair.sound })
+    prove every at, pair in pairs {
+      turns[at].train < running.size and running[turns[at].train] == pair.train
+    }
+
+    prove pairing.are_rising(turns)
+    prove pairing.is_pairing(turns, expected, sounds, criteria.window)
+  }
+
+  running_order.in_list_order(by_turn, running, trains)
 }
 
 fn objection_to(event: Event, min_peak: Level, is_struck_out: Bool) -> Objection? {
@@ -231,6 +280,7 @@ pub fn Survey.passages(self) -> List<Event> {
   }
 
   var heard = @outcomes.filter_map(outcome => outcome.event()).sorted()
+  prove every at in 0..@events.size { heard.has(at) == @has_train_in(at) }
   prove every j in 0..heard.size {
     every i in 0..j { heard[i] <= heard[j] }
   }
