@@ -109,6 +109,19 @@ pub fn struck_out(events: [Event], entries: Entries) -> Set<Size> {
   positions
 }
 
+// The harm: no correction is lost or moved when the same timetable and log are opened again.
+pub proof fn reopening_changes_nothing(survey: Survey) {
+  require every a in survey.trains {
+    every b in survey.trains { a == b or a.due != b.due or a.name != b.name }
+  }
+
+  require every event in survey.events { event.span.start <= event.peak_at < event.span.end }
+  claim corrected(survey.trains, of(survey)) == survey.trains
+  claim every at in 0..survey.events.size {
+    struck_out(survey.events, of(survey)).has(at) == survey.criteria.struck_out.has(at)
+  }
+}
+
 // How many of the entries fit no train or event.
 pub fn count_strays(entries: Entries, survey: Survey) -> Int {
   subjects = Set.of(

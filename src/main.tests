@@ -300,3 +300,33 @@ test "if the last try fails too, the program says so" with scenarios {
     expect scenarios.read_file("fixes.csv") == "{header}{left_out_row}"
   })
 }
+
+// Two of the trains have one name, and two have one time.
+const crowded_timetable = """
+  time,train
+  2027-01-04 00:00:25,"A, rear"
+  2027-01-04 00:00:25,B
+  2027-01-04 00:05:00.04,B
+  """
+
+fn pages_of(viewer: HostProcess) -> List<Text> {
+  var pages = List<Text>()
+  for (keys, heading) in [("4", "All sound"), ("3\x1b[H", "Heard"), ("2\x1b[H", "Status")] {
+    press(viewer, keys, heading)
+    pages.push(screen(viewer))
+  }
+
+  pages
+}
+
+test "after any corrections, the files open to the same pages" (choices: List<u8>) with scenarios {
+  set_time_limit(120s)
+  moves = ["c", "e", "x", "3x2", "d-280\r", "d7\r", "d\r", "\x1b[A", "\x1b[B", "\x1b[F"]
+  with_files(() => {
+    scenarios.write_file("trains.csv", crowded_timetable)
+    viewer = start_viewer(keeping)
+    viewer.type_text("2")
+    for choice in choices.first_items(20) { viewer.type_text(moves[choice % moves.size]) }
+    expect pages_of(viewer) == pages_of(start_viewer(keeping))
+  })
+}
