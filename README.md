@@ -20,6 +20,7 @@ and keeps other noises out of the trains' figures.
     stet build
     tmp/main --demo               # a made-up week
     tmp/main log.csv trains.csv   # your own; --help lists the options
+    tmp/main log.csv trains.csv --corrections fixes.csv   # keeps your corrections
 
 A week loads in about half a second, and takes about 150 MB. The log has a time and a level in dB on
 each line:
@@ -48,12 +49,53 @@ time in both files.
 | `n` `p`, Enter, `0` | Select the next or previous mark, zoom to its passage, show everything |
 | `1` `2` `3` `4` | Open the chart, the trains, the other noises, the comparison of types |
 | `x` | Strike out an event as not a train, or put it back |
+| `d`, `g`, `c`, `e` | Correct the selected train (see below) |
 | `?`, `q` | List all the keys, quit |
 
 The marks are ● matched, ◆ shared, ✗ missing and ? other noise. Leq is an energy mean, and SEL is an
 event's total energy. Each type of train has its own quietest peak, by default 12 dB under its
 median. The comparison page divides all the sound between the trains, their approach and fading, and
 other noises and background. NOTES.md says how events are found and paired.
+
+## Correcting trains
+
+These keys act on the selected train, on the chart or in the train list. The list flags a corrected
+train with `*`, and its details give each of its corrections, which are independent.
+
+| Key | What it does |
+|-|-|
+| `d` | Asks for its delay, in whole seconds from -86400 to 86400. Enter accepts, blank or 0 removes it, and Esc changes nothing. |
+| `g` | Picks it up. Select any event, on the chart or in either list, and press `g` again to delay the train to that event's peak. Esc puts it down. With no event, or a delay out of range, it stays picked up. |
+| `c` | Marks it cancelled, or takes that back. It's listed and counted as missing, and the others are paired and compared as if it weren't in the timetable. |
+| `e` | Leaves it out of the comparison, or takes that back. Nothing else changes. |
+
+A delayed train is expected at its timetabled time plus its delay. Its marks go by that, and so does
+every rule about when a train is due, including the trains' order. The list's order and times, and
+lateness, still go by the timetable. A delay overrides no rule, so even after `g` a train stays missing
+if the event is too quiet for it, or is struck out.
+
+### Keeping corrections
+
+`--corrections FILE` reads the corrections and struck-out events at the start, and saves after every
+change to them. The file is made at the first change. Without the option, nothing is written. The window
+and the quietest peaks aren't saved. You can also prepare the file yourself, with its rows in any order:
+
+    time,train,action,seconds
+    2027-01-04 06:10:00.0,,struck out,
+    2027-01-04 06:20:00.0,E2,left out,
+    2027-01-04 07:40:00.0,R5,cancelled,
+    2027-01-04 07:50:00.0,E6,delay,240
+
+A train goes by its timetabled time and name, and an event by the tenth of a second at which it peaks.
+Times are read as the timetable's are.
+
+- A row that fits no train or event does nothing, and is kept. The opening screen counts them.
+- A wrong header, a bad row, or the same action twice for one train or event is refused, with its line
+  and exit code 2.
+- If a save fails, the old file stays whole, and the screen says "Not saved" until one succeeds. The next
+  change tries again, and so does `q`, which exits with 2 if it fails.
+- A save keeps what another viewer or an editor has done to the other rows, which shows when the file is
+  next opened. If two viewers change the same row, the later one's stands.
 
 ## Doubtful passages
 
@@ -79,6 +121,7 @@ or a slow train's. These still get past them:
 
 | Limit | What can go wrong | Remedy |
 |-|-|-|
+| A train is only looked for within the window. | One that's later is missing, and counts as other noise. A wider window pairs more trains wrongly. | Give it its delay, with `d` or `g`. |
 | A type's median peak comes from the loudest event of a train's length in each window, whoever made it. | If a 78 dB regional always follows a 92 dB express by a minute, its limit is 80 dB, and every one is missing. A very wide window does the same to any quieter type. | `{` or `--min-peak`, which change every type's limit. |
 | Striking out never moves a limit. | A lone train of 84 dB near a noise of 99 dB stays too quiet after the noise is struck out. | The same. |
 | No train is looked for inside an event that's too long or too short. | A train is missing, and counts as other noise, if it passes during a noise of over two minutes that's within 20 dB of it, or under a short horn that's over 20 dB louder. | None. |
@@ -102,20 +145,23 @@ for a train of that type, and has to be struck out with `x`. Nor can the viewer 
 
 ## How each rule is checked
 
-The rules are those in NOTES.md.
+The rules are those in NOTES.md, where a train is due at its timetabled time plus its delay, and a
+cancelled one isn't due.
 
 | Rule | Proved | Only tested |
 |-|-|-|
 | 1. Energy at every zoom | The count, total energy and peak of any stretch of time are exactly those of its readings, and so are an event's energy and peak. Each instant is in exactly one column. | Turning decibels into energy and back, and drawing the columns. |
 | 2. One event at most | A train's outcome can hold only one event. | |
-| 3. In order, and near | A later train never has an earlier event, and a train's event is within the window of its time. No one-to-one pairing that keeps the rules would leave fewer trains missing. | That the trains are as near to their times as can be (against a search of every pairing), and that they aren't listed as shared when each could have an event of its own. |
-| 4. No two trains in a comparison | The passages that go into the comparison are exactly the clear, matched ones, once each, and no other train is listed in their events. Each type's count, top peak, mean length and energy means come from its own such passages alone, and those for all trains from all of them. An event is marked incomplete exactly when a reading is missing in it or next to it. | Telling that a second train was in an event, and showing the figures. |
-| 5. Each train listed once | The analysis has each of the timetable's trains once, with one outcome, whatever keys are pressed. A matched train is the only one listed in its event, and a shared one isn't. Each train has one mark, of its outcome's kind, at its event or else at its time. The top line's counts are those of the outcomes, and add up to the timetable. | Choosing between shared and missing, and drawing the list, the marks and the top line. |
+| 3. In order, and near | A train that's expected later never has an earlier event, and a train's event is within the window of its expected time. No one-to-one pairing that keeps the rules would leave fewer trains missing. | That the trains are as near to their times as can be (against a search of every pairing), and that they aren't listed as shared when each could have an event of its own. |
+| 4. No two trains in a comparison | The passages that go into the comparison are exactly the clear, matched ones that aren't left out by hand, once each, and no other train is listed in their events. Each type's count, top peak, mean length and energy means come from its own such passages alone, and those for all trains from all of them. An event is marked incomplete exactly when a reading is missing in it or next to it. | Telling that a second train was in an event, and showing the figures. |
+| 5. Each train listed once | The analysis has each of the timetable's trains once, with one outcome, whatever keys are pressed. A matched train is the only one listed in its event, and a shared one isn't. Each train has one mark, of its outcome's kind, at its event or else at its expected time. The top line's counts are those of the outcomes, and add up to the timetable. | Choosing between shared and missing, and drawing the list, the marks and the top line. |
 | 6. Other noises kept out | No train is given an event that's too short, too long, too quiet or struck out. The other noises are exactly the events with no train, and each is listed, marked and counted once. None of them overlaps a train's event or its ends. | Finding the background, where events start and end, that none is overlooked, and noticing a noise inside a train's event (with the limits above). |
 | 7. Each type's own limit | No train is matched to, or shares, an event under its type's limit. The limits are the ones that were set, or else are 12 dB under the medians, as NOTES.md says. Moving the limits moves every type's by the same amount. | The option and the keys that set them, when a move is refused, and showing them. |
 | 8. Three lines that add up | Events and their ends never overlap. The trains' line has exactly the readings in the events with a train, the second line has those in their ends, and the third has the rest. Their counts and energies add up to exactly the whole record's. | Finding an event's ends, and the page that asks for the lines and shows them. |
 | 9. No doubtful passages | No compared train had another due within 30 s, or lasts over twice its type's median length, where the type has one. Those medians are always of the trains that are now matched. The two rules leave out no other train. | Which reason is given where several apply, and showing it. |
 | 10. No tenth counts twice | A log's readings come out in order, with one at most in each tenth, as do those of every record. | Which tenth a row falls in, that the loudest is kept, and which logs are refused. |
+| 11. No correction lost or moved | What's taken from the analysis to be kept is exactly its corrections and struck-out events, and puts each back on the same train or event, given that no two trains have the same time and name. A save's edit of the rows leaves alone those that weren't changed. | Working out what changed, reading and writing the file, failed saves, several viewers at once, and that the figures are the same on reopening. That the text reads back as the same rows is checked at every save. |
+| 12. No event for a cancelled train | A cancelled train is always missing. | That the other trains' answers are those of a timetable without it. |
 
 The rest of reading the files is only tested, and so is which key does what. The whole analysis is tested
 on made-up days whose real passages are known, including hard ones, with trains that are later than the
