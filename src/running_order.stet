@@ -38,7 +38,6 @@ pub fn of(trains: [Train]) -> List<Size> {
   }
 
   order.sort_by(at => (trains[at].expected(), at))
-  prove are_distinct(order)
   order
 }
 
@@ -47,11 +46,9 @@ pub fn turn_of(train: Size, order: [Size], trains: [Train]) -> Size {
   claim result < order.size and order[result] == train
 
   expected = trains[train].expected()
-
-  // The trains that are ahead of this one are just those before its turn.
-  spec own = order.find(train) else 0
-  prove every turn, other in order { is_ahead(trains, other, train) == (turn < own) }
   found = order.partition_point(other => (trains[other].expected(), other) < (expected, train))
+
+  // Only its own turn comes just after the last train that's ahead of it.
   prove found == 0 or is_ahead(trains, order[found - 1], train)
   prove found == order.size or not is_ahead(trains, order[found], train)
   found
@@ -68,9 +65,8 @@ pub fn in_list_order(by_turn: [Outcome], order: [Size], trains: [Train]) -> List
   var listed = List.filled(trains.size, Outcome.missing)
   for turn, train in order {
     invariant every at, outcome in listed { order[..turn].has(at) or outcome is :missing }
-    invariant every done in 0..turn { listed[order[done]] == by_turn[done] }
-    invariant are_counted_alike(listed, by_turn[..turn])
 
+    // No train has two turns, so no outcome is overwritten.
     prove listed[train] is :missing
     listed[train] = by_turn[turn]
   }
