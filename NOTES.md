@@ -1,9 +1,9 @@
 # Notes
 
 ## Open questions
-- **Should a correction move the quietest peaks once `{` or `}` has been pressed?** It doesn't, since
-  they're then a setting, as they are for the window. So a train that's cancelled afterward still
-  counts in its type's limit, and the same keys may give another limit when the files are opened again.
+- **Should a meter that steadily logs every 80 or 120 ms be refused?** Its steps are in range, so it
+  opens. At 80 ms a fifth of the readings are dropped. At 120 ms every sixth tenth is a gap, so no train
+  is compared.
 
 ## Rules that must always hold
 1. Decibels are averaged as energy, at every zoom, and every reading on the screen counts once.
@@ -63,7 +63,9 @@ Trains
 - For those medians, a train's peak is that of the loudest event of a train's length in its window,
   even if that's struck out.
 - `--min-peak` sets one limit for all types. `{` and `}` move every limit by 1 dB, or none if one would
-  leave 0 to 200 dB. From then on, neither a new window nor a correction works the limits out again.
+  leave 0 to 200 dB. From then on, a change to the window doesn't work the limits out again.
+- A correction does work the default limits out again, with the window at which they were first moved,
+  and moves them as far as before, or as far as they can go.
 - The foot of the screen shows the lowest limit, and an event is "too quiet for a train" only if it's
   under that one. A missing train's details give its own limit.
 - A train has to be due within 90 s (`--window`) of its event's start or end. Its lateness is

@@ -2,6 +2,7 @@
 import ./correction { Correction, Delay, delay_between, parse_delay }
 import ./events { Event }
 import ./findings { Findings, Kind, Mark, Subject, is_subject_of, mark_of }
+import ./min_peaks { MinPeaks }
 import ./recording { Recording }
 import ./survey { Criteria, Survey }
 import ./ticks { Span }
@@ -19,6 +20,9 @@ pub table Page | key: Char | title: Str {
 // The question that `d` asks. `is_refused` says that the last answer wasn't a delay.
 pub data DelayPrompt { train: Size, answer: Text = "", is_refused: Bool = false }
 
+// How far she has moved the usual quietest peaks, and what the window was when she began.
+data PeakShift { decibels: Int, window: Int }
+
 // The state is copied at each key, so what's large is frozen.
 pub type App {
   pub readonly recording: Frozen<Recording>,
@@ -29,6 +33,7 @@ pub type App {
   pub train_row: Size = 0,
   pub noise_row: Size = 0,
   pub comparison_row: Size = 0,
+  peak_shift: PeakShift? = none,
   pub prompt: DelayPrompt? = none,
   // The train that's waiting to be shown its event.
   pub picked_up: Size? = none,
@@ -256,11 +261,27 @@ fn App.correct(edit self, train: Size, correction: Correction) {
     after.correction == if at == train { correction } else { before.trains[at].correction }
   }
 
-  claim identical(@findings.survey.criteria, before.criteria)
+  claim identical(
+    Criteria { ..@findings.survey.criteria, min_peaks: before.criteria.min_peaks },
+    before.criteria,
+  )
+  claim if old @peak_shift is none { identical(@findings.survey.criteria, before.criteria) }
 
   var trains = copy @findings.survey.trains
   trains[train].correction = correction
-  @pair_again(trains, @findings.survey.criteria)
+  var criteria = copy @findings.survey.criteria
+  if @peak_shift is some(shift) { criteria.min_peaks = @shifted_min_peaks(trains, shift) }
+  @pair_again(trains, criteria)
+}
+
+// The limits that the same keys would give if the files were opened with these corrections.
+fn App.shifted_min_peaks(self, trains: [Train], shift: PeakShift) -> MinPeaks {
+  var limits = Survey(trains, @recording.events, Criteria { window: shift.window }).min_peaks
+  for _ in 0..shift.decibels.abs() {
+    limits = limits.moved_by(100 * shift.decibels.sign()) else break
+  }
+
+  limits
 }
 
 // Does nothing if the window would be less than nothing.
@@ -283,6 +304,11 @@ pub fn App.change_min_peaks(edit self, decibels: Int) {
   claim identical(@findings.survey.min_peaks, before.moved_by(decibels * 100) else before)
 
   min_peaks = @findings.survey.min_peaks.moved_by(decibels * 100) else return
+  if @findings.survey.criteria.min_peaks is none {
+    @peak_shift = PeakShift { decibels: 0, window: @findings.survey.criteria.window }
+  }
+
+  if edit @peak_shift is some(shift) { shift.decibels += decibels }
   @pair_again(@findings.survey.trains, Criteria { ..@findings.survey.criteria, min_peaks })
 }
 

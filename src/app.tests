@@ -151,3 +151,17 @@ test "a train stays picked up if the delay would be out of range" {
   expect screen_of(app, "2g3g").contains("Picked up A: this event is over a day from its time")
   expect screen_of(app, "2g3g2\x1b") == screen_of(app, "2")
 }
+
+test "a correction gives the same limits before or after they're moved" {
+  // The median peak is A's 90 dB, or B's 80 dB without A. With no window, neither would be heard.
+  app = app_of([(50, 40), (10, 90), (300, 40), (10, 80), (300, 40)], [train_at(40), train_at(350)])
+  (fix, moves) = (each("c", "d900\r"), "}\{\{\{{each("", "[[[[[[[[[")}")
+  expect screen_of(app, "2{moves}").contains("≥76.0 dB")
+  expect screen_of(app, "2{moves}{fix}").contains("≥66.0 dB")
+  expect screen_of(app, "2{moves}{fix}") == screen_of(app, "2{fix}{moves}")
+}
+
+test "a correction leaves a limit that was set for all types" {
+  app = two_types_app([], criteria: Criteria { min_peaks: MinPeaks.for_all(6000) })
+  expect screen_of(app, "2}c").contains("≥61.0 dB")
+}
