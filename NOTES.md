@@ -1,9 +1,9 @@
 # Notes
 
 ## Open questions
-- **Should a meter that steadily logs every 80 or 120 ms be refused?** Its steps are in range, so it
-  opens. At 80 ms a fifth of the readings are dropped. At 120 ms every sixth tenth is a gap, so no train
-  is compared.
+- **Is it right that the corrections file has a struck-out event's unshifted time?** The screen has the
+  shifted one. If the file did too, another `--shift` would lose the row or put it on another event,
+  against rule 11. But whoever writes such a row by hand has to take the shift off the screen's time.
 
 ## Rules that must always hold
 1. Decibels are averaged as energy, at every zoom, and every reading on the screen counts once.
@@ -20,6 +20,8 @@
 11. A saved correction is never lost, or put on another train or event. Opening the same files again
     gives the same outcomes and figures, at the same settings.
 12. A cancelled train never has an event.
+13. A shift never changes which events are found, their peaks, SELs or lengths, or "All sound". A shift
+    of 0 changes nothing.
 
 Here and below, a train is due at its timetabled time plus its delay, and a cancelled train isn't due.
 
@@ -44,6 +46,13 @@ Files
   the rows. Trains that are due at the same time are taken to pass in the list's order.
 - The exit code is 0 after `q`, 2 for a bad file or option or if `q` can't save, 1 with no terminal, and
   130 after Ctrl-C.
+
+The shift
+- `--shift` adds whole seconds, from -86400 to 86400, to every reading's time, in a log or the demo.
+  That's after UTC offsets are read and times are rounded. Timetabled times and delays aren't shifted.
+- Every page, the pairing, lateness and `g` go by the shifted times.
+- Unless it's 0, the comparison page gives it beside its first heading, and the chart gives it under its
+  other messages while nothing is selected.
 
 Events
 - The background is the median of the five minutes on each side. So a noise that lasts over about five
@@ -102,6 +111,7 @@ The corrections file
   Blank rows, spaces around a cell, and capitals in the header or an action are ignored.
 - A struck-out row names no train, and any other row names one. Only a delay has seconds, and it has to
   have them. A delay of 0 does nothing. The same action twice is refused even if it fits nothing.
+- A struck-out row has the time of the event's peak before any shift, so it fits that event at every shift.
 - A new row's time has the offset of the log's first time, if that has one. Other rows keep their times
   as they were written.
 - A save changes only the rows for what she has changed since the last one. What another viewer or an
