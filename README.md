@@ -35,6 +35,13 @@ is kept, and the others are dropped with no warning. A blank level never replace
 happens now and then if the readings come too fast for the clock that stamps them. If they come too
 slowly, a tenth is now and then a gap, and a train that meets one isn't compared.
 
+A meter that steadily logs every 80 or 120 ms opens too, but its figures are off:
+
+- At 80 ms, a fifth of the readings are dropped, each the quieter of two. Peaks are right, and so is a
+  steady sound's energy. The SEL and Leq of a sound that flutters come out high, by up to about 1 dB.
+- At 120 ms, every sixth tenth is a gap, so trains are matched but none is compared. Every SEL is about
+  0.8 dB low. Peaks and Leqs are right, though the Leqs are said to cover only five sixths of the time.
+
 The timetable says when each train should pass the meter. The column `type` is optional:
 
     time,train,type

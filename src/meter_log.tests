@@ -2,7 +2,7 @@ import random
 import ./app { App }
 import ./level { Level }
 import ./recording { Recording }
-import ./scenes { log_row, two_types_record, two_types_trains }
+import ./scenes { log_row, train_at, two_types_record, two_types_trains }
 import ./screens { rows_of, screen_of }
 import ./survey { Criteria }
 
@@ -156,6 +156,33 @@ test "two hours that are logged at another rate are refused" {
   if step == 1000 { times.insert(1, 100) }
   text = times.map(ms => log_row(ms, readings[ms / 100].level)).join("\n")
   expect parse(text) fails LogError { problem: :wrong_rate, line: none }
+}
+
+// A meter logs every `step` ms for a minute, in which a train passes for 12 s. The train's readings
+// take these levels in turn.
+fn steady_meter_app(step: Int, levels: [Level]) -> App {
+  rows = List.filled_by(60_000 / step, at => {
+    log_row(at * step, if 24_000 <= at * step < 36_000 { levels[at % levels.size] } else { 4000 })
+  })
+
+  App(Recording(parse(rows.join("\n")).record, 1000), [train_at(24)], Criteria {})
+}
+
+test "every 80 ms overstates a sound that flutters, and every 120 ms understates any SEL" {
+  (step, levels, exposure, all_sound) = each<(Int, List<Level>, Str, Str)>(
+    (100, [9000], "100.8", "83.0"),
+    (80, [9000], "100.8", "83.0"),
+    (120, [9000], "100.0", "83.0"),
+    (100, [9000, 8000], "98.2", "80.4"),
+    (80, [9000, 8000], "99.0", "81.2"),
+    (120, [9000, 8000], "97.4", "80.4"),
+  )
+
+  app = steady_meter_app(step, levels)
+  expect screen_of(app, "2").contains("Peak 90.0 dB at 00:00:24.0  SEL {exposure} dB")
+  expect screen_of(app, "2").contains("Not compared") == (step == 120)
+  expect rows_of(screen_of(app, "4"))[1..3]
+    == ["Leq over {if step == 120 { 50 } else { 60 }} s of readings", "All sound {all_sound} dB"]
 }
 
 // A row as the meter wrote it, and the tenth that it falls in.
