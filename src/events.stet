@@ -38,6 +38,16 @@ pub data Event {
 // The sound exposure level (SEL) in dB.
 pub fn Event.exposure(self) -> F64 { level.exposure_decibels(@energy) }
 
+// The same event, this many ticks later.
+pub fn Event.shifted(self, shift: Int) -> Event {
+  Event {
+    ..self,
+    span: @span.shifted(shift),
+    extent: @extent.shifted(shift),
+    peak_at: @peak_at + shift,
+  }
+}
+
 // The event's figures are those of the readings that were taken during it.
 pub spec fn is_true_to(event: Event, readings: [Reading]) -> Bool {
   (start, end) = (event.span.start, event.span.end)

@@ -69,6 +69,11 @@ pub fn Record.new(take readings: List<Reading>) -> Record {
   Record { readings, blocks }
 }
 
+// Adds this many ticks to the time of every reading.
+pub fn Record.shift_by(edit self, shift: Int) {
+  for edit reading in @readings { reading.tick += shift }
+}
+
 // From the first reading to the last.
 pub fn Record.span(self) -> Span {
   Span { start: @readings[0].tick, end: @readings[@readings.size - 1].tick + 1 }

@@ -10,6 +10,8 @@ pub type Recording {
   pub readonly events: List<Event>,
   pub readonly lowest_background: Level,
   backgrounds: List<Level>,
+  // The ticks that have been added to the log's own times, in both the record and the events.
+  pub readonly shift: Int = 0,
 }
   claim every event in @events { is_true_to(event, @record.readings) }
   claim are_apart(@events) and are_inside(@events, @record.readings)
@@ -22,6 +24,14 @@ pub fn Recording.new(take record: Record, rise: Level) -> Recording {
   found = events.find(record, backgrounds, rise)
   lowest_background = backgrounds.min() else panic("a record has readings")
   Recording { record, events: found, lowest_background, backgrounds }
+}
+
+// Allows for a meter whose clock is out. The events move with the readings and aren't looked for
+// again, so no shift can change what's found.
+pub fn Recording.shift_by(edit self, shift: Int) {
+  @record.shift_by(shift)
+  @events = @events.map(event => event.shifted(shift))
+  @shift += shift
 }
 
 // The background at the middle one of the span's readings, or none if it has none.

@@ -18,6 +18,8 @@ pub fn Span.widened(self, margin: Int) -> Span {
   Span { start: @start - margin, end: @end + margin }
 }
 
+pub fn Span.shifted(self, shift: Int) -> Span { Span { start: @start + shift, end: @end + shift } }
+
 // How far the tick is from the nearest one in the span.
 pub fn Span.distance_to(self, tick: Int) -> Int {
   if tick < @start { @start - tick } else if tick >= @end { tick - @end + 1 } else { 0 }
