@@ -1,5 +1,7 @@
 // Corrections and struck-out events in the form that's kept. They go by times and names and not by
 // positions, so that none can move to another train or event when the files or the options change.
+// Here `shift` is the ticks that have been added to the events' times. It's taken off again, so
+// that an entry fits the same event at every shift.
 import ./correction { Correction, Delay }
 import ./events { Event }
 import ./survey { Survey }
@@ -12,7 +14,7 @@ pub table Action | text: Str {
   struck_out     | "struck out"
 }
 
-// `at` is a train's timetabled time, or an event's peak. For an event, `train` is empty.
+// `at` is a train's timetabled time, or an event's peak in the log. For an event, `train` is empty.
 pub data Entry { at: Int, train: Text, action: Action }
 
 // The seconds of each entry, which are 0 unless it's a delay.
@@ -22,7 +24,9 @@ fn for_train(train: Train, action: Action) -> Entry {
   Entry { at: train.due, train: train.name, action }
 }
 
-fn for_event(event: Event) -> Entry { Entry { at: event.peak_at, train: "", action: :struck_out } }
+fn for_event(event: Event, shift: Int) -> Entry {
+  Entry { at: event.peak_at - shift, train: "", action: :struck_out }
+}
 
 // The entry names this train, and is one of its corrections.
 spec fn is_true_of(entry: Entry, seconds: Delay, train: Train) -> Bool {
@@ -44,15 +48,15 @@ spec fn has_each_correction(entries: Entries, train: Train) -> Bool {
     and (if train.correction.is_left_out { seconds_for(train, :left_out, entries) is not none })
 }
 
-spec fn is_struck_out(event: Event, entries: Entries) -> Bool {
-  entries.has(Entry { at: event.peak_at, train: "", action: :struck_out })
+spec fn is_struck_out(event: Event, shift: Int, entries: Entries) -> Bool {
+  entries.has(Entry { at: event.peak_at - shift, train: "", action: :struck_out })
 }
 
-pub fn of(survey: Survey) -> Entries {
+pub fn of(survey: Survey, shift: Int) -> Entries {
   // Nothing is left out.
   claim every train in survey.trains { has_each_correction(result, train) }
   claim every at, event in survey.events {
-    if survey.criteria.struck_out.has(at) { is_struck_out(event, result) }
+    if survey.criteria.struck_out.has(at) { is_struck_out(event, shift, result) }
   }
 
   // Nothing is made up, or put on another train or event.
@@ -60,7 +64,7 @@ pub fn of(survey: Survey) -> Entries {
     survey.trains.any(train => is_true_of(entry, seconds, train))
       or any at, event in survey.events {
         survey.criteria.struck_out.has(at)
-          and entry == Entry { at: event.peak_at, train: "", action: :struck_out }
+          and entry == Entry { at: event.peak_at - shift, train: "", action: :struck_out }
       }
   }
 
@@ -73,7 +77,7 @@ pub fn of(survey: Survey) -> Entries {
   }
 
   for at, event in survey.events {
-    if survey.criteria.struck_out.has(at) { entries[for_event(event)] = 0 }
+    if survey.criteria.struck_out.has(at) { entries[for_event(event, shift)] = 0 }
   }
 
   entries
@@ -98,35 +102,36 @@ pub fn corrected(trains: [Train], entries: Entries) -> List<Train> {
   })
 }
 
-pub fn struck_out(events: [Event], entries: Entries) -> Set<Size> {
-  claim every at, event in events { result.has(at) == is_struck_out(event, entries) }
+pub fn struck_out(events: [Event], shift: Int, entries: Entries) -> Set<Size> {
+  claim every at, event in events { result.has(at) == is_struck_out(event, shift, entries) }
 
   var positions = Set<Size>()
   for at, event in events {
-    if entries.has(for_event(event)) { _ = positions.add(at) }
+    if entries.has(for_event(event, shift)) { _ = positions.add(at) }
   }
 
   positions
 }
 
 // The harm: no correction is lost or moved when the same timetable and log are opened again.
-pub proof fn reopening_changes_nothing(survey: Survey) {
+pub proof fn reopening_changes_nothing(survey: Survey, shift: Int) {
   require every a in survey.trains {
     every b in survey.trains { a == b or a.due != b.due or a.name != b.name }
   }
 
   require every event in survey.events { event.span.start <= event.peak_at < event.span.end }
-  claim corrected(survey.trains, of(survey)) == survey.trains
+  claim corrected(survey.trains, of(survey, shift)) == survey.trains
   claim every at in 0..survey.events.size {
-    struck_out(survey.events, of(survey)).has(at) == survey.criteria.struck_out.has(at)
+    struck_out(survey.events, shift, of(survey, shift)).has(at)
+      == survey.criteria.struck_out.has(at)
   }
 }
 
 // How many of the entries fit no train or event.
-pub fn count_strays(entries: Entries, survey: Survey) -> Int {
+pub fn count_strays(entries: Entries, survey: Survey, shift: Int) -> Int {
   subjects = Set.of(
     survey.trains.map(train => (train.due, train.name))
-      + survey.events.map(event => (event.peak_at, Text()))
+      + survey.events.map(event => (for_event(event, shift).at, Text()))
   )
 
   entries.count((entry, _) => not subjects.has((entry.at, entry.train)))

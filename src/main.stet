@@ -110,10 +110,10 @@ fn load(options: Options) -> State {
   kept = file?.entries() else Map()
   recording = Recording(record, options.rise * 100)
   min_peaks = options.min_peak.map(decibels => MinPeaks.for_all(decibels * 100))
-  struck_out = entries.struck_out(recording.events, kept)
+  struck_out = entries.struck_out(recording.events, recording.shift, kept)
   criteria = Criteria { window: options.window * ticks.second, min_peaks, struck_out }
   var app = App(recording, entries.corrected(trains, kept), criteria)
-  app.stray_rows = entries.count_strays(kept, app.findings.survey)
+  app.stray_rows = entries.count_strays(kept, app.findings.survey, app.recording.shift)
   State { app, file }
 }
 
@@ -122,7 +122,8 @@ fn State.show(edit self) {
   (before, revision) = (@app.findings, @app.revision)
   view.show(edit @app)
   if @app.revision != revision and edit @file is some(file) {
-    file.note_changes(entries.of(before.survey), entries.of(@app.findings.survey))
+    shift = @app.recording.shift
+    file.note_changes(entries.of(before.survey, shift), entries.of(@app.findings.survey, shift))
     @save()
   }
 }
