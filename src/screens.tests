@@ -8,8 +8,10 @@ import ./survey { Criteria }
 import ./timetable { Train }
 import ./view
 
-pub fn app_of(steps: [(Int, Int)], trains: [Train] = []) -> App {
-  App(Recording(record_of(steps), 1000), trains, Criteria {})
+pub fn app_of(steps: [(Int, Int)], trains: [Train] = [], shift_seconds: Int = 0) -> App {
+  var recording = Recording(record_of(steps), 1000)
+  recording.shift_by(shift_seconds * 10)
+  App(recording, trains, Criteria {})
 }
 
 // Five expresses and five regionals pass on time, and these sounds and trains come after them.

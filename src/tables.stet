@@ -131,7 +131,11 @@ fn show_totals(app: App) {
   record = app.recording.record
   whole = record.summary(record.span())
   parts = totals.split(record, app.findings.survey.passages())
-  ui.label("Leq over {ticks.length_text(whole.count)} of readings", style: heading)
+  ui.row(gap: 1, () => {
+    ui.label("Leq over {ticks.length_text(whole.count)} of readings", style: heading, width: :fill)
+    if wording.shift_line(app) is some(line) { ui.label(line) }
+  })
+
   for (title, energy) in [
     ("All sound", whole.energy),
     ("Trains, matched or shared", parts.trains.energy),

@@ -176,11 +176,7 @@ fn show_details(app: App) {
   rows = if app.has_corrected_trains() { 4 } else { 3 }
   ui.column(height: :fixed(rows), () => {
     mark = app.current_mark() else {
-      if app.page is :chart and not app.findings.marks.is_empty() {
-        ui.label("Press n for the next mark, or Enter to zoom to the nearest.", style: looks.muted)
-      }
-
-      if app.page is :chart and app.stray_rows > 0 { ui.label(wording.strays_line(app.stray_rows)) }
+      if app.page is :chart { show_chart_messages(app) }
       return
     }
 
@@ -196,6 +192,16 @@ fn show_details(app: App) {
       ui.label("{looks.corrected} {wording.corrections_line(app.findings.survey.trains[at])}")
     }
   })
+}
+
+// These take the place of a mark's details, so there's room for three.
+fn show_chart_messages(app: App) {
+  if not app.findings.marks.is_empty() {
+    ui.label("Press n for the next mark, or Enter to zoom to the nearest.", style: looks.muted)
+  }
+
+  if app.stray_rows > 0 { ui.label(wording.strays_line(app.stray_rows)) }
+  if wording.shift_line(app) is some(line) { ui.label(line) }
 }
 
 // The keys that jump forward and backward, and the marks that they stop at.

@@ -35,10 +35,11 @@ test "a gap isn't drawn or averaged as silence" {
 }
 
 // In 700 seconds: A alone, a truck, B and C together, and no sign of D.
-fn busy_app() -> App {
+fn busy_app(shift_seconds: Int = 0) -> App {
   app_of(
     [(50, 40), (10, 90), (140, 40), (5, 65), (145, 40), (10, 93), (340, 40)],
     [train_at(40, "A", "Fast"), train_at(350, "B", "Fast"), train_at(355, "C"), train_at(600, "D")],
+    shift_seconds,
   )
 }
 
@@ -420,4 +421,47 @@ test "where there's room, the chart names each train once, in its own lane" (see
 test "every line of the help fits in 80 columns, and can be scrolled to" {
   shown = screen_of(busy_app(), "?") + screen_of(busy_app(), "?{end}")
   for line in help.lines() { expect shown.contains(line) }
+}
+
+test "the comparison gives the shift, and so does the chart while nothing is selected" {
+  (seconds, line) = each((-120, "Log shifted by -120 s"), (45, "Log shifted by +45 s"))
+  for keys in ["", "4", "n4", "n{home}"] {
+    expect screen_of(busy_app(seconds), keys).contains(line)
+    expect not screen_of(busy_app(), keys).contains("Log shifted")
+  }
+
+  expect not screen_of(busy_app(seconds), "n").contains("Log shifted")
+  expect screen_of(app_of([(700, 40)], shift_seconds: seconds), "").contains(line)
+}
+
+test "the chart's cursor, axis and marks go by the shifted times" {
+  screen = screen_of(busy_app(-120), home)
+  expect screen.contains("Wed 31 Dec 23:58:00.0 +10 s") and screen.contains("└┴23:58─")
+  expect screen.contains("  noise ? {" ".repeat(5)}?{" ".repeat(29)}?\n")
+  expect screen_of(busy_app(-120), "{home}o").contains("Peak 90.0 dB at 23:58:50.0")
+}
+
+// It has every message at once, and more types than the comparison has rows for.
+fn crowded_app(shift_seconds: Int) -> App {
+  trains = List.filled_by(20, at => train_at(9000, "N{at}", "Type {at}"))
+  var app = app_of([(700, 40)], trains, shift_seconds)
+  app.stray_rows = 2
+  app.save_failure = "the disk is full"
+  app.picked_up = 0
+  app
+}
+
+test "at 80 by 24, the shift hides no other message" {
+  (plain, shifted) = (crowded_app(0), crowded_app(-86_400))
+  expect rows_of(screen_of(shifted, "")).last_items(6).first_items(5) == [
+    "Press n for the next mark, or Enter to zoom to the nearest.",
+    "In the corrections file, 2 rows fit nothing here, and will be kept.",
+    "Log shifted by -86400 s",
+    "Not saved: the disk is full",
+    "Picked up N0: select its event, and press g. Esc puts it down.",
+  ]
+
+  var expected = rows_of(screen_of(plain, "4"))
+  expected[1] += " Log shifted by -86400 s"
+  expect rows_of(screen_of(shifted, "4")) == expected
 }

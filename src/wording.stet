@@ -104,6 +104,13 @@ pub fn strays_line(count: Int) -> Text {
   "In the corrections file, {count.with_noun("row fits", "rows fit")} nothing here, and will be kept."
 }
 
+// This is none unless the log is shifted.
+pub fn shift_line(app: App) -> Text? {
+  seconds = app.recording.shift / ticks.second
+  if seconds == 0 { return none }
+  "Log shifted by {if seconds > 0 { "+" } else { "" }}{seconds} s"
+}
+
 pub fn noise_reason(app: App, event: Size) -> Str {
   app.findings.survey.objection(event)?.text else "no train is left for it"
 }
