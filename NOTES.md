@@ -53,6 +53,7 @@ The shift
 - Every page, the pairing, lateness and `g` go by the shifted times.
 - Unless it's 0, the comparison page gives it beside its first heading, and the chart gives it under its
   other messages while nothing is selected.
+- A day that's shifted or delayed out of the years 0 to 9999 is shown as the nearest day inside them.
 
 Events
 - The background is the median of the five minutes on each side. So a noise that lasts over about five

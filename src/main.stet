@@ -26,12 +26,14 @@ data Options {
   log: cli.File?,          // the meter's log, with lines such as 2027-01-04 06:30:12.5,61.3
   timetable: cli.File?,    // a CSV file with the columns time, train and optionally type
   demo: Bool,              // show a made-up week in place of the files
+  shift: Shift = 0,        // seconds to add to the log's times, so -120 if its clock was 2 min fast
   rise: Rise = 10,         // how many dB above the background an event has to peak
   window: Window = 90,     // how many seconds early or late a train may be
   min_peak: Decibels?,     // the quietest peak for all trains, if not 12 dB under each type's usual
   corrections: cli.File?,  // a CSV file that keeps the corrections and struck-out events
 }
 
+type Shift = Int where -86_400 <= it <= 86_400
 type Rise = Int where 1 <= it <= 200
 type Window = Int where 0 <= it <= 86_400
 type Decibels = Int where 0 <= it <= 200
@@ -39,6 +41,7 @@ type Decibels = Int where 0 <= it <= 200
 Options is cli.Cli {
   log as "LOG",
   timetable as "TIMETABLE",
+  shift as "--shift SECONDS",
   rise as "--rise DB",
   window as "--window SECONDS",
   min_peak as "--min-peak DB",
@@ -108,7 +111,8 @@ fn load(options: Options) -> State {
 
   file = options.corrections.map(named => open_corrections(named, meter_clock))
   kept = file?.entries() else Map()
-  recording = Recording(record, options.rise * 100)
+  var recording = Recording(record, options.rise * 100)
+  recording.shift_by(options.shift * ticks.second)
   min_peaks = options.min_peak.map(decibels => MinPeaks.for_all(decibels * 100))
   struck_out = entries.struck_out(recording.events, recording.shift, kept)
   criteria = Criteria { window: options.window * ticks.second, min_peaks, struck_out }

@@ -69,14 +69,16 @@ pub fn two_types_trains() -> List<Train> {
 pub const last_due = 6600
 
 // Two hours at 40 dB, in which those trains pass on time for 10 s, an express at 92 dB and a
-// regional at 83 dB. These sounds come after them.
-pub fn two_types_record(last_sounds: [(Int, Int, Level)]) -> Record {
+// regional at 83 dB. These sounds come after them. A fast clock logs them all that much later.
+pub fn two_types_record(last_sounds: [(Int, Int, Level)], seconds_fast: Int = 0) -> Record {
   var sounds = List<(Int, Int, Level)>()
   for train in two_types_trains() {
     sounds.push((train.due / 10, 10, if train.kind == "Express" { 9200 } else { 8300 }))
   }
 
-  record_with(7200, 4000, sounds + last_sounds)
+  sounds.extend(last_sounds)
+  for edit sound in sounds { sound.0 += seconds_fast }
+  record_with(7200, 4000, sounds)
 }
 
 // A row of a log, this many milliseconds after tick 0.
