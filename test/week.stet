@@ -59,9 +59,15 @@ fn write_week() {
 }
 
 // Each step is the keys to type, and what the screen then has to show.
-fn run_viewer(steps: [(Str, Str)]) {
+fn run_viewer(steps: [(Str, Str)], shift: Int = 0, is_demo: Bool = false) {
   program = Env.get("PROGRAM") else panic("PROGRAM isn't set")
-  command: Command = "env {exec.any_argument(program)} log.csv trains.csv --corrections fixes.csv"
+  viewer = exec.any_argument(program)
+  command: Command = if is_demo {
+    "env {viewer} --demo --shift={shift}"
+  } else {
+    "env {viewer} log.csv trains.csv --corrections fixes.csv --shift={shift}"
+  }
+
   options = exec.Start {
     input: :terminal,
     output: :terminal,
@@ -116,4 +122,20 @@ fn main() {
   ])
 
   run_viewer([("", "1 row fits nothing"), ("", "● 502  ◆ 2  ✗ 336  ? 169")])
+
+  // The last day's trains are now after the log, and its first day's events are before the trains.
+  run_viewer(
+    [
+      ("", "Log shifted by -86400 s"),
+      ("", "● 430  ◆ 2  ✗ 408  ? 241"),
+      ("3", "Sun 3 Jan 00:02:00"),
+    ],
+    shift: -86_400,
+  )
+
+  run_viewer(
+    [("", "Log shifted by +45 s"), ("\x1b[H", "Mon 4 Jan 00:00:45.0")],
+    shift: 45,
+    is_demo: true,
+  )
 }
