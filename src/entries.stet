@@ -3,7 +3,7 @@
 // Here `shift` is the ticks that have been added to the events' times. It's taken off again, so
 // that an entry fits the same event at every shift.
 import ./correction { Correction, Delay }
-import ./events { Event }
+import ./events { Event, is_shifted }
 import ./survey { Survey }
 import ./timetable { Train }
 
@@ -48,8 +48,12 @@ spec fn has_each_correction(entries: Entries, train: Train) -> Bool {
     and (if train.correction.is_left_out { seconds_for(train, :left_out, entries) is not none })
 }
 
+spec fn strikes_out(entry: Entry, event: Event, shift: Int) -> Bool {
+  entry.at + shift == event.peak_at and entry.train == "" and entry.action is :struck_out
+}
+
 spec fn is_struck_out(event: Event, shift: Int, entries: Entries) -> Bool {
-  entries.has(Entry { at: event.peak_at - shift, train: "", action: :struck_out })
+  any entry, _ in entries { strikes_out(entry, event, shift) }
 }
 
 pub fn of(survey: Survey, shift: Int) -> Entries {
@@ -63,8 +67,7 @@ pub fn of(survey: Survey, shift: Int) -> Entries {
   claim every entry, seconds in result {
     survey.trains.any(train => is_true_of(entry, seconds, train))
       or any at, event in survey.events {
-        survey.criteria.struck_out.has(at)
-          and entry == Entry { at: event.peak_at - shift, train: "", action: :struck_out }
+        survey.criteria.struck_out.has(at) and strikes_out(entry, event, shift)
       }
   }
 
@@ -124,6 +127,21 @@ pub proof fn reopening_changes_nothing(survey: Survey, shift: Int) {
   claim every at in 0..survey.events.size {
     struck_out(survey.events, shift, of(survey, shift)).has(at)
       == survey.criteria.struck_out.has(at)
+  }
+}
+
+// Nor is one lost or moved when the log is opened again with another shift.
+pub proof fn another_shift_strikes_out_the_same(
+  survey: Survey,
+  shift: Int,
+  reopened: [Event],
+  new_shift: Int,
+) {
+  require every event in survey.events { event.span.start <= event.peak_at < event.span.end }
+  require reopened.size == survey.events.size
+  require every at, event in reopened { is_shifted(event, survey.events[at], new_shift - shift) }
+  claim every at in 0..reopened.size {
+    struck_out(reopened, new_shift, of(survey, shift)).has(at) == survey.criteria.struck_out.has(at)
   }
 }
 

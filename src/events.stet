@@ -48,6 +48,16 @@ pub fn Event.shifted(self, shift: Int) -> Event {
   }
 }
 
+// The two differ only in their times, which are all this many ticks later.
+pub spec fn is_shifted(event: Event, logged: Event, shift: Int) -> Bool {
+  logged == Event { ..event, span: logged.span, extent: logged.extent, peak_at: logged.peak_at }
+    and event.peak_at == logged.peak_at + shift
+    and event.span.start == logged.span.start + shift
+    and event.span.end == logged.span.end + shift
+    and event.extent.start == logged.extent.start + shift
+    and event.extent.end == logged.extent.end + shift
+}
+
 // The event's figures are those of the readings that were taken during it.
 pub spec fn is_true_to(event: Event, readings: [Reading]) -> Bool {
   (start, end) = (event.span.start, event.span.end)

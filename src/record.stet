@@ -71,7 +71,15 @@ pub fn Record.new(take readings: List<Reading>) -> Record {
 
 // Adds this many ticks to the time of every reading.
 pub fn Record.shift_by(edit self, shift: Int) {
+  claim are_shifted(@readings, old @readings, shift)
+
   for edit reading in @readings { reading.tick += shift }
+}
+
+pub spec fn are_shifted(readings: [Reading], logged: [Reading], shift: Int) -> Bool {
+  readings.size == logged.size and every at, reading in readings {
+    reading.tick == logged[at].tick + shift and reading.level == logged[at].level
+  }
 }
 
 // From the first reading to the last.

@@ -1,8 +1,10 @@
 // A record, with all that's worked out from it alone.
+part proofs/recording
+
 import ./background
-import ./events { Event, are_apart, are_inside, is_true_to }
-import ./level { Level }
-import ./record { Record }
+import ./events { Event, are_apart, are_inside, is_shifted, is_true_to }
+import ./level { Level, energy }
+import ./record { Reading, Record, are_shifted }
 import ./ticks { Span }
 
 pub type Recording {
@@ -29,9 +31,31 @@ pub fn Recording.new(take record: Record, rise: Level) -> Recording {
 // Allows for a meter whose clock is out. The events move with the readings and aren't looked for
 // again, so no shift can change what's found.
 pub fn Recording.shift_by(edit self, shift: Int) {
+  spec before = old self
+  claim are_shifted(@record.readings, before.record.readings, shift)
+  claim @shift == before.shift + shift
+  claim if shift == 0 { identical(self, before) }
+
+  // The harm: no event comes or goes, or has other figures, and "All sound" stays as it was.
+  claim @events.size == before.events.size
+  claim every at, event in @events { is_shifted(event, before.events[at], shift) }
+  claim energy_of(@record.readings) == energy_of(before.record.readings)
+
   @record.shift_by(shift)
   @events = @events.map(event => event.shifted(shift))
   @shift += shift
+
+  prove every at in 0..@events.size { is_true_to(@events[at], @record.readings) } by {
+    event_stays_true(
+      @events[at],
+      before.events[at],
+      @record.readings,
+      before.record.readings,
+      shift,
+    )
+  }
+
+  proof energy_stays_the_same(@record.readings, before.record.readings, shift)
 }
 
 // The background at the middle one of the span's readings, or none if it has none.
