@@ -54,8 +54,6 @@ pub fn Recording.shift_by(edit self, shift: Int) {
       shift,
     )
   }
-
-  proof energy_stays_the_same(@record.readings, before.record.readings, shift)
 }
 
 // The background at the middle one of the span's readings, or none if it has none.

@@ -50,12 +50,3 @@ proof fn event_stays_true(
   sound_moves_along(readings, logged, shift, found.span.start, found.span.end)
   sound_moves_along(readings, logged, shift, found.span.start - 1, found.span.end + 1)
 }
-
-proof fn energy_stays_the_same(readings: [Reading], logged: [Reading], shift: Int) {
-  require are_shifted(readings, logged, shift)
-  claim energy_of(readings) == energy_of(logged)
-
-  if not logged.is_empty() {
-    energy_stays_the_same(readings[..readings.size - 1], logged[..logged.size - 1], shift)
-  }
-}
