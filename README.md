@@ -21,6 +21,7 @@ and keeps other noises out of the trains' figures.
     tmp/main --demo               # a made-up week
     tmp/main log.csv trains.csv   # your own; --help lists the options
     tmp/main log.csv trains.csv --corrections fixes.csv   # keeps your corrections
+    tmp/main log.csv trains.csv --shift -120              # the meter's clock was two minutes fast
 
 A week loads in about half a second, and takes about 150 MB. The log has a time and a level in dB on
 each line:
@@ -64,6 +65,20 @@ event's total energy. Each type of train has its own quietest peak, by default 1
 median. The comparison page divides all the sound between the trains, their approach and fading, and
 other noises and background. NOTES.md says how events are found and paired.
 
+## If the meter's clock is out
+
+`--shift SECONDS` adds that many seconds to the time of every reading. A clock that was two minutes fast
+needs `--shift -120`, and one that was 45 s slow needs `--shift 45`. It takes whole seconds from -86400
+to 86400, and works with `--demo` too. It can't mend a clock that drifts, since every reading moves by
+the same amount.
+
+- Every page, the pairing, lateness and `g` go by the shifted times. The comparison page says "Log
+  shifted by -120 s", and so does the chart while nothing is selected.
+- The same events are found, with the same peaks, SELs and lengths, and "All sound" doesn't change.
+- UTC offsets are read first, and the shift is added afterward. The log file is untouched.
+- The timetable and the trains' delays aren't shifted. So settle the shift before you use `g`, and remove
+  any delays that only made up for the clock.
+
 ## Correcting trains
 
 These keys act on the selected train, on the chart or in the train list. The list flags a corrected
@@ -84,8 +99,9 @@ if the event is too quiet for it, or is struck out.
 ### Keeping corrections
 
 `--corrections FILE` reads the corrections and struck-out events at the start, and saves after every
-change to them. The file is made at the first change. Without the option, nothing is written. The window
-and the quietest peaks aren't saved. You can also prepare the file yourself, with its rows in any order:
+change to them. The file is made at the first change. Without the option, nothing is written. The shift,
+the window and the quietest peaks aren't saved. You can also prepare the file yourself, with its rows in
+any order:
 
     time,train,action,seconds
     2027-01-04 06:10:00.0,,struck out,
@@ -94,7 +110,8 @@ and the quietest peaks aren't saved. You can also prepare the file yourself, wit
     2027-01-04 07:50:00.0,E6,delay,240
 
 A train goes by its timetabled time and name, and an event by the tenth of a second at which it peaks.
-Times are read as the timetable's are.
+Times are read as the timetable's are. An event's time is the log's own, before any shift, so it stays
+struck out whatever the shift. With `--shift -120`, an event that's shown at 06:08:00.0 is 06:10:00.0 here.
 
 - A row that fits no train or event does nothing, and is kept. The opening screen counts them.
 - A wrong header, a bad row, or the same action twice for one train or event is refused, with its line
@@ -133,7 +150,7 @@ or a slow train's. These still get past them:
 | Striking out never moves a limit. | A lone train of 84 dB near a noise of 99 dB stays too quiet after the noise is struck out. | The same. |
 | No train is looked for inside an event that's too long or too short. | A train is missing, and counts as other noise, if it passes during a noise of over two minutes that's within 20 dB of it, or under a short horn that's over 20 dB louder. | None. |
 | A louder type has no first call on an event. | An express is due just before a regional, and a lorry passes just ahead of both. If the regional takes the lorry, the express can't have the later event without breaking the order, so it's missing. | Strike the lorry out. |
-| A timetable with no offsets is on the log's clock, even if that's UTC. | With a log in UTC and a timetable in local time, every train is out by the difference, and may take another's passage. | Give offsets in both files, or write the timetable on the log's clock. |
+| A timetable with no offsets is on the log's clock, even if that's UTC. | With a log in UTC and a timetable in local time, every train is out by the difference, and may take another's passage. | Give offsets in both files, write the timetable on the log's clock, or add the difference with `--shift`. |
 
 ## What level and time can't show
 
@@ -167,8 +184,9 @@ cancelled one isn't due.
 | 8. Three lines that add up | Events and their ends never overlap. The trains' line has exactly the readings in the events with a train, the second line has those in their ends, and the third has the rest. Their counts and energies add up to exactly the whole record's. | Finding an event's ends, and the page that asks for the lines and shows them. |
 | 9. No doubtful passages | No compared train had another due within 30 s, or lasts over twice its type's median length, where the type has one. Those medians are always of the trains that are now matched. The two rules leave out no other train. | Which reason is given where several apply, and showing it. |
 | 10. No tenth counts twice | A log's readings come out in order, with one at most in each tenth, as do those of every record. | Which tenth a row falls in, that the loudest is kept, and which logs are refused. |
-| 11. No correction lost or moved | What's taken from the analysis to be kept is exactly its corrections and struck-out events, and puts each back on the same train or event, given that no two trains have the same time and name. A save's edit of the rows leaves alone those that weren't changed. | Working out what changed, reading and writing the file, failed saves, several viewers at once, and that the figures are the same on reopening. That the text reads back as the same rows is checked at every save. |
+| 11. No correction lost or moved | What's taken from the analysis to be kept is exactly its corrections and struck-out events, and puts each back on the same train or event, even at another shift, given that no two trains have the same time and name. A save's edit of the rows leaves alone those that weren't changed. | Working out what changed, that saving and opening use the shift that's in force, reading and writing the file, failed saves, several viewers at once, and that the figures are the same on reopening. That the text reads back as the same rows is checked at every save. |
 | 12. No event for a cancelled train | A cancelled train is always missing. | That the other trains' answers are those of a timetable without it. |
+| 13. A shift changes only times | Every reading and event moves by exactly the shift, and none comes or goes. Each keeps its figures, so the record's total energy is the same. A shift of 0 leaves them all as they were. | Reading the option, the times and the message on the screen, and that the events are those of a log whose times were rewritten. |
 
 The rest of reading the files is only tested, and so is which key does what. The whole analysis is tested
 on made-up days whose real passages are known, including hard ones, with trains that are later than the
