@@ -172,24 +172,39 @@ for a train of that type, and has to be struck out with `x`. Nor can the viewer 
 The rules are those in NOTES.md, where a train is due at its timetabled time plus its delay, and a
 cancelled one isn't due.
 
+The proofs cover the analysis. These jobs around it are only tested, and a slip in one could still put a
+wrong answer on the screen:
+
+- reading the files and the options, and which key does what
+- finding the background, where each event and its approach and fading start and end, and that no event
+  is overlooked
+- turning decibels into energy and back
+- drawing the chart, the marks, the lists and the figures
+
 | Rule | Proved | Only tested |
 |-|-|-|
-| 1. Energy at every zoom | The count, total energy and peak of any stretch of time are exactly those of its readings, and so are an event's energy and peak. Each instant is in exactly one column. | Turning decibels into energy and back, and drawing the columns. |
-| 2. One event at most | A train's outcome can hold only one event. | |
-| 3. In order, and near | A train that's expected later never has an earlier event, and a train's event is within the window of its expected time. No one-to-one pairing that keeps the rules would leave fewer trains missing. | That the trains are as near to their times as can be (against a search of every pairing), and that they aren't listed as shared when each could have an event of its own. |
-| 4. No two trains in a comparison | The passages that go into the comparison are exactly the clear, matched ones that aren't left out by hand, once each, and no other train is listed in their events. Each type's count, top peak, mean length and energy means come from its own such passages alone, and those for all trains from all of them. An event is marked incomplete exactly when a reading is missing in it or next to it. | Telling that a second train was in an event, and showing the figures. |
-| 5. Each train listed once | The analysis has each of the timetable's trains once, with one outcome, whatever keys are pressed. A matched train is the only one listed in its event, and a shared one isn't. Each train has one mark, of its outcome's kind, at its event or else at its expected time. The top line's counts are those of the outcomes, and add up to the timetable. | Choosing between shared and missing, and drawing the list, the marks and the top line. |
-| 6. Other noises kept out | No train is given an event that's too short, too long, too quiet or struck out. The other noises are exactly the events with no train, and each is listed, marked and counted once. None of them overlaps a train's event or its ends. | Finding the background, where events start and end, that none is overlooked, and noticing a noise inside a train's event (with the limits above). |
-| 7. Each type's own limit | No train is matched to, or shares, an event under its type's limit. The limits are the ones that were set, or else are 12 dB under the medians, as NOTES.md says. Moving the limits moves every type's by the same amount. | The option and the keys that set them, when a move is refused, that moved limits follow a correction, and showing them. |
-| 8. Three lines that add up | Events and their ends never overlap. The trains' line has exactly the readings in the events with a train, the second line has those in their ends, and the third has the rest. Their counts and energies add up to exactly the whole record's. | Finding an event's ends, and the page that asks for the lines and shows them. |
-| 9. No doubtful passages | No compared train had another due within 30 s, or lasts over twice its type's median length, where the type has one. Those medians are always of the trains that are now matched. The two rules leave out no other train. | Which reason is given where several apply, and showing it. |
-| 10. No tenth counts twice | A log's readings come out in order, with one at most in each tenth, as do those of every record. | Which tenth a row falls in, that the loudest is kept, and which logs are refused. |
-| 11. No correction lost or moved | What's taken from the analysis to be kept is exactly its corrections and struck-out events, and puts each back on the same train or event, even at another shift, given that no two trains have the same time and name. A save's edit of the rows leaves alone those that weren't changed. | Working out what changed, that saving and opening use the shift that's in force, reading and writing the file, failed saves, several viewers at once, and that the figures are the same on reopening. That the text reads back as the same rows is checked at every save. |
+| 1. Energy at every zoom | The total energy and the peak of any stretch of time, or of any event, are exactly those of its readings. Each instant is in exactly one column of the chart. | |
+| 2. One event at most | A train can't be given more than one event. | |
+| 3. In order, and near | A train that's due later never has an earlier event, and a train's event is within the window of when it's due. No one-to-one pairing that keeps the rules would leave fewer trains missing. | That the trains are as near to their times as can be, and that they aren't listed as shared when each could have an event of its own. |
+| 4. No two trains in a comparison | No other train is listed in a compared train's event. Every matched train is compared, once, unless one of the reasons in NOTES.md applies, such as a missing reading. Each type's figures come from its own compared trains alone, and those for all trains from all of them. | Noticing that a second train really was in an event. "Doubtful passages" says when that fails. |
+| 5. Each train listed once | Whatever keys are pressed, each train is matched, shared or missing, just once. A matched train is the only one listed in its event, and a shared one isn't. Each train has one mark of the right kind, at its event or else when it's due. The top line's counts of trains are right, and add up to the timetable. | Choosing between shared and missing. |
+| 6. Other noises kept out | No train is given an event that's too short, too long, too quiet or struck out. The other noises are exactly the events with no train, and each is listed, marked and counted once. None of them overlaps a train's event, approach or fading. | Noticing a noise inside a train's event. "What level and time can't show" says when a noise still counts as a train. |
+| 7. Each type's own limit | No train is matched to, or shares, an event under its type's quietest peak. Those limits are the ones that were set, or else are 12 dB under the medians, as NOTES.md says. Moving them moves every type's by the same amount. | When a move is refused, and that moved limits are worked out again after a correction. |
+| 8. Three lines that add up | Under "All sound", the trains' line has exactly the readings in the events with a train, the second line has those in their approach and fading, and the third has the rest. Their energies add up to exactly the whole record's. | |
+| 9. No doubtful passages | No compared train had another due within 30 s, or lasts over twice its type's median length, where the type has one. Those medians are always of the trains that are now matched. The two rules leave out no other train. | Which reason is given where several apply. |
+| 10. No tenth counts twice | The readings that are kept are in order, with one at most in each tenth of a second. | Which tenth a row falls in, which readings are kept or dropped, and which logs are refused. |
+| 11. No correction lost or moved | Turning the corrections and struck-out events into rows, and back again, loses, adds and moves none of them. That holds even at another shift, but only for the same log, timetable and `--rise`. Changing some rows leaves the others alone. | Working out which rows to change, and writing the file. That saving and opening allow for the shift. Failed saves, several viewers at once, and that the figures are the same on reopening. That a timetable with the same train twice at one time is refused, which the proof relies on. |
 | 12. No event for a cancelled train | A cancelled train is always missing. | That the other trains' answers are those of a timetable without it. |
-| 13. A shift changes only times | Every reading and event moves by exactly the shift, and none comes or goes. Each keeps its figures, so the record's total energy is the same. A shift of 0 leaves them all as they were. | Reading the option, the times and the message on the screen, and that the events are those of a log whose times were rewritten. |
+| 13. The same events at any shift | Every reading and event moves by exactly the shift, and none comes or goes. Each event keeps its peak, SEL and length, and "All sound" is the same. A shift of 0 leaves them all as they were. | That the shift is the one that `--shift` asks for, and that the timetable and the delays stay where they are. |
 
-The rest of reading the files is only tested, and so is which key does what. The whole analysis is tested
-on made-up days whose real passages are known, including hard ones, with trains that are later than the
-window, and lorries and aircraft that are loud enough for a regional. test/week.stet gives the built
-program a full week. It has not been tried on a real meter's log. That no number overflows and no index
-is out of range is checked at run time.
+Rule 11 can fail if the files or `--rise` change. After a change to the UTC offsets in the log or the
+timetable, a saved correction can land on another train of the same name, with no warning (see
+REVIEWS.md). At another `--rise`, a struck-out event can become part of a louder one, which isn't struck
+out. Its row is kept, and the opening screen counts it.
+
+Two things are checked as the program runs, and not proved: that the text of each save reads back as the
+same rows, and that no number overflows and no index is out of range.
+
+The whole analysis is tested on made-up days whose real passages are known. They include hard ones, with
+trains that are later than the window, and lorries and aircraft that are loud enough for a regional.
+test/week.stet gives the built program a full week. It has not been tried on a real meter's log.
