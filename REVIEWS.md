@@ -80,3 +80,57 @@ README.md or NOTES.md names these. In the first five, a wrong figure is compared
 - A delay that was saved before `--shift` was used counts on top of it, and its train goes missing.
 - Under a shift, a struck-out row that's written by hand with the screen's time does nothing. The opening
   screen counts it. This is the open question in NOTES.md.
+
+## 2027-01-08, at 176ddfc
+
+A second look, where the review above didn't go. The code is the same, so its three bugs are still open.
+Everything here was seen in the built program, on a terminal, with the same date, background and ten trains.
+
+### What was tried
+- The cursor's Leq, maximum and gap warning after each of 4,200 random moves and zooms, with resizes, on 12
+  noisy logs with gaps. All agreed with sums worked out separately from the files.
+- 1,000 random crowded timetables against an exhaustive search. The pairing always had the most trains and
+  the least total time. The choice between shared and missing showed the bug below.
+- Pasted, typed-ahead and odd answers to `d`, Ctrl-C and Ctrl-Z in its prompt, and keys pressed twice.
+- Four viewers correcting one file at once, 60 kills during bursts of saves, and a write that failed part-way.
+  No saved row was lost.
+- Odd levels and blank rows, terminal codes in names, and corrections in a log where the clocks change.
+- A 30-day log (2.3 s to open), a week with 69,000 noises (1 s), and a year's timetable of 175,000 trains
+  (3 s, and 2 to 3 s for each correction).
+
+### Bugs
+
+**1. A train that's due just after a shared train is listed as missing, where NOTES.md has it shared.** This
+is minor, since only its mark and the counts change.
+- Input: 92 dB for 10 s from 06:10:00, and the Expresses A, B and C, due at 06:10:05, 06:10:38 and 06:10:43.
+- Right: all three are shared. NOTES.md says that a left-over train shares a neighbor's event if it was due
+  within 30 s of that neighbor, and within the window. C is due 5 s after B, and 33 s after B's event ends.
+  If a neighbor that's itself left over isn't meant to count, NOTES.md and README.md should say so.
+- Seen: A and B are shared, and C is missing, with "No event within 90 s was left for this train". If A is
+  cancelled, C does share the event with B.
+
+### Gaps for the owner to decide
+
+These follow the rules as they're written, but could hurt a user. The worst is first.
+- **If most of a type's trains don't run, cars can replace it in the comparison.** To the ten trains, add
+  five of type Freight, due every ten minutes from 06:15. Two run, at 88 dB for 20 s. A 60 dB car is heard
+  for 5 s, 40 s after each of the other three is due. The type's limit falls to 48 dB, so the cars are
+  matched, and the two real trains are then left out as too long. Freight's mean peak is 60.0 dB, not 88.0,
+  and its mean SEL 67.0 dB, not 101.0, with no warning. Striking out the cars mends it. README.md only
+  warns of a limit that comes out too high.
+- **Cancelling one train can make the rest of its type missing.** With ten expresses at 92 dB and five
+  freights at 78 dB for 20 s, all 15 are compared. After `c` on one freight, the other four are missing,
+  since four peaks give no limit of their own. "Other noises and background" goes from 39.9 to 59.5 dB.
+- **A meter that writes 0 for a lost reading gives low figures, which are compared.** With 0.00 from
+  06:10:02.0 to 06:10:06.9, E1 is compared with SEL 96.8 dB, not 102.0. A blank level would be a gap.
+- **A log that's only kept around each train opens, and has no events.** With readings from 3 s before
+  each of the ten trains to 3 s after it, the trains become the background, and all ten are missing.
+- **A bird can hide a train.** A chirp of 64 dB for 0.1 s, every 2 s for 15 min, never becomes background.
+  It makes the 83 dB R2 part of a 13 min noise, so R2 is missing. R1, near its start, is still compared,
+  and takes the regionals' mean length from 10 s to 35 s.
+- **In the train list, a second `x` doesn't undo the first.** With an 85 dB lorry 40 s after E1, `2`, `x`,
+  `x` strikes out both E1's passage and the lorry, and saves both.
+- **After the clocks change, every time is shown an hour from the timetable's, and no page says so.** A train
+  that's timetabled at `03:40:00+02:00` is listed at 02:40:00 if the log began at `+01:00`.
+- **The widest window can take 2.5 GB.** That was a week with 3,360 trains and 54,000 noises of a train's
+  length, with `--window 86400 --min-peak 70`. It opened in 4 s.
