@@ -2,7 +2,7 @@
 import extra/tui
 import server/scenarios { CommandResult, HostProcess, becomes_true, run_command, start_command }
 import ./record { Record }
-import ./scenes { last_due, train_at, two_types_record, two_types_trains }
+import ./scenes { last_due, record_with, train_at, two_types_record, two_types_trains }
 import ./screens { rows_of }
 import ./ticks
 import ./timetable { Train }
@@ -483,5 +483,87 @@ test "a log can be shifted past the years that a file may have" with scenarios {
     expect becomes_true(1s, () => screen(viewer).contains("Log shifted"))
     expect rows_after(viewer, "3x", "struck out")[2] == "{shown} struck out 10 s 85.0 95.0"
     expect scenarios.read_file("fixes.csv") == "{header}{start} 00:00:20.0,,struck out,\n"
+  })
+}
+
+// RE1 is heard at 06:10, 07:10 and 08:10 UTC, by a meter whose clock is this far ahead of that.
+fn write_hourly_log(hours_ahead: Int) {
+  var record = record_with(9000, 4000, [(600, 10, 8300), (4200, 10, 8300), (7800, 10, 8300)])
+  record.shift_by(hours_ahead * ticks.hour)
+  write_scene(record, [], log_offset: "+0{hours_ahead}:00")
+}
+
+// Every train is called RE1. Their types, T0, T1 and so on, tell them apart on the screen.
+fn write_namesakes(times: [Text]) {
+  var text = "time,train,type\n"
+  for at, time in times { text.add("2027-01-04 {time},RE1,T{at}\n") }
+  scenarios.write_file("trains.csv", text)
+}
+
+fn corrected_types(viewer: HostProcess) -> List<Text> {
+  flagged = rows_after(viewer, "2", "Status").filter(row => row.starts_with("* Mon"))
+  flagged.map(row => copy row.words().list()[6])
+}
+
+fn press_and_quit(viewer: HostProcess, keys: Str) {
+  viewer.type_text("{keys}q")
+  expect viewer.wait_for_exit(5s) == 0
+}
+
+const plain_row = "2027-01-04 07:10:00.0,RE1,cancelled,\n"
+const utc_row = "2027-01-04 07:10:00.0+00:00,RE1,cancelled,\n"
+
+test "a correction stays on its train when offsets take the place of a shift" with scenarios {
+  set_time_limit(120s)
+  with_files(() => {
+    write_hourly_log(0)
+    write_namesakes(["07:10", "08:10", "09:10"])
+    press_and_quit(start_viewer("--shift 3600 {keeping}"), "2c")
+
+    for (hours_ahead, offset) in [(1, ""), (0, "+01:00")] {
+      write_hourly_log(hours_ahead)
+      write_namesakes(["07:10{offset}", "08:10{offset}", "09:10{offset}"])
+      viewer = start_viewer(keeping)
+      expect corrected_types(viewer) == ["T0"]
+      expect rows_after(viewer, "4", "All sound")[9].starts_with("All trains 3 2 ")
+    }
+
+    expect scenarios.read_file("fixes.csv") == "{header}{plain_row}"
+  })
+}
+
+test "a row with an offset fits a train with none as it's written, with any log" with scenarios {
+  set_time_limit(120s)
+  with_files(() => {
+    write_hourly_log(each(0, 1))
+    write_namesakes(["07:10", "08:10", "09:10"])
+    scenarios.write_file("fixes.csv", "{header}{utc_row}")
+    viewer = start_viewer(keeping)
+    expect corrected_types(viewer) == ["T0"]
+    press_and_quit(viewer, "c")
+    expect scenarios.read_file("fixes.csv") == header
+
+    scenarios.write_file("fixes.csv", "{header}{utc_row}{plain_row}")
+    expect run_command("log.csv trains.csv {keeping}")
+      == refusal("fixes.csv: line 3: an earlier row has the same action for this train or event")
+  })
+}
+
+test "a row that would fit two trains fits nothing, and is kept beside theirs" with scenarios {
+  set_time_limit(120s)
+  with_files(() => {
+    write_hourly_log(0)
+    write_namesakes(["07:10:00+01:00", "07:10:00+00:00"])
+    scenarios.write_file("fixes.csv", "{header}{plain_row}")
+    viewer = start_viewer(keeping)
+    expect screen(viewer).contains("1 row fits nothing") and corrected_types(viewer).is_empty()
+    press_and_quit(viewer, "c")
+    fixes = "{header}{plain_row}2027-01-04 07:10:00.0+01:00,RE1,cancelled,\n"
+    expect scenarios.read_file("fixes.csv") == fixes
+
+    again = start_viewer(keeping)
+    expect screen(again).contains("1 row fits nothing") and corrected_types(again) == ["T0"]
+    press_and_quit(again, "\x1b[Bc")
+    expect scenarios.read_file("fixes.csv") == "{fixes}{utc_row}"
   })
 }
