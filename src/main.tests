@@ -1,4 +1,5 @@
 // These tests run the real main on a simulated machine.
+import random
 import extra/tui
 import server/scenarios { CommandResult, HostProcess, becomes_true, run_command, start_command }
 import ./record { Record }
@@ -565,5 +566,48 @@ test "a row that would fit two trains fits nothing, and is kept beside theirs" w
     expect screen(again).contains("1 row fits nothing") and corrected_types(again) == ["T0"]
     press_and_quit(again, "\x1b[Bc")
     expect scenarios.read_file("fixes.csv") == "{fixes}{utc_row}"
+  })
+}
+
+fn offset_text(hours: Int?) -> Text { hours.map(ahead => "+0{ahead}:00") else "" }
+
+// Up to four times that are whole hours apart, and that a timetable may have with each of these
+// logs.
+fn random_times(edit rng: random.Rng, log_offsets: [Int?]) -> List<Text> {
+  var times = List<Text>(), taken = Set<(Int?, Int)>()
+  for _ in 0..4 {
+    hour = rng.between(6, 8)
+    offset = if log_offsets.has(none) or rng.chance(0.4) { none } else { some(rng.below(3)) }
+    places = log_offsets.map(log => (log, hour + (offset.map(own => (log else 0) - own) else 0)))
+    if places.any(place => taken.has(place)) { continue }
+    taken.extend(places)
+    times.push("0{hour}:10{offset_text(offset)}")
+  }
+
+  times
+}
+
+test "no log's offset, and no shift, moves or loses a correction" (seed: Int) with scenarios {
+  set_time_limit(120s)
+  with_files(() => {
+    var rng = random.new(seed)
+    logs = List.filled_by(3, _ => if rng.chance(0.1) { none } else { some(Int(rng.below(3))) })
+    times = random_times(edit rng, logs)
+    write_namesakes(times)
+
+    // Each session corrects one train or takes that back, and the next has to find the same.
+    var expected = List<Text>()
+    for offset in logs {
+      scenarios.write_file("log.csv", log_text().replace(",", "{offset_text(offset)},"))
+      viewer = start_viewer("--shift {3600 * rng.below(3)} {keeping}")
+      expect not screen(viewer).contains("corrections file")
+      expect corrected_types(viewer).sorted() == expected
+
+      press(viewer, "{"\x1b[B".repeat(rng.below(times.size))}c4", "All sound")
+      corrected = corrected_types(viewer).sorted()
+      expect (corrected.size - expected.size).abs() == 1
+      expected = corrected
+      press_and_quit(viewer, "")
+    }
   })
 }
