@@ -1,9 +1,10 @@
 # Notes
 
 ## Open questions
-- **Is it right that the corrections file has a struck-out event's unshifted time?** The screen has the
-  shifted one. If the file did too, another `--shift` would lose the row or put it on another event,
-  against rule 11. But whoever writes such a row by hand has to take the shift off the screen's time.
+- **What should be saved for a train whose own time would fit two trains?** That happens if a timetable has
+  RE1 at both `07:10` and `07:10+01:00`. A row with either time fits nothing, so the correction would be
+  lost, against rule 11. For now, such a train's row has its time on the log's clock, with the log's offset,
+  which fits it alone with any log. The alternative is to refuse the timetable.
 
 ## Rules that must always hold
 1. Decibels are averaged as energy, at every zoom, and every reading on the screen counts once.
@@ -18,7 +19,8 @@
 9. No train is compared if another was due within 30 s of it, or if its event is too long for its type.
 10. No tenth of a second counts twice in any figure.
 11. A saved correction is never lost, or put on another train or event. Opening the same files again
-    gives the same outcomes and figures, at the same settings.
+    gives the same outcomes and figures, at the same settings. With the same timetable, a correction stays
+    on its train whatever the log's offset or the shift.
 12. A cancelled train never has an event.
 13. A shift never changes which events are found, their peaks, SELs or lengths, or "All sound". A shift
     of 0 changes nothing.
@@ -111,14 +113,16 @@ The corrections file
 - It has exactly the columns time, train, action and seconds, in that order, so an empty file is refused.
   Blank rows, spaces around a cell, and capitals in the header or an action are ignored.
 - A struck-out row names no train, and any other row names one. Only a delay has seconds, and it has to
-  have them. A delay of 0 does nothing. The same action twice is refused even if it fits nothing.
+  have them. A delay of 0 does nothing.
+- The same action twice is refused even if it fits nothing. Two such rows for a train have the same time
+  only if both have offsets, or neither has.
 - A struck-out row has the time of the event's peak before any shift, so it fits that event at every shift.
-- A new row's time has the offset of the log's first time, if that has one. Other rows keep their times
-  as they were written.
+- A train's time is compared and saved to the nearest tenth of a second. A new struck-out row's time has
+  the offset of the log's first time, if that has one. Other rows keep their times as they were written.
 - A save changes only the rows for what she has changed since the last one. What another viewer or an
   editor did to the other rows is kept, and shows when the file is next opened. If the file has gone, it's
   made again in full. If it would now be refused, the save fails.
-- A save also fails if a new row's time is outside the years 0 to 9999 on the log's clock.
+- A save also fails if a new row's time would be written outside the years 0 to 9999.
 - A failed save is tried again at the next change, and at the end. Ctrl-C and signals try it too, and
   say if it fails, but keep their own exit codes.
 - The count of rows that fit nothing is on the chart whenever nothing is selected, unless it's 0.

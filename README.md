@@ -113,7 +113,13 @@ A train goes by its timetabled time and name, and an event by the tenth of a sec
 Times are read as the timetable's are. An event's time is the log's own, before any shift, so it stays
 struck out whatever the shift. With `--shift -120`, an event that's shown at 06:08:00.0 is 06:10:00.0 here.
 
-- A row that fits no train or event does nothing, and is kept. The opening screen counts them.
+- A train's new row has its time as the timetable gives it, with the same offset or none. If that would
+  fit another train too, it has the time on the log's clock.
+- If a row's time and a train's both have offsets, they fit when they're the same instant. Otherwise their
+  dates and times have to agree as written, whatever the log's clock.
+- A row that fits no train or event, or would fit two trains, does nothing, and is kept. The opening screen
+  counts them.
+- Taking a correction back removes its row, however it was written.
 - A wrong header, a bad row, or the same action twice for one train or event is refused, with its line
   and exit code 2.
 - If a save fails, the old file stays whole, and the screen says "Not saved" until one succeeds. The next
@@ -197,10 +203,10 @@ wrong answer on the screen:
 | 12. No event for a cancelled train | A cancelled train is always missing. | That the other trains' answers are those of a timetable without it. |
 | 13. The same events at any shift | Every reading and event moves by exactly the shift, and none comes or goes. Each event keeps its peak, SEL and length, and "All sound" is the same. A shift of 0 leaves them all as they were. | That the shift is the one that `--shift` asks for, and that the timetable and the delays stay where they are. |
 
-Rule 11 can fail if the files or `--rise` change. After a change to the UTC offsets in the log or the
-timetable, a saved correction can land on another train of the same name, with no warning (see
-REVIEWS.md). At another `--rise`, a struck-out event can become part of a louder one, which isn't struck
-out. Its row is kept, and the opening screen counts it.
+Rule 11 can fail if the files or `--rise` change. If the timetable's offsets are added or changed afterward,
+a row with an offset can still move to another train of the same name, with no warning. So change the
+rows' times along with the timetable's. At another `--rise`, a struck-out event can become part of a louder
+one, which isn't struck out. Its row is kept, and the opening screen counts it.
 
 Two things are checked as the program runs, and not proved: that the text of each save reads back as the
 same rows, and that no number overflows and no index is out of range.

@@ -2,7 +2,8 @@
 import csv
 import ./correction { Delay, parse_delay }
 import ./entries { Action, Entry }
-import ./ticks { MeterClock }
+import ./roster { Roster }
+import ./ticks { FileTime }
 import ./timetable
 
 const header: List<Text> = ["time", "train", "action", "seconds"]
@@ -10,7 +11,11 @@ const header: List<Text> = ["time", "train", "action", "seconds"]
 // `time` is kept as it was written, since another log's clock may read it differently.
 pub data Row { time: Text, seconds: Delay }
 
-pub type Rows = Map<Entry, Row>
+// What a row is for, however its time is written. A train's row that fits no train is a stray, and
+// goes by its own time, which may be another row's on this log's clock if only one has an offset.
+pub type RowKey = entry(Entry) | stray(Entry, has_offset: Bool)
+
+pub type Rows = Map<RowKey, Row>
 
 table Problem   | message: Str {
   not_utf8      | "this line isn't UTF-8 text"
@@ -25,14 +30,14 @@ table Problem   | message: Str {
 
 pub data BadLine { line: Int, message: Text }
 
-pub fn parse(bytes: [u8], clock: MeterClock) -> Rows {
+pub fn parse(bytes: [u8], roster: Roster) -> Rows {
   text = bytes.utf8() else {
     at = bytes.split('\n').list().find_where(line => line.utf8() is none) else panic("one is bad")
     fail BadLine { line: at + 1, message: Problem.not_utf8.message }
   }
 
   var reader = csv.reader(text, ',')
-  read_rows(edit reader, clock) catch e {
+  read_rows(edit reader, roster) catch e {
     fail match e {
       Problem(problem) => BadLine { line: reader.line, message: problem.message }
       timetable.Problem(problem) => BadLine { line: reader.line, message: problem.message }
@@ -41,27 +46,34 @@ pub fn parse(bytes: [u8], clock: MeterClock) -> Rows {
   }
 }
 
-fn read_rows(edit reader: csv.Reader, clock: MeterClock) -> Rows {
+fn read_rows(edit reader: csv.Reader, roster: Roster) -> Rows {
   // Unlike the timetable, it may have no other columns, since a save would drop them.
   if not reader.next() or reader.row.map(name => name.trim().lower_ascii()) != header {
     fail Problem.wrong_header
   }
 
-  var rows = Map<Entry, Row>()
+  var rows = Map<RowKey, Row>()
   while reader.next() {
     cells = reader.row.map(cell => copy cell.trim())
     if cells.all(cell => cell.is_empty()) { continue }
 
     [time, train, action_cell, seconds] = cells
       else fail csv.ParseError { line: reader.line, kind: :wrong_cell_count }
-    at = timetable.parse_time(time, clock)
+    at = timetable.parse_time(time, roster.clock)
     action = parse_action(action_cell, train)
-    entry = Entry { at, train, action }
-    if rows.has(entry) { fail Problem.repeated }
-    rows[entry] = Row { time, seconds: parse_seconds(seconds, action) }
+    key = key_of(at, train, action, roster)
+    if rows.has(key) { fail Problem.repeated }
+    rows[key] = Row { time, seconds: parse_seconds(seconds, action) }
   }
 
   rows
+}
+
+fn key_of(time: FileTime, train: Str, action: Action, roster: Roster) -> RowKey {
+  own = Entry { at: time.tick, train, action }
+  if action is :struck_out { return :entry(own) }
+  due = roster.due_for(time, train) else return :stray(own, time.utc_offset is not none)
+  :entry(Entry { ..own, at: due })
 }
 
 fn parse_action(cell: Str, train: Str) -> Action {
@@ -81,7 +93,11 @@ fn parse_seconds(cell: Str, action: Action) -> Delay {
 pub fn write(rows: Rows) -> Text {
   var writer = csv.Writer.for_programs(',', line_ending: :lf)
   writer.write_row(header)
-  for entry, row in rows {
+  for key, row in rows {
+    entry = match key {
+      :entry(named) | :stray(named, _) => named
+    }
+
     seconds = if entry.action is :delay { "{row.seconds}" } else { "" }
     writer.write_row([row.time, entry.train, entry.action.text, seconds])
   }

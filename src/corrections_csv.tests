@@ -1,3 +1,7 @@
+import ./scenes { train_at }
+import ./ticks { MeterClock }
+import ./timetable { Train }
+
 const sample = """
   time,train,action,seconds
   1970-01-01 00:02,"ICE 5, front",delay,-240
@@ -7,25 +11,34 @@ const sample = """
 
   """
 
+fn sample_roster() -> Roster {
+  Roster([train_at(0, "A"), train_at(120, "ICE 5, front"), train_at(120, "RE 9")], MeterClock {})
+}
+
 test "rows are read in any order, and are written back as they were" {
-  rows = parse(sample, MeterClock {})
+  rows = parse(sample, sample_roster())
   expect write(rows) == sample
-  expect rows.map((entry, row) => "{entry.at} {entry.train} {entry.action.name} {row.seconds}") == [
-    "1200 ICE 5, front delay -240",
-    "16  struck_out 0",
-    "1200 ICE 5, front left_out 0",
-    "1200 RE 9 cancelled 0",
+  expect rows.values().map(row => row.seconds) == [-240, 0, 0, 0]
+  expect rows.keys() == [
+    :entry(Entry { at: 1200, train: "ICE 5, front", action: :delay }),
+    :entry(Entry { at: 16, train: "", action: :struck_out }),
+    :entry(Entry { at: 1200, train: "ICE 5, front", action: :left_out }),
+    :entry(Entry { at: 1200, train: "RE 9", action: :cancelled }),
   ]
 }
 
 test "a file may come from a spreadsheet" {
   text = "\u{feff}Time, Train,Action,Seconds\r\n,,,\r\n\r\n1970-01-01 00:00, A , Delay , 0 \r\n"
-  expect parse(text, MeterClock {}).keys() == [Entry { at: 0, train: "A", action: :delay }]
+  expect parse(text, sample_roster()).keys()
+    == [:entry(Entry { at: 0, train: "A", action: :delay })]
 }
 
 test "a wrong header is refused" {
   text = each("", "time,train,type", "time,train,action,seconds,note", "train,time,action,seconds")
-  expect parse(text, MeterClock {}) fails BadLine { line: 1, message: Problem.wrong_header.message }
+  expect parse(text, sample_roster()) fails BadLine {
+    line: 1,
+    message: Problem.wrong_header.message,
+  }
 }
 
 test "a bad or repeated row is refused, with its line" {
@@ -44,19 +57,30 @@ test "a bad or repeated row is refused, with its line" {
     ("1970-01-01 00:02,\"ICE 5, front\",delay,0", Problem.repeated.message),
   )
 
-  expect parse("{sample}{row}", MeterClock {}) fails BadLine { line: 6, message }
+  expect parse("{sample}{row}", sample_roster()) fails BadLine { line: 6, message }
+}
+
+test "rows that fit nothing are repeats only if they would be with any log" {
+  roster = Roster([], MeterClock { utc_offset: each(0, 60) })
+  rows = ["01:00", "01:00Z", "01:00+01:00"].map(time => "1970-01-01 {time},X9,cancelled,\n")
+  text = "{header.join(",")}\n{rows.join("")}"
+  expect write(parse(text, roster)) == text
+  expect parse(
+    "{text}1970-01-01 {each("01:00:00.0", "02:00+01:00")},X9,cancelled,",
+    roster,
+  ) fails BadLine { line: 5, message: Problem.repeated.message }
 }
 
 test "a row that isn't four cells of text is refused, with its line" {
   ending = each<List<u8>>([], [',', ','], [',', '"'], [',', 0xfc])
   text = concat([sample, "1970-01-01 00:05,A,cancelled", ending, "\n"])
-  expect parse(text, MeterClock {}) fails BadLine { line: 6, .. }
+  expect parse(text, sample_roster()) fails BadLine { line: 6, .. }
 }
 
 test "a damaged file is read or refused, with no panic" (position: u16, byte: u8) {
   var text = copy sample.bytes
   text[Int(position) % text.size] = byte
-  _ = parse(text, MeterClock {}) catch _ { return }
+  _ = parse(text, sample_roster()) catch _ { return }
 }
 
 type Offset = Int where -1439 <= it <= 1439
@@ -67,15 +91,16 @@ test "any row reads back, on any clock" (
   has_changed: Bool,
 ) {
   clock = MeterClock { utc_offset: offset, has_changed: has_changed and offset is not none }
-  var rows = Map<Entry, Row>()
+  var rows = Map<RowKey, Row>(), trains = List<Train>()
   for (number, name, action, delay) in drawn {
     at = Int(number) * 13
     entry = Entry { at, train: if action is :struck_out { "" } else { "\"{name}," }, action }
-    rows[entry] = Row {
-      time: clock.stamp_text(at),
+    if action is not :struck_out { trains.push(Train { due: at, name: entry.train }) }
+    rows[:entry(entry)] = Row {
+      time: clock.stamp_text(clock.time_at(at)),
       seconds: if action is :delay { delay } else { 0 },
     }
   }
 
-  expect parse(write(rows), clock) == rows
+  expect parse(write(rows), Roster(trains, clock)) == rows
 }

@@ -1,46 +1,64 @@
 // Keeps the corrections file up to date. A save edits the rows that the file has at that moment, so
 // it keeps those that fit nothing, and those that another viewer or an editor has saved.
 import io
-import ./corrections_csv { BadLine, Row, Rows }
+import ./corrections_csv { BadLine, Row, RowKey, Rows }
 import ./entries { Entries, Entry }
-import ./ticks { MeterClock }
+import ./roster { Roster }
 
 // The screen is frozen while a save waits for another viewer's.
 const longest_wait = 2s
 
+// Each key copies this, so what's large is frozen.
 pub type CorrectionsFile {
   path: Path,
-  clock: MeterClock,
-  // What the file held when it was last read or saved. It's frozen, since each key copies this.
+  roster: Frozen<Roster>,
+  // What the file held when it was last read or saved.
   rows: Frozen<Rows>,
   // The changes since then, where none removes a row. One that's taken back stays here, since a
   // save that failed may still have reached the disk.
-  unsaved: Map<Entry, Row?> = Map(),
+  unsaved: Map<RowKey, Row?> = Map(),
 }
 
 // A file that doesn't exist has no rows, and isn't made until it's saved.
-pub fn CorrectionsFile.open(path: Path, clock: MeterClock) -> CorrectionsFile {
+pub fn CorrectionsFile.open(path: Path, take roster: Roster) -> CorrectionsFile {
   bytes = io.read(path) catch io.Error { reason: :missing, .. } {
-    return CorrectionsFile { path, clock, rows: Frozen.of(Map<Entry, Row>()) }
+    return CorrectionsFile { path, roster: Frozen.of(roster), rows: Frozen.of(Map<RowKey, Row>()) }
   }
 
-  CorrectionsFile { path, clock, rows: Frozen.of(corrections_csv.parse(bytes, clock)) }
+  rows = corrections_csv.parse(bytes, roster)
+  CorrectionsFile { path, roster: Frozen.of(roster), rows: Frozen.of(rows) }
 }
 
 pub fn CorrectionsFile.entries(self) -> Entries {
-  Map.of_pairs(@rows.value.map((entry, row) => (entry, row.seconds)))
+  var kept: Entries = Map()
+  for key, row in @rows.value {
+    if key is :entry(entry) { kept[entry] = row.seconds }
+  }
+
+  kept
+}
+
+// How many rows aren't among the entries, because they fit no train.
+pub fn CorrectionsFile.count_strays(self) -> Int {
+  @rows.value.count((key, _) => key is not :entry(_))
 }
 
 pub fn CorrectionsFile.note_changes(edit self, before: Entries, after: Entries) {
   for entry, _ in before {
-    if not after.has(entry) { @unsaved[entry] = none }
+    if not after.has(entry) { @unsaved[:entry(entry)] = none }
   }
 
   for entry, seconds in after {
     if before.get(entry) != seconds {
-      @unsaved[entry] = Row { time: @clock.stamp_text(entry.at), seconds }
+      @unsaved[:entry(entry)] = Row { time: time_text(entry, @roster.value), seconds }
     }
   }
+}
+
+fn time_text(entry: Entry, roster: Roster) -> Text {
+  clock = roster.clock
+  if entry.action is :struck_out { return clock.stamp_text(clock.time_at(entry.at)) }
+  clock.stamp_text(roster.row_time(entry.at, entry.train))
 }
 
 // Why a save failed, in words for the user.
@@ -50,16 +68,16 @@ pub data NotSaved { reason: Text }
 pub fn CorrectionsFile.save(edit self) {
   if @unsaved.is_empty() { return }
 
-  var saved = Map<Entry, Row>()
+  var saved = Map<RowKey, Row>()
   io.update(@path, wait: longest_wait, contents => {
     current = if contents is some(bytes) {
-      corrections_csv.parse(bytes, @clock)
+      corrections_csv.parse(bytes, @roster.value)
     } else {
       @rows.value
     }
 
     saved = with_changes(current, @unsaved)
-    checked_text(saved, @clock).into_bytes()
+    checked_text(saved, @roster.value).into_bytes()
   }) catch e {
     fail match e {
       NotSaved(failure) => failure
@@ -72,25 +90,24 @@ pub fn CorrectionsFile.save(edit self) {
   @unsaved.clear()
 }
 
-fn with_changes(take rows: Rows, changes: Map<Entry, Row?>) -> Rows {
+fn with_changes(take rows: Rows, changes: Map<RowKey, Row?>) -> Rows {
   // A row that she hasn't changed is never lost or altered.
-  claim every entry: Entry {
-    result.get(entry)
-      == if changes.get(entry) is some(change) { change } else { (old rows).get(entry) }
+  claim every key: RowKey {
+    result.get(key) == if changes.get(key) is some(change) { change } else { (old rows).get(key) }
   }
 
-  rows.retain((entry, _) => not changes.has(entry))
-  for entry, change in changes {
-    if change is some(row) { rows[entry] = row }
+  rows.retain((key, _) => not changes.has(key))
+  for key, change in changes {
+    if change is some(row) { rows[key] = row }
   }
 
   rows
 }
 
 // A row that read back as another would put a correction on the wrong train, or spoil the file.
-fn checked_text(rows: Rows, clock: MeterClock) -> Text {
+fn checked_text(rows: Rows, roster: Roster) -> Text {
   text = corrections_csv.write(rows)
-  if corrections_csv.parse(text, clock) != rows {
+  if corrections_csv.parse(text, roster) != rows {
     fail NotSaved { reason: "a row's time can't be written on the log's clock" }
   }
 

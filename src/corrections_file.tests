@@ -2,6 +2,8 @@ import sim
 import system { FakeDisk }
 import tasks
 import ./correction { Delay }
+import ./ticks { MeterClock }
+import ./timetable { Train }
 
 with Fs, Disk, FileInfo, FileControl = FakeDisk.new()
 
@@ -12,8 +14,10 @@ fn delays(trains: [(Text, Delay)]) -> Entries {
   Map.of(trains, ((train, seconds)) => (Entry { at: 0, train, action: :delay }, seconds))
 }
 
-fn opened() -> CorrectionsFile {
-  CorrectionsFile.open("fixes.csv", MeterClock { utc_offset: 60 })
+fn opened(others: [Train] = []) -> CorrectionsFile {
+  names = ["A", "B", "C", "D", "not A", "not B", "not C", "old"]
+  trains = names.map(name => Train { due: 0, utc_offset: 60, name }) + others
+  CorrectionsFile.open("fixes.csv", Roster(trains, MeterClock { utc_offset: 60 }))
 }
 
 fn CorrectionsFile.change(edit self, before: [(Text, Delay)], after: [(Text, Delay)]) {
@@ -38,7 +42,8 @@ test "other rows are kept as they were written, even if the file has gone" {
   file.change([], [("A", 5)])
   if each(false, true) { io.remove("fixes.csv") }
   file.change([("A", 5)], [("A", 5), ("B", 6)])
-  expect io.read_text("fixes.csv").starts_with(strays) and opened().entries().size == 4
+  expect io.read_text("fixes.csv").starts_with(strays)
+  expect opened().entries().size == 3 and opened().count_strays() == 1
 }
 
 test "a failed save leaves the old file, and the next has both changes" {
@@ -61,9 +66,9 @@ test "a file that has been spoiled since it was opened isn't overwritten" {
 }
 
 test "a time that rounds into the year 10000 isn't saved as another time" {
-  var file = opened()
   stamp = ticks.Stamp.parse("9999-12-31 23:59:59.99") else panic("it's a time")
   entry = Entry { at: ticks.nearest_tick(stamp.ms), train: "A", action: :cancelled }
+  var file = opened([Train { due: entry.at, name: "A" }])
   file.note_changes(Map(), Map.of_pairs([(entry, Delay(0))]))
   expect file.save() fails NotSaved { .. }
   expect not io.exists("fixes.csv")

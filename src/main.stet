@@ -16,6 +16,7 @@ import ./entries
 import ./meter_log { LogError, MeterLog }
 import ./min_peaks { MinPeaks }
 import ./recording { Recording }
+import ./roster { Roster }
 import ./survey { Criteria }
 import ./ticks
 import ./timetable { TimetableError, Train }
@@ -78,8 +79,8 @@ fn read_timetable(file: cli.File, clock: ticks.MeterClock) -> List<Train> {
   }
 }
 
-fn open_corrections(file: cli.File, clock: ticks.MeterClock) -> CorrectionsFile {
-  CorrectionsFile.open(file.path(), clock) catch e {
+fn open_corrections(file: cli.File, take roster: Roster) -> CorrectionsFile {
+  CorrectionsFile.open(file.path(), roster) catch e {
     fail BadInput {
       message: match e {
         BadLine(bad) => located(file, bad.line, bad.message)
@@ -109,7 +110,7 @@ fn load(options: Options) -> State {
     else => fail BadInput { message: "give either LOG and TIMETABLE, or --demo" }
   }
 
-  file = options.corrections.map(named => open_corrections(named, meter_clock))
+  file = options.corrections.map(named => open_corrections(named, Roster(trains, meter_clock)))
   kept = file?.entries() else Map()
   var recording = Recording(record, options.rise * 100)
   recording.shift_by(options.shift * ticks.second)
@@ -118,6 +119,7 @@ fn load(options: Options) -> State {
   criteria = Criteria { window: options.window * ticks.second, min_peaks, struck_out }
   var app = App(recording, entries.corrected(trains, kept), criteria)
   app.stray_rows = entries.count_strays(kept, app.findings.survey, app.recording.shift)
+  if file is some(opened) { app.stray_rows += opened.count_strays() }
   State { app, file }
 }
 

@@ -161,11 +161,13 @@ fn write_scene(record: Record, timetabled: [Train], log_offset: Str = "") {
   (start, clock) = (stamp.ms / 100, ticks.MeterClock {})
   var log = "", trains = "time,train,type\n"
   for reading in record.readings {
-    log.add("{clock.stamp_text(start + reading.tick)}{log_offset},{reading.level / 100}\n")
+    log.add(
+      "{clock.stamp_text(clock.time_at(start + reading.tick))}{log_offset},{reading.level / 100}\n"
+    )
   }
 
   for train in timetabled {
-    trains.add("{clock.stamp_text(start + train.due)},{train.name},{train.kind}\n")
+    trains.add("{clock.stamp_text(clock.time_at(start + train.due))},{train.name},{train.kind}\n")
   }
 
   scenarios.write_file("log.csv", log)

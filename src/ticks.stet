@@ -84,11 +84,25 @@ pub fn second_text(tick: Int) -> Text {
 
 pub fn tenth_text(tick: Int) -> Text { "{second_text(tick)}.{tick.floor_mod(second)}" }
 
-// The tick as a file gives it. It has the clock's offset, without which it couldn't be read back if
-// the clocks change during the log.
-pub fn MeterClock.stamp_text(self, tick: Int) -> Text {
+// A tick on the meter's clock, and the offset with which a file gives it, if any.
+pub data FileTime { tick: Int, utc_offset: Int? = none }
+
+// It has the clock's offset, without which it couldn't be read back if the clocks change during the
+// log.
+pub fn MeterClock.time_at(self, tick: Int) -> FileTime {
+  FileTime { tick, utc_offset: @utc_offset }
+}
+
+// The date and the time of day that the file has, as a tick.
+pub fn MeterClock.as_written(self, given: FileTime) -> Int {
+  (some(own_offset), some(clock_offset)) = (given.utc_offset, @utc_offset) else return given.tick
+  given.tick + (own_offset - clock_offset) * minute
+}
+
+pub fn MeterClock.stamp_text(self, given: FileTime) -> Text {
+  tick = @as_written(given)
   local = "{date_text(tick)} {tenth_text(tick)}"
-  offset = @utc_offset else return local
+  offset = given.utc_offset else return local
   "{local}{if offset < 0 { "-" } else { "+" }}{minute_text(offset.abs() * minute)}"
 }
 

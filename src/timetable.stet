@@ -1,10 +1,18 @@
 // Reads the timetable: a CSV file with the columns `time` and `train`, and optionally `type`.
 import csv
 import ./correction { Correction }
-import ./ticks { MeterClock, Stamp }
+import ./ticks { FileTime, MeterClock, Stamp }
 
 // `due` is the tick at which the timetable has it pass the meter. `kind` is its type, or is empty.
-pub data Train { due: Int, name: Text, kind: Text = "", correction: Correction = Correction {} }
+pub data Train {
+  due: Int,
+  utc_offset: Int? = none,  // the one on its time in the timetable
+  name: Text,
+  kind: Text = "",
+  correction: Correction = Correction {},
+}
+
+pub fn Train.time(self) -> FileTime { FileTime { tick: @due, utc_offset: @utc_offset } }
 
 // The rules and the marks go by this tick. Only the list and lateness go by `due`.
 pub fn Train.expected(self) -> Int {
@@ -28,12 +36,12 @@ pub table Problem | message: Str {
 
 pub data TimetableError { problem: Problem, line: Int }
 
-// Returns the nearest tick on the log's clock.
-pub fn parse_time(cell: Str, clock: MeterClock) -> Int {
+// Rounds to the nearest tick on the log's clock.
+pub fn parse_time(cell: Str, clock: MeterClock) -> FileTime {
   stamp = Stamp.parse(cell) else fail Problem.bad_time
   ms = stamp.ms_on_clock(clock)
     else fail if stamp.utc_offset is none { Problem.no_offset } else { Problem.stray_offset }
-  ticks.nearest_tick(ms)
+  FileTime { tick: ticks.nearest_tick(ms), utc_offset: stamp.utc_offset }
 }
 
 // Returns the trains in the file's order.
@@ -50,12 +58,12 @@ pub fn parse(text: Str, clock: MeterClock) -> List<Train> {
     if cells.all(cell => cell.is_empty()) { continue }
 
     line = reader.line
-    due = parse_time(cells[time_column], clock) catch problem {
+    time = parse_time(cells[time_column], clock) catch problem {
       fail TimetableError { problem, line }
     }
 
     kind = if kind_column is some(column) { cells[column] } else { "" }
-    train = Train { due, name: cells[name_column], kind }
+    train = Train { due: time.tick, utc_offset: time.utc_offset, name: cells[name_column], kind }
     if train.name.is_empty() { fail TimetableError { problem: :no_name, line } }
 
     // Two rows for one train would share its event, and take it out of the comparisons.

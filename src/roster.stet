@@ -1,0 +1,57 @@
+// Decides which train a row of the corrections file is for, and what time a train's new row has.
+// With the same timetable, the log's clock makes no difference to which train a row fits.
+import ./ticks { FileTime, MeterClock }
+import ./timetable { Train }
+
+pub type Roster {
+  pub readonly clock: MeterClock,
+  trains: List<Train>,
+  // Each train's position, under its tick on the log's clock and its tick as it's written.
+  positions: Map<Int, List<Size>>,
+}
+
+pub fn Roster.new(take trains: List<Train>, clock: MeterClock) -> Roster {
+  var positions = Map<Int, List<Size>>()
+  for at, train in trains {
+    positions.get_or_insert(train.due, []).push(at)
+    written = clock.as_written(train.time())
+    if written != train.due { positions.get_or_insert(written, []).push(at) }
+  }
+
+  Roster { clock, trains, positions }
+}
+
+fn fits(time: FileTime, name: Str, train: Train, clock: MeterClock) -> Bool {
+  if train.name != name { return false }
+  if time.utc_offset is not none and train.utc_offset is not none { return time.tick == train.due }
+  clock.as_written(time) == clock.as_written(train.time())
+}
+
+// When the train that a row fits is due, or none if it fits no train, or would fit two.
+pub fn Roster.due_for(self, time: FileTime, name: Str) -> Int? {
+  var due: Int? = none
+  for at in @positions_at(time.tick) + @positions_at(@clock.as_written(time)) {
+    train = @trains[at]
+    if not fits(time, name, train, @clock) { continue }
+    if due is some(other) and other != train.due { return none }
+    due = train.due
+  }
+
+  due
+}
+
+fn Roster.positions_at(self, tick: Int) -> List<Size> { @positions.get(tick) else [] }
+
+// The time for a train's new row, which is as the timetable gives it. But if only one of two
+// namesakes has an offset, that may fit both, and the correction would be lost. The time on the
+// log's clock never does, since no two namesakes are due at one tick.
+pub fn Roster.row_time(self, due: Int, name: Str) -> FileTime {
+  for at in @positions_at(due) {
+    train = @trains[at]
+    if train.due == due and train.name == name and @due_for(train.time(), name) == due {
+      return train.time()
+    }
+  }
+
+  @clock.time_at(due)
+}
