@@ -199,7 +199,7 @@ wrong answer on the screen:
 | 8. Three lines that add up | Under "All sound", the trains' line has exactly the readings in the events with a train, the second line has those in their approach and fading, and the third has the rest. Their energies add up to exactly the whole record's. | |
 | 9. No doubtful passages | No compared train had another due within 30 s, or lasts over twice its type's median length, where the type has one. Those medians are always of the trains that are now matched. The two rules leave out no other train. | Which reason is given where several apply. |
 | 10. No tenth counts twice | The readings that are kept are in order, with one at most in each tenth of a second. | Which tenth a row falls in, which readings are kept or dropped, and which logs are refused. |
-| 11. No correction lost or moved | Turning the corrections and struck-out events into rows, and back again, loses, adds and moves none of them. That holds even at another shift, but only for the same log, timetable and `--rise`. Changing some rows leaves the others alone. | Working out which rows to change, and writing the file. That saving and opening allow for the shift. Failed saves, several viewers at once, and that the figures are the same on reopening. That a timetable with the same train twice at one time is refused, which the proof relies on. |
+| 11. No correction lost or moved | Turning the corrections and struck-out events into rows, and back again, loses, adds and moves none of them. That holds even at another shift, but only for the same log, timetable and `--rise`. The time that's chosen for a train's row fits that train alone, and any such time still does with the same timetable and another log. Changing some rows leaves the others alone. | Working out which rows to change, and writing and reading the file and its times. That saving and opening allow for the shift. Failed saves, several viewers at once, and that the figures are the same on reopening. That a timetable with the same train twice at one time is refused, which the proof relies on. |
 | 12. No event for a cancelled train | A cancelled train is always missing. | That the other trains' answers are those of a timetable without it. |
 | 13. The same events at any shift | Every reading and event moves by exactly the shift, and none comes or goes. Each event keeps its peak, SEL and length, and "All sound" is the same. A shift of 0 leaves them all as they were. | That the shift is the one that `--shift` asks for, and that the timetable and the delays stay where they are. |
 

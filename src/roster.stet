@@ -1,5 +1,7 @@
 // Decides which train a row of the corrections file is for, and what time a train's new row has.
 // With the same timetable, the log's clock makes no difference to which train a row fits.
+part proofs/roster
+
 import ./ticks { FileTime, MeterClock }
 import ./timetable { Train }
 
@@ -9,6 +11,7 @@ pub type Roster {
   // Each train's position, under its tick on the log's clock and its tick as it's written.
   positions: Map<Int, List<Size>>,
 }
+  claim every at, train in @trains { is_filed(at, train, @positions, @clock) }
 
 pub fn Roster.new(take trains: List<Train>, clock: MeterClock) -> Roster {
   var positions = Map<Int, List<Size>>()
@@ -29,25 +32,34 @@ fn fits(time: FileTime, name: Str, train: Train, clock: MeterClock) -> Bool {
 
 // When the train that a row fits is due, or none if it fits no train, or would fit two.
 pub fn Roster.due_for(self, time: FileTime, name: Str) -> Int? {
-  var due: Int? = none
-  for at in @positions_at(time.tick) + @positions_at(@clock.as_written(time)) {
-    train = @trains[at]
-    if not fits(time, name, train, @clock) { continue }
-    if due is some(other) and other != train.due { return none }
-    due = train.due
-  }
+  claim every tick: Int { (result == tick) == @fits_only(time, name, tick) }
 
-  due
+  near = @trains_at(time.tick) + @trains_at(@clock.as_written(time))
+  fitted = near.filter(train => fits(time, name, train, @clock))
+  due = (try fitted.first()).due
+  if fitted.all(train => train.due == due) { due } else { none }
 }
 
-fn Roster.positions_at(self, tick: Int) -> List<Size> { @positions.get(tick) else [] }
+fn Roster.trains_at(self, tick: Int) -> List<Train> {
+  claim every train in result { @trains.has(train) }
+  claim every train in @trains {
+    if tick == train.due or tick == written_tick(train.due, train.utc_offset, @clock) {
+      result.has(train)
+    }
+  }
+
+  (@positions.get(tick) else []).map(at => @trains[at])
+}
 
 // The time for a train's new row, which is as the timetable gives it. But if only one of two
 // namesakes has an offset, that may fit both, and the correction would be lost. The time on the
 // log's clock never does, since no two namesakes are due at one tick.
 pub fn Roster.row_time(self, due: Int, name: Str) -> FileTime {
-  for at in @positions_at(due) {
-    train = @trains[at]
+  claim if are_distinct(@trains) and @trains.any(train => train.due == due and train.name == name) {
+    @fits_only(result, name, due)
+  }
+
+  for train in @trains_at(due) {
     if train.due == due and train.name == name and @due_for(train.time(), name) == due {
       return train.time()
     }

@@ -1,0 +1,88 @@
+// What it means for a row to fit a train, and why the log's clock makes no difference to that.
+part of roster
+
+spec fn is_filed(
+  at: Int,
+  train: Train,
+  positions: Map<Int, List<Size>>,
+  clock: MeterClock,
+) -> Bool {
+  every tick: Int {
+    if tick == train.due or tick == written_tick(train.due, train.utc_offset, clock) {
+      (positions.get(tick) else []).any(filed => filed == at)
+    }
+  }
+}
+
+// A minute of offset is 600 ticks.
+spec fn written_tick(tick: Int, utc_offset: Int?, clock: MeterClock) -> Int {
+  if utc_offset is some(own) and clock.utc_offset is some(log) {
+    tick + 600 * (own - log)
+  } else {
+    tick
+  }
+}
+
+spec fn would_fit(time: FileTime, name: Str, train: Train, clock: MeterClock) -> Bool {
+  train.name == name
+    and if time.utc_offset is none or train.utc_offset is none {
+      written_tick(time.tick, time.utc_offset, clock)
+        == written_tick(train.due, train.utc_offset, clock)
+    } else {
+      time.tick == train.due
+    }
+}
+
+spec fn Roster.fits_only(self, time: FileTime, name: Str, due: Int) -> Bool {
+  @trains.any(train => would_fit(time, name, train, @clock))
+    and @trains.all(train => train.due == due or not would_fit(time, name, train, @clock))
+}
+
+// A timetable that has the same train twice at one time is refused.
+spec fn are_distinct(trains: [Train]) -> Bool {
+  every a in trains {
+    every b in trains { a == b or a.due != b.due or a.name != b.name }
+  }
+}
+
+// Two logs' clocks have read these from the same text.
+spec fn is_same_text(
+  time: FileTime,
+  clock: MeterClock,
+  other: FileTime,
+  other_clock: MeterClock,
+) -> Bool {
+  time.utc_offset == other.utc_offset
+    and (time.utc_offset is none
+      or (clock.utc_offset is not none and other_clock.utc_offset is not none))
+    and written_tick(time.tick, time.utc_offset, clock)
+      == written_tick(other.tick, other.utc_offset, other_clock)
+}
+
+// The harm: a train's row is never lost or moved when the timetable is opened with another log.
+pub proof fn another_log_moves_no_row(
+  saved: Roster,
+  row: FileTime,
+  reopened: Roster,
+  reread: FileTime,
+  corrected: Size,
+) {
+  require are_distinct(saved.trains)
+  require corrected < saved.trains.size and reopened.trains.size == saved.trains.size
+  require every at, train in saved.trains {
+    train.name == reopened.trains[at].name
+      and is_same_text(train.time(), saved.clock, reopened.trains[at].time(), reopened.clock)
+  }
+
+  require is_same_text(row, saved.clock, reread, reopened.clock)
+  require saved.fits_only(row, saved.trains[corrected].name, saved.trains[corrected].due)
+  claim reopened.fits_only(reread, reopened.trains[corrected].name, reopened.trains[corrected].due)
+
+  spec name = saved.trains[corrected].name
+  prove every at, other in saved.trains {
+    would_fit(row, name, other, saved.clock)
+      == would_fit(reread, name, reopened.trains[at], reopened.clock)
+  }
+
+  prove would_fit(reread, name, reopened.trains[corrected], reopened.clock)
+}
