@@ -259,3 +259,23 @@ test "a row that would be dropped is checked like any other" {
 
   expect parse("{text}\n{log_row(141, none)}-1") fails LogError { problem: :bad_level, line: 4 }
 }
+
+fn ten_trains_app(log: Str) -> App {
+  App(Recording(parse(log).record, 1000), two_types_trains(), Criteria {})
+}
+
+test "a train whose lost readings are written as 0 isn't compared, though 0.01 is a reading" {
+  (lost, expresses) = each<(Level, Str)>(
+    (0, "Express 5 4 92.0 dB 92.0 dB 102.0 dB"),
+    (1, "Express 5 5 92.0 dB 92.0 dB 101.3 dB"),
+  )
+
+  rows = two_types_record([]).readings.map(reading => {
+    log_row(reading.tick * 100, if 6020 <= reading.tick < 6070 { lost } else { reading.level })
+  })
+
+  app = ten_trains_app(rows.join("\n"))
+  expect rows_of(screen_of(app, "4"))[10].starts_with(expresses)
+  expect screen_of(app, "2").contains("● E1 (Express) matched")
+  expect screen_of(app, "2").contains("readings are missing") == (lost == 0)
+}
