@@ -30,6 +30,8 @@ pub type Parser {
 }
   // So no tenth of a second counts twice, and no log can make `Record.new` panic.
   claim every at in 1..@readings.size { @readings[at - 1].tick < @readings[at].tick }
+  // A lost reading never counts as silence.
+  claim every reading in @readings { reading.level > 0 }
   claim every reading in @readings {
     @last_row_at is some(last) and reading.tick <= tick_of(last, @started_at)
   }

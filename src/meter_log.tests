@@ -279,3 +279,16 @@ test "a train whose lost readings are written as 0 isn't compared, though 0.01 i
   expect screen_of(app, "2").contains("● E1 (Express) matched")
   expect screen_of(app, "2").contains("readings are missing") == (lost == 0)
 }
+
+type Opening = opened(List<Reading>) | refused(LogError)
+
+fn opening_of(lines: [Text]) -> Opening {
+  :opened((parse(lines.join("\n")) catch error { return :refused(error) }).record.readings)
+}
+
+test "a level that rounds to 0.00 is the same as a blank, wherever it is" (seed: Int) {
+  zero = each("0", "0.00", "-0.0", "0.004", "-0.004", "1e-9", "\" 0.0\"")
+  lines = random_rows(seed).map(row => log_row(row.ms, row.level))
+  expect opening_of(lines.map(line => if line.ends_with(",") { line + zero } else { line }))
+    == opening_of(lines)
+}
