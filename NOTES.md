@@ -31,6 +31,7 @@ Here and below, a train is due at its timetabled time plus its delay, and a canc
 Files
 - The log has exactly two columns. It may have a header, blank lines and lines that begin with `#`.
 - A blank level or a missing row is a gap. It's left out of every mean, and never counts as silence.
+  Here and below, a level that rounds to 0.00 is blank.
 - A level is from 0 to 200 dB, and is rounded to a hundredth. Times are rounded to a tenth of a second,
   counting from the first time, and afresh after each gap of over a second.
 - Where rows fall in the same tenth, the loudest level is that tenth's one reading, and the others are

@@ -30,6 +30,8 @@ each line:
     2027-01-04 06:30:12.5,61.3
     2027-01-04 06:30:12.6,61.9
 
+A level that's blank, or that rounds to 0.00, is a lost reading. It's a gap, and never counts as silence.
+
 At least half of the steps from one reading to the next have to be from 80 to 120 ms, or the log is
 refused. Times are rounded to a tenth of a second. Where several readings fall in one tenth, the loudest
 is kept, and the others are dropped with no warning. A blank level never replaces one. Dropping
@@ -189,7 +191,7 @@ wrong answer on the screen:
 
 | Rule | Proved | Only tested |
 |-|-|-|
-| 1. Energy at every zoom | The total energy and the peak of any stretch of time, or of any event, are exactly those of its readings. Each instant is in exactly one column of the chart. | |
+| 1. Energy at every zoom | The total energy and the peak of any stretch of time, or of any event, are exactly those of its readings. Each instant is in exactly one column of the chart. No reading of 0.00 dB is taken from a log. | |
 | 2. One event at most | A train can't be given more than one event. | |
 | 3. In order, and near | A train that's due later never has an earlier event, and a train's event is within the window of when it's due. No one-to-one pairing that keeps the rules would leave fewer trains missing. | That the trains are as near to their times as can be, and that they aren't listed as shared when each could have an event of its own. |
 | 4. No two trains in a comparison | No other train is listed in a compared train's event. Every matched train is compared, once, unless one of the reasons in NOTES.md applies, such as a missing reading. Each type's figures come from its own compared trains alone, and those for all trains from all of them. | Noticing that a second train really was in an event. "Doubtful passages" says when that fails. |

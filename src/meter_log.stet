@@ -1,6 +1,6 @@
 // Reads the meter's log, a line at a time. A week is six million lines such as
 // `2027-01-04 06:30:12.5,61.3`.
-import ./level
+import ./level { Level }
 import ./record { Reading, Record }
 import ./ticks { MeterClock, Stamp }
 
@@ -56,12 +56,17 @@ fn Parser.add_row(edit self, row: [u8]) {
   level_cell = unquoted(rest else fail Problem.bad_line)
   if level_cell.has(',') { fail Problem.bad_line }
   ms = @advance_to(stamp)
-  if level_cell.is_empty() { return }
-
-  value = level_cell.to_float() else fail Problem.bad_level
-  heard = level.from_decibels(value) else fail Problem.bad_level
+  heard = parse_level(level_cell) else return
   @pace.add_reading(ms)
   keep_loudest(edit @readings, Reading { tick: tick_of(ms, @started_at), level: heard })
+}
+
+// Returns none for a lost reading, which a meter leaves blank or writes as 0.
+fn parse_level(cell: [u8]) -> Level? {
+  if cell.is_empty() { return none }
+  value = cell.to_float() else fail Problem.bad_level
+  heard = level.from_decibels(value) else fail Problem.bad_level
+  if heard == 0 { none } else { heard }
 }
 
 // If the readings drift against the clock that stamps them, two now and then fall in one tick.

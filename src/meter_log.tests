@@ -1,6 +1,5 @@
 import random
 import ./app { App }
-import ./level { Level }
 import ./recording { Recording }
 import ./scenes { log_row, train_at, two_types_record, two_types_trains }
 import ./screens { rows_of, screen_of }
@@ -213,6 +212,7 @@ test "a log opens if it keeps the rate, and each tenth has its loudest level, on
   for row in random_rows(seed) {
     parser.add_line(log_row(row.ms, row.level))
     heard = row.level else continue
+    if heard == 0 { continue }
     times.push(row.ms)
     loudest[row.tenth] = max(heard, loudest.get(row.tenth) else 0)
   }
