@@ -292,3 +292,31 @@ test "a level that rounds to 0.00 is the same as a blank, wherever it is" (seed:
   expect opening_of(lines.map(line => if line.ends_with(",") { line + zero } else { line }))
     == opening_of(lines)
 }
+
+// The readings stop after a minute, and start again at this time, with every second one 1 ms early.
+fn restarted_log(restart: Int, blanks: Int) -> Text {
+  readings = two_types_record([]).readings
+  var rows =
+    List.filled_by(600 + blanks, at => log_row(100 * at, if at < 600 { 4000 } else { none }))
+  for at in 0..(7_200_000 - restart) / 100 {
+    ms = restart + 100 * at - at % 2
+    rows.push(log_row(ms, readings[ms / 100].level))
+  }
+
+  rows.join("\n")
+}
+
+test "no reading is dropped after a gap of blank rows, or a skip of 250 ms or more" {
+  (restart, blanks) = each((65_050, 50), (65_050, 0), (60_250, 0), (60_150, 0))
+  app = ten_trains_app(restarted_log(restart, blanks))
+  rows = rows_of(screen_of(app, "4"))
+  expect rows[1] == "Leq over 2 h of readings" and rows[9].starts_with("All trains 10 10 ")
+  expect screen_of(app, "2").contains("SEL 102.0 dB")
+}
+
+test "times are rounded afresh 250 ms after the reading before, and no sooner" {
+  (third, fourth, expected) =
+    each<(Int, Int, List<Int>)>((350, 449, [0, 1, 4, 5]), (349, 450, [0, 1, 3, 5]))
+  text = log_of([(0, 50), (100, 50), (third, 50), (fourth, 50)])
+  expect readings_in(text).map(pair => pair.0) == expected
+}
