@@ -184,8 +184,8 @@ test "every 80 ms overstates a sound that flutters, and every 120 ms understates
     == ["Leq over {if step == 120 { 50 } else { 60 }} s of readings", "All sound {all_sound} dB"]
 }
 
-// A row as the meter wrote it, and the tenth that it falls in.
-data Row { ms: Int, tenth: Int, level: Level? }
+// A row as the meter wrote it.
+data Row { ms: Int, level: Level? }
 
 // Three runs of a meter that may be fast or slow, waver, skip rows and leave levels blank.
 fn random_rows(seed: Int) -> List<Row> {
@@ -193,12 +193,10 @@ fn random_rows(seed: Int) -> List<Row> {
   step = [30, 50, 79, 80, 89, 90, 95, 99, 100, 101, 105, 110, 111, 120, 121, 125][rng.below(16)]
   (waver, blanks) = ([0, 1, 20][rng.below(3)], [0.0, 0.1, 0.5][rng.below(3)])
   for _ in 0..3 {
-    start = ms + rng.between(2000, 60_000)
-    ms = start
+    ms += if rng.chance(0.5) { rng.between(2000, 60_000) } else { rng.between(1, 1200) }
     for _ in 0..rng.between(1, 80) {
-      tenth = (start + 50) / 100 + (ms - start + 50) / 100
-      is_blank = not rows.is_empty() and rng.chance(blanks)
-      rows.push(Row { ms, tenth, level: if is_blank { none } else { Level(rng.below(20_001)) } })
+      is_blank = rng.chance(blanks)
+      rows.push(Row { ms, level: if is_blank { none } else { Level(rng.below(20_001)) } })
 
       ms += step * (if rng.chance(0.05) { 3 } else { 1 }) + rng.between(-waver, waver)
     }
@@ -208,16 +206,20 @@ fn random_rows(seed: Int) -> List<Row> {
 }
 
 test "a log opens if it keeps the rate, and each tenth has its loudest level, once" (seed: Int) {
-  var parser = Parser(), times = List<Int>(), loudest = Map<Int, Level>()
+  var parser = Parser(), times = List<Int>(), loudest = Map<Int, Level>(), start = 0
   for row in random_rows(seed) {
     parser.add_line(log_row(row.ms, row.level))
     heard = row.level else continue
     if heard == 0 { continue }
+    if times.all(earlier => row.ms - earlier >= 250) { start = row.ms }
     times.push(row.ms)
-    loudest[row.tenth] = max(heard, loudest.get(row.tenth) else 0)
+    tenth = (start + 50) / 100 + (row.ms - start + 50) / 100
+    loudest[tenth] = max(heard, loudest.get(tenth) else 0)
   }
 
-  if keeps_rate(times) {
+  if times.is_empty() {
+    expect parser.finish() fails LogError { problem: :no_readings, line: none }
+  } else if keeps_rate(times) {
     expect parser.finish().record.readings
       == loudest.map((tick, heard) => Reading { tick, level: heard })
   } else {
@@ -319,4 +321,32 @@ test "times are rounded afresh 250 ms after the reading before, and no sooner" {
     each<(Int, Int, List<Int>)>((350, 449, [0, 1, 4, 5]), (349, 450, [0, 1, 3, 5]))
   text = log_of([(0, 50), (100, 50), (third, 50), (fourth, 50)])
   expect readings_in(text).map(pair => pair.0) == expected
+}
+
+test "deleting rows whose levels are blank or 0 changes no reading" (seed: Int) {
+  (rows, share) = (random_rows(seed), each(0.5, 1.0))
+  var rng = random.new(seed), whole = List<Text>(), thinned = List<Text>()
+  for row in rows {
+    line = log_row(row.ms, if row.level is none and rng.chance(0.5) { 0 } else { row.level })
+    whole.push(line)
+    if row.level is not none or not rng.chance(share) { thinned.push(line) }
+  }
+
+  expect opening_of(thinned) == opening_of(whole)
+}
+
+test "wherever a meter comes back after a gap, the gap shows and no reading is lost" (seed: Int) {
+  var rng = random.new(seed), rows = List<(Int, Level?)>(), start = rng.below(100)
+  for _ in 0..4 {
+    for at in 0..10 { rows.push((start + 100 * at + rng.below(10), 50)) }
+    stop = rows[rows.size - 1].0
+    start = stop + rng.between(250, 1500)
+    for ms in stop + 100..start by 100 {
+      if rng.chance(0.8) { rows.push((ms, none)) }
+    }
+  }
+
+  kept = readings_in(log_of(rows))
+  expect kept.size == 40
+  for at in 1..40 { expect (kept[at].0 == kept[at - 1].0 + 1) == (at % 10 > 0) }
 }
