@@ -24,6 +24,7 @@
 12. A cancelled train never has an event.
 13. A shift never changes which events are found, their peaks, SELs or lengths, or "All sound". A shift
     of 0 changes nothing.
+14. After the first reading, deleting rows whose levels are blank or 0 changes no figure of a log that opens.
 
 Here and below, a train is due at its timetabled time plus its delay, and a cancelled train isn't due.
 
@@ -33,7 +34,8 @@ Files
 - A blank level or a missing row is a gap. It's left out of every mean, and never counts as silence.
   Here and below, a level that rounds to 0.00 is blank.
 - A level is from 0 to 200 dB, and is rounded to a hundredth. Times are rounded to a tenth of a second,
-  counting from the first time, and afresh after each gap of over a second.
+  counting from the first reading, and afresh from each one that's 250 ms or more after the one before.
+  A row with a blank level has no part in that, though its own time is checked like any other.
 - Where rows fall in the same tenth, the loudest level is that tenth's one reading, and the others are
   dropped. A blank never replaces a level, and a tenth that no row falls in is a gap.
 - The log is refused if it has no readings, or at a time that's no later than the row before, to the

@@ -38,6 +38,11 @@ is kept, and the others are dropped with no warning. A blank level never replace
 happens now and then if the readings come too fast for the clock that stamps them. If they come too
 slowly, a tenth is now and then a gap, and a train that meets one isn't compared.
 
+The tenths are counted from the first reading, and afresh from each one that comes 250 ms or more after the
+reading before it. A skip of under 250 ms can still lose readings. If it leaves the meter half a tenth out
+of step, and the times waver, up to half of them are dropped until the next longer gap. To mend that, delete
+the two readings after the skip.
+
 A meter that steadily logs every 80 or 120 ms opens too, but its figures are off:
 
 - At 80 ms, a fifth of the readings are dropped, each the quieter of two. Peaks are right, and so is a
@@ -204,6 +209,7 @@ wrong answer on the screen:
 | 11. No correction lost or moved | Turning the corrections and struck-out events into rows, and back again, loses, adds and moves none of them. That holds even at another shift, but only for the same log, timetable and `--rise`. The time that's chosen for a train's row fits that train alone, and any such time still does with the same timetable and another log. Changing some rows leaves the others alone. | Working out which rows to change, and writing and reading the file and its times. That saving and opening allow for the shift. Failed saves, several viewers at once, and that the figures are the same on reopening. That a timetable with the same train twice at one time is refused, which the proof relies on. |
 | 12. No event for a cancelled train | A cancelled train is always missing. | That the other trains' answers are those of a timetable without it. |
 | 13. The same events at any shift | Every reading and event moves by exactly the shift, and none comes or goes. Each event keeps its peak, SEL and length, and "All sound" is the same. A shift of 0 leaves them all as they were. | That the shift is the one that `--shift` asks for, and that the timetable and the delays stay where they are. |
+| 14. Blank rows change no figure | | All of it, on drawn logs. |
 
 Rule 11 can fail if the files or `--rise` change. If the timetable's offsets are added or changed afterward,
 a row with an offset can still move to another train of the same name, with no warning. So change the

@@ -22,7 +22,7 @@ pub data MeterLog { record: Record, clock: MeterClock }
 pub type Parser {
   readings: List<Reading> = [],
   clock: MeterClock = MeterClock {},
-  started_at: Int = 0,       // the first time since the meter was last off
+  started_at: Int = 0,       // the first reading since the meter last stopped
   last_row_at: Int? = none,  // even if its level was blank
   pace: Pace = Pace {},
   line_number: Int = 0,
@@ -33,8 +33,9 @@ pub type Parser {
   // A lost reading never counts as silence.
   claim every reading in @readings { reading.level > 0 }
   claim every reading in @readings {
-    @last_row_at is some(last) and reading.tick <= tick_of(last, @started_at)
+    @pace.last_ms is some(last) and reading.tick <= tick_of(last, @started_at)
   }
+  claim if @pace.last_ms is some(last) { @last_row_at is some(row) and last <= row }
 
 pub fn Parser.new() -> Parser { Parser {} }
 
@@ -57,6 +58,7 @@ fn Parser.add_row(edit self, row: [u8]) {
   if level_cell.has(',') { fail Problem.bad_line }
   ms = @advance_to(stamp)
   heard = parse_level(level_cell) else return
+  if not @pace.runs_on_to(ms) { @started_at = ms }
   @pace.add_reading(ms)
   keep_loudest(edit @readings, Reading { tick: tick_of(ms, @started_at), level: heard })
 }
@@ -82,9 +84,6 @@ const padding = ascii_set(" \t\"")
 
 fn unquoted(cell: [u8]) -> [u8] { cell.trim_chars(padding) }
 
-// After a longer gap than this, the meter may have restarted at any fraction of a tick.
-const longest_skip = ticks.second
-
 // Makes this the latest row's time, and returns it in milliseconds on the meter's clock.
 fn Parser.advance_to(edit self, stamp: Stamp) -> Int {
   if @last_row_at is none { @clock.utc_offset = stamp.utc_offset }
@@ -92,10 +91,6 @@ fn Parser.advance_to(edit self, stamp: Stamp) -> Int {
     else fail if stamp.utc_offset is none { Problem.no_offset } else { Problem.stray_offset }
   if ms != stamp.ms { @clock.has_changed = true }
   if @last_row_at is some(last) and ms <= last { fail Problem.out_of_order }
-
-  is_running = @last_row_at is some(last)
-    and ticks.nearest_tick(ms) - tick_of(last, @started_at) <= longest_skip
-  if not is_running { @started_at = ms }
   @last_row_at = ms
   ms
 }
@@ -108,6 +103,9 @@ fn tick_of(ms: Int, started_at: Int) -> Int {
 
 // Counts the steps from one reading to the next, before any is rounded or dropped.
 type Pace { last_ms: Int? = none, tenths: Int = 0, others: Int = 0 }
+
+// After a longer step than this allows, the meter may have restarted at any fraction of a tick.
+fn Pace.runs_on_to(self, ms: Int) -> Bool { @last_ms is some(last) and ms - last < 250 }
 
 fn Pace.add_reading(edit self, ms: Int) {
   if @last_ms is some(last) {
