@@ -165,3 +165,11 @@ test "a correction leaves a limit that was set for all types" {
   app = two_types_app([], criteria: Criteria { min_peaks: MinPeaks.for_all(6000) })
   expect screen_of(app, "2}c").contains("≥61.0 dB")
 }
+
+test "in the train list, a second x puts a missing train's event back, and a third strikes it out" {
+  app = two_types_app([], [])
+  expect screen_of(app, "2x").contains("✗ E1 (Express) missing")
+  expect screen_of(app, "2xx") == screen_of(app, "2")
+  expect screen_of(app, "2xxx") == screen_of(app, "2x")
+  expect screen_of(app, "2xxxx") == screen_of(app, "2")
+}
