@@ -1,6 +1,8 @@
 // These tests correct trains from the keyboard, and read the screen.
+import extra/term_ui as ui
 import ./scenes { delayed, last_due, train_at }
 import ./screens { app_of, rows_of, screen_of, two_types_app }
+import ./view
 
 // The keys that select the last train, in the list and on the chart.
 const last_in_list = "2\x1b[F"
@@ -172,4 +174,43 @@ test "in the train list, a second x puts a missing train's event back, and a thi
   expect screen_of(app, "2xx") == screen_of(app, "2")
   expect screen_of(app, "2xxx") == screen_of(app, "2x")
   expect screen_of(app, "2xxxx") == screen_of(app, "2")
+}
+
+fn app_after(take app: App, keys: Str) -> App {
+  var session = ui.Session.new((80, 24))
+  session.send_keys(keys, uses_alt: false)
+  _ = session.render((edit provider) => with ui.View = edit provider { view.show(edit app) })
+  app
+}
+
+// A has two noises near it, B and C share an event, and there's no sign of D.
+fn noisy_app() -> App {
+  app_of(
+    [(50, 40), (10, 90), (20, 40), (8, 85), (20, 40), (8, 86), (234, 40), (10, 93), (340, 40)],
+    [train_at(50, "A"), train_at(350, "B"), train_at(355, "C"), train_at(600, "D")],
+  )
+}
+
+// Each of these ends in the train list, and not with an x there. The last five mean nothing to it.
+const other_keys: List<Text> = [
+  "2", "\x1b[A", "\x1b[B", "\x1b[H", "p", "m", "c", "e", "g", "[", "]", "}", "d30\r", "dx\x15\r",
+  "3x2", "\rx2", "z", "X", "\t", "\x18", "\x1b[15~",
+]
+
+test "in the train list, two presses of x after any other key change nothing" (choices: List<u8>) {
+  var keys = "2"
+  for choice in choices.first_items(8) {
+    keys.add("x".repeat(choice / other_keys.size % 4) + other_keys[choice % other_keys.size])
+  }
+
+  app = noisy_app()
+  expect app_after(app, "{keys}xx").findings.survey == app_after(app, keys).findings.survey
+}
+
+test "in the train list, x after any other key only strikes out the selected train's event" {
+  (app, keys) = (noisy_app(), "2x{each(other_keys)}")
+  before = app_after(app, keys)
+  var expected = copy before.findings.survey.criteria.struck_out
+  if before.current_mark()?.event is some(event) { expect expected.add(event) }
+  expect app_after(app, "{keys}x").findings.survey.criteria.struck_out == expected
 }
