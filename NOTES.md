@@ -25,6 +25,8 @@
 13. A shift never changes which events are found, their peaks, SELs or lengths, or "All sound". A shift
     of 0 changes nothing.
 14. After the first reading, deleting rows whose levels are blank or 0 changes no figure of a log that opens.
+15. In the train list, two presses of `x`, after any other key, leave every outcome and saved correction
+    as it was.
 
 Here and below, a train is due at its timetabled time plus its delay, and a cancelled train isn't due.
 

@@ -67,6 +67,9 @@ time in both files.
 | `d`, `g`, `c`, `e` | Correct the selected train (see below) |
 | `?`, `q` | List all the keys, quit |
 
+In the train list, `x` straight after an `x` that struck out an event puts that event back. Once any other
+key has been pressed, put it back on the chart or in the list of other noises.
+
 The marks are ● matched, ◆ shared, ✗ missing and ? other noise. Leq is an energy mean, and SEL is an
 event's total energy. Each type of train has its own quietest peak, by default 12 dB under its
 median. The comparison page divides all the sound between the trains, their approach and fading, and
@@ -210,6 +213,7 @@ wrong answer on the screen:
 | 12. No event for a cancelled train | A cancelled train is always missing. | That the other trains' answers are those of a timetable without it. |
 | 13. The same events at any shift | Every reading and event moves by exactly the shift, and none comes or goes. Each event keeps its peak, SEL and length, and "All sound" is the same. A shift of 0 leaves them all as they were. | That the shift is the one that `--shift` asks for, and that the timetable and the delays stay where they are. |
 | 14. Blank rows change no figure | | All of it, on drawn logs. |
+| 15. A second `x` undoes the first | | All of it, on drawn keys. |
 
 Rule 11 can fail if the files or `--rise` change. If the timetable's offsets are added or changed afterward,
 a row with an offset can still move to another train of the same name, with no warning. So change the

@@ -37,6 +37,8 @@ pub type App {
   pub prompt: DelayPrompt? = none,
   // The train that's waiting to be shown its event.
   pub picked_up: Size? = none,
+  // The event that the last key struck out, if that was in the train list.
+  pub just_struck_out: Size? = none,
   // How many times the corrections or the struck-out events have changed.
   pub readonly revision: Int = 0,
   // How many of the corrections file's rows fitted nothing when it was opened.
@@ -200,9 +202,11 @@ pub fn App.zoom_to(edit self, subject: Subject) {
   @page = :chart
 }
 
-// Says that the current event isn't a train, or takes that back.
+// Says that the current event isn't a train, or takes that back. In the train list, the train has
+// then lost the event and may have another, so the event is remembered for the next key.
 pub fn App.toggle_struck_out(edit self) {
-  event = @current_mark()?.event else return
+  event = (@just_struck_out else @current_mark()?.event) else return
+  @just_struck_out = if @page is :trains and @just_struck_out is none { event } else { none }
   var criteria = copy @findings.survey.criteria
   if not criteria.struck_out.add(event) { _ = criteria.struck_out.swap_remove(event) }
   @pair_again(@findings.survey.trains, criteria)

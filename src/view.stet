@@ -11,6 +11,12 @@ import ./wording
 
 // This runs again after every key, so it changes the state only inside a handler.
 pub fn show(edit app: App) {
+  // This sees every key, even one that a list or the prompt takes, or that means nothing.
+  ui.intercept_keys(event => {
+    if event is not :key(:char('x'), :plain) { app.just_struck_out = none }
+    false
+  })
+
   show_header(app)
   match app.page {
     :chart => show_chart(edit app)
