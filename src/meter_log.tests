@@ -217,13 +217,12 @@ test "a log opens if it keeps the rate, and each tenth has its loudest level, on
     loudest[tenth] = max(heard, loudest.get(tenth) else 0)
   }
 
-  if times.is_empty() {
-    expect parser.finish() fails LogError { problem: :no_readings, line: none }
-  } else if keeps_rate(times) {
+  if not times.is_empty() and keeps_rate(times) {
     expect parser.finish().record.readings
       == loudest.map((tick, heard) => Reading { tick, level: heard })
   } else {
-    expect parser.finish() fails LogError { problem: :wrong_rate, line: none }
+    problem = if times.is_empty() { Problem.no_readings } else { :wrong_rate }
+    expect parser.finish() fails LogError { problem, line: none }
   }
 }
 
