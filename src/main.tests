@@ -629,3 +629,31 @@ test "in the train list, a second x puts the event back, though a lorry took its
       == "{header}2027-01-04 06:10:00.0,,struck out,\n2027-01-04 06:10:40.0,,struck out,\n"
   })
 }
+
+test "files open with odd headers, repeated notes and blank rows on top" with scenarios {
+  set_time_limit(120s)
+  (log_header, blank_row) = each(("Time (UTC+1),LAeq", ",,,"), ("time_iso8601,level", "   "))
+  with_files(() => {
+    write_scene(two_types_record([]), two_types_trains())
+    log = scenarios.read_file("log.csv") else panic("it was written")
+    trains = scenarios.read_file("trains.csv") else panic("it was written")
+    scenarios.write_file("log.csv", "{log_header}\n{log}")
+    scenarios.write_file("trains.csv", trains.replace("\n", ",note,note\n"))
+    scenarios.write_file("fixes.csv", "{blank_row}\n{header}")
+    expect rows_after(start_viewer(keeping), "4", "All sound")[9].starts_with("All trains 10 10 ")
+  })
+}
+
+test "a bad first time, a column that's named twice and no header are refused" with scenarios {
+  (name, text, message) = each<(Str, Str, Str)>(
+    ("log.csv", "2027-13-04 06:00:00.0,40.0\n", meter_log.Problem.bad_line.message),
+    ("trains.csv", "time,train,time\n", "two columns have the same name"),
+    ("trains.csv", "time,train,Time\n", "two columns have the same name"),
+    ("fixes.csv", ",,,\n  \n\n", "the first line has to be time,train,action,seconds"),
+  )
+
+  with_files(() => {
+    scenarios.write_file(name, text)
+    expect run_command("log.csv trains.csv {keeping}") == refusal("{name}: line 1: {message}")
+  })
+}
