@@ -104,3 +104,17 @@ test "any row reads back, on any clock" (
 
   expect parse(write(rows), Roster(trains, clock)) == rows
 }
+
+test "blank rows change nothing but line numbers, wherever they are" (blanks: List<(u8, u8)>) {
+  var lines = sample.lines()
+  for (place, pick) in blanks {
+    lines.insert(place % (lines.size + 1), [",,,", "", "  ", " ,\t", "\"\",,,,,"][pick % 5])
+  }
+
+  text = "{each("", "\u{feff}")}{lines.join("\n")}"
+  expect write(parse(text, sample_roster())) == sample
+  expect parse("{text}\n1970-01-01 00:02,RE 9,cancelled,", sample_roster()) fails BadLine {
+    line: lines.size + 1,
+    message: Problem.repeated.message,
+  }
+}

@@ -349,3 +349,13 @@ test "wherever a meter comes back after a gap, the gap shows and no reading is l
   expect kept.size == 40
   for at in 1..40 { expect (kept[at].0 == kept[at - 1].0 + 1) == (at % 10 > 0) }
 }
+
+test "the first row is a header unless it begins with a digit" (marks: List<u8>, title: Text) {
+  lead = marks.map(mark => ["\u{feff}", " ", "\t", "\""][mark % 4]).join("")
+  row = log_row(0, 50)
+  for first in ["T", "(", "-", "é", ","] {
+    expect readings_in("{lead}{first}{title.replace("\n", "")}1,LAeq\n{row}") == [(0, 50)]
+  }
+
+  expect parse("{lead}2027-13-04 06:00,40\n{row}") fails LogError { problem: :bad_line, line: 1 }
+}

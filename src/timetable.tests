@@ -91,3 +91,22 @@ test "a train is due at the reading that was taken at its time, or else it's ref
 
   expect trains[0].due == log.record.readings[2 * due].tick
 }
+
+test "any columns may be added, unless time, train or type is then named twice" (seed: Int) {
+  var rng = random.new(seed), is_named_twice = false
+  var columns: List<(Str, Str)> = [("time", "1970-01-01 00:02"), ("train", "A"), ("type", "Fast")]
+  names = ["time", "Time", " TRAIN ", "tYpe", "note", "note", "Note", "times", "", " "]
+  for _ in 0..rng.below(4) {
+    pick = rng.below(names.size)
+    if pick < 4 { is_named_twice = true }
+    columns.insert(rng.below(columns.size + 1), (names[pick], "x"))
+  }
+
+  text = "{columns.map(column => column.0).join(",")}\n{columns.map(column => column.1).join(",")}"
+  if is_named_twice {
+    expect parse(text, MeterClock {}) fails csv.ParseError { line: 1, kind: :duplicate_column }
+  } else {
+    expect parse(text, MeterClock {}) == [Train { due: 1200, name: "A", kind: "Fast" }]
+    expect parse("{text},", MeterClock {}) fails csv.ParseError { line: 2, kind: :wrong_cell_count }
+  }
+}
