@@ -33,6 +33,8 @@ Here and below, a train is due at its timetabled time plus its delay, and a canc
 ## Other rules
 Files
 - The log has exactly two columns. It may have a header, blank lines and lines that begin with `#`.
+  Its first row is a header unless its first cell begins with a digit, after any byte-order mark, spaces
+  or double quotes.
 - A blank level or a missing row is a gap. It's left out of every mean, and never counts as silence.
   Here and below, a level that rounds to 0.00 is blank.
 - A level is from 0 to 200 dB, and is rounded to a hundredth. Times are rounded to a tenth of a second,
@@ -48,9 +50,11 @@ Files
   a time that has one is refused.
 - A time with no offset is taken to be on the log's clock, even if that's UTC. Once the log's offset has
   changed, as when summer time ends, such a time is refused, in the log or anywhere in the timetable.
-- The timetable's rows and columns may be in any order, and other columns are ignored. It's refused
-  if it has the same train twice at the same time. The list is in order of timetabled time, and then of
-  the rows. Trains that are due at the same time are taken to pass in the list's order.
+- The timetable's rows and columns may be in any order. Other columns are ignored, and may share a name.
+  It's refused if it names time, train or type twice, whatever the capitals, or has the same train twice at
+  the same time.
+- The list is in order of timetabled time, and then of the rows. Trains that are due at the same time are
+  taken to pass in the list's order.
 - The exit code is 0 after `q`, 2 for a bad file or option or if `q` can't save, 1 with no terminal, and
   130 after Ctrl-C.
 
@@ -115,8 +119,9 @@ Corrections
   the other keys still act on whatever is selected.
 
 The corrections file
-- It has exactly the columns time, train, action and seconds, in that order, so an empty file is refused.
-  Blank rows, spaces around a cell, and capitals in the header or an action are ignored.
+- It has exactly the columns time, train, action and seconds, in that order, so a file that's empty or has
+  only blank rows is refused. Blank rows, even above the header, spaces around a cell, and capitals in the
+  header or an action are ignored.
 - A struck-out row names no train, and any other row names one. Only a delay has seconds, and it has to
   have them. A delay of 0 does nothing.
 - The same action twice is refused even if it fits nothing. Two such rows for a train have the same time

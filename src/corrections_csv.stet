@@ -39,6 +39,7 @@ pub fn parse(bytes: [u8], roster: Roster) -> Rows {
   var reader = csv.reader(text, ',')
   read_rows(edit reader, roster) catch e {
     fail match e {
+      BadLine(bad) => bad
       Problem(problem) => BadLine { line: reader.line, message: problem.message }
       timetable.Problem(problem) => BadLine { line: reader.line, message: problem.message }
       csv.ParseError(error) => BadLine { line: error.line, message: "{error.kind.message()}" }
@@ -47,16 +48,14 @@ pub fn parse(bytes: [u8], roster: Roster) -> Rows {
 }
 
 fn read_rows(edit reader: csv.Reader, roster: Roster) -> Rows {
+  names = next_cells(edit reader)
+    else fail BadLine { line: 1, message: Problem.wrong_header.message }
+
   // Unlike the timetable, it may have no other columns, since a save would drop them.
-  if not reader.next() or reader.row.map(name => name.trim().lower_ascii()) != header {
-    fail Problem.wrong_header
-  }
+  if names.map(name => name.lower_ascii()) != header { fail Problem.wrong_header }
 
   var rows = Map<RowKey, Row>()
-  while reader.next() {
-    cells = reader.row.map(cell => copy cell.trim())
-    if cells.all(cell => cell.is_empty()) { continue }
-
+  while next_cells(edit reader) is some(cells) {
     [time, train, action_cell, seconds] = cells
       else fail csv.ParseError { line: reader.line, kind: :wrong_cell_count }
     at = timetable.parse_time(time, roster.clock)
@@ -67,6 +66,16 @@ fn read_rows(edit reader: csv.Reader, roster: Roster) -> Rows {
   }
 
   rows
+}
+
+// The next row that isn't blank, with its cells trimmed.
+fn next_cells(edit reader: csv.Reader) -> List<Text>? {
+  while reader.next() {
+    cells = reader.row.map(cell => copy cell.trim())
+    if cells.any(cell => not cell.is_empty()) { return cells }
+  }
+
+  none
 }
 
 fn key_of(time: FileTime, train: Str, action: Action, roster: Roster) -> RowKey {

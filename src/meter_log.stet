@@ -48,7 +48,7 @@ fn Parser.add_row(edit self, row: [u8]) {
   if row.is_empty() or row.starts_with("#") { return }
 
   (time_cell, rest) = row.cut(',')
-  if @last_row_at is none and not @has_header and not time_cell.any(byte => byte.is_digit()) {
+  if @last_row_at is none and not @has_header and not begins_with_digit(time_cell) {
     @has_header = true
     return
   }
@@ -83,6 +83,13 @@ fn keep_loudest(edit readings: List<Reading>, reading: Reading) {
 const padding = ascii_set(" \t\"")
 
 fn unquoted(cell: [u8]) -> [u8] { cell.trim_chars(padding) }
+
+// A first row that begins like a time is read or refused, and never skipped as a header.
+fn begins_with_digit(cell: [u8]) -> Bool {
+  var rest = unquoted(cell)
+  while rest.strip_prefix("\u{feff}") is some(after_mark) { rest = unquoted(after_mark) }
+  rest.first() is some(byte) and byte.is_digit()
+}
 
 // Makes this the latest row's time, and returns it in milliseconds on the meter's clock.
 fn Parser.advance_to(edit self, stamp: Stamp) -> Int {

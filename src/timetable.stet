@@ -46,18 +46,25 @@ pub fn parse_time(cell: Str, clock: MeterClock) -> FileTime {
 
 // Returns the trains in the file's order.
 pub fn parse(text: Str, clock: MeterClock) -> List<Train> {
-  var reader = csv.named_reader(text, ',')
-  columns = reader.names.map(name => name.trim().lower_ascii())
+  // A named reader would refuse ignored columns that share a name.
+  var reader = csv.reader(text, ',')
+  if not reader.next() { fail TimetableError { problem: :missing_column, line: 1 } }
+  columns = reader.row.map(name => name.trim().lower_ascii())
+  if ["time", "train", "type"].any(name => columns.count(column => column == name) > 1) {
+    fail csv.ParseError { line: reader.line, kind: :duplicate_column }
+  }
+
   time_column = columns.find("time") else fail TimetableError { problem: :missing_column, line: 1 }
   name_column = columns.find("train") else fail TimetableError { problem: :missing_column, line: 1 }
   kind_column = columns.find("type")
 
   var trains = List<Train>(), seen = Set<(Int, Text)>()
   while reader.next() {
+    line = reader.line
     cells = reader.row.map(cell => copy cell.trim())
+    if cells.size != columns.size { fail csv.ParseError { line, kind: :wrong_cell_count } }
     if cells.all(cell => cell.is_empty()) { continue }
 
-    line = reader.line
     time = parse_time(cells[time_column], clock) catch problem {
       fail TimetableError { problem, line }
     }
