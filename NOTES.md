@@ -93,7 +93,8 @@ Trains
   measured to the peak.
 - As many trains are paired as can be, and then with the least total time from their events.
 - A train that's left over shares a neighbor's event if it was due within 30 s of that event or that
-  neighbor, and within the window. Otherwise it's missing, as it is if the meter was off.
+  neighbor, and within the window. Otherwise it's missing, as it is if the meter was off. Its neighbors
+  are the nearest paired trains on each side, so one that's itself left over doesn't count.
 - A matched train isn't compared if a shared or missing train was due within the window of its event,
   if the event meets a gap or an end of the log, or if over a quarter of the event's energy comes
   before or after the part that's within 10 dB of its peak.
@@ -127,6 +128,7 @@ The corrections file
 - The same action twice is refused even if it fits nothing. Two such rows for a train have the same time
   only if both have offsets, or neither has.
 - A struck-out row has the time of the event's peak before any shift, so it fits that event at every shift.
+  Whoever writes one by hand has to take the shift off the screen's time.
 - A train's time is compared and saved to the nearest tenth of a second. A new struck-out row's time has
   the offset of the log's first time, if that has one. Other rows keep their times as they were written.
 - A save changes only the rows for what she has changed since the last one. What another viewer or an

@@ -25,6 +25,11 @@ test "a train that's due over half a minute from its neighbor and its event is m
   expect outcomes_of([70, 100], [100]) == [:shared(0), :shared(0)]
 }
 
+test "a train that's itself left over isn't a neighbor" {
+  expect outcomes_of([605, 638, 643], [600]) == [:shared(0), :shared(0), :missing]
+  expect outcomes_of([638, 643], [600]) == [:shared(0), :shared(0)]
+}
+
 test "a train between two events shares the nearer" {
   expect outcomes_of([100, 115, 140], [100, 140]) == [:shared(0), :shared(0), :matched(1)]
   expect outcomes_of([100, 135, 140], [100, 140]) == [:matched(0), :shared(1), :shared(1)]
