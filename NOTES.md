@@ -115,6 +115,8 @@ Corrections
 - A train's delay, cancellation and leaving out are independent. A delay is whole seconds from -86400 to
   86400, and overrides no other rule. The list's times, and lateness, go by the timetabled time.
 - A cancelled train is listed and counted as missing, and is marked at its time plus its delay.
+- In the train list, any key between two presses of `x` makes the second a new strike-out, even a key that
+  does nothing. A resize doesn't, nor does a terminal code that isn't read as a key.
 - `d` starts with an empty field, and goes on asking after it refuses an answer.
 - `g` drops a fraction of a second toward zero. While a train is picked up, Esc only puts it down, and
   the other keys still act on whatever is selected.

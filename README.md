@@ -161,12 +161,27 @@ or a slow train's. These still get past them:
 
 | Limit | What can go wrong | Remedy |
 |-|-|-|
+| A type whose trains mostly don't run takes its quietest peak from other noises. | Cars are matched and compared in place of the absent trains, with no warning, and the real ones may be left out as too long. A type of 88 dB can show as 60 dB. | Cancel the absent trains with `c`, or strike the cars out. |
+| A type needs five peaks for a limit of its own, and a cancelled train has none. | After one of five 78 dB freights is cancelled, the limit comes from the 92 dB expresses, and the other four are missing. | `{` or `--min-peak`, which change every type's limit. |
 | A train is only looked for within the window. | One that's later is missing, and counts as other noise. A wider window pairs more trains wrongly. | Give it its delay, with `d` or `g`. |
 | A type's median peak comes from the loudest event of a train's length in each window, whoever made it. | If a 78 dB regional always follows a 92 dB express by a minute, its limit is 80 dB, and every one is missing. A very wide window does the same to any quieter type. | `{` or `--min-peak`, which change every type's limit. |
 | Striking out never moves a limit. | A lone train of 84 dB near a noise of 99 dB stays too quiet after the noise is struck out. | The same. |
 | No train is looked for inside an event that's too long or too short. | A train is missing, and counts as other noise, if it passes during a noise of over two minutes that's within 20 dB of it, or under a short horn that's over 20 dB louder. | None. |
 | A louder type has no first call on an event. | An express is due just before a regional, and a lorry passes just ahead of both. If the regional takes the lorry, the express can't have the later event without breaking the order, so it's missing. | Strike the lorry out. |
 | A timetable with no offsets is on the log's clock, even if that's UTC. | With a log in UTC and a timetable in local time, every train is out by the difference, and may take another's passage. | Give offsets in both files, write the timetable on the log's clock, or add the difference with `--shift`. |
+
+## Other limits
+
+| Limit | What can go wrong | Remedy |
+|-|-|-|
+| The log's rate is judged by its steps, not its time. | A log that's mostly at one reading a second can open. Trains in that part aren't compared, but their SELs are listed 10 dB low, and the Leqs count that part too little. | Cut the slow part out of the log. |
+| The background needs the quiet between trains. | A log that's only kept around each train has no events, and every train is missing. | Log all the time. |
+| A dip of 10 dB splits an event. | Half of a train is compared, about 3 dB low. | Leave it out with `e`. |
+| A pause of up to 2 s doesn't end an event. | A bird that chirps every 2 s can make a train part of a long noise, so that it's missing, or can lengthen one that's compared. | Leave a lengthened train out with `e`. |
+| A hum that's too quiet to be an event can be a train's fading. | It counts there however long it lasts, so "Other noises and background" is low. | None. |
+| Times are shown at the log's first offset. | After the clocks change, they're an hour from the timetable's, and no page says so. | None. |
+| A deleted corrections file is made again from one viewer's rows. | What another viewer had saved can be lost. | Don't delete it while a viewer has it open. |
+| A wide window needs memory. | `--window 86400` took 2.5 GB on a week with 54,000 noises of a train's length. | Keep the window narrow, and give late trains their delays. |
 
 ## What level and time can't show
 
@@ -215,10 +230,10 @@ wrong answer on the screen:
 | 14. Blank rows change no figure | | All of it, on drawn logs. |
 | 15. A second `x` undoes the first | | All of it, on drawn keys. |
 
-Rule 11 can fail if the files or `--rise` change. If the timetable's offsets are added or changed afterward,
-a row with an offset can still move to another train of the same name, with no warning. So change the
-rows' times along with the timetable's. At another `--rise`, a struck-out event can become part of a louder
-one, which isn't struck out. Its row is kept, and the opening screen counts it.
+Rule 11 can fail if the timetable, the readings or `--rise` change. If the timetable's offsets are added or
+changed afterward, a row with an offset can still move to another train of the same name, with no warning.
+So change the rows' times along with the timetable's. At another `--rise`, a struck-out event can become
+part of a louder one, which isn't struck out. Its row is kept, and the opening screen counts it.
 
 Two things are checked as the program runs, and not proved: that the text of each save reads back as the
 same rows, and that no number overflows and no index is out of range.
