@@ -121,7 +121,12 @@ fn main() {
     ("td1200\r", "● 502  ◆ 2  ✗ 336  ? 169"),
   ])
 
-  run_viewer([("", "1 row fits nothing"), ("", "● 502  ◆ 2  ✗ 336  ? 169")])
+  run_viewer([
+    ("", "1 row fits nothing"),
+    ("", "● 502  ◆ 2  ✗ 336  ? 169"),
+    ("2\x1b[FTx", "● 501  ◆ 2  ✗ 337  ? 170"),
+    ("x", "● 502  ◆ 2  ✗ 336  ? 169"),
+  ])
 
   // The last day's trains are now after the log, and its first day's events are before the trains.
   run_viewer(
