@@ -77,12 +77,4 @@ pub proof fn another_log_moves_no_row(
   require is_same_text(row, saved.clock, reread, reopened.clock)
   require saved.fits_only(row, saved.trains[corrected].name, saved.trains[corrected].due)
   claim reopened.fits_only(reread, reopened.trains[corrected].name, reopened.trains[corrected].due)
-
-  spec name = saved.trains[corrected].name
-  prove every at, other in saved.trains {
-    would_fit(row, name, other, saved.clock)
-      == would_fit(reread, name, reopened.trains[at], reopened.clock)
-  }
-
-  prove would_fit(reread, name, reopened.trains[corrected], reopened.clock)
 }
