@@ -1,11 +1,5 @@
 # Notes
 
-## Open questions
-- **What should be saved for a train whose own time would fit two trains?** That happens if a timetable has
-  RE1 at both `07:10` and `07:10+01:00`. A row with either time fits nothing, so the correction would be
-  lost, against rule 11. For now, such a train's row has its time on the log's clock, with the log's offset,
-  which fits it alone with any log. The alternative is to refuse the timetable.
-
 ## Rules that must always hold
 1. Decibels are averaged as energy, at every zoom, and every reading on the screen counts once.
 2. A train is never given more than one event.
@@ -131,6 +125,7 @@ The corrections file
   only if both have offsets, or neither has.
 - A struck-out row has the time of the event's peak before any shift, so it fits that event at every shift.
   Whoever writes one by hand has to take the shift off the screen's time.
+- A train whose own time would fit two trains is saved on the log's clock, with the log's offset.
 - A train's time is compared and saved to the nearest tenth of a second. A new struck-out row's time has
   the offset of the log's first time, if that has one. Other rows keep their times as they were written.
 - A save changes only the rows for what she has changed since the last one. What another viewer or an
