@@ -1,12 +1,13 @@
 // These tests correct trains from the keyboard, and read the screen.
 import extra/term_ui as ui
+import ./keys { ctrl_u, ctrl_x, down, end, enter, escape, f5, home, tab, up }
 import ./scenes { delayed, last_due, train_at }
 import ./screens { app_of, rows_of, screen_of, two_types_app }
 import ./view
 
 // The keys that select the last train, in the list and on the chart.
-const last_in_list = "2\x1b[F"
-const last_on_chart = "\x1b[Fp"
+const last_in_list = "2{end}"
+const last_on_chart = "{end}p"
 
 // E6 and R6 share an event that's really E6's.
 fn sharing_app() -> App {
@@ -74,42 +75,42 @@ const late_row = "* Thu 1 Jan 01:50:00 E6 Express ● matched 240 s late 92.0 10
 test "d asks for a delay, and a new one replaces the old" {
   (app, select) = (late_app(), each("m", "2m"))
   expect screen_of(app, "{select}d").contains("Delay of E6")
-  expect rows_of(screen_of(app, "{select}d150\r2")).has(late_row)
-  expect rows_of(screen_of(app, "{select}d150\rd149\r2"))
+  expect rows_of(screen_of(app, "{select}d150{enter}2")).has(late_row)
+  expect rows_of(screen_of(app, "{select}d150{enter}d149{enter}2"))
     .has("* Thu 1 Jan 01:50:00 E6 Express ✗ missing")
 }
 
 test "a delay may be a day either way" {
   (answer, delay) = each(("86400", 86_400), ("-86400", -86_400), (" +7 ", 7))
-  expect screen_of(late_app(), "md{answer}\r").contains("Corrected: delay {delay} s")
+  expect screen_of(late_app(), "md{answer}{enter}").contains("Corrected: delay {delay} s")
 }
 
 test "blank or 0 removes a delay, and Esc changes nothing" {
   app = late_app()
-  expect screen_of(app, "2md150\rd{each("", " ", "0")}\r") == screen_of(app, "2m")
-  expect screen_of(app, "2md150\rd3qc\x1b[A\x1b") == screen_of(app, "2md150\r")
+  expect screen_of(app, "2md150{enter}d{each("", " ", "0")}{enter}") == screen_of(app, "2m")
+  expect screen_of(app, "2md150{enter}d3qc{up}{escape}") == screen_of(app, "2md150{enter}")
 }
 
 test "any other answer is refused, and can be mended" {
   answer = each("86401", "-86401", "1.5", "1e2", "-", "2 min", "99999999999999999999")
-  (app, keys) = (late_app(), "2md150\rd{answer}\r")
+  (app, keys) = (late_app(), "2md150{enter}d{answer}{enter}")
   expect screen_of(app, keys).contains("Refused: give whole seconds from -86400 to 86400")
-  expect screen_of(app, "{keys}\x1b") == screen_of(app, "2md150\r")
-  expect screen_of(app, "{keys}\x15240\r") == screen_of(app, "2md240\r")
+  expect screen_of(app, "{keys}{escape}") == screen_of(app, "2md150{enter}")
+  expect screen_of(app, "{keys}{ctrl_u}240{enter}") == screen_of(app, "2md240{enter}")
 }
 
 test "a train keeps its delay, cancellation and leaving out independently" {
   (keys, line) = each(
-    ("d0\r", "cancelled, left out"),
+    ("d0{enter}", "cancelled, left out"),
     ("c", "delay 240 s (expected Thu 1 Jan 01:54:00), left out"),
     ("e", "delay 240 s (expected Thu 1 Jan 01:54:00), cancelled"),
   )
 
-  expect rows_of(screen_of(late_app(), "2mcd240\re{keys}")).has("* Corrected: {line}")
+  expect rows_of(screen_of(late_app(), "2mcd240{enter}e{keys}")).has("* Corrected: {line}")
 }
 
 test "g on a train and g on a noise gives the train that delay" {
-  (app, keys) = (late_app(), each("mgog", "2mg3g", "2mg1og", "mg3\rg"))
+  (app, keys) = (late_app(), each("mgog", "2mg3g", "2mg1og", "mg3{enter}g"))
   screen = screen_of(app, "{keys}2")
   expect rows_of(screen).has(late_row) and screen.contains("Corrected: delay 240 s")
   expect not screen.contains("Picked up")
@@ -145,19 +146,19 @@ test "a train stays picked up with no event selected, until Esc puts it down" {
   (app, moves) = (late_app(), each("", "1", "4", "?"))
   expect screen_of(app, "2mg{moves}g").contains("Picked up E6: select its event")
   expect screen_of(app, "2mg{moves}g3").contains("Picked up E6: g makes its delay 240 s")
-  expect screen_of(app, "2mg{moves}g3\x1b") == screen_of(app, "3")
+  expect screen_of(app, "2mg{moves}g3{escape}") == screen_of(app, "3")
 }
 
 test "a train stays picked up if the delay would be out of range" {
   app = app_of([(100, 40), (10, 90), (100, 40)], [train_at(each(-86_301, 86_501), "A")])
   expect screen_of(app, "2g3g").contains("Picked up A: this event is over a day from its time")
-  expect screen_of(app, "2g3g2\x1b") == screen_of(app, "2")
+  expect screen_of(app, "2g3g2{escape}") == screen_of(app, "2")
 }
 
 test "a correction gives the same limits before or after they're moved" {
   // The median peak is A's 90 dB, or B's 80 dB without A. With no window, neither would be heard.
   app = app_of([(50, 40), (10, 90), (300, 40), (10, 80), (300, 40)], [train_at(40), train_at(350)])
-  (fix, moves) = (each("c", "d900\r"), "}\{\{\{{each("", "[[[[[[[[[")}")
+  (fix, moves) = (each("c", "d900{enter}"), "}\{\{\{{each("", "[[[[[[[[[")}")
   expect screen_of(app, "2{moves}").contains("≥76.0 dB")
   expect screen_of(app, "2{moves}{fix}").contains("≥66.0 dB")
   expect screen_of(app, "2{moves}{fix}") == screen_of(app, "2{fix}{moves}")
@@ -193,8 +194,27 @@ fn noisy_app() -> App {
 
 // Each of these ends in the train list, and not with an x there. The last five mean nothing to it.
 const other_keys: List<Text> = [
-  "2", "\x1b[A", "\x1b[B", "\x1b[H", "p", "m", "c", "e", "g", "[", "]", "}", "d30\r", "dx\x15\r",
-  "3x2", "\rx2", "z", "X", "\t", "\x18", "\x1b[15~",
+  "2",
+  up,
+  down,
+  home,
+  "p",
+  "m",
+  "c",
+  "e",
+  "g",
+  "[",
+  "]",
+  "}",
+  "d30{enter}",
+  "dx{ctrl_u}{enter}",
+  "3x2",
+  "{enter}x2",
+  "z",
+  "X",
+  tab,
+  ctrl_x,
+  f5,
 ]
 
 test "in the train list, two presses of x after any other key change nothing" (choices: List<u8>) {

@@ -2,6 +2,7 @@
 import random
 import extra/tui
 import server/scenarios { CommandResult, HostProcess, becomes_true, run_command, start_command }
+import ./keys { ctrl_c, down, end, enter, home, up }
 import ./record { Record }
 import ./scenes { last_due, record_with, train_at, two_types_record, two_types_trains }
 import ./screens { rows_of }
@@ -43,7 +44,7 @@ fn refusal(message: Str) -> CommandResult {
 }
 
 test "q quits, and Ctrl-C isn't a success" with scenarios {
-  (key, code) = each(("q", 0), ("\x03", 130))
+  (key, code) = each(("q", 0), (ctrl_c, 130))
   with_files(() => {
     viewer = start_viewer()
     viewer.type_text(key)
@@ -146,7 +147,7 @@ const cancelled_row = "2027-01-04 00:00:00.0,ICE 5,cancelled,\n"
 const left_out_row = "2027-01-04 00:00:00.0,ICE 5,left out,\n"
 
 test "nothing is written without the option, or until a correction changes" with scenarios {
-  (options, keys) = each(("", "2xceq"), (keeping, "2[}d0\rgq"))
+  (options, keys) = each(("", "2xceq"), (keeping, "2[}d0{enter}gq"))
   with_files(() => {
     viewer = start_viewer(options)
     viewer.type_text(keys)
@@ -202,7 +203,7 @@ test "corrections are saved at once, and give the same figures the next time" wi
   with_files(() => {
     write_morning()
     viewer = start_viewer(keeping)
-    viewer.type_text("2xtemTcmd240\r")
+    viewer.type_text("2xtemTcmd240{enter}")
     expect_morning_figures(viewer)
     expect scenarios.read_file("fixes.csv") == morning_fixes
     viewer.signal(:kill)
@@ -291,7 +292,7 @@ test "every page says that a change isn't saved, until a save succeeds" with sce
 }
 
 test "a failed save is tried once more at the end" with scenarios {
-  (key, code) = each(("q", 0), ("\x03", 130), ("", 143))
+  (key, code) = each(("q", 0), (ctrl_c, 130), ("", 143))
   with_files(() => {
     viewer = start_unsaved_viewer()
     set_disk_full(false)
@@ -302,7 +303,7 @@ test "a failed save is tried once more at the end" with scenarios {
 }
 
 test "if the last try fails too, the program says so" with scenarios {
-  (key, code) = each(("q", 2), ("\x03", 130))
+  (key, code) = each(("q", 2), (ctrl_c, 130))
   with_files(() => {
     viewer = start_unsaved_viewer()
     viewer.type_text(key)
@@ -322,7 +323,7 @@ const crowded_timetable = """
 
 fn pages_of(viewer: HostProcess) -> List<Text> {
   var pages = List<Text>()
-  for (keys, heading) in [("4", "All sound"), ("3\x1b[H", "Heard"), ("2\x1b[H", "Status")] {
+  for (keys, heading) in [("4", "All sound"), ("3{home}", "Heard"), ("2{home}", "Status")] {
     press(viewer, keys, heading)
     pages.push(screen(viewer))
   }
@@ -332,7 +333,7 @@ fn pages_of(viewer: HostProcess) -> List<Text> {
 
 test "after any corrections, the files open to the same pages" (choices: List<u8>) with scenarios {
   set_time_limit(120s)
-  moves = ["c", "e", "x", "3x2", "d-280\r", "d7\r", "d\r", "\x1b[A", "\x1b[B", "\x1b[F"]
+  moves = ["c", "e", "x", "3x2", "d-280{enter}", "d7{enter}", "d{enter}", up, down, end]
   with_files(() => {
     scenarios.write_file("trains.csv", crowded_timetable)
     viewer = start_viewer(keeping)
@@ -373,8 +374,8 @@ test "--shift -120 mends a clock that's two minutes fast, and leaves the log alo
     log = scenarios.read_file("log.csv")
     viewer = start_viewer("--shift -120")
     expect screen(viewer).contains("Log shifted by -120 s")
-    press(viewer, "\x1b[H{"+".repeat(9)}", "Mon 4 Jan 05:58:00.0 +0.1 s")
-    press(viewer, "\x1b[F", "Mon 4 Jan 07:57:59.9 +0.1 s")
+    press(viewer, "{home}{"+".repeat(9)}", "Mon 4 Jan 05:58:00.0 +0.1 s")
+    press(viewer, end, "Mon 4 Jan 07:57:59.9 +0.1 s")
     press(viewer, "2", "Peak 92.0 dB at 06:10:00.0  SEL 102.0 dB")
     expect rows_of(screen(viewer)).count(row => row.contains("● matched on time")) == 10
 
@@ -454,7 +455,7 @@ test "corrections stay on their own trains and events when the shift changes" wi
   set_time_limit(120s)
   with_files(() => {
     write_fast_morning()
-    press(start_viewer("--shift -120 {keeping}"), "2xtd5\r", "Corrected: delay 5 s")
+    press(start_viewer("--shift -120 {keeping}"), "2xtd5{enter}", "Corrected: delay 5 s")
     delay_row = "2027-01-04 06:20:00.0,E2,delay,5\n"
     expect scenarios.read_file("fixes.csv")
       == "{header}2027-01-04 06:12:00.0,,struck out,\n{delay_row}"
@@ -465,7 +466,7 @@ test "corrections stay on their own trains and events when the shift changes" wi
       expect not screen(viewer).contains("corrections file")
       expect rows_after(viewer, "3", "Heard").filter(row => row.contains("struck out 10 s"))
         == ["Mon 4 Jan {time}:00 struck out 10 s 92.0 102.0"]
-      press(viewer, "2\x1b[B", "Corrected: delay 5 s (expected Mon 4 Jan 06:20:05)")
+      press(viewer, "2{down}", "Corrected: delay 5 s (expected Mon 4 Jan 06:20:05)")
     }
 
     press(start_viewer("--shift 45 {keeping}"), "3x4", "All sound")
@@ -566,7 +567,7 @@ test "a row that would fit two trains fits nothing, and is kept beside theirs" w
 
     again = start_viewer(keeping)
     expect screen(again).contains("1 row fits nothing") and corrected_types(again) == ["T0"]
-    press_and_quit(again, "\x1b[Bc")
+    press_and_quit(again, "{down}c")
     expect scenarios.read_file("fixes.csv") == "{fixes}{utc_row}"
   })
 }
@@ -605,7 +606,7 @@ test "no log's offset, and no shift, moves or loses a correction" (seed: Int) wi
       expect not screen(viewer).contains("corrections file")
       expect corrected_types(viewer).sorted() == expected
 
-      press(viewer, "{"\x1b[B".repeat(rng.below(times.size))}c4", "All sound")
+      press(viewer, "{down.repeat(rng.below(times.size))}c4", "All sound")
       corrected = corrected_types(viewer).sorted()
       expect (corrected.size - expected.size).abs() == 1
       expected = corrected
@@ -624,7 +625,7 @@ test "in the train list, a second x puts the event back, though a lorry took its
     press(viewer, "x", "● E1 (Express) matched, due Mon 4 Jan 06:10:00, on time")
     expect scenarios.read_file("fixes.csv") == header
 
-    press(viewer, "2x\x1b[B\x1b[Ax", "✗ E1 (Express) missing")
+    press(viewer, "2x{down}{up}x", "✗ E1 (Express) missing")
     expect scenarios.read_file("fixes.csv")
       == "{header}2027-01-04 06:10:00.0,,struck out,\n2027-01-04 06:10:40.0,,struck out,\n"
   })

@@ -1,4 +1,5 @@
 // No two of these figures are alike, so that one can't be shown in another's place.
+import ./keys { down }
 import ./scenes { train_at }
 import ./screens { app_of, rows_of, screen_of }
 
@@ -58,7 +59,7 @@ test "a list that's longer than the screen has each train once, in order" {
   var listed = List<Text>()
   for row in 0..50 {
     lines =
-      rows_of(screen_of(app, "2{"\x1b[B".repeat(row)}")).filter(line => line.contains("✗ missing"))
+      rows_of(screen_of(app, "2{down.repeat(row)}")).filter(line => line.contains("✗ missing"))
     names = lines.map(line => copy line.words().list()[4])
     expect Set.of(names).size == names.size
     for name in names { listed.push_unique(name) }

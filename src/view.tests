@@ -1,13 +1,10 @@
 import random
+import ./keys { down, end, enter, escape, home, left, page_down, page_up, right, up }
 import ./min_peaks { MinPeaks }
 import ./scenes { last_due, train_at }
 import ./screens { app_of, rows_of, screen_of, two_types_app }
 import ./survey { Criteria }
 import ./timetable { Train }
-
-const right = "\x1b[C"
-const home = "\x1b[H"
-const end = "\x1b[F"
 
 test "a column shows the energy mean of its readings, at each zoom" {
   // Seventy columns of ten seconds, of which the first has one second at 80 dB.
@@ -52,14 +49,14 @@ test "each kind of mark has its own lane and glyph" {
 }
 
 test "a passage shows its peak and its total energy, at any zoom" {
-  screen = screen_of(busy_app(), "{home}n{each("", "\r", "\r+++", "\r0")}")
+  screen = screen_of(busy_app(), "{home}n{each("", enter, "{enter}+++", "{enter}0")}")
   expect screen.contains("● A (Fast) matched, due Thu 1 Jan 00:00:40, 10 s late")
   expect screen.contains("Peak 90.0 dB at 00:00:50.0  SEL 100.0 dB in 10 s  50 dB over background")
   expect screen.contains("Against the mean of 1 train of its type: peak +0.0 dB, SEL +0.0 dB")
 }
 
 test "Enter zooms to the nearest passage" {
-  screen = screen_of(busy_app(), "{home}\r")
+  screen = screen_of(busy_app(), "{home}{enter}")
   expect screen.contains("+0.5 s") and screen.contains("●{"━".repeat(19)} A\n")
 }
 
@@ -86,7 +83,7 @@ test "the cursor selects the mark that it's on" {
 
 test "a train that's due long after the log can be visited" {
   app = app_of([(700, 40)], [train_at(9_000_000, "Z")])
-  expect screen_of(app, "m\r").contains("The meter has no readings for this time")
+  expect screen_of(app, "m{enter}").contains("The meter has no readings for this time")
 }
 
 test "the list has each train once, and no figures for a shared one" {
@@ -121,14 +118,14 @@ test "the comparison leaves out the shared event, and the trains' total counts i
 
 test "a list opens at the chart's selection, and Enter goes back to a passage" {
   expect screen_of(busy_app(), "m2").contains("✗ D missing")
-  expect screen_of(busy_app(), "2\x1b[B\r").contains("━ B + C")
+  expect screen_of(busy_app(), "2{down}{enter}").contains("━ B + C")
   expect screen_of(busy_app(), "2mS").contains("◆ C shared")
-  expect screen_of(busy_app(), "3\r").contains("?━━━")
+  expect screen_of(busy_app(), "3{enter}").contains("?━━━")
 }
 
 test "the help lists the keys, and Esc closes it" {
   expect screen_of(busy_app(), "?").contains("zoom to the passage")
-  expect screen_of(busy_app(), "?\x1b") == screen_of(busy_app(), "")
+  expect screen_of(busy_app(), "?{escape}") == screen_of(busy_app(), "")
 }
 
 test "an event that's struck out leaves its train missing, until it's put back" {
@@ -148,8 +145,8 @@ test "the window and the quietest peak can be changed" {
   expect screen_of(busy_app(), "\{").contains("≥80.0 dB")
 }
 
-const all_keys = "hlHL+-0nptTsSmMoOxdgce[]\{}1234?\r"
-const arrow_keys: [Str; 4] = ["\x1b[A", "\x1b[B", "\x1b[H", "\x1b[F"]
+const all_keys = "hlHL+-0nptTsSmMoOxdgce[]\{}1234?{enter}"
+const arrow_keys: [Str; 4] = [up, down, home, end]
 
 type Setup = busy | one_second | nothing_heard
 
@@ -374,12 +371,12 @@ test "a selected noise that becomes a train's event is shown as that train" {
 test "each key moves or zooms by one step" {
   (keys, expected) = each(
     ("lllh", "00:00:04.0 +2 s"),
-    ("lll\x1b[D", "00:00:04.0 +2 s"),
+    ("lll{left}", "00:00:04.0 +2 s"),
     ("LLH", "00:02:20.0 +2 s"),
-    ("\x1b[6~\x1b[6~\x1b[5~", "00:02:20.0 +2 s"),
+    ("{page_down}{page_down}{page_up}", "00:02:20.0 +2 s"),
     ("-", "00:00:00.0 +5 s"),
-    ("\x1b[B", "00:00:00.0 +5 s"),
-    ("\x1b[A", "00:00:00.0 +1 s"),
+    (down, "00:00:00.0 +5 s"),
+    (up, "00:00:00.0 +1 s"),
   )
 
   expect screen_of(busy_app(), "{home}++{keys}").contains(expected)

@@ -6,6 +6,10 @@ import net
 import tasks
 import extra/tui
 
+const home = "\x1b[H"
+const end = "\x1b[F"
+const enter = "\r"
+
 // Plays the program's output on `screen`, which is a terminal emulator, until that shows `text`.
 fn wait_for(terminal: net.Conn, edit screen: tui.Pane, text: Str) {
   while not screen.frame(0).text().contains(text) {
@@ -95,8 +99,8 @@ fn main() {
   write_week()
   run_viewer([
     ("", "● 336  ◆ 336  ✗ 168  ? 168"),
-    ("\x1b[Ht", "Not compared: it lasts over twice as long as is usual for its type"),
-    ("\x1b[FT\r", "Peak 90.0 dB at 23:10:20.0  SEL 100.0 dB in 10 s"),
+    ("{home}t", "Not compared: it lasts over twice as long as is usual for its type"),
+    ("{end}T{enter}", "Peak 90.0 dB at 23:10:20.0  SEL 100.0 dB in 10 s"),
     ("s", "the figures are for T167-1 + T167-2"),
     ("+++h", "+0.1 s  Leq 35.0 dB"),
     ("l", "+0.1 s  Leq 93.0 dB"),
@@ -118,13 +122,13 @@ fn main() {
     ("", "● 504  ◆ 0  ✗ 336  ? 168"),
     ("2g3g", "Heard"),
     ("2", "Corrected: delay 2880 s"),
-    ("td1200\r", "● 502  ◆ 2  ✗ 336  ? 169"),
+    ("td1200{enter}", "● 502  ◆ 2  ✗ 336  ? 169"),
   ])
 
   run_viewer([
     ("", "1 row fits nothing"),
     ("", "● 502  ◆ 2  ✗ 336  ? 169"),
-    ("2\x1b[FTx", "● 501  ◆ 2  ✗ 337  ? 170"),
+    ("2{end}Tx", "● 501  ◆ 2  ✗ 337  ? 170"),
     ("x", "● 502  ◆ 2  ✗ 336  ? 169"),
   ])
 
@@ -139,7 +143,7 @@ fn main() {
   )
 
   run_viewer(
-    [("", "Log shifted by +45 s"), ("\x1b[H", "Mon 4 Jan 00:00:45.0")],
+    [("", "Log shifted by +45 s"), (home, "Mon 4 Jan 00:00:45.0")],
     shift: 45,
     is_demo: true,
   )
