@@ -1,9 +1,10 @@
 // These tests correct trains from the keyboard, and read the screen.
-import extra/term_ui as ui
 import ./keys { ctrl_u, ctrl_x, down, end, enter, escape, f5, home, tab, up }
 import ./scenes { delayed, last_due, train_at }
-import ./screens { app_of, rows_of, screen_of, two_types_app }
-import ./view
+import ./screens {
+  ComparisonPage, app_of, comparison_of, last_trains_on, list_on, rows_of, screen_of, two_types_app,
+  type_keys,
+}
 
 // The keys that select the last train, in the list and on the chart.
 const last_in_list = "2{end}"
@@ -20,9 +21,10 @@ test "c cancels a train, which leaves its event to the other, and c takes that b
   screen = screen_of(app, "{select}c")
   expect screen.contains("✗ R6 (Regional) missing") and screen.contains("Cancelled")
 
-  rows = rows_of(screen_of(app, "{select}c4"))
-  expect rows[0].ends_with("● 11 ◆ 0 ✗ 1 ? 0")
-  expect rows[10].starts_with("Express 6 6 ") and rows[11].starts_with("Regional 6 5 ")
+  page = comparison_of(app, "{select}c")
+  expect page.counts == "● 11 ◆ 0 ✗ 1 ? 0"
+  expect page.of_type("Express").starts_with("Express 6 6 ")
+  expect page.of_type("Regional").starts_with("Regional 6 5 ")
 
   expect screen_of(app, select).contains("● 10  ◆ 2")
   expect screen_of(app, "{select}cc") == screen_of(app, select)
@@ -35,10 +37,11 @@ test "e leaves a train out of the comparison alone, and e takes that back" {
   expect screen.contains("● R6 (Regional) matched")
   expect screen.contains("Not compared: left out by hand")
 
-  (before, after) = (rows_of(screen_of(app, "4")), rows_of(screen_of(app, "{select}e4")))
-  expect before[11] == "Regional 6 6 84.8 dB 89.0 dB 94.8 dB 10 s"
-  expect after[11] == "Regional 6 5 83.0 dB 83.0 dB 93.0 dB 10 s"
-  expect before[3] == "Trains, matched or shared 71.3 dB" and after[..9] == before[..9]
+  (before, after) = (comparison_of(app), comparison_of(app, "{select}e"))
+  expect before.of_type("Regional") == "Regional 6 6 84.8 dB 89.0 dB 94.8 dB 10 s"
+  expect after.of_type("Regional") == "Regional 6 5 83.0 dB 83.0 dB 93.0 dB 10 s"
+  expect before.trains_sound == "Trains, matched or shared 71.3 dB"
+  expect after == ComparisonPage { ..before, all_trains: after.all_trains, types: after.types }
   expect screen_of(app, "{select}ee") == screen_of(app, select)
 }
 
@@ -52,8 +55,8 @@ test "the keys do nothing unless a train is selected" {
 }
 
 test "the list flags just the corrected trains" {
-  rows = rows_of(screen_of(sharing_app(), "2e{last_in_list}c"))
-  expect rows[2..14].filter(row => row.starts_with("*")) == [
+  rows = list_on(screen_of(sharing_app(), "2e{last_in_list}c"))
+  expect rows.filter(row => row.starts_with("*")) == [
     "* Thu 1 Jan 00:10:00 E1 Express ● matched on time 92.0 102.0",
     "* Thu 1 Jan 01:50:05 R6 Regional ✗ missing",
   ]
@@ -62,8 +65,8 @@ test "the list flags just the corrected trains" {
 test "the longest corrections and lateness fit at 80 by 24" {
   early = delayed(train_at(last_due + 86_400, "DS 1234", "Double set"), -86_400)
   app = two_types_app([(last_due, 10, 9200)], [early])
-  expect rows_of(screen_of(app, "2"))[12]
-    == "* Fri 2 Jan 01:50:00 DS 1234 Double set ● matched 86400 s early 92.0 102.0"
+  expect last_trains_on(screen_of(app, "2"))
+    == ["* Fri 2 Jan 01:50:00 DS 1234 Double set ● matched 86400 s early 92.0 102.0"]
 
   far = two_types_app([], [delayed(train_at(31 * 86_400), -86_400)])
   expect rows_of(screen_of(far, "{each(last_in_list, "m")}ec"))
@@ -115,11 +118,11 @@ test "g on a train and g on a noise gives the train that delay" {
   expect rows_of(screen).has(late_row) and screen.contains("Corrected: delay 240 s")
   expect not screen.contains("Picked up")
 
-  rows = rows_of(screen_of(app, "{keys}4"))
-  expect rows_of(screen_of(app, "4"))[3] == "Trains, matched or shared 70.9 dB"
-  expect rows[3] == "Trains, matched or shared 71.6 dB"
-  expect rows[5] == "Other noises and background 39.9 dB"
-  expect rows[9].starts_with("All trains 11 11 ")
+  page = comparison_of(app, keys)
+  expect comparison_of(app).trains_sound == "Trains, matched or shared 70.9 dB"
+  expect page.trains_sound == "Trains, matched or shared 71.6 dB"
+  expect page.other_sound == "Other noises and background 39.9 dB"
+  expect page.all_trains.starts_with("All trains 11 11 ")
 }
 
 test "g can give a train another train's event" {
@@ -178,9 +181,7 @@ test "in the train list, a second x puts a missing train's event back, and a thi
 }
 
 fn app_after(take app: App, keys: Str) -> App {
-  var session = ui.Session.new((80, 24))
-  session.send_keys(keys, uses_alt: false)
-  _ = session.render((edit provider) => with ui.View = edit provider { view.show(edit app) })
+  _ = type_keys(edit app, keys)
   app
 }
 

@@ -1,11 +1,9 @@
 import random
-import ./app { App }
 import ./min_peaks { MinPeaks }
 import ./outcomes { Outcome }
 import ./record { Record }
-import ./recording { Recording }
 import ./scenes { event_at, last_due, train_at, two_types_record, two_types_trains }
-import ./screens { rows_of, screen_of, two_types_app }
+import ./screens { app_with, comparison_of, last_trains_on, rows_of, screen_of, two_types_app }
 import ./survey { Criteria }
 
 test "each type's figures are energy means of its own trains" {
@@ -58,7 +56,7 @@ test "two trains that pass together aren't compared, though one is matched to a 
     [train_at(last_due, "E6", "Express"), train_at(last_due + 5, "R6", "Regional")],
   )
 
-  expect rows_of(screen_of(app, "4"))[10..12]
+  expect comparison_of(app).types
     == ["Express 6 5 92.0 dB 92.0 dB 102.0 dB 10 s", "Regional 6 5 83.0 dB 83.0 dB 93.0 dB 10 s"]
 
   for (keys, title, reason) in [
@@ -78,12 +76,12 @@ test "a regional that's due with an express isn't compared with the express's fi
     [train_at(last_due, "R6", "Regional"), train_at(last_due, "E6", "Express")],
   )
 
-  expect rows_of(screen_of(app, "2"))[12..14] == [
+  expect last_trains_on(screen_of(app, "2")) == [
     "Thu 1 Jan 01:50:00 R6 Regional ● matched on time 92.0 102.0",
     "Thu 1 Jan 01:50:00 E6 Express ● matched 40 s late 83.0 93.0",
   ]
 
-  expect rows_of(screen_of(app, "4"))[10..12]
+  expect comparison_of(app).types
     == ["Express 6 5 92.0 dB 92.0 dB 102.0 dB 10 s", "Regional 6 5 83.0 dB 83.0 dB 93.0 dB 10 s"]
 }
 
@@ -94,8 +92,9 @@ test "trains that are due 30 s apart aren't compared, and those 31 s apart are" 
     [train_at(last_due, "R6", "Regional"), train_at(last_due + apart, "E6", "Express")],
   )
 
-  rows = rows_of(screen_of(app, "4"))
-  expect rows[0].ends_with("● 12 ◆ 0 ✗ 0 ? 0") and rows[9].starts_with("All trains 12 {compared} ")
+  page = comparison_of(app)
+  expect page.counts == "● 12 ◆ 0 ✗ 0 ? 0"
+  expect page.all_trains.starts_with("All trains 12 {compared} ")
 }
 
 test "however trains that are due together pass, only the lone ones are compared" (seed: Int) {
@@ -142,9 +141,10 @@ test "a regional that's heard with an aircraft keeps its figures, but isn't comp
   expect screen.contains("● R6 (Regional) matched")
   expect screen.contains("Peak 83.0 dB at 01:50:00.0  SEL 95.9 dB in 40 s")
 
-  rows = rows_of(screen_of(app, "4"))
-  expect rows[3] == "Trains, matched or shared 71.1 dB"
-  expect rows[11] == "Regional 6 5 83.0 dB 83.0 dB 93.0 dB 10 s" and screen.contains(too_long)
+  page = comparison_of(app)
+  expect page.trains_sound == "Trains, matched or shared 71.1 dB"
+  expect page.of_type("Regional") == "Regional 6 5 83.0 dB 83.0 dB 93.0 dB 10 s"
+  expect screen.contains(too_long)
 }
 
 test "a train may last exactly twice the usual length, or any length if its type has none" {
@@ -164,7 +164,7 @@ test "a train may last exactly twice the usual length, or any length if its type
   for edit train in trains[5..5 + locals] { train.kind = "Local" }
   if not has_types { trains = trains.map(train => Train { ..train, kind: "" }) }
 
-  screen = screen_of(App(Recording(Record(readings), 1000), trains, Criteria {}), to_eleventh)
+  screen = screen_of(app_with(Record(readings), trains), to_eleventh)
   expect screen.contains("● R6 ")
   expect screen.contains(if is_compared { "Against the mean of" } else { too_long })
 }

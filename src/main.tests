@@ -5,7 +5,7 @@ import server/scenarios { CommandResult, HostProcess, becomes_true, run_command,
 import ./keys { ctrl_c, down, end, enter, home, up }
 import ./record { Record }
 import ./scenes { last_due, record_with, train_at, two_types_record, two_types_trains }
-import ./screens { rows_of }
+import ./screens { ComparisonPage, comparison_on, list_on, rows_of }
 import ./ticks
 import ./timetable { Train }
 
@@ -191,11 +191,11 @@ const morning_fixes = """
   """
 
 fn expect_morning_figures(viewer: HostProcess) {
-  press(viewer, "4", "All sound")
-  rows = rows_of(screen(viewer))
-  expect rows[0].ends_with("● 9 ◆ 0 ✗ 2 ? 2") and rows[9].starts_with("All trains 11 8 ")
-  expect rows[3] == "Trains, matched or shared 70.8 dB"
-  expect rows[5] == "Other noises and background 64.0 dB"
+  page = open_comparison(viewer)
+  expect page.counts == "● 9 ◆ 0 ✗ 2 ? 2"
+  expect page.all_trains.starts_with("All trains 11 8 ")
+  expect page.trains_sound == "Trains, matched or shared 70.8 dB"
+  expect page.other_sound == "Other noises and background 64.0 dB"
 }
 
 test "corrections are saved at once, and give the same figures the next time" with scenarios {
@@ -343,9 +343,14 @@ test "after any corrections, the files open to the same pages" (choices: List<u8
   })
 }
 
-fn rows_after(viewer: HostProcess, keys: Str, expected: Str) -> List<Text> {
+fn list_after(viewer: HostProcess, keys: Str, expected: Str) -> List<Text> {
   press(viewer, keys, expected)
-  rows_of(screen(viewer))
+  list_on(screen(viewer))
+}
+
+fn open_comparison(viewer: HostProcess) -> ComparisonPage {
+  press(viewer, "4", "All sound")
+  comparison_on(screen(viewer))
 }
 
 // Ten trains pass on time, but the meter's clock is two minutes fast.
@@ -360,9 +365,11 @@ test "with no shift, a clock that's two minutes fast leaves every train missing"
     for options in ["", "--shift 0"] {
       viewer = start_viewer(options)
       expect not screen(viewer).contains("Log shifted")
-      rows = rows_after(viewer, "4", "All sound")
-      expect rows[0].ends_with("● 0 ◆ 0 ✗ 10 ? 10") and not screen(viewer).contains("Log shifted")
-      expect rows[2] == "All sound 70.9 dB" and rows[5] == "Other noises and background 70.9 dB"
+      page = open_comparison(viewer)
+      expect page.counts == "● 0 ◆ 0 ✗ 10 ? 10"
+      expect not screen(viewer).contains("Log shifted")
+      expect page.all_sound == "All sound 70.9 dB"
+      expect page.other_sound == "Other noises and background 70.9 dB"
     }
   })
 }
@@ -379,9 +386,11 @@ test "--shift -120 mends a clock that's two minutes fast, and leaves the log alo
     press(viewer, "2", "Peak 92.0 dB at 06:10:00.0  SEL 102.0 dB")
     expect rows_of(screen(viewer)).count(row => row.contains("● matched on time")) == 10
 
-    rows = rows_after(viewer, "4", "All sound")
-    expect rows[1].ends_with("Log shifted by -120 s") and rows[9].starts_with("All trains 10 10 ")
-    expect rows[2] == "All sound 70.9 dB" and rows[5] == "Other noises and background 39.9 dB"
+    page = open_comparison(viewer)
+    expect page.heading.ends_with("Log shifted by -120 s")
+    expect page.all_trains.starts_with("All trains 10 10 ")
+    expect page.all_sound == "All sound 70.9 dB"
+    expect page.other_sound == "Other noises and background 39.9 dB"
     viewer.type_text("q")
     expect viewer.wait_for_exit(1s) == 0 and scenarios.read_file("log.csv") == log
   })
@@ -397,7 +406,7 @@ test "the window and lateness go by the shifted times" with scenarios {
       (-219, "● matched 99 s early"),
       (-220, "✗ missing"),
     ] {
-      rows = rows_after(start_viewer("--shift {shift}"), "2", "Status")
+      rows = list_after(start_viewer("--shift {shift}"), "2", "Status")
       expect rows.count(row => row.contains(status)) == 10
     }
   })
@@ -410,7 +419,7 @@ test "a shift lines a log in UTC up with a timetable in local time" with scenari
     write_scene(two_types_record([], seconds_fast: 120), local, log_offset: "+00:00")
     viewer = start_viewer("--shift 3480")
     expect screen(viewer).contains("Log shifted by +3480 s")
-    rows = rows_after(viewer, "2", "Peak 92.0 dB at 07:10:00.0")
+    rows = list_after(viewer, "2", "Peak 92.0 dB at 07:10:00.0")
     expect rows.count(row => row.contains("● matched on time")) == 10
   })
 }
@@ -422,9 +431,9 @@ test "a shift of a day moves the noises, and not the trains" with scenarios {
     for (shift, day) in [("-86400", "Sun 3 Jan"), ("+86400", "Tue 5 Jan")] {
       viewer = start_command("log.csv trains.csv --shift {shift}", has_terminal: true)
       expect becomes_true(1s, () => screen(viewer).contains("Log shifted by {shift} s"))
-      rows = rows_after(viewer, "2", "Status")
+      rows = list_after(viewer, "2", "Status")
       expect rows.count(row => row.starts_with("Mon 4 Jan") and row.ends_with("✗ missing")) == 10
-      expect rows_after(viewer, "3", "Heard")[2].starts_with("{day} 06:12:00")
+      expect list_after(viewer, "3", "Heard")[0].starts_with("{day} 06:12:00")
     }
   })
 }
@@ -436,8 +445,8 @@ test "g delays a train to its event's shifted time" with scenarios {
     write_scene(two_types_record([(last_due + 240, 10, 9200)], seconds_fast: 120), trains)
     viewer = start_viewer("--shift -120 {keeping}")
     press(viewer, "2m", "✗ E6 (Express) missing")
-    expect rows_after(viewer, "g3", "Heard")[2].starts_with("Mon 4 Jan 07:54:00")
-    expect rows_after(viewer, "g2", "Corrected: delay 240 s")
+    expect list_after(viewer, "g3", "Heard")[0].starts_with("Mon 4 Jan 07:54:00")
+    expect list_after(viewer, "g2", "Corrected: delay 240 s")
       .has("* Mon 4 Jan 07:50:00 E6 Express ● matched 240 s late 92.0 102.0")
     expect scenarios.read_file("fixes.csv") == "{header}2027-01-04 07:50:00.0,E6,delay,240\n"
   })
@@ -464,7 +473,7 @@ test "corrections stay on their own trains and events when the shift changes" wi
     for (shift, time) in [(-120, "06:10"), (0, "06:12"), (-600, "06:02"), (-720, "06:00")] {
       viewer = start_viewer("--shift {shift} {keeping}")
       expect not screen(viewer).contains("corrections file")
-      expect rows_after(viewer, "3", "Heard").filter(row => row.contains("struck out 10 s"))
+      expect list_after(viewer, "3", "Heard").filter(row => row.contains("struck out 10 s"))
         == ["Mon 4 Jan {time}:00 struck out 10 s 92.0 102.0"]
       press(viewer, "2{down}", "Corrected: delay 5 s (expected Mon 4 Jan 06:20:05)")
     }
@@ -485,7 +494,7 @@ test "a log can be shifted past the years that a file may have" with scenarios {
     scenarios.write_file("log.csv", log_text().replace("2027-01-04", start))
     viewer = start_command("log.csv trains.csv --shift {shift} {keeping}", has_terminal: true)
     expect becomes_true(1s, () => screen(viewer).contains("Log shifted"))
-    expect rows_after(viewer, "3x", "struck out")[2] == "{shown} struck out 10 s 85.0 95.0"
+    expect list_after(viewer, "3x", "struck out")[0] == "{shown} struck out 10 s 85.0 95.0"
     expect scenarios.read_file("fixes.csv") == "{header}{start} 00:00:20.0,,struck out,\n"
   })
 }
@@ -505,8 +514,10 @@ fn write_namesakes(times: [Text]) {
 }
 
 fn corrected_types(viewer: HostProcess) -> List<Text> {
-  flagged = rows_after(viewer, "2", "Status").filter(row => row.starts_with("* Mon"))
-  flagged.map(row => copy row.words().list()[6])
+  flagged = list_after(viewer, "2", "Status").filter(row => row.starts_with("* Mon"))
+  flagged.map(
+    row => copy (row.words().first_where(word => word.starts_with("T")) else panic("it has a type"))
+  )
 }
 
 fn press_and_quit(viewer: HostProcess, keys: Str) {
@@ -529,7 +540,7 @@ test "a correction stays on its train when offsets take the place of a shift" wi
       write_namesakes(["07:10{offset}", "08:10{offset}", "09:10{offset}"])
       viewer = start_viewer(keeping)
       expect corrected_types(viewer) == ["T0"]
-      expect rows_after(viewer, "4", "All sound")[9].starts_with("All trains 3 2 ")
+      expect open_comparison(viewer).all_trains.starts_with("All trains 3 2 ")
     }
 
     expect scenarios.read_file("fixes.csv") == "{header}{plain_row}"
@@ -641,7 +652,7 @@ test "files open with odd headers, repeated notes and blank rows on top" with sc
     scenarios.write_file("log.csv", "{log_header}\n{log}")
     scenarios.write_file("trains.csv", trains.replace("\n", ",note,note\n"))
     scenarios.write_file("fixes.csv", "{blank_row}\n{header}")
-    expect rows_after(start_viewer(keeping), "4", "All sound")[9].starts_with("All trains 10 10 ")
+    expect open_comparison(start_viewer(keeping)).all_trains.starts_with("All trains 10 10 ")
   })
 }
 

@@ -1,9 +1,7 @@
 import random
 import ./app { App }
-import ./recording { Recording }
 import ./scenes { log_row, train_at, two_types_record, two_types_trains }
-import ./screens { rows_of, screen_of }
-import ./survey { Criteria }
+import ./screens { app_with, comparison_of, rows_of, screen_of }
 
 fn parse(text: [u8]) -> MeterLog {
   var parser = Parser()
@@ -120,10 +118,11 @@ test "a log opens though its readings come 0.002% too fast for its clock" {
     parser.add_line(log_row((at * 99_998 + 500) / 1000, reading.level))
   }
 
-  app = App(Recording(parser.finish().record, 1000), two_types_trains(), Criteria {})
-  rows = rows_of(screen_of(app, "4"))
-  expect rows[0].ends_with("● 10 ◆ 0 ✗ 0 ? 0") and rows[2] == "All sound 70.9 dB"
-  expect rows[10..12]
+  app = app_with(parser.finish().record, two_types_trains())
+  page = comparison_of(app)
+  expect page.counts == "● 10 ◆ 0 ✗ 0 ? 0"
+  expect page.all_sound == "All sound 70.9 dB"
+  expect page.types
     == ["Express 5 5 92.0 dB 92.0 dB 102.0 dB 10 s", "Regional 5 5 83.0 dB 83.0 dB 93.0 dB 10 s"]
 }
 
@@ -136,9 +135,10 @@ fn limping_log(late: Int) -> Text {
 }
 
 test "a log opens if its times waver by 20 ms, but not by 21" {
-  app = App(Recording(parse(limping_log(20)).record, 1000), two_types_trains(), Criteria {})
-  rows = rows_of(screen_of(app, "4"))
-  expect rows[2] == "All sound 70.9 dB" and rows[9].starts_with("All trains 10 10 ")
+  app = ten_trains_app(limping_log(20))
+  page = comparison_of(app)
+  expect page.all_sound == "All sound 70.9 dB"
+  expect page.all_trains.starts_with("All trains 10 10 ")
   expect parse(limping_log(21)) fails LogError { problem: :wrong_rate, line: none }
 }
 
@@ -164,7 +164,7 @@ fn steady_meter_app(step: Int, levels: [Level]) -> App {
     log_row(at * step, if 24_000 <= at * step < 36_000 { levels[at % levels.size] } else { 4000 })
   })
 
-  App(Recording(parse(rows.join("\n")).record, 1000), [train_at(24)], Criteria {})
+  app_with(parse(rows.join("\n")).record, [train_at(24)])
 }
 
 test "every 80 ms overstates a sound that flutters, and every 120 ms understates any SEL" {
@@ -180,8 +180,9 @@ test "every 80 ms overstates a sound that flutters, and every 120 ms understates
   app = steady_meter_app(step, levels)
   expect screen_of(app, "2").contains("Peak 90.0 dB at 00:00:24.0  SEL {exposure} dB")
   expect screen_of(app, "2").contains("Not compared") == (step == 120)
-  expect rows_of(screen_of(app, "4"))[1..3]
-    == ["Leq over {if step == 120 { 50 } else { 60 }} s of readings", "All sound {all_sound} dB"]
+  page = comparison_of(app)
+  expect page.heading == "Leq over {if step == 120 { 50 } else { 60 }} s of readings"
+  expect page.all_sound == "All sound {all_sound} dB"
 }
 
 // A row as the meter wrote it.
@@ -261,9 +262,7 @@ test "a row that would be dropped is checked like any other" {
   expect parse("{text}\n{log_row(141, none)}-1") fails LogError { problem: :bad_level, line: 4 }
 }
 
-fn ten_trains_app(log: Str) -> App {
-  App(Recording(parse(log).record, 1000), two_types_trains(), Criteria {})
-}
+fn ten_trains_app(log: Str) -> App { app_with(parse(log).record, two_types_trains()) }
 
 test "a train whose lost readings are written as 0 isn't compared, though 0.01 is a reading" {
   (lost, expresses) = each<(Level, Str)>(
@@ -276,7 +275,7 @@ test "a train whose lost readings are written as 0 isn't compared, though 0.01 i
   })
 
   app = ten_trains_app(rows.join("\n"))
-  expect rows_of(screen_of(app, "4"))[10].starts_with(expresses)
+  expect comparison_of(app).of_type("Express").starts_with(expresses)
   expect screen_of(app, "2").contains("● E1 (Express) matched")
   expect screen_of(app, "2").contains("readings are missing") == (lost == 0)
 }
@@ -310,8 +309,9 @@ fn restarted_log(restart: Int, blanks: Int) -> Text {
 test "no reading is dropped after a gap of blank rows, or a skip of 250 ms or more" {
   (restart, blanks) = each((65_050, 50), (65_050, 0), (60_250, 0), (60_150, 0))
   app = ten_trains_app(restarted_log(restart, blanks))
-  rows = rows_of(screen_of(app, "4"))
-  expect rows[1] == "Leq over 2 h of readings" and rows[9].starts_with("All trains 10 10 ")
+  page = comparison_of(app)
+  expect page.heading == "Leq over 2 h of readings"
+  expect page.all_trains.starts_with("All trains 10 10 ")
   expect screen_of(app, "2").contains("SEL 102.0 dB")
 }
 

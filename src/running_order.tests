@@ -3,7 +3,7 @@ import ./chart
 import ./correction { Delay }
 import ./level { Level }
 import ./scenes { delayed, last_due, train_at }
-import ./screens { app_of, rows_of, screen_of, two_types_app }
+import ./screens { app_of, comparison_of, last_trains_on, rows_of, screen_of, two_types_app }
 
 fn e6(delay: Delay) -> Train { delayed(train_at(last_due, "E6", "Express"), delay) }
 
@@ -25,7 +25,7 @@ test "a delay moves the window, and overrides no other rule" {
   )
 
   app = two_types_app([(last_due + 240, 10, peak)], [e6(delay)])
-  expect rows_of(screen_of(app, "2"))[12].ends_with("01:50:00 E6 Express {status}")
+  expect last_trains_on(screen_of(app, "2"))[0].ends_with("01:50:00 E6 Express {status}")
 }
 
 test "a delayed train can pass after a later one, and is still listed before it" {
@@ -34,10 +34,10 @@ test "a delayed train can pass after a later one, and is still listed before it"
     [e6(420), train_at(last_due + 180, "R6", "Regional")],
   )
 
-  rows = rows_of(screen_of(app, "2"))
-  expect rows[12].ends_with("01:50:00 E6 Express ● matched 420 s late 92.0 102.0")
-  expect rows[13].ends_with("01:53:00 R6 Regional ● matched on time 83.0 93.0")
-  expect rows_of(screen_of(app, "4"))[9].starts_with("All trains 12 12 ")
+  [express, regional] = last_trains_on(screen_of(app, "2")) else panic("both are listed")
+  expect express.ends_with("01:50:00 E6 Express ● matched 420 s late 92.0 102.0")
+  expect regional.ends_with("01:53:00 R6 Regional ● matched on time 83.0 93.0")
+  expect comparison_of(app).all_trains.starts_with("All trains 12 12 ")
 }
 
 test "a train that's delayed into another's event shares it" {
@@ -47,8 +47,8 @@ test "a train that's delayed into another's event shares it" {
   )
 
   trains = [e6(delay), train_at(last_due + 300, "R6", "Regional")]
-  rows = rows_of(screen_of(two_types_app([(last_due + 300, 10, 9300)], trains), "4"))
-  expect rows[0].ends_with(counts) and rows[11].starts_with(regional)
+  page = comparison_of(two_types_app([(last_due + 300, 10, 9300)], trains))
+  expect page.counts == counts and page.of_type("Regional").starts_with(regional)
 }
 
 // Each column is 10 s. A and B share an event at 350 s, and the meter is off from 500 to 690 s.

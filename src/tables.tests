@@ -1,7 +1,7 @@
 // No two of these figures are alike, so that one can't be shown in another's place.
 import ./keys { down }
 import ./scenes { train_at }
-import ./screens { app_of, rows_of, screen_of }
+import ./screens { app_of, list_on, rows_of, screen_of }
 
 // 200 s, with a sound that's heard coming from 100 s, passes from 103 s and peaks at 107 s.
 fn passage(peak: Int, seconds_at_peak: Int) -> List<(Int, Int)> {
@@ -18,18 +18,29 @@ fn uneven_app() -> App {
 }
 
 test "the lists give each event's own figures, and time it by its peak" {
-  expect rows_of(screen_of(uneven_app(), "2"))[2..5] == [
+  expect list_on(screen_of(uneven_app(), "2")) == [
     "Thu 1 Jan 00:01:40 A Fast ● matched 7 s late 90.0 98.6",
     "Thu 1 Jan 00:05:10 B Fast ● matched 3 s early 96.0 101.1",
     "Thu 1 Jan 00:08:27 C Slow ● matched on time 85.0 96.8",
   ]
 
-  expect rows_of(screen_of(uneven_app(), "3"))[2]
-    == "Thu 1 Jan 00:11:47 too quiet for a train 5 s 77.0 80.6"
+  expect list_on(screen_of(uneven_app(), "3"))
+    == ["Thu 1 Jan 00:11:47 too quiet for a train 5 s 77.0 80.6"]
 }
 
 test "the comparison shows each type's energy means beside its top peak" {
-  expect rows_of(screen_of(uneven_app(), "4"))[9..12] == [
+  // This has the whole page, so that it also checks where each line is.
+  rows = rows_of(screen_of(uneven_app(), "4"))
+  expect rows[..rows.find("") else rows.size] == [
+    "1 Chart 2 Trains 3 Noises 4 Compare ? Help ● 3 ◆ 0 ✗ 0 ? 1",
+    "Leq over 13.3 min of readings",
+    "All sound 75.0 dB",
+    "Trains, matched or shared 75.0 dB",
+    "Trains' approach and fading 30.5 dB",
+    "Other noises and background 51.8 dB",
+    "─".repeat(80),
+    "Trains that were heard alone and clearly (means are energy means)",
+    "Type Trains Compared Mean peak Top peak Mean SEL Length",
     "All trains 3 3 92.5 dB 96.0 dB 99.2 dB 11.3 s",
     "Fast 2 2 94.0 dB 96.0 dB 100.1 dB 8 s",
     "Slow 1 1 85.0 dB 85.0 dB 96.8 dB 18 s",
@@ -60,7 +71,7 @@ test "a list that's longer than the screen has each train once, in order" {
   for row in 0..50 {
     lines =
       rows_of(screen_of(app, "2{down.repeat(row)}")).filter(line => line.contains("✗ missing"))
-    names = lines.map(line => copy line.words().list()[4])
+    names = lines.flat_map(line => line.words().filter(word => word.starts_with("N")))
     expect Set.of(names).size == names.size
     for name in names { listed.push_unique(name) }
   }

@@ -2,7 +2,9 @@ import random
 import ./keys { down, end, enter, escape, home, left, page_down, page_up, right, up }
 import ./min_peaks { MinPeaks }
 import ./scenes { last_due, train_at }
-import ./screens { app_of, rows_of, screen_of, two_types_app }
+import ./screens {
+  app_of, comparison_of, counts_on, last_trains_on, list_on, rows_of, screen_of, two_types_app,
+}
 import ./survey { Criteria }
 import ./timetable { Train }
 
@@ -87,33 +89,29 @@ test "a train that's due long after the log can be visited" {
 }
 
 test "the list has each train once, and no figures for a shared one" {
-  rows = rows_of(screen_of(busy_app(), "2"))
-  expect rows[0].ends_with("● 1 ◆ 2 ✗ 1 ? 1")
-  expect rows[2..7] == [
+  screen = screen_of(busy_app(), "2")
+  expect counts_on(screen) == "● 1 ◆ 2 ✗ 1 ? 1"
+  expect list_on(screen) == [
     "Thu 1 Jan 00:00:40 A Fast ● matched 10 s late 90.0 100.0",
     "Thu 1 Jan 00:05:50 B Fast ◆ shared on time",
     "Thu 1 Jan 00:05:55 C ◆ shared 5 s early",
     "Thu 1 Jan 00:10:00 D ✗ missing",
-    "",
   ]
 }
 
 test "other noises have a list of their own" {
-  expect rows_of(screen_of(busy_app(), "3"))[2..4]
-    == ["Thu 1 Jan 00:03:20 too quiet for a train 5 s 65.0 72.0", ""]
+  expect list_on(screen_of(busy_app(), "3"))
+    == ["Thu 1 Jan 00:03:20 too quiet for a train 5 s 65.0 72.0"]
 }
 
 test "the comparison leaves out the shared event, and the trains' total counts it once" {
-  rows = rows_of(screen_of(busy_app(), "4"))
-  expect rows[9..12] == [
-    "All trains 4 1 90.0 dB 90.0 dB 100.0 dB 10 s",
-    "(no type) 2 0",
-    "Fast 2 1 90.0 dB 90.0 dB 100.0 dB 10 s",
-  ]
+  page = comparison_of(busy_app())
+  expect page.all_trains == "All trains 4 1 90.0 dB 90.0 dB 100.0 dB 10 s"
+  expect page.types == ["(no type) 2 0", "Fast 2 1 90.0 dB 90.0 dB 100.0 dB 10 s"]
 
   // That's 10^10 and 10^10.3 in 700 seconds, and then 5 × 10^6.5 and 675 × 10^4.
-  expect rows.has("Trains, matched or shared 76.3 dB")
-  expect rows.has("Other noises and background 45.1 dB")
+  expect page.trains_sound == "Trains, matched or shared 76.3 dB"
+  expect page.other_sound == "Other noises and background 45.1 dB"
 }
 
 test "a list opens at the chart's selection, and Enter goes back to a passage" {
@@ -210,9 +208,9 @@ test "a lorry that's loud enough for a regional doesn't take a late express's pl
   app = two_types_app([(last_due, 8, 7300), (last_due + 20, 10, 9200)])
   expect rows_of(screen_of(app, "2"))
     .has("Thu 1 Jan 01:50:00 E6 Express ● matched 20 s late 92.0 102.0")
-  expect rows_of(screen_of(app, "3"))[2..4]
-    == ["Thu 1 Jan 01:50:00 no train is left for it 8 s 73.0 82.0", ""]
-  expect rows_of(screen_of(app, "4")).has("Express 6 6 92.0 dB 92.0 dB 102.0 dB 10 s")
+  expect list_on(screen_of(app, "3"))
+    == ["Thu 1 Jan 01:50:00 no train is left for it 8 s 73.0 82.0"]
+  expect comparison_of(app).of_type("Express") == "Express 6 6 92.0 dB 92.0 dB 102.0 dB 10 s"
   expect screen_of(app, "").contains("≥71.0 dB")
 }
 
@@ -240,8 +238,9 @@ test "an event may be exactly at its type's limit, and the keys move every limit
     (7990, "\{}", "✗ missing", "≥71.0 dB"),
   )
 
-  rows = rows_of(screen_of(two_types_app([(last_due, 8, peak)]), "2{keys}"))
-  expect rows[12].contains("E6 Express {status}") and rows[23].ends_with(foot)
+  screen = screen_of(two_types_app([(last_due, 8, peak)]), "2{keys}")
+  expect last_trains_on(screen)[0].contains("E6 Express {status}")
+  expect screen.trim_end().ends_with(foot)
 }
 
 test "once the limits have been moved, a new window leaves them as they are" {
@@ -269,7 +268,7 @@ fn fading_app(fading_seconds: Int = 10, trains: [Train] = [train_at(600)]) -> Ap
 
 test "a train's approach and fading aren't counted as background" {
   app = fading_app(trains: [train_at(600), train_at(605)].first_items(each(1, 2)))
-  expect rows_of(screen_of(app, "4"))[2..6] == [
+  expect comparison_of(app).totals() == [
     "All sound 71.3 dB",
     "Trains, matched or shared 71.2 dB",
     "Trains' approach and fading 52.2 dB",
@@ -326,7 +325,7 @@ test "each sound counts in the line of what made it" (seed: Int) {
 }
 
 test "an event that's struck out takes its ends with it" {
-  expect rows_of(screen_of(fading_app(), "2x4"))[2..6] == [
+  expect comparison_of(fading_app(), "2x").totals() == [
     "All sound 71.3 dB",
     "Trains, matched or shared none",
     "Trains' approach and fading none",
@@ -335,7 +334,7 @@ test "an event that's struck out takes its ends with it" {
 }
 
 test "an end that's a noise of its own isn't fading" {
-  expect rows_of(screen_of(fading_app(70), "4"))[2..6] == [
+  expect comparison_of(fading_app(70)).totals() == [
     "All sound 71.4 dB",
     "Trains, matched or shared 71.2 dB",
     "Trains' approach and fading 49.2 dB",
@@ -458,7 +457,8 @@ test "at 80 by 24, the shift hides no other message" {
     "Picked up N0: select its event, and press g. Esc puts it down.",
   ]
 
-  var expected = rows_of(screen_of(plain, "4"))
-  expected[1] += " Log shifted by -86400 s"
+  heading = comparison_of(plain).heading
+  expected = rows_of(screen_of(plain, "4"))
+    .map(row => if row == heading { "{row} Log shifted by -86400 s" } else { row })
   expect rows_of(screen_of(shifted, "4")) == expected
 }
