@@ -1,22 +1,7 @@
 // Gives the built program, PROGRAM, a whole week of readings, types into it on a terminal of its
 // own, and checks what it draws.
-import exec
 import io
-import net
-import tasks
-import extra/tui
-
-const home = "\x1b[H"
-const end = "\x1b[F"
-const enter = "\r"
-
-// Plays the program's output on `screen`, which is a terminal emulator, until that shows `text`.
-fn wait_for(terminal: net.Conn, edit screen: tui.Pane, text: Str) {
-  while not screen.frame(0).text().contains(text) {
-    output = tasks.limit_waits(60s, () => terminal.next()) catch _ { none }
-    _ = screen.push(output else panic("it didn't show {text}, but {screen.frame(0).text()}"))
-  }
-}
+import ./viewer { end, enter, home, program, run_viewer }
 
 fn time_text(second: Int) -> Text {
   clock = [second / 3600 % 24, second / 60 % 60, second % 60].map(part => part.zero_pad(2))
@@ -62,42 +47,13 @@ fn write_week() {
   io.save("trains.csv", trains)
 }
 
-// Each step is the keys to type, and what the screen then has to show.
-fn run_viewer(steps: [(Str, Str)], shift: Int = 0, is_demo: Bool = false) {
-  program = Env.get("PROGRAM") else panic("PROGRAM isn't set")
-  viewer = exec.any_argument(program)
-  command: Command = if is_demo {
-    "env {viewer} --demo --shift={shift}"
-  } else {
-    "env {viewer} log.csv trains.csv --corrections fixes.csv --shift={shift}"
-  }
-
-  options = exec.Start {
-    input: :terminal,
-    output: :terminal,
-    rows: 24,
-    columns: 80,
-    input_permit: exec.any_input(),
-  }
-
-  :started(child) = exec.start(command, options) else panic("it didn't start")
-  terminal = Exec.stream(child, :input) else panic("it has no terminal")
-  var screen = tui.Pane.new(80, 24, 0)
-  for (keys, expected) in steps {
-    terminal.add(keys.bytes)
-    wait_for(terminal, edit screen, expected)
-  }
-
-  terminal.add("q".bytes)
-
-  // Read to the end, since it can't end while the terminal's buffer is full.
-  while tasks.limit_waits(60s, () => terminal.next()) is not none {}
-  if not exec.wait_for_end(child) is :exited(0) { panic("it didn't end cleanly") }
+fn view_week(steps: [(Str, Str)], shift: Int = 0) {
+  run_viewer("env {program()} log.csv trains.csv --corrections fixes.csv --shift={shift}", steps)
 }
 
 fn main() {
   write_week()
-  run_viewer([
+  view_week([
     ("", "● 336  ◆ 336  ✗ 168  ? 168"),
     ("{home}t", "Not compared: it lasts over twice as long as is usual for its type"),
     ("{end}T{enter}", "Peak 90.0 dB at 23:10:20.0  SEL 100.0 dB in 10 s"),
@@ -118,14 +74,14 @@ fn main() {
   }
 
   io.save_new("fixes.csv", fixes)
-  run_viewer([
+  view_week([
     ("", "● 504  ◆ 0  ✗ 336  ? 168"),
     ("2g3g", "Heard"),
     ("2", "Corrected: delay 2880 s"),
     ("td1200{enter}", "● 502  ◆ 2  ✗ 336  ? 169"),
   ])
 
-  run_viewer([
+  view_week([
     ("", "1 row fits nothing"),
     ("", "● 502  ◆ 2  ✗ 336  ? 169"),
     ("2{end}Tx", "● 501  ◆ 2  ✗ 337  ? 170"),
@@ -133,18 +89,12 @@ fn main() {
   ])
 
   // The last day's trains are now after the log, and its first day's events are before the trains.
-  run_viewer(
+  view_week(
     [
       ("", "Log shifted by -86400 s"),
       ("", "● 430  ◆ 2  ✗ 408  ? 241"),
       ("3", "Sun 3 Jan 00:02:00"),
     ],
     shift: -86_400,
-  )
-
-  run_viewer(
-    [("", "Log shifted by +45 s"), (home, "Mon 4 Jan 00:00:45.0")],
-    shift: 45,
-    is_demo: true,
   )
 }

@@ -2,7 +2,8 @@
 import server/scenarios { HostProcess, becomes_true }
 import ../keys { ctrl_c }
 import ../scenes { cancelled }
-import ./machine { header, keeping, press, screen, start_viewer, with_files }
+import ../screens { rows_of }
+import ./machine { header, keeping, press, screen, start_viewer, with_files, write_ten_trains }
 
 const cancelled_row = "2027-01-04 00:00:00.0,ICE 5,cancelled,\n"
 const left_out_row = "2027-01-04 00:00:00.0,ICE 5,left out,\n"
@@ -58,5 +59,24 @@ test "if the last try fails too, the program says so" with scenarios {
     expect viewer.wait_for_exit(5s) == code
     expect viewer.terminal_output().contains("trainnoise: Not saved: fixes.csv: ")
     expect scenarios.read_file("fixes.csv") == "{header}{left_out_row}"
+  })
+}
+
+test "a file that's spoiled after the viewer opens is reported, and untouched" with scenarios {
+  set_time_limit(120s)
+  spoiled = "{header}2027-01-04 06:20,E2,late,60\n"
+  message = "Not saved: line 2 of the corrections: "
+    + "the action has to be delay, cancelled, left out or struck out"
+  with_files(() => {
+    write_ten_trains()
+    viewer = start_viewer(keeping)
+    scenarios.write_file("fixes.csv", spoiled)
+    press(viewer, "2c", "Not saved")
+    expect rows_of(screen(viewer)).join(" ").contains(message)
+
+    viewer.signal(:term)
+    expect viewer.wait_for_exit(5s) == 143
+    expect viewer.terminal_output().contains("trainnoise: {message}")
+    expect scenarios.read_file("fixes.csv") == spoiled
   })
 }

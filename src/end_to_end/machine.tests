@@ -4,6 +4,7 @@ import extra/tui
 import server/scenarios { CommandResult, HostProcess, becomes_true, start_command }
 import ../main { on_machine }
 import ../record { Record }
+import ../scenes { two_types_record, two_types_trains }
 import ../screens { ComparisonPage, comparison_on, list_on }
 import ../ticks
 import ../timetable { Train }
@@ -48,14 +49,19 @@ pub fn write_scene(record: Record, timetabled: [Train], log_offset: Str = "") {
   scenarios.write_file("trains.csv", trains)
 }
 
+// Two hours from 06:00, in which E1 to E5 and then R1 to R5 pass on time.
+pub fn write_ten_trains() { write_scene(two_types_record([]), two_types_trains()) }
+
+pub fn text_of(name: Str) -> Text { scenarios.read_file(name) else panic("{name} doesn't exist") }
+
 pub fn start_viewer(options: Str = "") -> HostProcess {
   viewer = start_command("log.csv trains.csv {options}", has_terminal: true)
   expect becomes_true(1s, () => screen(viewer).contains("Mon 4 Jan"))
   viewer
 }
 
-pub fn screen(viewer: HostProcess) -> Text {
-  var pane = tui.Pane.new(80, 24, 0)
+pub fn screen(viewer: HostProcess, size: (Int, Int) = (80, 24)) -> Text {
+  var pane = tui.Pane.new(size.0, size.1, 0)
   _ = pane.push(viewer.terminal_output().bytes)
   pane.frame(0).text()
 }

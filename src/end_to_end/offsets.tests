@@ -1,12 +1,12 @@
 // Saved corrections stay where they are, whatever UTC offsets the files have.
 import random
 import server/scenarios { HostProcess, run_command }
-import ../keys { down }
-import ../scenes { cancelled, record_with }
+import ../keys { down, end }
+import ../scenes { cancelled, record_with, two_types_record, two_types_trains }
 import ../ticks
 import ./machine {
   header, keeping, list_after, log_text, open_comparison, press, press_and_quit, refusal, screen,
-  start_viewer, with_files, write_scene,
+  start_viewer, text_of, with_files, write_scene,
 }
 
 const plain_row = "2027-01-04 07:10:00.0,RE1,cancelled,\n"
@@ -17,6 +17,21 @@ fn write_hourly_log(hours_ahead: Int) {
   var record = record_with(9000, 4000, [(600, 10, 8300), (4200, 10, 8300), (7800, 10, 8300)])
   record.shift_by(hours_ahead * ticks.hour)
   write_scene(record, [], log_offset: "+0{hours_ahead}:00")
+}
+
+// The ten trains are timetabled at +01:00. The log has that too, until it goes to +02:00 at 07:00.
+fn write_clock_change() {
+  write_scene(two_types_record([]), two_types_trains(), log_offset: "+01:00")
+  lines = text_of("log.csv").lines().map(line => {
+    if line.contains(" 07:") {
+      line.replace(" 07:", " 08:").replace("+01", "+02")
+    } else {
+      copy line
+    }
+  })
+
+  scenarios.write_file("log.csv", lines.join("\n"))
+  scenarios.write_file("trains.csv", text_of("trains.csv").replace(".0,", ".0+01:00,"))
 }
 
 // Every train is called RE1. Their types, T0, T1 and so on, tell them apart on the screen.
@@ -60,6 +75,40 @@ test "corrections can be opened again if the clocks change during the log" with 
     again = start_viewer(keeping)
     press(again, "2", "* Mon 4 Jan 03:30:00")
     expect screen(again).count("*") == 1
+  })
+}
+
+test "after the clocks change, an event is saved unshifted, at the first offset" with scenarios {
+  set_time_limit(120s)
+  with_files(() => {
+    write_clock_change()
+    viewer = start_viewer("--shift 20 {keeping}")
+    expect list_after(viewer, "2{end}x3", "Heard")
+      == ["Mon 4 Jan 07:40:20 struck out 10 s 83.0 93.0"]
+    expect scenarios.read_file("fixes.csv") == "{header}2027-01-04 07:40:00.0+01:00,,struck out,\n"
+  })
+}
+
+test "after the clocks change, a struck-out row may have the new offset" with scenarios {
+  set_time_limit(120s)
+  with_files(() => {
+    write_clock_change()
+    scenarios.write_file("fixes.csv", "{header}2027-01-04 08:40+02:00,,struck out,\n")
+    viewer = start_viewer(keeping)
+    expect list_after(viewer, "2", "Status").last() == "Mon 4 Jan 07:40:00 R5 Regional ✗ missing"
+    press_and_quit(viewer, "3x")
+    expect scenarios.read_file("fixes.csv") == header
+  })
+}
+
+test "if the clocks change, a row with no offset is refused" with scenarios {
+  set_time_limit(120s)
+  with_files(() => {
+    write_clock_change()
+    scenarios.write_file("fixes.csv", "{header}2027-01-04 06:10,E1,cancelled,\n")
+    expect run_command("log.csv trains.csv {keeping}") == refusal(
+      "fixes.csv: line 2: the log's UTC offset changes, so this time needs an offset too"
+    )
   })
 }
 

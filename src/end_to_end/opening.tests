@@ -1,10 +1,11 @@
 // Which files open, and how the others are refused.
 import server/scenarios { becomes_true, run_command }
 import ../meter_log
-import ../scenes { two_types_record, two_types_trains }
+import ../scenes { cancelled }
 import ../screens { rows_of }
 import ./machine {
-  header, keeping, open_comparison, refusal, screen, start_viewer, with_files, write_scene,
+  header, keeping, open_comparison, refusal, screen, start_viewer, text_of, with_files,
+  write_ten_trains,
 }
 
 // Each row is the milliseconds after 06:00:00, and a level.
@@ -29,9 +30,8 @@ test "files open with odd headers, repeated notes and blank rows on top" with sc
   set_time_limit(120s)
   (log_header, blank_row) = each(("Time (UTC+1),LAeq", ",,,"), ("time_iso8601,level", "   "))
   with_files(() => {
-    write_scene(two_types_record([]), two_types_trains())
-    log = scenarios.read_file("log.csv") else panic("it was written")
-    trains = scenarios.read_file("trains.csv") else panic("it was written")
+    write_ten_trains()
+    (log, trains) = (text_of("log.csv"), text_of("trains.csv"))
     scenarios.write_file("log.csv", "{log_header}\n{log}")
     scenarios.write_file("trains.csv", trains.replace("\n", ",note,note\n"))
     scenarios.write_file("fixes.csv", "{blank_row}\n{header}")
@@ -88,5 +88,23 @@ test "a timetable with no offsets is refused if the clocks change during the log
     expect run_command("log.csv trains.csv") == refusal(
       "trains.csv: line 2: the log's UTC offset changes, so this time needs an offset too"
     )
+  })
+}
+
+test "a time with an offset is refused in any file, if the log's first has none" with scenarios {
+  set_time_limit(120s)
+  (name, time, line, reason) = each(
+    ("fixes.csv", "06:10", 2, "the log's times have none"),
+    ("trains.csv", "06:10:00.0", 2, "the log's times have none"),
+    ("log.csv", "06:00:00.1", 3, "the log's first time has none"),
+  )
+
+  with_files(() => {
+    write_ten_trains()
+    scenarios.write_file("log.csv", "time,level\n{text_of("log.csv")}")
+    scenarios.write_file("fixes.csv", "{header}2027-01-04 06:10,E1,cancelled,\n")
+    scenarios.write_file(name, text_of(name).replace(time, "{time}Z"))
+    expect run_command("log.csv trains.csv {keeping}")
+      == refusal("{name}: line {line}: this time has a UTC offset, but {reason}")
   })
 }

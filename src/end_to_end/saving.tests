@@ -2,8 +2,10 @@
 import server/scenarios { HostProcess, run_command }
 import ../keys { down, end, enter, home, up }
 import ../scenes { cancelled, last_due, train_at, two_types_record, two_types_trains }
+import ../screens { counts_on }
 import ./machine {
-  keeping, open_comparison, press, refusal, screen, start_viewer, with_files, write_scene,
+  header, keeping, list_after, log_text, open_comparison, press, refusal, screen, start_viewer,
+  with_files, write_scene, write_ten_trains,
 }
 
 // Two hours from 06:00, in which E6 passes 240 s late.
@@ -100,6 +102,27 @@ test "a row that fits nothing is counted, and survives a save" with scenarios {
   })
 }
 
+test "rows that do nothing stay as they were written, until a change replaces one" with scenarios {
+  set_time_limit(120s)
+  no_delay = "2027-01-04T06:10,E1,delay,0\n"
+  strays = "2027-01-04 07:50,X9,cancelled,\n2027-01-04 06:10:00.1,,struck out,\n"
+  left_out = "2027-01-04 06:10:00.0,E1,left out,\n"
+  with_files(() => {
+    write_ten_trains()
+    scenarios.write_file("fixes.csv", "{header}{no_delay}{strays}")
+    viewer = start_viewer(keeping)
+    expect screen(viewer).contains("2 rows fit nothing")
+    expect counts_on(screen(viewer)) == "● 10 ◆ 0 ✗ 0 ? 0"
+    expect not list_after(viewer, "2", "Status").any(row => row.starts_with("*"))
+
+    press(viewer, "e", "Corrected: left out")
+    expect scenarios.read_file("fixes.csv") == "{header}{no_delay}{strays}{left_out}"
+    press(viewer, "d7{enter}", "Corrected: delay 7 s")
+    expect scenarios.read_file("fixes.csv")
+      == "{header}{strays}{left_out}2027-01-04 06:10:00.0,E1,delay,7\n"
+  })
+}
+
 test "a bad corrections file is refused, with its line, and is untouched" with scenarios {
   (row, message) = each(
     ("07:50:00,E6,delay,60", "an earlier row has the same action for this train or event"),
@@ -113,5 +136,15 @@ test "a bad corrections file is refused, with its line, and is untouched" with s
     expect scenarios.read_file("fixes.csv") == fixes
     expect run_command("log.csv trains.csv --corrections trains.csv")
       == refusal("trains.csv: line 1: the first line has to be time,train,action,seconds")
+  })
+}
+
+test "two struck-out rows for one instant are refused, though they fit nothing" with scenarios {
+  rows = "2027-01-04 05:00,,struck out,\n2027-01-04 06:00+01:00,,struck out,\n"
+  with_files(() => {
+    scenarios.write_file("log.csv", log_text().replace(",", "Z,"))
+    scenarios.write_file("fixes.csv", "{header}{rows}")
+    expect run_command("log.csv trains.csv {keeping}")
+      == refusal("fixes.csv: line 3: an earlier row has the same action for this train or event")
   })
 }
