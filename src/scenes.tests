@@ -80,9 +80,3 @@ pub fn two_types_record(last_sounds: [(Int, Int, Level)], seconds_fast: Int = 0)
   for edit sound in sounds { sound.0 += seconds_fast }
   record_with(7200, 4000, sounds)
 }
-
-// A row of a log, this many milliseconds after tick 0.
-pub fn log_row(ms: Int, heard: Level?) -> Text {
-  cell = heard.map(loudness => level.decibels(loudness).to_fixed(2)) else ""
-  "1970-01-01 {ticks.tenth_text(ms / 100)}{(ms % 100).zero_pad(2)},{cell}"
-}
