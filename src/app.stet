@@ -1,7 +1,7 @@
 // The viewer's state, and what the engineer can do to it.
 import ./correction { Correction, Delay, delay_between, parse_delay }
 import ./events { Event }
-import ./findings { Findings, Kind, Mark, Subject, is_subject_of, mark_of }
+import ./findings { Findings, Status, Mark, Subject, is_subject_of, mark_of }
 import ./min_peaks { MinPeaks }
 import ./recording { Recording }
 import ./survey { Criteria, Survey }
@@ -21,7 +21,7 @@ pub table Page | key: Char | title: Str {
 pub data DelayPrompt { train: Size, answer: Text = "", is_refused: Bool = false }
 
 // How far she has moved the usual quietest peaks, and what the window was when she began.
-data PeakShift { decibels: Int, window: Int }
+data PeakMove { decibels: Int, window: Int }
 
 // The state is copied at each key, so what's large is frozen.
 pub type App {
@@ -33,7 +33,7 @@ pub type App {
   pub train_row: Size = 0,
   pub noise_row: Size = 0,
   pub comparison_row: Size = 0,
-  peak_shift: PeakShift? = none,
+  peak_move: PeakMove? = none,
   pub prompt: DelayPrompt? = none,
   // The train that's waiting to be shown its event.
   pub picked_up: Size? = none,
@@ -120,12 +120,12 @@ fn App.current_train(self) -> Size? {
 
 pub fn App.current_event(self) -> Event? { @findings.survey.events[try @current_mark()?.event] }
 
-// Moves to the next train in the list that's of one of these kinds, if there is one.
-pub fn App.jump_in_list(edit self, direction: Direction, kinds: [Kind]) {
+// Moves to the next train in the list that has one of these statuses, if there is one.
+pub fn App.jump_in_list(edit self, direction: Direction, statuses: [Status]) {
   survey = @findings.survey
   rows = List
     .filled_by(survey.trains.size, row => row)
-    .filter(row => kinds.has(mark_of(survey, :train(row)).kind))
+    .filter(row => statuses.has(mark_of(survey, :train(row)).status))
   found = match direction {
     :forward => rows.first_where(row => row > @train_row)
     :backward => rows.last_where(row => row < @train_row)
@@ -158,8 +158,8 @@ pub fn App.go_to(edit self, tick: Int) {
 
 pub type Direction = forward | backward
 
-// Selects the next mark that's of one of these kinds, if there is one.
-pub fn App.jump(edit self, direction: Direction, kinds: [Kind]) {
+// Selects the next mark that has one of these statuses, if there is one.
+pub fn App.jump(edit self, direction: Direction, statuses: [Status]) {
   marks = @findings.marks
   (before, after) = if marks.find_where(mark => mark.subject == @selected) is some(at) {
     (at, at + 1)
@@ -169,8 +169,8 @@ pub fn App.jump(edit self, direction: Direction, kinds: [Kind]) {
   }
 
   found = match direction {
-    :forward => marks[after..].first_where(mark => kinds.has(mark.kind))
-    :backward => marks[..before].last_where(mark => kinds.has(mark.kind))
+    :forward => marks[after..].first_where(mark => statuses.has(mark.status))
+    :backward => marks[..before].last_where(mark => statuses.has(mark.status))
   }
 
   mark = found else return
@@ -197,7 +197,7 @@ pub fn App.zoom_to(edit self, subject: Subject) {
   mark = mark_of(@findings.survey, subject)
   reach = max(mark.at - mark.span.start, mark.span.end - mark.at)
   window = @findings.survey.criteria.window
-  @viewport.frame(mark.at, if mark.kind is :missing { 2 * window } else { 3 * reach })
+  @viewport.frame(mark.at, if mark.status is :missing { 2 * window } else { 3 * reach })
   @selected = subject
   @page = :chart
 }
@@ -269,20 +269,20 @@ fn App.correct(edit self, train: Size, correction: Correction) {
     Criteria { ..@findings.survey.criteria, min_peaks: before.criteria.min_peaks },
     before.criteria,
   )
-  claim if old @peak_shift is none { identical(@findings.survey.criteria, before.criteria) }
+  claim if old @peak_move is none { identical(@findings.survey.criteria, before.criteria) }
 
   var trains = copy @findings.survey.trains
   trains[train].correction = correction
   var criteria = copy @findings.survey.criteria
-  if @peak_shift is some(shift) { criteria.min_peaks = @shifted_min_peaks(trains, shift) }
+  if @peak_move is some(peak_move) { criteria.min_peaks = @moved_min_peaks(trains, peak_move) }
   @pair_again(trains, criteria)
 }
 
 // The limits that the same keys would give if the files were opened with these corrections.
-fn App.shifted_min_peaks(self, trains: [Train], shift: PeakShift) -> MinPeaks {
-  var limits = Survey(trains, @recording.events, Criteria { window: shift.window }).min_peaks
-  for _ in 0..shift.decibels.abs() {
-    limits = limits.moved_by(100 * shift.decibels.sign()) else break
+fn App.moved_min_peaks(self, trains: [Train], peak_move: PeakMove) -> MinPeaks {
+  var limits = Survey(trains, @recording.events, Criteria { window: peak_move.window }).min_peaks
+  for _ in 0..peak_move.decibels.abs() {
+    limits = limits.moved_by(100 * peak_move.decibels.sign()) else break
   }
 
   limits
@@ -309,10 +309,10 @@ pub fn App.change_min_peaks(edit self, decibels: Int) {
 
   min_peaks = @findings.survey.min_peaks.moved_by(decibels * 100) else return
   if @findings.survey.criteria.min_peaks is none {
-    @peak_shift = PeakShift { decibels: 0, window: @findings.survey.criteria.window }
+    @peak_move = PeakMove { decibels: 0, window: @findings.survey.criteria.window }
   }
 
-  if edit @peak_shift is some(shift) { shift.decibels += decibels }
+  if edit @peak_move is some(peak_move) { peak_move.decibels += decibels }
   @pair_again(@findings.survey.trains, Criteria { ..@findings.survey.criteria, min_peaks })
 }
 

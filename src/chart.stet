@@ -76,7 +76,7 @@ fn draw_bar(edit frame: Frame, app: App, scale: Scale, column: Int) {
 
   // What rises above the background has the color of the column's loudest event.
   style = if app.findings.loudest_in(span) is some(mark) and mark.event is not none {
-    looks.style(mark.kind)
+    looks.style(mark.status)
   } else {
     muted
   }

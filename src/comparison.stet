@@ -14,12 +14,12 @@ pub table Exclusion | text: Str {
   in_doubt          | "a nearby train with no event of its own may be in it"
   incomplete        | "readings are missing"
   mixed             | "another noise is mixed in"
-  due_together      | "another train was due within 30 s"
+  expected_together | "another train was due within 30 s"
   too_long          | "it lasts over twice as long as is usual for its type"
   left_out          | "left out by hand"
 }
 
-// Trains that are due this near to each other may pass together, or in either order.
+// Trains that are expected this near to each other may pass together, or in either order.
 const together_reach = 30 * ticks.second
 
 // Why the train is left out of the comparisons, or none if it's in them.
@@ -40,31 +40,35 @@ pub fn exclusion(survey: Survey, train: Size) -> Exclusion? {
 
   if event.is_incomplete { return :incomplete }
   if event.is_mixed { return :mixed }
-  if is_due_with_another(survey, train) { return :due_together }
+  if is_expected_with_another(survey, train) { return :expected_together }
   kind = survey.trains[train].kind
   if not survey.usual_lengths.allow(kind, event.span.length()) { return :too_long }
   if survey.trains[train].correction.is_left_out { return :left_out }
   none
 }
 
-fn is_due_with_another(survey: Survey, train: Size) -> Bool {
+fn is_expected_with_another(survey: Survey, train: Size) -> Bool {
   require train < survey.trains.size and not survey.trains[train].correction.is_cancelled
-  claim result == not is_due_alone(survey.trains, train)
+  claim result == not is_expected_alone(survey.trains, train)
 
   // The nearest train has the turn just before or after this one's.
   trains = survey.trains
   running = survey.running
   turn = running_order.turn_of(train, running, trains)
-  due = trains[train].expected()
-  (turn > 0 and due - trains[running[turn - 1]].expected() <= together_reach)
-    or (turn + 1 < running.size and trains[running[turn + 1]].expected() - due <= together_reach)
+  expected = trains[train].expected()
+  (turn > 0 and expected - trains[running[turn - 1]].expected() <= together_reach)
+    or (turn + 1 < running.size
+      and trains[running[turn + 1]].expected() - expected <= together_reach)
 }
 
 spec fn is_clear(survey: Survey, train: Size) -> Bool {
   :matched(at) = survey.outcomes[train] else return false
   event = survey.events[at]
   if survey.trains[train].correction.is_left_out { return false }
-  if not is_due_alone(survey.trains, train) or not fits_type(survey, train, event) { return false }
+  if not is_expected_alone(survey.trains, train) or not fits_type(survey, train, event) {
+    return false
+  }
+
   not event.is_incomplete and not event.is_mixed and every other in 0..survey.trains.size {
     if is_within(event.span, expected_time(survey.trains[other]), survey.criteria.window) {
       survey.outcomes[other] is :matched(_) or survey.trains[other].correction.is_cancelled
@@ -73,7 +77,7 @@ spec fn is_clear(survey: Survey, train: Size) -> Bool {
 }
 
 // The number is written out, so that a slip in a constant breaks the proof.
-spec fn is_due_alone(trains: [Train], train: Size) -> Bool {
+spec fn is_expected_alone(trains: [Train], train: Size) -> Bool {
   every other in 0..trains.size {
     other == train
       or trains[other].correction.is_cancelled
@@ -102,8 +106,9 @@ fn clear_passages(survey: Survey) -> List<Passage> {
       and survey.outcomes.count(outcome => outcome.event() == at) == 1
   }
 
-  // Nor is a train compared if one that was due with it could have passed with it, or in its place.
-  claim every passage in result { is_due_alone(survey.trains, passage.train) }
+  // Nor is a train compared if one that was expected with it could have passed with it, or in its
+  // place.
+  claim every passage in result { is_expected_alone(survey.trains, passage.train) }
 
   // Nor is an event that goes on for much longer than a train of its type does.
   claim every passage in result { fits_type(survey, passage.train, passage.event) }

@@ -122,7 +122,7 @@ test "however trains that are due together pass, only the lone ones are compared
 
 test "a train that was due within 30 s counts whatever became of it, even with no window" {
   (others, outcome) = each((1, Outcome.matched(1)), (2, Outcome.shared(1)), (1, Outcome.missing))
-  (apart, reason) = each((300, some(Exclusion.due_together)), (301, none))
+  (apart, reason) = each((300, some(Exclusion.expected_together)), (301, none))
   trains = [train_at(0)] + List.filled(others, Train { due: apart, name: "other" })
   heard = [event_at(0, 10, 85), event_at(if outcome is :missing { 500 } else { 30 }, 10, 85)]
   survey = Survey(trains, heard, Criteria { window: 0 })
@@ -216,7 +216,14 @@ test "the usual length is the longer middle one, of the trains that are matched 
 }
 
 test "where several reasons apply, the first is given" {
-  reasons: List<Exclusion> = [:in_doubt, :incomplete, :mixed, :due_together, :too_long, :left_out]
+  reasons: List<Exclusion> = [
+    :in_doubt,
+    :incomplete,
+    :mixed,
+    :expected_together,
+    :too_long,
+    :left_out,
+  ]
   applying = reasons[each(0..reasons.size)..]
   var trains = List.filled_by(5, at => train_at(at * 1000, kind: "a"))
   var heard = List.filled_by(4, at => event_at(at * 1000, 10, 85))
@@ -228,7 +235,7 @@ test "where several reasons apply, the first is given" {
 
   heard.push(event_at(4030, 10, 85))
   trains[4].correction.is_left_out = true
-  if applying.has(:due_together) { trains.push(train_at(4030)) }
+  if applying.has(:expected_together) { trains.push(train_at(4030)) }
   if applying.has(:in_doubt) { trains.push(train_at(4100)) }
   expect exclusion(Survey(trains, heard, Criteria {}), 4) == applying[0]
 }

@@ -152,7 +152,7 @@ fn split_at_valleys(readings: [Reading], stretch: Part) -> List<Part> {
     invariant stretch.from <= from <= at and from < stretch.to
     invariant if bottom < top { from < bottom_at < at }
 
-    height = loudest_near(readings, stretch, at)
+    height = outline_at(readings, stretch, at)
     is_past_valley = min(top, height) - bottom >= valley_depth
     if is_past_valley {
       humps.push(Part { from, to: bottom_at })
@@ -167,7 +167,7 @@ fn split_at_valleys(readings: [Reading], stretch: Part) -> List<Part> {
 }
 
 // The outline of the sound, with its pauses filled in.
-fn loudest_near(readings: [Reading], stretch: Part, at: Int) -> Level {
+fn outline_at(readings: [Reading], stretch: Part, at: Int) -> Level {
   proved require is_part_of(stretch, readings) and stretch.from <= at < stretch.to
 
   from = max(at - longest_pause / 2, stretch.from)
@@ -241,9 +241,7 @@ fn beyond_slope(readings: [Reading], end: Part, side: Side) -> Part? {
   var foot = if side is :approach { end.to - 1 } else { end.from }
   for step in 0..end.to - end.from {
     at = if side is :approach { end.to - 1 - step } else { end.from + step }
-    if loudest_near(readings, end, foot) - loudest_near(readings, end, at) >= least_fall {
-      foot = at
-    }
+    if outline_at(readings, end, foot) - outline_at(readings, end, at) >= least_fall { foot = at }
 
     if (readings[at].tick - readings[foot].tick).abs() >= longest_stall {
       return if side is :approach {

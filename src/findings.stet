@@ -5,13 +5,13 @@ import ./survey { Survey }
 import ./ticks { Span }
 import ./timetable { expected_time }
 
-pub type Kind = matched | shared | missing | noise
+pub type Status = matched | shared | missing | noise
 
 // A position in the survey's trains, or in its events.
 pub type Subject = train(Size) | noise(Size)
 
 // `at` is the event's peak, or the time that a missing train was expected.
-pub data Mark { subject: Subject, kind: Kind, event: Size?, at: Int, span: Span }
+pub data Mark { subject: Subject, status: Status, event: Size?, at: Int, span: Span }
 
 pub type Findings {
   pub readonly survey: Survey,
@@ -34,7 +34,7 @@ pub type Findings {
     @noises.count(noise => noise == event) == times and marks_for(:noise(event), @marks) == times
   }
   claim @noises.size == @survey.noise_count()
-  claim every kind: Kind { marks_of(kind, @marks) == number_of(kind, @survey) }
+  claim every status: Status { marks_of(status, @marks) == number_of(status, @survey) }
 
 // It's one of the timetable's trains, or an event that has no train.
 pub spec fn is_subject_of(subject: Subject, survey: Survey) -> Bool {
@@ -47,11 +47,11 @@ pub spec fn is_subject_of(subject: Subject, survey: Survey) -> Bool {
 // The mark has its subject's outcome, and is where that was heard or expected.
 spec fn is_true_mark(mark: Mark, survey: Survey) -> Bool {
   match mark.subject {
-    :noise(event) => mark.kind is :noise and is_on_event(mark, event, survey)
+    :noise(event) => mark.status is :noise and is_on_event(mark, event, survey)
     :train(train) => train < survey.trains.size and match survey.outcomes[train] {
-      :matched(event) => mark.kind is :matched and is_on_event(mark, event, survey)
-      :shared(event) => mark.kind is :shared and is_on_event(mark, event, survey)
-      :missing => mark.kind is :missing and is_on_tick(mark, expected_time(survey.trains[train]))
+      :matched(event) => mark.status is :matched and is_on_event(mark, event, survey)
+      :shared(event) => mark.status is :shared and is_on_event(mark, event, survey)
+      :missing => mark.status is :missing and is_on_tick(mark, expected_time(survey.trains[train]))
     }
   }
 }
@@ -65,19 +65,21 @@ spec fn is_on_tick(mark: Mark, tick: Int) -> Bool {
   mark.event is none and mark.at == tick and mark.span.start == tick and mark.span.end == tick + 1
 }
 
-spec fn number_of(kind: Kind, survey: Survey) -> Int {
-  if kind is :noise { survey.noise_count() } else { trains_of(kind, survey.outcomes) }
+spec fn number_of(status: Status, survey: Survey) -> Int {
+  if status is :noise { survey.noise_count() } else { trains_of(status, survey.outcomes) }
 }
 
-spec fn trains_of(kind: Kind, outcomes: [Outcome]) -> Int {
+spec fn trains_of(status: Status, outcomes: [Outcome]) -> Int {
   outcomes.count(outcome => match outcome {
-    :matched(_) => kind is :matched
-    :shared(_) => kind is :shared
-    :missing => kind is :missing
+    :matched(_) => status is :matched
+    :shared(_) => status is :shared
+    :missing => status is :missing
   })
 }
 
-spec fn marks_of(kind: Kind, marks: [Mark]) -> Int { marks.count(mark => mark.kind == kind) }
+spec fn marks_of(status: Status, marks: [Mark]) -> Int {
+  marks.count(mark => mark.status == status)
+}
 
 spec fn marks_for(subject: Subject, marks: [Mark]) -> Int {
   marks.count(mark => mark.subject == subject)
@@ -106,12 +108,14 @@ pub fn Findings.new(take survey: Survey) -> Findings {
 fn train_marks(survey: Survey) -> List<Mark> {
   claim every mark in result { mark.subject is :train(_) and is_true_mark(mark, survey) }
   claim every train in 0..survey.trains.size { marks_for(:train(train), result) == 1 }
-  claim every kind: Kind { marks_of(kind, result) == trains_of(kind, survey.outcomes) }
+  claim every status: Status {
+    marks_of(status, result) == trains_of(status, survey.outcomes)
+  }
 
   var marks = List<Mark>()
   for train in 0..survey.trains.size {
-    invariant every kind: Kind {
-      marks_of(kind, marks) == trains_of(kind, survey.outcomes[..train])
+    invariant every status: Status {
+      marks_of(status, marks) == trains_of(status, survey.outcomes[..train])
     }
 
     marks.push(mark_of(survey, :train(train)))
@@ -121,8 +125,8 @@ fn train_marks(survey: Survey) -> List<Mark> {
 }
 
 fn noise_marks(survey: Survey, noises: [Size]) -> List<Mark> {
-  claim every kind: Kind {
-    marks_of(kind, result) == if kind is :noise { noises.size } else { 0 }
+  claim every status: Status {
+    marks_of(status, result) == if status is :noise { noises.size } else { 0 }
   }
 
   claim every mark in result { mark.subject is :noise(_) and is_true_mark(mark, survey) }
@@ -142,27 +146,33 @@ pub fn mark_of(survey: Survey, subject: Subject) -> Mark {
       :matched(event) => heard_mark(survey, subject, :matched, event)
       :shared(event) => heard_mark(survey, subject, :shared, event)
       :missing => {
-        due = survey.trains[train].expected()
+        expected = survey.trains[train].expected()
         Mark {
           subject,
-          kind: :missing,
+          status: :missing,
           event: none,
-          at: due,
-          span: Span { start: due, end: due + 1 },
+          at: expected,
+          span: Span { start: expected, end: expected + 1 },
         }
       }
     }
   }
 }
 
-fn heard_mark(survey: Survey, subject: Subject, kind: Kind, event: Size) -> Mark {
-  Mark { subject, kind, event, at: survey.events[event].peak_at, span: survey.events[event].span }
+fn heard_mark(survey: Survey, subject: Subject, status: Status, event: Size) -> Mark {
+  Mark {
+    subject,
+    status: status,
+    event,
+    at: survey.events[event].peak_at,
+    span: survey.events[event].span,
+  }
 }
 
-pub fn Findings.count(self, kind: Kind) -> Int {
-  claim result == number_of(kind, @survey)
+pub fn Findings.count(self, status: Status) -> Int {
+  claim result == number_of(status, @survey)
 
-  @marks.count(mark => mark.kind == kind)
+  @marks.count(mark => mark.status == status)
 }
 
 // The harm: the top line never loses a train or counts one twice.
@@ -194,10 +204,10 @@ pub fn Findings.names_in(self, event: Size) -> List<Text> {
 }
 
 // The names of the missing trains that were expected at the tick.
-pub fn Findings.names_missing_at(self, due: Int) -> List<Text> {
+pub fn Findings.names_missing_at(self, expected: Int) -> List<Text> {
   var names = List<Text>()
   for at, train in @survey.trains {
-    if train.expected() == due and @survey.outcomes[at] is :missing { names.push(train.name) }
+    if train.expected() == expected and @survey.outcomes[at] is :missing { names.push(train.name) }
   }
 
   names

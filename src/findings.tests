@@ -21,8 +21,8 @@ test "every train has one mark, and every event is marked" (
   expect findings.count(:matched) + findings.count(:shared) + findings.count(:missing)
     == trains.size
   for event in 0..heard.size {
-    kinds = findings.marks.filter(mark => mark.event == event).map(mark => mark.kind)
-    is_shared = kinds.size >= 2 and kinds.all(kind => kind == :shared)
-    expect kinds == [:matched] or kinds == [:noise] or is_shared
+    statuses = findings.marks.filter(mark => mark.event == event).map(mark => mark.status)
+    is_shared = statuses.size >= 2 and statuses.all(status => status == :shared)
+    expect statuses == [:matched] or statuses == [:noise] or is_shared
   }
 }

@@ -1,9 +1,9 @@
-// Draws the marks under the chart. Each kind has a row of its own, so that at a wide zoom a
+// Draws the marks under the chart. Each status has a row of its own, so that at a wide zoom a
 // hundred matched trains can't hide one that's missing.
 import extra/tui { Frame }
 import ./app { App }
 import ./chart { gutter }
-import ./findings { Findings, Kind, Mark }
+import ./findings { Findings, Status, Mark }
 import ./looks
 import ./ticks
 
@@ -12,12 +12,12 @@ pub fn draw(edit frame: Frame, app: App) {
 
   // Further out, a column holds several trains, and one name would mislead.
   is_close = viewport.step <= ticks.minute
-  for row, kind in Kind.all {
-    style = looks.style(kind)
-    frame.put(0, row, "{kind.name} {looks.glyph(kind)}".pad_start(gutter - 1), style)
+  for row, status in Status.all {
+    style = looks.style(status)
+    frame.put(0, row, "{status.name} {looks.glyph(status)}".pad_start(gutter - 1), style)
 
     var marks = app.findings.marks.filter(
-      mark => mark.kind == kind and mark.span.overlaps(viewport.visible())
+      mark => mark.status == status and mark.span.overlaps(viewport.visible())
     )
     marks.dedup_by(mark => mark.span.start)  // Trains that are in one place are drawn as one.
     for at, mark in marks {
@@ -43,18 +43,20 @@ pub fn draw(edit frame: Frame, app: App) {
 
     for mark in marks {
       column = viewport.column_of(mark.at)
-      if column >= 0 { frame.put(gutter + column, row, looks.glyph(kind), style) }
+      if column >= 0 { frame.put(gutter + column, row, looks.glyph(status), style) }
     }
 
-    if app.selected_mark() is some(mark) and mark.kind == kind and viewport.visible().has(mark.at) {
+    if app.selected_mark() is some(mark)
+        and mark.status == status
+        and viewport.visible().has(mark.at) {
       highlight = tui.Style { ..style, reverse: true }
-      frame.put(gutter + viewport.column_of(mark.at), row, looks.glyph(kind), highlight)
+      frame.put(gutter + viewport.column_of(mark.at), row, looks.glyph(status), highlight)
     }
   }
 }
 
 fn label_of(findings: Findings, mark: Mark) -> Text? {
-  if mark.kind is :noise { return none }
+  if mark.status is :noise { return none }
 
   names = if mark.event is some(event) {
     findings.names_in(event)

@@ -1,6 +1,6 @@
-// How each kind of mark is drawn. Each has a glyph of its own, so none depends on color.
+// How a mark of each status is drawn. Each has a glyph of its own, so none depends on color.
 import extra/tui { Style }
-import ./findings { Kind }
+import ./findings { Status }
 
 pub const muted = Style { dim: true }
 pub const warning = Style { color: :red, bold: true }
@@ -8,14 +8,14 @@ pub const warning = Style { color: :red, bold: true }
 // The flag on a train that was corrected by hand.
 pub const corrected = "*"
 
-pub table glyph(kind: Kind) -> Str {
+pub table glyph(status: Status) -> Str {
   :matched => "●"
   :shared  => "◆"
   :missing => "✗"
   :noise   => "?"
 }
 
-pub table style(kind: Kind) -> Style {
+pub table style(status: Status) -> Style {
   :matched => Style { color: :green }
   :shared  => Style { color: :magenta }
   :missing => Style { color: :red }

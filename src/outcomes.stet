@@ -12,8 +12,8 @@ pub fn Outcome.event(self) -> Size? {
   }
 }
 
-// A train that has no event of its own shares a neighbor's only if it was due this near to the
-// event or to the neighbor.
+// A train that has no event of its own shares a neighbor's only if it was expected this near to
+// the event or to the neighbor.
 const sharing_reach = 30 * ticks.second
 
 // Returns one outcome for each train.
@@ -145,7 +145,7 @@ fn distance_to_share(
 ) -> Int? {
   pair = try neighbor
   sound = sounds[pair.sound]
-  distance = sound.span.distance_to(train.due)
-  is_close = min(distance, (train.due - trains[pair.train].due).abs()) <= sharing_reach
+  distance = sound.span.distance_to(train.at)
+  is_close = min(distance, (train.at - trains[pair.train].at).abs()) <= sharing_reach
   if is_close and sound.suits(train, window) { distance } else { none }
 }

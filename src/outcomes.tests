@@ -1,9 +1,9 @@
 import ./ticks { Span }
 
 // All times are in seconds. Each event lasts ten, and the window is ninety.
-fn outcomes_of(dues: [Int], starts: [Int]) -> List<Outcome> {
+fn outcomes_of(times: [Int], starts: [Int]) -> List<Outcome> {
   spans = starts.map(start => Span { start: start * 10, end: start * 10 + 100 })
-  trains = dues.map(due => Expected { due: due * 10, min_peak: 8000 })
+  trains = times.map(time => Expected { at: time * 10, min_peak: 8000 })
   decide(trains, spans.map(span => Sound { span, peak: 9000, could_be_train: true }), 900)
 }
 
@@ -43,10 +43,10 @@ test "a train that's due during an event that could be one is never missing" (
   waits: List<u8>,
   gaps: List<u8>,
 ) {
-  var dues = List<Int>(), starts = List<Int>()
-  for wait in waits { dues.push((dues.last() else 0) + wait % 64) }
+  var times = List<Int>(), starts = List<Int>()
+  for wait in waits { times.push((times.last() else 0) + wait % 64) }
   for gap in gaps { starts.push((starts.last() else -10) + 10 + gap) }
-  for train, outcome in outcomes_of(dues, starts) {
-    if starts.any(start => start <= dues[train] < start + 10) { expect outcome is not :missing }
+  for train, outcome in outcomes_of(times, starts) {
+    if starts.any(start => start <= times[train] < start + 10) { expect outcome is not :missing }
   }
 }

@@ -4,8 +4,8 @@ part proofs/pairing
 import ./level { Level }
 import ./ticks { Span }
 
-// A train, as far as pairing is concerned.
-pub data Expected { due: Int, min_peak: Level }
+// A train, as far as pairing is concerned. `at` is its timetabled time plus its delay.
+pub data Expected { at: Int, min_peak: Level }
 
 // An event, as far as pairing is concerned.
 pub data Sound { span: Span, peak: Level, could_be_train: Bool }
@@ -15,14 +15,14 @@ pub data Pair { train: Size, sound: Size }
 
 pub fn Sound.suits(self, train: Expected, window: Int) -> Bool {
   claim result
-    == (@could_be_train and @peak >= train.min_peak and is_within(@span, train.due, window))
+    == (@could_be_train and @peak >= train.min_peak and is_within(@span, train.at, window))
 
-  is_near = @span.start - window <= train.due < @span.end + window
+  is_near = @span.start - window <= train.at < @span.end + window
   @could_be_train and @peak >= train.min_peak and is_near
 }
 
-pub spec fn is_within(span: Span, due: Int, window: Int) -> Bool {
-  span.start - window <= due and due <= span.end - 1 + window
+pub spec fn is_within(span: Span, tick: Int, window: Int) -> Bool {
+  span.start - window <= tick and tick <= span.end - 1 + window
 }
 
 // A run of pairs that ends in `pair`, and goes on backward through the link at `previous`.
@@ -60,19 +60,18 @@ pub fn pair_up(trains: [Expected], sounds: [Sound], window: Int) -> List<Pair> {
     invariant are_counted(links) and are_ranked(links)
     invariant are_linked_before(links, train, 0, trains, sounds, window)
 
-    due = expected.due
-    while first_open < sounds.size and sounds[first_open].span.end + window <= due {
+    while first_open < sounds.size and sounds[first_open].span.end + window <= expected.at {
       invariant links.all(
         link => link.pair.sound >= first_open or link.length <= length_of(links, settled)
       )
-      invariant every at in 0..first_open { sounds[at].span.end + window <= due }
+      invariant every at in 0..first_open { sounds[at].span.end + window <= expected.at }
 
       settled = better_of(links, settled, ending_at[first_open])
       first_open += 1
     }
 
     var previous = settled, sound = first_open
-    while sound < sounds.size and sounds[sound].span.start - window <= due {
+    while sound < sounds.size and sounds[sound].span.start - window <= expected.at {
       invariant is_chained(links)
         and links.all(link => is_allowed(link.pair, trains, sounds, window))
       invariant ends_before(links, previous, train, sound)
@@ -100,7 +99,7 @@ pub fn pair_up(trains: [Expected], sounds: [Sound], window: Int) -> List<Pair> {
 
       without_train = ending_at[sound]
       if sounds[sound].suits(expected, window) {
-        distance = sounds[sound].span.distance_to(due)
+        distance = sounds[sound].span.distance_to(expected.at)
         links.push(extended(links, previous, Pair { train, sound }, distance))
         ending_at[sound] = better_of(links, without_train, links.size - 1)
       }
@@ -153,7 +152,7 @@ fn pairs_in(links: [Link], last: Size?) -> List<Pair> {
 }
 
 pub spec fn are_sorted(trains: [Expected], sounds: [Sound]) -> Bool {
-  (every at in 1..trains.size { trains[at - 1].due <= trains[at].due })
+  (every at in 1..trains.size { trains[at - 1].at <= trains[at].at })
     and every later in 0..sounds.size {
       every earlier in 0..later { sounds[earlier].span.start <= sounds[later].span.start }
     }
@@ -172,7 +171,7 @@ pub spec fn is_allowed(pair: Pair, trains: [Expected], sounds: [Sound], window: 
     and pair.sound < sounds.size
     and sounds[pair.sound].could_be_train
     and sounds[pair.sound].peak >= trains[pair.train].min_peak
-    and is_within(sounds[pair.sound].span, trains[pair.train].due, window)
+    and is_within(sounds[pair.sound].span, trains[pair.train].at, window)
 }
 
 pub spec fn comes_before(a: Pair, b: Pair) -> Bool { a.train < b.train and a.sound < b.sound }

@@ -6,8 +6,8 @@ fn sounds_at(starts: [Int]) -> List<Sound> {
   })
 }
 
-fn paired(dues: [Int], starts: [Int]) -> List<(Int, Int)> {
-  trains = dues.map(due => Expected { due, min_peak: 8000 })
+fn paired(times: [Int], starts: [Int]) -> List<(Int, Int)> {
+  trains = times.map(time => Expected { at: time, min_peak: 8000 })
   pair_up(trains, sounds_at(starts), 90).map(pair => (Int(pair.train), Int(pair.sound)))
 }
 
@@ -20,21 +20,23 @@ test "a train that didn't run doesn't shift the others" {
 }
 
 test "the window reaches both ways from the ends of a sound" {
-  expect [9, 10, 199, 200].map(due => paired([due], [100]).size) == [0, 1, 1, 0]
+  expect [9, 10, 199, 200].map(time => paired([time], [100]).size) == [0, 1, 1, 0]
 }
 
 test "there may be no trains, or no sounds" {
   expect paired([], [0]).is_empty() and paired([0], []).is_empty()
 }
 
-fn gap_between(due: Int, span: Span) -> Int { max(max(span.start - due, due - (span.end - 1)), 0) }
+fn gap_between(time: Int, span: Span) -> Int {
+  max(max(span.start - time, time - (span.end - 1)), 0)
+}
 
 // Tries every way to pair in order. Returns the most pairs, and minus their least total distance.
 fn best_score(trains: [Expected], sounds: [Sound], window: Int) -> (Int, Int) {
   train = trains.first() else return (0, 0)
   var best = best_score(trains[1..], sounds, window)
   for at, sound in sounds {
-    gap = gap_between(train.due, sound.span)
+    gap = gap_between(train.at, sound.span)
     if not sound.could_be_train or sound.peak < train.min_peak or gap > window { continue }
     (count, closeness) = best_score(trains[1..], sounds[at + 1..], window)
     if (count + 1, closeness - gap) > best { best = (count + 1, closeness - gap) }
@@ -50,7 +52,7 @@ test "no other pairing is better" (
 ) {
   var trains = List<Expected>(), sounds = List<Sound>()
   for (wait, limit) in runs.first_items(6) {
-    trains.push(Expected { due: (trains.last()?.due else 0) + wait % 16, min_peak: limit % 3 })
+    trains.push(Expected { at: (trains.last()?.at else 0) + wait % 16, min_peak: limit % 3 })
   }
 
   for (wait, length, loudness, is_noise) in shapes.first_items(7) {
@@ -64,6 +66,6 @@ test "no other pairing is better" (
 
   window = Int(width) % 20
   pairs = pair_up(trains, sounds, window)
-  distance = pairs.sum(pair => gap_between(trains[pair.train].due, sounds[pair.sound].span))
+  distance = pairs.sum(pair => gap_between(trains[pair.train].at, sounds[pair.sound].span))
   expect (pairs.size, -distance) == best_score(trains, sounds, window)
 }

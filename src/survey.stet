@@ -157,7 +157,7 @@ fn decide(
   }
 
   expected = running.map(at => Expected {
-    due: trains[at].expected(),
+    at: trains[at].expected(),
     min_peak: min_peaks.of(trains[at].kind),
   })
 
@@ -214,7 +214,7 @@ fn peaks_by_kind(trains: [Train], events: [Event], window: Int) -> Map<Text, Lis
     }
 
     if train.correction.is_cancelled { continue }
-    peak = loudest_near(train.expected(), events, window) else continue
+    peak = loudest_passage_near(train.expected(), events, window) else continue
     by_kind.get_or_insert(train.kind, []).push(peak)
   }
 
@@ -227,39 +227,39 @@ spec fn peaks_of(kind: Text, trains: [Train], events: [Event], window: Int) -> [
     .filter_map(train => peak_near(expected_time(train), events, window))
 }
 
-spec fn peak_near(due: Int, events: [Event], window: Int) -> Level? {
-  claim is_loudest_near(result, due, events, window)
+spec fn peak_near(expected: Int, events: [Event], window: Int) -> Level? {
+  claim is_loudest_near(result, expected, events, window)
 
   last = try events.last()
-  earlier = peak_near(due, events[..events.size - 1], window)
-  if is_passage_near(last, due, window) { max(last.peak, earlier else 0) } else { earlier }
+  earlier = peak_near(expected, events[..events.size - 1], window)
+  if is_passage_near(last, expected, window) { max(last.peak, earlier else 0) } else { earlier }
 }
 
-spec fn is_loudest_near(loudest: Level?, due: Int, events: [Event], window: Int) -> Bool {
-  peak = loudest else return not events.any(event => is_passage_near(event, due, window))
-  events.any(event => is_passage_near(event, due, window) and event.peak == peak)
-    and not events.any(event => is_passage_near(event, due, window) and event.peak > peak)
+spec fn is_loudest_near(loudest: Level?, expected: Int, events: [Event], window: Int) -> Bool {
+  peak = loudest else return not events.any(event => is_passage_near(event, expected, window))
+  events.any(event => is_passage_near(event, expected, window) and event.peak == peak)
+    and not events.any(event => is_passage_near(event, expected, window) and event.peak > peak)
 }
 
-spec fn is_passage_near(event: Event, due: Int, window: Int) -> Bool {
-  is_within(event.span, due, window) and has_train_length(event)
+spec fn is_passage_near(event: Event, expected: Int, window: Int) -> Bool {
+  is_within(event.span, expected, window) and has_train_length(event)
 }
 
 spec fn has_train_length(event: Event) -> Bool {
   3 * ticks.second <= event.span.end - event.span.start <= 2 * ticks.minute
 }
 
-fn loudest_near(due: Int, events: [Event], window: Int) -> Level? {
+fn loudest_passage_near(expected: Int, events: [Event], window: Int) -> Level? {
   proved require are_apart(events)
-  claim is_loudest_near(result, due, events, window)
-  claim result == peak_near(due, events, window)
+  claim is_loudest_near(result, expected, events, window)
+  claim result == peak_near(expected, events, window)
 
-  (earliest, latest) = (due - window, due + window)
+  (earliest, latest) = (expected - window, expected + window)
   from = events.partition_point(event => event.span.end <= earliest)
   to = events.partition_point(event => event.span.start <= latest)
 
   // The events are in order, so the two searches find just those in the window.
-  prove every at, event in events { (from <= at < to) == is_within(event.span, due, window) }
+  prove every at, event in events { (from <= at < to) == is_within(event.span, expected, window) }
   passages = events[from..to].filter(event => objection_to(event, 0, false) is none)
   passages.map(event => event.peak).max()
 }

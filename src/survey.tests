@@ -64,10 +64,13 @@ fn random_slots(seed: Int) -> List<Slot> {
   usual = kinds.map(_ => 100 * rng.between(65, 95))
   drops = [0, 0, 0, 0, 0, 0, 0, 0, 100, 900, 1199, 1200, 1201, 2000]
   for _ in 0..rng.below(40) {
-    due = List.filled_by(if rng.chance(0.2) { 2 } else { 1 }, _ => rng.below(kinds.size))
+    picks = List.filled_by(if rng.chance(0.2) { 2 } else { 1 }, _ => rng.below(kinds.size))
     slots.push(Slot {
-      kinds: due.map(at => kinds[at]),
-      peaks: List.filled_by(rng.below(3), _ => Level(usual[due[0]] - drops[rng.below(drops.size)])),
+      kinds: picks.map(at => kinds[at]),
+      peaks: List.filled_by(
+        rng.below(3),
+        _ => Level(usual[picks[0]] - drops[rng.below(drops.size)]),
+      ),
     })
   }
 
@@ -91,7 +94,7 @@ fn expected_limit(slots: [Slot], kind: Str) -> Int {
   var peaks = List<(Text, Level)>()
   for slot in slots {
     loudest = slot.peaks.max() else continue
-    for due in slot.kinds { peaks.push((due, loudest)) }
+    for other in slot.kinds { peaks.push((other, loudest)) }
   }
 
   all = peaks.map(peak => peak.1).sorted()

@@ -49,20 +49,20 @@ pub fn show_trains(app: App, selected: Size) -> Size {
       when_text(train.due),
       train.name,
       train.kind,
-      "{looks.glyph(mark.kind)} {mark.kind.name}",
+      "{looks.glyph(mark.status)} {mark.status.name}",
     ]
     if mark.event is some(at) {
       cells.push(wording.lateness_text(train, survey.events[at]))
 
       // A shared event's figures don't belong to any one train.
-      if mark.kind is :matched { cells += figure_cells(survey.events[at]) }
+      if mark.status is :matched { cells += figure_cells(survey.events[at]) }
     }
 
     if has_flags {
       cells.insert(0, if train.is_corrected() { looks.corrected } else { "" })
     }
 
-    style = if columns[column].title == "Status" { looks.style(mark.kind) } else { Style {} }
+    style = if columns[column].title == "Status" { looks.style(mark.status) } else { Style {} }
     show_cell(cells.get(column) else "", columns[column], style)
   })
 }

@@ -3,7 +3,7 @@ import extra/term_ui as ui
 import extra/tui
 import ./app { App, Direction, Page }
 import ./chart
-import ./findings { Kind }
+import ./findings { Status }
 import ./lanes
 import ./looks
 import ./tables
@@ -22,7 +22,7 @@ pub fn show(edit app: App) {
     :chart => show_chart(edit app)
     :trains => {
       app.train_row = tables.show_trains(app, app.train_row)
-      if pressed_jump() is some((direction, kinds)) { app.jump_in_list(direction, kinds) }
+      if pressed_jump() is some((direction, statuses)) { app.jump_in_list(direction, statuses) }
       show_list_details(edit app)
     }
     :noises => {
@@ -125,10 +125,10 @@ fn show_header(app: App) {
     })
   }
 
-  for kind in Kind.all {
+  for status in Status.all {
     counts.push(tui.Run {
-      text: "  {looks.glyph(kind)} {app.findings.count(kind)}",
-      style: looks.style(kind),
+      text: "  {looks.glyph(status)} {app.findings.count(status)}",
+      style: looks.style(status),
     })
   }
 
@@ -163,7 +163,7 @@ fn show_chart(edit app: App) {
     app.viewport.resize(max(columns - chart.gutter, 1))
     ui.canvas((edit frame) => chart.draw_levels(edit frame, app))
     ui.canvas(height: :fixed(1), (edit frame) => chart.draw_axis(edit frame, app.viewport))
-    ui.canvas(height: :fixed(Kind.all.size), (edit frame) => lanes.draw(edit frame, app))
+    ui.canvas(height: :fixed(Status.all.size), (edit frame) => lanes.draw(edit frame, app))
   })
 
   ui.label(wording.cursor_line(app))
@@ -187,8 +187,8 @@ fn show_details(app: App) {
     }
 
     [title, figures, verdict] = wording.describe(app, mark)
-    ui.label("{looks.glyph(mark.kind)} {title}", style: tui.Style {
-      ..looks.style(mark.kind),
+    ui.label("{looks.glyph(mark.status)} {title}", style: tui.Style {
+      ..looks.style(mark.status),
       bold: true,
     })
 
@@ -211,7 +211,7 @@ fn show_chart_messages(app: App) {
 }
 
 // The keys that jump forward and backward, and the marks that they stop at.
-const jumps: List<(Char, Char, List<Kind>)> = [
+const jumps: List<(Char, Char, List<Status>)> = [
   ('n', 'p', [:matched, :shared, :missing, :noise]),
   ('t', 'T', [:matched]),
   ('s', 'S', [:shared]),
@@ -219,11 +219,11 @@ const jumps: List<(Char, Char, List<Kind>)> = [
   ('o', 'O', [:noise]),
 ]
 
-fn pressed_jump() -> (Direction, List<Kind>)? {
-  var pressed: (Direction, List<Kind>)? = none
-  for (forward, backward, kinds) in jumps {
-    if is_typed(forward) { pressed = (:forward, kinds) }
-    if is_typed(backward) { pressed = (:backward, kinds) }
+fn pressed_jump() -> (Direction, List<Status>)? {
+  var pressed: (Direction, List<Status>)? = none
+  for (forward, backward, statuses) in jumps {
+    if is_typed(forward) { pressed = (:forward, statuses) }
+    if is_typed(backward) { pressed = (:backward, statuses) }
   }
 
   pressed
@@ -242,5 +242,5 @@ fn handle_chart_keys(edit app: App) {
   if ui.is_pressed(:down) or is_typed('-') { app.viewport.zoom_out() }
   if is_typed('0') { app.viewport.show_whole() }
   if ui.is_pressed(:enter) { app.zoom_to_selection() }
-  if pressed_jump() is some((direction, kinds)) { app.jump(direction, kinds) }
+  if pressed_jump() is some((direction, statuses)) { app.jump(direction, statuses) }
 }

@@ -169,7 +169,7 @@ test "any keys work on a screen of any size" (
     )
     if choice >= 240 { session.resize((rows % 100, columns % 30)) }
     _ = session.render((edit provider) => with ui.View = edit provider { show(edit app) })
-    expect app.findings.marks.count(mark => mark.kind is not :noise) == train_count
+    expect app.findings.marks.count(mark => mark.status is not :noise) == train_count
   }
 }
 
@@ -394,7 +394,7 @@ test "two missing trains that were due together are both named on the chart" {
 
 test "where there's room, the chart names each train once, in its own lane" (seed: Int) {
   var rng = random.new(seed), steps = List<(Int, Int)>(), trains = List<Train>()
-  var lanes_of_trains = List<Kind>()
+  var lanes_of_trains = List<Status>()
   for slot in 0..3 {
     (is_heard, count) = (rng.chance(0.5), rng.below(4))
     steps += [(20, 40), (10, if is_heard { 90 } else { 40 }), (200, 40)]

@@ -57,7 +57,7 @@ pub fn describe(app: App, mark: Mark) -> [Text; 3] {
     :train(at) => {
       train = survey.trains[at]
       kind = if train.kind.is_empty() { "" } else { " ({train.kind})" }
-      title = "{train.name}{kind} {mark.kind.name}, due {when_text(train.due)}"
+      title = "{train.name}{kind} {mark.status.name}, due {when_text(train.due)}"
       if train.correction.is_cancelled {
         return [title, "Cancelled, so it can't have an event", ""]
       }
@@ -126,8 +126,9 @@ pub type Coverage = full | partial | absent
 
 // How much of the time in which the train could have come has readings.
 pub fn coverage(app: App, train: Train) -> Coverage {
-  due = train.expected()
-  span = Span { start: due, end: due + 1 }.widened(app.findings.survey.criteria.window)
+  expected = train.expected()
+  window = app.findings.survey.criteria.window
+  span = Span { start: expected, end: expected + 1 }.widened(window)
   count = app.recording.record.summary(span).count
   if count == span.length() { :full } else if count > 0 { :partial } else { :absent }
 }
