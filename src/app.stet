@@ -1,7 +1,7 @@
 // The viewer's state, and what the engineer can do to it.
 import ./correction { Correction, Delay, delay_between, parse_delay }
 import ./events { Event }
-import ./findings { Findings, Status, Mark, Subject, is_subject_of, mark_of }
+import ./findings { Findings, Mark, Status, Subject, is_subject_of, mark_of }
 import ./min_peaks { MinPeaks }
 import ./recording { Recording }
 import ./survey { Criteria, Survey }

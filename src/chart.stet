@@ -5,6 +5,7 @@ import ./level
 import ./looks { muted }
 import ./recording { Recording }
 import ./ticks { day, hour, minute, second }
+import ./time_text { day_text, minute_text, second_text }
 import ./viewport { Viewport }
 
 // The columns to the left of the chart, for its labels.
@@ -107,11 +108,11 @@ pub fn draw_axis(edit frame: Frame, viewport: Viewport) {
   visible = viewport.visible()
   for tick in visible.start.ceil_div(interval) * interval..visible.end by interval {
     label = if tick % day == 0 {
-      ticks.day_text(tick)
+      day_text(tick)
     } else if interval >= minute {
-      ticks.minute_text(tick)
+      minute_text(tick)
     } else {
-      ticks.second_text(tick)
+      second_text(tick)
     }
 
     column = viewport.column_of(tick)

@@ -3,7 +3,7 @@ import ./min_peaks { MinPeaks }
 import ./outcomes { Outcome }
 import ./record { Record }
 import ./scenes { event_at, last_due, train_at, two_types_record, two_types_trains }
-import ./screens { app_with, comparison_of, last_trains_on, rows_of, screen_of, two_types_app }
+import ./screens { app_with, comparison_of, last_trains_on, screen_of, two_types_app }
 import ./survey { Criteria }
 
 test "each type's figures are energy means of its own trains" {

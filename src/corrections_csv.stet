@@ -2,8 +2,8 @@
 import csv
 import ./correction { Delay, parse_delay }
 import ./entries { Action, Entry }
+import ./meter_clock
 import ./roster { Roster }
-import ./ticks { FileTime }
 import ./timetable
 
 const header: List<Text> = ["time", "train", "action", "seconds"]
@@ -78,10 +78,10 @@ fn next_cells(edit reader: csv.Reader) -> List<Text>? {
   none
 }
 
-fn key_of(time: FileTime, train: Str, action: Action, roster: Roster) -> RowKey {
+fn key_of(time: meter_clock.MeterTime, train: Str, action: Action, roster: Roster) -> RowKey {
   own = Entry { at: time.tick, train, action }
   if action is :struck_out { return :entry(own) }
-  due = roster.due_for(time, train) else return :stray(own, time.utc_offset is not none)
+  due = roster.due_for(time, train) else return :stray(own, time.written_offset is not none)
   :entry(Entry { ..own, at: due })
 }
 

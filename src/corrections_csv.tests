@@ -1,5 +1,5 @@
+import ./meter_clock
 import ./scenes { train_at }
-import ./ticks { MeterClock }
 import ./timetable { Train }
 
 const sample = """
@@ -12,7 +12,10 @@ const sample = """
   """
 
 fn sample_roster() -> Roster {
-  Roster([train_at(0, "A"), train_at(120, "ICE 5, front"), train_at(120, "RE 9")], MeterClock {})
+  Roster(
+    [train_at(0, "A"), train_at(120, "ICE 5, front"), train_at(120, "RE 9")],
+    meter_clock.MeterClock {},
+  )
 }
 
 test "rows are read in any order, and are written back as they were" {
@@ -61,7 +64,7 @@ test "a bad or repeated row is refused, with its line" {
 }
 
 test "rows that fit nothing are repeats only if they would be with any log" {
-  roster = Roster([], MeterClock { utc_offset: each(0, 60) })
+  roster = Roster([], meter_clock.MeterClock { utc_offset: each(0, 60) })
   rows = ["01:00", "01:00Z", "01:00+01:00"].map(time => "1970-01-01 {time},X9,cancelled,\n")
   text = "{header.join(",")}\n{rows.join("")}"
   expect write(parse(text, roster)) == text
@@ -90,14 +93,18 @@ test "any row reads back, on any clock" (
   offset: Offset?,
   has_changed: Bool,
 ) {
-  clock = MeterClock { utc_offset: offset, has_changed: has_changed and offset is not none }
+  clock = meter_clock.MeterClock {
+    utc_offset: offset,
+    has_changed: has_changed and offset is not none,
+  }
+
   var rows = Map<RowKey, Row>(), trains = List<Train>()
   for (number, name, action, delay) in drawn {
     at = Int(number) * 13
     entry = Entry { at, train: if action is :struck_out { "" } else { "\"{name}," }, action }
     if action is not :struck_out { trains.push(Train { due: at, name: entry.train }) }
     rows[:entry(entry)] = Row {
-      time: clock.stamp_text(clock.time_at(at)),
+      time: clock.write(clock.time_at(at)),
       seconds: if action is :delay { delay } else { 0 },
     }
   }

@@ -57,8 +57,8 @@ pub fn CorrectionsFile.note_changes(edit self, before: Entries, after: Entries) 
 
 fn time_text(entry: Entry, roster: Roster) -> Text {
   clock = roster.clock
-  if entry.action is :struck_out { return clock.stamp_text(clock.time_at(entry.at)) }
-  clock.stamp_text(roster.row_time(entry.at, entry.train))
+  if entry.action is :struck_out { return clock.write(clock.time_at(entry.at)) }
+  clock.write(roster.row_time(entry.at, entry.train))
 }
 
 // Why a save failed, in words for the user.

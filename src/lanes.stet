@@ -3,7 +3,7 @@
 import extra/tui { Frame }
 import ./app { App }
 import ./chart { gutter }
-import ./findings { Findings, Status, Mark }
+import ./findings { Findings, Mark, Status }
 import ./looks
 import ./ticks
 

@@ -13,6 +13,7 @@ import ./corrections_csv { BadLine }
 import ./corrections_file { CorrectionsFile }
 import ./demo
 import ./entries
+import ./meter_clock { MeterClock }
 import ./meter_log { LogError, MeterLog }
 import ./min_peaks { MinPeaks }
 import ./recording { Recording }
@@ -67,7 +68,7 @@ fn read_log(file: cli.File) -> MeterLog {
   }
 }
 
-fn read_timetable(file: cli.File, clock: ticks.MeterClock) -> List<Train> {
+fn read_timetable(file: cli.File, clock: MeterClock) -> List<Train> {
   timetable.parse(io.read_text(file.path()), clock) catch e {
     fail BadInput {
       message: match e {
@@ -105,7 +106,7 @@ fn load(options: Options) -> State {
     }
     (none, none, true) => {
       demo.Demo { record, trains, .. } = demo.make(7)
-      (record, trains, ticks.MeterClock {})
+      (record, trains, MeterClock {})
     }
     else => fail BadInput { message: "give either LOG and TIMETABLE, or --demo" }
   }

@@ -1,8 +1,10 @@
 // Reads the meter's log, a line at a time. A week is six million lines such as
 // `2027-01-04 06:30:12.5,61.3`.
 import ./level { Level }
+import ./meter_clock
 import ./record { Reading, Record }
-import ./ticks { MeterClock, Stamp }
+import ./ticks
+import ./written_time
 
 pub table Problem | message: Str {
   bad_line        | "expected a time and a level, such as 2027-01-04 06:30:12.5,61.3"
@@ -16,12 +18,12 @@ pub table Problem | message: Str {
 
 pub data LogError { problem: Problem, line: Int? }
 
-pub data MeterLog { record: Record, clock: MeterClock }
+pub data MeterLog { record: Record, clock: meter_clock.MeterClock }
 
 // Its times are in milliseconds.
 pub type Parser {
   readings: List<Reading> = [],
-  clock: MeterClock = MeterClock {},
+  clock: meter_clock.MeterClock = meter_clock.MeterClock {},
   started_at: Int = 0,       // the first reading since the meter last stopped
   last_row_at: Int? = none,  // even if its level was blank
   pace: Pace = Pace {},
@@ -53,10 +55,10 @@ fn Parser.add_row(edit self, row: [u8]) {
     return
   }
 
-  stamp = Stamp.parse(unquoted(time_cell)) else fail Problem.bad_line
+  written = written_time.WrittenTime.parse(unquoted(time_cell)) else fail Problem.bad_line
   level_cell = unquoted(rest else fail Problem.bad_line)
   if level_cell.has(',') { fail Problem.bad_line }
-  ms = @advance_to(stamp)
+  ms = @advance_to(written)
   heard = parse_level(level_cell) else return
   if not @pace.runs_on_to(ms) { @started_at = ms }
   @pace.add_reading(ms)
@@ -92,11 +94,11 @@ fn begins_with_digit(cell: [u8]) -> Bool {
 }
 
 // Makes this the latest row's time, and returns it in milliseconds on the meter's clock.
-fn Parser.advance_to(edit self, stamp: Stamp) -> Int {
-  if @last_row_at is none { @clock.utc_offset = stamp.utc_offset }
-  ms = stamp.ms_on_clock(@clock)
-    else fail if stamp.utc_offset is none { Problem.no_offset } else { Problem.stray_offset }
-  if ms != stamp.ms { @clock.has_changed = true }
+fn Parser.advance_to(edit self, written: written_time.WrittenTime) -> Int {
+  if @last_row_at is none { @clock.utc_offset = written.utc_offset }
+  ms = @clock.ms_of(written)
+    else fail if written.utc_offset is none { Problem.no_offset } else { Problem.stray_offset }
+  if ms != written.ms { @clock.has_changed = true }
   if @last_row_at is some(last) and ms <= last { fail Problem.out_of_order }
   @last_row_at = ms
   ms

@@ -1,7 +1,9 @@
 import random
 import ./app { App }
+import ./meter_clock
 import ./scenes { train_at, two_types_record, two_types_trains }
 import ./screens { app_with, comparison_of, screen_of }
+import ./time_text { tenth_text }
 
 // A row as the meter wrote it: a time in milliseconds, and a level unless that's blank.
 type Row = (Int, Level?)
@@ -9,7 +11,7 @@ type Row = (Int, Level?)
 // A row of a log, this many milliseconds after tick 0.
 pub fn log_row(ms: Int, heard: Level?) -> Text {
   cell = heard.map(loudness => level.decibels(loudness).to_fixed(2)) else ""
-  "1970-01-01 {ticks.tenth_text(ms / 100)}{(ms % 100).zero_pad(2)},{cell}"
+  "1970-01-01 {tenth_text(ms / 100)}{(ms % 100).zero_pad(2)},{cell}"
 }
 
 fn log_of(rows: [Row]) -> Text { rows.map(((ms, heard)) => log_row(ms, heard)).join("\n") }
@@ -100,7 +102,7 @@ test "a damaged log is read or refused, with no panic" (position: u16, byte: u8)
 test "a log with offsets runs on through a clock change" {
   text = "2027-10-31T02:59:59.9+02:00,40\n2027-10-31T02:00:00.0+01:00,40"
   expect parse(text).record.span().length() == 2
-  expect parse(text).clock == MeterClock { utc_offset: 120, has_changed: true }
+  expect parse(text).clock == meter_clock.MeterClock { utc_offset: 120, has_changed: true }
   expect parse("{text}\n2027-10-31T03:30,40") fails LogError { problem: :no_offset, line: 3 }
 }
 

@@ -1,5 +1,7 @@
+import ./meter_clock
+
 fn roster_of(times: [Text], log_offset: Int) -> Roster {
-  clock = MeterClock { utc_offset: log_offset }
+  clock = meter_clock.MeterClock { utc_offset: log_offset }
   rows = times.map(time => "2027-01-04 {time},RE1\n")
   Roster(timetable.parse("time,train\n{rows.join("")}", clock), clock)
 }
@@ -12,7 +14,7 @@ fn Roster.fitted(self, time: Str, name: Str = "RE1") -> Int? {
 
 fn Roster.new_rows(self) -> List<Text> {
   @trains.map(train => {
-    @clock.stamp_text(@row_time(train.due, train.name)).replace("2027-01-04 ", "")
+    @clock.write(@row_time(train.due, train.name)).replace("2027-01-04 ", "")
   })
 }
 

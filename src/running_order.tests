@@ -3,7 +3,7 @@ import ./chart
 import ./correction { Delay }
 import ./level { Level }
 import ./scenes { delayed, last_due, train_at }
-import ./screens { app_of, comparison_of, last_trains_on, rows_of, screen_of, two_types_app }
+import ./screens { app_of, comparison_of, last_trains_on, screen_of, two_types_app }
 
 fn e6(delay: Delay) -> Train { delayed(train_at(last_due, "E6", "Express"), delay) }
 

@@ -7,9 +7,9 @@ import ./events { Event }
 import ./findings { mark_of }
 import ./level
 import ./looks
-import ./ticks
+import ./time_text { length_text, when_text }
 import ./totals
-import ./wording { decibel_text, when_text }
+import ./wording { decibel_text }
 
 const heading = Style { bold: true }
 
@@ -82,7 +82,7 @@ pub fn show_noises(app: App, selected: Size) -> Size {
     cells: List<Text> = [
       when_text(event.peak_at),
       wording.noise_reason(app, noises[row]),
-      ticks.length_text(event.span.length()),
+      length_text(event.span.length()),
     ]
     show_cell((cells + figure_cells(event))[column], columns[column])
   })
@@ -123,7 +123,7 @@ fn group_cells(title: Str, group: Group) -> List<Text> {
     decibel_text(figures.mean_peak),
     decibel_text(figures.top_peak),
     decibel_text(figures.mean_exposure),
-    ticks.length_text(figures.mean_length),
+    length_text(figures.mean_length),
   ]
 }
 
@@ -132,7 +132,7 @@ fn show_totals(app: App) {
   whole = record.summary(record.span())
   parts = totals.split(record, app.findings.survey.passages())
   ui.row(gap: 1, () => {
-    ui.label("Leq over {ticks.length_text(whole.count)} of readings", style: heading, width: :fill)
+    ui.label("Leq over {length_text(whole.count)} of readings", style: heading, width: :fill)
     if wording.shift_line(app) is some(line) { ui.label(line) }
   })
 

@@ -1,7 +1,9 @@
 // Reads the timetable: a CSV file with the columns `time` and `train`, and optionally `type`.
 import csv
 import ./correction { Correction }
-import ./ticks { FileTime, MeterClock, Stamp }
+import ./meter_clock
+import ./ticks
+import ./written_time
 
 // `due` is the tick at which the timetable has it pass the meter. `kind` is its type, or is empty.
 pub data Train {
@@ -12,7 +14,9 @@ pub data Train {
   correction: Correction = Correction {},
 }
 
-pub fn Train.time(self) -> FileTime { FileTime { tick: @due, utc_offset: @utc_offset } }
+pub fn Train.time(self) -> meter_clock.MeterTime {
+  meter_clock.MeterTime { tick: @due, written_offset: @utc_offset }
+}
 
 // The rules and the marks go by this tick. Only the list and lateness go by `due`.
 pub fn Train.expected(self) -> Int {
@@ -37,15 +41,15 @@ pub table Problem | message: Str {
 pub data TimetableError { problem: Problem, line: Int }
 
 // Rounds to the nearest tick on the log's clock.
-pub fn parse_time(cell: Str, clock: MeterClock) -> FileTime {
-  stamp = Stamp.parse(cell) else fail Problem.bad_time
-  ms = stamp.ms_on_clock(clock)
-    else fail if stamp.utc_offset is none { Problem.no_offset } else { Problem.stray_offset }
-  FileTime { tick: ticks.nearest_tick(ms), utc_offset: stamp.utc_offset }
+pub fn parse_time(cell: Str, clock: meter_clock.MeterClock) -> meter_clock.MeterTime {
+  written = written_time.WrittenTime.parse(cell) else fail Problem.bad_time
+  ms = clock.ms_of(written)
+    else fail if written.utc_offset is none { Problem.no_offset } else { Problem.stray_offset }
+  meter_clock.MeterTime { tick: ticks.nearest_tick(ms), written_offset: written.utc_offset }
 }
 
 // Returns the trains in the file's order.
-pub fn parse(text: Str, clock: MeterClock) -> List<Train> {
+pub fn parse(text: Str, clock: meter_clock.MeterClock) -> List<Train> {
   // A named reader would refuse ignored columns that share a name.
   var reader = csv.reader(text, ',')
   if not reader.next() { fail TimetableError { problem: :missing_column, line: 1 } }
@@ -70,7 +74,13 @@ pub fn parse(text: Str, clock: MeterClock) -> List<Train> {
     }
 
     kind = if kind_column is some(column) { cells[column] } else { "" }
-    train = Train { due: time.tick, utc_offset: time.utc_offset, name: cells[name_column], kind }
+    train = Train {
+      due: time.tick,
+      utc_offset: time.written_offset,
+      name: cells[name_column],
+      kind,
+    }
+
     if train.name.is_empty() { fail TimetableError { problem: :no_name, line } }
 
     // Two rows for one train would share its event, and take it out of the comparisons.

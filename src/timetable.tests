@@ -1,5 +1,7 @@
 import random
+import ./meter_clock
 import ./meter_log
+import ./time_text { date_text, tenth_text }
 
 const sample = """
   Train, Time ,platform,Type
@@ -10,20 +12,21 @@ const sample = """
   """
 
 test "columns are found by name, and other columns and blank rows are ignored" {
-  expect parse(sample, MeterClock {})
+  expect parse(sample, meter_clock.MeterClock {})
     == [Train { due: 1200, name: "ICE 5, front", kind: "ICE 3" }, Train { due: 900, name: "RE 9" }]
 }
 
 test "a timetable may be empty, and may begin with a byte-order mark" {
-  expect parse("\u{feff}time,train\r\n", MeterClock {}).is_empty()
+  expect parse("\u{feff}time,train\r\n", meter_clock.MeterClock {}).is_empty()
 }
 
 test "one train may run on several days" {
-  expect parse("time,train\n2027-01-04 06:30,A\n2027-01-05 06:30,A", MeterClock {}).size == 2
+  expect parse("time,train\n2027-01-04 06:30,A\n2027-01-05 06:30,A", meter_clock.MeterClock {}).size
+    == 2
 }
 
 test "times with an offset are put on the meter's clock" {
-  expect parse("time,train\n1970-01-01T00:00Z,A", MeterClock { utc_offset: 60 })[0].due
+  expect parse("time,train\n1970-01-01T00:00Z,A", meter_clock.MeterClock { utc_offset: 60 })[0].due
     == ticks.hour
 }
 
@@ -35,25 +38,28 @@ test "a bad row is refused, with its line" {
     ("2027-01-04 06:30:00,A", Problem.repeated),
   )
 
-  expect parse("time,train\n2027-01-04 06:30,A\n{row}\n", MeterClock {}) fails TimetableError {
-    problem,
-    line: 3,
-  }
+  expect parse(
+    "time,train\n2027-01-04 06:30,A\n{row}\n",
+    meter_clock.MeterClock {},
+  ) fails TimetableError { problem, line: 3 }
 }
 
 test "the header is needed, and every row has its cells" {
-  expect parse(each("", "2027-01-04 06:30,A"), MeterClock {}) fails TimetableError {
+  expect parse(each("", "2027-01-04 06:30,A"), meter_clock.MeterClock {}) fails TimetableError {
     problem: :missing_column,
     line: 1,
   }
 
-  expect parse("time,train\n2027-01-04 06:30", MeterClock {}) fails csv.ParseError { line: 2, .. }
+  expect parse("time,train\n2027-01-04 06:30", meter_clock.MeterClock {}) fails csv.ParseError {
+    line: 2,
+    ..,
+  }
 }
 
 test "a damaged timetable is read or refused, with no panic" (position: u16, byte: u8) {
   var text = copy sample.bytes
   text[Int(position) % text.size] = byte
-  _ = parse(text.utf8_lossy(), MeterClock {}) catch _ { return }
+  _ = parse(text.utf8_lossy(), meter_clock.MeterClock {}) catch _ { return }
 }
 
 // How a clock that's this many hours ahead of UTC writes the tick.
@@ -61,7 +67,7 @@ fn clock_text(utc_tick: Int, hours_ahead: Int, has_offset: Bool) -> Text {
   tick = utc_tick + hours_ahead * ticks.hour
   sign = if hours_ahead < 0 { "-" } else { "+" }
   offset = if has_offset { "{sign}{hours_ahead.abs().zero_pad(2)}:00" } else { "" }
-  "{ticks.date_text(tick)} {ticks.tenth_text(tick)}{offset}"
+  "{date_text(tick)} {tenth_text(tick)}{offset}"
 }
 
 test "a train is due at the reading that was taken at its time, or else it's refused" (seed: Int) {
@@ -104,9 +110,15 @@ test "any columns may be added, unless time, train or type is then named twice" 
 
   text = "{columns.map(column => column.0).join(",")}\n{columns.map(column => column.1).join(",")}"
   if is_named_twice {
-    expect parse(text, MeterClock {}) fails csv.ParseError { line: 1, kind: :duplicate_column }
+    expect parse(text, meter_clock.MeterClock {}) fails csv.ParseError {
+      line: 1,
+      kind: :duplicate_column,
+    }
   } else {
-    expect parse(text, MeterClock {}) == [Train { due: 1200, name: "A", kind: "Fast" }]
-    expect parse("{text},", MeterClock {}) fails csv.ParseError { line: 2, kind: :wrong_cell_count }
+    expect parse(text, meter_clock.MeterClock {}) == [Train { due: 1200, name: "A", kind: "Fast" }]
+    expect parse("{text},", meter_clock.MeterClock {}) fails csv.ParseError {
+      line: 2,
+      kind: :wrong_cell_count,
+    }
   }
 }

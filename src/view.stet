@@ -7,6 +7,7 @@ import ./findings { Status }
 import ./lanes
 import ./looks
 import ./tables
+import ./time_text { when_text }
 import ./wording
 
 // This runs again after every key, so it changes the state only inside a handler.
@@ -143,7 +144,7 @@ fn show_prompt(edit app: App) {
   train = app.findings.survey.trains[prompt.train]
   var is_answered = false, is_dismissed = false
   ui.dialog("delay", "Delay of {train.name}", width: :fixed(60), () => {
-    ui.label("Due {wording.when_text(train.due)}, with a delay of {train.correction.delay} s")
+    ui.label("Due {when_text(train.due)}, with a delay of {train.correction.delay} s")
     is_answered = ui.text_input("seconds", edit prompt.answer, placeholder: "seconds late")
     if prompt.is_refused {
       ui.label("Refused: give whole seconds from -86400 to 86400", style: looks.warning)

@@ -6,17 +6,16 @@ import ./events { Event }
 import ./findings { Mark }
 import ./level
 import ./ticks { Span }
+import ./time_text { day_text, length_text, tenth_text, when_text }
 import ./timetable { Train }
 
 pub fn decibel_text(decibels: F64) -> Text { "{decibels.to_fixed(1)} dB" }
-
-pub fn when_text(tick: Int) -> Text { "{ticks.day_text(tick)} {ticks.second_text(tick)}" }
 
 // What the cursor's column holds.
 pub fn cursor_line(app: App) -> Text {
   viewport = app.viewport
   span = viewport.cursor_span()
-  place = "{ticks.day_text(span.start)} {ticks.tenth_text(span.start)} +{ticks.length_text(viewport.step)}"
+  place = "{day_text(span.start)} {tenth_text(span.start)} +{length_text(viewport.step)}"
   summary = app.recording.record.summary(span)
   (some(mean), some(background)) =
     (summary.mean(), app.recording.background_in(span)) else return "{place}  no readings"
@@ -50,7 +49,7 @@ pub fn describe(app: App, mark: Mark) -> [Text; 3] {
   survey = app.findings.survey
   match mark.subject {
     :noise(at) => [
-      "Other noise on {ticks.day_text(mark.at)}",
+      "Other noise on {day_text(mark.at)}",
       figures_line(survey.events[at]),
       "Kept out of the trains' figures: {noise_reason(app, at)}",
     ]
@@ -116,9 +115,9 @@ pub fn noise_reason(app: App, event: Size) -> Str {
 }
 
 fn figures_line(event: Event) -> Text {
-  peak = "Peak {decibel_text(level.decibels(event.peak))} at {ticks.tenth_text(event.peak_at)}"
+  peak = "Peak {decibel_text(level.decibels(event.peak))} at {tenth_text(event.peak_at)}"
   rise = level.decibels(event.peak) - level.decibels(event.background)
-  exposure = "SEL {decibel_text(event.exposure())} in {ticks.length_text(event.span.length())}"
+  exposure = "SEL {decibel_text(event.exposure())} in {length_text(event.span.length())}"
   "{peak}  {exposure}  {rise.to_fixed(0)} dB over background"
 }
 
@@ -134,7 +133,7 @@ pub fn coverage(app: App, train: Train) -> Coverage {
 }
 
 fn absence_line(app: App, train: Train) -> Text {
-  window = ticks.length_text(app.findings.survey.criteria.window)
+  window = length_text(app.findings.survey.criteria.window)
   match coverage(app, train) {
     :full => "No event within {window} was left for this train"
     :partial => "No event within {window} was left for it, but some readings are missing"

@@ -3,11 +3,13 @@
 import extra/tui
 import server/scenarios { CommandResult, HostProcess, becomes_true, start_command }
 import ../main { on_machine }
+import ../meter_clock { MeterClock }
 import ../record { Record }
 import ../scenes { two_types_record, two_types_trains }
 import ../screens { ComparisonPage, comparison_on, list_on }
-import ../ticks
+import ../time_text { tenth_text }
 import ../timetable { Train }
+import ../written_time
 
 pub const keeping = "--corrections fixes.csv"
 pub const header = "time,train,action,seconds\n"
@@ -15,7 +17,7 @@ pub const header = "time,train,action,seconds\n"
 // A minute at 40 dB, with 85 dB from 20 to 30 seconds.
 pub fn log_text() -> Text {
   lines = List.filled_by(600, tick => {
-    "2027-01-04 {ticks.tenth_text(tick)},{if 200 <= tick < 300 { 85 } else { 40 }}\r\n"
+    "2027-01-04 {tenth_text(tick)},{if 200 <= tick < 300 { 85 } else { 40 }}\r\n"
   })
 
   lines.join("")
@@ -32,17 +34,17 @@ pub fn with_files(scene: fn()) {
 
 // Writes both files, with tick 0 at 06:00. Each of the log's times ends in `log_offset`.
 pub fn write_scene(record: Record, timetabled: [Train], log_offset: Str = "") {
-  stamp = ticks.Stamp.parse("2027-01-04 06:00") else panic("it's a time")
-  (start, clock) = (stamp.ms / 100, ticks.MeterClock {})
+  stamp = written_time.WrittenTime.parse("2027-01-04 06:00") else panic("it's a time")
+  (start, clock) = (stamp.ms / 100, MeterClock {})
   var log = "", trains = "time,train,type\n"
   for reading in record.readings {
     log.add(
-      "{clock.stamp_text(clock.time_at(start + reading.tick))}{log_offset},{reading.level / 100}\n"
+      "{clock.write(clock.time_at(start + reading.tick))}{log_offset},{reading.level / 100}\n"
     )
   }
 
   for train in timetabled {
-    trains.add("{clock.stamp_text(clock.time_at(start + train.due))},{train.name},{train.kind}\n")
+    trains.add("{clock.write(clock.time_at(start + train.due))},{train.name},{train.kind}\n")
   }
 
   scenarios.write_file("log.csv", log)

@@ -1,11 +1,13 @@
 // What it means for a row to fit a train, and why the log's clock makes no difference to that.
 part of roster
 
+import ../meter_clock
+
 spec fn is_filed(
   at: Int,
   train: Train,
   positions: Map<Int, List<Size>>,
-  clock: MeterClock,
+  clock: meter_clock.MeterClock,
 ) -> Bool {
   every tick: Int {
     if tick == train.due or tick == written_tick(train.due, train.utc_offset, clock) {
@@ -15,7 +17,7 @@ spec fn is_filed(
 }
 
 // A minute of offset is 600 ticks.
-spec fn written_tick(tick: Int, utc_offset: Int?, clock: MeterClock) -> Int {
+spec fn written_tick(tick: Int, utc_offset: Int?, clock: meter_clock.MeterClock) -> Int {
   if utc_offset is some(own) and clock.utc_offset is some(log) {
     tick + 600 * (own - log)
   } else {
@@ -23,17 +25,22 @@ spec fn written_tick(tick: Int, utc_offset: Int?, clock: MeterClock) -> Int {
   }
 }
 
-spec fn would_fit(time: FileTime, name: Str, train: Train, clock: MeterClock) -> Bool {
+spec fn would_fit(
+  time: meter_clock.MeterTime,
+  name: Str,
+  train: Train,
+  clock: meter_clock.MeterClock,
+) -> Bool {
   train.name == name
-    and if time.utc_offset is none or train.utc_offset is none {
-      written_tick(time.tick, time.utc_offset, clock)
+    and if time.written_offset is none or train.utc_offset is none {
+      written_tick(time.tick, time.written_offset, clock)
         == written_tick(train.due, train.utc_offset, clock)
     } else {
       time.tick == train.due
     }
 }
 
-spec fn Roster.fits_only(self, time: FileTime, name: Str, due: Int) -> Bool {
+spec fn Roster.fits_only(self, time: meter_clock.MeterTime, name: Str, due: Int) -> Bool {
   @trains.any(train => would_fit(time, name, train, @clock))
     and @trains.all(train => train.due == due or not would_fit(time, name, train, @clock))
 }
@@ -47,24 +54,24 @@ spec fn are_distinct(trains: [Train]) -> Bool {
 
 // Two logs' clocks have read these from the same text.
 spec fn is_same_text(
-  time: FileTime,
-  clock: MeterClock,
-  other: FileTime,
-  other_clock: MeterClock,
+  time: meter_clock.MeterTime,
+  clock: meter_clock.MeterClock,
+  other: meter_clock.MeterTime,
+  other_clock: meter_clock.MeterClock,
 ) -> Bool {
-  time.utc_offset == other.utc_offset
-    and (time.utc_offset is none
+  time.written_offset == other.written_offset
+    and (time.written_offset is none
       or (clock.utc_offset is not none and other_clock.utc_offset is not none))
-    and written_tick(time.tick, time.utc_offset, clock)
-      == written_tick(other.tick, other.utc_offset, other_clock)
+    and written_tick(time.tick, time.written_offset, clock)
+      == written_tick(other.tick, other.written_offset, other_clock)
 }
 
 // The harm: a train's row is never lost or moved when the timetable is opened with another log.
 pub proof fn another_log_moves_no_row(
   saved: Roster,
-  row: FileTime,
+  row: meter_clock.MeterTime,
   reopened: Roster,
-  reread: FileTime,
+  reread: meter_clock.MeterTime,
   corrected: Size,
 ) {
   require are_distinct(saved.trains)
