@@ -1,10 +1,10 @@
 // Reads and writes the text of the corrections file.
 import csv
+import ./bad_line { BadLine }
 import ./correction { Delay, parse_delay }
 import ./entries { Action, Entry }
-import ./meter_clock
+import ./meter_clock { MeterTime, TimeProblem }
 import ./roster { Roster }
-import ./timetable
 
 const header: List<Text> = ["time", "train", "action", "seconds"]
 
@@ -28,8 +28,6 @@ table Problem   | message: Str {
   repeated      | "an earlier row has the same action for this train or event"
 }
 
-pub data BadLine { line: Int, message: Text }
-
 pub fn parse(bytes: [u8], roster: Roster) -> Rows {
   text = bytes.utf8() else {
     at = bytes.split('\n').list().find_where(line => line.utf8() is none) else panic("one is bad")
@@ -41,7 +39,7 @@ pub fn parse(bytes: [u8], roster: Roster) -> Rows {
     fail match e {
       BadLine(bad) => bad
       Problem(problem) => BadLine { line: reader.line, message: problem.message }
-      timetable.Problem(problem) => BadLine { line: reader.line, message: problem.message }
+      TimeProblem(problem) => BadLine { line: reader.line, message: problem.message }
       csv.ParseError(error) => BadLine { line: error.line, message: "{error.kind.message()}" }
     }
   }
@@ -58,7 +56,7 @@ fn read_rows(edit reader: csv.Reader, roster: Roster) -> Rows {
   while next_cells(edit reader) is some(cells) {
     [time, train, action_cell, seconds] = cells
       else fail csv.ParseError { line: reader.line, kind: :wrong_cell_count }
-    at = timetable.parse_time(time, roster.clock)
+    at = roster.clock.parse(time)
     action = parse_action(action_cell, train)
     key = key_of(at, train, action, roster)
     if rows.has(key) { fail Problem.repeated }
@@ -78,7 +76,7 @@ fn next_cells(edit reader: csv.Reader) -> List<Text>? {
   none
 }
 
-fn key_of(time: meter_clock.MeterTime, train: Str, action: Action, roster: Roster) -> RowKey {
+fn key_of(time: MeterTime, train: Str, action: Action, roster: Roster) -> RowKey {
   own = Entry { at: time.tick, train, action }
   if action is :struck_out { return :entry(own) }
   due = roster.due_for(time, train) else return :stray(own, time.written_offset is not none)

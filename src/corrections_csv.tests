@@ -1,4 +1,4 @@
-import ./meter_clock
+import ./meter_clock { MeterClock }
 import ./scenes { train_at }
 import ./timetable { Train }
 
@@ -12,10 +12,7 @@ const sample = """
   """
 
 fn sample_roster() -> Roster {
-  Roster(
-    [train_at(0, "A"), train_at(120, "ICE 5, front"), train_at(120, "RE 9")],
-    meter_clock.MeterClock {},
-  )
+  Roster([train_at(0, "A"), train_at(120, "ICE 5, front"), train_at(120, "RE 9")], MeterClock {})
 }
 
 test "rows are read in any order, and are written back as they were" {
@@ -46,8 +43,8 @@ test "a wrong header is refused" {
 
 test "a bad or repeated row is refused, with its line" {
   (row, message) = each(
-    ("00:05,A,cancelled,", timetable.Problem.bad_time.message),
-    ("1970-01-01 00:05Z,A,cancelled,", timetable.Problem.stray_offset.message),
+    ("00:05,A,cancelled,", TimeProblem.bad_time.message),
+    ("1970-01-01 00:05Z,A,cancelled,", TimeProblem.stray_offset.message),
     ("1970-01-01 00:05,A,late,60", Problem.bad_action.message),
     ("1970-01-01 00:05,,left out,", Problem.no_name.message),
     ("1970-01-01 00:05,A,struck out,", Problem.stray_name.message),
@@ -64,7 +61,7 @@ test "a bad or repeated row is refused, with its line" {
 }
 
 test "rows that fit nothing are repeats only if they would be with any log" {
-  roster = Roster([], meter_clock.MeterClock { utc_offset: each(0, 60) })
+  roster = Roster([], MeterClock { utc_offset: each(0, 60) })
   rows = ["01:00", "01:00Z", "01:00+01:00"].map(time => "1970-01-01 {time},X9,cancelled,\n")
   text = "{header.join(",")}\n{rows.join("")}"
   expect write(parse(text, roster)) == text
@@ -93,10 +90,7 @@ test "any row reads back, on any clock" (
   offset: Offset?,
   has_changed: Bool,
 ) {
-  clock = meter_clock.MeterClock {
-    utc_offset: offset,
-    has_changed: has_changed and offset is not none,
-  }
+  clock = MeterClock { utc_offset: offset, has_changed: has_changed and offset is not none }
 
   var rows = Map<RowKey, Row>(), trains = List<Train>()
   for (number, name, action, delay) in drawn {

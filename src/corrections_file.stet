@@ -1,7 +1,8 @@
 // Keeps the corrections file up to date. A save edits the rows that the file has at that moment, so
 // it keeps those that fit nothing, and those that another viewer or an editor has saved.
 import io
-import ./corrections_csv { BadLine, Row, RowKey, Rows }
+import ./bad_line { BadLine }
+import ./corrections_csv { Row, RowKey, Rows }
 import ./entries { Entries, Entry }
 import ./roster { Roster }
 

@@ -2,10 +2,8 @@ import sim
 import system { FakeDisk }
 import tasks
 import ./correction { Delay }
-import ./meter_clock
-import ./ticks
+import ./meter_clock { MeterClock }
 import ./timetable { Train }
-import ./written_time
 
 with Fs, Disk, FileInfo, FileControl = FakeDisk.new()
 
@@ -19,7 +17,7 @@ fn delays(trains: [(Text, Delay)]) -> Entries {
 fn opened(others: [Train] = []) -> CorrectionsFile {
   names = ["A", "B", "C", "D", "not A", "not B", "not C", "old"]
   trains = names.map(name => Train { due: 0, utc_offset: 60, name }) + others
-  CorrectionsFile.open("fixes.csv", Roster(trains, meter_clock.MeterClock { utc_offset: 60 }))
+  CorrectionsFile.open("fixes.csv", Roster(trains, MeterClock { utc_offset: 60 }))
 }
 
 fn CorrectionsFile.change(edit self, before: [(Text, Delay)], after: [(Text, Delay)]) {
@@ -68,8 +66,8 @@ test "a file that has been spoiled since it was opened isn't overwritten" {
 }
 
 test "a time that rounds into the year 10000 isn't saved as another time" {
-  stamp = written_time.WrittenTime.parse("9999-12-31 23:59:59.99") else panic("it's a time")
-  entry = Entry { at: ticks.nearest_tick(stamp.ms), train: "A", action: :cancelled }
+  due = MeterClock {}.parse("9999-12-31 23:59:59.99")
+  entry = Entry { at: due.tick, train: "A", action: :cancelled }
   var file = opened([Train { due: entry.at, name: "A" }])
   file.note_changes(Map(), Map.of_pairs([(entry, Delay(0))]))
   expect file.save() fails NotSaved { .. }

@@ -9,18 +9,18 @@ import system
 import terminal
 import extra/term_ui as ui
 import ./app { App }
-import ./corrections_csv { BadLine }
+import ./bad_line { BadLine }
 import ./corrections_file { CorrectionsFile }
 import ./demo
 import ./entries
 import ./meter_clock { MeterClock }
-import ./meter_log { LogError, MeterLog }
+import ./meter_log { MeterLog }
 import ./min_peaks { MinPeaks }
 import ./recording { Recording }
 import ./roster { Roster }
 import ./survey { Criteria }
 import ./ticks
-import ./timetable { TimetableError, Train }
+import ./timetable { Train }
 import ./view
 
 // Finds the trains in a sound level log, and shows them on a strip chart.
@@ -61,7 +61,8 @@ fn read_log(file: cli.File) -> MeterLog {
   } catch e {
     fail BadInput {
       message: match e {
-        LogError(error) => located(file, error.line, error.problem.message)
+        BadLine(bad) => located(file, bad.line, bad.message)
+        meter_log.Problem(problem) => "{file.text()}: {problem.message}"
         io.Error(error) => "{error.unquoted()}"
       },
     }
@@ -72,7 +73,7 @@ fn read_timetable(file: cli.File, clock: MeterClock) -> List<Train> {
   timetable.parse(io.read_text(file.path()), clock) catch e {
     fail BadInput {
       message: match e {
-        TimetableError(error) => located(file, error.line, error.problem.message)
+        BadLine(bad) => located(file, bad.line, bad.message)
         csv.ParseError(error) => located(file, error.line, "{error.kind.message()}")
         io.Error(error) => "{error.unquoted()}"
       },
@@ -91,9 +92,8 @@ fn open_corrections(file: cli.File, take roster: Roster) -> CorrectionsFile {
   }
 }
 
-fn located(file: cli.File, line: Int?, message: Str) -> Text {
-  number = line else return "{file.text()}: {message}"
-  "{file.text()}: line {number}: {message}"
+fn located(file: cli.File, line: Int, message: Str) -> Text {
+  "{file.text()}: line {line}: {message}"
 }
 
 data State { app: App, file: CorrectionsFile? }

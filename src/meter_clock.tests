@@ -1,8 +1,7 @@
 import ./ticks { day, hour, minute }
 
-fn tick_of(text: Str, clock_offset: Int? = none) -> Int? {
-  clock = MeterClock { utc_offset: clock_offset }
-  ticks.nearest_tick(try clock.ms_of(try WrittenTime.parse(text)))
+fn tick_of(text: Str, clock_offset: Int? = none) -> Int {
+  MeterClock { utc_offset: clock_offset }.parse(text).tick
 }
 
 test "a time is read to the nearest tenth of a second" {
@@ -16,7 +15,7 @@ test "a time with an offset is moved to the meter's clock" {
   expect tick_of("1970-01-01T02:00:00Z", 60) == 3 * hour
   expect tick_of("1970-01-01T02:00-01:30", 0) == 3 * hour + 30 * minute
   expect tick_of("1970-01-01 02:00", 60) == 2 * hour
-  expect tick_of("1970-01-01T02:00Z") is none
+  expect tick_of("1970-01-01T02:00Z") fails TimeProblem.stray_offset
 }
 
 test "a time that's written reads back" (days: i16, part: u32) {

@@ -1,29 +1,26 @@
 // Reads the meter's log, a line at a time. A week is six million lines such as
 // `2027-01-04 06:30:12.5,61.3`.
+import ./bad_line { BadLine }
 import ./level { Level }
-import ./meter_clock
+import ./meter_clock { MeterClock, TimeProblem }
 import ./record { Reading, Record }
 import ./ticks
-import ./written_time
+import ./written_time { WrittenTime }
 
 pub table Problem | message: Str {
   bad_line        | "expected a time and a level, such as 2027-01-04 06:30:12.5,61.3"
   bad_level       | "the level isn't a number from 0 to 200 (leave it blank if there's none)"
-  stray_offset    | "this time has a UTC offset, but the log's first time has none"
-  no_offset       | "the log's UTC offset changes, so this time needs an offset too"
   out_of_order    | "this time isn't later than the one before"
   no_readings     | "there are no readings"
   wrong_rate      | "the readings aren't a tenth of a second apart"
 }
 
-pub data LogError { problem: Problem, line: Int? }
-
-pub data MeterLog { record: Record, clock: meter_clock.MeterClock }
+pub data MeterLog { record: Record, clock: MeterClock }
 
 // Its times are in milliseconds.
 pub type Parser {
   readings: List<Reading> = [],
-  clock: meter_clock.MeterClock = meter_clock.MeterClock {},
+  clock: MeterClock = MeterClock {},
   started_at: Int = 0,       // the first reading since the meter last stopped
   last_row_at: Int? = none,  // even if its level was blank
   pace: Pace = Pace {},
@@ -43,7 +40,14 @@ pub fn Parser.new() -> Parser { Parser {} }
 
 pub fn Parser.add_line(edit self, line: [u8]) {
   @line_number += 1
-  @add_row(line.trim()) catch problem { fail LogError { problem, line: @line_number } }
+  @add_row(line.trim()) catch e {
+    message = match e {
+      Problem(problem) => problem.message
+      TimeProblem(problem) => problem.message_in_log()
+    }
+
+    fail BadLine { line: @line_number, message }
+  }
 }
 
 fn Parser.add_row(edit self, row: [u8]) {
@@ -55,7 +59,7 @@ fn Parser.add_row(edit self, row: [u8]) {
     return
   }
 
-  written = written_time.WrittenTime.parse(unquoted(time_cell)) else fail Problem.bad_line
+  written = WrittenTime.parse(unquoted(time_cell)) else fail Problem.bad_line
   level_cell = unquoted(rest else fail Problem.bad_line)
   if level_cell.has(',') { fail Problem.bad_line }
   ms = @advance_to(written)
@@ -94,10 +98,9 @@ fn begins_with_digit(cell: [u8]) -> Bool {
 }
 
 // Makes this the latest row's time, and returns it in milliseconds on the meter's clock.
-fn Parser.advance_to(edit self, written: written_time.WrittenTime) -> Int {
+fn Parser.advance_to(edit self, written: WrittenTime) -> Int {
   if @last_row_at is none { @clock.utc_offset = written.utc_offset }
   ms = @clock.ms_of(written)
-    else fail if written.utc_offset is none { Problem.no_offset } else { Problem.stray_offset }
   if ms != written.ms { @clock.has_changed = true }
   if @last_row_at is some(last) and ms <= last { fail Problem.out_of_order }
   @last_row_at = ms
@@ -124,12 +127,13 @@ fn Pace.add_reading(edit self, ms: Int) {
   @last_ms = ms
 }
 
+// Its failures are the whole log's, so they have no line.
 pub fn Parser.finish(take self) -> MeterLog {
-  if @readings.is_empty() { fail LogError { problem: :no_readings, line: none } }
+  if @readings.is_empty() { fail Problem.no_readings }
 
   // Each reading counts for a tenth of a second, so a slower meter's would understate the energy.
   // A faster one's would overstate it, since only the loudest are kept.
-  if @pace.tenths < @pace.others { fail LogError { problem: :wrong_rate, line: none } }
+  if @pace.tenths < @pace.others { fail Problem.wrong_rate }
 
   MeterLog { clock: @clock, record: Record(take @readings) }
 }

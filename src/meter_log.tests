@@ -1,6 +1,6 @@
 import random
 import ./app { App }
-import ./meter_clock
+import ./meter_clock { MeterClock }
 import ./scenes { train_at, two_types_record, two_types_trains }
 import ./screens { app_with, comparison_of, screen_of }
 import ./time_text { tenth_text }
@@ -69,26 +69,29 @@ test "the first row is a header unless it begins with a digit" (marks: List<u8>,
     expect readings_in("{lead}{first}{title.replace("\n", "")}1,LAeq\n{row}") == [(0, 50)]
   }
 
-  expect parse("{lead}2027-13-04 06:00,40\n{row}") fails LogError { problem: :bad_line, line: 1 }
+  expect parse("{lead}2027-13-04 06:00,40\n{row}") fails BadLine {
+    line: 1,
+    message: Problem.bad_line.message,
+  }
 }
 
 test "a first line with a bad time isn't taken for a header" {
-  expect parse("04/01/2027 06:30,40") fails LogError { problem: :bad_line, line: 1 }
+  expect parse("04/01/2027 06:30,40") fails BadLine { line: 1, message: Problem.bad_line.message }
 }
 
 test "a bad line is refused, with its number" {
-  (line, problem) = each(
-    ("junk", Problem.bad_line),
-    ("1970-01-01 00:00:02", Problem.bad_line),
-    ("1970-01-01 00:00:02,61,5", Problem.bad_line),
-    ("1970-01-01 00:00:02,-99.9", Problem.bad_level),
-    ("1970-01-01 00:00:02,nan", Problem.bad_level),
-    ("1970-01-01 00:00:02Z,40", Problem.stray_offset),
-    ("1970-01-01 00:00:01,40", Problem.out_of_order),
-    ("1970-01-01 00:00:00,40", Problem.out_of_order),
+  (line, message) = each(
+    ("junk", Problem.bad_line.message),
+    ("1970-01-01 00:00:02", Problem.bad_line.message),
+    ("1970-01-01 00:00:02,61,5", Problem.bad_line.message),
+    ("1970-01-01 00:00:02,-99.9", Problem.bad_level.message),
+    ("1970-01-01 00:00:02,nan", Problem.bad_level.message),
+    ("1970-01-01 00:00:02Z,40", TimeProblem.stray_offset.message_in_log()),
+    ("1970-01-01 00:00:01,40", Problem.out_of_order.message),
+    ("1970-01-01 00:00:00,40", Problem.out_of_order.message),
   )
 
-  expect parse("1970-01-01 00:00:01,40\n{line}") fails LogError { problem, line: 2 }
+  expect parse("1970-01-01 00:00:01,40\n{line}") fails BadLine { line: 2, message }
 }
 
 test "a damaged log is read or refused, with no panic" (position: u16, byte: u8) {
@@ -102,23 +105,29 @@ test "a damaged log is read or refused, with no panic" (position: u16, byte: u8)
 test "a log with offsets runs on through a clock change" {
   text = "2027-10-31T02:59:59.9+02:00,40\n2027-10-31T02:00:00.0+01:00,40"
   expect parse(text).record.span().length() == 2
-  expect parse(text).clock == meter_clock.MeterClock { utc_offset: 120, has_changed: true }
-  expect parse("{text}\n2027-10-31T03:30,40") fails LogError { problem: :no_offset, line: 3 }
+  expect parse(text).clock == MeterClock { utc_offset: 120, has_changed: true }
+  expect parse("{text}\n2027-10-31T03:30,40") fails BadLine {
+    line: 3,
+    message: TimeProblem.no_offset.message,
+  }
 }
 
 test "a row with a blank level has to be in order too" {
   text = "1970-01-01 00:00:01,40\n1970-01-01 00:00:05,\n1970-01-01 00:00:{each("01.1,40", "05,40", "02,")}"
-  expect parse(text) fails LogError { problem: :out_of_order, line: 3 }
+  expect parse(text) fails BadLine { line: 3, message: Problem.out_of_order.message }
 }
 
 test "a row that would be dropped is checked like any other" {
   text = log_of([(0, 60), (100, 60), (140, 50)])
-  expect parse("{text}\n{log_row(each(120, 140), 50)}") fails LogError {
-    problem: :out_of_order,
+  expect parse("{text}\n{log_row(each(120, 140), 50)}") fails BadLine {
     line: 4,
+    message: Problem.out_of_order.message,
   }
 
-  expect parse("{text}\n{log_row(141, none)}-1") fails LogError { problem: :bad_level, line: 4 }
+  expect parse("{text}\n{log_row(141, none)}-1") fails BadLine {
+    line: 4,
+    message: Problem.bad_level.message,
+  }
 }
 
 // ## The meter's rate
@@ -147,11 +156,8 @@ fn steady_meter_app(step: Int, levels: [Level]) -> App {
 }
 
 test "a log needs readings, ten to the second" {
-  expect parse(each("", "time,level")) fails LogError { problem: :no_readings, line: none }
-  expect parse("1970-01-01 00:00:01,40\n1970-01-01 00:00:02,40") fails LogError {
-    problem: :wrong_rate,
-    line: none,
-  }
+  expect parse(each("", "time,level")) fails Problem.no_readings
+  expect parse("1970-01-01 00:00:01,40\n1970-01-01 00:00:02,40") fails Problem.wrong_rate
 }
 
 test "half of the steps have to be from 80 to 120 ms, unless there's only one reading" {
@@ -165,7 +171,7 @@ test "half of the steps have to be from 80 to 120 ms, unless there's only one re
       log_of([(0, 50), (30, 50)]),
       log_of([(0, 50), (100, none), (200, 50)]),
     )
-  ) fails LogError { problem: :wrong_rate, line: none }
+  ) fails Problem.wrong_rate
 }
 
 test "two hours that are logged at another rate are refused" {
@@ -174,7 +180,7 @@ test "two hours that are logged at another rate are refused" {
   var times = List.filled_by(7_200_000 / step, at => at * step)
   if step == 1000 { times.insert(1, 100) }
   text = times.map(ms => log_row(ms, readings[ms / 100].level)).join("\n")
-  expect parse(text) fails LogError { problem: :wrong_rate, line: none }
+  expect parse(text) fails Problem.wrong_rate
 }
 
 test "a log opens if its times waver by 20 ms, but not by 21" {
@@ -182,7 +188,7 @@ test "a log opens if its times waver by 20 ms, but not by 21" {
   page = comparison_of(app)
   expect page.all_sound == "All sound 70.9 dB"
   expect page.all_trains.starts_with("All trains 10 10 ")
-  expect parse(limping_log(21)) fails LogError { problem: :wrong_rate, line: none }
+  expect parse(limping_log(21)) fails Problem.wrong_rate
 }
 
 test "a log opens if each time is up to 20 ms early or late at random" (seed: Int) {
@@ -272,7 +278,7 @@ test "whenever the meter starts, each reading gets the next tick, near its time"
   if keeps_rate(times) {
     expect parser.finish().record.readings == readings
   } else {
-    expect parser.finish() fails LogError { problem: :wrong_rate, line: none }
+    expect parser.finish() fails Problem.wrong_rate
   }
 }
 
@@ -316,18 +322,26 @@ test "a log opens if it keeps the rate, and each tenth has its loudest level, on
   if not times.is_empty() and keeps_rate(times) {
     expect parser.finish().record.readings
       == loudest.map((tick, heard) => Reading { tick, level: heard })
+  } else if times.is_empty() {
+    expect parser.finish() fails Problem.no_readings
   } else {
-    problem = if times.is_empty() { Problem.no_readings } else { :wrong_rate }
-    expect parser.finish() fails LogError { problem, line: none }
+    expect parser.finish() fails Problem.wrong_rate
   }
 }
 
 // ## Lost readings
 
-type Opening = opened(List<Reading>) | refused(LogError)
+type Opening = opened(List<Reading>) | refused_at(BadLine) | refused(Problem)
 
 fn opening_of(lines: [Text]) -> Opening {
-  :opened((parse(lines.join("\n")) catch error { return :refused(error) }).record.readings)
+  log = parse(lines.join("\n")) catch e {
+    return match e {
+      BadLine(bad) => :refused_at(bad)
+      Problem(problem) => :refused(problem)
+    }
+  }
+
+  :opened(log.record.readings)
 }
 
 test "a blank never replaces a level, and a tenth that no row falls in is a gap" {

@@ -2,18 +2,18 @@
 // With the same timetable, the log's clock makes no difference to which train a row fits.
 part proofs/roster
 
-import ./meter_clock
+import ./meter_clock { MeterClock, MeterTime }
 import ./timetable { Train }
 
 pub type Roster {
-  pub readonly clock: meter_clock.MeterClock,
+  pub readonly clock: MeterClock,
   trains: List<Train>,
   // Each train's position, under its tick on the log's clock and its tick as it's written.
   positions: Map<Int, List<Size>>,
 }
   claim every at, train in @trains { is_filed(at, train, @positions, @clock) }
 
-pub fn Roster.new(take trains: List<Train>, clock: meter_clock.MeterClock) -> Roster {
+pub fn Roster.new(take trains: List<Train>, clock: MeterClock) -> Roster {
   var positions = Map<Int, List<Size>>()
   for at, train in trains {
     positions.get_or_insert(train.due, []).push(at)
@@ -24,12 +24,7 @@ pub fn Roster.new(take trains: List<Train>, clock: meter_clock.MeterClock) -> Ro
   Roster { clock, trains, positions }
 }
 
-fn fits(
-  time: meter_clock.MeterTime,
-  name: Str,
-  train: Train,
-  clock: meter_clock.MeterClock,
-) -> Bool {
+fn fits(time: MeterTime, name: Str, train: Train, clock: MeterClock) -> Bool {
   if train.name != name { return false }
   if time.written_offset is not none and train.utc_offset is not none {
     return time.tick == train.due
@@ -39,7 +34,7 @@ fn fits(
 }
 
 // When the train that a row fits is due, or none if it fits no train, or would fit two.
-pub fn Roster.due_for(self, time: meter_clock.MeterTime, name: Str) -> Int? {
+pub fn Roster.due_for(self, time: MeterTime, name: Str) -> Int? {
   claim every tick: Int { (result == tick) == @fits_only(time, name, tick) }
 
   near = @trains_at(time.tick) + @trains_at(@clock.as_written(time))
@@ -62,7 +57,7 @@ fn Roster.trains_at(self, tick: Int) -> List<Train> {
 // The time for a train's new row, which is as the timetable gives it. But if only one of two
 // namesakes has an offset, that may fit both, and the correction would be lost. The time on the
 // log's clock never does, since no two namesakes are due at one tick.
-pub fn Roster.row_time(self, due: Int, name: Str) -> meter_clock.MeterTime {
+pub fn Roster.row_time(self, due: Int, name: Str) -> MeterTime {
   claim if are_distinct(@trains) and @trains.any(train => train.due == due and train.name == name) {
     @fits_only(result, name, due)
   }

@@ -1,14 +1,14 @@
-import ./meter_clock
+import ./meter_clock { MeterClock }
 
 fn roster_of(times: [Text], log_offset: Int) -> Roster {
-  clock = meter_clock.MeterClock { utc_offset: log_offset }
+  clock = MeterClock { utc_offset: log_offset }
   rows = times.map(time => "2027-01-04 {time},RE1\n")
   Roster(timetable.parse("time,train\n{rows.join("")}", clock), clock)
 }
 
 // The position in the timetable of the train that a row fits.
 fn Roster.fitted(self, time: Str, name: Str = "RE1") -> Int? {
-  due = try @due_for(timetable.parse_time("2027-01-04 {time}", @clock), name)
+  due = try @due_for(@clock.parse("2027-01-04 {time}"), name)
   @trains.find_where(train => train.due == due)
 }
 

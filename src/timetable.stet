@@ -1,9 +1,9 @@
 // Reads the timetable: a CSV file with the columns `time` and `train`, and optionally `type`.
 import csv
+import ./bad_line { BadLine }
 import ./correction { Correction }
-import ./meter_clock
+import ./meter_clock { MeterClock, MeterTime }
 import ./ticks
-import ./written_time
 
 // `due` is the tick at which the timetable has it pass the meter. `kind` is its type, or is empty.
 pub data Train {
@@ -14,9 +14,7 @@ pub data Train {
   correction: Correction = Correction {},
 }
 
-pub fn Train.time(self) -> meter_clock.MeterTime {
-  meter_clock.MeterTime { tick: @due, written_offset: @utc_offset }
-}
+pub fn Train.time(self) -> MeterTime { MeterTime { tick: @due, written_offset: @utc_offset } }
 
 // The rules and the marks go by this tick. Only the list and lateness go by `due`.
 pub fn Train.expected(self) -> Int {
@@ -29,37 +27,26 @@ pub fn Train.is_corrected(self) -> Bool { @correction != Correction {} }
 
 pub spec fn expected_time(train: Train) -> Int { train.due + 10 * train.correction.delay }
 
-pub table Problem | message: Str {
-  missing_column  | "the first line has to name the columns time and train"
-  bad_time        | "expected a time such as 2027-01-04 06:30:12"
-  stray_offset    | "this time has a UTC offset, but the log's times have none"
-  no_offset       | "the log's UTC offset changes, so this time needs an offset too"
-  no_name         | "the train has no name"
-  repeated        | "this train is already listed at this time"
+table Problem    | message: Str {
+  missing_column | "the first line has to name the columns time and train"
+  no_name        | "the train has no name"
+  repeated       | "this train is already listed at this time"
 }
 
-pub data TimetableError { problem: Problem, line: Int }
-
-// Rounds to the nearest tick on the log's clock.
-pub fn parse_time(cell: Str, clock: meter_clock.MeterClock) -> meter_clock.MeterTime {
-  written = written_time.WrittenTime.parse(cell) else fail Problem.bad_time
-  ms = clock.ms_of(written)
-    else fail if written.utc_offset is none { Problem.no_offset } else { Problem.stray_offset }
-  meter_clock.MeterTime { tick: ticks.nearest_tick(ms), written_offset: written.utc_offset }
-}
+fn Problem.at_line(self, line: Int) -> BadLine { BadLine { line, message: @message } }
 
 // Returns the trains in the file's order.
-pub fn parse(text: Str, clock: meter_clock.MeterClock) -> List<Train> {
+pub fn parse(text: Str, clock: MeterClock) -> List<Train> {
   // A named reader would refuse ignored columns that share a name.
   var reader = csv.reader(text, ',')
-  if not reader.next() { fail TimetableError { problem: :missing_column, line: 1 } }
+  if not reader.next() { fail Problem.missing_column.at_line(1) }
   columns = reader.row.map(name => name.trim().lower_ascii())
   if ["time", "train", "type"].any(name => columns.count(column => column == name) > 1) {
     fail csv.ParseError { line: reader.line, kind: :duplicate_column }
   }
 
-  time_column = columns.find("time") else fail TimetableError { problem: :missing_column, line: 1 }
-  name_column = columns.find("train") else fail TimetableError { problem: :missing_column, line: 1 }
+  time_column = columns.find("time") else fail Problem.missing_column.at_line(1)
+  name_column = columns.find("train") else fail Problem.missing_column.at_line(1)
   kind_column = columns.find("type")
 
   var trains = List<Train>(), seen = Set<(Int, Text)>()
@@ -69,8 +56,8 @@ pub fn parse(text: Str, clock: meter_clock.MeterClock) -> List<Train> {
     if cells.size != columns.size { fail csv.ParseError { line, kind: :wrong_cell_count } }
     if cells.all(cell => cell.is_empty()) { continue }
 
-    time = parse_time(cells[time_column], clock) catch problem {
-      fail TimetableError { problem, line }
+    time = clock.parse(cells[time_column]) catch problem {
+      fail BadLine { line, message: problem.message }
     }
 
     kind = if kind_column is some(column) { cells[column] } else { "" }
@@ -81,10 +68,10 @@ pub fn parse(text: Str, clock: meter_clock.MeterClock) -> List<Train> {
       kind,
     }
 
-    if train.name.is_empty() { fail TimetableError { problem: :no_name, line } }
+    if train.name.is_empty() { fail Problem.no_name.at_line(line) }
 
     // Two rows for one train would share its event, and take it out of the comparisons.
-    if not seen.add((train.due, train.name)) { fail TimetableError { problem: :repeated, line } }
+    if not seen.add((train.due, train.name)) { fail Problem.repeated.at_line(line) }
     trains.push(train)
   }
 

@@ -1,5 +1,5 @@
 import random
-import ./meter_clock
+import ./meter_clock { MeterClock, TimeProblem }
 import ./meter_log
 import ./time_text { date_text, tenth_text }
 
@@ -12,54 +12,50 @@ const sample = """
   """
 
 test "columns are found by name, and other columns and blank rows are ignored" {
-  expect parse(sample, meter_clock.MeterClock {})
+  expect parse(sample, MeterClock {})
     == [Train { due: 1200, name: "ICE 5, front", kind: "ICE 3" }, Train { due: 900, name: "RE 9" }]
 }
 
 test "a timetable may be empty, and may begin with a byte-order mark" {
-  expect parse("\u{feff}time,train\r\n", meter_clock.MeterClock {}).is_empty()
+  expect parse("\u{feff}time,train\r\n", MeterClock {}).is_empty()
 }
 
 test "one train may run on several days" {
-  expect parse("time,train\n2027-01-04 06:30,A\n2027-01-05 06:30,A", meter_clock.MeterClock {}).size
-    == 2
+  expect parse("time,train\n2027-01-04 06:30,A\n2027-01-05 06:30,A", MeterClock {}).size == 2
 }
 
 test "times with an offset are put on the meter's clock" {
-  expect parse("time,train\n1970-01-01T00:00Z,A", meter_clock.MeterClock { utc_offset: 60 })[0].due
+  expect parse("time,train\n1970-01-01T00:00Z,A", MeterClock { utc_offset: 60 })[0].due
     == ticks.hour
 }
 
 test "a bad row is refused, with its line" {
-  (row, problem) = each(
-    ("06:30,B", Problem.bad_time),
-    ("2027-01-04 06:30Z,B", Problem.stray_offset),
-    ("2027-01-04 06:30, ", Problem.no_name),
-    ("2027-01-04 06:30:00,A", Problem.repeated),
+  (row, message) = each(
+    ("06:30,B", TimeProblem.bad_time.message),
+    ("2027-01-04 06:30Z,B", TimeProblem.stray_offset.message),
+    ("2027-01-04 06:30, ", Problem.no_name.message),
+    ("2027-01-04 06:30:00,A", Problem.repeated.message),
   )
 
-  expect parse(
-    "time,train\n2027-01-04 06:30,A\n{row}\n",
-    meter_clock.MeterClock {},
-  ) fails TimetableError { problem, line: 3 }
+  expect parse("time,train\n2027-01-04 06:30,A\n{row}\n", MeterClock {}) fails BadLine {
+    line: 3,
+    message,
+  }
 }
 
 test "the header is needed, and every row has its cells" {
-  expect parse(each("", "2027-01-04 06:30,A"), meter_clock.MeterClock {}) fails TimetableError {
-    problem: :missing_column,
+  expect parse(each("", "2027-01-04 06:30,A"), MeterClock {}) fails BadLine {
     line: 1,
+    message: Problem.missing_column.message,
   }
 
-  expect parse("time,train\n2027-01-04 06:30", meter_clock.MeterClock {}) fails csv.ParseError {
-    line: 2,
-    ..,
-  }
+  expect parse("time,train\n2027-01-04 06:30", MeterClock {}) fails csv.ParseError { line: 2, .. }
 }
 
 test "a damaged timetable is read or refused, with no panic" (position: u16, byte: u8) {
   var text = copy sample.bytes
   text[Int(position) % text.size] = byte
-  _ = parse(text.utf8_lossy(), meter_clock.MeterClock {}) catch _ { return }
+  _ = parse(text.utf8_lossy(), MeterClock {}) catch _ { return }
 }
 
 // How a clock that's this many hours ahead of UTC writes the tick.
@@ -110,15 +106,9 @@ test "any columns may be added, unless time, train or type is then named twice" 
 
   text = "{columns.map(column => column.0).join(",")}\n{columns.map(column => column.1).join(",")}"
   if is_named_twice {
-    expect parse(text, meter_clock.MeterClock {}) fails csv.ParseError {
-      line: 1,
-      kind: :duplicate_column,
-    }
+    expect parse(text, MeterClock {}) fails csv.ParseError { line: 1, kind: :duplicate_column }
   } else {
-    expect parse(text, meter_clock.MeterClock {}) == [Train { due: 1200, name: "A", kind: "Fast" }]
-    expect parse("{text},", meter_clock.MeterClock {}) fails csv.ParseError {
-      line: 2,
-      kind: :wrong_cell_count,
-    }
+    expect parse(text, MeterClock {}) == [Train { due: 1200, name: "A", kind: "Fast" }]
+    expect parse("{text},", MeterClock {}) fails csv.ParseError { line: 2, kind: :wrong_cell_count }
   }
 }

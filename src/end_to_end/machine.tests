@@ -9,7 +9,6 @@ import ../scenes { two_types_record, two_types_trains }
 import ../screens { ComparisonPage, comparison_on, list_on }
 import ../time_text { tenth_text }
 import ../timetable { Train }
-import ../written_time
 
 pub const keeping = "--corrections fixes.csv"
 pub const header = "time,train,action,seconds\n"
@@ -34,8 +33,8 @@ pub fn with_files(scene: fn()) {
 
 // Writes both files, with tick 0 at 06:00. Each of the log's times ends in `log_offset`.
 pub fn write_scene(record: Record, timetabled: [Train], log_offset: Str = "") {
-  stamp = written_time.WrittenTime.parse("2027-01-04 06:00") else panic("it's a time")
-  (start, clock) = (stamp.ms / 100, MeterClock {})
+  clock = MeterClock {}
+  start = clock.parse("2027-01-04 06:00").tick
   var log = "", trains = "time,train,type\n"
   for reading in record.readings {
     log.add(

@@ -1,13 +1,11 @@
 // What it means for a row to fit a train, and why the log's clock makes no difference to that.
 part of roster
 
-import ../meter_clock
-
 spec fn is_filed(
   at: Int,
   train: Train,
   positions: Map<Int, List<Size>>,
-  clock: meter_clock.MeterClock,
+  clock: MeterClock,
 ) -> Bool {
   every tick: Int {
     if tick == train.due or tick == written_tick(train.due, train.utc_offset, clock) {
@@ -17,7 +15,7 @@ spec fn is_filed(
 }
 
 // A minute of offset is 600 ticks.
-spec fn written_tick(tick: Int, utc_offset: Int?, clock: meter_clock.MeterClock) -> Int {
+spec fn written_tick(tick: Int, utc_offset: Int?, clock: MeterClock) -> Int {
   if utc_offset is some(own) and clock.utc_offset is some(log) {
     tick + 600 * (own - log)
   } else {
@@ -25,12 +23,7 @@ spec fn written_tick(tick: Int, utc_offset: Int?, clock: meter_clock.MeterClock)
   }
 }
 
-spec fn would_fit(
-  time: meter_clock.MeterTime,
-  name: Str,
-  train: Train,
-  clock: meter_clock.MeterClock,
-) -> Bool {
+spec fn would_fit(time: MeterTime, name: Str, train: Train, clock: MeterClock) -> Bool {
   train.name == name
     and if time.written_offset is none or train.utc_offset is none {
       written_tick(time.tick, time.written_offset, clock)
@@ -40,7 +33,7 @@ spec fn would_fit(
     }
 }
 
-spec fn Roster.fits_only(self, time: meter_clock.MeterTime, name: Str, due: Int) -> Bool {
+spec fn Roster.fits_only(self, time: MeterTime, name: Str, due: Int) -> Bool {
   @trains.any(train => would_fit(time, name, train, @clock))
     and @trains.all(train => train.due == due or not would_fit(time, name, train, @clock))
 }
@@ -54,10 +47,10 @@ spec fn are_distinct(trains: [Train]) -> Bool {
 
 // Two logs' clocks have read these from the same text.
 spec fn is_same_text(
-  time: meter_clock.MeterTime,
-  clock: meter_clock.MeterClock,
-  other: meter_clock.MeterTime,
-  other_clock: meter_clock.MeterClock,
+  time: MeterTime,
+  clock: MeterClock,
+  other: MeterTime,
+  other_clock: MeterClock,
 ) -> Bool {
   time.written_offset == other.written_offset
     and (time.written_offset is none
@@ -69,9 +62,9 @@ spec fn is_same_text(
 // The harm: a train's row is never lost or moved when the timetable is opened with another log.
 pub proof fn another_log_moves_no_row(
   saved: Roster,
-  row: meter_clock.MeterTime,
+  row: MeterTime,
   reopened: Roster,
-  reread: meter_clock.MeterTime,
+  reread: MeterTime,
   corrected: Size,
 ) {
   require are_distinct(saved.trains)
