@@ -250,7 +250,7 @@ pub fn App.pick_up_or_place(edit self) {
   }
 
   event = @current_event() else return
-  delay = delay_between(@findings.survey.trains[train].due, event.peak_at) else return
+  delay = delay_between(@findings.survey.trains[train].due.tick, event.peak_at) else return
   @picked_up = none
   @set_delay(train, delay)
 }

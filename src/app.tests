@@ -1,6 +1,6 @@
 // These tests correct trains from the keyboard, and read the screen.
 import ./keys { ctrl_u, ctrl_x, down, end, enter, escape, f5, home, tab, up }
-import ./scenes { delayed, last_due, train_at }
+import ./scenes { delayed, last_due, train_at, train_at_tick }
 import ./screens {
   ComparisonPage, app_of, comparison_of, last_trains_on, list_on, rows_of, screen_of, two_types_app,
   type_keys,
@@ -132,7 +132,7 @@ test "g can give a train another train's event" {
 
 test "g measures from the timetabled time, and drops a fraction either way" {
   (due, delay) = each((981, 1), (1019, -1), (-863_009, 86_400), (865_009, -86_400))
-  app = app_of([(97, 40), (3, 85), (7, 90), (100, 40)], [delayed(Train { due, name: "A" }, 9000)])
+  app = app_of([(97, 40), (3, 85), (7, 90), (100, 40)], [delayed(train_at_tick(due, "A"), 9000)])
   expect screen_of(app, "2g3g2").contains("Corrected: delay {delay} s")
 }
 

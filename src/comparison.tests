@@ -2,7 +2,7 @@ import random
 import ./min_peaks { MinPeaks }
 import ./outcomes { Outcome }
 import ./record { Record }
-import ./scenes { event_at, last_due, train_at, two_types_record, two_types_trains }
+import ./scenes { event_at, last_due, train_at, train_at_tick, two_types_record, two_types_trains }
 import ./screens { app_with, comparison_of, last_trains_on, screen_of, two_types_app }
 import ./survey { Criteria }
 
@@ -123,7 +123,7 @@ test "however trains that are due together pass, only the lone ones are compared
 test "a train that was due within 30 s counts whatever became of it, even with no window" {
   (others, outcome) = each((1, Outcome.matched(1)), (2, Outcome.shared(1)), (1, Outcome.missing))
   (apart, reason) = each((300, some(Exclusion.expected_together)), (301, none))
-  trains = [train_at(0)] + List.filled(others, Train { due: apart, name: "other" })
+  trains = [train_at(0)] + List.filled(others, train_at_tick(apart, "other"))
   heard = [event_at(0, 10, 85), event_at(if outcome is :missing { 500 } else { 30 }, 10, 85)]
   survey = Survey(trains, heard, Criteria { window: 0 })
   expect survey.outcomes[..2] == [:matched(0), outcome] and exclusion(survey, 0) == reason

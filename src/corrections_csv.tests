@@ -1,5 +1,5 @@
 import ./meter_clock { MeterClock }
-import ./scenes { train_at }
+import ./scenes { train_at, train_at_tick }
 import ./timetable { Train }
 
 const sample = """
@@ -96,7 +96,7 @@ test "any row reads back, on any clock" (
   for (number, name, action, delay) in drawn {
     at = Int(number) * 13
     entry = Entry { at, train: if action is :struck_out { "" } else { "\"{name}," }, action }
-    if action is not :struck_out { trains.push(Train { due: at, name: entry.train }) }
+    if action is not :struck_out { trains.push(train_at_tick(at, entry.train)) }
     rows[:entry(entry)] = Row {
       time: clock.write(clock.time_at(at)),
       seconds: if action is :delay { delay } else { 0 },

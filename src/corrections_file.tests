@@ -2,7 +2,7 @@ import sim
 import system { FakeDisk }
 import tasks
 import ./correction { Delay }
-import ./meter_clock { MeterClock }
+import ./meter_clock { MeterClock, MeterTime }
 import ./timetable { Train }
 
 with Fs, Disk, FileInfo, FileControl = FakeDisk.new()
@@ -16,7 +16,8 @@ fn delays(trains: [(Text, Delay)]) -> Entries {
 
 fn opened(others: [Train] = []) -> CorrectionsFile {
   names = ["A", "B", "C", "D", "not A", "not B", "not C", "old"]
-  trains = names.map(name => Train { due: 0, utc_offset: 60, name }) + others
+  trains =
+    names.map(name => Train { due: MeterTime { tick: 0, written_offset: 60 }, name }) + others
   CorrectionsFile.open("fixes.csv", Roster(trains, MeterClock { utc_offset: 60 }))
 }
 
@@ -68,7 +69,7 @@ test "a file that has been spoiled since it was opened isn't overwritten" {
 test "a time that rounds into the year 10000 isn't saved as another time" {
   due = MeterClock {}.parse("9999-12-31 23:59:59.99")
   entry = Entry { at: due.tick, train: "A", action: :cancelled }
-  var file = opened([Train { due: entry.at, name: "A" }])
+  var file = opened([Train { due, name: "A" }])
   file.note_changes(Map(), Map.of_pairs([(entry, Delay(0))]))
   expect file.save() fails NotSaved { .. }
   expect not io.exists("fixes.csv")

@@ -2,6 +2,7 @@
 import math { tau }
 import random
 import ./level
+import ./meter_clock { MeterTime }
 import ./record { Reading, Record }
 import ./ticks { Span, day, hour, minute, second }
 import ./timetable { Train }
@@ -38,7 +39,7 @@ pub fn make(days: Int, seed: Int = 1) -> Demo {
         due = hours * hour + minutes * minute
         passed = run_train(edit powers, service, due, edit rng)
         name = "{service.code} {(hours % 24).zero_pad(2)}{minutes.zero_pad(2)}"
-        trains.push(Train { due: start + due, name, kind: service.kind })
+        trains.push(Train { due: MeterTime { tick: start + due }, name, kind: service.kind })
         passed_at.push(passed.map(tick => start + tick))
       }
     }

@@ -4,6 +4,7 @@ import ./comparison
 import ./events { Event }
 import ./min_peaks { MinPeaks }
 import ./recording { Recording }
+import ./scenes { train_at_tick }
 import ./survey { Criteria, Survey }
 
 test "the trains of a made-up day are found where they really passed" {
@@ -24,7 +25,10 @@ test "the trains of a made-up day are found where they really passed" {
     }
 
     // Trains that are due a minute apart can change places, which sound alone can't show.
-    if survey.trains.count(other => (other.due - train.due).abs() <= minute) > 1 { continue }
+    if survey.trains.count(other => (other.due.tick - train.due.tick).abs() <= minute) > 1 {
+      continue
+    }
+
     match survey.outcomes[at] {
       :matched(event) => expect passed is some(tick) and found[event].span.has(tick)
       :missing => expect passed is none
@@ -77,7 +81,7 @@ fn hard_day(seed: Int, length: Int = 17) -> HardDay {
   var powers = background_powers((length + 1) * hour, edit rng)
   var trains = List<Train>(), sources = List<Source>()
   for train, (due, service) in runs.sorted_by(run => run.0) {
-    trains.push(Train { due, name: "{service.code} {train}", kind: service.kind })
+    trains.push(train_at_tick(due, "{service.code} {train}", service.kind))
     if rng.chance(0.33) {
       shape = if rng.chance(0.5) { lorry } else { aircraft }
       (at, peak) = (due + rng.between(-2 * minute, 2 * minute), 72.0 + 4.0 * rng.float())
@@ -130,10 +134,11 @@ test "on a hard day, a train is matched to its own passage, or is missing if it'
   survey = Survey(made.trains, made.events, Criteria { struck_out })
   var too_late = 0, beside_noise = 0
   for at, train in survey.trains {
-    others = made.sources.filter(source => source.train != at and is_near(source.at, train.due))
+    others =
+      made.sources.filter(source => source.train != at and is_near(source.at, train.due.tick))
     may_take_noise = train.kind == "Regional" and not strikes_out
     if others.any(other => other.train is not none or may_take_noise) { continue }
-    if survey.trains.count(other => is_near(other.due, train.due)) > 1 { continue }
+    if survey.trains.count(other => is_near(other.due.tick, train.due.tick)) > 1 { continue }
 
     beside_noise += others.size
     own = made.sources.first_where(source => source.train == at) else {
@@ -142,10 +147,10 @@ test "on a hard day, a train is matched to its own passage, or is missing if it'
     }
 
     event = made.events.find_where(event => event.span.has(own.at)) else panic("it was heard")
-    if own.at - train.due <= 90 * second {
+    if own.at - train.due.tick <= 90 * second {
       expect survey.outcomes[at] == :matched(event)
     } else if others.is_empty()
-        and survey.trains.all(other => other == train or not is_near(other.due, own.at)) {
+        and survey.trains.all(other => other == train or not is_near(other.due.tick, own.at)) {
       expect survey.outcomes[at] == :missing and survey.noises().has(event)
       too_late += 1
     }
@@ -201,7 +206,7 @@ test "a faint hum doesn't turn the approach of two trains into an event for one 
   _ = add_source(edit powers, 0, due, 83.0, (Service.regional.seconds, 0.6), edit rng)
   _ = add_source(edit powers, 1, due + second, 92.0, (Service.express.seconds, 0.6), edit rng)
 
-  trains = [Train { due, name: "RE" }, Train { due: due + second, name: "EX" }]
+  trains = [train_at_tick(due, "RE"), train_at_tick(due + second, "EX")]
   survey = Survey(trains, events_in(powers), Criteria { min_peaks: MinPeaks.for_all(7100) })
   expect survey.outcomes == [:shared(0), :shared(0)] and survey.events.size == 1
 }

@@ -21,7 +21,7 @@ pub data Entry { at: Int, train: Text, action: Action }
 pub type Entries = Map<Entry, Delay>
 
 fn for_train(train: Train, action: Action) -> Entry {
-  Entry { at: train.due, train: train.name, action }
+  Entry { at: train.due.tick, train: train.name, action }
 }
 
 fn for_event(event: Event, shift: Int) -> Entry {
@@ -30,7 +30,7 @@ fn for_event(event: Event, shift: Int) -> Entry {
 
 // The entry names this train, and is one of its corrections.
 spec fn is_true_of(entry: Entry, seconds: Delay, train: Train) -> Bool {
-  entry.at == train.due and entry.train == train.name and match entry.action {
+  entry.at == train.due.tick and entry.train == train.name and match entry.action {
     :delay => seconds == train.correction.delay and seconds != 0
     :cancelled => train.correction.is_cancelled
     :left_out => train.correction.is_left_out
@@ -39,7 +39,7 @@ spec fn is_true_of(entry: Entry, seconds: Delay, train: Train) -> Bool {
 }
 
 spec fn seconds_for(train: Train, action: Action, entries: Entries) -> Delay? {
-  entries.get(Entry { at: train.due, train: train.name, action })
+  entries.get(Entry { at: train.due.tick, train: train.name, action })
 }
 
 spec fn has_each_correction(entries: Entries, train: Train) -> Bool {
@@ -119,7 +119,7 @@ pub fn struck_out(events: [Event], shift: Int, entries: Entries) -> Set<Size> {
 // The harm: no correction is lost or moved when the same timetable and log are opened again.
 pub proof fn reopening_changes_nothing(survey: Survey, shift: Int) {
   require every a in survey.trains {
-    every b in survey.trains { a == b or a.due != b.due or a.name != b.name }
+    every b in survey.trains { a == b or a.due.tick != b.due.tick or a.name != b.name }
   }
 
   require every event in survey.events { event.span.start <= event.peak_at < event.span.end }
@@ -148,7 +148,7 @@ pub proof fn another_shift_strikes_out_the_same(
 // How many of the entries fit no train or event.
 pub fn count_strays(entries: Entries, survey: Survey, shift: Int) -> Int {
   subjects = Set.of(
-    survey.trains.map(train => (train.due, train.name))
+    survey.trains.map(train => (train.due.tick, train.name))
       + survey.events.map(event => (for_event(event, shift).at, Text()))
   )
 

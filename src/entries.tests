@@ -1,4 +1,4 @@
-import ./scenes { cancelled, event_at, train_at }
+import ./scenes { cancelled, event_at, train_at, train_at_tick }
 import ./survey { Criteria }
 
 test "a survey's entries give the same survey again" (
@@ -21,7 +21,7 @@ test "an entry fits only its own train or event, to the tenth of a second" {
   (train, event) = (train_at(100, "A"), event_at(100, 10, 90))
   kept = of(Survey([cancelled(train)], [event], Criteria { struck_out: Set.of([0]) }), 0)
 
-  others: List<Train> = [train_at(100, "a"), Train { ..train, due: 1001 }, train_at(86_500, "A")]
+  others: List<Train> = [train_at(100, "a"), train_at_tick(1001, "A"), train_at(86_500, "A")]
   expect corrected(others + [train], kept) == others + [cancelled(train)]
   expect struck_out([event_at(0, 10, 90), event], 0, kept) == Set.of([1])
 

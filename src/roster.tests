@@ -9,12 +9,12 @@ fn roster_of(times: [Text], log_offset: Int) -> Roster {
 // The position in the timetable of the train that a row fits.
 fn Roster.fitted(self, time: Str, name: Str = "RE1") -> Int? {
   due = try @due_for(@clock.parse("2027-01-04 {time}"), name)
-  @trains.find_where(train => train.due == due)
+  @trains.find_where(train => train.due.tick == due)
 }
 
 fn Roster.new_rows(self) -> List<Text> {
   @trains.map(train => {
-    @clock.write(@row_time(train.due, train.name)).replace("2027-01-04 ", "")
+    @clock.write(@row_time(train.due.tick, train.name)).replace("2027-01-04 ", "")
   })
 }
 

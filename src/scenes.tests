@@ -2,6 +2,7 @@
 import ./correction { Correction, Delay }
 import ./events { Event }
 import ./level { Level }
+import ./meter_clock { MeterTime }
 import ./record { Reading, Record }
 import ./ticks { Span }
 import ./timetable { Train }
@@ -48,7 +49,11 @@ pub fn event_at(start: Int, seconds: Int, decibels: Int) -> Event {
 }
 
 pub fn train_at(seconds: Int, name: Str = "T", kind: Str = "") -> Train {
-  Train { due: seconds * 10, name, kind }
+  train_at_tick(seconds * 10, name, kind)
+}
+
+pub fn train_at_tick(tick: Int, name: Str = "T", kind: Str = "") -> Train {
+  Train { due: MeterTime { tick }, name, kind }
 }
 
 pub fn delayed(train: Train, delay: Delay) -> Train {
@@ -73,7 +78,7 @@ pub const last_due = 6600
 pub fn two_types_record(last_sounds: [(Int, Int, Level)], seconds_fast: Int = 0) -> Record {
   var sounds = List<(Int, Int, Level)>()
   for train in two_types_trains() {
-    sounds.push((train.due / 10, 10, if train.kind == "Express" { 9200 } else { 8300 }))
+    sounds.push((train.due.tick / 10, 10, if train.kind == "Express" { 9200 } else { 8300 }))
   }
 
   sounds.extend(last_sounds)

@@ -103,7 +103,7 @@ spec fn could_pair(
 }
 
 spec fn is_in_order(trains: [Train]) -> Bool {
-  every at in 1..trains.size { trains[at - 1].due <= trains[at].due }
+  every at in 1..trains.size { trains[at - 1].due.tick <= trains[at].due.tick }
 }
 
 pub fn Survey.new(timetable: [Train], take events: List<Event>, take criteria: Criteria) -> Survey {
@@ -124,7 +124,7 @@ pub fn Survey.new(timetable: [Train], take events: List<Event>, take criteria: C
     }
   }
 
-  trains = timetable.sorted_by(train => train.due)
+  trains = timetable.sorted_by(train => train.due.tick)
   min_peaks = criteria.min_peaks else MinPeaks.usual(peaks_by_kind(trains, events, criteria.window))
   running = running_order.of(trains)
   decided = decide(trains, running, events, criteria, min_peaks)

@@ -10,7 +10,7 @@ fn survey_with(later_events: [Event], criteria: Criteria = Criteria {}) -> Surve
 }
 
 test "an unsorted timetable is put in order" {
-  expect survey_with([]).trains.map(train => train.due) == [0, 10_000, 20_000, 30_000]
+  expect survey_with([]).trains.map(train => train.due.tick) == [0, 10_000, 20_000, 30_000]
   expect survey_with([]).outcomes == [:matched(0), :matched(1), :matched(2), :missing]
 }
 
@@ -121,7 +121,7 @@ test "each train is held to its own type's quietest peak, and to no other" (seed
       to = survey.outcomes[at..].filter_map(outcome => outcome.event()).min()
       for position, event in survey.events {
         is_in_order = from <= position <= (to else position)
-        if is_in_order and event.span.widened(900).has(train.due) { expect event.peak < limit }
+        if is_in_order and event.span.widened(900).has(train.due.tick) { expect event.peak < limit }
       }
     }
 
@@ -184,7 +184,7 @@ test "corrections give the answers of a timetable that was rewritten to match" (
   corrected = crowded_survey(seed)
   timetable = corrected.trains
     .filter(train => not train.correction.is_cancelled)
-    .map(train => train_at(train.due / 10 + train.correction.delay, train.name, train.kind))
+    .map(train => train_at(train.due.tick / 10 + train.correction.delay, train.name, train.kind))
   rewritten = Survey(timetable, corrected.events, corrected.criteria)
   expect corrected.min_peaks == rewritten.min_peaks and corrected.passages() == rewritten.passages()
 

@@ -46,7 +46,7 @@ pub fn show_trains(app: App, selected: Size) -> Size {
     train = survey.trains[row]
     mark = mark_of(survey, :train(row))
     var cells: List<Text> = [
-      when_text(train.due),
+      when_text(train.due.tick),
       train.name,
       train.kind,
       "{looks.glyph(mark.status)} {mark.status.name}",

@@ -5,27 +5,24 @@ import ./correction { Correction }
 import ./meter_clock { MeterClock, MeterTime }
 import ./ticks
 
-// `due` is the tick at which the timetable has it pass the meter. `kind` is its type, or is empty.
+// `due` is when the timetable has it pass the meter. `kind` is its type, or is empty.
 pub data Train {
-  due: Int,
-  utc_offset: Int? = none,  // the one on its time in the timetable
+  due: MeterTime,
   name: Text,
   kind: Text = "",
   correction: Correction = Correction {},
 }
 
-pub fn Train.time(self) -> MeterTime { MeterTime { tick: @due, written_offset: @utc_offset } }
-
 // The rules and the marks go by this tick. Only the list and lateness go by `due`.
 pub fn Train.expected(self) -> Int {
   claim result == expected_time(self)
 
-  @due + @correction.delay * ticks.second
+  @due.tick + @correction.delay * ticks.second
 }
 
 pub fn Train.is_corrected(self) -> Bool { @correction != Correction {} }
 
-pub spec fn expected_time(train: Train) -> Int { train.due + 10 * train.correction.delay }
+pub spec fn expected_time(train: Train) -> Int { train.due.tick + 10 * train.correction.delay }
 
 table Problem    | message: Str {
   missing_column | "the first line has to name the columns time and train"
@@ -56,22 +53,16 @@ pub fn parse(text: Str, clock: MeterClock) -> List<Train> {
     if cells.size != columns.size { fail csv.ParseError { line, kind: :wrong_cell_count } }
     if cells.all(cell => cell.is_empty()) { continue }
 
-    time = clock.parse(cells[time_column]) catch problem {
+    due = clock.parse(cells[time_column]) catch problem {
       fail BadLine { line, message: problem.message }
     }
 
     kind = if kind_column is some(column) { cells[column] } else { "" }
-    train = Train {
-      due: time.tick,
-      utc_offset: time.written_offset,
-      name: cells[name_column],
-      kind,
-    }
-
+    train = Train { due, name: cells[name_column], kind }
     if train.name.is_empty() { fail Problem.no_name.at_line(line) }
 
     // Two rows for one train would share its event, and take it out of the comparisons.
-    if not seen.add((train.due, train.name)) { fail Problem.repeated.at_line(line) }
+    if not seen.add((due.tick, train.name)) { fail Problem.repeated.at_line(line) }
     trains.push(train)
   }
 

@@ -1,6 +1,7 @@
 import random
 import ./meter_clock { MeterClock, TimeProblem }
 import ./meter_log
+import ./scenes { train_at_tick }
 import ./time_text { date_text, tenth_text }
 
 const sample = """
@@ -13,7 +14,7 @@ const sample = """
 
 test "columns are found by name, and other columns and blank rows are ignored" {
   expect parse(sample, MeterClock {})
-    == [Train { due: 1200, name: "ICE 5, front", kind: "ICE 3" }, Train { due: 900, name: "RE 9" }]
+    == [train_at_tick(1200, "ICE 5, front", "ICE 3"), train_at_tick(900, "RE 9")]
 }
 
 test "a timetable may be empty, and may begin with a byte-order mark" {
@@ -25,7 +26,7 @@ test "one train may run on several days" {
 }
 
 test "times with an offset are put on the meter's clock" {
-  expect parse("time,train\n1970-01-01T00:00Z,A", MeterClock { utc_offset: 60 })[0].due
+  expect parse("time,train\n1970-01-01T00:00Z,A", MeterClock { utc_offset: 60 })[0].due.tick
     == ticks.hour
 }
 
@@ -91,7 +92,7 @@ test "a train is due at the reading that was taken at its time, or else it's ref
     return
   }
 
-  expect trains[0].due == log.record.readings[2 * due].tick
+  expect trains[0].due.tick == log.record.readings[2 * due].tick
 }
 
 test "any columns may be added, unless time, train or type is then named twice" (seed: Int) {
@@ -108,7 +109,7 @@ test "any columns may be added, unless time, train or type is then named twice" 
   if is_named_twice {
     expect parse(text, MeterClock {}) fails csv.ParseError { line: 1, kind: :duplicate_column }
   } else {
-    expect parse(text, MeterClock {}) == [Train { due: 1200, name: "A", kind: "Fast" }]
+    expect parse(text, MeterClock {}) == [train_at_tick(1200, "A", "Fast")]
     expect parse("{text},", MeterClock {}) fails csv.ParseError { line: 2, kind: :wrong_cell_count }
   }
 }

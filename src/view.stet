@@ -144,7 +144,7 @@ fn show_prompt(edit app: App) {
   train = app.findings.survey.trains[prompt.train]
   var is_answered = false, is_dismissed = false
   ui.dialog("delay", "Delay of {train.name}", width: :fixed(60), () => {
-    ui.label("Due {when_text(train.due)}, with a delay of {train.correction.delay} s")
+    ui.label("Due {when_text(train.due.tick)}, with a delay of {train.correction.delay} s")
     is_answered = ui.text_input("seconds", edit prompt.answer, placeholder: "seconds late")
     if prompt.is_refused {
       ui.label("Refused: give whole seconds from -86400 to 86400", style: looks.warning)

@@ -34,7 +34,7 @@ pub fn criteria_text(app: App) -> Text {
 
 // How far the peak was from the train's timetabled time.
 pub fn lateness_text(train: Train, event: Event) -> Text {
-  seconds = (event.peak_at - train.due) / ticks.second
+  seconds = (event.peak_at - train.due.tick) / ticks.second
   if seconds == 0 {
     "on time"
   } else if seconds > 0 {
@@ -56,7 +56,7 @@ pub fn describe(app: App, mark: Mark) -> [Text; 3] {
     :train(at) => {
       train = survey.trains[at]
       kind = if train.kind.is_empty() { "" } else { " ({train.kind})" }
-      title = "{train.name}{kind} {mark.status.name}, due {when_text(train.due)}"
+      title = "{train.name}{kind} {mark.status.name}, due {when_text(train.due.tick)}"
       if train.correction.is_cancelled {
         return [title, "Cancelled, so it can't have an event", ""]
       }
@@ -88,7 +88,7 @@ pub fn corrections_line(train: Train) -> Text {
 pub fn picked_up_line(app: App, at: Size) -> Text {
   train = app.findings.survey.trains[at]
   next = if app.current_event() is some(event) {
-    match delay_between(train.due, event.peak_at) {
+    match delay_between(train.due.tick, event.peak_at) {
       some(delay) => "g makes its delay {delay} s"
       none => "this event is over a day from its time"
     }

@@ -43,7 +43,7 @@ pub fn write_scene(record: Record, timetabled: [Train], log_offset: Str = "") {
   }
 
   for train in timetabled {
-    trains.add("{clock.write(clock.time_at(start + train.due))},{train.name},{train.kind}\n")
+    trains.add("{clock.write(clock.time_at(start + train.due.tick))},{train.name},{train.kind}\n")
   }
 
   scenarios.write_file("log.csv", log)

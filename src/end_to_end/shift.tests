@@ -80,7 +80,8 @@ test "the window and lateness go by the shifted times" with scenarios {
 test "a shift lines a log in UTC up with a timetable in local time" with scenarios {
   set_time_limit(120s)
   with_files(() => {
-    local = two_types_trains().map(train => Train { ..train, due: train.due + ticks.hour })
+    var local = two_types_trains()
+    for edit train in local { train.due.tick += ticks.hour }
     write_scene(two_types_record([], seconds_fast: 120), local, log_offset: "+00:00")
     viewer = start_viewer("--shift 3480")
     expect screen(viewer).contains("Log shifted by +3480 s")
