@@ -44,6 +44,19 @@ fn readings_in(text: Str) -> List<(Int, Int)> {
   parse(text).record.readings.map(reading => (reading.tick, Int(reading.level)))
 }
 
+type Opening = opened(List<Reading>) | refused_at(BadLine) | refused(Problem)
+
+fn opening_of(lines: [Text]) -> Opening {
+  log = parse(lines.join("\n")) catch e {
+    return match e {
+      BadLine(bad) => :refused_at(bad)
+      Problem(problem) => :refused(problem)
+    }
+  }
+
+  :opened(log.record.readings)
+}
+
 fn ten_trains_app(log: Str) -> App { app_with(parse(log).record, two_types_trains()) }
 
 // ## What a line may hold
@@ -308,9 +321,9 @@ test "wherever a meter comes back after a gap, the gap shows and no reading is l
 }
 
 test "a log opens if it keeps the rate, and each tenth has its loudest level, once" (seed: Int) {
-  var parser = Parser(), times = List<Int>(), loudest = Map<Int, Level>(), start = 0
+  var lines = List<Text>(), times = List<Int>(), loudest = Map<Int, Level>(), start = 0
   for (ms, written) in random_rows(seed) {
-    parser.add_line(log_row(ms, written))
+    lines.push(log_row(ms, written))
     heard = written else continue
     if heard == 0 { continue }
     if times.all(earlier => ms - earlier >= 250) { start = ms }
@@ -319,30 +332,18 @@ test "a log opens if it keeps the rate, and each tenth has its loudest level, on
     loudest[tenth] = max(heard, loudest.get(tenth) else 0)
   }
 
-  if not times.is_empty() and keeps_rate(times) {
-    expect parser.finish().record.readings
-      == loudest.map((tick, heard) => Reading { tick, level: heard })
-  } else if times.is_empty() {
-    expect parser.finish() fails Problem.no_readings
+  expected: Opening = if times.is_empty() {
+    :refused(:no_readings)
+  } else if keeps_rate(times) {
+    :opened(loudest.map((tick, heard) => Reading { tick, level: heard }))
   } else {
-    expect parser.finish() fails Problem.wrong_rate
+    :refused(:wrong_rate)
   }
+
+  expect opening_of(lines) == expected
 }
 
 // ## Lost readings
-
-type Opening = opened(List<Reading>) | refused_at(BadLine) | refused(Problem)
-
-fn opening_of(lines: [Text]) -> Opening {
-  log = parse(lines.join("\n")) catch e {
-    return match e {
-      BadLine(bad) => :refused_at(bad)
-      Problem(problem) => :refused(problem)
-    }
-  }
-
-  :opened(log.record.readings)
-}
 
 test "a blank never replaces a level, and a tenth that no row falls in is a gap" {
   (first, second) = each<(Level?, Level?)>((60, none), (none, 60))
