@@ -2,18 +2,14 @@
 import csv
 import ./bad_line { BadLine }
 import ./correction { Delay, parse_delay }
-import ./entries { Action, Entry }
-import ./meter_clock { MeterTime, TimeProblem }
-import ./roster { Roster }
+import ./entries { Action }
+import ./meter_clock { TimeProblem }
+import ./roster { Roster, RowKey }
 
 const header: List<Text> = ["time", "train", "action", "seconds"]
 
 // `time` is kept as it was written, since another log's clock may read it differently.
 pub data Row { time: Text, seconds: Delay }
-
-// What a row is for, however its time is written. A train's row that fits no train is a stray, and
-// goes by its own time, which may be another row's on this log's clock if only one has an offset.
-pub type RowKey = entry(Entry) | stray(Entry, has_offset: Bool)
 
 pub type Rows = Map<RowKey, Row>
 
@@ -58,7 +54,7 @@ fn read_rows(edit reader: csv.Reader, roster: Roster) -> Rows {
       else fail csv.ParseError { line: reader.line, kind: :wrong_cell_count }
     at = roster.clock.parse(time)
     action = parse_action(action_cell, train)
-    key = key_of(at, train, action, roster)
+    key = roster.key_of(at, train, action)
     if rows.has(key) { fail Problem.repeated }
     rows[key] = Row { time, seconds: parse_seconds(seconds, action) }
   }
@@ -74,13 +70,6 @@ fn next_cells(edit reader: csv.Reader) -> List<Text>? {
   }
 
   none
-}
-
-fn key_of(time: MeterTime, train: Str, action: Action, roster: Roster) -> RowKey {
-  own = Entry { at: time.tick, train, action }
-  if action is :struck_out { return :entry(own) }
-  due = roster.due_for(time, train) else return :stray(own, time.written_offset is not none)
-  :entry(Entry { ..own, at: due })
 }
 
 fn parse_action(cell: Str, train: Str) -> Action {

@@ -1,5 +1,7 @@
+import ./entries { Entry }
+import ./events { Event }
 import ./meter_clock { MeterClock }
-import ./scenes { train_at, train_at_tick }
+import ./scenes { event_at, train_at, train_at_tick }
 import ./timetable { Train }
 
 const sample = """
@@ -11,8 +13,11 @@ const sample = """
 
   """
 
+fn event_peaking_at(tick: Int) -> Event { event_at(0, 10, 90).shifted(tick) }
+
 fn sample_roster() -> Roster {
-  Roster([train_at(0, "A"), train_at(120, "ICE 5, front"), train_at(120, "RE 9")], MeterClock {})
+  trains = [train_at(0, "A"), train_at(120, "ICE 5, front"), train_at(120, "RE 9")]
+  Roster(trains, [event_peaking_at(16)], 0, MeterClock {})
 }
 
 test "rows are read in any order, and are written back as they were" {
@@ -61,7 +66,7 @@ test "a bad or repeated row is refused, with its line" {
 }
 
 test "rows that fit nothing are repeats only if they would be with any log" {
-  roster = Roster([], MeterClock { utc_offset: each(0, 60) })
+  roster = Roster([], [], 0, MeterClock { utc_offset: each(0, 60) })
   rows = ["01:00", "01:00Z", "01:00+01:00"].map(time => "1970-01-01 {time},X9,cancelled,\n")
   text = "{header.join(",")}\n{rows.join("")}"
   expect write(parse(text, roster)) == text
@@ -92,18 +97,23 @@ test "any row reads back, on any clock" (
 ) {
   clock = MeterClock { utc_offset: offset, has_changed: has_changed and offset is not none }
 
-  var rows = Map<RowKey, Row>(), trains = List<Train>()
+  var rows = Map<RowKey, Row>(), trains = List<Train>(), heard = List<Event>()
   for (number, name, action, delay) in drawn {
     at = Int(number) * 13
     entry = Entry { at, train: if action is :struck_out { "" } else { "\"{name}," }, action }
-    if action is not :struck_out { trains.push(train_at_tick(at, entry.train)) }
+    if action is :struck_out {
+      heard.push(event_peaking_at(at))
+    } else {
+      trains.push(train_at_tick(at, entry.train))
+    }
+
     rows[:entry(entry)] = Row {
       time: clock.write(clock.time_at(at)),
       seconds: if action is :delay { delay } else { 0 },
     }
   }
 
-  expect parse(write(rows), Roster(trains, clock)) == rows
+  expect parse(write(rows), Roster(trains, heard, 0, clock)) == rows
 }
 
 test "blank rows change nothing but line numbers, wherever they are" (blanks: List<(u8, u8)>) {

@@ -2,9 +2,9 @@
 // it keeps those that fit nothing, and those that another viewer or an editor has saved.
 import io
 import ./bad_line { BadLine }
-import ./corrections_csv { Row, RowKey, Rows }
-import ./entries { Entries, Entry }
-import ./roster { Roster }
+import ./corrections_csv { Row, Rows }
+import ./entries { Entries }
+import ./roster { Roster, RowKey }
 
 // The screen is frozen while a save waits for another viewer's.
 const longest_wait = 2s
@@ -30,6 +30,7 @@ pub fn CorrectionsFile.open(path: Path, take roster: Roster) -> CorrectionsFile 
   CorrectionsFile { path, roster: Frozen.of(roster), rows: Frozen.of(rows) }
 }
 
+// What the rows that fit a train or an event say.
 pub fn CorrectionsFile.entries(self) -> Entries {
   var kept: Entries = Map()
   for key, row in @rows.value {
@@ -39,9 +40,9 @@ pub fn CorrectionsFile.entries(self) -> Entries {
   kept
 }
 
-// How many rows aren't among the entries, because they fit no train.
+// How many rows fit no train or event.
 pub fn CorrectionsFile.count_strays(self) -> Int {
-  @rows.value.count((key, _) => key is not :entry(_))
+  @rows.value.count((key, _) => key is :stray(_, _))
 }
 
 pub fn CorrectionsFile.note_changes(edit self, before: Entries, after: Entries) {
@@ -51,15 +52,9 @@ pub fn CorrectionsFile.note_changes(edit self, before: Entries, after: Entries) 
 
   for entry, seconds in after {
     if before.get(entry) != seconds {
-      @unsaved[:entry(entry)] = Row { time: time_text(entry, @roster.value), seconds }
+      @unsaved[:entry(entry)] = Row { time: @roster.clock.write(@roster.time_of(entry)), seconds }
     }
   }
-}
-
-fn time_text(entry: Entry, roster: Roster) -> Text {
-  clock = roster.clock
-  if entry.action is :struck_out { return clock.write(clock.time_at(entry.at)) }
-  clock.write(roster.row_time(entry.at, entry.train))
 }
 
 // Why a save failed, in words for the user.

@@ -2,6 +2,7 @@ import sim
 import system { FakeDisk }
 import tasks
 import ./correction { Delay }
+import ./entries { Entry }
 import ./meter_clock { MeterClock, MeterTime }
 import ./timetable { Train }
 
@@ -18,7 +19,7 @@ fn opened(others: [Train] = []) -> CorrectionsFile {
   names = ["A", "B", "C", "D", "not A", "not B", "not C", "old"]
   trains =
     names.map(name => Train { due: MeterTime { tick: 0, written_offset: 60 }, name }) + others
-  CorrectionsFile.open("fixes.csv", Roster(trains, MeterClock { utc_offset: 60 }))
+  CorrectionsFile.open("fixes.csv", Roster(trains, [], 0, MeterClock { utc_offset: 60 }))
 }
 
 fn CorrectionsFile.change(edit self, before: [(Text, Delay)], after: [(Text, Delay)]) {
@@ -44,7 +45,7 @@ test "other rows are kept as they were written, even if the file has gone" {
   if each(false, true) { io.remove("fixes.csv") }
   file.change([("A", 5)], [("A", 5), ("B", 6)])
   expect io.read_text("fixes.csv").starts_with(strays)
-  expect opened().entries().size == 3 and opened().count_strays() == 1
+  expect opened().entries() == delays([("A", 5), ("B", 6)]) and opened().count_strays() == 2
 }
 
 test "a failed save leaves the old file, and the next has both changes" {

@@ -1,5 +1,7 @@
 // Corrections and struck-out events in the form that's kept. They go by times and names and not by
-// positions, so that none can move to another train or event when the files or the options change.
+// positions, so other trains and events can come and go around them. Their times are ticks on this
+// log's clock, and roster.stet says which of the file's rows each one is.
+//
 // Here `shift` is the ticks that have been added to the events' times. It's taken off again, so
 // that an entry fits the same event at every shift.
 import ./correction { Correction, Delay }
@@ -24,7 +26,7 @@ fn for_train(train: Train, action: Action) -> Entry {
   Entry { at: train.due.tick, train: train.name, action }
 }
 
-fn for_event(event: Event, shift: Int) -> Entry {
+pub fn for_event(event: Event, shift: Int) -> Entry {
   Entry { at: event.peak_at - shift, train: "", action: :struck_out }
 }
 
@@ -143,14 +145,4 @@ pub proof fn another_shift_strikes_out_the_same(
   claim every at in 0..reopened.size {
     struck_out(reopened, new_shift, of(survey, shift)).has(at) == survey.criteria.struck_out.has(at)
   }
-}
-
-// How many of the entries fit no train or event.
-pub fn count_strays(entries: Entries, survey: Survey, shift: Int) -> Int {
-  subjects = Set.of(
-    survey.trains.map(train => (train.due.tick, train.name))
-      + survey.events.map(event => (for_event(event, shift).at, Text()))
-  )
-
-  entries.count((entry, _) => not subjects.has((entry.at, entry.train)))
 }

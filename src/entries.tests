@@ -1,5 +1,15 @@
+import ./meter_clock { MeterClock, MeterTime }
+import ./roster { Roster }
 import ./scenes { cancelled, event_at, train_at, train_at_tick }
 import ./survey { Criteria }
+
+// How many of the entries fit nothing, when their rows are opened with this survey.
+fn count_strays(kept: Entries, survey: Survey, shift: Int) -> Int {
+  roster = Roster(survey.trains, survey.events, shift, MeterClock {})
+  kept.count((entry, _) => {
+    roster.key_of(MeterTime { tick: entry.at }, entry.train, entry.action) is :stray(_, _)
+  })
+}
 
 test "a survey's entries give the same survey again" (
   corrections: List<Correction>,

@@ -99,7 +99,7 @@ fn located(file: cli.File, line: Int, message: Str) -> Text {
 data State { app: App, file: CorrectionsFile? }
 
 fn load(options: Options) -> State {
-  (record, trains, meter_clock) = match (options.log, options.timetable, options.demo) {
+  (record, trains, log_clock) = match (options.log, options.timetable, options.demo) {
     (some(log_file), some(timetable_file), false) => {
       MeterLog { record, clock } = read_log(log_file)
       (record, read_timetable(timetable_file, clock), clock)
@@ -111,16 +111,18 @@ fn load(options: Options) -> State {
     else => fail BadInput { message: "give either LOG and TIMETABLE, or --demo" }
   }
 
-  file = options.corrections.map(named => open_corrections(named, Roster(trains, meter_clock)))
-  kept = file?.entries() else Map()
   var recording = Recording(record, options.rise * 100)
   recording.shift_by(options.shift * ticks.second)
+  file = options.corrections.map(named => {
+    open_corrections(named, Roster(trains, recording.events, recording.shift, log_clock))
+  })
+
+  kept = file?.entries() else Map()
   min_peaks = options.min_peak.map(decibels => MinPeaks.for_all(decibels * 100))
   struck_out = entries.struck_out(recording.events, recording.shift, kept)
   criteria = Criteria { window: options.window * ticks.second, min_peaks, struck_out }
   var app = App(recording, entries.corrected(trains, kept), criteria)
-  app.stray_rows = entries.count_strays(kept, app.findings.survey, app.recording.shift)
-  if file is some(opened) { app.stray_rows += opened.count_strays() }
+  app.stray_rows = file?.count_strays() else 0
   State { app, file }
 }
 

@@ -1,19 +1,35 @@
-// Decides which train a row of the corrections file is for, and what time a train's new row has.
-// With the same timetable, the log's clock makes no difference to which train a row fits.
+// Maps the rows of the corrections file to the trains and events that they fit, and back again.
+// With the same timetable, the log's clock makes no difference to which train a row fits. But if
+// the timetable's own offsets change, a row can move to another train of the same name.
 part proofs/roster
 
+import ./entries { Action, Entry }
+import ./events { Event }
 import ./meter_clock { MeterClock, MeterTime }
 import ./timetable { Train }
+
+// What a row is for, however its time is written, so two rows with one key repeat each other. A
+// stray fits no train or event, and goes by its own time. That's an instant unless it's a train's
+// and has no offset, so two trains' rows may differ though they're one tick on this log's clock.
+pub type RowKey = entry(Entry) | stray(Entry, is_instant: Bool)
 
 pub type Roster {
   pub readonly clock: MeterClock,
   trains: List<Train>,
   // Each train's position, under its tick on the log's clock and its tick as it's written.
   positions: Map<Int, List<Size>>,
+  // The time of each event's entry.
+  peak_times: Set<Int>,
 }
   claim every at, train in @trains { is_filed(at, train, @positions, @clock) }
 
-pub fn Roster.new(take trains: List<Train>, clock: MeterClock) -> Roster {
+// `shift` is the ticks that have been added to the events' times.
+pub fn Roster.new(
+  take trains: List<Train>,
+  events: [Event],
+  shift: Int,
+  clock: MeterClock,
+) -> Roster {
   var positions = Map<Int, List<Size>>()
   for at, train in trains {
     positions.get_or_insert(train.due.tick, []).push(at)
@@ -21,7 +37,43 @@ pub fn Roster.new(take trains: List<Train>, clock: MeterClock) -> Roster {
     if written != train.due.tick { positions.get_or_insert(written, []).push(at) }
   }
 
-  Roster { clock, trains, positions }
+  peak_times = Set.of(events.map(event => entries.for_event(event, shift).at))
+  Roster { clock, trains, positions, peak_times }
+}
+
+// The key of the row that has these cells.
+pub fn Roster.key_of(self, time: MeterTime, train: Str, action: Action) -> RowKey {
+  own = Entry { at: time.tick, train, action }
+  if action is :struck_out {
+    return if @peak_times.has(time.tick) { :entry(own) } else { :stray(own, true) }
+  }
+
+  due = @due_for(time, train) else return :stray(own, time.written_offset is not none)
+  :entry(Entry { ..own, at: due })
+}
+
+// The time for an entry's new row. That's its time in the timetable, if it has one that fits it
+// alone. An event has none, and if only one of two namesakes has an offset, either's may fit both.
+// The time on the log's clock never does, since no two namesakes are due at one tick.
+pub fn Roster.time_of(self, entry: Entry) -> MeterTime {
+  spec is_for_train = are_distinct(@trains)
+    and @trains.any(train => train.due.tick == entry.at and train.name == entry.train)
+  claim if is_for_train { @fits_only(result, entry.train, entry.at) }
+
+  // The harm: a new row is never a stray, or another train's or event's.
+  spec is_known = if entry.action is :struck_out { @peak_times.has(entry.at) } else { is_for_train }
+  claim if @key_of(result, entry.train, entry.action) returns key {
+    if is_known { key == :entry(entry) }
+  }
+
+  (due, name) = (entry.at, entry.train)
+  for train in @trains_at(due) {
+    if train.due.tick == due and train.name == name and @due_for(train.due, name) == due {
+      return train.due
+    }
+  }
+
+  @clock.time_at(due)
 }
 
 fn fits(time: MeterTime, name: Str, train: Train, clock: MeterClock) -> Bool {
@@ -50,22 +102,4 @@ fn Roster.trains_at(self, tick: Int) -> List<Train> {
   }
 
   (@positions.get(tick) else []).map(at => @trains[at])
-}
-
-// The time for a train's new row, which is as the timetable gives it. But if only one of two
-// namesakes has an offset, that may fit both, and the correction would be lost. The time on the
-// log's clock never does, since no two namesakes are due at one tick.
-pub fn Roster.row_time(self, due: Int, name: Str) -> MeterTime {
-  claim if are_distinct(@trains)
-      and @trains.any(train => train.due.tick == due and train.name == name) {
-    @fits_only(result, name, due)
-  }
-
-  for train in @trains_at(due) {
-    if train.due.tick == due and train.name == name and @due_for(train.due, name) == due {
-      return train.due
-    }
-  }
-
-  @clock.time_at(due)
 }

@@ -1,9 +1,10 @@
 import ./meter_clock { MeterClock }
+import ./scenes { event_at }
 
 fn roster_of(times: [Text], log_offset: Int) -> Roster {
   clock = MeterClock { utc_offset: log_offset }
   rows = times.map(time => "2027-01-04 {time},RE1\n")
-  Roster(timetable.parse("time,train\n{rows.join("")}", clock), clock)
+  Roster(timetable.parse("time,train\n{rows.join("")}", clock), [], 0, clock)
 }
 
 // The position in the timetable of the train that a row fits.
@@ -14,7 +15,8 @@ fn Roster.fitted(self, time: Str, name: Str = "RE1") -> Int? {
 
 fn Roster.new_rows(self) -> List<Text> {
   @trains.map(train => {
-    @clock.write(@row_time(train.due.tick, train.name)).replace("2027-01-04 ", "")
+    entry = Entry { at: train.due.tick, train: train.name, action: :cancelled }
+    @clock.write(@time_of(entry)).replace("2027-01-04 ", "")
   })
 }
 
@@ -51,4 +53,13 @@ test "where that would fit two trains, it's on the log's clock, and fits one wit
   for at in 0..2 {
     expect reopened.fitted(times[at]) is none and reopened.fitted(rows[at]) == at
   }
+}
+
+test "a struck-out row fits an event by its unshifted peak, and is otherwise a stray" {
+  clock = MeterClock { utc_offset: 60 }
+  roster = Roster([], [event_at(100, 10, 90)], 200, clock)
+  entry = Entry { at: 800, train: "", action: :struck_out }
+  expect roster.time_of(entry) == MeterTime { tick: 800, written_offset: 60 }
+  expect roster.key_of(roster.time_of(entry), "", :struck_out) == :entry(entry)
+  expect roster.key_of(clock.time_at(each(799, 801, 1000)), "", :struck_out) is :stray(_, _)
 }

@@ -4,7 +4,6 @@ import ../keys { down, end, enter, home }
 import ../scenes { last_due, train_at, two_types_record, two_types_trains }
 import ../screens { rows_of }
 import ../ticks
-import ../timetable { Train }
 import ./machine {
   header, keeping, list_after, log_text, open_comparison, press, screen, start_viewer, with_files,
   write_scene,
