@@ -1,10 +1,9 @@
 // The viewer's state, and what the engineer can do to it.
 import ./correction { Correction, Delay, delay_between, parse_delay }
-import ./events { Event }
+import ./events { Event, are_apart }
 import ./findings { Findings, Mark, Status, Subject, is_subject_of, mark_of }
-import ./min_peaks { MinPeaks }
 import ./recording { Recording }
-import ./survey { Criteria, Survey }
+import ./survey { Criteria, MovedPeaks, PeakSetting, Survey, usual_min_peaks }
 import ./ticks { Span }
 import ./timetable { Train }
 import ./viewport { Viewport }
@@ -20,9 +19,6 @@ pub table Page | key: Char | title: Str {
 // The question that `d` asks. `is_refused` says that the last answer wasn't a delay.
 pub data DelayPrompt { train: Size, answer: Text = "", is_refused: Bool = false }
 
-// How far she has moved the usual quietest peaks, and what the window was when she began.
-data PeakMove { decibels: Int, window: Int }
-
 // The state is copied at each key, so what's large is frozen.
 pub type App {
   pub readonly recording: Frozen<Recording>,
@@ -33,7 +29,6 @@ pub type App {
   pub train_row: Size = 0,
   pub noise_row: Size = 0,
   pub comparison_row: Size = 0,
-  peak_move: PeakMove? = none,
   pub prompt: DelayPrompt? = none,
   // The train that's waiting to be shown its event.
   pub picked_up: Size? = none,
@@ -266,26 +261,33 @@ fn App.correct(edit self, train: Size, correction: Correction) {
   }
 
   claim identical(
-    Criteria { ..@findings.survey.criteria, min_peaks: before.criteria.min_peaks },
+    Criteria { ..@findings.survey.criteria, peak_setting: before.criteria.peak_setting },
     before.criteria,
   )
-  claim if old @peak_move is none { identical(@findings.survey.criteria, before.criteria) }
+  claim if before.criteria.peak_setting is not :moved(_) {
+    identical(@findings.survey.criteria, before.criteria)
+  }
 
   var trains = copy @findings.survey.trains
   trains[train].correction = correction
   var criteria = copy @findings.survey.criteria
-  if @peak_move is some(peak_move) { criteria.min_peaks = @moved_min_peaks(trains, peak_move) }
+  if criteria.peak_setting is :moved(moved) {
+    criteria.peak_setting = :moved(moved_again(moved, trains, @recording.events))
+  }
+
   @pair_again(trains, criteria)
 }
 
 // The limits that the same keys would give if the files were opened with these corrections.
-fn App.moved_min_peaks(self, trains: [Train], peak_move: PeakMove) -> MinPeaks {
-  var limits = Survey(trains, @recording.events, Criteria { window: peak_move.window }).min_peaks
-  for _ in 0..peak_move.decibels.abs() {
-    limits = limits.moved_by(100 * peak_move.decibels.sign()) else break
+fn moved_again(moved: MovedPeaks, trains: [Train], events: [Event]) -> MovedPeaks {
+  proved require are_apart(events)
+
+  var limits = usual_min_peaks(trains, events, moved.window)
+  for _ in 0..moved.decibels.abs() {
+    limits = limits.moved_by(100 * moved.decibels.sign()) else break
   }
 
-  limits
+  MovedPeaks { ..moved, limits }
 }
 
 // Does nothing if the window would be less than nothing.
@@ -307,13 +309,15 @@ pub fn App.change_min_peaks(edit self, decibels: Int) {
   spec before = old @findings.survey.min_peaks
   claim identical(@findings.survey.min_peaks, before.moved_by(decibels * 100) else before)
 
-  min_peaks = @findings.survey.min_peaks.moved_by(decibels * 100) else return
-  if @findings.survey.criteria.min_peaks is none {
-    @peak_move = PeakMove { decibels: 0, window: @findings.survey.criteria.window }
+  limits = @findings.survey.min_peaks.moved_by(decibels * 100) else return
+  criteria = @findings.survey.criteria
+  peak_setting: PeakSetting = match criteria.peak_setting {
+    :usual => :moved(MovedPeaks { limits, window: criteria.window, decibels })
+    :fixed(_) => :fixed(limits)
+    :moved(moved) => :moved(MovedPeaks { ..moved, limits, decibels: moved.decibels + decibels })
   }
 
-  if edit @peak_move is some(peak_move) { peak_move.decibels += decibels }
-  @pair_again(@findings.survey.trains, Criteria { ..@findings.survey.criteria, min_peaks })
+  @pair_again(@findings.survey.trains, Criteria { ..criteria, peak_setting })
 }
 
 fn App.pair_again(edit self, trains: [Train], take criteria: Criteria) {

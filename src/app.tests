@@ -1,5 +1,6 @@
 // These tests correct trains from the keyboard, and read the screen.
 import ./keys { ctrl_u, ctrl_x, down, end, enter, escape, f5, home, tab, up }
+import ./min_peaks { MinPeaks }
 import ./scenes { delayed, last_due, train_at, train_at_tick }
 import ./screens {
   ComparisonPage, app_of, comparison_of, last_trains_on, list_on, rows_of, screen_of, two_types_app,
@@ -168,7 +169,7 @@ test "a correction gives the same limits before or after they're moved" {
 }
 
 test "a correction leaves a limit that was set for all types" {
-  app = two_types_app([], criteria: Criteria { min_peaks: MinPeaks.for_all(6000) })
+  app = two_types_app([], criteria: Criteria { peak_setting: :fixed(MinPeaks.for_all(6000)) })
   expect screen_of(app, "2}c").contains("≥61.0 dB")
 }
 

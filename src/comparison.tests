@@ -114,7 +114,7 @@ test "however trains that are due together pass, only the lone ones are compared
 
   rng.shuffle(edit trains)
   window = [0, 100, 900][rng.below(3)]
-  survey = Survey(trains, heard, Criteria { window, min_peaks: MinPeaks.for_all(7000) })
+  survey = Survey(trains, heard, Criteria { window, peak_setting: :fixed(MinPeaks.for_all(7000)) })
   for at, train in survey.trains {
     expect (exclusion(survey, at) is none) == (train.name == "lone")
   }

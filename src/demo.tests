@@ -207,6 +207,7 @@ test "a faint hum doesn't turn the approach of two trains into an event for one 
   _ = add_source(edit powers, 1, due + second, 92.0, (Service.express.seconds, 0.6), edit rng)
 
   trains = [train_at_tick(due, "RE"), train_at_tick(due + second, "EX")]
-  survey = Survey(trains, events_in(powers), Criteria { min_peaks: MinPeaks.for_all(7100) })
+  survey =
+    Survey(trains, events_in(powers), Criteria { peak_setting: :fixed(MinPeaks.for_all(7100)) })
   expect survey.outcomes == [:shared(0), :shared(0)] and survey.events.size == 1
 }

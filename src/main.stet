@@ -18,7 +18,7 @@ import ./meter_log { MeterLog }
 import ./min_peaks { MinPeaks }
 import ./recording { Recording }
 import ./roster { Roster }
-import ./survey { Criteria }
+import ./survey { Criteria, PeakSetting }
 import ./ticks
 import ./timetable { Train }
 import ./view
@@ -118,9 +118,13 @@ fn load(options: Options) -> State {
   })
 
   kept = file?.entries() else Map()
-  min_peaks = options.min_peak.map(decibels => MinPeaks.for_all(decibels * 100))
+  peak_setting: PeakSetting = match options.min_peak {
+    some(decibels) => :fixed(MinPeaks.for_all(decibels * 100))
+    none => :usual
+  }
+
   struck_out = entries.struck_out(recording.events, recording.shift, kept)
-  criteria = Criteria { window: options.window * ticks.second, min_peaks, struck_out }
+  criteria = Criteria { window: options.window * ticks.second, peak_setting, struck_out }
   var app = App(recording, entries.corrected(trains, kept), criteria)
   app.stray_rows = file?.count_strays() else 0
   State { app, file }

@@ -12,12 +12,29 @@ import ./timetable { Train, expected_time }
 const shortest_passage = 3 * ticks.second
 const longest_passage = 2 * ticks.minute
 
+// Where the quietest peaks come from.
+pub type PeakSetting =
+  | usual            // the trains, each time that they're paired
+  | fixed(MinPeaks)  // one limit that she set for all types
+  | moved(MovedPeaks)
+
+// The usual limits at this window, which she has moved by this much in all. After a correction,
+// `limits` may have stopped short of that, since each has to be a level.
+pub data MovedPeaks { limits: MinPeaks, window: Int, decibels: Int }
+
+pub fn PeakSetting.chosen(self) -> MinPeaks? {
+  match self {
+    :usual => none
+    :fixed(limits) => limits
+    :moved(moved) => moved.limits
+  }
+}
+
 // What the engineer can change.
 pub data Criteria {
   // How early or late a train may be, in ticks.
   window: Int = 90 * ticks.second,
-  // If this is none, the quietest peaks are worked out from the trains.
-  min_peaks: MinPeaks? = none,
+  peak_setting: PeakSetting = :usual,
   // The events that she has said aren't trains.
   struck_out: Set<Size> = Set(),
 }
@@ -42,7 +59,7 @@ pub type Survey {
 }
   claim is_in_order(@trains) and are_apart(@events)
   claim is_running_order(@running, @trains)
-  claim if @criteria.min_peaks is some(chosen) { identical(@min_peaks, chosen) }
+  claim if @criteria.peak_setting.chosen() is some(chosen) { identical(@min_peaks, chosen) }
   claim @outcomes.size == @trains.size
   claim are_heard_in_order(@trains, @outcomes) and are_told_apart(@outcomes)
   claim @usual_lengths.are_from(@trains, @outcomes, @events)
@@ -109,7 +126,7 @@ spec fn is_in_order(trains: [Train]) -> Bool {
 pub fn Survey.new(timetable: [Train], take events: List<Event>, take criteria: Criteria) -> Survey {
   proved require are_apart(events)
   claim result.events == events and identical(result.criteria, criteria)
-  claim if criteria.min_peaks is none {
+  claim if criteria.peak_setting is :usual {
     are_usual(result.min_peaks, peaks_by_kind(result.trains, events, criteria.window))
   }
 
@@ -125,7 +142,7 @@ pub fn Survey.new(timetable: [Train], take events: List<Event>, take criteria: C
   }
 
   trains = timetable.sorted_by(train => train.due.tick)
-  min_peaks = criteria.min_peaks else MinPeaks.usual(peaks_by_kind(trains, events, criteria.window))
+  min_peaks = criteria.peak_setting.chosen() else usual_min_peaks(trains, events, criteria.window)
   running = running_order.of(trains)
   decided = decide(trains, running, events, criteria, min_peaks)
   usual_lengths = UsualLengths(trains, decided, events)
@@ -198,6 +215,13 @@ fn objection_to(event: Event, min_peak: Level, is_struck_out: Bool) -> Objection
 // Why the event can't be a train of any type, or none if it could be one.
 pub fn Survey.objection(self, event: Size) -> Objection? {
   objection_to(@events[event], @min_peaks.lowest, @criteria.struck_out.has(event))
+}
+
+pub fn usual_min_peaks(trains: [Train], events: [Event], window: Int) -> MinPeaks {
+  proved require are_apart(events)
+  claim are_usual(result, peaks_by_kind(trains, events, window))
+
+  MinPeaks.usual(peaks_by_kind(trains, events, window))
 }
 
 // The loudest sound near a train's time is nearly always the train, so that's taken as its peak.

@@ -40,7 +40,7 @@ test "the engineer can strike out an event, or set the quietest peak" {
   planes = [event_at(3000, 30, 85), event_at(3060, 10, 90)]
   expect survey_with(planes).outcomes[3] == :matched(3)
   expect survey_with(planes, Criteria { struck_out: Set.of([3]) }).outcomes[3] == :matched(4)
-  expect survey_with(planes, Criteria { min_peaks: MinPeaks.for_all(8600) }).outcomes[3]
+  expect survey_with(planes, Criteria { peak_setting: :fixed(MinPeaks.for_all(8600)) }).outcomes[3]
     == :matched(4)
 }
 

@@ -5,7 +5,7 @@ import ./scenes { last_due, train_at }
 import ./screens {
   app_of, comparison_of, counts_on, last_trains_on, list_on, rows_of, screen_of, two_types_app,
 }
-import ./survey { Criteria }
+import ./survey { Criteria, PeakSetting }
 import ./timetable { Train }
 
 test "a column shows the energy mean of its readings, at each zoom" {
@@ -221,9 +221,10 @@ test "a lorry doesn't stand in for an express that never came" {
 }
 
 test "the lorry is matched under one limit for all, or to a type with too few peaks" {
-  (kind, min_peaks) = each(("Express", some(MinPeaks.for_all(7000))), ("Sleeper", none))
+  (kind, peak_setting) =
+    each<(Str, PeakSetting)>(("Express", :fixed(MinPeaks.for_all(7000))), ("Sleeper", :usual))
   app = two_types_app([(last_due, 8, 7300)], [train_at(last_due, "E6", kind)], Criteria {
-    min_peaks,
+    peak_setting,
   })
 
   expect rows_of(screen_of(app, "2"))
