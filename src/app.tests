@@ -6,6 +6,7 @@ import ./screens {
   ComparisonPage, app_of, comparison_of, last_trains_on, list_on, rows_of, screen_of, two_types_app,
   type_keys,
 }
+import ./survey { Criteria }
 
 // The keys that select the last train, in the list and on the chart.
 const last_in_list = "2{end}"
@@ -226,13 +227,14 @@ test "in the train list, two presses of x after any other key change nothing" (c
   }
 
   app = noisy_app()
-  expect app_after(app, "{keys}xx").findings.survey == app_after(app, keys).findings.survey
+  expect app_after(app, "{keys}xx").analysis.findings.survey
+    == app_after(app, keys).analysis.findings.survey
 }
 
 test "in the train list, x after any other key only strikes out the selected train's event" {
   (app, keys) = (noisy_app(), "2x{each(other_keys)}")
   before = app_after(app, keys)
-  var expected = copy before.findings.survey.criteria.struck_out
+  var expected = copy before.analysis.findings.survey.criteria.struck_out
   if before.current_mark()?.event is some(event) { expect expected.add(event) }
-  expect app_after(app, "{keys}x").findings.survey.criteria.struck_out == expected
+  expect app_after(app, "{keys}x").analysis.findings.survey.criteria.struck_out == expected
 }

@@ -33,13 +33,13 @@ fn Scale.row_of(self, decibels: F64) -> Int { @rows - 1 - (@height(decibels) - 1
 pub fn draw_levels(edit frame: Frame, app: App) {
   if frame.rows == 0 { return }
 
-  scale = Scale(app.recording.value, frame.rows)
+  scale = Scale(app.analysis.recording.value, frame.rows)
   draw_scale(edit frame, scale)
   viewport = app.viewport
   if app.selected is some(:train(train)) {
     draw_rule(
       edit frame,
-      viewport.column_of(app.findings.survey.trains[train].expected()),
+      viewport.column_of(app.analysis.findings.survey.trains[train].expected()),
       "┊",
       muted,
     )
@@ -48,7 +48,7 @@ pub fn draw_levels(edit frame: Frame, app: App) {
   draw_rule(edit frame, viewport.column_of(viewport.cursor), "│", Style {})
   for column in 0..viewport.columns {
     draw_bar(edit frame, app, scale, column)
-    if app.recording.record.has_gap_in(viewport.column_span(column)) {
+    if app.analysis.recording.record.has_gap_in(viewport.column_span(column)) {
       frame.put(gutter + column, scale.rows - 1, "░", Style {})
     }
   }
@@ -72,11 +72,12 @@ fn draw_rule(edit frame: Frame, column: Int, glyph: Str, style: Style) {
 
 fn draw_bar(edit frame: Frame, app: App, scale: Scale, column: Int) {
   span = app.viewport.column_span(column)
-  summary = app.recording.record.summary(span)
-  (some(mean), some(background)) = (summary.mean(), app.recording.background_in(span)) else return
+  summary = app.analysis.recording.record.summary(span)
+  (some(mean), some(background)) =
+    (summary.mean(), app.analysis.recording.background_in(span)) else return
 
   // What rises above the background has the color of the column's loudest event.
-  style = if app.findings.loudest_in(span) is some(mark) and mark.event is not none {
+  style = if app.analysis.findings.loudest_in(span) is some(mark) and mark.event is not none {
     looks.style(mark.status)
   } else {
     muted

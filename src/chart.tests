@@ -26,11 +26,11 @@ test "at any zoom and place, each bar is the energy mean of its column's reading
   app.viewport.move_by(rng.between(-100, 100))
 
   screen = screen_of(app, "", (gutter + columns, 24))
-  scale = Scale(app.recording.value, chart_rows)
+  scale = Scale(app.analysis.recording.value, chart_rows)
   (left, step) = (app.viewport.left, app.viewport.step)
   for column in 0..columns {
     glyphs = glyphs_in(screen, column)
-    own = app.recording.record.readings.filter(
+    own = app.analysis.recording.record.readings.filter(
       reading => 0 <= reading.tick - left - column * step < step
     )
     if own.is_empty() {

@@ -16,7 +16,7 @@ pub fn draw(edit frame: Frame, app: App) {
     style = looks.style(status)
     frame.put(0, row, "{status.name} {looks.glyph(status)}".pad_start(gutter - 1), style)
 
-    var marks = app.findings.marks.filter(
+    var marks = app.analysis.findings.marks.filter(
       mark => mark.status == status and mark.span.overlaps(viewport.visible())
     )
     marks.dedup_by(mark => mark.span.start)  // Trains that are in one place are drawn as one.
@@ -35,7 +35,7 @@ pub fn draw(edit frame: Frame, app: App) {
 
       room = next - last - 2
       if is_close
-          and label_of(app.findings.value, mark) is some(label)
+          and label_of(app.analysis.findings.value, mark) is some(label)
           and tui.display_width(label) <= room {
         frame.put(gutter + last + 2, row, label, style)
       }

@@ -8,6 +8,7 @@ import screen_io { ScreenIo }
 import system
 import terminal
 import extra/term_ui as ui
+import ./analysis { Analysis }
 import ./app { App }
 import ./bad_line { BadLine }
 import ./corrections_file { CorrectionsFile }
@@ -125,18 +126,22 @@ fn load(options: Options) -> State {
 
   struck_out = entries.struck_out(recording.events, recording.shift, kept)
   criteria = Criteria { window: options.window * ticks.second, peak_setting, struck_out }
-  var app = App(recording, entries.corrected(trains, kept), criteria)
+  var app = App(Analysis(recording, entries.corrected(trains, kept), criteria))
   app.stray_rows = file?.count_strays() else 0
   State { app, file }
 }
 
 // Runs the view once, and saves whatever it corrects before the next key is read.
 fn State.show(edit self) {
-  (before, revision) = (@app.findings, @app.revision)
+  before = @app.analysis
   view.show(edit @app)
-  if @app.revision != revision and edit @file is some(file) {
-    shift = @app.recording.shift
-    file.note_changes(entries.of(before.survey, shift), entries.of(@app.findings.survey, shift))
+  after = @app.analysis
+  if after.revision != before.revision and edit @file is some(file) {
+    shift = after.recording.shift
+    file.note_changes(
+      entries.of(before.findings.survey, shift),
+      entries.of(after.findings.survey, shift),
+    )
     @save()
   }
 }

@@ -1,5 +1,6 @@
 // Opens the viewer for tests, types into it, and reads its pages. A Session needs no terminal.
 import extra/term_ui as ui
+import ./analysis { Analysis }
 import ./app { App }
 import ./level { Level }
 import ./record { Record }
@@ -17,7 +18,7 @@ pub fn app_with(
 ) -> App {
   var recording = Recording(record, 1000)
   recording.shift_by(shift_seconds * 10)
-  App(recording, trains, criteria)
+  App(Analysis(recording, trains, criteria))
 }
 
 // The steps are those of `record_of`.

@@ -1,7 +1,7 @@
 // The pages that list the trains and the other noises, and compare the types of train.
 import extra/term_ui as ui
 import extra/tui { Style }
-import ./app { App }
+import ./analysis { Analysis }
 import ./comparison { Group }
 import ./events { Event }
 import ./findings { mark_of }
@@ -28,9 +28,9 @@ fn figure_cells(event: Event) -> List<Text> {
 }
 
 // Returns the selected row. Row n is train n, so each train is listed once.
-pub fn show_trains(app: App, selected: Size) -> Size {
-  survey = app.findings.survey
-  has_flags = app.has_corrected_trains()
+pub fn show_trains(analysis: Analysis, selected: Size) -> Size {
+  survey = analysis.findings.survey
+  has_flags = analysis.has_corrected_trains()
   var columns: List<ui.TableColumn> = [
     words("Due", :fixed(19)),
     words("Train"),
@@ -68,8 +68,8 @@ pub fn show_trains(app: App, selected: Size) -> Size {
 }
 
 // Returns the selected row.
-pub fn show_noises(app: App, selected: Size) -> Size {
-  noises = app.findings.noises
+pub fn show_noises(analysis: Analysis, selected: Size) -> Size {
+  noises = analysis.findings.noises
   columns = [
     words("Heard", :fixed(19)),
     words("Why it has no train"),
@@ -78,10 +78,10 @@ pub fn show_noises(app: App, selected: Size) -> Size {
     number("SEL", 5),
   ]
   ui.table_list("noises", columns, noises.size, selected, (row, column) => {
-    event = app.findings.survey.events[noises[row]]
+    event = analysis.findings.survey.events[noises[row]]
     cells: List<Text> = [
       when_text(event.peak_at),
-      wording.noise_reason(app, noises[row]),
+      wording.noise_reason(analysis, noises[row]),
       length_text(event.span.length()),
     ]
     show_cell((cells + figure_cells(event))[column], columns[column])
@@ -89,8 +89,8 @@ pub fn show_noises(app: App, selected: Size) -> Size {
 }
 
 // Returns the selected row. The first is for all trains, and the others are for each type.
-pub fn show_comparison(app: App, selected: Size) -> Size {
-  compared = app.findings.comparison
+pub fn show_comparison(analysis: Analysis, selected: Size) -> Size {
+  compared = analysis.findings.comparison
   var rows: List<List<Text>> = [group_cells("All trains", compared.all)]
   for kind, group in compared.by_kind {
     rows.push(group_cells(if kind.is_empty() { "(no type)" } else { kind }, group))
@@ -106,7 +106,7 @@ pub fn show_comparison(app: App, selected: Size) -> Size {
     number("Length", 8),
   ]
 
-  show_totals(app)
+  show_totals(analysis)
   ui.separator()
   ui.label("Trains that were heard alone and clearly (means are energy means)", style: heading)
   ui.table_list("types", columns, rows.size, selected, (row, column) => {
@@ -127,13 +127,13 @@ fn group_cells(title: Str, group: Group) -> List<Text> {
   ]
 }
 
-fn show_totals(app: App) {
-  record = app.recording.record
+fn show_totals(analysis: Analysis) {
+  record = analysis.recording.record
   whole = record.summary(record.span())
-  parts = totals.split(record, app.findings.survey.passages())
+  parts = totals.split(record, analysis.findings.survey.passages())
   ui.row(gap: 1, () => {
     ui.label("Leq over {length_text(whole.count)} of readings", style: heading, width: :fill)
-    if wording.shift_line(app) is some(line) { ui.label(line) }
+    if wording.shift_line(analysis) is some(line) { ui.label(line) }
   })
 
   for (title, energy) in [

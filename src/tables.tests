@@ -2,6 +2,7 @@
 import ./keys { down }
 import ./scenes { train_at }
 import ./screens { app_of, list_on, rows_of, screen_of }
+import ./app
 
 // 200 s, with a sound that's heard coming from 100 s, passes from 103 s and peaks at 107 s.
 fn passage(peak: Int, seconds_at_peak: Int) -> List<(Int, Int)> {
@@ -9,7 +10,7 @@ fn passage(peak: Int, seconds_at_peak: Int) -> List<(Int, Int)> {
 }
 
 // Two fast trains, a slow one and a noise.
-fn uneven_app() -> App {
+fn uneven_app() -> app.App {
   app_of(passage(90, 6) + passage(96, 2) + passage(85, 14) + passage(77, 1), [
     train_at(100, "A", "Fast"),
     train_at(310, "B", "Fast"),

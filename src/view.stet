@@ -22,15 +22,15 @@ pub fn show(edit app: App) {
   match app.page {
     :chart => show_chart(edit app)
     :trains => {
-      app.train_row = tables.show_trains(app, app.train_row)
+      app.train_row = tables.show_trains(app.analysis, app.train_row)
       if pressed_jump() is some((direction, statuses)) { app.jump_in_list(direction, statuses) }
       show_list_details(edit app)
     }
     :noises => {
-      app.noise_row = tables.show_noises(app, app.noise_row)
+      app.noise_row = tables.show_noises(app.analysis, app.noise_row)
       show_list_details(edit app)
     }
-    :comparison => app.comparison_row = tables.show_comparison(app, app.comparison_row)
+    :comparison => app.comparison_row = tables.show_comparison(app.analysis, app.comparison_row)
     :help => {
       lines = help.lines()
       ui.scroll_list("help", lines.size, at => ui.label(lines[at]))
@@ -39,24 +39,26 @@ pub fn show(edit app: App) {
 
   if app.save_failure is some(reason) { ui.text("Not saved: {reason}", style: looks.warning) }
   if app.picked_up is some(train) {
-    ui.text(wording.picked_up_line(app, train), style: tui.Style { bold: true })
+    ui.text(wording.picked_up_line(app.analysis, train, app.current_event()), style: tui.Style {
+      bold: true,
+    })
   }
 
   ui.row(gap: 1, () => {
     ui.label(hint(app.page), style: looks.muted, width: :fill)
-    ui.label(wording.criteria_text(app))
+    ui.label(wording.criteria_text(app.analysis))
   })
 
   show_prompt(edit app)
   if is_typed('x') { app.toggle_struck_out() }
   if is_typed('d') { app.ask_for_delay() }
   if is_typed('g') { app.pick_up_or_place() }
-  if is_typed('c') { app.toggle_cancelled() }
-  if is_typed('e') { app.toggle_left_out() }
-  if is_typed('[') { app.change_window(-10) }
-  if is_typed(']') { app.change_window(10) }
-  if is_typed('{') { app.change_min_peaks(-1) }
-  if is_typed('}') { app.change_min_peaks(1) }
+  if is_typed('c') and app.current_train() is some(train) { app.apply(:toggle_cancelled(train)) }
+  if is_typed('e') and app.current_train() is some(train) { app.apply(:toggle_left_out(train)) }
+  if is_typed('[') { app.apply(:widen_window(-10)) }
+  if is_typed(']') { app.apply(:widen_window(10)) }
+  if is_typed('{') { app.apply(:raise_min_peaks(-1)) }
+  if is_typed('}') { app.apply(:raise_min_peaks(1)) }
   for page in Page.all {
     if is_typed(page.key) { app.open(page) }
   }
@@ -128,7 +130,7 @@ fn show_header(app: App) {
 
   for status in Status.all {
     counts.push(tui.Run {
-      text: "  {looks.glyph(status)} {app.findings.count(status)}",
+      text: "  {looks.glyph(status)} {app.analysis.findings.count(status)}",
       style: looks.style(status),
     })
   }
@@ -141,7 +143,7 @@ fn show_header(app: App) {
 
 fn show_prompt(edit app: App) {
   edit prompt = app.prompt else return
-  train = app.findings.survey.trains[prompt.train]
+  train = app.analysis.findings.survey.trains[prompt.train]
   var is_answered = false, is_dismissed = false
   ui.dialog("delay", "Delay of {train.name}", width: :fixed(60), () => {
     ui.label("Due {when_text(train.due.tick)}, with a delay of {train.correction.delay} s")
@@ -167,7 +169,7 @@ fn show_chart(edit app: App) {
     ui.canvas(height: :fixed(Status.all.size), (edit frame) => lanes.draw(edit frame, app))
   })
 
-  ui.label(wording.cursor_line(app))
+  ui.label(wording.cursor_line(app.analysis, app.viewport))
   show_details(app)
   handle_chart_keys(edit app)
 }
@@ -180,14 +182,14 @@ fn show_list_details(edit app: App) {
 
 fn show_details(app: App) {
   // Every mark gets the row for corrections, so that the chart doesn't jump with the selection.
-  rows = if app.has_corrected_trains() { 4 } else { 3 }
+  rows = if app.analysis.has_corrected_trains() { 4 } else { 3 }
   ui.column(height: :fixed(rows), () => {
     mark = app.current_mark() else {
       if app.page is :chart { show_chart_messages(app) }
       return
     }
 
-    [title, figures, verdict] = wording.describe(app, mark)
+    [title, figures, verdict] = wording.describe(app.analysis, mark)
     ui.label("{looks.glyph(mark.status)} {title}", style: tui.Style {
       ..looks.style(mark.status),
       bold: true,
@@ -195,20 +197,22 @@ fn show_details(app: App) {
 
     ui.label("  {figures}")
     ui.label("  {verdict}")
-    if mark.subject is :train(at) and app.findings.survey.trains[at].is_corrected() {
-      ui.label("{looks.corrected} {wording.corrections_line(app.findings.survey.trains[at])}")
+    if mark.subject is :train(at) and app.analysis.findings.survey.trains[at].is_corrected() {
+      ui.label(
+        "{looks.corrected} {wording.corrections_line(app.analysis.findings.survey.trains[at])}"
+      )
     }
   })
 }
 
 // These take the place of a mark's details, so there's room for three.
 fn show_chart_messages(app: App) {
-  if not app.findings.marks.is_empty() {
+  if not app.analysis.findings.marks.is_empty() {
     ui.label("Press n for the next mark, or Enter to zoom to the nearest.", style: looks.muted)
   }
 
   if app.stray_rows > 0 { ui.label(wording.strays_line(app.stray_rows)) }
-  if wording.shift_line(app) is some(line) { ui.label(line) }
+  if wording.shift_line(app.analysis) is some(line) { ui.label(line) }
 }
 
 // The keys that jump forward and backward, and the marks that they stop at.
@@ -232,7 +236,7 @@ fn pressed_jump() -> (Direction, List<Status>)? {
 
 fn handle_chart_keys(edit app: App) {
   page = app.viewport.columns
-  whole = app.recording.record.span()
+  whole = app.analysis.recording.record.span()
   if ui.is_pressed(:left) or is_typed('h') { app.move_by(-1) }
   if ui.is_pressed(:right) or is_typed('l') { app.move_by(1) }
   if ui.is_pressed(:page_up) or is_typed('H') { app.move_by(-page) }

@@ -160,7 +160,7 @@ test "any keys work on a screen of any size" (
     :nothing_heard => app_of([(30, 1), (900, 0), (30, 1)], [train_at(-9000), train_at(400)])
   }
 
-  train_count = app.findings.survey.trains.size
+  train_count = app.analysis.findings.survey.trains.size
   var session = ui.Session.new((columns % 100, rows % 30))
   for choice in choices.first_items(30) {
     at = choice % (all_keys.size + arrow_keys.size)
@@ -169,7 +169,7 @@ test "any keys work on a screen of any size" (
     )
     if choice >= 240 { session.resize((rows % 100, columns % 30)) }
     _ = session.render((edit provider) => with ui.View = edit provider { show(edit app) })
-    expect app.findings.marks.count(mark => mark.status is not :noise) == train_count
+    expect app.analysis.findings.marks.count(mark => mark.status is not :noise) == train_count
   }
 }
 
@@ -277,7 +277,7 @@ test "a train's approach and fading aren't counted as background" {
   ]
 
   expect screen_of(app, "2").contains("Peak 92.0 dB at 00:10:00.0  SEL 102.0 dB in 10 s")
-  expect app.findings.noises.is_empty()
+  expect app.analysis.findings.noises.is_empty()
 }
 
 type Source = train | end | other

@@ -1,5 +1,5 @@
 // The figures, put into words.
-import ./app { App }
+import ./analysis { Analysis }
 import ./comparison
 import ./correction { delay_between }
 import ./events { Event }
@@ -8,27 +8,27 @@ import ./level
 import ./ticks { Span }
 import ./time_text { day_text, length_text, tenth_text, when_text }
 import ./timetable { Train }
+import ./viewport { Viewport }
 
 pub fn decibel_text(decibels: F64) -> Text { "{decibels.to_fixed(1)} dB" }
 
 // What the cursor's column holds.
-pub fn cursor_line(app: App) -> Text {
-  viewport = app.viewport
+pub fn cursor_line(analysis: Analysis, viewport: Viewport) -> Text {
   span = viewport.cursor_span()
   place = "{day_text(span.start)} {tenth_text(span.start)} +{length_text(viewport.step)}"
-  summary = app.recording.record.summary(span)
+  summary = analysis.recording.record.summary(span)
   (some(mean), some(background)) =
-    (summary.mean(), app.recording.background_in(span)) else return "{place}  no readings"
+    (summary.mean(), analysis.recording.background_in(span)) else return "{place}  no readings"
 
   peak = level.decibels(summary.peak).to_fixed(1)
   usual = level.decibels(background).to_fixed(1)
-  warning = if app.recording.record.has_gap_in(span) { "  has a gap" } else { "" }
+  warning = if analysis.recording.record.has_gap_in(span) { "  has a gap" } else { "" }
   "{place}  Leq {decibel_text(mean)}  max {peak}  background {usual}{warning}"
 }
 
 // How far from its time a train may be, and how loud the quietest type has to be.
-pub fn criteria_text(app: App) -> Text {
-  survey = app.findings.survey
+pub fn criteria_text(analysis: Analysis) -> Text {
+  survey = analysis.findings.survey
   "±{survey.criteria.window / ticks.second} s  ≥{decibel_text(level.decibels(survey.min_peaks.lowest))}"
 }
 
@@ -45,13 +45,13 @@ pub fn lateness_text(train: Train, event: Event) -> Text {
 }
 
 // Three lines: what the mark is, its figures, and how it compares or why it doesn't.
-pub fn describe(app: App, mark: Mark) -> [Text; 3] {
-  survey = app.findings.survey
+pub fn describe(analysis: Analysis, mark: Mark) -> [Text; 3] {
+  survey = analysis.findings.survey
   match mark.subject {
     :noise(at) => [
       "Other noise on {day_text(mark.at)}",
       figures_line(survey.events[at]),
-      "Kept out of the trains' figures: {noise_reason(app, at)}",
+      "Kept out of the trains' figures: {noise_reason(analysis, at)}",
     ]
     :train(at) => {
       train = survey.trains[at]
@@ -61,12 +61,13 @@ pub fn describe(app: App, mark: Mark) -> [Text; 3] {
         return [title, "Cancelled, so it can't have an event", ""]
       }
 
-      heard = mark.event else return [title, absence_line(app, train), min_peak_line(app, train)]
+      heard = mark.event
+        else return [title, absence_line(analysis, train), min_peak_line(analysis, train)]
       event = survey.events[heard]
       [
         "{title}, {lateness_text(train, event)}",
         figures_line(event),
-        comparison_line(app, at, heard),
+        comparison_line(analysis, at, heard),
       ]
     }
   }
@@ -85,9 +86,9 @@ pub fn corrections_line(train: Train) -> Text {
 }
 
 // Names the train that's picked up, and says what `g` would now do with it.
-pub fn picked_up_line(app: App, at: Size) -> Text {
-  train = app.findings.survey.trains[at]
-  next = if app.current_event() is some(event) {
+pub fn picked_up_line(analysis: Analysis, at: Size, selected: Event?) -> Text {
+  train = analysis.findings.survey.trains[at]
+  next = if selected is some(event) {
     match delay_between(train.due.tick, event.peak_at) {
       some(delay) => "g makes its delay {delay} s"
       none => "this event is over a day from its time"
@@ -104,14 +105,14 @@ pub fn strays_line(count: Int) -> Text {
 }
 
 // This is none unless the log is shifted.
-pub fn shift_line(app: App) -> Text? {
-  seconds = app.recording.shift / ticks.second
+pub fn shift_line(analysis: Analysis) -> Text? {
+  seconds = analysis.recording.shift / ticks.second
   if seconds == 0 { return none }
   "Log shifted by {if seconds > 0 { "+" } else { "" }}{seconds} s"
 }
 
-pub fn noise_reason(app: App, event: Size) -> Str {
-  app.findings.survey.objection(event)?.text else "no train is left for it"
+pub fn noise_reason(analysis: Analysis, event: Size) -> Str {
+  analysis.findings.survey.objection(event)?.text else "no train is left for it"
 }
 
 fn figures_line(event: Event) -> Text {
@@ -124,36 +125,38 @@ fn figures_line(event: Event) -> Text {
 pub type Coverage = full | partial | absent
 
 // How much of the time in which the train could have come has readings.
-pub fn coverage(app: App, train: Train) -> Coverage {
+pub fn coverage(analysis: Analysis, train: Train) -> Coverage {
   expected = train.expected()
-  window = app.findings.survey.criteria.window
+  window = analysis.findings.survey.criteria.window
   span = Span { start: expected, end: expected + 1 }.widened(window)
-  count = app.recording.record.summary(span).count
+  count = analysis.recording.record.summary(span).count
   if count == span.length() { :full } else if count > 0 { :partial } else { :absent }
 }
 
-fn absence_line(app: App, train: Train) -> Text {
-  window = length_text(app.findings.survey.criteria.window)
-  match coverage(app, train) {
+fn absence_line(analysis: Analysis, train: Train) -> Text {
+  window = length_text(analysis.findings.survey.criteria.window)
+  match coverage(analysis, train) {
     :full => "No event within {window} was left for this train"
     :partial => "No event within {window} was left for it, but some readings are missing"
     :absent => "The meter has no readings for this time"
   }
 }
 
-fn min_peak_line(app: App, train: Train) -> Text {
-  limit = level.decibels(app.findings.survey.min_peaks.of(train.kind))
+fn min_peak_line(analysis: Analysis, train: Train) -> Text {
+  limit = level.decibels(analysis.findings.survey.min_peaks.of(train.kind))
   "Its event would have to peak at {decibel_text(limit)} or more"
 }
 
-fn comparison_line(app: App, train: Size, event: Size) -> Text {
-  survey = app.findings.survey
+fn comparison_line(analysis: Analysis, train: Size, event: Size) -> Text {
+  survey = analysis.findings.survey
   match comparison.exclusion(survey, train) {
-    some(:shared) => "Not compared: the figures are for {app.findings.names_in(event).join(" + ")}"
+    some(:shared) =>
+      "Not compared: the figures are for {analysis.findings.names_in(event).join(" + ")}"
     some(reason) => "Not compared: {reason.text}"
     none => {
       kind = survey.trains[train].kind
-      figures = app.findings.comparison.by_kind.get(kind)?.figures else panic("this train is in it")
+      figures =
+        analysis.findings.comparison.by_kind.get(kind)?.figures else panic("this train is in it")
       peak = signed(level.decibels(survey.events[event].peak) - figures.mean_peak)
       exposure = signed(survey.events[event].exposure() - figures.mean_exposure)
       "Against the mean of {figures.count.with_noun("train", "trains")} of its type: peak {peak} dB, SEL {exposure} dB"
