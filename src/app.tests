@@ -227,14 +227,15 @@ test "in the train list, two presses of x after any other key change nothing" (c
   }
 
   app = noisy_app()
-  expect app_after(app, "{keys}xx").analysis.findings.survey
-    == app_after(app, keys).analysis.findings.survey
+  expect app_after(app, "{keys}xx").navigator.analysis.findings.survey
+    == app_after(app, keys).navigator.analysis.findings.survey
 }
 
 test "in the train list, x after any other key only strikes out the selected train's event" {
   (app, keys) = (noisy_app(), "2x{each(other_keys)}")
   before = app_after(app, keys)
-  var expected = copy before.analysis.findings.survey.criteria.struck_out
-  if before.current_mark()?.event is some(event) { expect expected.add(event) }
-  expect app_after(app, "{keys}x").analysis.findings.survey.criteria.struck_out == expected
+  var expected = copy before.navigator.analysis.findings.survey.criteria.struck_out
+  if before.navigator.current_mark()?.event is some(event) { expect expected.add(event) }
+  expect app_after(app, "{keys}x").navigator.analysis.findings.survey.criteria.struck_out
+    == expected
 }

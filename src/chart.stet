@@ -1,8 +1,8 @@
 // Draws the strip chart: a bar for each column's energy mean, and a dot for its peak.
 import extra/tui { Frame, Style }
-import ./app { App }
 import ./level
 import ./looks { muted }
+import ./navigator { Navigator }
 import ./recording { Recording }
 import ./ticks { day, hour, minute, second }
 import ./time_text { day_text, minute_text, second_text }
@@ -30,25 +30,21 @@ fn Scale.height(self, decibels: F64) -> Int {
 
 fn Scale.row_of(self, decibels: F64) -> Int { @rows - 1 - (@height(decibels) - 1) / 8 }
 
-pub fn draw_levels(edit frame: Frame, app: App) {
+pub fn draw_levels(edit frame: Frame, navigator: Navigator) {
   if frame.rows == 0 { return }
 
-  scale = Scale(app.analysis.recording.value, frame.rows)
+  scale = Scale(navigator.analysis.recording.value, frame.rows)
   draw_scale(edit frame, scale)
-  viewport = app.viewport
-  if app.selected is some(:train(train)) {
-    draw_rule(
-      edit frame,
-      viewport.column_of(app.analysis.findings.survey.trains[train].expected()),
-      "┊",
-      muted,
-    )
+  viewport = navigator.viewport
+  if navigator.selected is some(:train(train)) {
+    expected = navigator.analysis.findings.survey.trains[train].expected()
+    draw_rule(edit frame, viewport.column_of(expected), "┊", muted)
   }
 
   draw_rule(edit frame, viewport.column_of(viewport.cursor), "│", Style {})
   for column in 0..viewport.columns {
-    draw_bar(edit frame, app, scale, column)
-    if app.analysis.recording.record.has_gap_in(viewport.column_span(column)) {
+    draw_bar(edit frame, navigator, scale, column)
+    if navigator.analysis.recording.record.has_gap_in(viewport.column_span(column)) {
       frame.put(gutter + column, scale.rows - 1, "░", Style {})
     }
   }
@@ -70,14 +66,14 @@ fn draw_rule(edit frame: Frame, column: Int, glyph: Str, style: Style) {
   for row in 0..frame.rows { frame.put(gutter + column, row, glyph, style) }
 }
 
-fn draw_bar(edit frame: Frame, app: App, scale: Scale, column: Int) {
-  span = app.viewport.column_span(column)
-  summary = app.analysis.recording.record.summary(span)
-  (some(mean), some(background)) =
-    (summary.mean(), app.analysis.recording.background_in(span)) else return
+fn draw_bar(edit frame: Frame, navigator: Navigator, scale: Scale, column: Int) {
+  span = navigator.viewport.column_span(column)
+  recording = navigator.analysis.recording
+  summary = recording.record.summary(span)
+  (some(mean), some(background)) = (summary.mean(), recording.background_in(span)) else return
 
   // What rises above the background has the color of the column's loudest event.
-  style = if app.analysis.findings.loudest_in(span) is some(mark) and mark.event is not none {
+  style = if navigator.analysis.findings.loudest_in(span) is some(mark) and mark.event is not none {
     looks.style(mark.status)
   } else {
     muted

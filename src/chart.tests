@@ -21,16 +21,16 @@ test "at any zoom and place, each bar is the energy mean of its column's reading
   steps = List.filled_by(rng.between(1, 100), _ => (rng.between(1, 6), rng.between(30, 100)))
   var app = app_of(steps)
   columns = rng.between(1, 90)
-  app.viewport.resize(columns)
-  for _ in 0..rng.below(7) { app.viewport.zoom_in() }
-  app.viewport.move_by(rng.between(-100, 100))
+  app.navigator.viewport.resize(columns)
+  for _ in 0..rng.below(7) { app.navigator.viewport.zoom_in() }
+  app.navigator.viewport.move_by(rng.between(-100, 100))
 
   screen = screen_of(app, "", (gutter + columns, 24))
-  scale = Scale(app.analysis.recording.value, chart_rows)
-  (left, step) = (app.viewport.left, app.viewport.step)
+  scale = Scale(app.navigator.analysis.recording.value, chart_rows)
+  (left, step) = (app.navigator.viewport.left, app.navigator.viewport.step)
   for column in 0..columns {
     glyphs = glyphs_in(screen, column)
-    own = app.analysis.recording.record.readings.filter(
+    own = app.navigator.analysis.recording.record.readings.filter(
       reading => 0 <= reading.tick - left - column * step < step
     )
     if own.is_empty() {

@@ -1,14 +1,14 @@
 // Draws the marks under the chart. Each status has a row of its own, so that at a wide zoom a
 // hundred matched trains can't hide one that's missing.
 import extra/tui { Frame }
-import ./app { App }
 import ./chart { gutter }
 import ./findings { Findings, Mark, Status }
 import ./looks
+import ./navigator { Navigator }
 import ./ticks
 
-pub fn draw(edit frame: Frame, app: App) {
-  viewport = app.viewport
+pub fn draw(edit frame: Frame, navigator: Navigator) {
+  viewport = navigator.viewport
 
   // Further out, a column holds several trains, and one name would mislead.
   is_close = viewport.step <= ticks.minute
@@ -16,7 +16,7 @@ pub fn draw(edit frame: Frame, app: App) {
     style = looks.style(status)
     frame.put(0, row, "{status.name} {looks.glyph(status)}".pad_start(gutter - 1), style)
 
-    var marks = app.analysis.findings.marks.filter(
+    var marks = navigator.analysis.findings.marks.filter(
       mark => mark.status == status and mark.span.overlaps(viewport.visible())
     )
     marks.dedup_by(mark => mark.span.start)  // Trains that are in one place are drawn as one.
@@ -35,7 +35,7 @@ pub fn draw(edit frame: Frame, app: App) {
 
       room = next - last - 2
       if is_close
-          and label_of(app.analysis.findings.value, mark) is some(label)
+          and label_of(navigator.analysis.findings.value, mark) is some(label)
           and tui.display_width(label) <= room {
         frame.put(gutter + last + 2, row, label, style)
       }
@@ -46,7 +46,7 @@ pub fn draw(edit frame: Frame, app: App) {
       if column >= 0 { frame.put(gutter + column, row, looks.glyph(status), style) }
     }
 
-    if app.selected_mark() is some(mark)
+    if navigator.selected_mark() is some(mark)
         and mark.status == status
         and viewport.visible().has(mark.at) {
       highlight = tui.Style { ..style, reverse: true }

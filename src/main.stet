@@ -127,15 +127,15 @@ fn load(options: Options) -> State {
   struck_out = entries.struck_out(recording.events, recording.shift, kept)
   criteria = Criteria { window: options.window * ticks.second, peak_setting, struck_out }
   var app = App(Analysis(recording, entries.corrected(trains, kept), criteria))
-  app.stray_rows = file?.count_strays() else 0
+  app.file_notices.stray_rows = file?.count_strays() else 0
   State { app, file }
 }
 
 // Runs the view once, and saves whatever it corrects before the next key is read.
 fn State.show(edit self) {
-  before = @app.analysis
+  before = @app.navigator.analysis
   view.show(edit @app)
-  after = @app.analysis
+  after = @app.navigator.analysis
   if after.revision != before.revision and edit @file is some(file) {
     shift = after.recording.shift
     file.note_changes(
@@ -148,8 +148,8 @@ fn State.show(edit self) {
 
 fn State.save(edit self) {
   edit file = @file else return
-  @app.save_failure = none
-  file.save() catch e { @app.save_failure = e.reason }
+  @app.file_notices.save_failure = none
+  file.save() catch e { @app.file_notices.save_failure = e.reason }
 }
 
 // How long the program has to finish after a signal such as SIGTERM.
@@ -183,10 +183,10 @@ fn main() -> u8 {
   // If the last save failed, this tries once more.
   state.save()
   code: u8 = match ending {
-    :quit => if state.app.save_failure is none { 0 } else { 2 }
+    :quit => if state.app.file_notices.save_failure is none { 0 } else { 2 }
     :interrupted => 130  // as a shell reports Ctrl-C
   }
 
-  reason = state.app.save_failure else return code
+  reason = state.app.file_notices.save_failure else return code
   io.report(code, "trainnoise: Not saved: {system.unquoted_line(reason)}")
 }

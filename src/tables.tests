@@ -1,8 +1,8 @@
 // No two of these figures are alike, so that one can't be shown in another's place.
+import ./app
 import ./keys { down }
 import ./scenes { train_at }
 import ./screens { app_of, list_on, rows_of, screen_of }
-import ./app
 
 // 200 s, with a sound that's heard coming from 100 s, passes from 103 s and peaks at 107 s.
 fn passage(peak: Int, seconds_at_peak: Int) -> List<(Int, Int)> {

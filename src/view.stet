@@ -1,72 +1,78 @@
 // What the screen shows, and what each key does.
 import extra/term_ui as ui
 import extra/tui
-import ./app { App, Direction, Page }
+import ./analysis { Analysis }
+import ./app { App }
 import ./chart
 import ./findings { Status }
 import ./lanes
 import ./looks
+import ./navigator { Direction, Navigator, Page }
 import ./tables
-import ./time_text { when_text }
 import ./wording
 
 // This runs again after every key, so it changes the state only inside a handler.
 pub fn show(edit app: App) {
-  // This sees every key, even one that a list or the prompt takes, or that means nothing.
-  ui.intercept_keys(event => {
-    if event is not :key(:char('x'), :plain) { app.just_struck_out = none }
-    false
-  })
+  edit navigator = app.navigator
+  show_header(navigator)
+  show_page(edit navigator, app.file_notices.stray_rows)
+  if app.file_notices.save_failure is some(reason) {
+    ui.text("Not saved: {reason}", style: looks.warning)
+  }
 
-  show_header(app)
-  match app.page {
-    :chart => show_chart(edit app)
+  app.pick_up.show(navigator)
+  show_footer(navigator)
+  app.delay_prompt.show(edit navigator)
+
+  // The first to ask for a key gets it, so Esc puts a train down before it opens the chart.
+  app.strike_out.handle_keys(edit navigator)
+  app.delay_prompt.handle_keys(navigator)
+  app.pick_up.handle_keys(edit navigator)
+  handle_other_keys(edit navigator)
+}
+
+fn show_page(edit navigator: Navigator, stray_rows: Int) {
+  match navigator.page {
+    :chart => show_chart(edit navigator, stray_rows)
     :trains => {
-      app.train_row = tables.show_trains(app.analysis, app.train_row)
-      if pressed_jump() is some((direction, statuses)) { app.jump_in_list(direction, statuses) }
-      show_list_details(edit app)
+      navigator.train_row = tables.show_trains(navigator.analysis, navigator.train_row)
+      if pressed_jump() is some((direction, statuses)) {
+        navigator.jump_in_list(direction, statuses)
+      }
+
+      show_list_details(edit navigator)
     }
     :noises => {
-      app.noise_row = tables.show_noises(app.analysis, app.noise_row)
-      show_list_details(edit app)
+      navigator.noise_row = tables.show_noises(navigator.analysis, navigator.noise_row)
+      show_list_details(edit navigator)
     }
-    :comparison => app.comparison_row = tables.show_comparison(app.analysis, app.comparison_row)
+    :comparison => navigator.comparison_row =
+      tables.show_comparison(navigator.analysis, navigator.comparison_row)
     :help => {
       lines = help.lines()
       ui.scroll_list("help", lines.size, at => ui.label(lines[at]))
     }
   }
+}
 
-  if app.save_failure is some(reason) { ui.text("Not saved: {reason}", style: looks.warning) }
-  if app.picked_up is some(train) {
-    ui.text(wording.picked_up_line(app.analysis, train, app.current_event()), style: tui.Style {
-      bold: true,
-    })
+fn handle_other_keys(edit navigator: Navigator) {
+  if is_typed('c') and navigator.current_train() is some(train) {
+    navigator.apply(:toggle_cancelled(train))
   }
 
-  ui.row(gap: 1, () => {
-    ui.label(hint(app.page), style: looks.muted, width: :fill)
-    ui.label(wording.criteria_text(app.analysis))
-  })
+  if is_typed('e') and navigator.current_train() is some(train) {
+    navigator.apply(:toggle_left_out(train))
+  }
 
-  show_prompt(edit app)
-  if is_typed('x') { app.toggle_struck_out() }
-  if is_typed('d') { app.ask_for_delay() }
-  if is_typed('g') { app.pick_up_or_place() }
-  if is_typed('c') and app.current_train() is some(train) { app.apply(:toggle_cancelled(train)) }
-  if is_typed('e') and app.current_train() is some(train) { app.apply(:toggle_left_out(train)) }
-  if is_typed('[') { app.apply(:widen_window(-10)) }
-  if is_typed(']') { app.apply(:widen_window(10)) }
-  if is_typed('{') { app.apply(:raise_min_peaks(-1)) }
-  if is_typed('}') { app.apply(:raise_min_peaks(1)) }
+  if is_typed('[') { navigator.apply(:widen_window(-10)) }
+  if is_typed(']') { navigator.apply(:widen_window(10)) }
+  if is_typed('{') { navigator.apply(:raise_min_peaks(-1)) }
+  if is_typed('}') { navigator.apply(:raise_min_peaks(1)) }
   for page in Page.all {
-    if is_typed(page.key) { app.open(page) }
+    if is_typed(page.key) { navigator.open(page) }
   }
 
-  if ui.is_pressed(:escape) {
-    if app.picked_up is none { app.open(:chart) } else { app.picked_up = none }
-  }
-
+  if ui.is_pressed(:escape) { navigator.open(:chart) }
   if is_typed('q') { ui.quit() }
 }
 
@@ -119,18 +125,18 @@ const help = """
     screen says that a save failed, the next change or q tries again.
   """
 
-fn show_header(app: App) {
+fn show_header(navigator: Navigator) {
   var tabs = List<tui.Run>(), counts = List<tui.Run>()
   for page in Page.all {
     tabs.push(tui.Run {
       text: " {page.key} {page.title} ",
-      style: tui.Style { reverse: page == app.page },
+      style: tui.Style { reverse: page == navigator.page },
     })
   }
 
   for status in Status.all {
     counts.push(tui.Run {
-      text: "  {looks.glyph(status)} {app.analysis.findings.count(status)}",
+      text: "  {looks.glyph(status)} {navigator.analysis.findings.count(status)}",
       style: looks.style(status),
     })
   }
@@ -141,55 +147,46 @@ fn show_header(app: App) {
   })
 }
 
-fn show_prompt(edit app: App) {
-  edit prompt = app.prompt else return
-  train = app.analysis.findings.survey.trains[prompt.train]
-  var is_answered = false, is_dismissed = false
-  ui.dialog("delay", "Delay of {train.name}", width: :fixed(60), () => {
-    ui.label("Due {when_text(train.due.tick)}, with a delay of {train.correction.delay} s")
-    is_answered = ui.text_input("seconds", edit prompt.answer, placeholder: "seconds late")
-    if prompt.is_refused {
-      ui.label("Refused: give whole seconds from -86400 to 86400", style: looks.warning)
-    }
-
-    ui.label("Enter accepts, blank or 0 removes it, Esc goes back", style: looks.muted)
-    is_dismissed = ui.is_pressed(:escape)
+fn show_footer(navigator: Navigator) {
+  ui.row(gap: 1, () => {
+    ui.label(hint(navigator.page), style: looks.muted, width: :fill)
+    ui.label(wording.criteria_text(navigator.analysis))
   })
-
-  if is_answered { app.accept_delay() }
-  if is_dismissed { app.prompt = none }
 }
 
-fn show_chart(edit app: App) {
+fn show_chart(edit navigator: Navigator, stray_rows: Int) {
   ui.with_size((columns, _) => {
     // This isn't in a handler, but doing it again changes nothing.
-    app.viewport.resize(max(columns - chart.gutter, 1))
-    ui.canvas((edit frame) => chart.draw_levels(edit frame, app))
-    ui.canvas(height: :fixed(1), (edit frame) => chart.draw_axis(edit frame, app.viewport))
-    ui.canvas(height: :fixed(Status.all.size), (edit frame) => lanes.draw(edit frame, app))
+    navigator.viewport.resize(max(columns - chart.gutter, 1))
+    ui.canvas((edit frame) => chart.draw_levels(edit frame, navigator))
+    ui.canvas(height: :fixed(1), (edit frame) => chart.draw_axis(edit frame, navigator.viewport))
+    ui.canvas(height: :fixed(Status.all.size), (edit frame) => lanes.draw(edit frame, navigator))
   })
 
-  ui.label(wording.cursor_line(app.analysis, app.viewport))
-  show_details(app)
-  handle_chart_keys(edit app)
+  ui.label(wording.cursor_line(navigator.analysis, navigator.viewport))
+  show_details(navigator, () => show_chart_messages(navigator.analysis, stray_rows))
+  handle_chart_keys(edit navigator)
 }
 
-fn show_list_details(edit app: App) {
+fn show_list_details(edit navigator: Navigator) {
   ui.separator()
-  show_details(app)
-  if ui.is_pressed(:enter) and app.current_mark() is some(mark) { app.zoom_to(mark.subject) }
+  show_details(navigator, () => {})
+  if ui.is_pressed(:enter) and navigator.current_mark() is some(mark) {
+    navigator.zoom_to(mark.subject)
+  }
 }
 
-fn show_details(app: App) {
+// Calls `show_instead` if no mark is selected.
+fn show_details(navigator: Navigator, show_instead: fn()) {
   // Every mark gets the row for corrections, so that the chart doesn't jump with the selection.
-  rows = if app.analysis.has_corrected_trains() { 4 } else { 3 }
+  rows = if navigator.analysis.has_corrected_trains() { 4 } else { 3 }
   ui.column(height: :fixed(rows), () => {
-    mark = app.current_mark() else {
-      if app.page is :chart { show_chart_messages(app) }
+    mark = navigator.current_mark() else {
+      show_instead()
       return
     }
 
-    [title, figures, verdict] = wording.describe(app.analysis, mark)
+    [title, figures, verdict] = wording.describe(navigator.analysis, mark)
     ui.label("{looks.glyph(mark.status)} {title}", style: tui.Style {
       ..looks.style(mark.status),
       bold: true,
@@ -197,22 +194,21 @@ fn show_details(app: App) {
 
     ui.label("  {figures}")
     ui.label("  {verdict}")
-    if mark.subject is :train(at) and app.analysis.findings.survey.trains[at].is_corrected() {
-      ui.label(
-        "{looks.corrected} {wording.corrections_line(app.analysis.findings.survey.trains[at])}"
-      )
+    trains = navigator.analysis.findings.survey.trains
+    if mark.subject is :train(at) and trains[at].is_corrected() {
+      ui.label("{looks.corrected} {wording.corrections_line(trains[at])}")
     }
   })
 }
 
 // These take the place of a mark's details, so there's room for three.
-fn show_chart_messages(app: App) {
-  if not app.analysis.findings.marks.is_empty() {
+fn show_chart_messages(analysis: Analysis, stray_rows: Int) {
+  if not analysis.findings.marks.is_empty() {
     ui.label("Press n for the next mark, or Enter to zoom to the nearest.", style: looks.muted)
   }
 
-  if app.stray_rows > 0 { ui.label(wording.strays_line(app.stray_rows)) }
-  if wording.shift_line(app.analysis) is some(line) { ui.label(line) }
+  if stray_rows > 0 { ui.label(wording.strays_line(stray_rows)) }
+  if wording.shift_line(analysis) is some(line) { ui.label(line) }
 }
 
 // The keys that jump forward and backward, and the marks that they stop at.
@@ -234,18 +230,18 @@ fn pressed_jump() -> (Direction, List<Status>)? {
   pressed
 }
 
-fn handle_chart_keys(edit app: App) {
-  page = app.viewport.columns
-  whole = app.analysis.recording.record.span()
-  if ui.is_pressed(:left) or is_typed('h') { app.move_by(-1) }
-  if ui.is_pressed(:right) or is_typed('l') { app.move_by(1) }
-  if ui.is_pressed(:page_up) or is_typed('H') { app.move_by(-page) }
-  if ui.is_pressed(:page_down) or is_typed('L') { app.move_by(page) }
-  if ui.is_pressed(:home) { app.go_to(whole.start) }
-  if ui.is_pressed(:end) { app.go_to(whole.end - 1) }
-  if ui.is_pressed(:up) or is_typed('+') or is_typed('=') { app.viewport.zoom_in() }
-  if ui.is_pressed(:down) or is_typed('-') { app.viewport.zoom_out() }
-  if is_typed('0') { app.viewport.show_whole() }
-  if ui.is_pressed(:enter) { app.zoom_to_selection() }
-  if pressed_jump() is some((direction, statuses)) { app.jump(direction, statuses) }
+fn handle_chart_keys(edit navigator: Navigator) {
+  page = navigator.viewport.columns
+  whole = navigator.analysis.recording.record.span()
+  if ui.is_pressed(:left) or is_typed('h') { navigator.move_by(-1) }
+  if ui.is_pressed(:right) or is_typed('l') { navigator.move_by(1) }
+  if ui.is_pressed(:page_up) or is_typed('H') { navigator.move_by(-page) }
+  if ui.is_pressed(:page_down) or is_typed('L') { navigator.move_by(page) }
+  if ui.is_pressed(:home) { navigator.go_to(whole.start) }
+  if ui.is_pressed(:end) { navigator.go_to(whole.end - 1) }
+  if ui.is_pressed(:up) or is_typed('+') or is_typed('=') { navigator.viewport.zoom_in() }
+  if ui.is_pressed(:down) or is_typed('-') { navigator.viewport.zoom_out() }
+  if is_typed('0') { navigator.viewport.show_whole() }
+  if ui.is_pressed(:enter) { navigator.zoom_to_selection() }
+  if pressed_jump() is some((direction, statuses)) { navigator.jump(direction, statuses) }
 }

@@ -4,6 +4,7 @@ import ./min_peaks { MinPeaks }
 import ./scenes { last_due, train_at }
 import ./screens {
   app_of, comparison_of, counts_on, last_trains_on, list_on, rows_of, screen_of, two_types_app,
+  type_keys,
 }
 import ./survey { Criteria, PeakSetting }
 import ./timetable { Train }
@@ -160,7 +161,7 @@ test "any keys work on a screen of any size" (
     :nothing_heard => app_of([(30, 1), (900, 0), (30, 1)], [train_at(-9000), train_at(400)])
   }
 
-  train_count = app.analysis.findings.survey.trains.size
+  train_count = app.navigator.analysis.findings.survey.trains.size
   var session = ui.Session.new((columns % 100, rows % 30))
   for choice in choices.first_items(30) {
     at = choice % (all_keys.size + arrow_keys.size)
@@ -169,7 +170,8 @@ test "any keys work on a screen of any size" (
     )
     if choice >= 240 { session.resize((rows % 100, columns % 30)) }
     _ = session.render((edit provider) => with ui.View = edit provider { show(edit app) })
-    expect app.analysis.findings.marks.count(mark => mark.status is not :noise) == train_count
+    expect app.navigator.analysis.findings.marks.count(mark => mark.status is not :noise)
+      == train_count
   }
 }
 
@@ -277,7 +279,7 @@ test "a train's approach and fading aren't counted as background" {
   ]
 
   expect screen_of(app, "2").contains("Peak 92.0 dB at 00:10:00.0  SEL 102.0 dB in 10 s")
-  expect app.analysis.findings.noises.is_empty()
+  expect app.navigator.analysis.findings.noises.is_empty()
 }
 
 type Source = train | end | other
@@ -442,9 +444,9 @@ test "the chart's cursor, axis and marks go by the shifted times" {
 fn crowded_app(shift_seconds: Int) -> App {
   trains = List.filled_by(20, at => train_at(9000, "N{at}", "Type {at}"))
   var app = app_of([(700, 40)], trains, shift_seconds)
-  app.stray_rows = 2
-  app.save_failure = "the disk is full"
-  app.picked_up = 0
+  app.file_notices.stray_rows = 2
+  app.file_notices.save_failure = "the disk is full"
+  _ = type_keys(edit app, "2g1")
   app
 }
 

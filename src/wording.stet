@@ -1,7 +1,6 @@
 // The figures, put into words.
 import ./analysis { Analysis }
 import ./comparison
-import ./correction { delay_between }
 import ./events { Event }
 import ./findings { Mark }
 import ./level
@@ -83,21 +82,6 @@ pub fn corrections_line(train: Train) -> Text {
   if correction.is_cancelled { parts.push("cancelled") }
   if correction.is_left_out { parts.push("left out") }
   "Corrected: {parts.join(", ")}"
-}
-
-// Names the train that's picked up, and says what `g` would now do with it.
-pub fn picked_up_line(analysis: Analysis, at: Size, selected: Event?) -> Text {
-  train = analysis.findings.survey.trains[at]
-  next = if selected is some(event) {
-    match delay_between(train.due.tick, event.peak_at) {
-      some(delay) => "g makes its delay {delay} s"
-      none => "this event is over a day from its time"
-    }
-  } else {
-    "select its event, and press g"
-  }
-
-  "Picked up {train.name}: {next}. Esc puts it down."
 }
 
 pub fn strays_line(count: Int) -> Text {
