@@ -4,10 +4,11 @@ import extra/tui { Style }
 import ./analysis { Analysis }
 import ./comparison { Group }
 import ./events { Event }
-import ./findings { mark_of }
+import ./findings { Status, mark_of }
 import ./level
 import ./looks
 import ./time_text { length_text, when_text }
+import ./timetable { Train }
 import ./totals
 import ./wording { decibel_text }
 
@@ -23,47 +24,50 @@ fn show_cell(text: Str, column: ui.TableColumn, style: Style = Style {}) {
   ui.label(text, style, align: column.align)
 }
 
-fn figure_cells(event: Event) -> List<Text> {
-  [level.decibels(event.peak).to_fixed(1), event.exposure().to_fixed(1)]
+fn peak_cell(event: Event) -> Text { level.decibels(event.peak).to_fixed(1) }
+fn exposure_cell(event: Event) -> Text { event.exposure().to_fixed(1) }
+
+type TrainColumn = flag | due | name | kind | status | timing | peak | exposure
+
+// A delayed train can be much further from its time than the window allows any other to be.
+table layout_of(column: TrainColumn, has_corrections: Bool) -> ui.TableColumn {
+  :flag     | _     => words("", :fixed(1))
+  :due      | _     => words("Due", :fixed(19))
+  :name     | _     => words("Train")
+  :kind     | _     => words("Type")
+  :status   | _     => words("Status", :fixed(9))
+  :timing   | false => number("Timing", 11)
+  :timing   | true  => number("Timing", "86400 s early".size)
+  :peak     | _     => number("Peak", 5)
+  :exposure | _     => number("SEL", 5)
+}
+
+fn train_cell(column: TrainColumn, train: Train, status: Status, heard: Event?) -> Text {
+  // A shared event's figures don't belong to any one train.
+  own = if status is :matched { heard } else { none }
+  match column {
+    :flag => if train.is_corrected() { looks.corrected } else { "" }
+    :due => when_text(train.due.tick)
+    :name => train.name
+    :kind => train.kind
+    :status => "{looks.glyph(status)} {status.name}"
+    :timing => heard.map(event => wording.lateness_text(train, event)) else ""
+    :peak => own.map(peak_cell) else ""
+    :exposure => own.map(exposure_cell) else ""
+  }
 }
 
 // Returns the selected row. Row n is train n, so each train is listed once.
 pub fn show_trains(analysis: Analysis, selected: Size) -> Size {
   survey = analysis.findings.survey
-  has_flags = analysis.has_corrected_trains()
-  var columns: List<ui.TableColumn> = [
-    words("Due", :fixed(19)),
-    words("Train"),
-    words("Type"),
-    words("Status", :fixed(9)),
-    number("Timing", if has_flags { "86400 s early".size } else { 11 }),
-    number("Peak", 5),
-    number("SEL", 5),
-  ]
-
-  if has_flags { columns.insert(0, words("", :fixed(1))) }
-  ui.table_list("trains", columns, survey.trains.size, selected, (row, column) => {
-    train = survey.trains[row]
+  has_corrections = analysis.has_corrected_trains()
+  columns = TrainColumn.all.filter(column => column is not :flag or has_corrections)
+  layouts = columns.map(column => layout_of(column, has_corrections))
+  ui.table_list("trains", layouts, survey.trains.size, selected, (row, at) => {
     mark = mark_of(survey, :train(row))
-    var cells: List<Text> = [
-      when_text(train.due.tick),
-      train.name,
-      train.kind,
-      "{looks.glyph(mark.status)} {mark.status.name}",
-    ]
-    if mark.event is some(at) {
-      cells.push(wording.lateness_text(train, survey.events[at]))
-
-      // A shared event's figures don't belong to any one train.
-      if mark.status is :matched { cells += figure_cells(survey.events[at]) }
-    }
-
-    if has_flags {
-      cells.insert(0, if train.is_corrected() { looks.corrected } else { "" })
-    }
-
-    style = if columns[column].title == "Status" { looks.style(mark.status) } else { Style {} }
-    show_cell(cells.get(column) else "", columns[column], style)
+    heard = mark.event.map(event => survey.events[event])
+    style = if columns[at] is :status { looks.style(mark.status) } else { Style {} }
+    show_cell(train_cell(columns[at], survey.trains[row], mark.status, heard), layouts[at], style)
   })
 }
 
@@ -83,8 +87,10 @@ pub fn show_noises(analysis: Analysis, selected: Size) -> Size {
       when_text(event.peak_at),
       wording.noise_reason(analysis, noises[row]),
       length_text(event.span.length()),
+      peak_cell(event),
+      exposure_cell(event),
     ]
-    show_cell((cells + figure_cells(event))[column], columns[column])
+    show_cell(cells[column], columns[column])
   })
 }
 
