@@ -22,6 +22,9 @@ pub fn MinPeaks.for_all(limit: Level) -> MinPeaks {
 pub fn MinPeaks.usual(peaks_by_kind: Map<Text, List<Level>>) -> MinPeaks {
   claim are_usual(result, peaks_by_kind)
 
+  // A caller's claim can only use `are_usual` if the peaks fit in one list, since that sorts them.
+  claim peaks_by_kind.values().flat_map(peaks => peaks).size <= Size.max_items()
+
   all_peaks = peaks_by_kind.values().flat_map(peaks => peaks)
   if all_peaks.is_empty() { return MinPeaks.for_all(0) }
 
