@@ -35,6 +35,12 @@ pub fn two_types_app(
   app_with(two_types_record(last_sounds), two_types_trains() + last_trains, criteria)
 }
 
+// E6 passed 240 s late, and so is missing.
+pub fn late_app() -> App { two_types_app([(last_due + 240, 10, 9200)]) }
+
+// The train list has this once E6 is given its delay.
+pub const late_row = "* Thu 1 Jan 01:50:00 E6 Express ● matched 240 s late 92.0 102.0"
+
 // Returns the screen that results.
 pub fn type_keys(edit app: App, keys: Str, size: (Int, Int) = (80, 24)) -> Text {
   var session = ui.Session.new(size)
