@@ -1,11 +1,11 @@
 // These tests change the analysis from the keyboard, and read the screen.
 import ./app { App }
-import ./keys { end, enter }
+import ./keys { end, enter, home }
 import ./min_peaks { MinPeaks }
 import ./scenes { cancelled, delayed, last_due, train_at }
 import ./screens {
-  ComparisonPage, app_of, comparison_of, last_trains_on, late_app, list_on, rows_of, screen_of,
-  two_types_app,
+  ComparisonPage, app_of, busy_app, comparison_of, last_trains_on, late_app, list_on, rows_of,
+  screen_of, two_types_app,
 }
 
 // ## Correcting trains
@@ -98,4 +98,50 @@ test "a correction gives the same limits before or after they're moved" {
 test "a correction leaves a limit that was set for all types" {
   app = two_types_app([], criteria: Criteria { peak_setting: :fixed(MinPeaks.for_all(6000)) })
   expect screen_of(app, "2}c").contains("≥61.0 dB")
+}
+
+test "the window and the quietest peak can be changed" {
+  expect screen_of(busy_app(), "").contains("±90 s  ≥81.0 dB")
+  expect screen_of(busy_app(), "[".repeat(8)).contains("● A")
+  expect screen_of(busy_app(), "[".repeat(20)).contains("✗ A")
+  expect screen_of(busy_app(), "{"[".repeat(20)}]").contains("±10 s")
+  expect screen_of(busy_app(), "}".repeat(9)).contains("● A")
+  expect screen_of(busy_app(), "}".repeat(10)).contains("✗ A")
+  expect screen_of(busy_app(), "\{").contains("≥80.0 dB")
+}
+
+test "once the limits have been moved, a new window leaves them as they are" {
+  expect screen_of(busy_app(), "\{{"[".repeat(9)}").contains("±0 s  ≥80.0 dB")
+}
+
+test "an event may be exactly at its type's limit, and the keys move every limit" {
+  (peak, keys, status, foot) = each(
+    (8000, "", "● matched", "≥71.0 dB"),
+    (7990, "", "✗ missing", "≥71.0 dB"),
+    (7990, "\{", "● matched", "≥70.0 dB"),
+    (7990, "\{}", "✗ missing", "≥71.0 dB"),
+  )
+
+  screen = screen_of(two_types_app([(last_due, 8, peak)]), "2{keys}")
+  expect last_trains_on(screen)[0].contains("E6 Express {status}")
+  expect screen.trim_end().ends_with(foot)
+}
+
+type CriterionKey = strike_out | narrow | widen | lower | raise
+
+test "a change to one criterion keeps the others" (changes: List<CriterionKey>) {
+  var keys = "{home}n", window = 90, limit = 81, is_struck_out = false
+  for change in changes.first_items(8) {
+    match change {
+      :strike_out => (keys, is_struck_out) = ("{keys}x", not is_struck_out)
+      :narrow => (keys, window) = ("{keys}[", window - 10)
+      :widen => (keys, window) = ("{keys}]", window + 10)
+      :lower => (keys, limit) = ("{keys}\{", limit - 1)
+      :raise => (keys, limit) = ("{keys}}", limit + 1)
+    }
+  }
+
+  screen = screen_of(app_of([(50, 40), (10, 93), (50, 40)], [train_at(50, "A")]), keys)
+  expect screen.contains("±{window} s  ≥{limit}.0 dB")
+  expect screen.contains(if is_struck_out { "figures: struck out" } else { "● A matched" })
 }

@@ -26,6 +26,15 @@ pub fn app_of(steps: [(Int, Int)], trains: [Train] = [], shift_seconds: Int = 0)
   app_with(record_of(steps), trains, shift_seconds: shift_seconds)
 }
 
+// In 700 seconds: A alone, a truck, B and C together, and no sign of D.
+pub fn busy_app(shift_seconds: Int = 0) -> App {
+  app_of(
+    [(50, 40), (10, 90), (140, 40), (5, 65), (145, 40), (10, 93), (340, 40)],
+    [train_at(40, "A", "Fast"), train_at(350, "B", "Fast"), train_at(355, "C"), train_at(600, "D")],
+    shift_seconds,
+  )
+}
+
 // Five expresses and five regionals pass on time, and these sounds and trains come after them.
 pub fn two_types_app(
   last_sounds: [(Int, Int, Level)],

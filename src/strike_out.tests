@@ -1,7 +1,7 @@
 import ./app { App }
 import ./keys { ctrl_u, ctrl_x, down, enter, f5, home, tab, up }
 import ./scenes { train_at }
-import ./screens { app_of, screen_of, two_types_app, type_keys }
+import ./screens { app_of, busy_app, screen_of, two_types_app, type_keys }
 
 // A has two noises near it, B and C share an event, and there's no sign of D.
 fn noisy_app() -> App {
@@ -64,4 +64,11 @@ test "in the train list, x after any other key only strikes out the selected tra
   if app.navigator.current_mark()?.event is some(event) { expect expected.add(event) }
   _ = type_keys(edit app, "x")
   expect app.navigator.analysis.findings.survey.criteria.struck_out == expected
+}
+
+test "an event that's struck out leaves its train missing, until it's put back" {
+  screen = screen_of(busy_app(), "{home}nx")
+  expect screen.contains("Kept out of the trains' figures: struck out") and screen.contains("✗ A")
+  expect screen_of(busy_app(), "{home}nxx") == screen_of(busy_app(), "{home}n")
+  expect screen_of(busy_app(), "2x3x2") == screen_of(busy_app(), "2")
 }
