@@ -103,10 +103,9 @@ pub fn find(record: Record, backgrounds: [Level], rise: Level) -> List<Event> {
   stretches = raised_stretches(readings, backgrounds, rise / 2)
   var events = List<Event>()
   spec var done = 0  // The readings before this position have been searched.
-  for stretch_at, stretch in stretches {
+  for stretch in stretches {
     // Each stretch starts after all that has been searched, so its events come after the others.
     invariant 0 <= done <= readings.size and are_apart(events)
-    invariant done == if stretch_at == 0 { 0 } else { stretches[stretch_at - 1].to }
 
     humps = split_at_valleys(readings, stretch)
     for hump_at, hump in humps {

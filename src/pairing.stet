@@ -56,14 +56,13 @@ pub fn pair_up(trains: [Expected], sounds: [Sound], window: Int) -> List<Pair> {
   var settled: Size? = none, first_open = 0
   for train, expected in trains {
     invariant ends_before(links, settled, train, first_open)
-    invariant is_chained(links) and links.all(link => is_allowed(link.pair, trains, sounds, window))
-    invariant are_counted(links) and are_ranked(links)
-    invariant are_linked_before(links, train, 0, trains, sounds, window)
+
+    // `has_long_link` needs these once every train has had its turn.
+    invariant are_counted(links)
+      and are_ranked(links)
+      and are_linked_before(links, train, 0, trains, sounds, window)
 
     while first_open < sounds.size and sounds[first_open].span.end + window <= expected.at {
-      invariant links.all(
-        link => link.pair.sound >= first_open or link.length <= length_of(links, settled)
-      )
       invariant every at in 0..first_open { sounds[at].span.end + window <= expected.at }
 
       settled = better_of(links, settled, ending_at[first_open])
@@ -86,11 +85,15 @@ pub fn pair_up(trains: [Expected], sounds: [Sound], window: Int) -> List<Pair> {
         link => link.pair.train < train or (link.pair.train == train and link.pair.sound < sound)
       )
 
-      // `ending_at`, `settled` and `previous` are each as long as any run that they stand for.
+      // `ending_at` has the longest run that ends at each sound.
       invariant links.all(link => link.length <= length_of(links, ending_at[link.pair.sound]))
+
+      // `settled` is the longest that ends before the open sounds.
       invariant links.all(
         link => link.pair.sound >= first_open or link.length <= length_of(links, settled)
       )
+
+      // `previous` is the longest that this pair could follow.
       invariant links.all(
         link => link.pair.train >= train
           or link.pair.sound >= sound
