@@ -1,117 +1,147 @@
 # Train Noise Strip Chart
 
-A full-screen terminal viewer for a week of sound levels, logged ten times a second beside a railway.
-It finds the events that rise above the background, pairs them in order with the timetable's trains,
-and keeps other noises out of the trains' figures.
+This is a full-screen terminal viewer for a week of sound levels, logged ten times a second beside a
+railway. It finds the events that rise above the background, and pairs them in order with the timetable's
+trains. You can then read each passage's peak and total sound energy, and compare the types of train, with
+other noises kept out of their figures.
 
-```
-   90 dB ┤                        ▅█████▅  ·███▅
-         │                       ▄███████▆▃█████▃
-   80 dB ┤                     ·▅████████████████▄·
-         └─────────────────────────┴12:34:00─────────────────────┴12:34:30──────
- shared ◆                     ━━━━━━━━━━━━━━━◆━━━━━━ EX 1234 + DS 1234
-◆ EX 1234 (Express) shared, due Thu 7 Jan 12:34:00, 10 s late
-  Peak 92.7 dB at 12:34:10.9  SEL 101.6 dB in 20.3 s  43 dB over background
-  Not compared: the figures are for EX 1234 + DS 1234
-```
+## Reading a record
 
-## Running it
+### A first example
+
+Build the program, and open its made-up week. These screens are from a terminal of 80 columns by 24 rows.
 
     stet build
-    tmp/main --demo               # a made-up week
-    tmp/main log.csv trains.csv   # your own; --help lists the options
-    tmp/main log.csv trains.csv --corrections fixes.csv   # keeps your corrections
-    tmp/main log.csv trains.csv --shift -120              # the meter's clock was two minutes fast
+    tmp/main --demo
 
-A week loads in about half a second, and takes about 150 MB. The log has a time and a level in dB on
-each line:
+It opens on a chart of the whole week. Press Home to go to the start, `t` to select the first matched train,
+and Enter to zoom to its passage.
 
-    time,level
-    2027-01-04 06:30:12.5,61.3
-    2027-01-04 06:30:12.6,61.9
+```
+ 1 Chart  2 Trains  3 Noises  4 Compare  ? Help         ● 848  ◆ 88  ✗ 16  ? 122
+         │                                 ·▁▁▁▁
+   90 dB ┤                               ·▄█████▆▁
+         │                              ▃▇████████▄·
+   80 dB ┤                           ·▃▆████████████▅▂
+         │                        ▁▃▆█████████████████▇▄▂·
+   70 dB ┤                    ▁▃▅▇████████████████████████▆▄▂·
+   60 dB ┤               ·▂▄▅▇████████████████████████████████▆▄▃▁·
+         │         ·▁▂▄▅▇██████████████████████████████████████████▆▅▃▂
+   50 dB ┤    ▁▂▃▅▇█████████████████████████████████████████████████████▇▆▄▃▁·
+         │▅▆▇█████████████████████████████████████████████████████████████████▇▆
+   40 dB ┤██████████████████████████████████████████████████████████████████████
+         │██████████████████████████████████████████████████████████████████████
+   30 dB ┤██████████████████████████████████████████████████████████████████████
+         └──┴06:04:10───────────┴06:04:20───────────┴06:04:30───────────┴───────
+matched ●                          ━━━━━━━━━━●━━━━━━━━━━━ EX 0604
+ shared ◆
+missing ✗
+  noise ?
+Mon 4 Jan 06:04:26.5 +0.5 s  Leq 91.4 dB  max 91.7  background 40.2
+● EX 0604 (Express) matched, due Mon 4 Jan 06:04:00, 26 s late
+  Peak 91.7 dB at 06:04:26.5  SEL 96.7 dB in 10.7 s  52 dB over background
+  Against the mean of 350 trains of its type: peak +0.3 dB, SEL +0.3 dB
+←→ move  ↑↓ zoom  n/p next  Enter passage  0 whole  q quit       ±90 s  ≥71.4 dB
+```
 
-A level that's blank, or that rounds to 0.00, is a lost reading. It's a gap, and never counts as silence.
+This express peaked at 91.7 dB, and its SEL was 96.7 dB. An SEL is an event's total energy, given as the
+level that would hold it in one second. Each bar is the Leq of its column, which is the energy mean.
 
-At least half of the steps from one reading to the next have to be from 80 to 120 ms, or the log is
-refused. Times are rounded to a tenth of a second. Where several readings fall in one tenth, the loudest
-is kept, and the others are dropped with no warning. A blank level never replaces one. Dropping
-happens now and then if the readings come too fast for the clock that stamps them. If they come too
-slowly, a tenth is now and then a gap, and a train that meets one isn't compared.
+The four rows under the chart hold the marks, and the top line counts them. A matched train has an event to
+itself, a shared train's event holds another train too, and a missing train has none. A noise is an event
+that has no train.
 
-The tenths are counted from the first reading, and afresh from each one that comes 250 ms or more after the
-reading before it. A skip of under 250 ms can still lose readings. If it leaves the meter half a tenth out
-of step, and the times waver, up to half of them are dropped until the next longer gap. To mend that, delete
-the two readings after the skip.
+Now press `4` to compare the types. This page also divides all the sound between the trains and the rest.
 
-A meter that steadily logs every 80 or 120 ms opens too, but its figures are off:
-
-- At 80 ms, a fifth of the readings are dropped, each the quieter of two. Peaks are right, and so is a
-  steady sound's energy. The SEL and Leq of a sound that flutters come out high, by up to about 1 dB.
-- At 120 ms, every sixth tenth is a gap, so trains are matched but none is compared. Every SEL is about
-  0.8 dB low. Peaks and Leqs are right, though the Leqs are said to cover only five sixths of the time.
-
-The timetable says when each train should pass the meter. The column `type` is optional:
-
-    time,train,type
-    2027-01-04 06:30:00,EX 630,Express
-
-Times may end in a UTC offset, such as `+01:00`. If the clocks change during the log, give one on every
-time in both files.
-
-| Key | What it does |
-|-|-|
-| ← →, ↑ ↓ | Move, and zoom from the whole record to single readings |
-| `n` `p`, Enter, `0` | Select the next or previous mark, zoom to its passage, show everything |
-| `1` `2` `3` `4` | Open the chart, the trains, the other noises, the comparison of types |
-| `x` | Strike out an event as not a train, or put it back |
-| `d`, `g`, `c`, `e` | Correct the selected train (see below) |
-| `?`, `q` | List all the keys, quit |
-
-In the train list, `x` straight after an `x` that struck out an event puts that event back. Once any other
-key has been pressed, put it back on the chart or in the list of other noises.
-
-The marks are ● matched, ◆ shared, ✗ missing and ? other noise. Leq is an energy mean, and SEL is an
-event's total energy. Each type of train has its own quietest peak, by default 12 dB under its
-median. The comparison page divides all the sound between the trains, their approach and fading, and
-other noises and background. NOTES.md says how events are found and paired.
-
-## If the meter's clock is out
-
-`--shift SECONDS` adds that many seconds to the time of every reading. A clock that was two minutes fast
-needs `--shift -120`, and one that was 45 s slow needs `--shift 45`. It takes whole seconds from -86400
-to 86400, and works with `--demo` too. It can't mend a clock that drifts, since every reading moves by
-the same amount.
-
-- Every page, the pairing, lateness and `g` go by the shifted times. The comparison page says "Log
-  shifted by -120 s", and so does the chart while nothing is selected.
-- The same events are found, with the same peaks, SELs and lengths, and "All sound" doesn't change.
-- UTC offsets are read first, and the shift is added afterward. The log file is untouched.
-- The timetable and the trains' delays aren't shifted. So settle the shift before you use `g`, and remove
-  any delays that only made up for the clock.
-
-## Correcting trains
-
-These keys act on the selected train, on the chart or in the train list. The list flags a corrected
-train with `*`, and its details give each of its corrections, which are independent.
+```
+ 1 Chart  2 Trains  3 Noises  4 Compare  ? Help         ● 848  ◆ 88  ✗ 16  ? 122
+Leq over 7 days of readings
+  All sound                     69.0 dB
+  Trains, matched or shared     69.0 dB
+  Trains' approach and fading   47.8 dB
+  Other noises and background   46.9 dB
+────────────────────────────────────────────────────────────────────────────────
+Trains that were heard alone and clearly (means are energy means)
+Type                   Trains  Compared  Mean peak  Top peak  Mean SEL   Length
+All trains                952       700    90.3 dB   94.9 dB   96.3 dB   11.6 s
+Double set                238       115    92.7 dB   94.9 dB  100.3 dB     14 s
+Express                   476       350    91.4 dB   94.7 dB   96.4 dB   10.4 s
+Regional                  238       235    83.5 dB   86.2 dB   90.0 dB   12.3 s
+```
 
 | Key | What it does |
 |-|-|
-| `d` | Asks for its delay, in whole seconds from -86400 to 86400. Enter accepts, blank or 0 removes it, and Esc changes nothing. |
-| `g` | Picks it up. Select any event, on the chart or in either list, and press `g` again to delay the train to that event's peak. Esc puts it down. With no event, or a delay out of range, it stays picked up. |
-| `c` | Marks it cancelled, or takes that back. It's listed and counted as missing, and the others are paired and compared as if it weren't in the timetable. |
-| `e` | Leaves it out of the comparison, or takes that back. Nothing else changes. |
+| ← → | These move along the chart. |
+| ↑ ↓ `0` | These zoom in, zoom out and show the whole record. |
+| `n` `p` | These select the next and the previous mark. |
+| `t` `s` `m` `o` | These select the next matched, shared or missing train, or the next other noise. |
+| Enter | This zooms to the selected passage. |
+| `1` `2` `3` `4` | These open the chart, the train list, the list of other noises and the comparison. |
+| `?` `q` | These list all the keys, and quit. |
 
-A delayed train is expected at its timetabled time plus its delay. Its marks go by that, and so does
-every rule about when a train is due, including the trains' order. The list's order and times, and
-lateness, still go by the timetable. A delay overrides no rule, so even after `g` a train stays missing
-if the event is too quiet for it, or is struck out.
+### Your own files
 
-### Keeping corrections
+The log has a time and a level in dB on each line, such as `2027-01-04 06:30:12.5,61.3`. The timetable says
+when each train is due at the meter, and its column `type` is optional. These commands make a minute's log
+and a timetable, and open them. Press Enter to see the train, which has a peak of 85.0 dB and an SEL of 95.0 dB.
 
-`--corrections FILE` reads the corrections and struck-out events at the start, and saves after every
-change to them. The file is made at the first change. Without the option, nothing is written. The shift,
-the window and the quietest peaks aren't saved. You can also prepare the file yourself, with its rows in
-any order:
+    awk 'BEGIN { for (i = 0; i < 600; i++)
+      printf "2027-01-04 06:30:%04.1f,%d\n", i / 10, (i >= 200 && i < 300 ? 85 : 40) }' > tmp/log.csv
+    printf 'time,train,type\n2027-01-04 06:30:00,EX 630,Express\n' > tmp/trains.csv
+    tmp/main tmp/log.csv tmp/trains.csv
+
+A level that's blank, or that rounds to 0.00, is a lost reading. Like a missing row, it's a gap, and never
+counts as silence. Times may end in a UTC offset, such as `+01:00`. If the clocks change during the log,
+every time in every file needs one. A week loads in about half a second, and takes about 150 MB.
+
+### Which events are trains
+
+An event has to peak 10 dB above the background, which `--rise` changes. A train can have an event only if
+all of these are true:
+
+- The event lasts from 3 s to 2 min.
+- The train is expected within 90 s of the event's start or end. That's the *window*, which `[`, `]` and
+  `--window` change. A train is *expected* at its timetabled time, plus any delay that you give it.
+- The event reaches the *quietest peak* of the train's type, which is 12 dB under that type's median peak.
+  The keys `{` and `}` move every type's by 1 dB, and `--min-peak` sets one for all types.
+
+The foot of the screen shows the window and the lowest of the quietest peaks.
+
+### Which trains are compared
+
+Only matched trains are compared. One that's in doubt keeps its mark and its own figures, but is left out,
+and its details give the first of these reasons that applies:
+
+1. A shared or missing train was expected within the window of its event, and may be in it.
+2. Its event meets a gap, or an end of the log.
+3. Another noise is mixed into its event.
+4. Another train was expected within 30 s of it, so they may have passed together or changed places.
+5. It lasts over twice the median length of its type's matched trains, as it may if an aircraft is in it.
+6. You have left it out by hand.
+
+## Making corrections
+
+These keys act on what's selected, on the chart or in a list. The train list flags a corrected train with
+`*`, and its details give each of its corrections, which are independent.
+
+| Key | What it does |
+|-|-|
+| `x` | This strikes out an event as not a train, or puts it back. In the train list, only the very next key can put it back. After that, do it on the chart or in the list of other noises. |
+| `d` | This asks for the train's delay, in whole seconds from -86400 to 86400. Enter accepts it, a blank or 0 removes it, and Esc changes nothing. |
+| `g` | This picks the train up. Select any event, and press `g` again to delay the train to that event's peak. With no event, or a delay that's out of range, it stays picked up. Esc puts it down. |
+| `c` | This cancels the train, or takes that back. It's listed and counted as missing, and the others are paired and compared as if it weren't in the timetable. |
+| `e` | This leaves the train out of the comparison, or takes that back. Nothing else changes. |
+
+The marks and the pairing, including the trains' order, go by when a train is expected. The list's order and
+times, and lateness, go by the timetable. A delay overrides no other rule, so even after `g` a train stays
+missing if the event is too quiet for it, or is struck out.
+
+### Keeping them
+
+With `--corrections FILE`, the viewer reads the corrections and struck-out events at the start, and saves
+after every change to them. It makes the file at the first change. Without the option it writes nothing, and
+it never saves the shift, the window or the quietest peaks. You can also write the file yourself, with its
+rows in any order:
 
     time,train,action,seconds
     2027-01-04 06:10:00.0,,struck out,
@@ -119,125 +149,117 @@ any order:
     2027-01-04 07:40:00.0,R5,cancelled,
     2027-01-04 07:50:00.0,E6,delay,240
 
-A train goes by its timetabled time and name, and an event by the tenth of a second at which it peaks.
-Times are read as the timetable's are. An event's time is the log's own, before any shift, so it stays
-struck out whatever the shift. With `--shift -120`, an event that's shown at 06:08:00.0 is 06:10:00.0 here.
+A train goes by its timetabled time and its name. An event goes by the tenth of a second at which it peaks
+in the log, before any shift, so it stays struck out whatever the shift.
 
-- A train's new row has its time as the timetable gives it, with the same offset or none. If that would
-  fit another train too, it has the time on the log's clock.
-- If a row's time and a train's both have offsets, they fit when they're the same instant. Otherwise their
-  dates and times have to agree as written, whatever the log's clock.
-- A row that fits no train or event, or would fit two trains, does nothing, and is kept. The opening screen
-  counts them.
-- Taking a correction back removes its row, however it was written.
-- A wrong header, a bad row, or the same action twice for one train or event is refused, with its line
-  and exit code 2.
-- If a save fails, the old file stays whole, and the screen says "Not saved" until one succeeds. The next
-  change tries again, and so does `q`, which exits with 2 if it fails.
-- A save keeps what another viewer or an editor has done to the other rows, which shows when the file is
-  next opened. If two viewers change the same row, the later one's stands.
+A row that fits no train or event does nothing and is kept, and the chart counts such rows while nothing is
+selected. A bad or repeated row is refused, with its line. If a save fails, the old file stays whole, and the
+screen says "Not saved" until one succeeds. The next change tries again, and so does `q`.
 
-## Doubtful passages
+### If the meter's clock is out
 
-A matched train keeps its mark and its own figures, but isn't compared if its event may hold something
-else. Its details say why. Two of the reasons are rules of thumb:
+`--shift SECONDS` adds whole seconds, from -86400 to 86400, to the time of every reading in a log or the
+demo. A clock that was two minutes fast needs `--shift -120`. An event at 06:10:00.0 in the log and in the
+corrections file is then shown at 06:08:00.0.
 
-- Another train was due within 30 s, so they may have passed together or changed places.
-- It lasts over twice the median length of its type's matched trains, as it may if an aircraft is in it.
+Every page, the pairing, lateness and `g` go by the shifted times. The comparison page says "Log shifted by
+-120 s", and so does the chart while nothing is selected. The timetable and the trains' delays aren't
+shifted, so settle the shift before you use `g`, and remove any delays that only made up for the clock.
 
-Both rules also leave out some good passages, such as those of two trains that passed cleanly 25 s apart,
-or a slow train's. These still get past them:
+## Limits
 
-- trains that were due over 30 s apart, and changed places, or passed together with a lorry nearby for
-  one of them to take. Striking the lorry out keeps their event out of the comparison
-- a loud noise in an event that's no more than twice the usual length. An aircraft that stays 5 dB under a
-  train, and doubles its length, adds at least 1.2 dB to its SEL. Striking the event out keeps it out
-- a long event, if the train has no type, if under five of its type are matched, or if half of those are
-  long too
-- a noise that's taken for a train, or a train that passes with another when it's later than the window
-  or isn't in the timetable (see below)
+### The log and its times
 
-## Limits of the pairing
+| What can go wrong | Remedy |
+|-|-|
+| A log is refused unless at least half of the steps between its readings are from 80 to 120 ms. | Log every 100 ms. |
+| If several readings fall in one tenth of a second, only the loudest is kept, with no warning. A meter that logs every 80 ms loses a fifth of them, and the SEL and Leq of a sound that flutters are up to about 1 dB high. | Log every 100 ms. |
+| If the readings come too slowly, some tenths are gaps. A meter that logs every 120 ms has no train compared, and its SELs are about 0.8 dB low, though its peaks and Leqs are right. | Log every 100 ms. |
+| A log that's mostly at one reading a second can open. The trains in that part aren't compared, their SELs are listed 10 dB low, and the Leqs count that part too little. | Cut the slow part out. |
+| A skip of under 250 ms can leave the meter half a tenth out of step. If its times waver, up to half of the readings are then dropped until the next longer gap. | Delete the two readings after the skip. |
+| A log that's only kept around each train has no background to rise above, so every train is missing. | Log all the time. |
+| A timetable with no offsets is taken to be on the log's clock. If it's in local time and the log is in UTC, every train is out by the difference, and may take another's passage. | Give offsets in both files, write the timetable on the log's clock, or add the difference with `--shift`. |
+| Times are shown at the log's first offset. After the clocks change, they're an hour from the timetable's, and no page says so. | There is none. |
+| A shift can't mend a clock that drifts, since it moves every reading by the same amount. | There is none. |
 
-| Limit | What can go wrong | Remedy |
-|-|-|-|
-| A type whose trains mostly don't run takes its quietest peak from other noises. | Cars are matched and compared in place of the absent trains, with no warning, and the real ones may be left out as too long. A type of 88 dB can show as 60 dB. | Cancel the absent trains with `c`, or strike the cars out. |
-| A type needs five peaks for a limit of its own, and a cancelled train has none. | After one of five 78 dB freights is cancelled, the limit comes from the 92 dB expresses, and the other four are missing. | `{` or `--min-peak`, which change every type's limit. |
-| A train is only looked for within the window. | One that's later is missing, and counts as other noise. A wider window pairs more trains wrongly. | Give it its delay, with `d` or `g`. |
-| A type's median peak comes from the loudest event of a train's length in each window, whoever made it. | If a 78 dB regional always follows a 92 dB express by a minute, its limit is 80 dB, and every one is missing. A very wide window does the same to any quieter type. | `{` or `--min-peak`, which change every type's limit. |
-| Striking out never moves a limit. | A lone train of 84 dB near a noise of 99 dB stays too quiet after the noise is struck out. | The same. |
-| No train is looked for inside an event that's too long or too short. | A train is missing, and counts as other noise, if it passes during a noise of over two minutes that's within 20 dB of it, or under a short horn that's over 20 dB louder. | None. |
-| A louder type has no first call on an event. | An express is due just before a regional, and a lorry passes just ahead of both. If the regional takes the lorry, the express can't have the later event without breaking the order, so it's missing. | Strike the lorry out. |
-| A timetable with no offsets is on the log's clock, even if that's UTC. | With a log in UTC and a timetable in local time, every train is out by the difference, and may take another's passage. | Give offsets in both files, write the timetable on the log's clock, or add the difference with `--shift`. |
+### Telling sounds apart
 
-## Other limits
+The viewer goes by level and time alone.
 
-| Limit | What can go wrong | Remedy |
-|-|-|-|
-| The log's rate is judged by its steps, not its time. | A log that's mostly at one reading a second can open. Trains in that part aren't compared, but their SELs are listed 10 dB low, and the Leqs count that part too little. | Cut the slow part out of the log. |
-| The background needs the quiet between trains. | A log that's only kept around each train has no events, and every train is missing. | Log all the time. |
-| A dip of 10 dB splits an event. | Half of a train is compared, about 3 dB low. | Leave it out with `e`. |
-| A pause of up to 2 s doesn't end an event. | A bird that chirps every 2 s can make a train part of a long noise, so that it's missing, or can lengthen one that's compared. | Leave a lengthened train out with `e`. |
-| A hum that's too quiet to be an event can be a train's fading. | It counts there however long it lasts, so "Other noises and background" is low. | None. |
-| Times are shown at the log's first offset. | After the clocks change, they're an hour from the timetable's, and no page says so. | None. |
-| A deleted corrections file is made again from one viewer's rows. | What another viewer had saved can be lost. | Don't delete it while a viewer has it open. |
-| A wide window needs memory. | `--window 86400` took 2.5 GB on a week with 54,000 noises of a train's length. | Keep the window narrow, and give late trains their delays. |
+| What can go wrong | Remedy |
+|-|-|
+| A noise that reaches a type's quietest peak can be taken for a train of that type. | Strike it out. |
+| A compared event may also hold a noise, an untimetabled train, or a train that's later than the window. A noise that stays over 10 dB under the peak can add about 1.25 dB to the SEL unnoticed, and a louder one can add more. | Leave the train out with `e`, or give the late one its delay. |
+| A long event is still compared if its train has no type, if under five of its type are matched, or if half of those are long too. | Leave the train out with `e`. |
+| Some good passages aren't compared, such as a slow train's, or those of two trains that passed cleanly 25 s apart. | Read their figures in the train list. |
+| A dip of 10 dB splits a passage into two events, and half of it is compared, about 3 dB low. | Leave the train out with `e`. |
+| A gap of over 2 s splits a passage too, and one part becomes an other noise. | There is none. |
+| A bird that chirps every 2 s can lengthen a train's event, or make it part of a long noise, so that the train is missing. | Leave a lengthened train out with `e`. |
+| A train is missing, and counts as other noise, if it passes during a noise of over two minutes that's within 20 dB of it, or under a short horn that's over 20 dB louder. | There is none. |
+| A quieter noise that runs on from a train counts as its approach or fading if it lasts under a minute, only falls away, or is too quiet to be an event. "Other noises and background" is then low. | There is none. |
 
-## What level and time can't show
+### Pairing trains with events
 
-The viewer goes by level and time alone. A noise that reaches a type's quietest peak can still be taken
-for a train of that type, and has to be struck out with `x`. Nor can the viewer tell:
+| What can go wrong | Remedy |
+|-|-|
+| A train that's later than the window is missing, and counts as other noise. A wider window pairs more trains wrongly, and needs memory: `--window 86400` took 2.5 GB on a week with 54,000 noises of a train's length. | Give the train its delay, with `d` or `g`. |
+| Two trains that changed places get each other's events. If they were expected over 30 s apart, they're compared that way too. | Give them their delays. |
+| If two trains that were expected over 30 s apart pass together, one may take a nearby lorry, and both are compared. | Strike the lorry out. |
+| A train with no event of its own may have passed with its neighbor, or may not have run. It's listed as shared if it was expected close to the neighbor and the event is loud enough, and otherwise as missing. | Cancel it, or give it its delay. |
+| If an express is expected just before a regional, and a lorry passes just ahead of both, the regional may take the lorry. The express can't then have the later event without breaking the order, so it's missing. | Strike the lorry out. |
+| A type whose trains mostly don't run takes its quietest peak from other noises. Cars are then compared in their place, and the real trains may be left out as too long, so a type of 88 dB can show as 60 dB. | Cancel the absent trains, or strike the cars out. |
+| A type needs five peaks for a quietest peak of its own, and a cancelled train has none. Cancelling one of five 78 dB freights among 92 dB expresses leaves the other four missing. | Use `{` or `--min-peak`. |
+| A type's median comes from the loudest event of a train's length in each window, even if that's another train's or is struck out. A 78 dB regional that always follows a 92 dB express by a minute is missing, and so is a lone 84 dB train near a 99 dB noise. | Use `{` or `--min-peak`. |
 
-- that two trains which were due close together changed places. If they're due at the same time, it
-  takes them in the order of the timetable's rows
-- that the sounds on each side of a gap of over 2 s are one train. One of them becomes an other noise
-- that a train's event also holds an untimetabled train, a train that's later than the window, or a
-  noise that comes within 10 dB of its peak. A quieter one can add about 1.25 dB to the SEL unnoticed
-- whether a train with no event of its own passed with its neighbor or didn't run. It's listed as shared
-  if it was due close to the neighbor and the event is loud enough for its type, and otherwise as missing
-- a quieter noise from a train's approach or fading, if it runs on from the train and either lasts under a
-  minute or only falls away from it
+### Saved corrections
 
-## How each rule is checked
+| What can go wrong | Remedy |
+|-|-|
+| If the timetable or the readings change, a row may no longer fit. If the timetable's offsets are added or changed, a row with an offset can move to another train of the same name, with no warning. | Change the rows' times along with the files'. |
+| At another `--rise`, a struck-out event can become part of a louder one, so that its row fits nothing. | Keep the same `--rise`, or strike out the new event. |
+| A file that's deleted is made again from one viewer's rows, so what another viewer had saved can be lost. | Don't delete it while a viewer has it open. |
 
-The rules are those in NOTES.md, where a train is due at its timetabled time plus its delay, and a
-cancelled one isn't due.
+## What is proved, and what is only tested
 
-The proofs cover the analysis. These jobs around it are only tested, and a slip in one could still put a
-wrong answer on the screen:
+`stet prove` proves the rules below for every input, and `stet test --scripts` runs the tests. Some jobs around
+those rules are only tested, so a slip in one could still put a wrong answer on the screen. They are reading
+the files, options and keys, finding the background and the events and their ends, turning decibels into energy
+and back, and drawing the pages.
 
-- reading the files and the options, and which key does what
-- finding the background, where each event and its approach and fading start and end, and that no event
-  is overlooked
-- turning decibels into energy and back
-- drawing the chart, the marks, the lists and the figures
+- **Energy.** No tenth of a second has two readings, and none is 0.00 dB. The energy and the peak of any
+  stretch of time, or of any event, are exactly those of its readings. Each instant is in exactly one column
+  of the chart, and each reading is in the right one of the three lines under "All sound", which add up to
+  it. Choosing which readings to keep is only tested, and so is the rule that blank rows change no figure.
+- **The train list.** Each train is matched, shared or missing, has one event at most, and is marked and
+  counted once. A matched train is the only one listed in its event, a shared one isn't, and a cancelled one
+  is missing. The choice between shared and missing is only tested, and so is the rule that the others are
+  treated as if a cancelled train weren't timetabled.
+- **Pairing.** A train that's expected later never has an earlier event. No train has an event that's outside
+  the window, too short, too long, struck out or under its type's quietest peak. No one-to-one pairing that
+  keeps these rules would leave fewer trains missing. It's only tested that the trains are as near to their
+  times as can be, and aren't listed as shared when each could have an event of its own.
+- **Quietest peaks.** Until you set or move them, they're 12 dB under the medians, or 0 dB if that's higher.
+  Moving them moves every type's alike. Refusing a move, and working moved ones out again after a
+  correction, are only tested.
+- **Other noises.** These are exactly the events with no train. Each is listed, marked and counted once, and
+  none overlaps a train's event, approach or fading.
+- **The comparison.** A matched train is compared, once, exactly when none of the six reasons above applies,
+  and no other train is. Each type's figures come from its own compared trains alone. Noticing that a noise
+  or a second train really was in an event is only tested, and so is which reason is given.
+- **Saving.** Turning the corrections and struck-out events into rows and back loses, adds and moves none of
+  them, at any shift, if the log, the timetable and `--rise` are the same. The time that's chosen for a new
+  row fits its own train or event alone, and a train's still does with another log. Changing some rows leaves
+  the others alone. The rest is only tested: choosing the rows to change, passing on the shift, the file's
+  text, failed saves, several viewers at once, and refusing a timetable that has the same train twice at one
+  time, which the proofs rely on.
+- **The shift.** Every reading and event moves by exactly the shift, and none comes or goes. Each event keeps
+  its peak, SEL and length, and "All sound" is the same. It's only tested that the timetable and the delays
+  stay where they are.
 
-| Rule | Proved | Only tested |
-|-|-|-|
-| 1. Energy at every zoom | The total energy and the peak of any stretch of time, or of any event, are exactly those of its readings. Each instant is in exactly one column of the chart. No reading of 0.00 dB is taken from a log. | |
-| 2. One event at most | A train can't be given more than one event. | |
-| 3. In order, and near | A train that's due later never has an earlier event, and a train's event is within the window of when it's due. No one-to-one pairing that keeps the rules would leave fewer trains missing. | That the trains are as near to their times as can be, and that they aren't listed as shared when each could have an event of its own. |
-| 4. No two trains in a comparison | No other train is listed in a compared train's event. Every matched train is compared, once, unless one of the reasons in NOTES.md applies, such as a missing reading. Each type's figures come from its own compared trains alone, and those for all trains from all of them. | Noticing that a second train really was in an event. "Doubtful passages" says when that fails. |
-| 5. Each train listed once | Whatever keys are pressed, each train is matched, shared or missing, just once. A matched train is the only one listed in its event, and a shared one isn't. Each train has one mark of the right kind, at its event or else when it's due. The top line's counts of trains are right, and add up to the timetable. | Choosing between shared and missing. |
-| 6. Other noises kept out | No train is given an event that's too short, too long, too quiet or struck out. The other noises are exactly the events with no train, and each is listed, marked and counted once. None of them overlaps a train's event, approach or fading. | Noticing a noise inside a train's event. "What level and time can't show" says when a noise still counts as a train. |
-| 7. Each type's own limit | No train is matched to, or shares, an event under its type's quietest peak. Those limits are the ones that were set, or else are 12 dB under the medians, as NOTES.md says. Moving them moves every type's by the same amount. | When a move is refused, and that moved limits are worked out again after a correction. |
-| 8. Three lines that add up | Under "All sound", the trains' line has exactly the readings in the events with a train, the second line has those in their approach and fading, and the third has the rest. Their energies add up to exactly the whole record's. | |
-| 9. No doubtful passages | No compared train had another due within 30 s, or lasts over twice its type's median length, where the type has one. Those medians are always of the trains that are now matched. The two rules leave out no other train. | Which reason is given where several apply. |
-| 10. No tenth counts twice | The readings that are kept are in order, with one at most in each tenth of a second. | Which tenth a row falls in, which readings are kept or dropped, and which logs are refused. |
-| 11. No correction lost or moved | Turning the corrections and struck-out events into rows, and back again, loses, adds and moves none of them. That holds even at another shift, but only for the same log, timetable and `--rise`. The time that's chosen for a train's row fits that train alone, and any such time still does with the same timetable and another log. Changing some rows leaves the others alone. | Working out which rows to change, and writing and reading the file and its times. That saving and opening allow for the shift. Failed saves, several viewers at once, and that the figures are the same on reopening. That a timetable with the same train twice at one time is refused, which the proof relies on. |
-| 12. No event for a cancelled train | A cancelled train is always missing. | That the other trains' answers are those of a timetable without it. |
-| 13. The same events at any shift | Every reading and event moves by exactly the shift, and none comes or goes. Each event keeps its peak, SEL and length, and "All sound" is the same. A shift of 0 leaves them all as they were. | That the shift is the one that `--shift` asks for, and that the timetable and the delays stay where they are. |
-| 14. Blank rows change no figure | | All of it, on drawn logs. |
-| 15. A second `x` undoes the first | | All of it, on drawn keys. |
-
-Rule 11 can fail if the timetable, the readings or `--rise` change. If the timetable's offsets are added or
-changed afterward, a row with an offset can still move to another train of the same name, with no warning.
-So change the rows' times along with the timetable's. At another `--rise`, a struck-out event can become
-part of a louder one, which isn't struck out. Its row is kept, and the opening screen counts it.
-
-Two things are checked as the program runs, and not proved: that the text of each save reads back as the
+Two things aren't proved, but are checked as the program runs: that the text of each save reads back as the
 same rows, and that no number overflows and no index is out of range.
 
 The whole analysis is tested on made-up days whose real passages are known. They include hard ones, with
-trains that are later than the window, and lorries and aircraft that are loud enough for a regional.
-test/week.stet gives the built program a full week. It has not been tried on a real meter's log.
+trains that are later than the window, and lorries and aircraft that are loud enough for a regional. Scripts
+give the built program a full week, and check the two screens above. It has not been tried on a real meter's
+log.
