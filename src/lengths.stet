@@ -70,7 +70,7 @@ pub spec fn UsualLengths.are_from(
   }
 }
 
-// The rule in NOTES.md. Its numbers are written out, so that a slip in a constant breaks the proof.
+// The numbers are written out, so that a slip in a constant breaks the proof.
 pub spec fn is_too_long(length: Int, kind: Text, matched: [Int]) -> Bool {
   kind != "" and matched.size >= 5 and is_over_twice_median(length, matched)
 }

@@ -52,7 +52,7 @@ pub fn MinPeaks.usual(peaks_by_kind: Map<Text, List<Level>>) -> MinPeaks {
   MinPeaks { lowest, by_kind }
 }
 
-// The rule in NOTES.md. Its numbers are written out, so that a slip in a constant breaks the proof.
+// The numbers are written out, so that a slip in a constant breaks the proof.
 pub spec fn are_usual(limits: MinPeaks, peaks_by_kind: Map<Text, List<Level>>) -> Bool {
   overall = usual_limit(peaks_by_kind.values().flat_map(peaks => peaks))
   is_each_usual = every kind: Text {

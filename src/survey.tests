@@ -89,7 +89,7 @@ fn survey_of(slots: [Slot]) -> Survey {
   Survey(trains, heard, Criteria {})
 }
 
-// The quietest peak of a type, worked out slowly from the rule in NOTES.md.
+// The quietest peak of a type, worked out slowly from the rules in README.md and NOTES.md.
 fn expected_limit(slots: [Slot], kind: Str) -> Int {
   var peaks = List<(Text, Level)>()
   for slot in slots {
