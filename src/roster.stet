@@ -9,8 +9,8 @@ import ./meter_clock { MeterClock, MeterTime }
 import ./timetable { Train }
 
 // What a row is for, however its time is written, so two rows with one key repeat each other. A
-// stray fits no train or event, and goes by its own time. That's an instant unless it's a train's
-// and has no offset, so two trains' rows may differ though they're one tick on this log's clock.
+// stray fits no train or event, and goes by its own time. A train's time with no offset isn't an
+// instant, so it differs from one with an offset even if both are one tick on this log's clock.
 pub type RowKey = entry(Entry) | stray(Entry, is_instant: Bool)
 
 pub type Roster {
@@ -30,6 +30,10 @@ pub fn Roster.new(
   shift: Int,
   clock: MeterClock,
 ) -> Roster {
+  claim every tick: Int {
+    result.peak_times.has(tick) == events.any(event => event.peak_at == tick + shift)
+  }
+
   var positions = Map<Int, List<Size>>()
   for at, train in trains {
     positions.get_or_insert(train.due.tick, []).push(at)

@@ -22,14 +22,6 @@ pub type PeakSetting =
 // `limits` may have stopped short of that, since each has to be a level.
 pub data MovedPeaks { limits: MinPeaks, window: Int, decibels: Int }
 
-pub fn PeakSetting.chosen(self) -> MinPeaks? {
-  match self {
-    :usual => none
-    :fixed(limits) => limits
-    :moved(moved) => moved.limits
-  }
-}
-
 // What the engineer can change.
 pub data Criteria {
   // How early or late a train may be, in ticks.
@@ -59,7 +51,8 @@ pub type Survey {
 }
   claim is_in_order(@trains) and are_apart(@events)
   claim is_running_order(@running, @trains)
-  claim if @criteria.peak_setting.chosen() is some(chosen) { identical(@min_peaks, chosen) }
+  claim if @criteria.peak_setting is :fixed(limits) { identical(@min_peaks, limits) }
+  claim if @criteria.peak_setting is :moved(moved) { identical(@min_peaks, moved.limits) }
   claim @outcomes.size == @trains.size
   claim are_heard_in_order(@trains, @outcomes) and are_told_apart(@outcomes)
   claim @usual_lengths.are_from(@trains, @outcomes, @events)
@@ -142,7 +135,12 @@ pub fn Survey.new(timetable: [Train], take events: List<Event>, take criteria: C
   }
 
   trains = timetable.sorted_by(train => train.due.tick)
-  min_peaks = criteria.peak_setting.chosen() else usual_min_peaks(trains, events, criteria.window)
+  min_peaks = match criteria.peak_setting {
+    :usual => usual_min_peaks(trains, events, criteria.window)
+    :fixed(limits) => limits
+    :moved(moved) => moved.limits
+  }
+
   running = running_order.of(trains)
   decided = decide(trains, running, events, criteria, min_peaks)
   usual_lengths = UsualLengths(trains, decided, events)
