@@ -100,7 +100,7 @@ These are the ones that neither SPEC.md nor README.md gives.
 - If a row's time and a train's both have offsets, they fit when they're the same instant. Otherwise their
   dates and times have to agree as they're written. A row that would fit two trains fits nothing.
 - A row is repeated if an earlier one has the same action for the same train or event, even if they fit
-  nothing. Two trains' rows that fit nothing have the same time only if both have offsets, or neither has.
+  nothing. Two such rows for a train have the same time only if both have offsets, or neither has.
 - A train's new row has its time as the timetable gives it, with the same offset or none. If that would fit
   two trains, it has the time on the log's clock, with the offset of the log's first time, as a new
   struck-out row always does.
