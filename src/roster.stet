@@ -18,9 +18,10 @@ pub type Roster {
   trains: List<Train>,
   // Each train's position, under its tick on the log's clock and its tick as it's written.
   positions: Map<Int, List<Size>>,
-  // The time of each event's entry.
-  peak_times: Set<Int>,
+  // The time of each event's entry. Each save looks every row up, and a Set was slower.
+  peak_times: List<Int>,
 }
+  claim every at in 1..@peak_times.size { @peak_times[at - 1] <= @peak_times[at] }
   claim every at, train in @trains { is_filed(at, train, @positions, @clock) }
 
 // `shift` is the ticks that have been added to the events' times.
@@ -41,7 +42,7 @@ pub fn Roster.new(
     if written != train.due.tick { positions.get_or_insert(written, []).push(at) }
   }
 
-  peak_times = Set.of(events.map(event => entries.for_event(event, shift).at))
+  peak_times = events.map(event => entries.for_event(event, shift).at).sorted()
   Roster { clock, trains, positions, peak_times }
 }
 
@@ -49,7 +50,7 @@ pub fn Roster.new(
 pub fn Roster.key_of(self, time: MeterTime, train: Str, action: Action) -> RowKey {
   own = Entry { at: time.tick, train, action }
   if action is :struck_out {
-    return if @peak_times.has(time.tick) { :entry(own) } else { :stray(own, true) }
+    return if @has_peak_at(time.tick) { :entry(own) } else { :stray(own, true) }
   }
 
   due = @due_for(time, train) else return :stray(own, time.written_offset is not none)
@@ -78,6 +79,12 @@ pub fn Roster.time_of(self, entry: Entry) -> MeterTime {
   }
 
   @clock.time_at(due)
+}
+
+fn Roster.has_peak_at(self, tick: Int) -> Bool {
+  claim result == @peak_times.has(tick)
+
+  @peak_times.get(@peak_times.partition_point(time => time < tick)) == tick
 }
 
 fn fits(time: MeterTime, name: Str, train: Train, clock: MeterClock) -> Bool {
